@@ -1,0 +1,139 @@
+// A set of black pixels. Each row is one word, with column x at bit x, so that a whole row is
+// tested against another in a few instructions.
+
+pub const max_size = 64
+
+// A column or a row.
+pub type Pixel = Int where 0 <= it < max_size
+type Edge = Int where 0 <= it <= max_size
+
+// Only the rows in top..bottom have ink, so work on a short line skips the others.
+pub type Ink { rows: [u64; max_size] = [u64(0); max_size], top: Edge = max_size, bottom: Edge = 0 }
+
+pub fn Ink.new() -> Ink { Ink {} }
+
+pub fn Ink.row(self, y: Pixel) -> u64 { @rows[y] }
+
+pub fn Ink.has(self, x: Pixel, y: Pixel) -> Bool { (@rows[y] >> x) & 1 == 1 }
+
+pub fn Ink.clear(edit self) {
+  for y in @top..@bottom { @rows[y] = 0 }
+  @top = max_size
+  @bottom = 0
+}
+
+pub fn Ink.add(edit self, other: Ink) {
+  @top = min(@top, other.top)
+  @bottom = max(@bottom, other.bottom)
+  for y in other.top..other.bottom { @rows[y] |= other.rows[y] }
+}
+
+// Adds the pixels that `first` and `second` share.
+pub fn Ink.add_shared(edit self, first: Ink, second: Ink) {
+  @top = min(@top, first.top)
+  @bottom = max(@bottom, first.bottom)
+  for y in first.top..first.bottom { @rows[y] |= first.rows[y] & second.rows[y] }
+}
+
+// Fills the rectangle that has these pixels at opposite corners.
+pub fn Ink.add_rectangle(edit self, x0: Pixel, y0: Pixel, x1: Pixel, y1: Pixel) {
+  columns = (u64.max_value() <<% min(x0, x1)) & (u64.max_value() >> (63 - max(x0, x1)))
+  @top = min(@top, min(y0, y1))
+  @bottom = max(@bottom, max(y0, y1) + 1)
+  for y in min(y0, y1)..max(y0, y1) + 1 { @rows[y] |= columns }
+}
+
+// Draws a line that's one pixel thick and includes both ends. Ties are rounded the same way in
+// every direction, so that the two legs of 木 are mirror images.
+pub fn Ink.add_line(edit self, x0: Pixel, y0: Pixel, x1: Pixel, y1: Pixel) {
+  if x0 == x1 or y0 == y1 { return @add_rectangle(x0, y0, x1, y1) }
+
+  @top = min(@top, min(y0, y1))
+  @bottom = max(@bottom, max(y0, y1) + 1)
+  width = (x1 - x0).abs()
+  height = (y1 - y0).abs()
+  steps = max(width, height)
+  var x: Int = x0, y: Int = y0, x_error = steps, y_error = steps
+  for _ in 0..=steps {
+    @rows[y] |= u64(1) << x
+    x_error += 2 * width
+    if x_error >= 2 * steps {
+      x_error -= 2 * steps
+      x += (x1 - x0).sign()
+    }
+
+    y_error += 2 * height
+    if y_error >= 2 * steps {
+      y_error -= 2 * steps
+      y += (y1 - y0).sign()
+    }
+  }
+}
+
+// Whether the two share a pixel.
+pub fn Ink.overlaps(self, other: Ink) -> Bool {
+  for y in max(@top, other.top)..min(@bottom, other.bottom) {
+    if @rows[y] & other.rows[y] != 0 { return true }
+  }
+
+  false
+}
+
+// Whether this has a pixel that `other` lacks.
+pub fn Ink.sticks_out_of(self, other: Ink) -> Bool {
+  for y in @top..@bottom {
+    if @rows[y] & ~other.rows[y] != 0 { return true }
+  }
+
+  false
+}
+
+// Whether a pixel of this is on or next to one of `other`, even if only at a corner.
+pub fn Ink.touches(self, other: Ink) -> Bool {
+  for y in max(@top, other.top - 1)..min(@bottom, other.bottom + 1) {
+    near = other.rows[max(y - 1, 0)] | other.rows[y] | other.rows[min(y + 1, max_size - 1)]
+    if @rows[y] & (near | (near <<% 1) | (near >> 1)) != 0 { return true }
+  }
+
+  false
+}
+
+// Whether some row or column has a pixel that's blank in this, with `first` on one side of it and
+// `second` on the other.
+pub fn Ink.has_blank_between(self, first: Ink, second: Ink) -> Bool {
+  // These are the columns in which each has been passed, and those in which a blank came after it.
+  var past_first = u64(0), past_second = u64(0), clear_of_first = u64(0), clear_of_second = u64(0)
+  for y in min(first.top, second.top)..max(first.bottom, second.bottom) {
+    a = first.rows[y]
+    b = second.rows[y]
+    blank = ~@rows[y]
+    in_column = (clear_of_first & b) | (clear_of_second & a)
+    in_row = blank & ((right_of(a) & left_of(b)) | (right_of(b) & left_of(a)))
+    if in_column | in_row != 0 { return true }
+
+    clear_of_first |= past_first & blank
+    clear_of_second |= past_second & blank
+    past_first |= a
+    past_second |= b
+  }
+
+  false
+}
+
+// The columns that have some of the row's ink to their left.
+fn right_of(row: u64) -> u64 { row ^ (u64(0) -% row) }
+
+// The columns that have some of the row's ink to their right.
+fn left_of(row: u64) -> u64 {
+  if row == 0 { 0 } else { (u64.max_value() >> row.leading_zeros()) >> 1 }
+}
+
+// Returns a row as text, with # for ink and a dot for a blank.
+pub fn row_text(row: u64, width: Int) -> Text {
+  var text = ""
+  for x in 0..width {
+    text.push(if (row >> x) & 1 == 1 { '#' } else { '.' })
+  }
+
+  text
+}
