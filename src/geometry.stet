@@ -1,0 +1,74 @@
+// Exact geometry on the grid that components are drawn on. x runs right, and y runs down.
+
+pub const grid = 100
+
+pub type Coordinate = Int where 0 <= it <= grid
+pub type Axis = across | down
+
+pub data Point { x: Coordinate, y: Coordinate }
+
+// A straight piece of a stroke. If its ends are the same, it's a single point.
+pub data Segment { start: Point, end: Point }
+
+pub fn Point.on(self, axis: Axis) -> Coordinate {
+  match axis {
+    :across => @x
+    :down => @y
+  }
+}
+
+pub fn Segment.low(self, axis: Axis) -> Coordinate { min(@start.on(axis), @end.on(axis)) }
+
+pub fn Segment.high(self, axis: Axis) -> Coordinate { max(@start.on(axis), @end.on(axis)) }
+
+pub fn Segment.extent(self, axis: Axis) -> Int { @high(axis) - @low(axis) }
+
+pub fn Segment.is_slanted(self) -> Bool { @start.x != @end.x and @start.y != @end.y }
+
+fn Segment.dx(self) -> Int { @end.x - @start.x }
+
+fn Segment.dy(self) -> Int { @end.y - @start.y }
+
+// How far along the segment a point is, times the segment's length.
+pub fn Segment.progress(self, point: Point) -> Int {
+  (point.x - @start.x) * @dx() + (point.y - @start.y) * @dy()
+}
+
+// How far to one side of the segment a point is, times the segment's length.
+fn Segment.side(self, point: Point) -> Int {
+  (point.y - @start.y) * @dx() - (point.x - @start.x) * @dy()
+}
+
+// Whether the point is less than one unit from the segment. A slanted segment passes through few
+// grid points, so without this margin a stroke could seldom be made to end on one.
+fn Segment.holds(self, point: Point) -> Bool {
+  if not Axis.all.all(axis => @low(axis) <= point.on(axis) <= @high(axis)) { return false }
+  @start == @end or @side(point) * @side(point) < @progress(@end)
+}
+
+// Returns a grid point where the two segments meet, or none if they're separate.
+pub fn Segment.joint(self, other: Segment) -> Point? {
+  if other.holds(@start) { return @start }
+  if other.holds(@end) { return @end }
+  if @holds(other.start) { return other.start }
+  if @holds(other.end) { return other.end }
+
+  before = other.side(@start)
+  after = other.side(@end)
+  if before * after >= 0 or @side(other.start) * @side(other.end) >= 0 { return none }
+
+  // They cross, at the point that divides this segment as the distances of its ends do.
+  whole = before.abs() + after.abs()
+  Point {
+    x: (@start.x * after.abs() + @end.x * before.abs() + whole / 2) / whole,
+    y: (@start.y * after.abs() + @end.y * before.abs() + whole / 2) / whole,
+  }
+}
+
+// Whether the two are within 14 degrees of parallel, and run beside each other for some way.
+pub fn Segment.runs_beside(self, other: Segment) -> Bool {
+  along = @dx() * other.dx() + @dy() * other.dy()
+  askew = @dx() * other.dy() - @dy() * other.dx()
+  4 * askew.abs() <= along.abs()
+    and Axis.all.any(axis => max(@low(axis), other.low(axis)) < min(@high(axis), other.high(axis)))
+}
