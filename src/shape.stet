@@ -1,0 +1,136 @@
+// A component, with the gaps that any drawing of it has to keep, and a way to draw it.
+import ./component { Component, Line }
+import ./geometry { Axis, Coordinate, Point, Segment }
+import ./ink { Ink }
+import ./inspect { Inspection, inspect }
+import ./ruler { Gap, Places, Ruler }
+
+// A stroke of one line that's no longer than this on either axis may shrink to a single pixel.
+const dot_length = 20
+
+// A size in pixels.
+pub data Extent { width: Int, height: Int }
+
+pub data Rulers { across: Ruler, down: Ruler }
+
+// The pixel for each of a shape's coordinates.
+pub data Snapping { columns: Places, rows: Places }
+
+pub type Shape { pub readonly component: Component, pub readonly rulers: Rulers }
+
+pub fn Extent.fits_in(self, other: Extent) -> Bool {
+  @width <= other.width and @height <= other.height
+}
+
+pub fn Rulers.least(self) -> Extent { Extent { width: @across.least(), height: @down.least() } }
+
+pub fn Rulers.keep(edit self, axis: Axis, gap: Gap) {
+  match axis {
+    :across => @across.keep(gap)
+    :down => @down.keep(gap)
+  }
+}
+
+pub fn Shape.new(take component: Component) -> Shape {
+  points = component.lines.flat_map(line => line.path)
+  var rulers = Rulers {
+    across: Ruler(points.map(point => point.x)),
+    down: Ruler(points.map(point => point.y)),
+  }
+
+  for line in component.lines {
+    if not is_dot(line, component) { rulers.keep_outline(line) }
+  }
+
+  for pair in component.separate {
+    rulers.keep_apart(component.lines[pair.first].segment, component.lines[pair.second].segment)
+  }
+
+  Shape { component, rulers }
+}
+
+fn is_dot(line: Line, component: Component) -> Bool {
+  component.stroke_starts[line.stroke + 1] - component.stroke_starts[line.stroke] == 1
+    and line.segment.is_slanted()
+    and Axis.all.all(axis => line.segment.extent(axis) <= dot_length)
+}
+
+// A line keeps some length, a slanted one stays slanted, and an end that goes past a joint still
+// does. That last is all that tells 土 from 工.
+fn Rulers.keep_outline(edit self, line: Line) {
+  segment = line.segment
+  for axis in Axis.all { @keep_distinct(axis, segment.start, segment.end) }
+
+  longer: Axis = if segment.extent(:across) >= segment.extent(:down) { :across } else { :down }
+  @keep_distinct(longer, segment.start, line.path[1])
+  @keep_distinct(longer, segment.end, line.path[line.path.size - 2])
+}
+
+fn Rulers.keep_distinct(edit self, axis: Axis, a: Point, b: Point) {
+  if gap_between(a.on(axis), b.on(axis), 1) is some(gap) { @keep(axis, gap) }
+}
+
+// Adds the gap between two separate segments, if there's no choice about it. The search settles
+// the other pairs, where the best way to part them depends on the room that there is.
+fn Rulers.keep_apart(edit self, a: Segment, b: Segment) {
+  (axis, gap) = match (clearance(a, b, :across), clearance(a, b, :down)) {
+    (some(gap), none) => (Axis.across, gap)
+    (none, some(gap)) => (Axis.down, gap)
+    else => return
+  }
+
+  if confronts(a, b, axis) or confronts(b, a, axis) { @keep(axis, gap) }
+}
+
+// Whether the end of `a` that's nearest to `b` along this axis lies straight across from it, and
+// `b` is square to the axis.
+fn confronts(a: Segment, b: Segment, axis: Axis) -> Bool {
+  other: Axis = if axis == :across { :down } else { :across }
+  nearest = if a.high(axis) < b.low(axis) { a.high(axis) } else { a.low(axis) }
+  b.extent(axis) == 0
+    and (a.extent(axis) == 0
+      or [a.start, a.end].any(
+        end => end.on(axis) == nearest and b.low(other) <= end.on(other) <= b.high(other)
+      ))
+}
+
+// Returns the gap that puts a whole blank row or column between two segments, if one fits there.
+pub fn clearance(a: Segment, b: Segment, axis: Axis) -> Gap? {
+  from = min(a.high(axis), b.high(axis))
+  to = max(a.low(axis), b.low(axis))
+  if from < to { Gap { from, to, pixels: 2 } } else { none }
+}
+
+pub fn gap_between(a: Coordinate, b: Coordinate, pixels: Int) -> Gap? {
+  if a == b { none } else { Gap { from: min(a, b), to: max(a, b), pixels } }
+}
+
+// Draws the shape, and inspects what was drawn. `inks` is scratch space for its lines.
+pub fn Shape.draw(
+  self,
+  snapping: Snapping,
+  left: Int,
+  top: Int,
+  edit inks: List<Ink>,
+) -> Inspection {
+  while inks.size < @component.lines.size { inks.push(Ink()) }
+  for at, line in @component.lines {
+    edit ink = inks[at]
+    ink.clear()
+
+    // A level or upright line passes through its joints without being bent to them.
+    step = if line.segment.is_slanted() { 1 } else { line.path.size - 1 }
+    for next in step..line.path.size by step {
+      from = line.path[next - step]
+      to = line.path[next]
+      ink.add_line(
+        left + snapping.columns[from.x],
+        top + snapping.rows[from.y],
+        left + snapping.columns[to.x],
+        top + snapping.rows[to.y],
+      )
+    }
+  }
+
+  inspect(@component, inks[..@component.lines.size])
+}
