@@ -72,3 +72,24 @@ pub fn Segment.runs_beside(self, other: Segment) -> Bool {
   4 * askew.abs() <= along.abs()
     and Axis.all.any(axis => max(@low(axis), other.low(axis)) < min(@high(axis), other.high(axis)))
 }
+
+// Returns a vector that points from this segment toward a separate one, where they're closest.
+pub fn Segment.direction_to(self, other: Segment) -> (Int, Int) {
+  (out_x, out_y) = shorter(@offset_of(other.start), @offset_of(other.end))
+  (back_x, back_y) = shorter(other.offset_of(@start), other.offset_of(@end))
+  shorter((out_x, out_y), (-back_x, -back_y))
+}
+
+// Returns the vector to a point from the nearest spot on the segment, in hundredths of a unit.
+fn Segment.offset_of(self, point: Point) -> (Int, Int) {
+  whole = max(@progress(@end), 1)
+  part = @progress(point).clamp(0, whole)
+  (
+    100 * (point.x - @start.x) - 100 * @dx() * part / whole,
+    100 * (point.y - @start.y) - 100 * @dy() * part / whole,
+  )
+}
+
+fn shorter(a: (Int, Int), b: (Int, Int)) -> (Int, Int) {
+  if a.0 * a.0 + a.1 * a.1 <= b.0 * b.0 + b.1 * b.1 { a } else { b }
+}

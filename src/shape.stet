@@ -31,6 +31,14 @@ pub fn Rulers.keep(edit self, axis: Axis, gap: Gap) {
   }
 }
 
+// Returns how far apart the ends of a gap were put.
+pub fn Snapping.pixels_in(self, axis: Axis, gap: Gap) -> Int {
+  match axis {
+    :across => Int(@columns[gap.to]) - @columns[gap.from]
+    :down => Int(@rows[gap.to]) - @rows[gap.from]
+  }
+}
+
 pub fn Shape.new(take component: Component) -> Shape {
   points = component.lines.flat_map(line => line.path)
   var rulers = Rulers {
