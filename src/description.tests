@@ -1,0 +1,25 @@
+fn described(text: Str) -> Description {
+  parse(text, Map.of_pairs([("木", 0), ("𠂇", 1), ("hand", 2)]))
+}
+
+fn problem(text: Str) -> Text {
+  _ = described(text) catch e { return e.message }
+  "none"
+}
+
+test "operators nest, and braces hold a long name" {
+  expect described("木") == :part(0)
+  expect described("⿰\{hand}⿳木𠂇木")
+    == :split(:across, [:part(2), :split(:down, [:part(0), :part(1), :part(0)])])
+}
+
+test "each mistake in a description is named" {
+  expect problem("") == "the description needs another part"
+  expect problem("⿲木木") == "the description needs another part"
+  expect problem("⿰木木木") == "the description has 木 left over"
+  expect problem("⿰木水") == "no part is named 水"
+  expect problem("⿰木\{hand") == "a \{ has no closing brace"
+  expect problem("⿻木木") == "⿻ isn't supported"
+  expect problem("⿰木".repeat(63) + "木") == "none"
+  expect problem("⿰".repeat(100_000)) == "the description is nested too deeply to fit any size"
+}

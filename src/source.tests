@@ -1,0 +1,54 @@
+fn mistakes(text: Str) -> List<Text> {
+  _ = parse([File { name: "f", text }]) catch e { return e.messages }
+  []
+}
+
+const bar = "part 一\nstroke 0,50 100,50\n"
+
+test "characters are sorted by code, and may use parts from a later file" {
+  source = parse([
+    File { name: "a", text: "\u{feff}char U+2a6d6 ⿱一一  # rare\r\n\r\nchar\u{3000}一 一" },
+    File { name: "b", text: bar },
+  ])
+
+  expect source.characters.map(character => code_text(character.code)) == ["U+4E00", "U+2A6D6"]
+  expect source.parts[0].strokes[0] == [Point { x: 0, y: 50 }, Point { x: 100, y: 50 }]
+}
+
+test "every line with a mistake is reported" {
+  expect mistakes("stroke 0,0\npart 一\nstroke\nstroke 0,101\nstroke 0,0 5\nstrike 0,0") == [
+    "f:1: a stroke has to follow a part",
+    "f:3: a stroke needs at least one point",
+    "f:4: expected x,y with each from 0 to 100, but found 0,101",
+    "f:5: expected x,y with each from 0 to 100, but found 5",
+    "f:6: expected part, stroke or char, but found strike",
+  ]
+
+  expect mistakes("part 口\nchar 二 ⿱一一\nchar 回 ⿱口") == [
+    "f:1: 口 has no strokes",
+    "f:2: no part is named 一",
+    "f:3: the description needs another part",
+  ]
+}
+
+test "nothing is defined twice" {
+  expect mistakes(bar + bar) == ["f:3: 一 is already drawn at f:1"]
+  expect mistakes(bar + "char 一 一\nchar U+4E00 一") == ["f:4: U+4E00 is already described at f:3"]
+}
+
+test "names and codes are checked" {
+  for code in ["U+D800", "U+110000", "U+FFFFFFFFFFFFFFFFFF", "U+", "4E00"] {
+    expect mistakes("char {code} 一") == ["f:1: {code} isn't a character or its code"]
+  }
+
+  expect mistakes("part\nstroke 0,0") == ["f:1: expected one name, as in: part 木"]
+  expect mistakes("part ⿰\nstroke 0,0") == ["f:1: a name can't have a brace or an operator in it"]
+}
+
+test "a part ends at a character, and at the end of its file" {
+  expect mistakes(bar + "char 一 一\nstroke 0,0") == ["f:4: a stroke has to follow a part"]
+  expect parse([
+    File { name: "a", text: bar },
+    File { name: "b", text: "stroke 0,0" },
+  ]) fails Mistakes { .. }
+}
