@@ -16,6 +16,13 @@ pub fn Ink.row(self, y: Pixel) -> u64 { @rows[y] }
 
 pub fn Ink.has(self, x: Pixel, y: Pixel) -> Bool { (@rows[y] >> x) & 1 == 1 }
 
+pub fn Ink.first_rows(self, count: Edge) -> List<u64> { copy @rows[..count] }
+
+// Whether all of it is in the square of this size at the top left.
+pub fn Ink.is_within(self, size: Edge) -> Bool {
+  @bottom <= size and @rows[..size].all(row => row.bit_width() <= size)
+}
+
 pub fn Ink.clear(edit self) {
   for y in @top..@bottom { @rows[y] = 0 }
   @top = max_size

@@ -113,7 +113,8 @@ pub fn gap_between(a: Coordinate, b: Coordinate, pixels: Int) -> Gap? {
   if a == b { none } else { Gap { from: min(a, b), to: max(a, b), pixels } }
 }
 
-// Draws the shape, and inspects what was drawn. `inks` is scratch space for its lines.
+// Draws the shape, and inspects what was drawn. Each line's pixels are left at its position in
+// `inks`, which grows to fit, and is meant to be reused.
 pub fn Shape.draw(
   self,
   snapping: Snapping,
