@@ -10,6 +10,10 @@ pub data Point { x: Coordinate, y: Coordinate }
 // A straight piece of a stroke. If its ends are the same, it's a single point.
 pub data Segment { start: Point, end: Point }
 
+pub fn Axis.other(self) -> Axis {
+  if self == :across { :down } else { :across }
+}
+
 pub fn Point.on(self, axis: Axis) -> Coordinate {
   match axis {
     :across => @x

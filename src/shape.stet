@@ -18,6 +18,10 @@ pub data Snapping { columns: Places, rows: Places }
 
 pub type Shape { pub readonly component: Component, pub readonly rulers: Rulers }
 
+pub fn Extent.along(self, axis: Axis) -> Int {
+  if axis == :across { @width } else { @height }
+}
+
 pub fn Extent.fits_in(self, other: Extent) -> Bool {
   @width <= other.width and @height <= other.height
 }
@@ -37,6 +41,12 @@ pub fn Snapping.pixels_in(self, axis: Axis, gap: Gap) -> Int {
     :across => Int(@columns[gap.to]) - @columns[gap.from]
     :down => Int(@rows[gap.to]) - @rows[gap.from]
   }
+}
+
+pub fn Snapping.moved(take self, right: Int, down: Int) -> Snapping {
+  for edit column in @columns { column += u8(right) }
+  for edit row in @rows { row += u8(down) }
+  self
 }
 
 pub fn Shape.new(take component: Component) -> Shape {
@@ -93,7 +103,7 @@ fn Rulers.keep_apart(edit self, a: Segment, b: Segment) {
 // Whether the end of `a` that's nearest to `b` along this axis lies straight across from it, and
 // `b` is square to the axis.
 fn confronts(a: Segment, b: Segment, axis: Axis) -> Bool {
-  other: Axis = if axis == :across { :down } else { :across }
+  other = axis.other()
   nearest = if a.high(axis) < b.low(axis) { a.high(axis) } else { a.low(axis) }
   b.extent(axis) == 0
     and (a.extent(axis) == 0

@@ -102,6 +102,30 @@ fn wider(snapping: Snapping, axis: Axis, a: Point, b: Point) -> Gap? {
   Gap { ..gap, pixels: snapping.pixels_in(axis, gap) + 1 }
 }
 
+// Like `snap`, but sure to succeed if one of the shape's tight extents fits. The search can fail at
+// a size above one that works, and then this centers a smaller drawing.
+pub fn within(
+  shape: Shape,
+  rulers: Rulers,
+  extent: Extent,
+  tight: [Extent],
+  edit inks: List<Ink>,
+) -> Snapping? {
+  var tried = extent
+  loop {
+    if snap(shape, rulers, tried, edit inks) is some(snapping) {
+      return snapping.moved((extent.width - tried.width) / 2, (extent.height - tried.height) / 2)
+    }
+
+    goal = try tight.first_where(each => each.fits_in(extent))
+    if tried.width - goal.width > tried.height - goal.height {
+      tried.width -= 1
+    } else {
+      tried.height -= 1
+    }
+  }
+}
+
 // For an extent that's too small: returns a snapping that fills it, faults and all.
 pub fn force(rulers: Rulers, extent: Extent) -> Snapping {
   Snapping {

@@ -1,0 +1,59 @@
+import ./description
+import ./ink { row_text }
+import ./samples { Scribble, scribbled, strokes_of }
+
+fn glyph_of(parts: [Part], written: Str, size: GlyphSize) -> Glyph {
+  names = Map.of_pairs(List.filled_by(parts.size, at => (copy parts[at].name, Size(at))))
+  described = description.parse(written, names) catch e { panic("{e.message}") }
+  var workbench = Workbench()
+  workbench.glyphs(Library(parts), described, [size])[0]
+}
+
+fn sample(written: Str, size: GlyphSize) -> Glyph {
+  parts = [
+    Part { name: "日", strokes: strokes_of(samples.sun) },
+    Part { name: "口", strokes: strokes_of("0,0 100,0 100,100 0,100 0,0") },
+    Part { name: "丶", strokes: strokes_of("45,45; 55,55") },
+  ]
+
+  glyph_of(parts, written, size)
+}
+
+fn picture(glyph: Glyph) -> Text {
+  glyph.rows.map(row => row_text(row, glyph.rows.size)).join(" ")
+}
+
+// Returns the left column from top to bottom.
+fn left_edge(glyph: Glyph) -> Text { glyph.rows.map(row => row_text(row, 1)).join("") }
+
+test "the denser part gets more rows" {
+  expect left_edge(sample("⿱日口", 9)) == "#####.###"
+
+  // The densities are 19 and 10, and there are 15 rows to share.
+  expect left_edge(sample("⿱日口", 16)) == "##########.#####"
+  expect left_edge(sample("⿱口日", 16)) == "#####.##########"
+}
+
+test "a size is flagged exactly when the parts can't fit" (size: GlyphSize) {
+  expect sample("⿳日口日", size).is_flagged() == (size < 5 + 1 + 3 + 1 + 5)
+  expect sample("⿰⿱日日⿲口口口", size).is_flagged() == (size < 4 * 3 + 3)
+}
+
+test "a part turns to suit its box" {
+  expect picture(sample("⿰丶口", 5)) == "..### #.#.# ..#.# #.#.# ..###"
+  expect picture(sample("⿱丶口", 5)) == ".#.#. ..... ##### #...# #####"
+}
+
+test "any parts can be laid out at any size, and if there's room for their needs, cleanly" (
+  scribbles: [Scribble; 3],
+  size: GlyphSize,
+) {
+  parts = List.filled_by(3, at => Part { name: "{at}", strokes: scribbled(scribbles[at]) })
+  tight = Library(parts).tight
+  has_room = tight[0].any(a => tight[1].any(b => tight[2].any(c => {
+    a.width + 1 + max(b.width, c.width) <= size and max(a.height, b.height + 1 + c.height) <= size
+  })))
+
+  glyph = glyph_of(parts, "⿰0⿱12", size)
+  if has_room { expect glyph.flags == [] }
+}
