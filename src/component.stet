@@ -12,6 +12,8 @@ pub data Line {
   // Its start, its joints in order, and its end. It's drawn through all of them, so two joined
   // lines share a pixel wherever that joint is snapped to.
   path: List<Point>,
+  // A room stands in for what a component encloses. It's drawn as a solid rectangle.
+  is_room: Bool = false,
 }
 
 // The positions of two lines in a component.
@@ -28,11 +30,17 @@ pub type Component {
   pub readonly parallel: List<Pair>,
 }
 
+pub fn segments(stroke: Stroke) -> List<Segment> {
+  List.filled_by(max(stroke.size - 1, 1), at => Segment {
+    start: stroke[at],
+    end: stroke[min(at + 1, stroke.size - 1)],
+  })
+}
+
 pub fn Component.new(strokes: [Stroke]) -> Component {
   var lines = List<Line>(), stroke_starts: List<Size> = [0]
   for stroke, points in strokes {
-    for at in 0..max(points.size - 1, 1) {
-      segment = Segment { start: points[at], end: points[min(at + 1, points.size - 1)] }
+    for segment in segments(points) {
       lines.push(Line { stroke, segment, path: [segment.start, segment.end] })
     }
 
@@ -55,6 +63,20 @@ pub fn Component.new(strokes: [Stroke]) -> Component {
   parallel =
     separate.filter(pair => lines[pair.first].segment.runs_beside(lines[pair.second].segment))
   Component { lines, stroke_starts, joined, separate, parallel }
+}
+
+// Returns this with a room, as one more stroke that's separate from all the others.
+pub fn Component.with_room(take self, room: Segment) -> Component {
+  for first in 0..@lines.size { @separate.push(Pair { first, second: @lines.size }) }
+  @lines.push(Line {
+    stroke: @stroke_count(),
+    segment: room,
+    path: [room.start, room.end],
+    is_room: true,
+  })
+
+  @stroke_starts.push(@lines.size)
+  self
 }
 
 pub fn Component.stroke_count(self) -> Int { @stroke_starts.size - 1 }

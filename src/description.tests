@@ -1,5 +1,9 @@
 fn described(text: Str) -> Description {
-  parse(text, Map.of_pairs([("木", 0), ("𠂇", 1), ("hand", 2)]))
+  parse(text, Map.of_pairs([
+    ("木", Known { number: 0, operator: none }),
+    ("𠂇", Known { number: 1, operator: '⿸' }),
+    ("hand", Known { number: 2, operator: none }),
+  ]))
 }
 
 fn problem(text: Str) -> Text {
@@ -11,6 +15,13 @@ test "operators nest, and braces hold a long name" {
   expect described("木") == :part(0)
   expect described("⿰\{hand}⿳木𠂇木")
     == :split(:across, [:part(2), :split(:down, [:part(0), :part(1), :part(0)])])
+}
+
+test "a part encloses another only in the way that its room allows" {
+  expect described("⿸𠂇⿰木木") == :enclosed(1, :split(:across, [:part(0), :part(0)]))
+  expect problem("⿴𠂇木") == "𠂇 has no room for ⿴"
+  expect problem("⿸木木") == "木 has no room for ⿸"
+  expect problem("⿸⿰木木木") == "the outside of ⿸ has to be a single part"
 }
 
 test "each mistake in a description is named" {

@@ -43,11 +43,15 @@ fn Segment.side(self, point: Point) -> Int {
   (point.y - @start.y) * @dx() - (point.x - @start.x) * @dy()
 }
 
+// Whether the point is in the rectangle that the segment spans.
+fn Segment.surrounds(self, point: Point) -> Bool {
+  @low(:across) <= point.x <= @high(:across) and @low(:down) <= point.y <= @high(:down)
+}
+
 // Whether the point is less than one unit from the segment. A slanted segment passes through few
 // grid points, so without this margin a stroke could seldom be made to end on one.
 fn Segment.holds(self, point: Point) -> Bool {
-  if not Axis.all.all(axis => @low(axis) <= point.on(axis) <= @high(axis)) { return false }
-  @start == @end or @side(point) * @side(point) < @progress(@end)
+  @surrounds(point) and (@start == @end or @side(point) * @side(point) < @progress(@end))
 }
 
 // Returns a grid point where the two segments meet, or none if they're separate.
@@ -67,6 +71,16 @@ pub fn Segment.joint(self, other: Segment) -> Point? {
     x: (@start.x * after.abs() + @end.x * before.abs() + whole / 2) / whole,
     y: (@start.y * after.abs() + @end.y * before.abs() + whole / 2) / whole,
   }
+}
+
+// Whether this meets the solid rectangle that has `diagonal` from corner to corner.
+pub fn Segment.meets_rectangle(self, diagonal: Segment) -> Bool {
+  (a, c) = (diagonal.start, diagonal.end)
+  corners = [a, Point { x: c.x, y: a.y }, c, Point { x: a.x, y: c.y }]
+  diagonal.surrounds(@start)
+    or [0, 1, 2, 3].any(
+      at => @joint(Segment { start: corners[at], end: corners[(at + 1) % 4] }) is not none
+    )
 }
 
 // Whether the two are within 14 degrees of parallel, and run beside each other for some way.

@@ -1,85 +1,64 @@
 // Lays a description out in a square. Going up the description, it finds the tight extents of each
 // group of parts. Going down, it divides each box so that every part gets one of those, and shares
 // out the spare pixels by density.
-import parallel
-import ./component { Component }
 import ./description { Description }
-import ./geometry { Axis }
+import ./fitting { Fit, Job, Library, Workbench }
+import ./geometry { Axis, Segment }
 import ./glyph { Glyph, GlyphSize, Placement }
-import ./ink { Ink }
-import ./shape { Extent, Shape, Snapping }
+import ./shape { Extent }
 import ./share { Demand, share }
-import ./snap
-import ./source { Part }
+import ./snap { tightest }
 
 // Where there's room, a blank between parts gets one pixel for every this many that they get.
 const ink_per_blank = 14
 
-// What's known of each part before any character is laid out.
-pub type Library { pub readonly shapes: List<Shape>, tight: List<List<Extent>> }
-
-// Snapping a part costs far more than drawing it, and the same part recurs in the same extent in
-// many characters, so each core keeps its snappings here. They don't depend on what came before.
-pub type Workbench { snappings: Map<(Size, Int, Int), Snapping?> = Map(), inks: List<Ink> = [] }
-
 // A description, with what each group of parts needs. `needs` is never empty, and runs from narrow
 // and tall to wide and flat.
 data Node { needs: List<Extent>, strokes: Int, content: Content }
-type Content = part(Size) | split(Axis, List<Node>)
+type Content = part(Size) | split(Axis, List<Node>) | enclosed(Size, Node)
 
 data Area { left: Int, top: Int, extent: Extent }
 
-pub fn Library.new(parts: [Part]) -> Library {
-  shapes = parallel.map(parts, part => Shape(Component(part.strokes)))
-  tight = parallel.map(shapes, shape => {
-    var inks = List<Ink>()
-    snap.tight_extents(shape, shape.rulers, edit inks)
-  })
-
-  Library { shapes, tight }
-}
-
-pub fn Workbench.new() -> Workbench { Workbench {} }
-
 // Returns the character's glyph at each of the sizes.
-pub fn Workbench.glyphs(
-  edit self,
-  library: Library,
+pub fn glyphs(
   description: Description,
   sizes: [GlyphSize],
+  library: Library,
+  edit bench: Workbench,
 ) -> List<Glyph> {
-  root = @measure(library, description)
+  root = measure(description, library, edit bench)
   var placements = List<Placement>()
   sizes.map(size => {
     placements.clear()
-    @arrange(
-      library,
-      root,
-      Area { left: 0, top: 0, extent: Extent { width: size, height: size } },
-      edit placements,
-    )
-    Glyph(library.shapes, placements, size, edit @inks)
+    square = Area { left: 0, top: 0, extent: Extent { width: size, height: size } }
+    arrange(root, square, library, edit bench, edit placements)
+    Glyph(library.shapes, placements, size, edit bench.inks)
   })
 }
 
-fn Workbench.measure(edit self, library: Library, description: Description) -> Node {
+fn measure(description: Description, library: Library, edit bench: Workbench) -> Node {
   match description {
-    :part(part) => {
-      // A part that can't be drawn at any size is flagged later. It still gets a fair share.
-      shape = library.shapes[part]
-      needs: List<Extent> = if library.tight[part].is_empty() {
-        [shape.rulers.least()]
-      } else {
-        library.tight[part]
-      }
-
-      Node { needs, strokes: shape.component.stroke_count(), content: :part(part) }
+    :part(part) => Node {
+      needs: bench.needs(library, Job { part, inner: none }),
+      strokes: library.shapes[part].component.stroke_count(),
+      content: :part(part),
     }
     :split(axis, parts) => {
-      children = parts.map(part => @measure(library, part))
+      children = parts.map(part => measure(part, library, edit bench))
       var needs = side_by_side(axis, children[0].needs, children[1].needs)
       for child in children[2..] { needs = side_by_side(axis, needs, child.needs) }
       Node { needs, strokes: children.sum(child => child.strokes), content: :split(axis, children) }
+    }
+    :enclosed(part, inside) => {
+      inner = measure(inside, library, edit bench)
+      Node {
+        needs: tightest(inner.needs.flat_map(need => bench.needs(library, Job {
+          part,
+          inner: need,
+        }))),
+        strokes: library.shapes[part].component.stroke_count() + inner.strokes,
+        content: :enclosed(part, inner),
+      }
     }
   }
 }
@@ -96,36 +75,60 @@ fn side_by_side(axis: Axis, first: [Extent], second: [Extent]) -> List<Extent> {
     }
   }
 
-  snap.tightest(extents)
+  tightest(extents)
 }
 
-fn Workbench.arrange(
-  edit self,
-  library: Library,
+fn arrange(
   node: Node,
   area: Area,
+  library: Library,
+  edit bench: Workbench,
   edit placements: List<Placement>,
 ) {
   match node.content {
-    :part(part) => {
-      shape = library.shapes[part]
-      found = @snappings.get_or_insert_by((part, area.extent.width, area.extent.height), () => {
-        snap.within(shape, shape.rulers, area.extent, library.tight[part], edit @inks)
-      })
-
-      snapping = found else snap.force(shape.rulers, area.extent)
-      placements.push(Placement {
-        part,
-        left: area.left,
-        top: area.top,
-        snapping,
-        is_forced: found is none,
-      })
-    }
+    :part(part) => placements.push(
+      area.placement(part, bench.fit(library, Job { part, inner: none }, area.extent))
+    )
     :split(axis, children) => for at, slice in divide(area, axis, children) {
-      @arrange(library, children[at], slice, edit placements)
+      arrange(children[at], slice, library, edit bench, edit placements)
+    }
+    :enclosed(part, inner) => {
+      fit = enclose(part, inner, area.extent, library, edit bench)
+      placements.push(area.placement(part, fit))
+      arrange(inner, area.room(library.room(part), fit), library, edit bench, edit placements)
     }
   }
+}
+
+// Fits an enclosing part around whichever of the inner needs leaves it the most to spare. If none
+// fits, it's the inside that goes short.
+fn enclose(
+  part: Size,
+  inner: Node,
+  extent: Extent,
+  library: Library,
+  edit bench: Workbench,
+) -> Fit {
+  var best = inner.needs[0], best_spare = Int.min_value(), excess = Extent { width: 0, height: 0 }
+  for need in inner.needs {
+    for outer in bench.needs(library, Job { part, inner: need }) {
+      spare = min(extent.width - outer.width, extent.height - outer.height)
+      if spare > best_spare {
+        (best, best_spare) = (need, spare)
+        excess = Extent {
+          width: max(outer.width - extent.width, 0),
+          height: max(outer.height - extent.height, 0),
+        }
+      }
+    }
+  }
+
+  granted = Extent {
+    width: max(best.width - excess.width, 1),
+    height: max(best.height - excess.height, 1),
+  }
+
+  bench.fit(library, Job { part, inner: granted }, extent)
 }
 
 // Returns an area for each child. If they can't all have what they need, the blanks between them
@@ -179,4 +182,17 @@ fn Area.slice(self, axis: Axis, start: Int, length: Int) -> Area {
     :across => Area { ..self, left: @left + start, extent: Extent { ..@extent, width: length } }
     :down => Area { ..self, top: @top + start, extent: Extent { ..@extent, height: length } }
   }
+}
+
+// Returns where an enclosing part's room is, when the part fills this area.
+fn Area.room(self, room: Segment, fit: Fit) -> Area {
+  left = Int(fit.snapping.columns[room.low(:across)])
+  top = Int(fit.snapping.rows[room.low(:down)])
+  width = fit.snapping.columns[room.high(:across)] - left + 1
+  height = fit.snapping.rows[room.high(:down)] - top + 1
+  Area { left: @left + left, top: @top + top, extent: Extent { width, height } }
+}
+
+fn Area.placement(self, part: Size, fit: Fit) -> Placement {
+  Placement { part, left: @left, top: @top, snapping: fit.snapping, is_forced: fit.is_forced }
 }

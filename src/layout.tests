@@ -1,19 +1,32 @@
 import ./description
+import ./geometry { Point }
 import ./ink { row_text }
 import ./samples { Scribble, scribbled, strokes_of }
+import ./source { Part }
 
+const box = "0,0 100,0 100,100 0,100 0,0"
+
+fn room(left: Int, top: Int, right: Int, bottom: Int) -> Segment {
+  Segment { start: Point { x: left, y: top }, end: Point { x: right, y: bottom } }
+}
+
+// Every part that has a room takes ⿴.
 fn glyph_of(parts: [Part], written: Str, size: GlyphSize) -> Glyph {
-  names = Map.of_pairs(List.filled_by(parts.size, at => (copy parts[at].name, Size(at))))
+  var names = Map<Text, description.Known>(), bench = Workbench()
+  for number, part in parts {
+    names[part.name] = description.Known { number, operator: '⿴' }
+  }
+
   described = description.parse(written, names) catch e { panic("{e.message}") }
-  var workbench = Workbench()
-  workbench.glyphs(Library(parts), described, [size])[0]
+  glyphs(described, [size], Library(parts), edit bench)[0]
 }
 
 fn sample(written: Str, size: GlyphSize) -> Glyph {
   parts = [
     Part { name: "日", strokes: strokes_of(samples.sun) },
-    Part { name: "口", strokes: strokes_of("0,0 100,0 100,100 0,100 0,0") },
+    Part { name: "口", strokes: strokes_of(box), room: room(25, 25, 75, 75) },
     Part { name: "丶", strokes: strokes_of("45,45; 55,55") },
+    Part { name: "丿", strokes: strokes_of("100,0 0,100"), room: room(60, 60, 100, 100) },
   ]
 
   glyph_of(parts, written, size)
@@ -37,6 +50,17 @@ test "the denser part gets more rows" {
 test "a size is flagged exactly when the parts can't fit" (size: GlyphSize) {
   expect sample("⿳日口日", size).is_flagged() == (size < 5 + 1 + 3 + 1 + 5)
   expect sample("⿰⿱日日⿲口口口", size).is_flagged() == (size < 4 * 3 + 3)
+}
+
+test "a room grows to hold what's in it" (size: GlyphSize) {
+  expect sample("⿴口⿱日日", size).is_flagged() == (size < 2 + 5 + 1 + 5 + 2)
+  expect sample("⿰日⿴口⿴口日", size).is_flagged() == (size < 3 + 1 + 4 + 3 + 4)
+}
+
+test "what's enclosed keeps clear of walls and slants" {
+  expect picture(sample("⿴口口", 7)) == "####### #.....# #.###.# #.#.#.# #.###.# #.....# #######"
+  expect picture(sample("⿴丿口", 8))
+    == ".......# ......#. .....#.. ....#... ...#.... ..#..### .#...#.# #....###"
 }
 
 test "a part turns to suit its box" {

@@ -3,9 +3,10 @@ import cli
 import io
 import printf
 import ./description { Problem }
+import ./fitting { Library, Workbench }
 import ./glyph { GlyphSize }
 import ./ink { row_text }
-import ./layout { Library, Workbench }
+import ./layout
 import ./source { Mistakes, Source }
 import ./wording
 
@@ -46,13 +47,13 @@ fn read_source(files: Files) -> Source fails Failure {
 
 fn show(written: Str, files: Files, sizes: [GlyphSize]) -> Outcome fails Failure {
   input = read_source(files)
-  described = description.parse(written, input.part_numbers) catch e {
+  described = description.parse(written, input.names) catch e {
     fail Failure { outcome: :bad_input, messages: [e.message] }
   }
 
   library = Library(input.parts)
-  var workbench = Workbench()
-  glyphs = workbench.glyphs(library, described, sizes)
+  var bench = Workbench()
+  glyphs = layout.glyphs(described, sizes, library, edit bench)
   for glyph in glyphs {
     size = glyph.rows.size
     reasons = printf.replace_control_chars(wording.reasons(glyph, input.parts, library.shapes))

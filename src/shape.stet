@@ -57,11 +57,11 @@ pub fn Shape.new(take component: Component) -> Shape {
   }
 
   for line in component.lines {
-    if not is_dot(line, component) { rulers.keep_outline(line) }
+    if not line.is_room and not is_dot(line, component) { rulers.keep_outline(line) }
   }
 
   for pair in component.separate {
-    rulers.keep_apart(component.lines[pair.first].segment, component.lines[pair.second].segment)
+    rulers.keep_apart(component.lines[pair.first], component.lines[pair.second])
   }
 
   Shape { component, rulers }
@@ -88,24 +88,26 @@ fn Rulers.keep_distinct(edit self, axis: Axis, a: Point, b: Point) {
   if gap_between(a.on(axis), b.on(axis), 1) is some(gap) { @keep(axis, gap) }
 }
 
-// Adds the gap between two separate segments, if there's no choice about it. The search settles
+// Adds the gap between two separate lines, if there's no choice about it. The search settles
 // the other pairs, where the best way to part them depends on the room that there is.
-fn Rulers.keep_apart(edit self, a: Segment, b: Segment) {
+fn Rulers.keep_apart(edit self, first: Line, second: Line) {
+  (a, b) = (first.segment, second.segment)
   (axis, gap) = match (clearance(a, b, :across), clearance(a, b, :down)) {
     (some(gap), none) => (Axis.across, gap)
     (none, some(gap)) => (Axis.down, gap)
     else => return
   }
 
-  if confronts(a, b, axis) or confronts(b, a, axis) { @keep(axis, gap) }
+  if confronts(a, second, axis) or confronts(b, first, axis) { @keep(axis, gap) }
 }
 
-// Whether the end of `a` that's nearest to `b` along this axis lies straight across from it, and
-// `b` is square to the axis.
-fn confronts(a: Segment, b: Segment, axis: Axis) -> Bool {
+// Whether the end of `a` that's nearest to `line` along this axis lies straight across from it, and
+// `line` has a flat side there.
+fn confronts(a: Segment, line: Line, axis: Axis) -> Bool {
+  b = line.segment
   other = axis.other()
   nearest = if a.high(axis) < b.low(axis) { a.high(axis) } else { a.low(axis) }
-  b.extent(axis) == 0
+  (line.is_room or b.extent(axis) == 0)
     and (a.extent(axis) == 0
       or [a.start, a.end].any(
         end => end.on(axis) == nearest and b.low(other) <= end.on(other) <= b.high(other)
@@ -142,12 +144,9 @@ pub fn Shape.draw(
     for next in step..line.path.size by step {
       from = line.path[next - step]
       to = line.path[next]
-      ink.add_line(
-        left + snapping.columns[from.x],
-        top + snapping.rows[from.y],
-        left + snapping.columns[to.x],
-        top + snapping.rows[to.y],
-      )
+      (x0, y0) = (left + snapping.columns[from.x], top + snapping.rows[from.y])
+      (x1, y1) = (left + snapping.columns[to.x], top + snapping.rows[to.y])
+      if line.is_room { ink.add_rectangle(x0, y0, x1, y1) } else { ink.add_line(x0, y0, x1, y1) }
     }
   }
 

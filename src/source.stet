@@ -1,17 +1,18 @@
 // Reads the volunteers' files of components and characters. README.md has the format.
-import ./component { Stroke }
-import ./description { Description, Problem }
-import ./geometry { Coordinate, Point, grid }
+import ./component { Stroke, segments }
+import ./description { Description, Known, Problem }
+import ./geometry { Coordinate, Point, Segment, grid }
 
 pub data File { name: Text, text: Text }
 
-pub data Part { name: Text, strokes: List<Stroke> }
+// `room` is a diagonal of the rectangle that holds what the part encloses.
+pub data Part { name: Text, strokes: List<Stroke>, room: Segment? = none }
 
 pub data Character { code: Char, written: Text, description: Description }
 
 pub data Source {
   parts: List<Part>,
-  part_numbers: Map<Text, Size>,
+  names: Map<Text, Known>,
   // These are in the order of their codes.
   characters: List<Character>,
 }
@@ -24,7 +25,7 @@ data Position { file: Size, line: Int }
 // What the lines have said so far. Descriptions are read last, so a part can follow its uses.
 type Reader {
   parts: List<Part> = [],
-  part_numbers: Map<Text, Size> = Map(),
+  names: Map<Text, Known> = Map(),
   part_positions: List<Position> = [],
   is_in_part: Bool = false,
   characters: Map<Char, (Position, Text)> = Map(),
@@ -53,7 +54,7 @@ pub fn parse(files: [File]) -> Source fails Mistakes {
 
   var characters = List<Character>()
   for code, (position, written) in reader.characters {
-    described = description.parse(written, reader.part_numbers) catch problem {
+    described = description.parse(written, reader.names) catch problem {
       messages.push("{position.text(files)}: {problem.message}")
       continue
     }
@@ -63,7 +64,7 @@ pub fn parse(files: [File]) -> Source fails Mistakes {
 
   if not messages.is_empty() { fail Mistakes { messages } }
   characters.sort_by_int(character => Int(character.code))
-  Source { parts: reader.parts, part_numbers: reader.part_numbers, characters }
+  Source { parts: reader.parts, names: reader.names, characters }
 }
 
 pub fn code_text(code: Char) -> Text { "U+{Int(code).hex(4).upper_ascii()}" }
@@ -85,8 +86,9 @@ fn Reader.read_line(edit self, line: Str, position: Position, files: [File]) {
 
       @parts[@parts.size - 1].strokes.push(words[1..].map(word => parse_point(word)))
     }
+    ["room", ..] => @add_room(words[1..])
     ["char", ..] => @add_character(words[1..], position, files)
-    else => fail Problem { message: "expected part, stroke or char, but found {words[0]}" }
+    else => fail Problem { message: "expected part, stroke, room or char, but found {words[0]}" }
   }
 }
 
@@ -101,11 +103,32 @@ fn Reader.start_part(edit self, words: [Str], position: Position, files: [File])
     fail Problem { message: "a name can't have a brace or an operator in it" }
   }
 
-  if @part_numbers.get(name) is some(first) {
-    fail Problem { message: "{name} is already drawn at {@part_positions[first].text(files)}" }
+  if @names.get(name) is some(first) {
+    fail Problem {
+      message: "{name} is already drawn at {@part_positions[first.number].text(files)}",
+    }
   }
 
-  @part_numbers[name] = @parts.size - 1
+  @names[name] = Known { number: @parts.size - 1, operator: none }
+}
+
+fn Reader.add_room(edit self, words: [Str]) {
+  if not @is_in_part { fail Problem { message: "a room has to follow a part" } }
+  [symbol, start, end] = words else fail Problem {
+    message: "expected an operator and two corners, as in: room ⿴ 20,20 80,80",
+  }
+
+  operator = description.enclosing_operator(symbol)
+    else fail Problem { message: "{symbol} isn't an operator that encloses" }
+  room = Segment { start: parse_point(start), end: parse_point(end) }
+  if not room.is_slanted() {
+    fail Problem { message: "a room needs a width and a height" }
+  }
+
+  edit part = @parts[@parts.size - 1]
+  if part.room is not none { fail Problem { message: "{part.name} already has a room" } }
+  part.room = room
+  if edit @names.get(part.name) is some(known) { known.operator = operator }
 }
 
 fn Reader.add_character(edit self, words: [Str], position: Position, files: [File]) {
@@ -123,6 +146,12 @@ fn Reader.add_character(edit self, words: [Str], position: Position, files: [Fil
 
 fn check_part(part: Part) {
   if part.strokes.is_empty() { fail Problem { message: "{part.name} has no strokes" } }
+  room = part.room else return
+  for at, stroke in part.strokes {
+    if segments(stroke).any(segment => segment.meets_rectangle(room)) {
+      fail Problem { message: "stroke {at + 1} of {part.name} runs into its room" }
+    }
+  }
 }
 
 fn parse_code(word: Str) -> Char? {

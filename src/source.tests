@@ -21,7 +21,7 @@ test "every line with a mistake is reported" {
     "f:3: a stroke needs at least one point",
     "f:4: expected x,y with each from 0 to 100, but found 0,101",
     "f:5: expected x,y with each from 0 to 100, but found 5",
-    "f:6: expected part, stroke or char, but found strike",
+    "f:6: expected part, stroke, room or char, but found strike",
   ]
 
   expect mistakes("part 口\nchar 二 ⿱一一\nchar 回 ⿱口") == [
@@ -29,6 +29,17 @@ test "every line with a mistake is reported" {
     "f:2: no part is named 一",
     "f:3: the description needs another part",
   ]
+}
+
+test "a part has at most one room, which is clear of its strokes" {
+  expect mistakes(bar + "room ⿸ 100,100 0,51\nchar 二 ⿸一一") == []
+  expect mistakes(bar + "room ⿸ 20,40 80,60") == ["f:1: stroke 1 of 一 runs into its room"]
+  expect mistakes("part 丶\nstroke 50,50\nroom ⿴ 0,0 90,90")
+    == ["f:1: stroke 1 of 丶 runs into its room"]
+  expect mistakes(bar + "room ⿸ 0,60 90,60") == ["f:3: a room needs a width and a height"]
+  expect mistakes(bar + "room ⿰ 0,60 90,90") == ["f:3: ⿰ isn't an operator that encloses"]
+  expect mistakes(bar + "room ⿸ 0,60 9,90\nroom ⿺ 0,0 9,9") == ["f:4: 一 already has a room"]
+  expect mistakes("room ⿸ 0,60 90,90") == ["f:1: a room has to follow a part"]
 }
 
 test "nothing is defined twice" {
