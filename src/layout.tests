@@ -42,9 +42,9 @@ fn left_edge(glyph: Glyph) -> Text { glyph.rows.map(row => row_text(row, 1)).joi
 test "the denser part gets more rows" {
   expect left_edge(sample("⿱日口", 9)) == "#####.###"
 
-  // The densities are 19 and 10, and there are 15 rows to share.
-  expect left_edge(sample("⿱日口", 16)) == "##########.#####"
-  expect left_edge(sample("⿱口日", 16)) == "#####.##########"
+  // The densities are 25 and 16, and there are 15 rows to share.
+  expect left_edge(sample("⿱日口", 16)) == "#########.######"
+  expect left_edge(sample("⿱口日", 16)) == "######.#########"
 }
 
 test "a size is flagged exactly when the parts can't fit" (size: GlyphSize) {

@@ -8,6 +8,10 @@ import ./ruler { Gap, Places, Ruler }
 // A stroke of one line that's no longer than this on either axis may shrink to a single pixel.
 const dot_length = 20
 
+// A joined slant that covers this much of an axis needs three pixels of it. In two, the legs of 木
+// would merge with its trunk into a blot.
+const sweep_length = 50
+
 // A size in pixels.
 pub data Extent { width: Int, height: Int }
 
@@ -56,8 +60,13 @@ pub fn Shape.new(take component: Component) -> Shape {
     down: Ruler(points.map(point => point.y)),
   }
 
-  for line in component.lines {
-    if not line.is_room and not is_dot(line, component) { rulers.keep_outline(line) }
+  var is_joined = List.filled(component.lines.size, false)
+  for pair in component.joined {
+    (is_joined[pair.first], is_joined[pair.second]) = (true, true)
+  }
+
+  for at, line in component.lines {
+    if not line.is_room and not is_dot(line, component) { rulers.keep_outline(line, is_joined[at]) }
   }
 
   for pair in component.separate {
@@ -75,17 +84,20 @@ fn is_dot(line: Line, component: Component) -> Bool {
 
 // A line keeps some length, a slanted one stays slanted, and an end that goes past a joint still
 // does. That last is all that tells 土 from 工.
-fn Rulers.keep_outline(edit self, line: Line) {
+fn Rulers.keep_outline(edit self, line: Line, is_joined: Bool) {
   segment = line.segment
-  for axis in Axis.all { @keep_distinct(axis, segment.start, segment.end) }
+  for axis in Axis.all {
+    is_sweep = is_joined and segment.is_slanted() and segment.extent(axis) >= sweep_length
+    @keep_between(axis, segment.start, segment.end, if is_sweep { 2 } else { 1 })
+  }
 
   longer: Axis = if segment.extent(:across) >= segment.extent(:down) { :across } else { :down }
-  @keep_distinct(longer, segment.start, line.path[1])
-  @keep_distinct(longer, segment.end, line.path[line.path.size - 2])
+  @keep_between(longer, segment.start, line.path[1], 1)
+  @keep_between(longer, segment.end, line.path[line.path.size - 2], 1)
 }
 
-fn Rulers.keep_distinct(edit self, axis: Axis, a: Point, b: Point) {
-  if gap_between(a.on(axis), b.on(axis), 1) is some(gap) { @keep(axis, gap) }
+fn Rulers.keep_between(edit self, axis: Axis, a: Point, b: Point, pixels: Int) {
+  if gap_between(a.on(axis), b.on(axis), pixels) is some(gap) { @keep(axis, gap) }
 }
 
 // Adds the gap between two separate lines, if there's no choice about it. The search settles

@@ -24,6 +24,7 @@ test "a shape needs a blank between bars, and a pixel for each end that sticks o
   expect least("0,5 100,5; 50,0 50,100; 0,100 100,100") == (3, 4)  // 土
   expect least("40,40 60,60") == (1, 1)
   expect least("0,0 100,10") == (2, 2)
+  expect least(samples.tree) == (5, 4)
 }
 
 test "crowded bars are spread, and slants stay on their joints" {
