@@ -1,12 +1,15 @@
 // The command line, and all reading and writing of files.
 import cli
+import cores
 import io
 import printf
 import ./description { Problem }
 import ./fitting { Library, Workbench }
+import ./font { Font }
 import ./glyph { GlyphSize }
 import ./ink { row_text }
 import ./layout
+import ./pack
 import ./source { Mistakes, Source }
 import ./wording
 
@@ -19,11 +22,17 @@ data Options {
 }
 
 type Command =
+  | build(files: Files, Build)  // write the packed glyphs, and list those that are flagged
   | show(description: Text, files: Files)  // draw one description, such as ⿰木木, in the terminal
+
+data Build {
+  out: cli.File,  // the folder for glyphs.bin
+}
 
 type Files = List<cli.File> where it.size > 0
 
 Options is cli.Cli { sizes as "-s --size", command as "COMMAND" }
+Build is cli.Cli { out as "-o --out FOLDER" }
 
 table Outcome | exit_code: u8 {
   clean       | 0
@@ -43,6 +52,39 @@ fn read_source(files: Files) -> Source fails Failure {
   }
 
   source.parse(texts) catch e { fail Failure { outcome: :bad_input, messages: e.messages } }
+}
+
+fn build(files: Files, folder: Path, sizes: [GlyphSize]) -> Outcome fails Failure {
+  built = font.build(read_source(files), sizes, cores.count())
+  save(built, folder, files) catch io.Error(e) {
+    fail Failure { outcome: :lost_output, messages: ["{e}"] }
+  }
+
+  for entry in built.entries {
+    for at, glyph in entry.glyphs {
+      if not glyph.is_flagged() { continue }
+      line = "{source.code_text(entry.code)} {entry.written} at {sizes[at]} px: {entry.reasons[at]}"
+      Console.print(printf.replace_control_chars(line))
+    }
+  }
+
+  flagged = built.flagged_count()
+  io.print_error(
+    "{(built.entries.size * sizes.size).with_noun("glyph", "glyphs")} built, {flagged.with_commas()} flagged"
+  )
+  if flagged > 0 { :flagged } else { :clean }
+}
+
+fn save(built: Font, folder: Path, inputs: Files) {
+  glyphs: Path = "{folder}/glyphs.bin"
+  for input in inputs {
+    if io.is_same_file(input.path(), glyphs) {
+      fail Failure { outcome: :bad_input, messages: ["the output would replace {input.text()}"] }
+    }
+  }
+
+  io.make_folders(folder)
+  io.save(glyphs, pack.pack(built))
 }
 
 fn show(written: Str, files: Files, sizes: [GlyphSize]) -> Outcome fails Failure {
@@ -72,6 +114,7 @@ fn run(options: Options) -> Outcome fails Failure {
   var sizes = if options.sizes.is_empty() { default_sizes } else { options.sizes.sorted() }
   sizes.dedup()
   match options.command {
+    :build(files, to) => build(files, to.out.path(), sizes)
     :show(written, files) => show(written, files, sizes)
   }
 }

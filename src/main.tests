@@ -1,5 +1,7 @@
 // These tests run the real main on a simulated machine.
-import server/scenarios { CommandResult, run_command }
+import server/scenarios {
+  CommandResult, check_all_or_nothing, read_file_bytes, run_command, write_file,
+}
 
 const parts = """
   part 二
@@ -11,7 +13,12 @@ const parts = """
   """
 
 fn with_tool(scene: fn()) {
-  scenarios.run(main, autostart: false, files: [("parts", parts)], scene)
+  scenarios.run(
+    main,
+    autostart: false,
+    files: [("parts", parts), ("chars", "char 二 二\nchar U+E000 ⿱十二")],
+    scene,
+  )
 }
 
 fn refusal(message: Str) -> CommandResult {
@@ -38,5 +45,46 @@ test "bad input is refused with 2" with scenarios {
     expect run_command("show 十 parts -s 0").exit_code == 2
     expect run_command("show 十 parts -s 65").exit_code == 2
     expect run_command("show 十").exit_code == 2
+  })
+}
+
+test "build lists each flagged glyph, and exits with 1 if there are any" with scenarios {
+  with_tool(() => {
+    expect run_command("build parts chars -o out")
+      == CommandResult { stderr: "6 glyphs built, 0 flagged\n" }
+    expect read_file_bytes("out/glyphs.bin")?.size == 9 + 3 + 2 * (4 + 25 + 33 + 73)
+    expect run_command("build parts chars -o out -s 6 -s 7") == CommandResult {
+      exit_code: 1,
+      stdout: "U+E000 ⿱十二 at 6 px: 二 touches another part\n",
+      stderr: "4 glyphs built, 1 flagged\n",
+    }
+
+    expect run_command("build parts -o out")
+      == CommandResult { stderr: "0 glyphs built, 0 flagged\n" }
+  })
+}
+
+test "a mistake leaves the last build as it was" with scenarios {
+  with_tool(() => {
+    expect run_command("build parts chars -o out").exit_code == 0
+    before = read_file_bytes("out/glyphs.bin")
+    write_file("chars", "char 二 二\nchar 汁 ⿰氵十")
+    expect run_command("build parts chars -o out") == refusal("chars:2: no part is named 氵")
+    expect read_file_bytes("out/glyphs.bin") == before
+  })
+}
+
+test "build never replaces an input, and exits with 3 if it can't save" with scenarios {
+  with_tool(() => {
+    write_file("glyphs.bin", parts)
+    expect run_command("build glyphs.bin -o .") == refusal("the output would replace glyphs.bin")
+    expect run_command("build parts -o chars").exit_code == 3
+  })
+}
+
+test "whatever fails, the glyphs are the old ones or the new ones" with scenarios {
+  with_tool(() => {
+    expect run_command("build parts chars -o out -s 8").exit_code == 0
+    check_all_or_nothing("build parts chars -o out -s 9")
   })
 }

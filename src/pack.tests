@@ -1,0 +1,44 @@
+import ./font
+import ./glyph { GlyphSize }
+import ./source { File }
+
+const text = """
+  part L
+    stroke 0,0 0,100 100,100
+  char U+20000 ⿰LL
+  char L L
+  """
+
+fn font_of(sizes: [GlyphSize]) -> Font {
+  font.build(source.parse([File { name: "f", text }]), sizes, 1)
+}
+
+test "the format, worked by hand" {
+  header: List<u8> = ['R', 'C', 'G', '1', 2, 0, 0, 0, 1, 4]
+  codes: List<u8> = [0x4c, 0, 0, 0, 0, 0, 2, 0]
+  clean: List<u8> = [0, 0x80, 0x80, 0x80, 0xf0]
+  flagged: List<u8> = [1, 0xa0, 0xa0, 0xa0, 0xf0]
+  expect pack(font_of([4])) == header + codes + clean + flagged
+}
+
+test "every pixel and flag can be read back" (first: GlyphSize, second: GlyphSize) {
+  built = font_of([first, second])
+  bytes = pack(built)
+  var at = 9 + 2 + 2 * 4
+  for number, size in built.sizes {
+    for entry in built.entries {
+      glyph = entry.glyphs[number]
+      expect bytes[at] == Int(glyph.is_flagged())
+      at += 1
+      for row in glyph.rows {
+        for x in 0..size.round_up(8) {
+          expect u64((bytes[at + x / 8] >> (7 - x % 8)) & 1) == (row >> x) & 1
+        }
+
+        at += size.ceil_div(8)
+      }
+    }
+  }
+
+  expect at == bytes.size
+}
