@@ -35,3 +35,8 @@ pub fn build(source: Source, sizes: [GlyphSize], workers: Int) -> Font {
 pub fn Font.flagged_count(self) -> Int {
   @entries.sum(entry => entry.glyphs.count(glyph => glyph.is_flagged()))
 }
+
+pub fn Font.summary(self) -> Text {
+  glyphs = (@entries.size * @sizes.size).with_noun("glyph", "glyphs")
+  "{glyphs} built, {@flagged_count().with_commas()} flagged"
+}

@@ -10,6 +10,7 @@ import ./glyph { GlyphSize }
 import ./ink { row_text }
 import ./layout
 import ./pack
+import ./sheet
 import ./source { Mistakes, Source }
 import ./wording
 
@@ -17,16 +18,16 @@ const default_sizes: List<GlyphSize> = [12, 16, 24]
 
 // Builds small bitmaps of Chinese characters from their components.
 data Options {
-  sizes: List<GlyphSize>,  // a size in pixels, up to 64; repeat it for more (default: 12, 16, 24)
+  sizes: List<GlyphSize>,  // a size in pixels, in place of 12, 16 and 24
   command: Command,
 }
 
 type Command =
-  | build(files: Files, Build)  // write the packed glyphs, and list those that are flagged
+  | build(files: Files, Build)  // write the packed glyphs and a proof sheet, and list the flags
   | show(description: Text, files: Files)  // draw one description, such as ⿰木木, in the terminal
 
 data Build {
-  out: cli.File,  // the folder for glyphs.bin
+  out: cli.File,  // the folder for glyphs.bin and proof.html
 }
 
 type Files = List<cli.File> where it.size > 0
@@ -55,6 +56,10 @@ fn read_source(files: Files) -> Source fails Failure {
 }
 
 fn build(files: Files, folder: Path, sizes: [GlyphSize]) -> Outcome fails Failure {
+  // No file is changed until all of the input has been read without a mistake.
+  claim before save(_, _, _) { source.parse returned _ }
+  claim never uses files except [files.read, save]
+
   built = font.build(read_source(files), sizes, cores.count())
   save(built, folder, files) catch io.Error(e) {
     fail Failure { outcome: :lost_output, messages: ["{e}"] }
@@ -68,23 +73,29 @@ fn build(files: Files, folder: Path, sizes: [GlyphSize]) -> Outcome fails Failur
     }
   }
 
-  flagged = built.flagged_count()
-  io.print_error(
-    "{(built.entries.size * sizes.size).with_noun("glyph", "glyphs")} built, {flagged.with_commas()} flagged"
-  )
-  if flagged > 0 { :flagged } else { :clean }
+  io.print_error(built.summary())
+  if built.flagged_count() > 0 { :flagged } else { :clean }
 }
 
 fn save(built: Font, folder: Path, inputs: Files) {
+  // The old sheet goes first, so that a failure never leaves it to vouch for the new glyphs.
+  claim before io.save(_, _) { io.remove returned _ }
+  claim before io.save_with(_) { io.save returned _ }
+
   glyphs: Path = "{folder}/glyphs.bin"
+  proof_sheet: Path = "{folder}/proof.html"
   for input in inputs {
-    if io.is_same_file(input.path(), glyphs) {
+    if io.is_same_file(input.path(), glyphs) or io.is_same_file(input.path(), proof_sheet) {
       fail Failure { outcome: :bad_input, messages: ["the output would replace {input.text()}"] }
     }
   }
 
+  // Without the lock, two builds could leave the glyphs of one beside the sheet of the other.
   io.make_folders(folder)
+  _lock = io.lock("{folder}/")
+  io.remove(proof_sheet)
   io.save(glyphs, pack.pack(built))
+  io.save_with(proof_sheet, add => sheet.write(built, add))
 }
 
 fn show(written: Str, files: Files, sizes: [GlyphSize]) -> Outcome fails Failure {

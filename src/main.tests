@@ -1,6 +1,6 @@
 // These tests run the real main on a simulated machine.
 import server/scenarios {
-  CommandResult, check_all_or_nothing, read_file_bytes, run_command, write_file,
+  CommandResult, check_all_or_nothing, check_concurrent, read_file_bytes, run_command, write_file,
 }
 
 const parts = """
@@ -85,6 +85,12 @@ test "build never replaces an input, and exits with 3 if it can't save" with sce
 test "whatever fails, the glyphs are the old ones or the new ones" with scenarios {
   with_tool(() => {
     expect run_command("build parts chars -o out -s 8").exit_code == 0
-    check_all_or_nothing("build parts chars -o out -s 9")
+    check_all_or_nothing("build parts chars -o out -s 9", ignored_files: ["out/proof.html"])
   })
+}
+
+test "two builds at once leave the files of one of them" with scenarios {
+  with_tool(
+    () => check_concurrent("build parts chars -o out -s 8", "build parts chars -o out -s 9")
+  )
 }

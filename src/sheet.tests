@@ -1,0 +1,38 @@
+import ./font
+import ./source { File }
+
+fn page(text: Str, size: Int) -> Text {
+  var bytes = List<u8>()
+  write(
+    font.build(source.parse([File { name: "f", text }]), [size], 1),
+    piece => bytes.extend(piece),
+  )
+  bytes.into_text() else panic("the page is UTF-8")
+}
+
+test "a path has exactly the pixels of its rows" (rows: List<u64>) {
+  var drawn = List.filled(rows.size, u64(0))
+  for run in path(rows).split('M').list()[1..] {
+    [some(x), some(y), some(length)] =
+      run.replace("h", " ").words().map(word => word.to_int()) else panic("not a run")
+    for column in x..x + length { drawn[y] ^= u64(1) << column }
+  }
+
+  expect drawn == rows
+}
+
+expect path([u64.max_value(), 0, 0b1101]) == "M0 0h64M0 2h1M2 2h2"
+
+test "a flagged glyph has its reason and its lines in red, and a clean one has neither" {
+  two = "part 二\nstroke 0,0 100,0\nstroke 0,100 100,100\nchar 二 二"
+  expect page(two, 2).contains("<path class='blamed' d='M0 0h2M0 1h2'/>")
+  expect page(two, 2).contains("2 px, flagged: strokes 1 and 2 of 二 touch")
+  expect page(two, 2).contains("1 glyph built, 1 flagged")
+  expect page(two, 3).contains("d='M0 0h3M0 2h3'/></svg>")
+  expect not page(two, 3).contains("px, flagged")
+}
+
+test "a part's name can't add markup" {
+  sheet = page("part <script>\nstroke 0,0\nstroke 0,0\nchar A \{<script>}", 8)
+  expect sheet.contains("stroke 1 of &lt;script&gt; is hidden") and not sheet.contains("<script>")
+}
