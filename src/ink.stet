@@ -9,6 +9,9 @@ type Edge = Int where 0 <= it <= max_size
 
 // Only the rows in top..bottom have ink, so work on a short line skips the others.
 pub type Ink { rows: [u64; max_size] = [u64(0); max_size], top: Edge = max_size, bottom: Edge = 0 }
+  claim every y in 0..max_size {
+    if y < @top or y >= @bottom { @rows[y] == 0 }
+  }
 
 pub fn Ink.new() -> Ink { Ink {} }
 
@@ -24,12 +27,16 @@ pub fn Ink.is_within(self, size: Edge) -> Bool {
 }
 
 pub fn Ink.clear(edit self) {
+  claim every y in 0..max_size { @row(y) == 0 }
+
   for y in @top..@bottom { @rows[y] = 0 }
   @top = max_size
   @bottom = 0
 }
 
 pub fn Ink.add(edit self, other: Ink) {
+  claim every y in 0..max_size { @row(y) == (old self).row(y) | other.row(y) }
+
   @top = min(@top, other.top)
   @bottom = max(@bottom, other.bottom)
   for y in other.top..other.bottom { @rows[y] |= other.rows[y] }
@@ -37,6 +44,10 @@ pub fn Ink.add(edit self, other: Ink) {
 
 // Adds the pixels that `first` and `second` share.
 pub fn Ink.add_shared(edit self, first: Ink, second: Ink) {
+  claim every y in 0..max_size {
+    @row(y) == (old self).row(y) | (first.row(y) & second.row(y))
+  }
+
   @top = min(@top, first.top)
   @bottom = max(@bottom, first.bottom)
   for y in first.top..first.bottom { @rows[y] |= first.rows[y] & second.rows[y] }
@@ -50,19 +61,23 @@ pub fn Ink.add_rectangle(edit self, x0: Pixel, y0: Pixel, x1: Pixel, y1: Pixel) 
   for y in min(y0, y1)..max(y0, y1) + 1 { @rows[y] |= columns }
 }
 
+fn Ink.add_pixel(edit self, x: Pixel, y: Pixel) {
+  @top = min(@top, y)
+  @bottom = max(@bottom, y + 1)
+  @rows[y] |= u64(1) << x
+}
+
 // Draws a line that's one pixel thick and includes both ends. Ties are rounded the same way in
 // every direction, so that the two legs of 木 are mirror images.
 pub fn Ink.add_line(edit self, x0: Pixel, y0: Pixel, x1: Pixel, y1: Pixel) {
   if x0 == x1 or y0 == y1 { return @add_rectangle(x0, y0, x1, y1) }
 
-  @top = min(@top, min(y0, y1))
-  @bottom = max(@bottom, max(y0, y1) + 1)
   width = (x1 - x0).abs()
   height = (y1 - y0).abs()
   steps = max(width, height)
   var x: Int = x0, y: Int = y0, x_error = steps, y_error = steps
   for _ in 0..=steps {
-    @rows[y] |= u64(1) << x
+    @add_pixel(x, y)
     x_error += 2 * width
     if x_error >= 2 * steps {
       x_error -= 2 * steps
@@ -79,6 +94,8 @@ pub fn Ink.add_line(edit self, x0: Pixel, y0: Pixel, x1: Pixel, y1: Pixel) {
 
 // Whether the two share a pixel.
 pub fn Ink.overlaps(self, other: Ink) -> Bool {
+  claim result == any y in 0..max_size { @row(y) & other.row(y) != 0 }
+
   for y in max(@top, other.top)..min(@bottom, other.bottom) {
     if @rows[y] & other.rows[y] != 0 { return true }
   }
@@ -88,6 +105,8 @@ pub fn Ink.overlaps(self, other: Ink) -> Bool {
 
 // Whether this has a pixel that `other` lacks.
 pub fn Ink.sticks_out_of(self, other: Ink) -> Bool {
+  claim result == any y in 0..max_size { @row(y) & ~other.row(y) != 0 }
+
   for y in @top..@bottom {
     if @rows[y] & ~other.rows[y] != 0 { return true }
   }
@@ -97,12 +116,32 @@ pub fn Ink.sticks_out_of(self, other: Ink) -> Bool {
 
 // Whether a pixel of this is on or next to one of `other`, even if only at a corner.
 pub fn Ink.touches(self, other: Ink) -> Bool {
+  claim result == are_touching(self, other)
+
   for y in max(@top, other.top - 1)..min(@bottom, other.bottom + 1) {
     near = other.rows[max(y - 1, 0)] | other.rows[y] | other.rows[min(y + 1, max_size - 1)]
-    if @rows[y] & (near | (near <<% 1) | (near >> 1)) != 0 { return true }
+    if is_near(@rows[y], near) { return true }
   }
 
   false
+}
+
+// Whether the two have pixels whose rows and columns each differ by at most one.
+pub spec fn are_touching(a: Ink, b: Ink) -> Bool {
+  any y in 0..max_size {
+    any other_y in 0..max_size {
+      -1 <= y - other_y <= 1 and rows_touch(a.row(y), b.row(other_y))
+    }
+  }
+}
+
+spec fn rows_touch(a: u64, b: u64) -> Bool {
+  any x in 0..64 {
+    (a >> x) & 1 == 1
+      and ((b >> x) & 1 == 1
+        or x > 0 and (b >> (x - 1)) & 1 == 1
+        or x < 63 and (b >> (x + 1)) & 1 == 1)
+  }
 }
 
 // Whether some row or column has a pixel that's blank in this, with `first` on one side of it and
@@ -125,6 +164,12 @@ pub fn Ink.has_blank_between(self, first: Ink, second: Ink) -> Bool {
   }
 
   false
+}
+
+fn is_near(a: u64, b: u64) -> Bool {
+  claim result == rows_touch(a, b) by bits
+
+  a & (b | (b <<% 1) | (b >> 1)) != 0
 }
 
 // The columns that have some of the row's ink to their left.

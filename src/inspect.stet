@@ -1,7 +1,7 @@
 // Judges a drawn component by its pixels alone. The code that places strokes only proposes a
 // drawing, and this decides whether it keeps the rules.
 import ./component { Component, Pair }
-import ./ink { Ink }
+import ./ink { Ink, are_touching }
 
 pub type Fault =
   | hidden(Size)     // This stroke has no pixel of its own.
@@ -14,6 +14,15 @@ pub data Inspection { ink: Ink, faults: List<Fault> }
 // `lines` has the pixels of each of the component's lines. The worst faults come first.
 pub fn inspect(component: Component, lines: [Ink]) -> Inspection {
   require lines.size == component.lines.size
+
+  // If it finds no fault, joined lines share a pixel, and separate lines don't touch.
+  claim if result.faults.is_empty() {
+    every pair in component.joined { lines[pair.first].overlaps(lines[pair.second]) }
+  }
+
+  claim if result.faults.is_empty() {
+    every pair in component.separate { not are_touching(lines[pair.first], lines[pair.second]) }
+  }
 
   var ink = Ink(), overdrawn = Ink(), stroke_ink = Ink()
   for stroke in 0..component.stroke_count() {

@@ -8,6 +8,10 @@ pub data Demand { least: Size, weight: Size }
 pub fn share(pixels: Size, demands: [Demand]) -> List<Int> {
   require demands.size > 0, demands.sum(demand => demand.least) <= pixels
 
+  // No demand goes short, and every pixel is given out once.
+  claim result.size == demands.size and result.sum() == pixels
+  claim every at in 0..demands.size { result[at] >= demands[at].least }
+
   var shares = demands.map(demand => Int(demand.least))
   for _ in shares.sum()..pixels {
     var best = 0
