@@ -27,7 +27,7 @@ pub fn Ink.is_within(self, size: Edge) -> Bool {
 }
 
 pub fn Ink.clear(edit self) {
-  claim every y in 0..max_size { @row(y) == 0 }
+  claim every x in 0..max_size, y in 0..max_size { not @has(x, y) }
 
   for y in @top..@bottom { @rows[y] = 0 }
   @top = max_size
@@ -35,7 +35,9 @@ pub fn Ink.clear(edit self) {
 }
 
 pub fn Ink.add(edit self, other: Ink) {
-  claim every y in 0..max_size { @row(y) == (old self).row(y) | other.row(y) }
+  claim every x in 0..max_size, y in 0..max_size {
+    @has(x, y) == ((old self).has(x, y) or other.has(x, y))
+  }
 
   @top = min(@top, other.top)
   @bottom = max(@bottom, other.bottom)
@@ -44,8 +46,8 @@ pub fn Ink.add(edit self, other: Ink) {
 
 // Adds the pixels that `first` and `second` share.
 pub fn Ink.add_shared(edit self, first: Ink, second: Ink) {
-  claim every y in 0..max_size {
-    @row(y) == (old self).row(y) | (first.row(y) & second.row(y))
+  claim every x in 0..max_size, y in 0..max_size {
+    @has(x, y) == ((old self).has(x, y) or first.has(x, y) and second.has(x, y))
   }
 
   @top = min(@top, first.top)
@@ -94,7 +96,7 @@ pub fn Ink.add_line(edit self, x0: Pixel, y0: Pixel, x1: Pixel, y1: Pixel) {
 
 // Whether the two share a pixel.
 pub fn Ink.overlaps(self, other: Ink) -> Bool {
-  claim result == any y in 0..max_size { @row(y) & other.row(y) != 0 }
+  claim result == any y in 0..max_size, x in 0..max_size { @has(x, y) and other.has(x, y) }
 
   for y in max(@top, other.top)..min(@bottom, other.bottom) {
     if @rows[y] & other.rows[y] != 0 { return true }
@@ -105,7 +107,7 @@ pub fn Ink.overlaps(self, other: Ink) -> Bool {
 
 // Whether this has a pixel that `other` lacks.
 pub fn Ink.sticks_out_of(self, other: Ink) -> Bool {
-  claim result == any y in 0..max_size { @row(y) & ~other.row(y) != 0 }
+  claim result == any y in 0..max_size, x in 0..max_size { @has(x, y) and not other.has(x, y) }
 
   for y in @top..@bottom {
     if @rows[y] & ~other.rows[y] != 0 { return true }
@@ -128,10 +130,8 @@ pub fn Ink.touches(self, other: Ink) -> Bool {
 
 // Whether the two have pixels whose rows and columns each differ by at most one.
 pub spec fn are_touching(a: Ink, b: Ink) -> Bool {
-  any y in 0..max_size {
-    any other_y in 0..max_size {
-      -1 <= y - other_y <= 1 and rows_touch(a.row(y), b.row(other_y))
-    }
+  any y in 0..max_size, other_y in 0..max_size {
+    -1 <= y - other_y <= 1 and rows_touch(a.row(y), b.row(other_y))
   }
 }
 

@@ -1,7 +1,7 @@
 // Judges a drawn component by its pixels alone. The code that places strokes only proposes a
 // drawing, and this decides whether it keeps the rules.
 import ./component { Component, Pair }
-import ./ink { Ink, are_touching }
+import ./ink { Ink, are_touching, max_size }
 
 pub type Fault =
   | hidden(Size)     // This stroke has no pixel of its own.
@@ -15,6 +15,15 @@ pub data Inspection { ink: Ink, faults: List<Fault> }
 pub fn inspect(component: Component, lines: [Ink]) -> Inspection {
   require lines.size == component.lines.size
 
+  claim is_union(result.ink, lines, 0, lines.size)
+
+  // If it finds no fault, every stroke can be seen.
+  claim if result.faults.is_empty() {
+    every stroke in 0..component.stroke_count() {
+      has_own_pixel(lines, component.stroke_starts[stroke], component.stroke_starts[stroke + 1])
+    }
+  }
+
   // If it finds no fault, joined lines share a pixel, and separate lines don't touch.
   claim if result.faults.is_empty() {
     every pair in component.joined { lines[pair.first].overlaps(lines[pair.second]) }
@@ -24,17 +33,11 @@ pub fn inspect(component: Component, lines: [Ink]) -> Inspection {
     every pair in component.separate { not are_touching(lines[pair.first], lines[pair.second]) }
   }
 
-  var ink = Ink(), overdrawn = Ink(), stroke_ink = Ink()
-  for stroke in 0..component.stroke_count() {
-    stroke_ink.clear()
-    for line in lines_of(stroke, component, lines) { stroke_ink.add(line) }
-    overdrawn.add_shared(stroke_ink, ink)
-    ink.add(stroke_ink)
-  }
-
+  starts = component.stroke_starts
+  (ink, overdrawn) = combine(starts, lines)
   var faults = List<Fault>()
   for stroke in 0..component.stroke_count() {
-    if not lines_of(stroke, component, lines).any(line => line.sticks_out_of(overdrawn)) {
+    if not is_visible(lines, starts[stroke], starts[stroke + 1], overdrawn) {
       faults.push(:hidden(stroke))
     }
   }
@@ -58,6 +61,68 @@ pub fn inspect(component: Component, lines: [Ink]) -> Inspection {
   Inspection { ink, faults }
 }
 
-fn lines_of(stroke: Size, component: Component, lines: [Ink]) -> [Ink] {
-  lines[component.stroke_starts[stroke]..component.stroke_starts[stroke + 1]]
+// Returns all of the pixels, and those that more than one stroke has.
+fn combine(starts: [Size], lines: [Ink]) -> (Ink, Ink) {
+  require starts.size > 0, starts[0] == 0, starts[starts.size - 1] == lines.size
+
+  claim is_union(result.0, lines, 0, lines.size)
+  claim every start in starts { has_shared(result.1, lines, start, lines.size) }
+
+  var ink = Ink(), overdrawn = Ink(), stroke_ink = Ink()
+  for stroke in 0..starts.size - 1 {
+    invariant starts[stroke] <= lines.size and is_union(ink, lines, 0, starts[stroke])
+    invariant every earlier in 0..stroke {
+      starts[earlier] <= starts[stroke]
+        and has_shared(overdrawn, lines, starts[earlier], starts[stroke])
+    }
+
+    stroke_ink.clear()
+    for done, line in lines[starts[stroke]..starts[stroke + 1]] {
+      invariant is_union(stroke_ink, lines, starts[stroke], starts[stroke] + done)
+
+      stroke_ink.add(line)
+    }
+
+    overdrawn.add_shared(stroke_ink, ink)
+    ink.add(stroke_ink)
+  }
+
+  (ink, overdrawn)
+}
+
+fn is_visible(lines: [Ink], start: Size, end: Size, overdrawn: Ink) -> Bool {
+  require start <= end <= lines.size
+  proved require has_shared(overdrawn, lines, start, lines.size)
+  proved require has_shared(overdrawn, lines, end, lines.size)
+
+  claim if result { has_own_pixel(lines, start, end) }
+
+  for at in start..end {
+    if lines[at].sticks_out_of(overdrawn) { return true }
+  }
+
+  false
+}
+
+// Whether `ink` has the pixels of the lines in start..end, and no others.
+spec fn is_union(ink: Ink, lines: [Ink], start: Int, end: Int) -> Bool {
+  0 <= start and end <= lines.size and every x in 0..max_size, y in 0..max_size {
+    ink.has(x, y) == any at in start..end { lines[at].has(x, y) }
+  }
+}
+
+// Whether `ink` has every pixel that a line before `cut` shares with one in cut..end.
+spec fn has_shared(ink: Ink, lines: [Ink], cut: Int, end: Int) -> Bool {
+  0 <= cut <= end <= lines.size
+    and every x in 0..max_size, y in 0..max_size, a in 0..cut, b in cut..end {
+      if lines[a].has(x, y) and lines[b].has(x, y) { ink.has(x, y) }
+    }
+}
+
+// Whether the lines in start..end have a pixel that no other line has.
+spec fn has_own_pixel(lines: [Ink], start: Int, end: Int) -> Bool {
+  0 <= start and end <= lines.size and any own in start..end, x in 0..max_size, y in 0..max_size {
+    lines[own].has(x, y)
+      and every other in 0..lines.size { start <= other < end or not lines[other].has(x, y) }
+  }
 }
