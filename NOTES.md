@@ -16,3 +16,20 @@
 5. A crowded part gets the rows that it needs before a sparse part gets any to spare.
 6. The packed file and the proof sheet show the glyphs that were checked, with every flag.
 7. A mistake in my files is reported with its line, and leaves my last build as it was.
+
+## Other rules
+- Strokes are one pixel thick at every size. Pixels that meet at a corner count as touching.
+- A glyph fills its whole square. For a blank between characters, build one size smaller.
+- An end that goes past a joint keeps at least a pixel, as in 土 against 工, and a slant stays a
+  slant, unless it's a short dot. A part with too little room for that is flagged too.
+- Two lines of different lengths can come out the same length, with no flag.
+- A part's density along an axis grows with the pixels that it needs there, and with its strokes.
+- A room keeps the proportions that it was drawn with, and grows when what's in it needs more.
+- If parts don't fit with a blank row or column between them, they're put next to each other, and
+  flagged only if their ink touches.
+- A part that has a fault is reported by its worst one. A stroke that's drawn wholly on top of
+  another is flagged as hidden at every size.
+- A part has at most one room, and the outside of an enclosure is a single part. ⿻ (overlaid) and
+  the mirroring operators are refused. A description nests at most 64 deep, which no size could fit.
+- A description names parts, never other described characters.
+- A build that fails while saving may leave no proof sheet, but never one of other glyphs.
