@@ -30,6 +30,6 @@
 - A part that has a fault is reported by its worst one. A stroke that's drawn wholly on top of
   another is flagged as hidden at every size.
 - A part has at most one room, and the outside of an enclosure is a single part. ⿻ (overlaid) and
-  the mirroring operators are refused. A description nests at most 64 deep, which no size could fit.
+  the mirroring operators are refused. A description nests at most 64 deep.
 - A description names parts, never other described characters.
 - A build that fails while saving may leave no proof sheet, but never one of other glyphs.

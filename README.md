@@ -65,7 +65,7 @@ takes a whole number of bytes, with the leftmost pixel in the highest bit and 1 
 ## What's proved and what's tested
 The rules are in NOTES.md. A search proposes where strokes go, and **every glyph is then inspected,
 pixel by pixel, on every run.** The search isn't proved, so a flag means that no way was found, and
-not that none exists.
+not that none exists. Below, a line is one straight piece of a stroke.
 
 Proved:
 - If inspection finds no fault in a part, then each pair of lines listed as joined shares a pixel,
