@@ -2,10 +2,8 @@
 // enough to be useful, which no rule about flags can.
 import ./font { Font }
 import ./glyph { GlyphSize }
+import ./samples { characters, parts }
 import ./source { File }
-
-const parts: Str = embed "../examples/parts.txt"
-const characters: Str = embed "../examples/characters.txt"
 
 fn built(sizes: [GlyphSize], workers: Int) -> Font {
   files = [File { name: "parts", text: parts }, File { name: "characters", text: characters }]

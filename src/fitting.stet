@@ -2,10 +2,10 @@
 import parallel
 import ./component { Component }
 import ./geometry { Axis, Segment }
-import ./ink { Ink }
-import ./ruler { Gap }
-import ./shape { Extent, Rulers, Shape, Snapping }
-import ./snap
+import ./plain/ink { Ink }
+import ./plain/ruler { Gap }
+import ./plain/shape { Extent, Rulers, Shape, Snapping }
+import ./plain/snap
 import ./source { Part }
 
 // What's known of each part before any character is laid out.

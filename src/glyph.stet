@@ -1,9 +1,9 @@
 // Puts placed parts together into a bitmap. This is the only way to make a Glyph, so every one
 // has been inspected, whatever the layout did.
 import ./component { Component }
-import ./ink { Ink, max_size }
-import ./inspect { Fault }
-import ./shape { Shape, Snapping }
+import ./plain/ink { Ink, max_size }
+import ./plain/inspect { Fault }
+import ./plain/shape { Shape, Snapping }
 
 pub type GlyphSize = Int where 1 <= it <= max_size
 

@@ -1,7 +1,7 @@
-import ./ink { row_text }
+import ./plain/ink { row_text }
 import ./samples { drawn }
-import ./shape { Extent }
-import ./snap { force }
+import ./plain/shape { Extent }
+import ./plain/snap { force }
 
 // Returns a glyph of boxes, each of which is given as its left, its width and whether it's forced.
 fn boxes(places: [(Int, Int, Bool)]) -> Glyph {

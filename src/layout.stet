@@ -5,9 +5,9 @@ import ./description { Description }
 import ./fitting { Fit, Job, Library, Workbench }
 import ./geometry { Axis, Segment }
 import ./glyph { Glyph, GlyphSize, Placement }
-import ./shape { Extent }
+import ./plain/shape { Extent }
 import ./share { Demand, share }
-import ./snap { tightest }
+import ./plain/snap { tightest }
 
 // Where there's room, a blank between parts gets one pixel for every this many that they get.
 const ink_per_blank = 14

@@ -1,6 +1,6 @@
 import ./description
 import ./geometry { Point }
-import ./ink { row_text }
+import ./plain/ink { row_text }
 import ./samples { Scribble, scribbled, strokes_of }
 import ./source { Part }
 

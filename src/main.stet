@@ -7,7 +7,7 @@ import ./description { Problem }
 import ./fitting { Library, Workbench }
 import ./font { Font }
 import ./glyph { GlyphSize }
-import ./ink { row_text }
+import ./plain/ink { row_text }
 import ./layout
 import ./pack
 import ./sheet

@@ -2,6 +2,8 @@
 import server/scenarios {
   CommandResult, check_all_or_nothing, check_concurrent, read_file_bytes, run_command, write_file,
 }
+import ./plain/model
+import ./samples
 
 const parts = """
   part 二
@@ -93,4 +95,30 @@ test "two builds at once leave the files of one of them" with scenarios {
   with_tool(
     () => check_concurrent("build parts chars -o out -s 8", "build parts chars -o out -s 9")
   )
+}
+
+fn expect_plain_output(text: Str, sizes: [GlyphSize]) {
+  expected = model.build("f", text, sizes.map(size => size))
+  write_file("f", text)
+  run = run_command("build f -o out {sizes.map(size => "-s {size}").join(" ")}")
+  expect run.stdout == expected.listed.utf8_lossy()
+  if expected.mistakes.is_empty() {
+    expect run.exit_code == Int(not expected.listed.is_empty())
+    expect read_file_bytes("out/proof.html")?.utf8_lossy() == expected.page.utf8_lossy()
+    expect read_file_bytes("out/glyphs.bin") == expected.packed
+  } else {
+    expect run == refusal(expected.mistakes.join("\nrarechars: "))
+  }
+}
+
+test "the examples come out as the plain version builds them" with scenarios {
+  with_tool(() => expect_plain_output(samples.parts + samples.characters, [
+    5, 12, 16, 17, 32, 33, 64,
+  ]))
+}
+
+test "any collection comes out as the plain version builds it" (size: GlyphSize) with scenarios {
+  text = samples.any_collection()
+  trace(text)
+  with_tool(() => expect_plain_output(text, if size > 11 { [11, size] } else { [size] }))
 }

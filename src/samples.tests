@@ -1,6 +1,10 @@
 // Components for the other modules' tests.
+import sim
 import ./component { Component, Stroke }
 import ./geometry { Point }
+
+pub const parts: Str = embed "../examples/parts.txt"
+pub const characters: Str = embed "../examples/characters.txt"
 
 // Reads strokes such as "0,0 0,100; 0,0 100,0".
 pub fn strokes_of(text: Str) -> List<Stroke> {
@@ -27,4 +31,47 @@ pub fn scribbled(scribble: Scribble) -> List<Stroke> {
     stroke: Stroke = [Point { x: 25 * x0, y: 25 * y0 }, Point { x: 25 * x1, y: 25 * y1 }]
     stroke
   })
+}
+
+// Returns bars, slants, hooks and dots that lie in 0..=reach, in the form that `strokes_of` reads.
+pub fn any_design(reach: Int) -> Text {
+  step = sim.one_of([1, 5, 10, 20])
+  List
+    .filled_by(1 + Sim.below(4), _ => {
+      var x = step * Sim.below(reach / step + 1), y = step * Sim.below(reach / step + 1)
+      var points = "{x},{y}"
+      for _ in 0..sim.one_of([1, 1, 1, 2, 3, 0]) {
+        if Sim.below(3) > 0 { x = step * Sim.below(reach / step + 1) }
+        if Sim.below(3) > 0 { y = step * Sim.below(reach / step + 1) }
+        points.add(" {x},{y}")
+      }
+
+      points
+    })
+    .join(";")
+}
+
+fn any_description(depth: Int) -> Text {
+  if depth == 0 { return sim.one_of(["a", "\{<b&'\u{202e}>}", "厂", "囗"]) }
+  (operator, count) =
+    sim.one_of([("⿰", 2), ("⿱", 2), ("⿲", 3), ("⿳", 3), ("⿸厂", 1), ("⿴囗", 1)])
+  operator + List.filled_by(count, _ => any_description(Sim.below(depth))).join("")
+}
+
+// Returns a file with no mistakes. One of its names needs escaping, in a page and in a terminal.
+pub fn any_collection() -> Text {
+  var text = """
+    part a;{any_design(100)}
+    part <b&'\u{202e}>;{any_design(100)}
+    part 厂;{any_design(60)}
+    room ⿸ {61 + Sim.below(30)},100 100,{Sim.below(90)}
+    part 囗;0,0 100,0 100,100 0,100 0,0
+    room ⿴ 20,20 80,80
+
+    """.replace(";", "\nstroke ")
+  for code in reverse 0..4 {
+    text.add("char U+E00{code} {any_description(Sim.below(5))}\n")
+  }
+
+  text
 }

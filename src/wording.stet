@@ -1,7 +1,7 @@
 // Puts flags into words, for the terminal and the proof sheet.
 import ./component { Component, Pair }
 import ./glyph { Flag, Glyph }
-import ./shape { Shape }
+import ./plain/shape { Shape }
 import ./source { Part }
 
 // Says why a glyph is flagged. Strokes are counted from 1, in the order that the part lists them.

@@ -1,6 +1,6 @@
 // Shares out the pixels along one axis of a component. Every coordinate that its strokes use is a
 // stop. Stops keep their order, and a gap holds two of them a number of pixels apart.
-import ./geometry { Coordinate, grid }
+import /src/geometry { Coordinate, grid }
 
 pub data Gap { from: Coordinate, to: Coordinate, pixels: Int } where from < to, pixels >= 0
 

@@ -1,6 +1,6 @@
-import ./component { Component }
+import /src/component { Component }
 import ./ink { row_text }
-import ./samples { Scribble, drawn, scribbled }
+import /src/samples { Scribble, drawn, scribbled }
 
 fn picture(design: Str, width: Int, height: Int) -> Text? {
   shape = Shape(drawn(design))

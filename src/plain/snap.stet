@@ -1,7 +1,7 @@
 // Searches for a way to snap a shape to pixels that passes inspection. A shape's own gaps settle
 // most of it. Each fault that's left, usually at a slant or a dot, suggests some more gaps, and
 // the search follows whichever drawing has the fewest faults and the least distortion.
-import ./geometry { Axis, Point, Segment }
+import /src/geometry { Axis, Point, Segment }
 import ./ink { Ink, max_size }
 import ./inspect { Fault }
 import ./ruler { Gap, Places, Ruler }

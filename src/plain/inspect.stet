@@ -1,6 +1,6 @@
 // Judges a drawn component by its pixels alone. The code that places strokes only proposes a
 // drawing, and this decides whether it keeps the rules.
-import ./component { Component, Pair }
+import /src/component { Component, Pair }
 import ./ink { Ink, are_touching, max_size }
 
 pub type Fault =

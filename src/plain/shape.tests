@@ -1,5 +1,5 @@
 import ./ink { row_text }
-import ./samples { drawn }
+import /src/samples { drawn }
 
 fn least(design: Str) -> (Int, Int) {
   extent = Shape(drawn(design)).rulers.least()

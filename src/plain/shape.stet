@@ -1,6 +1,6 @@
 // A component, with the gaps that any drawing of it has to keep, and a way to draw it.
-import ./component { Component, Line }
-import ./geometry { Axis, Coordinate, Point, Segment }
+import /src/component { Component, Line }
+import /src/geometry { Axis, Coordinate, Point, Segment }
 import ./ink { Ink }
 import ./inspect { Inspection, inspect }
 import ./ruler { Gap, Places, Ruler }

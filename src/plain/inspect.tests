@@ -1,4 +1,4 @@
-import ./samples { drawn, strokes_of }
+import /src/samples { drawn, strokes_of }
 
 // Inspects a component whose lines were put at the pixels that `placed` gives.
 fn faults_of(design: Str, placed: Str) -> List<Fault> {
