@@ -1,0 +1,241 @@
+// Shares out the pixels along one axis, for a search that keeps adding gaps. The same gaps come up
+// again and again, with other gaps and sizes on the other axis, so each placing is made just once.
+import ./bitmap { max_size }
+import ./geometry { grid }
+import ./memo { Memo, mix, pack }
+import ./ruler { Block, Gap, Places, Room, Ruler, Spans, lanes, pushed }
+
+// The position of a placing in its Placer.
+pub type PlacingId = u32
+
+data Placing {
+  pixels: u8,
+  // The gaps that it has besides the ruler's own are in this range of the Placer's.
+  gaps_start: u32,
+  gaps_end: u32,
+  // How far the stops are from their proportional places, in all.
+  strain: u32,
+  // The first placing that has the same places.
+  look: PlacingId,
+}
+
+pub type Placer {
+  pub readonly spans: Spans,
+  coordinates: List<Block>,
+  placings: List<Placing> = [],
+  // Each placing's gaps are in the order of their ranks.
+  gaps: List<Gap> = [],
+  // For each placing, the pixel of each stop, then the earliest that it could be, then the latest.
+  marks: List<u8> = [],
+  // These find a placing by its pixels alone, by the placing and gap that led to it, by a hash of
+  // all its gaps, and by a hash of its places.
+  loosest: [PlacingId?; max_size + 1] = [none; max_size + 1],
+  by_step: Memo = Memo(),
+  by_gaps: Memo = Memo(),
+  by_places: Memo = Memo(),
+  // What the ruler's own gaps do, for each number of pixels that has a placing.
+  own_pushes: List<Pushes> = [],
+  own_pushes_at: [u16; max_size + 1] = [0; max_size + 1],
+  // Scratch space.
+  pushes: List<Pushes>,
+}
+
+// Where stops end up when gaps push them away from the start or the end of the axis. `late` and
+// `early` begin at the proportional places, and `head` and `tail` with every stop at that edge.
+data Pushes { late: Block, head: Block, early: Block, tail: Block }
+
+pub fn Placer.new(ruler: Ruler) -> Placer {
+  spans = ruler.spans()
+  zeros = [i16(0); lanes]
+  var coordinates = List.filled(spans.blocks, zeros)
+  for stop, coordinate in ruler.coordinates { coordinates[stop / lanes][stop % lanes] = coordinate }
+  pushes = List.filled(spans.blocks, Pushes { late: zeros, head: zeros, early: zeros, tail: zeros })
+  Placer { spans, coordinates, pushes }
+}
+
+inline fn Placer.stride(self) -> Int { lanes * Int(@spans.blocks) }
+
+// Returns the pixel of each stop, and then some zeros.
+pub inline fn Placer.places(self, id: PlacingId) -> [u8] {
+  @marks[3 * @stride() * id..][..@stride()]
+}
+
+pub inline fn Placer.strain(self, id: PlacingId) -> u32 { @placings[id].strain }
+
+pub inline fn Placer.look(self, id: PlacingId) -> PlacingId { @placings[id].look }
+
+// Whether the placing's pixels are enough for this gap too.
+pub inline fn Placer.has_room(self, id: PlacingId, gap: Gap) -> Bool {
+  earliest = (3 * Int(id) + 1) * @stride()
+  Int(@marks[earliest + gap.from]) + gap.pixels <= @marks[earliest + @stride() + gap.to]
+}
+
+// Returns the places of a placing, in the middle of this many pixels.
+pub fn Placer.centered(self, id: PlacingId, pixels: Int) -> Places {
+  var places: Places = [0; grid + 1]
+  margin = u8((pixels - @placings[id].pixels) / 2)
+  for stop, place in @places(id)[..@spans.stops] { places[stop] = place + margin }
+  places
+}
+
+// Returns the placing that has only the ruler's own gaps and the room, which have to fit.
+pub fn Placer.start(edit self, room: Room, pixels: Int) -> PlacingId {
+  id = @loosest[pixels] else @place_loosest(pixels)
+  @loosest[pixels] = id
+  if room.pixels == 0 { return id }
+  @stricter(id, Gap { from: room.from, to: room.to, pixels: u8(room.pixels) })
+}
+
+// Returns the placing that has this gap too, in place of any that was added between the same stops.
+// It has to have room for the gap.
+pub inline fn Placer.stricter(edit self, id: PlacingId, gap: Gap) -> PlacingId {
+  step = pack(id, code(gap))
+  if @by_step.get(step) is some(known) { return u32(known) }
+
+  found = @add_gap(id, gap)
+  @by_step.put(step, found)
+  found
+}
+
+inline fn code(gap: Gap) -> u32 { (gap.rank() << 8) | gap.pixels }
+
+fn Placer.add_gap(edit self, id: PlacingId, added: Gap) -> PlacingId {
+  parent = @placings[id]
+  start = @gaps.size
+  var at: Int = parent.gaps_start
+  while at < parent.gaps_end and @gaps[at].rank() < added.rank() {
+    @gaps.push(@gaps[at])
+    at += 1
+  }
+
+  @gaps.push(added)
+  for later in at..parent.gaps_end {
+    if @gaps[later].rank() != added.rank() { @gaps.push(@gaps[later]) }
+  }
+
+  var hash = mix(0, parent.pixels)
+  for gap in @gaps[start..] { hash = mix(hash, code(gap)) }
+  if @by_gaps.get(hash) is some(known) {
+    twin = @placings[u32(known)]
+    if twin.pixels == parent.pixels and @gaps[twin.gaps_start..twin.gaps_end] == @gaps[start..] {
+      @gaps.truncate(start)
+      return u32(known)
+    }
+  }
+
+  placed = @place(parent.pixels, start)
+  @by_gaps.put(hash, placed)
+  placed
+}
+
+simd fn Placer.place_loosest(edit self, pixels: Int) -> PlacingId {
+  require 1 <= pixels <= max_size
+
+  (blocks, scale) = (Int(@spans.blocks), i16(pixels - 1))
+  @own_pushes_at[pixels] = u16(@own_pushes.size)
+  for block in 0..blocks {
+    var late = block_of(k => @coordinates[block][k] * scale)
+    var early = block_of(k => grid * scale - late[k])
+    for stop in 0..@spans.stops {
+      coordinate = @coordinates[stop / lanes][stop % lanes]
+      late = pushed(late, @spans.after[stop * blocks + block], coordinate * scale)
+      early = pushed(early, @spans.before[stop * blocks + block], (grid - coordinate) * scale)
+    }
+
+    (head, tail) = (@spans.after[block], @spans.before[(@spans.stops - 1) * blocks + block])
+    @own_pushes.push(Pushes { late, head, early, tail })
+  }
+
+  @place(u8(pixels), @gaps.size)
+}
+
+// Puts each stop near its proportional place among this many pixels, and keeps the ruler's gaps and
+// those from `gaps_start` on.
+simd fn Placer.place(edit self, pixels: u8, gaps_start: Size) -> PlacingId {
+  require 1 <= pixels <= max_size
+
+  (blocks, stride) = (Int(@spans.blocks), @stride())
+  scale = i16(pixels - 1)
+  last = scale * grid
+  for block in 0..blocks { @pushes[block] = @own_pushes[@own_pushes_at[pixels] + block] }
+  push_apart(@spans, @gaps[gaps_start..], edit @pushes)
+
+  id = u32(@placings.size)
+  start = @marks.size
+  @marks.grow_by(3 * stride, 0)
+  var strain = u32(0)
+  for block, pushes in @pushes {
+    // One solution makes room by pushing stops later, and the other by pushing them earlier. Their
+    // mean keeps the gaps too, and spreads a crowd evenly to both sides.
+    earliest = block_of(k => max(pushes.head[k], 0))
+    latest = block_of(k => last - max(pushes.tail[k], 0))
+    twice = block_of(k => min(pushes.late[k], latest[k]) + max(last - pushes.early[k], earliest[k]))
+
+    // Ties round away from the middle. That keeps a symmetric design symmetric, and narrows no gap.
+    places = block_of(k => (twice[k] + if twice[k] < last { grid - 1 } else { grid }) / (2 * grid))
+    at = start + block * lanes
+    store(places, edit @marks[at..][..lanes])
+    store(block_of(k => earliest[k] / grid), edit @marks[at + stride..][..lanes])
+    store(block_of(k => latest[k] / grid), edit @marks[at + 2 * stride..][..lanes])
+
+    coordinates = @coordinates[block]
+    errors = block_of(k => i16((places[k] * grid - coordinates[k] * scale).abs()))
+    var total = i32(0)
+    for k in 0..lanes { total += errors[k] }
+    strain += u32(total)
+  }
+
+  look = @first_like(id)
+  @placings.push(Placing {
+    pixels,
+    gaps_start: u32(gaps_start),
+    gaps_end: u32(@gaps.size),
+    strain,
+    look,
+  })
+
+  id
+}
+
+inline fn push_apart(spans: Spans, gaps: [Gap], edit pushes: [Pushes]) {
+  for at, ahead in gaps {
+    back = gaps[gaps.size - 1 - at]
+    late = pushes[ahead.from / lanes].late[ahead.from % lanes] + i16(ahead.pixels) * grid
+    head = pushes[ahead.from / lanes].head[ahead.from % lanes] + i16(ahead.pixels) * grid
+    early = pushes[back.to / lanes].early[back.to % lanes] + i16(back.pixels) * grid
+    tail = pushes[back.to / lanes].tail[back.to % lanes] + i16(back.pixels) * grid
+    for block, edit pushing in pushes {
+      after = spans.after[Int(ahead.to) * spans.blocks + block]
+      before = spans.before[Int(back.from) * spans.blocks + block]
+      pushing.late = pushed(pushing.late, after, late)
+      pushing.head = pushed(pushing.head, after, head)
+      pushing.early = pushed(pushing.early, before, early)
+      pushing.tail = pushed(pushing.tail, before, tail)
+    }
+  }
+}
+
+inline fn Placer.first_like(edit self, id: PlacingId) -> PlacingId {
+  var hash = u64(1)
+  for at in 0..@stride() by 8 { hash = mix(hash, @places(id).load_le64(at)) }
+  if @by_places.get(hash) is some(known) and @places(u32(known)) == @places(id) {
+    return u32(known)
+  }
+
+  @by_places.put(hash, id)
+  id
+}
+
+inline fn block_of(lane: fn(Int) -> i16) -> Block {
+  var block = [i16(0); lanes]
+  for k in 0..lanes { block[k] = lane(k) }
+  block
+}
+
+inline fn store(pixels: Block, edit bytes: [u8]) {
+  require bytes.size == lanes
+
+  var narrow = [u8(0); lanes]
+  for k in 0..lanes { narrow[k] = u8(pixels[k]) }
+  for k in 0..lanes { bytes[k] = narrow[k] }
+}
