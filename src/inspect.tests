@@ -1,0 +1,59 @@
+import sim
+import ./bitmap { max_size }
+import ./geometry { Point, Segment, grid }
+import ./plain/ink { Ink }
+import ./plain/inspect as plain_inspect
+import ./plain/shape as plain_shape
+import ./ruler { Ruler }
+import ./samples { any_design, drawn }
+
+type Length = Int where 1 <= it <= max_size
+
+// Returns any places that are in order, by stop and by coordinate.
+fn any_places(ruler: Ruler, pixels: Int) -> (List<u8>, [u8; grid + 1]) {
+  places = ruler.coordinates.map(_ => u8(Sim.below(pixels))).sorted()
+  var by_coordinate = [u8(0); grid + 1]
+  for stop, coordinate in ruler.coordinates { by_coordinate[coordinate] = places[stop] }
+  (places, by_coordinate)
+}
+
+fn converted(fault: plain_inspect.Fault) -> Fault {
+  match fault {
+    :hidden(stroke) => :hidden(u32(stroke))
+    :parted(pair) => :parted(Pair { first: u32(pair.first), second: u32(pair.second) })
+    :touching(pair) => :touching(Pair { first: u32(pair.first), second: u32(pair.second) })
+    :filled_in(pair) => :filled_in(Pair { first: u32(pair.first), second: u32(pair.second) })
+  }
+}
+
+fn expect_plain_faults(strokes: Str, has_room: Bool, extent: Extent) {
+  room = Segment { start: Point { x: 100, y: 10 }, end: Point { x: 70, y: 90 } }
+  design = if has_room { drawn(strokes).with_room(room) } else { drawn(strokes) }
+  (fast, slow) = (Shape(design), plain_shape.Shape(design))
+  lines = List.filled_by(fast.lines.size, at => u32(at))
+  var inspector = Inspector(), inks = List<Ink>()
+  for _ in 0..8 {
+    (columns, plain_columns) = any_places(fast.rulers[0], extent.width)
+    (rows, plain_rows) = any_places(fast.rulers[1], extent.height)
+    plain =
+      slow.draw(plain_shape.Snapping { columns: plain_columns, rows: plain_rows }, 0, 0, edit inks)
+    expected = plain.faults.map(fault => converted(fault))
+    found = inspector.inspect(fast, lines, fast.faults, Snapping { columns, rows }, extent)
+    expect found.count == expected.size
+    expect fast.faults.get(found.first) == expected.first()
+    expect fast.faults.get(found.first_touching)
+      == expected.first_where(fault => fault is :touching(_))
+  }
+}
+
+test "it finds what the proved inspection finds" (width: Length, height: Length, has_room: Bool) {
+  expect_plain_faults(any_design(60) + ";" + any_design(60), has_room, Extent { width, height })
+}
+
+test "it finds a blank that's filled in, as the proved inspection does" (
+  width: Length,
+  height: Length,
+) {
+  crossed = "0,0 100,0; 0,100 100,100; 0,0 0,100; 100,0 100,100; 0,0 100,100; 0,100 100,0"
+  expect_plain_faults(crossed, false, Extent { width: 3 + width % 3, height: 3 + height % 3 })
+}
