@@ -1,0 +1,293 @@
+// Searches for a way to snap a shape to pixels that passes inspection. A shape's own gaps settle
+// most of it. Each fault that's left, usually at a slant or a dot, suggests some more gaps, and
+// the search follows whichever drawing has the fewest faults and the least distortion.
+import ./bitmap { max_size }
+import ./geometry { Axis }
+import ./inspect { Inspector }
+import ./memo { Memo, pack, unpack }
+import ./placer { Placer, PlacingId }
+import ./ruler { Gap, Places, Room, Stop }
+import ./shape { Extent, Fault, Piece, Shape, Snapping }
+
+// How many faulty drawings are followed up before the search gives up on an extent.
+const patience = 24
+
+// How much wider or taller than it has to be a shape is tried, to save pixels on the other axis.
+const trade = 3
+
+// The inner extent of a shape that encloses nothing. It asks nothing of a room.
+pub const nothing = Extent { width: 1, height: 1 }
+
+// `is_forced` means that no faultless snapping was found.
+pub data Fit { columns: Places, rows: Places, is_forced: Bool }
+
+// A drawing. Its cost is its number of faults and then its strain, and `fault` is the one to mend.
+data Attempt { cost: u64, across: PlacingId, down: PlacingId, fault: u32 }
+
+// Two stops that might mend a fault if they were a pixel further apart, and at least `least`. It
+// only applies while that comes to no more than `most`.
+data Remedy { from: Stop, to: Stop, least: u8 = 1, most: u8 = max_size }
+
+data Remedies { across: List<Remedy>, down: List<Remedy> }
+
+const not_found = u64.max_value()
+
+// Searches on one shape repeat much of each other's work, so they share this. An answer doesn't
+// depend on what was asked before it.
+pub type Search {
+  shape: Shape,
+  lines: List<u32>,
+  across: Placer,
+  down: Placer,
+  // These are by the fault's position, and are filled in as they're needed.
+  remedies: List<Remedies?>,
+  // What inspection found, by the looks of the two placings.
+  findings: Memo = Memo(),
+  // The placings that a search ended with, by those that it began with.
+  snapped: Memo = Memo(),
+  attempts: List<Attempt> = [],
+  inspector: Inspector = Inspector(),
+}
+
+pub fn Search.new(shape: Shape) -> Search {
+  Search {
+    shape,
+    lines: List.filled_by(shape.lines.size, at => u32(at)),
+    across: Placer(shape.rulers[0]),
+    down: Placer(shape.rulers[1]),
+    remedies: List.filled(shape.faults.size, none),
+  }
+}
+
+fn Search.room(self, axis: Axis, inner: Extent) -> Room {
+  last = @shape.lines[@shape.lines.size - 1]
+  if not last.is_room { return Room {} }
+  Room { from: last.ends.low(axis), to: last.ends.high(axis), pixels: inner.along(axis) - 1 }
+}
+
+// Returns the extent that the shape's own gaps need.
+pub fn Search.least(self, inner: Extent) -> Extent {
+  Extent {
+    width: @across.spans.least(@room(:across, inner)),
+    height: @down.spans.least(@room(:down, inner)),
+  }
+}
+
+// Returns the placings of a faultless snapping that fills the extent, or none if none was found.
+fn Search.snap(edit self, inner: Extent, extent: Extent) -> (PlacingId, PlacingId)? {
+  if not @least(inner).fits_in(extent) { return none }
+
+  across = @across.start(@room(:across, inner), extent.width)
+  down = @down.start(@room(:down, inner), extent.height)
+  found = @snapped.get(pack(across, down)) else {
+    mended = @mend(across, down, extent)
+    @snapped.put(pack(across, down), mended)
+    mended
+  }
+
+  if found == not_found { none } else { unpack(found) }
+}
+
+fn Search.mend(edit self, across: PlacingId, down: PlacingId, extent: Extent) -> u64 {
+  @attempts.clear()
+  @attempt(across, down, extent)
+  for followed in 0..=patience {
+    if @attempts.is_empty() { break }
+    best = @attempts.swap_remove(cheapest(@attempts))
+    if unpack(best.cost).0 == 0 { return pack(best.across, best.down) }
+    if followed < patience { @follow(best, extent) }
+  }
+
+  not_found
+}
+
+// Returns the position of the first attempt that has the least cost.
+fn cheapest(attempts: [Attempt]) -> Int {
+  var best = 0, cost = u64.max_value()
+  for at, attempt in attempts {
+    best = if attempt.cost < cost { at } else { best }
+    cost = min(cost, attempt.cost)
+  }
+
+  best
+}
+
+// Attempts each remedy for a drawing's fault that there's room for.
+fn Search.follow(edit self, best: Attempt, extent: Extent) {
+  known = @remedies[best.fault].take() else Remedies {
+    across: remedies(@shape, @shape.faults[best.fault], :across),
+    down: remedies(@shape, @shape.faults[best.fault], :down),
+  }
+
+  for remedy in known.across {
+    if apply(remedy, best.across, edit @across) is some(across) {
+      @attempt(across, best.down, extent)
+    }
+  }
+
+  for remedy in known.down {
+    if apply(remedy, best.down, edit @down) is some(down) { @attempt(best.across, down, extent) }
+  }
+
+  @remedies[best.fault] = known
+}
+
+inline fn apply(remedy: Remedy, id: PlacingId, edit placer: Placer) -> PlacingId? {
+  places = placer.places(id)
+  pixels = max(places[remedy.to] - places[remedy.from] + 1, remedy.least)
+  gap = Gap { from: remedy.from, to: remedy.to, pixels }
+  if pixels <= remedy.most and placer.has_room(id, gap) { placer.stricter(id, gap) } else { none }
+}
+
+inline fn Search.attempt(edit self, across: PlacingId, down: PlacingId, extent: Extent) {
+  looks = pack(@across.look(across), @down.look(down))
+  (count, fault) = unpack(@findings.get(looks) else {
+    found = @inspect(across, down, extent)
+    @findings.put(looks, found)
+    found
+  })
+
+  cost = pack(count, @across.strain(across) + @down.strain(down))
+  @attempts.push(Attempt { cost, across, down, fault })
+}
+
+// Returns the number of faults and the one to mend.
+fn Search.inspect(edit self, across: PlacingId, down: PlacingId, extent: Extent) -> u64 {
+  snapping = Snapping { columns: @across.places(across), rows: @down.places(down) }
+  found = @inspector.inspect(@shape, @lines, @shape.faults, snapping, extent)
+
+  // A stroke is often hidden only because it lies on a separate one, so those are parted first.
+  fault = if found.first_touching < @shape.faults.size { found.first_touching } else { found.first }
+  pack(u32(found.count), u32(fault))
+}
+
+fn remedies(shape: Shape, fault: Fault, axis: Axis) -> List<Remedy> {
+  match fault {
+    :hidden(hidden) => {
+      var found = List<Remedy>()
+      for (stroke, stretch) in shape.stretches {
+        (from, to) = (stretch.low(axis), stretch.high(axis))
+        if stroke == hidden and from < to { found.push_unique(Remedy { from, to }) }
+      }
+
+      found
+    }
+    :touching(pair) | :filled_in(pair) =>
+      partings(shape, shape.lines[pair.first].ends, shape.lines[pair.second].ends, axis)
+    :parted(_) => panic("joined lines are drawn through the same point")
+  }
+}
+
+// Returns remedies along one axis that move two lines away from each other.
+fn partings(shape: Shape, a: Piece, b: Piece, axis: Axis) -> List<Remedy> {
+  var found = List<Remedy>()
+  facing = (min(a.high(axis), b.high(axis)), max(a.low(axis), b.low(axis)))
+  if facing.0 < facing.1 {
+    found.push(Remedy { from: facing.0, to: facing.1, least: 2 })
+  }
+
+  (right, down) = shape.segment(a).direction_to(shape.segment(b))
+  away = (if axis == :across { right } else { down }).sign()
+  for here in a.on(axis) {
+    for there in b.on(axis) {
+      if here == there or (Int(there) - here).sign() != away { continue }
+
+      // From two pixels up, the facing ends would repeat the first remedy.
+      (from, to) = (min(here, there), max(here, there))
+      found.push_unique(Remedy { from, to, most: if (from, to) == facing { 1 } else { max_size } })
+    }
+  }
+
+  found
+}
+
+// Fills the extent, faults and all if it has to. It's sure to be faultless if one of the shape's
+// tight extents fits. The search can fail at a size above one that works, and then this centers a
+// smaller drawing. `tight` keeps those extents for each inner one, as they're needed.
+pub fn Search.fit(
+  edit self,
+  inner: Extent,
+  extent: Extent,
+  edit tight: Map<Extent, List<Extent>>,
+) -> Fit {
+  some((across, down)) = @within(inner, extent, edit tight) else return Fit {
+    columns: force(edit @across, @room(:across, inner), extent.width),
+    rows: force(edit @down, @room(:down, inner), extent.height),
+    is_forced: true,
+  }
+
+  Fit {
+    columns: @across.centered(across, extent.width),
+    rows: @down.centered(down, extent.height),
+    is_forced: false,
+  }
+}
+
+fn Search.within(
+  edit self,
+  inner: Extent,
+  extent: Extent,
+  edit tight: Map<Extent, List<Extent>>,
+) -> (PlacingId, PlacingId)? {
+  if @snap(inner, extent) is some(placings) { return placings }
+  if not @least(inner).fits_in(extent) { return none }
+
+  goal = try tight
+    .get_or_insert_by(inner, () => @tight_extents(inner))
+    .first_where(each => each.fits_in(extent))
+  var tried = extent
+  loop {
+    if tried.width - goal.width > tried.height - goal.height {
+      tried.width -= 1
+    } else {
+      tried.height -= 1
+    }
+
+    if @snap(inner, tried) is some(placings) { return placings }
+  }
+}
+
+fn force(edit placer: Placer, room: Room, pixels: Int) -> Places {
+  if placer.spans.least(room) > pixels { return placer.spans.squeeze(room, pixels) }
+  id = placer.start(room, pixels)
+  placer.centered(id, pixels)
+}
+
+// Returns the smallest extents at which `snap` was found to succeed, from narrow and tall to wide
+// and flat. It's empty if the shape can't be drawn at any size.
+pub fn Search.tight_extents(edit self, inner: Extent) -> List<Extent> {
+  least = @least(inner)
+  var first = least
+  loop {
+    if max(first.width, first.height) > max_size { return [] }
+    if @snap(inner, first) is not none { break }
+    first = Extent { width: first.width + 1, height: first.height + 1 }
+  }
+
+  var found: List<Extent> = [first]
+  if first == least { return found }
+
+  // This walks along the border between the extents that work and those that don't.
+  var width = least.width, height = min(first.height + trade, max_size)
+  while height >= least.height and width <= min(first.width + trade, max_size) {
+    if @snap(inner, Extent { width, height }) is none {
+      width += 1
+    } else {
+      found.push(Extent { width, height })
+      height -= 1
+    }
+  }
+
+  tightest(found)
+}
+
+// Drops each extent that another fits in, and sorts the rest from narrow to wide.
+pub fn tightest(take extents: List<Extent>) -> List<Extent> {
+  extents.sort_by(extent => (extent.width, extent.height))
+  var kept = List<Extent>()
+  for extent in extents {
+    if not (kept.last() is some(last) and last.fits_in(extent)) { kept.push(extent) }
+  }
+
+  kept
+}
