@@ -1,20 +1,27 @@
 // The example files are real components and characters, so they show whether the search is good
 // enough to be useful, which no rule about flags can.
 import ./font { Font }
-import ./glyph { GlyphSize }
+import ./glyph { Glyph, GlyphSize }
 import ./samples { characters, parts }
 import ./source { File }
 
-fn built(sizes: [GlyphSize], workers: Int) -> Font {
+fn built(sizes: [GlyphSize], batch_size: Int) -> Font {
   files = [File { name: "parts", text: parts }, File { name: "characters", text: characters }]
-  font.build(source.parse(files), sizes, workers)
+  font.build(source.parse(files), sizes, batch_size)
 }
 
 fn flagged_at(size: GlyphSize) -> Text {
-  built([size], 1).entries
-    .filter(entry => entry.glyphs[0].is_flagged())
-    .map(entry => "{entry.code}")
-    .join("")
+  all = built([size], 1)
+  var flagged = ""
+  for at, character in all.source.characters {
+    if all.glyph(at, 0).is_flagged() { flagged.push_char(character.code) }
+  }
+
+  flagged
+}
+
+fn glyphs_of(all: Font, size_at: Int) -> List<Glyph> {
+  List.filled_by(all.source.characters.size, at => all.glyph(at, size_at))
 }
 
 test "only the most crowded example is flagged at 16 pixels, and none from 21 up" {
@@ -25,9 +32,9 @@ test "only the most crowded example is flagged at 16 pixels, and none from 21 up
   for size in [21, 24, 32, 48, 64] { expect flagged_at(size) == "" }
 }
 
-test "a glyph doesn't depend on the workers, or on the other sizes" {
-  alone = built([16], 1).entries.map(entry => entry.glyphs[0].rows)
-  for workers in [1, 3, 40] {
-    expect built([12, 16, 24], workers).entries.map(entry => entry.glyphs[1].rows) == alone
+test "a glyph doesn't depend on the batches, or on the other sizes" {
+  alone = glyphs_of(built([16], 1), 0)
+  for batch_size in [1, 3, 40] {
+    expect glyphs_of(built([12, 16, 24], batch_size), 1) == alone
   }
 }

@@ -1,107 +1,142 @@
 // Answers the layout's two questions about a part: what it needs, and how it fits a given extent.
-import parallel
+// They're asked in bulk, so that all of a part's answers come from one search.
 import ./component { Component }
-import ./geometry { Axis, Segment }
-import ./plain/ink { Ink }
-import ./plain/shape { Extent, Rulers, Shape, Snapping }
-import ./shape as fast
-import ./snap { Search }
+import ./drawings { DrawingId, Drawings }
+import ./inspect { Inspector }
+import ./ruler { Places, Ruler }
+import ./shape { Extent, Shape }
+import ./snap { Fit, Search, nothing }
 import ./source { Part }
 
-// What's known of each part before any character is laid out.
-pub type Library {
-  pub readonly shapes: List<Shape>,
-  pub readonly tight: List<List<Extent>>,
-  enclosures: List<Enclosure?>,
-  searched: List<fast.Shape>,
+// A rectangle of pixels.
+pub data Area { left: u8 = 0, top: u8 = 0, width: u8, height: u8 }
+
+// The extent of an enclosing part, and the one that its room has to hold.
+pub data Enclosure { width: u8, height: u8, inner_width: u8, inner_height: u8 }
+
+// `room` is counted from the part's own top left.
+pub data Enclosing { drawing: DrawingId, room: Area }
+
+// Bit n of `widths` stands for a drawing that's n + 1 wide. They're in that order, from `first` on.
+data SameHeight { widths: u64, first: DrawingId }
+
+// What's been worked out about one part.
+pub type Fitting {
+  pub readonly drawings: Drawings,
+  by_height: List<SameHeight> = [],
+  // Its tight extents. If it has none it will be flagged, and its needs are an estimate, so that it
+  // still has a fair share.
+  pub readonly tight: List<Extent>,
+  pub readonly needs: List<Extent>,
+  outer: Box<Outer>?,
 }
 
-// A part's shape with its room. Its snappings suit the plain shape too, which has the same lines.
-data Enclosure { shape: fast.Shape, room: Segment }
-
-// A part alone, or with an inner extent that its room has to hold.
-pub data Job { part: Size, inner: Extent? }
-
-// `is_forced` means that no faultless snapping was found.
-pub data Fit { snapping: Snapping, is_forced: Bool }
-
-// A search costs far more than a drawing, and the same ones recur in many characters, so each core
-// keeps its answers here. An answer doesn't depend on what was asked before it.
-pub type Workbench {
-  searches: Map<(Size, Bool), (Search, Map<fast.Extent, List<fast.Extent>>)> = Map(),
-  fits: Map<(Job, Extent), Fit> = Map(),
-  pub inks: List<Ink> = [],
+// The same for a part with its room, by what's in the room.
+data Outer {
+  shape: Shape,
+  tight: Map<Extent, List<Extent>> = Map(),
+  needs: Map<Extent, List<Extent>> = Map(),
+  drawn: Map<Enclosure, Enclosing> = Map(),
 }
 
-pub fn Library.new(parts: [Part]) -> Library {
-  shapes = parallel.map(parts, part => Shape(Component(part.strokes)))
-  searched = parallel.map(shapes, shape => fast.Shape(shape.component))
-  tight = parallel.map(searched, shape => {
-    var search = Search(shape)
-    search.tight_extents(snap.nothing).map(extent => plain_extent(extent))
-  })
+pub fn Area.extent(self) -> Extent { Extent { width: @width, height: @height } }
 
-  enclosures = parallel.filled_by(parts.size, part => {
-    parts[part].room.map(room => Enclosure {
-      shape: fast.Shape(shapes[part].component.with_room(room)),
-      room,
-    })
-  })
-
-  Library { shapes, tight, enclosures, searched }
+pub fn Area.holding(self, inner: Area) -> Enclosure {
+  Enclosure { width: @width, height: @height, inner_width: inner.width, inner_height: inner.height }
 }
 
-pub fn Library.room(self, part: Size) -> Segment { @enclosure(part).room }
-
-fn Library.enclosure(self, part: Size) -> read Enclosure {
-  @enclosures[part] else panic("a description only encloses with a part that has a room")
-}
-
-fn Library.shape(self, job: Job) -> read fast.Shape {
-  if job.inner is none { @searched[job.part] } else { @enclosure(job.part).shape }
-}
-
-fn plain_extent(extent: fast.Extent) -> Extent {
-  Extent { width: extent.width, height: extent.height }
-}
-
-fn fast_extent(extent: Extent?) -> fast.Extent {
-  extent.map(given => fast.Extent { width: given.width, height: given.height }) else snap.nothing
-}
-
-pub fn Workbench.new() -> Workbench { Workbench {} }
-
-// Returns the job's tight extents. One that can't be drawn at any size will be flagged, and gets
-// an estimate, so that it still has a fair share.
-pub fn Workbench.needs(edit self, library: Library, job: Job) -> List<Extent> {
-  if job.inner is none and not library.tight[job.part].is_empty() { return library.tight[job.part] }
-
-  inner = fast_extent(job.inner)
-  edit kept = @searches.get_or_insert_by(
-    (job.part, job.inner is none),
-    () => (Search(library.shape(job)), Map()),
-  )
-  tight = kept.1.get_or_insert_by(inner, () => kept.0.tight_extents(inner))
-  if tight.is_empty() {
-    [plain_extent(kept.0.least(inner))]
+pub fn Fitting.new(part: Part) -> Fitting {
+  design = Component(part.strokes)
+  shape = Shape(design)
+  var search = Search(shape)
+  tight = search.tight_extents(nothing)
+  needs = needs_of(tight, search.least(nothing))
+  outer = if part.room is some(room) {
+    Box.of(Outer { shape: Shape(design.with_room(room)) })
   } else {
-    tight.map(each => plain_extent(each))
+    none
+  }
+
+  Fitting { drawings: Drawings(shape), tight, needs, outer }
+}
+
+fn needs_of(tight: [Extent], least: Extent) -> List<Extent> {
+  if tight.is_empty() { [least] } else { copy tight }
+}
+
+// This is none until `measure_around` has been given the inner extent.
+pub fn Fitting.needs_around(self, inner: Extent) -> read List<Extent>? {
+  (try @outer).needs.get(inner)
+}
+
+// This is none until `draw_around` has been given the enclosure.
+pub fn Fitting.enclosing(self, enclosure: Enclosure) -> Enclosing? {
+  (try @outer).drawn.get(enclosure)
+}
+
+// `draw_alone` has to have been given the area's extent.
+pub inline fn Fitting.drawing(self, area: Area) -> DrawingId {
+  SameHeight { widths, first } = @by_height[area.height - 1]
+  up_to_here = widths <<% (64 - area.width)
+  if up_to_here >> 63 == 0 { panic("a part is drawn at every extent that it's given") }
+  first + u32(up_to_here.count_ones() - 1)
+}
+
+pub fn Fitting.measure_around(edit self, inners: [Extent]) {
+  if inners.is_empty() { return }
+  edit outer = @outer else panic("a description only encloses with a part that has a room")
+  var search = Search(outer.shape)
+  for inner in inners {
+    if outer.needs.has(inner) { continue }
+    tight = outer.tight.get_or_insert_by(inner, () => search.tight_extents(inner))
+    outer.needs[inner] = needs_of(tight, search.least(inner))
   }
 }
 
-pub fn Workbench.fit(edit self, library: Library, job: Job, extent: Extent) -> Fit {
-  if @fits.get((job, extent)) is some(known) { return known }
+pub fn Fitting.draw_around(edit self, enclosures: [Enclosure]) {
+  if enclosures.is_empty() { return }
+  edit outer = @outer else panic("a description only encloses with a part that has a room")
+  corners = outer.shape.lines[outer.shape.lines.size - 1].ends
+  var search = Search(outer.shape), inspector = Inspector()
+  for enclosure in enclosures {
+    if outer.drawn.has(enclosure) { continue }
+    extent = Extent { width: enclosure.width, height: enclosure.height }
+    inner = Extent { width: enclosure.inner_width, height: enclosure.inner_height }
+    var fit = search.fit(inner, extent, edit outer.tight)
+    (left, right) = (fit.columns[corners.low(:across)], fit.columns[corners.high(:across)])
+    (top, bottom) = (fit.rows[corners.low(:down)], fit.rows[corners.high(:down)])
+    drop_room(edit fit.columns, outer.shape.rulers[0], @drawings.shape.rulers[0])
+    drop_room(edit fit.rows, outer.shape.rulers[1], @drawings.shape.rulers[1])
+    outer.drawn[enclosure] = Enclosing {
+      drawing: @drawings.add(fit, extent, edit inspector),
+      room: Area { left, top, width: right - left + 1, height: bottom - top + 1 },
+    }
+  }
+}
 
-  edit kept = @searches.get_or_insert_by(
-    (job.part, job.inner is none),
-    () => (Search(library.shape(job)), Map()),
-  )
-  found = kept.0.fit(fast_extent(job.inner), fast_extent(extent), edit kept.1)
-  var snapping = Snapping { columns: [0; 101], rows: [0; 101] }
-  [across, down] = library.shape(job).rulers
-  for stop, x in across.coordinates { snapping.columns[x] = found.columns[stop] }
-  for stop, y in down.coordinates { snapping.rows[y] = found.rows[stop] }
-  fit = Fit { snapping, is_forced: found.is_forced }
-  @fits[(job, extent)] = fit
-  fit
+// Takes out the stops that only the room uses.
+fn drop_room(edit places: Places, with_room: Ruler, alone: Ruler) {
+  var kept = 0
+  for stop, coordinate in with_room.coordinates {
+    places[kept] = places[stop]
+    kept += Int(alone.coordinates[kept] == coordinate)
+  }
+}
+
+// Draws the part at each of these extents, which has bit `width - 1` of `wanted[height - 1]`.
+pub fn Fitting.draw_alone(edit self, wanted: [u64]) {
+  shape = copy @drawings.shape
+  var search = Search(shape), inspector = Inspector(), tight = Map.of_pairs([(nothing, @tight)])
+  @drawings.reserve(wanted.sum(widths => widths.count_ones()))
+  @by_height = List.filled_by(wanted.size, at => {
+    first = @drawings.count
+    var widths = wanted[at]
+    for _ in 0..widths.count_ones() {
+      extent = Extent { width: widths.trailing_zeros() + 1, height: at + 1 }
+      _ = @drawings.add(search.fit(nothing, extent, edit tight), extent, edit inspector)
+      widths &= widths - 1
+    }
+
+    SameHeight { widths: wanted[at], first }
+  })
 }

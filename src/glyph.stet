@@ -1,84 +1,123 @@
-// Puts placed parts together into a bitmap. This is the only way to make a Glyph, so every one
-// has been inspected, whatever the layout did.
-import ./component { Component }
-import ./plain/ink { Ink, max_size }
-import ./plain/inspect { Fault }
-import ./plain/shape { Shape, Snapping }
+// Puts placed parts together into a bitmap. This is the only way to draw a Glyph, and it only takes
+// drawings that have been inspected, whatever the layout did.
+import ./bitmap { Bitmap, Pitch, max_size }
+import ./drawings { DrawingId, Reason }
+import ./fitting { Fitting }
+import ./shape { Fault, Shape, Snapping }
 
 pub type GlyphSize = Int where 1 <= it <= max_size
 
-pub data Placement {
-  part: Size,
-  left: Int,
-  top: Int,
-  snapping: Snapping,
-  // Whether it had too little room to keep its gaps.
-  is_forced: Bool,
-}
+pub data Placement { part: u32, drawing: DrawingId, left: u8, top: u8 }
 
-pub type Reason =
-  | fault(Fault)  // The worst that inspection found.
-  | cramped       // It has no such fault, but may have lost an end that should stick out.
-  | collided      // It touches a part that was drawn before it.
+pub data Flag { part: u32, reason: Reason }
 
-pub data Flag { part: Size, reason: Reason }
-
+// One of these is drawn again and again, as each character in turn.
 pub type Glyph {
-  // A word for each row, as in an Ink.
-  pub readonly rows: List<u64>,
-  // The pixels of the lines that are to blame for the flags. It's empty if there are none.
-  pub readonly marked: List<u64>,
-  pub readonly flags: List<Flag>,
+  pub readonly size: GlyphSize = 1,
+  pub readonly pitch: Pitch = :narrow,
+  // The words of a bitmap. Those past its last row mean nothing.
+  pub readonly ink: [u64; max_size] = [0; max_size],
+  // The pixels of the lines that are to blame for the flags, if they were asked for.
+  pub readonly marked: [u64; max_size] = [0; max_size],
+  pub readonly flags: List<Flag> = [],
 }
 
-pub fn Glyph.new(
-  shapes: [Shape],
-  placements: [Placement],
-  size: GlyphSize,
-  edit inks: List<Ink>,
-) -> Glyph {
-  var canvas = Ink(), marked = Ink(), flags = List<Flag>()
-  for placement in placements {
-    part = placement.part
-    component = shapes[part].component
-    drawn = shapes[part].draw(placement.snapping, placement.left, placement.top, edit inks)
-    lines = inks[..component.lines.size]
-    if drawn.faults.first() is some(fault) {
-      flags.push(Flag { part, reason: :fault(fault) })
-      mark(fault, component, lines, edit marked)
-    } else if placement.is_forced {
-      flags.push(Flag { part, reason: :cramped })
-      marked.add(drawn.ink)
-    }
-
-    if drawn.ink.touches(canvas) {
-      flags.push(Flag { part, reason: :collided })
-      for line in lines {
-        if line.touches(canvas) { marked.add(line) }
-      }
-    }
-
-    canvas.add(drawn.ink)
-  }
-
-  if not canvas.is_within(size) { panic("a stroke was placed outside the square") }
-  Glyph {
-    rows: canvas.first_rows(size),
-    marked: marked.first_rows(if flags.is_empty() { 0 } else { size }),
-    flags,
-  }
-}
+pub fn Glyph.new() -> Glyph { Glyph {} }
 
 pub fn Glyph.is_flagged(self) -> Bool { not @flags.is_empty() }
 
-fn mark(fault: Fault, component: Component, lines: [Ink], edit marked: Ink) {
-  match fault {
-    :hidden(stroke) => for at, line in component.lines {
-      if line.stroke == stroke { marked.add(lines[at]) }
-    }
-    :parted(pair) | :touching(pair) | :filled_in(pair) => {
-      marked.add(lines[pair.first])
-      marked.add(lines[pair.second])
-    }
+// Returns each row of its ink or its marks as text, with # for a pixel and a dot for a blank.
+pub fn Glyph.picture(self, words: [u64]) -> List<Text> {
+  List.filled_by(@size, y => {
+    row = bitmap.row(words, @pitch, y)
+    List.filled_by(@size, x => if (row >> x) & 1 == 1 { "#" } else { "." }).join("")
+  })
+}
+
+pub fn Glyph.draw(
+  edit self,
+  parts: [Fitting],
+  placements: [Placement],
+  size: GlyphSize,
+  is_marking: Bool,
+) {
+  (@size, @pitch) = (size, bitmap.pitch_for(size))
+  @flags.clear()
+  match @pitch {
+    :narrow => @draw_in<4>(parts, placements, is_marking)
+    :medium => @draw_in<16>(parts, placements, is_marking)
+    :wide => @draw_in<64>(parts, placements, is_marking)
   }
+}
+
+simd fn Glyph.draw_in<n>(edit self, parts: [Fitting], placements: [Placement], is_marking: Bool) {
+  // This is @pitch, but as a constant.
+  pitch: Pitch = if n == 4 { :narrow } else if n == 16 { :medium } else { :wide }
+  var canvas = bitmap.blank<n>(), marked = bitmap.blank<n>()
+  for Placement { part, drawing, left, top } in placements {
+    drawings = parts[part].drawings
+    shape = drawings.shape
+    snapping = drawings.snapping(drawing, left, top)
+    if max(snapping.x(u8(snapping.columns.size - 1)), snapping.y(u8(snapping.rows.size - 1)))
+        >= @size {
+      panic("a stroke was placed outside the square")
+    }
+
+    ink = snapping.draw<n>(shape.pieces, pitch)
+    if drawings.reason(drawing) is some(reason) {
+      @flags.push(Flag { part, reason })
+      if is_marking {
+        marked = marked.union(
+          if reason is :fault(at) {
+            blamed<n>(shape.faults[at], shape, snapping, pitch)
+          } else {
+            ink
+          }
+        )
+      }
+    }
+
+    near = canvas.halo(pitch)
+    if ink.overlaps(near) {
+      @flags.push(Flag { part, reason: :collided })
+      if is_marking {
+        marked = marked.union(lines_in<n>(near, shape, snapping, pitch))
+      }
+    }
+
+    canvas = canvas.union(ink)
+  }
+
+  for k in 0..n { (@ink[k], @marked[k]) = (canvas.words[k], marked.words[k]) }
+}
+
+inline fn blamed<n>(fault: Fault, shape: Shape, snapping: Snapping, pitch: Pitch) -> Bitmap<n> {
+  match fault {
+    :hidden(stroke) => {
+      first = shape.lines[shape.stroke_starts[stroke]]
+      last = shape.lines[shape.stroke_starts[stroke + 1] - 1]
+      snapping.draw<n>(shape.pieces[first.start..last.end], pitch)
+    }
+    :parted(pair) | :touching(pair) | :filled_in(pair) => shape.draw_line<n>(
+      shape.lines[pair.first],
+      snapping,
+      pitch,
+    ).union(shape.draw_line<n>(shape.lines[pair.second], snapping, pitch))
+  }
+}
+
+// Returns the whole of each line that has a pixel in the zone.
+inline fn lines_in<n>(
+  zone: Bitmap<n>,
+  shape: Shape,
+  snapping: Snapping,
+  pitch: Pitch,
+) -> Bitmap<n> {
+  var found = bitmap.blank<n>()
+  for line in shape.lines {
+    drawn = shape.draw_line<n>(line, snapping, pitch)
+    if drawn.overlaps(zone) { found = found.union(drawn) }
+  }
+
+  found
 }

@@ -1,43 +1,39 @@
-import ./plain/ink { row_text }
-import ./samples { drawn }
-import ./plain/shape { Extent }
-import ./plain/snap { force }
+import ./fitting { Area }
+import ./samples { strokes_of }
+import ./source { Part }
 
-// Returns a glyph of boxes, each of which is given as its left, its width and whether it's forced.
-fn boxes(places: [(Int, Int, Bool)]) -> Glyph {
-  box = Shape(drawn("0,0 0,100; 0,0 100,0 100,100; 0,100 100,100"))
-  placements = places.map(((left, width, is_forced)) => {
-    Placement {
-      part: 0,
-      left,
-      top: 0,
-      snapping: force(box.rulers, Extent { width, height: 3 }),
-      is_forced,
-    }
+// Returns a glyph of one design, three rows high, at each of these lefts and widths.
+fn glyph_of(design: Str, places: [(u8, u8)]) -> Glyph {
+  var part = Fitting(Part { name: "a", strokes: strokes_of(design) }), glyph = Glyph()
+  part.draw_alone([0, 0, 0b111])
+  placements = places.map(((left, width)) => {
+    Placement { part: 0, drawing: part.drawing(Area { width, height: 3 }), left, top: 0 }
   })
 
-  var inks = List<Ink>()
-  Glyph([box], placements, 7, edit inks)
+  glyph.draw([part], placements, 7, is_marking: true)
+  glyph
 }
 
-fn picture(rows: [u64]) -> Text { rows[..3].map(row => row_text(row, 7)).join(" ") }
+fn boxes(places: [(u8, u8)]) -> Glyph {
+  glyph_of("0,0 0,100; 0,0 100,0 100,100; 0,100 100,100", places)
+}
+
+fn picture(glyph: Glyph, words: [u64]) -> Text { glyph.picture(words)[..3].join(" ") }
 
 test "parts with a blank between them aren't flagged" {
-  glyph = boxes([(0, 3, false), (4, 3, false)])
-  expect picture(glyph.rows) == "###.### #.#.#.# ###.###"
-  expect not glyph.is_flagged() and glyph.rows.size == 7
+  glyph = boxes([(0, 3), (4, 3)])
+  expect picture(glyph, glyph.ink) == "###.### #.#.#.# ###.###"
+  expect not glyph.is_flagged() and glyph.size == 7
 }
 
 test "parts that touch are flagged, and the lines to blame are marked" {
-  glyph = boxes([(0, 3, false), (3, 3, false)])
+  glyph = boxes([(0, 3), (3, 3)])
   expect glyph.flags == [Flag { part: 0, reason: :collided }]
-  expect picture(glyph.marked) == "...###. ...#... ...###."
+  expect picture(glyph, glyph.marked) == "...###. ...#... ...###."
 }
 
-test "a fault is flagged even if the layout thought that the part had room" {
-  expect boxes([(0, 2, false)]).flags[0].reason is :fault(_)
-}
-
-test "a forced part is flagged even if inspection finds nothing" {
-  expect boxes([(0, 3, true)]).flags == [Flag { part: 0, reason: :cramped }]
+test "a drawing's fault becomes a flag, and so does its being cramped" {
+  expect boxes([(0, 2)]).flags[0].reason is :fault(_)
+  expect glyph_of("0,5 100,5; 50,0 50,100; 0,100 100,100", [(0, 3)]).is_flagged()
+  expect glyph_of("0,0 100,100", [(0, 1)]).flags == [Flag { part: 0, reason: :cramped }]
 }

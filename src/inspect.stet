@@ -13,12 +13,22 @@ pub type Inspector {
   medium: List<Bitmap<8>> = [],
   large: List<Bitmap<16>> = [],
   huge: List<Bitmap<64>> = [],
+  every_line: List<u32> = [],
 }
 
 // The pixels at the edges of a line.
 data Bounds { left: Int, top: Int, right: Int, bottom: Int }
 
 pub fn Inspector.new() -> Inspector { Inspector {} }
+
+// Draws the whole shape, and returns the position of the first of its faults that the drawing has.
+pub fn Inspector.worst_fault(edit self, shape: Shape, snapping: Snapping, extent: Extent) -> u32? {
+  var lines = @every_line.take()
+  for number in lines.size..shape.lines.size { lines.push(u32(number)) }
+  found = @inspect(shape, lines[..shape.lines.size], shape.faults, snapping, extent)
+  @every_line = lines
+  if found.count == 0 { none } else { u32(found.first) }
+}
 
 // Draws some of a shape's lines, given in order, and looks for some of its faults.
 pub fn Inspector.inspect(

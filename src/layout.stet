@@ -2,165 +2,225 @@
 // group of parts. Going down, it divides each box so that every part gets one of those, and shares
 // out the spare pixels by density.
 import ./description { Description }
-import ./fitting { Fit, Job, Library, Workbench }
-import ./geometry { Axis, Segment }
-import ./glyph { Glyph, GlyphSize, Placement }
-import ./plain/shape { Extent }
+import ./fitting { Area, Enclosure, Fitting }
+import ./geometry { Axis }
+import ./glyph { GlyphSize }
+import ./shape { Extent }
 import ./share { Demand, share }
-import ./plain/snap { tightest }
+import ./snap { add_tight }
 
 // Where there's room, a blank between parts gets one pixel for every this many that they get.
 const ink_per_blank = 14
 
-// A description, with what each group of parts needs. `needs` is never empty, and runs from narrow
-// and tall to wide and flat.
-data Node { needs: List<Extent>, strokes: Int, content: Content }
-type Content = part(Size) | split(Axis, List<Node>) | enclosed(Size, Node)
+// What the layout asked of enclosing parts, and they haven't worked out yet.
+pub data Questions { inners: List<(u32, Extent)> = [], enclosures: List<(u32, Enclosure)> = [] }
 
-data Area { left: Int, top: Int, extent: Extent }
-
-// Returns the character's glyph at each of the sizes.
-pub fn glyphs(
-  description: Description,
-  sizes: [GlyphSize],
-  library: Library,
-  edit bench: Workbench,
-) -> List<Glyph> {
-  root = measure(description, library, edit bench)
-  var placements = List<Placement>()
-  sizes.map(size => {
-    placements.clear()
-    square = Area { left: 0, top: 0, extent: Extent { width: size, height: size } }
-    arrange(root, square, library, edit bench, edit placements)
-    Glyph(library.shapes, placements, size, edit bench.inks)
-  })
+// One description, with what each group of parts needs. It's meant to be reused for the next.
+pub type Layout {
+  // Each comes after its children, so the last is the whole character.
+  nodes: List<Node> = [],
+  needs: List<Extent> = [],
+  options: List<Option> = [],
+  pub questions: Questions = Questions {},
 }
 
-fn measure(description: Description, library: Library, edit bench: Workbench) -> Node {
-  match description {
-    :part(part) => Node {
-      needs: bench.needs(library, Job { part, inner: none }),
-      strokes: library.shapes[part].component.stroke_count(),
-      content: :part(part),
-    }
-    :split(axis, parts) => {
-      children = parts.map(part => measure(part, library, edit bench))
-      var needs = side_by_side(axis, children[0].needs, children[1].needs)
-      for child in children[2..] { needs = side_by_side(axis, needs, child.needs) }
-      Node { needs, strokes: children.sum(child => child.strokes), content: :split(axis, children) }
-    }
-    :enclosed(part, inside) => {
-      inner = measure(inside, library, edit bench)
+// Some neighboring items in one of the Layout's lists.
+data Range { start: Size, end: Size }
+
+// `needs` runs from narrow and tall to wide and flat. It's only empty if a question is open.
+data Node { needs: Range, strokes: Int, content: Content }
+
+type Content =
+  | part
+  | two(Axis, [Size; 2])
+  | three(Axis, [Size; 3])
+  | enclosed(part: u32, inner: Size, options: Range)
+
+// One of an enclosing part's needs, when it holds one of the needs of what's inside it.
+data Option { inner: Extent, outer: Extent }
+
+pub fn Layout.new() -> Layout { Layout {} }
+
+// Returns false if it has to wait for the answers to its questions.
+pub fn Layout.measure(edit self, description: Description, parts: [Fitting]) -> Bool {
+  @nodes.clear()
+  @needs.clear()
+  @options.clear()
+  asked = @questions.inners.size
+  _ = @add_node(description, parts)
+  @questions.inners.size == asked
+}
+
+fn Layout.add_node(edit self, description: Description, parts: [Fitting]) -> Size {
+  node = match description {
+    :part(part) => {
+      start = @needs.size
+      for need in parts[part].needs { @needs.push(need) }
       Node {
-        needs: tightest(inner.needs.flat_map(need => bench.needs(library, Job {
-          part,
-          inner: need,
-        }))),
-        strokes: library.shapes[part].component.stroke_count() + inner.strokes,
-        content: :enclosed(part, inner),
+        needs: Range { start, end: @needs.size },
+        strokes: parts[part].drawings.shape.stroke_count(),
+        content: :part,
       }
     }
+    :split(axis, children) => {
+      (a, b) = (@add_node(children[0], parts), @add_node(children[1], parts))
+      needs = @side_by_side(axis, @nodes[a].needs, @nodes[b].needs)
+      strokes = @nodes[a].strokes + @nodes[b].strokes
+      if children.size == 2 {
+        Node { needs, strokes, content: :two(axis, [a, b]) }
+      } else {
+        c = @add_node(children[2], parts)
+        Node {
+          needs: @side_by_side(axis, needs, @nodes[c].needs),
+          strokes: strokes + @nodes[c].strokes,
+          content: :three(axis, [a, b, c]),
+        }
+      }
+    }
+    :enclosed(part, inside) => {
+      inner = @add_node(inside, parts)
+      @around(u32(part), inner, parts)
+    }
   }
+
+  @nodes.push(node)
+  @nodes.size - 1
 }
 
-// Returns the tight extents of two groups along an axis, with a blank between them.
-fn side_by_side(axis: Axis, first: [Extent], second: [Extent]) -> List<Extent> {
-  var extents = List<Extent>()
-  for a in first {
-    for b in second {
-      extents.push(match axis {
+// Adds the tight extents of two groups along an axis, with a blank between them.
+fn Layout.side_by_side(edit self, axis: Axis, first: Range, second: Range) -> Range {
+  start = @needs.size
+  for i in first.start..first.end {
+    for j in second.start..second.end {
+      (a, b) = (@needs[i], @needs[j])
+      add_tight(edit @needs, start, match axis {
         :across => Extent { width: a.width + 1 + b.width, height: max(a.height, b.height) }
         :down => Extent { width: max(a.width, b.width), height: a.height + 1 + b.height }
       })
     }
   }
 
-  tightest(extents)
+  Range { start, end: @needs.size }
 }
 
-fn arrange(
-  node: Node,
+fn Layout.around(edit self, part: u32, inside: Size, parts: [Fitting]) -> Node {
+  (start, first_option, asked) = (@needs.size, @options.size, @questions.inners.size)
+  for at in @nodes[inside].needs.start..@nodes[inside].needs.end {
+    inner = @needs[at]
+    outers = parts[part].needs_around(inner) else {
+      @questions.inners.push((part, inner))
+      continue
+    }
+
+    for outer in outers {
+      @options.push(Option { inner, outer })
+      add_tight(edit @needs, start, outer)
+    }
+  }
+
+  if @questions.inners.size > asked { @needs.truncate(start) }
+  Node {
+    needs: Range { start, end: @needs.size },
+    strokes: parts[part].drawings.shape.stroke_count() + @nodes[inside].strokes,
+    content: :enclosed(part, inside, Range { start: first_option, end: @options.size }),
+  }
+}
+
+// Writes the area of each part of what was measured, in order. That of an enclosing part is
+// followed by the extent that its room has to hold. Returns false if it has to wait for answers.
+pub fn Layout.arrange(edit self, size: GlyphSize, parts: [Fitting], edit areas: [Area]) -> Bool {
+  asked = @questions.enclosures.size
+  _ = @fill(@nodes.size - 1, Area { width: u8(size), height: u8(size) }, parts, edit areas, 0)
+  @questions.enclosures.size == asked
+}
+
+// Writes a node's areas from `at` on, and returns where they end.
+inline fn Layout.fill(
+  edit self,
+  node: Size,
   area: Area,
-  library: Library,
-  edit bench: Workbench,
-  edit placements: List<Placement>,
-) {
-  match node.content {
-    :part(part) => placements.push(
-      area.placement(part, bench.fit(library, Job { part, inner: none }, area.extent))
-    )
-    :split(axis, children) => for at, slice in divide(area, axis, children) {
-      arrange(children[at], slice, library, edit bench, edit placements)
-    }
-    :enclosed(part, inner) => {
-      fit = enclose(part, inner, area.extent, library, edit bench)
-      placements.push(area.placement(part, fit))
-      arrange(inner, area.room(library.room(part), fit), library, edit bench, edit placements)
-    }
-  }
+  parts: [Fitting],
+  edit areas: [Area],
+  at: Int,
+) -> Int {
+  if @nodes[node].content is not :part { return @fill_group(node, area, parts, edit areas, at) }
+  areas[at] = area
+  at + 1
 }
 
-// Fits an enclosing part around whichever of the inner needs leaves it the most to spare. If none
-// fits, it's the inside that goes short.
-fn enclose(
-  part: Size,
-  inner: Node,
-  extent: Extent,
-  library: Library,
-  edit bench: Workbench,
-) -> Fit {
-  var best = inner.needs[0], best_spare = Int.min_value(), excess = Extent { width: 0, height: 0 }
-  for need in inner.needs {
-    for outer in bench.needs(library, Job { part, inner: need }) {
-      spare = min(extent.width - outer.width, extent.height - outer.height)
-      if spare > best_spare {
-        (best, best_spare) = (need, spare)
-        excess = Extent {
-          width: max(outer.width - extent.width, 0),
-          height: max(outer.height - extent.height, 0),
-        }
+fn Layout.fill_group(
+  edit self,
+  node: Size,
+  area: Area,
+  parts: [Fitting],
+  edit areas: [Area],
+  at: Int,
+) -> Int {
+  var end = at
+  match @nodes[node].content {
+    :part => panic("a part isn't a group")
+    :two(axis, children) => for k, box in @divide<2, 3>(area, axis, children) {
+      end = @fill(children[k], box, parts, edit areas, end)
+    }
+    :three(axis, children) => for k, box in @divide<3, 5>(area, axis, children) {
+      end = @fill(children[k], box, parts, edit areas, end)
+    }
+    :enclosed(part, inner, options) => {
+      granted = grant(@options[options.start..options.end], area.extent())
+      (areas[at], areas[at + 1]) = (area, granted)
+      room = parts[part].enclosing(area.holding(granted))?.room else {
+        @questions.enclosures.push((part, area.holding(granted)))
+        return end
       }
+
+      inside = Area { ..room, left: area.left + room.left, top: area.top + room.top }
+      end = @fill(inner, inside, parts, edit areas, at + 2)
     }
   }
 
-  granted = Extent {
-    width: max(best.width - excess.width, 1),
-    height: max(best.height - excess.height, 1),
-  }
+  end
+}
 
-  bench.fit(library, Job { part, inner: granted }, extent)
+// Returns whichever of the inner needs leaves an enclosing part the most to spare. If none fits,
+// it's the inside that goes short.
+fn grant(options: [Option], extent: Extent) -> Area {
+  best = options.min_by(
+    option => max(option.outer.width - extent.width, option.outer.height - extent.height)
+  )
+  Option { inner, outer } = best else panic("every node has a need")
+  Area {
+    width: u8(max(inner.width - max(outer.width - extent.width, 0), 1)),
+    height: u8(max(inner.height - max(outer.height - extent.height, 0), 1)),
+  }
 }
 
 // Returns an area for each child. If they can't all have what they need, the blanks between them
-// go first, and then they shrink in proportion.
-fn divide(area: Area, axis: Axis, children: [Node]) -> List<Area> {
-  pixels = area.extent.along(axis)
-  if pixels < children.size { return children.map(_ => area) }
+// go first, and then they shrink in proportion. Parts and blanks take turns, and make m in all.
+inline fn Layout.divide<n, m>(self, area: Area, axis: Axis, children: [Size; n]) -> [Area; n] {
+  var areas = [area; n]
+  pixels = area.extent().along(axis)
+  if pixels < n { return areas }
 
-  needs = children.map(child => child.need(axis, area.extent))
-  densities = List.filled_by(children.size, at => density(needs[at], children[at].strokes))
-  has_blanks = needs.sum() + children.size - 1 <= pixels
-
-  // Parts and blanks take turns.
-  var demands = List<Demand>()
-  for at, need in needs {
-    if at > 0 {
-      demands.push(Demand {
-        least: Int(has_blanks),
-        weight: if has_blanks { densities.sum() } else { 0 },
-      })
-    }
-
-    demands.push(Demand {
-      least: if needs.sum() <= pixels { need } else { 1 },
-      weight: ink_per_blank * densities[at],
-    })
+  var demands = [Demand { least: 0, weight: 0 }; m], needed = 0, densities = 0
+  for k in 0..n {
+    child = @nodes[children[k]]
+    least = need(@needs[child.needs.start..child.needs.end], axis, area.extent())
+    demands[2 * k] = Demand { least, weight: ink_per_blank * density(least, child.strokes) }
+    needed += least
+    densities += density(least, child.strokes)
   }
 
-  var areas = List<Area>(), start = 0
-  for at, length in share(pixels, demands) {
-    if at % 2 == 0 { areas.push(area.slice(axis, start, length)) }
-    start += length
+  if needed + n - 1 <= pixels {
+    for k in 1..n { demands[2 * k - 1] = Demand { least: 1, weight: densities } }
+  } else if needed > pixels {
+    for k in 0..n { demands[2 * k].least = 1 }
+  }
+
+  lengths = share<m>(pixels, demands)
+  var start = 0
+  for k in 0..m {
+    if k % 2 == 0 { areas[k / 2] = slice(area, axis, u8(start), u8(lengths[k])) }
+    start += lengths[k]
   }
 
   areas
@@ -170,30 +230,18 @@ fn divide(area: Area, axis: Axis, children: [Node]) -> List<Area> {
 // constant keeps a plain part, such as 亻, from being starved beside a dense one.
 fn density(least: Int, strokes: Int) -> Int { 3 * least + strokes + 6 }
 
-// Returns the fewest pixels that this needs along an axis, given the area's size on the other. If
-// that's too small for any of its extents, the one that comes closest counts.
-fn Node.need(self, axis: Axis, area: Extent) -> Int {
-  other = axis.other()
-  best = @needs.min_by(need => (max(need.along(other), area.along(other)), need.along(axis)))
-  (best else panic("every node has a need")).along(axis)
-}
-
-fn Area.slice(self, axis: Axis, start: Int, length: Int) -> Area {
+// Returns the fewest pixels that a group needs along an axis, given the area's size on the other.
+// If that's too small for any of its extents, the one that comes closest counts.
+inline fn need(needs: [Extent], axis: Axis, area: Extent) -> Int {
   match axis {
-    :across => Area { ..self, left: @left + start, extent: Extent { ..@extent, width: length } }
-    :down => Area { ..self, top: @top + start, extent: Extent { ..@extent, height: length } }
+    :across => needs[needs[..needs.size - 1].count(each => each.height > area.height)].width
+    :down => needs[needs[1..].count(each => each.width <= area.width)].height
   }
 }
 
-// Returns where an enclosing part's room is, when the part fills this area.
-fn Area.room(self, room: Segment, fit: Fit) -> Area {
-  left = Int(fit.snapping.columns[room.low(:across)])
-  top = Int(fit.snapping.rows[room.low(:down)])
-  width = fit.snapping.columns[room.high(:across)] - left + 1
-  height = fit.snapping.rows[room.high(:down)] - top + 1
-  Area { left: @left + left, top: @top + top, extent: Extent { width, height } }
-}
-
-fn Area.placement(self, part: Size, fit: Fit) -> Placement {
-  Placement { part, left: @left, top: @top, snapping: fit.snapping, is_forced: fit.is_forced }
+fn slice(area: Area, axis: Axis, start: u8, length: u8) -> Area {
+  match axis {
+    :across => Area { ..area, left: area.left + start, width: length }
+    :down => Area { ..area, top: area.top + start, height: length }
+  }
 }

@@ -1,8 +1,9 @@
 import ./description
-import ./geometry { Point }
-import ./plain/ink { row_text }
+import ./geometry { Point, Segment }
+import ./font
+import ./glyph { Glyph }
 import ./samples { Scribble, scribbled, strokes_of }
-import ./source { Part }
+import ./source { Character, Part, Source }
 
 const box = "0,0 100,0 100,100 0,100 0,0"
 
@@ -12,13 +13,14 @@ fn room(left: Int, top: Int, right: Int, bottom: Int) -> Segment {
 
 // Every part that has a room takes ⿴.
 fn glyph_of(parts: [Part], written: Str, size: GlyphSize) -> Glyph {
-  var names = Map<Text, description.Known>(), bench = Workbench()
+  var names = Map<Text, description.Known>()
   for number, part in parts {
     names[part.name] = description.Known { number, operator: '⿴' }
   }
 
   described = description.parse(written, names) catch e { panic("{e.message}") }
-  glyphs(described, [size], Library(parts), edit bench)[0]
+  characters = [Character { code: ' ', written, description: described }].list()
+  font.build(Source { parts: copy parts, names, characters }, [size]).glyph(0, 0)
 }
 
 fn sample(written: Str, size: GlyphSize) -> Glyph {
@@ -32,12 +34,10 @@ fn sample(written: Str, size: GlyphSize) -> Glyph {
   glyph_of(parts, written, size)
 }
 
-fn picture(glyph: Glyph) -> Text {
-  glyph.rows.map(row => row_text(row, glyph.rows.size)).join(" ")
-}
+fn picture(glyph: Glyph) -> Text { glyph.picture(glyph.ink).join(" ") }
 
 // Returns the left column from top to bottom.
-fn left_edge(glyph: Glyph) -> Text { glyph.rows.map(row => row_text(row, 1)).join("") }
+fn left_edge(glyph: Glyph) -> Text { glyph.picture(glyph.ink).map(row => "{row[..1]}").join("") }
 
 test "the denser part gets more rows" {
   expect left_edge(sample("⿱日口", 9)) == "#####.###"
@@ -73,7 +73,7 @@ test "any parts can be laid out at any size, and if there's room for their needs
   size: GlyphSize,
 ) {
   parts = List.filled_by(3, at => Part { name: "{at}", strokes: scribbled(scribbles[at]) })
-  tight = Library(parts).tight
+  tight = parts.map(part => copy Fitting(part).tight)
   has_room = tight[0].any(a => tight[1].any(b => tight[2].any(c => {
     a.width + 1 + max(b.width, c.width) <= size and max(a.height, b.height + 1 + c.height) <= size
   })))

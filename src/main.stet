@@ -1,14 +1,10 @@
 // The command line, and all reading and writing of files.
 import cli
-import cores
 import io
 import printf
 import ./description { Problem }
-import ./fitting { Library, Workbench }
 import ./font { Font }
 import ./glyph { GlyphSize }
-import ./plain/ink { row_text }
-import ./layout
 import ./pack
 import ./sheet
 import ./source { Mistakes, Source }
@@ -60,21 +56,27 @@ fn build(files: Files, folder: Path, sizes: [GlyphSize]) -> Outcome fails Failur
   claim before save(_, _, _) { source.parse returned _ }
   claim never uses files except [files.read, save]
 
-  built = font.build(read_source(files), sizes, cores.count())
+  built = font.build(read_source(files), sizes)
   save(built, folder, files) catch io.Error(e) {
     fail Failure { outcome: :lost_output, messages: ["{e}"] }
   }
 
-  for entry in built.entries {
-    for at, glyph in entry.glyphs {
-      if not glyph.is_flagged() { continue }
-      line = "{source.code_text(entry.code)} {entry.written} at {sizes[at]} px: {entry.reasons[at]}"
-      Console.print(printf.replace_control_chars(line))
+  var flagged = 0
+  for batch in built.batches {
+    for at, glyphs in built.glyphs(batch) {
+      entry = built.source.characters[batch.first + at]
+      for glyph in glyphs {
+        if not glyph.is_flagged() { continue }
+        reasons = wording.reasons(glyph, built.source.parts, built.parts)
+        line = "{source.code_text(entry.code)} {entry.written} at {glyph.size} px: {reasons}"
+        Console.print(printf.replace_control_chars(line))
+        flagged += 1
+      }
     }
   }
 
-  io.print_error(built.summary())
-  if built.flagged_count() > 0 { :flagged } else { :clean }
+  io.print_error(built.summary(flagged))
+  if flagged > 0 { :flagged } else { :clean }
 }
 
 fn save(built: Font, folder: Path, inputs: Files) {
@@ -104,18 +106,16 @@ fn show(written: Str, files: Files, sizes: [GlyphSize]) -> Outcome fails Failure
     fail Failure { outcome: :bad_input, messages: [e.message] }
   }
 
-  library = Library(input.parts)
-  var bench = Workbench()
-  glyphs = layout.glyphs(described, sizes, library, edit bench)
+  characters = [source.Character { code: ' ', written, description: described }].list()
+  built = font.build(Source { ..input, characters }, sizes)
+  glyphs = List.filled_by(sizes.size, at => built.glyph(0, at))
   for glyph in glyphs {
-    size = glyph.rows.size
-    reasons = printf.replace_control_chars(wording.reasons(glyph, input.parts, library.shapes))
+    size = glyph.size
+    reasons = printf.replace_control_chars(wording.reasons(glyph, built.source.parts, built.parts))
     Console.print(if glyph.is_flagged() { "{size} px, flagged: {reasons}" } else { "{size} px" })
 
     // A terminal's cells are about twice as tall as they're wide.
-    for row in glyph.rows {
-      Console.print(row_text(row, size).replace("#", "██").replace(".", " ."))
-    }
+    for row in glyph.picture(glyph.ink) { Console.print(row.replace("#", "██").replace(".", " .")) }
   }
 
   if glyphs.any(glyph => glyph.is_flagged()) { :flagged } else { :clean }

@@ -26,11 +26,12 @@ test "every pixel and flag can be read back" (first: GlyphSize, second: GlyphSiz
   bytes = pack(built)
   var at = 9 + 2 + 2 * 4
   for number, size in built.sizes {
-    for entry in built.entries {
-      glyph = entry.glyphs[number]
+    for character in 0..2 {
+      glyph = built.glyph(character, number)
       expect bytes[at] == Int(glyph.is_flagged())
       at += 1
-      for row in glyph.rows {
+      for y in 0..size {
+        row = bitmap.row(glyph.ink, glyph.pitch, y)
         for x in 0..size.round_up(8) {
           expect u64((bytes[at + x / 8] >> (7 - x % 8)) & 1) == (row >> x) & 1
         }

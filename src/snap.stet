@@ -35,7 +35,7 @@ const not_found = u64.max_value()
 // Searches on one shape repeat much of each other's work, so they share this. An answer doesn't
 // depend on what was asked before it.
 pub type Search {
-  shape: Shape,
+  shape: read Shape,
   lines: List<u32>,
   across: Placer,
   down: Placer,
@@ -273,21 +273,28 @@ pub fn Search.tight_extents(edit self, inner: Extent) -> List<Extent> {
     if @snap(inner, Extent { width, height }) is none {
       width += 1
     } else {
-      found.push(Extent { width, height })
+      add_tight(edit found, 0, Extent { width, height })
       height -= 1
     }
   }
 
-  tightest(found)
+  found
 }
 
-// Drops each extent that another fits in, and sorts the rest from narrow to wide.
-pub fn tightest(take extents: List<Extent>) -> List<Extent> {
-  extents.sort_by(extent => (extent.width, extent.height))
-  var kept = List<Extent>()
-  for extent in extents {
-    if not (kept.last() is some(last) and last.fits_in(extent)) { kept.push(extent) }
+// Adds to the extents from `start` on, which run from narrow and tall to wide and flat, and drops
+// each one that another fits in.
+pub fn add_tight(edit extents: List<Extent>, start: Int, added: Extent) {
+  var at = start
+  while at < extents.size
+      and extents[at].height > added.height
+      and extents[at].width < added.width {
+    at += 1
   }
 
-  kept
+  if at == extents.size { return extents.push(added) }
+  if extents[at].fits_in(added) { return }
+  if not added.fits_in(extents[at]) { return extents.insert(at, added) }
+
+  extents[at] = added
+  while at + 1 < extents.size and added.fits_in(extents[at + 1]) { extents.remove(at + 1) }
 }
