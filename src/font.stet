@@ -182,19 +182,3 @@ pub fn Font.summary(self, flagged: Int) -> Text {
   glyphs = (@source.characters.size * @sizes.size).with_noun("glyph", "glyphs")
   "{glyphs} built, {flagged.with_commas()} flagged"
 }
-
-// Draws a batch's glyphs, and returns those of each character.
-pub fn Font.glyphs(self, batch: Batch) -> List<List<Glyph>> {
-  placed = List.filled_by(@sizes.size, at => @placements(batch, at))
-  List.filled_by(batch.count(), character => List.filled_by(@sizes.size, at => {
-    var drawn = Glyph()
-    drawn.draw(@parts, placed[at].of(character), @sizes[at], is_marking: true)
-    drawn
-  }))
-}
-
-pub fn Font.flagged_count(self) -> Int {
-  parallel
-    .map(@batches, batch => @glyphs(batch).sum(all => all.count(each => each.is_flagged())))
-    .sum()
-}

@@ -1,14 +1,16 @@
 // The command line, and all reading and writing of files.
 import cli
+import cores
+import file_changes { Writer }
 import io
-import printf
 import ./description { Problem }
 import ./font { Font }
 import ./glyph { GlyphSize }
+import ./listing { Listing }
 import ./pack
-import ./sheet
+import ./sheet { Sheet }
 import ./source { Mistakes, Source }
-import ./wording
+import ./wording { Complaint }
 
 const default_sizes: List<GlyphSize> = [12, 16, 24]
 
@@ -40,6 +42,8 @@ table Outcome | exit_code: u8 {
 
 data Failure { outcome: Outcome, messages: List<Text> }
 
+data Flags { count: Int, listings: List<Listing> }
+
 fn read_source(files: Files) -> Source fails Failure {
   texts = files.map(file => source.File {
     name: file.text(),
@@ -57,32 +61,26 @@ fn build(files: Files, folder: Path, sizes: [GlyphSize]) -> Outcome fails Failur
   claim never uses files except [files.read, save]
 
   built = font.build(read_source(files), sizes)
-  save(built, folder, files) catch io.Error(e) {
+  flags = save(built, folder, files) catch io.Error(e) {
     fail Failure { outcome: :lost_output, messages: ["{e}"] }
   }
 
-  var flagged = 0
-  for batch in built.batches {
-    for at, glyphs in built.glyphs(batch) {
-      entry = built.source.characters[batch.first + at]
-      for glyph in glyphs {
-        if not glyph.is_flagged() { continue }
-        reasons = wording.reasons(glyph, built.source.parts, built.parts)
-        line = "{source.code_text(entry.code)} {entry.written} at {glyph.size} px: {reasons}"
-        Console.print(printf.replace_control_chars(line))
-        flagged += 1
-      }
-    }
-  }
-
-  io.print_error(built.summary(flagged))
-  if flagged > 0 { :flagged } else { :clean }
+  names = listing.names(built)
+  cores.fold(
+    flags.listings,
+    :in_order,
+    (),
+    each => each.lines(built, names),
+    (edit _, take lines) => Stdout.write(lines),
+  )
+  io.print_error(built.summary(flags.count))
+  if flags.count > 0 { :flagged } else { :clean }
 }
 
-fn save(built: Font, folder: Path, inputs: Files) {
+fn save(built: Font, folder: Path, inputs: Files) -> Flags {
   // The old sheet goes first, so that a failure never leaves it to vouch for the new glyphs.
-  claim before io.save(_, _) { io.remove returned _ }
-  claim before io.save_with(_) { io.save returned _ }
+  claim before save_glyphs(_, _) { io.remove returned _ }
+  claim before save_sheet(_, _, _) { save_glyphs returned _ }
 
   glyphs: Path = "{folder}/glyphs.bin"
   proof_sheet: Path = "{folder}/proof.html"
@@ -96,8 +94,48 @@ fn save(built: Font, folder: Path, inputs: Files) {
   io.make_folders(folder)
   _lock = io.lock("{folder}/")
   io.remove(proof_sheet)
-  io.save(glyphs, pack.pack(built))
-  io.save_with(proof_sheet, add => sheet.write(built, add))
+  count = save_glyphs(built, glyphs)
+  Flags { count, listings: save_sheet(built, count, proof_sheet) }
+}
+
+// Returns how many of them are flagged.
+fn save_glyphs(built: Font, path: Path) -> Int {
+  var flagged = 0
+  file_changes.save_by_writer(path, (edit out) => {
+    out.add(pack.header(built))
+    (out, flagged) = cores.fold(
+      pack.sections(built),
+      :in_order,
+      (out.take(), 0),
+      section => pack.pack(built, section),
+      (edit total, take packed) => {
+        total.0.add(packed.bytes)
+        total.1 += packed.flagged
+      },
+    )
+  })
+
+  flagged
+}
+
+fn save_sheet(built: Font, flagged: Int, path: Path) -> List<Listing> {
+  page = Sheet(built)
+  var listings = List<Listing>()
+  file_changes.save_by_writer(path, (edit out) => {
+    out.add(sheet.head(built.summary(flagged)).text())
+    (out, listings) = cores.fold(
+      built.batches,
+      :in_order,
+      (out.take(), List<Listing>()),
+      batch => page.piece(built, batch),
+      (edit total, take piece) => {
+        total.0.add(piece.bytes)
+        total.1.push(piece.listing)
+      },
+    )
+  })
+
+  listings
 }
 
 fn show(written: Str, files: Files, sizes: [GlyphSize]) -> Outcome fails Failure {
@@ -111,7 +149,10 @@ fn show(written: Str, files: Files, sizes: [GlyphSize]) -> Outcome fails Failure
   glyphs = List.filled_by(sizes.size, at => built.glyph(0, at))
   for glyph in glyphs {
     size = glyph.size
-    reasons = printf.replace_control_chars(wording.reasons(glyph, built.source.parts, built.parts))
+    var complaints = List<Complaint>(), words = List<u8>()
+    wording.find_complaints(glyph, built.parts, edit complaints)
+    wording.add_reasons(complaints, listing.names(built), edit words)
+    reasons = words.utf8_lossy()
     Console.print(if glyph.is_flagged() { "{size} px, flagged: {reasons}" } else { "{size} px" })
 
     // A terminal's cells are about twice as tall as they're wide.

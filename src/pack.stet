@@ -1,37 +1,69 @@
 // Writes the packed glyphs. README.md has the format. Every record of a size has the same length,
 // so a reader finds a glyph by one binary search of the codes.
-import ./bitmap
+import ./bitmap { max_size }
 import ./font { Font }
 import ./glyph { Glyph }
 
 const magic = "RCG1"
+const batches_per_section = 16
 
-pub fn pack(font: Font) -> List<u8> {
+// The glyphs of some batches at one size. Each can be made on a different core.
+pub data Section { size_at: Int, start: Int, end: Int }
+
+pub data Packed { bytes: List<u8>, flagged: Int }
+
+pub fn header(font: Font) -> List<u8> {
   var bytes = copy magic.bytes
   bytes.put_le32(u32(font.source.characters.size))
   bytes.push(u8(font.sizes.size))
   for size in font.sizes { bytes.push(u8(size)) }
-  for entry in font.source.characters { bytes.put_le32(u32(Int(entry.code))) }
-  for at in 0..font.sizes.size {
-    for batch in font.batches {
-      placements = font.placements(batch, at)
-      var glyph = Glyph()
-      for character in 0..batch.count() {
-        glyph.draw(font.parts, placements.of(character), font.sizes[at], is_marking: false)
-        put_glyph(glyph, edit bytes)
-      }
-    }
-  }
-
+  bytes.put_le32s(font.source.characters, character => u32(Int(character.code)))
   bytes
 }
 
-fn put_glyph(glyph: Glyph, edit bytes: List<u8>) {
-  bytes.push(if glyph.is_flagged() { 1 } else { 0 })
+// Returns what follows the header, in order.
+pub fn sections(font: Font) -> List<Section> {
+  var all = List<Section>()
+  for size_at in 0..font.sizes.size {
+    for start in 0..font.batches.size by batches_per_section {
+      all.push(Section { size_at, start, end: min(start + batches_per_section, font.batches.size) })
+    }
+  }
 
-  // In the file, the leftmost pixel is the highest bit.
-  row_size = glyph.size.ceil_div(8)
+  all
+}
+
+pub fn pack(font: Font, section: Section) -> Packed {
+  size = font.sizes[section.size_at]
+  batches = font.batches[section.start..section.end]
+  var packed = Packed { bytes: [], flagged: 0 }, glyph = Glyph(), rows = [u8(0); 8 * max_size]
+  packed.bytes.reserve(batches.sum(batch => batch.count()) * (1 + size * size.ceil_div(8)))
+  for batch in batches {
+    placements = font.placements(batch, section.size_at)
+    for character in 0..batch.count() {
+      glyph.draw(font.parts, placements.of(character), size, is_marking: false)
+      store_rows(glyph, edit rows)
+      packed.flagged += Int(glyph.is_flagged())
+      packed.bytes.push(u8(Int(glyph.is_flagged())))
+      packed.bytes.extend(rows[..size * size.ceil_div(8)])
+    }
+  }
+
+  packed
+}
+
+simd fn store_rows(glyph: Glyph, edit rows: [u8; 8 * max_size]) {
+  for at, word in glyph.ink[..glyph.pitch.words_for(glyph.pitch.bits)] {
+    rows.store_le64(8 * at, mirror_bytes(word))
+  }
+
+  // The file's rows may be shorter than the bitmap's.
+  (row_size, pitch) = (glyph.size.ceil_div(8), Int(glyph.pitch.bits) / 8)
+  if row_size == pitch { return }
   for y in 0..glyph.size {
-    bytes.extend(bitmap.row(glyph.ink, glyph.pitch, y).reverse_bits().be_bytes()[..row_size])
+    rows.store_le64(y * row_size, mirror_bytes(bitmap.row(glyph.ink, glyph.pitch, y)))
   }
 }
+
+// In the file, a byte's leftmost pixel is its highest bit.
+inline fn mirror_bytes(word: u64) -> u64 { word.reverse_bits().swap_bytes() }

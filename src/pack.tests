@@ -13,17 +13,21 @@ fn font_of(sizes: [GlyphSize]) -> Font {
   font.build(source.parse([File { name: "f", text }]), sizes, 1)
 }
 
+fn whole_file(built: Font) -> List<u8> {
+  header(built) + sections(built).flat_map(section => pack(built, section).bytes)
+}
+
 test "the format, worked by hand" {
   header: List<u8> = ['R', 'C', 'G', '1', 2, 0, 0, 0, 1, 4]
   codes: List<u8> = [0x4c, 0, 0, 0, 0, 0, 2, 0]
   clean: List<u8> = [0, 0x80, 0x80, 0x80, 0xf0]
   flagged: List<u8> = [1, 0xa0, 0xa0, 0xa0, 0xf0]
-  expect pack(font_of([4])) == header + codes + clean + flagged
+  expect whole_file(font_of([4])) == header + codes + clean + flagged
 }
 
 test "every pixel and flag can be read back" (first: GlyphSize, second: GlyphSize) {
   built = font_of([first, second])
-  bytes = pack(built)
+  bytes = whole_file(built)
   var at = 9 + 2 + 2 * 4
   for number, size in built.sizes {
     for character in 0..2 {

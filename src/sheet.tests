@@ -2,15 +2,21 @@ import ./font
 import ./source { File }
 
 fn page(text: Str, size: Int) -> Text {
-  var bytes = List<u8>()
-  write(
-    font.build(source.parse([File { name: "f", text }]), [size], 1),
-    piece => bytes.extend(piece),
-  )
+  built = font.build(source.parse([File { name: "f", text }]), [size], 1)
+  summary = built.summary(Int(built.glyph(0, 0).is_flagged()))
+  bytes = concat([head(summary).text(), Sheet(built).piece(built, built.batches[0]).bytes])
   bytes.into_text() else panic("the page is UTF-8")
 }
 
-test "a path has exactly the pixels of its rows" (rows: List<u64>) {
+type Rows = List<u64> where it.size <= max_size
+
+fn path(words: [u64], pitch: Pitch = :wide) -> Text {
+  var space: PathSpace = [0; max_path_size], out = List<u8>()
+  add_path(words, pitch, edit space, edit out)
+  out.utf8_lossy()
+}
+
+test "a path has exactly the pixels of its rows" (rows: Rows) {
   var drawn = List.filled(rows.size, u64(0))
   for run in path(rows).split('M').list()[1..] {
     [some(x), some(y), some(length)] =
@@ -22,6 +28,8 @@ test "a path has exactly the pixels of its rows" (rows: List<u64>) {
 }
 
 expect path([u64.max_value(), 0, 0b1101]) == "M0 0h64M0 2h1M2 2h2"
+expect path([0x3_8000], :narrow) == "M15 0h1M0 1h2"
+expect path([u64.max_value() / 3 * 2; max_size]).count("M") == max_size * max_size / 2
 
 test "a flagged glyph has its reason and its lines in red, and a clean one has neither" {
   two = "part 二\nstroke 0,0 100,0\nstroke 0,100 100,100\nchar 二 二"

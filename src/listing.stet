@@ -1,0 +1,66 @@
+// The list of flagged glyphs for the terminal. It's printed only once the files are saved, so until
+// then it's kept as numbers, which take a seventh of the space of its words.
+import leb128
+import printf
+import ./font { Font }
+import ./source { code_text }
+import ./wording { Complaint, Kind }
+
+// For each flagged glyph, `numbers` has its character, its size, the number of its complaints and
+// then those. Characters are counted from `first`.
+pub type Listing { first: Int, numbers: List<u8> = [] }
+
+pub fn Listing.new(first: Int) -> Listing { Listing { first } }
+
+pub fn Listing.add(edit self, character: Int, size: Int, complaints: [Complaint]) {
+  for number in [character, size, complaints.size] { @put(number) }
+  for complaint in complaints {
+    @put(Int(complaint.part) * Kind.all.size + Int(complaint.kind))
+    @put(complaint.first)
+    if complaint.first > 0 { @put(complaint.second) }
+  }
+}
+
+pub fn Listing.shrink(edit self) { @numbers.shrink_to_fit() }
+
+inline fn Listing.put(edit self, number: Int) { leb128.put(edit @numbers, u64(number)) }
+
+inline fn Listing.next(self, edit at: Int) -> Int {
+  number = leb128.read(@numbers, edit at) else panic("a listing reads only what it wrote")
+  Int(number)
+}
+
+// Returns the parts' names, as they're safe to print.
+pub fn names(font: Font) -> List<Text> {
+  font.source.parts.map(part => printf.replace_control_chars(part.name))
+}
+
+// Returns a line for each glyph.
+pub fn Listing.lines(self, font: Font, safe_names: [Text]) -> List<u8> {
+  var out = List<u8>(), complaints = List<Complaint>(), at = 0, titled = -1, title = ""
+  out.reserve(10 * @numbers.size)
+  while at < @numbers.size {
+    (number, size) = (@next(edit at), @next(edit at))
+    if number != titled {
+      character = font.source.characters[@first + number]
+      title = "{code_text(character.code)} {printf.replace_control_chars(character.written)} at "
+      titled = number
+    }
+
+    complaints.clear()
+    for _ in 0..@next(edit at) {
+      (both, first) = (@next(edit at), u32(@next(edit at)))
+      second = if first > 0 { u32(@next(edit at)) } else { 0 }
+      (part, kind) = (u32(both / Kind.all.size), Kind.all[both % Kind.all.size])
+      complaints.push(Complaint { part, kind, first, second })
+    }
+
+    out.extend(title)
+    out.extend_number(size, 10)
+    out.extend(" px: ")
+    wording.add_reasons(complaints, safe_names, edit out)
+    out.push('\n')
+  }
+
+  out
+}
