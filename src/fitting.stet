@@ -1,6 +1,7 @@
 // Answers the layout's two questions about a part: what it needs, and how it fits a given extent.
 // They're asked in bulk, so that all of a part's answers come from one search.
 import ./component { Component }
+import ./doubts { Doubts }
 import ./drawings { DrawingId, Drawings }
 import ./inspect { Inspector }
 import ./ruler { Places, Ruler }
@@ -23,6 +24,7 @@ data SameHeight { widths: u64, first: DrawingId }
 // What's been worked out about one part.
 pub type Fitting {
   pub readonly drawings: Drawings,
+  doubts: Doubts,
   by_height: List<SameHeight> = [],
   // Its tight extents. If it has none it will be flagged, and its needs are an estimate, so that it
   // still has a fair share.
@@ -34,6 +36,7 @@ pub type Fitting {
 // The same for a part with its room, by what's in the room.
 data Outer {
   shape: Shape,
+  doubts: Doubts,
   tight: Map<Extent, List<Extent>> = Map(),
   needs: Map<Extent, List<Extent>> = Map(),
   drawn: Map<Enclosure, Enclosing> = Map(),
@@ -48,16 +51,18 @@ pub fn Area.holding(self, inner: Area) -> Enclosure {
 pub fn Fitting.new(part: Part) -> Fitting {
   design = Component(part.strokes)
   shape = Shape(design)
-  var search = Search(shape)
+  doubts = Doubts(shape)
+  var search = Search(shape, doubts)
   tight = search.tight_extents(nothing)
   needs = needs_of(tight, search.least(nothing))
   outer = if part.room is some(room) {
-    Box.of(Outer { shape: Shape(design.with_room(room)) })
+    roomy = Shape(design.with_room(room))
+    Box.of(Outer { doubts: Doubts(roomy), shape: roomy })
   } else {
     none
   }
 
-  Fitting { drawings: Drawings(shape), tight, needs, outer }
+  Fitting { drawings: Drawings(shape), doubts, tight, needs, outer }
 }
 
 fn needs_of(tight: [Extent], least: Extent) -> List<Extent> {
@@ -85,7 +90,7 @@ pub inline fn Fitting.drawing(self, area: Area) -> DrawingId {
 pub fn Fitting.measure_around(edit self, inners: [Extent]) {
   if inners.is_empty() { return }
   edit outer = @outer else panic("a description only encloses with a part that has a room")
-  var search = Search(outer.shape)
+  var search = Search(outer.shape, outer.doubts)
   for inner in inners {
     if outer.needs.has(inner) { continue }
     tight = outer.tight.get_or_insert_by(inner, () => search.tight_extents(inner))
@@ -97,7 +102,7 @@ pub fn Fitting.draw_around(edit self, enclosures: [Enclosure]) {
   if enclosures.is_empty() { return }
   edit outer = @outer else panic("a description only encloses with a part that has a room")
   corners = outer.shape.lines[outer.shape.lines.size - 1].ends
-  var search = Search(outer.shape), inspector = Inspector()
+  var search = Search(outer.shape, outer.doubts), inspector = Inspector()
   for enclosure in enclosures {
     if outer.drawn.has(enclosure) { continue }
     extent = Extent { width: enclosure.width, height: enclosure.height }
@@ -126,7 +131,9 @@ fn drop_room(edit places: Places, with_room: Ruler, alone: Ruler) {
 // Draws the part at each of these extents, which has bit `width - 1` of `wanted[height - 1]`.
 pub fn Fitting.draw_alone(edit self, wanted: [u64]) {
   shape = copy @drawings.shape
-  var search = Search(shape), inspector = Inspector(), tight = Map.of_pairs([(nothing, @tight)])
+  var search = Search(shape, @doubts)
+  var inspector = Inspector()
+  var tight = Map.of_pairs([(nothing, @tight)])
   @drawings.reserve(wanted.sum(widths => widths.count_ones()))
   @by_height = List.filled_by(wanted.size, at => {
     first = @drawings.count

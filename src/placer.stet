@@ -3,7 +3,7 @@
 import ./bitmap { max_size }
 import ./geometry { grid }
 import ./memo { Memo, mix, pack }
-import ./ruler { Block, Gap, Places, Room, Ruler, Spans, lanes, pushed }
+import ./ruler { Block, Gap, Places, Room, Ruler, Spans, Stop, lanes, pushed }
 
 // The position of a placing in its Placer.
 pub type PlacingId = u32
@@ -15,20 +15,24 @@ data Placing {
   gaps_end: u32,
   // How far the stops are from their proportional places, in all.
   strain: u32,
-  // The first placing that has the same places.
+  // The first placing whose watched stops are the same distances apart.
   look: PlacingId,
 }
 
 pub type Placer {
   pub readonly spans: Spans,
   coordinates: List<Block>,
+  // This has every bit set for a watched stop, and none for the others.
+  watched: List<Block>,
+  first_watched: Stop,
   placings: List<Placing> = [],
   // Each placing's gaps are in the order of their ranks.
   gaps: List<Gap> = [],
-  // For each placing, the pixel of each stop, then the earliest that it could be, then the latest.
+  // For each placing, the pixel of each stop, then the earliest that it could be, then the latest,
+  // and then how far it is from the first watched stop, if it's watched.
   marks: List<u8> = [],
   // These find a placing by its pixels alone, by the placing and gap that led to it, by a hash of
-  // all its gaps, and by a hash of its places.
+  // all its gaps, and by a hash of its look.
   loosest: [PlacingId?; max_size + 1] = [none; max_size + 1],
   by_step: Memo = Memo(),
   by_gaps: Memo = Memo(),
@@ -44,20 +48,22 @@ pub type Placer {
 // `early` begin at the proportional places, and `head` and `tail` with every stop at that edge.
 data Pushes { late: Block, head: Block, early: Block, tail: Block }
 
-pub fn Placer.new(ruler: Ruler) -> Placer {
+pub fn Placer.new(ruler: Ruler, watched_stops: [Stop] = []) -> Placer {
   spans = ruler.spans()
   zeros = [i16(0); lanes]
   var coordinates = List.filled(spans.blocks, zeros)
   for stop, coordinate in ruler.coordinates { coordinates[stop / lanes][stop % lanes] = coordinate }
   pushes = List.filled(spans.blocks, Pushes { late: zeros, head: zeros, early: zeros, tail: zeros })
-  Placer { spans, coordinates, pushes }
+  var watched = List.filled(spans.blocks, zeros)
+  for stop in watched_stops { watched[stop / lanes][stop % lanes] = -1 }
+  Placer { spans, coordinates, watched, first_watched: watched_stops.min() else 0, pushes }
 }
 
 inline fn Placer.stride(self) -> Int { lanes * Int(@spans.blocks) }
 
 // Returns the pixel of each stop, and then some zeros.
 pub inline fn Placer.places(self, id: PlacingId) -> [u8] {
-  @marks[3 * @stride() * id..][..@stride()]
+  @marks[4 * @stride() * id..][..@stride()]
 }
 
 pub inline fn Placer.strain(self, id: PlacingId) -> u32 { @placings[id].strain }
@@ -66,7 +72,7 @@ pub inline fn Placer.look(self, id: PlacingId) -> PlacingId { @placings[id].look
 
 // Whether the placing's pixels are enough for this gap too.
 pub inline fn Placer.has_room(self, id: PlacingId, gap: Gap) -> Bool {
-  earliest = (3 * Int(id) + 1) * @stride()
+  earliest = (4 * Int(id) + 1) * @stride()
   Int(@marks[earliest + gap.from]) + gap.pixels <= @marks[earliest + @stride() + gap.to]
 }
 
@@ -162,7 +168,7 @@ simd fn Placer.place(edit self, pixels: u8, gaps_start: Size) -> PlacingId {
 
   id = u32(@placings.size)
   start = @marks.size
-  @marks.grow_by(3 * stride, 0)
+  @marks.grow_by(4 * stride, 0)
   var strain = u32(0)
   for block, pushes in @pushes {
     // One solution makes room by pushing stops later, and the other by pushing them earlier. Their
@@ -177,6 +183,8 @@ simd fn Placer.place(edit self, pixels: u8, gaps_start: Size) -> PlacingId {
     store(places, edit @marks[at..][..lanes])
     store(block_of(k => earliest[k] / grid), edit @marks[at + stride..][..lanes])
     store(block_of(k => latest[k] / grid), edit @marks[at + 2 * stride..][..lanes])
+    (watched, origin) = (@watched[block], i16(@marks[start + @first_watched]))
+    store(block_of(k => (places[k] - origin) & watched[k]), edit @marks[at + 3 * stride..][..lanes])
 
     coordinates = @coordinates[block]
     errors = block_of(k => i16((places[k] * grid - coordinates[k] * scale).abs()))
@@ -215,10 +223,14 @@ inline fn push_apart(spans: Spans, gaps: [Gap], edit pushes: [Pushes]) {
   }
 }
 
+inline fn Placer.distances(self, id: PlacingId) -> [u8] {
+  @marks[(4 * Int(id) + 3) * @stride()..][..@stride()]
+}
+
 inline fn Placer.first_like(edit self, id: PlacingId) -> PlacingId {
   var hash = u64(1)
-  for at in 0..@stride() by 8 { hash = mix(hash, @places(id).load_le64(at)) }
-  if @by_places.get(hash) is some(known) and @places(u32(known)) == @places(id) {
+  for at in 0..@stride() by 8 { hash = mix(hash, @distances(id).load_le64(at)) }
+  if @by_places.get(hash) is some(known) and @distances(u32(known)) == @distances(id) {
     return u32(known)
   }
 

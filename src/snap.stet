@@ -2,6 +2,7 @@
 // most of it. Each fault that's left, usually at a slant or a dot, suggests some more gaps, and
 // the search follows whichever drawing has the fewest faults and the least distortion.
 import ./bitmap { max_size }
+import ./doubts { Doubts }
 import ./geometry { Axis }
 import ./inspect { Inspector }
 import ./memo { Memo, pack, unpack }
@@ -36,7 +37,7 @@ const not_found = u64.max_value()
 // depend on what was asked before it.
 pub type Search {
   shape: read Shape,
-  lines: List<u32>,
+  doubts: read Doubts,
   across: Placer,
   down: Placer,
   // These are by the fault's position, and are filled in as they're needed.
@@ -49,13 +50,13 @@ pub type Search {
   inspector: Inspector = Inspector(),
 }
 
-pub fn Search.new(shape: Shape) -> Search {
+pub fn Search.new(shape: Shape, doubts: Doubts) -> Search {
   Search {
     shape,
-    lines: List.filled_by(shape.lines.size, at => u32(at)),
-    across: Placer(shape.rulers[0]),
-    down: Placer(shape.rulers[1]),
-    remedies: List.filled(shape.faults.size, none),
+    doubts,
+    across: Placer(shape.rulers[0], doubts.stops(shape, :across)),
+    down: Placer(shape.rulers[1], doubts.stops(shape, :down)),
+    remedies: List.filled(doubts.faults.size, none),
   }
 }
 
@@ -115,8 +116,8 @@ fn cheapest(attempts: [Attempt]) -> Int {
 // Attempts each remedy for a drawing's fault that there's room for.
 fn Search.follow(edit self, best: Attempt, extent: Extent) {
   known = @remedies[best.fault].take() else Remedies {
-    across: remedies(@shape, @shape.faults[best.fault], :across),
-    down: remedies(@shape, @shape.faults[best.fault], :down),
+    across: remedies(@shape, @doubts.faults[best.fault], :across),
+    down: remedies(@shape, @doubts.faults[best.fault], :down),
   }
 
   for remedy in known.across {
@@ -154,10 +155,15 @@ inline fn Search.attempt(edit self, across: PlacingId, down: PlacingId, extent: 
 // Returns the number of faults and the one to mend.
 fn Search.inspect(edit self, across: PlacingId, down: PlacingId, extent: Extent) -> u64 {
   snapping = Snapping { columns: @across.places(across), rows: @down.places(down) }
-  found = @inspector.inspect(@shape, @lines, @shape.faults, snapping, extent)
+  found = @inspector.inspect(@shape, @doubts.lines, @doubts.faults, snapping, extent)
 
   // A stroke is often hidden only because it lies on a separate one, so those are parted first.
-  fault = if found.first_touching < @shape.faults.size { found.first_touching } else { found.first }
+  fault = if found.first_touching < @doubts.faults.size {
+    found.first_touching
+  } else {
+    found.first
+  }
+
   pack(u32(found.count), u32(fault))
 }
 

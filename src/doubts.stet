@@ -1,0 +1,151 @@
+// A shape's own gaps rule out most of its faults, and every drawing in a search keeps those gaps.
+// So a search only looks for the rest, and only draws the lines that bear on them. What it settles
+// on is still inspected in full.
+import ./geometry { Axis }
+import ./ruler { Spans, Stop }
+import ./shape { Fault, Line, Piece, Shape }
+
+// Both are in the shape's order.
+pub data Doubts { lines: List<u32>, faults: List<Fault> }
+
+// A column or a row, as a number of pixels past a stop.
+data Mark { stop: Stop, offset: Int = 0 }
+
+// The stops at the edges of a rectangle, on each axis.
+data Bounds { low: [Stop; 2], high: [Stop; 2] }
+
+data Survey { spans: [Spans; 2], bounds: List<Bounds> }
+
+pub fn Doubts.new(shape: Shape) -> Doubts {
+  survey = Survey {
+    spans: [shape.rulers[0].spans(), shape.rulers[1].spans()],
+    bounds: shape.lines.map(line => bounds_of(line.ends)),
+  }
+
+  var doubts = Doubts { lines: [], faults: [] }, is_needed = List.filled(shape.lines.size, false)
+  for fault in shape.faults {
+    match fault {
+      :hidden(stroke) => {
+        (start, end) = (shape.stroke_starts[stroke], shape.stroke_starts[stroke + 1])
+        if shape.lines[start..end].any(line => survey.always_shows(line, start, end)) { continue }
+        for own in survey.bounds[start..end] { survey.note_lines_in(own, edit is_needed) }
+      }
+      :parted(_) => continue  // Joined lines are drawn through the same point.
+      :touching(pair) => {
+        if survey.are_apart(survey.bounds[pair.first], survey.bounds[pair.second], 2) { continue }
+        (is_needed[pair.first], is_needed[pair.second]) = (true, true)
+      }
+      :filled_in(pair) => {
+        (a, b) = (survey.bounds[pair.first], survey.bounds[pair.second])
+        if survey.keeps_blank(a, b, :across) or survey.keeps_blank(a, b, :down) { continue }
+        survey.note_lines_in(a.around(b), edit is_needed)
+      }
+    }
+
+    doubts.faults.push(fault)
+  }
+
+  for at, needed in is_needed {
+    if needed { doubts.lines.push(u32(at)) }
+  }
+
+  doubts
+}
+
+// Returns the stops on one axis that its lines are drawn through.
+pub fn Doubts.stops(self, shape: Shape, axis: Axis) -> List<Stop> {
+  var used = List<Stop>()
+  for number in @lines {
+    line = shape.lines[number]
+    for piece in shape.pieces[line.start..line.end] { used.extend(piece.on(axis)) }
+  }
+
+  used
+}
+
+fn bounds_of(ends: Piece) -> Bounds {
+  Bounds { low: [ends.low(:across), ends.low(:down)], high: [ends.high(:across), ends.high(:down)] }
+}
+
+fn Bounds.around(self, other: Bounds) -> Bounds {
+  Bounds {
+    low: [min(@low[0], other.low[0]), min(@low[1], other.low[1])],
+    high: [max(@high[0], other.high[0]), max(@high[1], other.high[1])],
+  }
+}
+
+// Notes each line that could have a pixel in these bounds.
+fn Survey.note_lines_in(self, zone: Bounds, edit is_needed: [Bool]) {
+  for at, line in @bounds {
+    if not @are_apart(line, zone, 1) { is_needed[at] = true }
+  }
+}
+
+fn Survey.are_apart(self, a: Bounds, b: Bounds, pixels: Int) -> Bool {
+  [0, 1].any(axis => {
+    is_ahead(@spans[axis], min(a.high[axis], b.high[axis]), max(a.low[axis], b.low[axis]), pixels)
+  })
+}
+
+// Whether `to` is sure to be at least this many pixels past `from`.
+inline fn is_ahead(spans: Spans, from: Stop, to: Stop, pixels: Int) -> Bool {
+  from <= to and spans.between(from, to) >= pixels
+}
+
+// Whether no line can reach a pixel, leaving aside the lines in start..end.
+fn Survey.is_clear(self, x: Mark, y: Mark, start: Int = 0, end: Int = 0) -> Bool {
+  for at, line in @bounds {
+    if not (start <= at < end or @misses(line, 0, x) or @misses(line, 1, y)) { return false }
+  }
+
+  true
+}
+
+inline fn Survey.misses(self, line: Bounds, axis: Int, mark: Mark) -> Bool {
+  is_ahead(@spans[axis], mark.stop, line.low[axis], 1 + mark.offset)
+    or is_ahead(@spans[axis], line.high[axis], mark.stop, 1 - mark.offset)
+}
+
+// Whether the test holds at or next to one end of a run of stops, inside it.
+inline fn Survey.near_either_end(
+  self,
+  axis: Int,
+  low: Stop,
+  high: Stop,
+  holds: fn(Mark) -> Bool,
+) -> Bool {
+  for offset in 0..=1 {
+    if not is_ahead(@spans[axis], low, high, offset) { return false }
+    if holds(Mark { stop: low, offset }) or holds(Mark { stop: high, offset: -offset }) {
+      return true
+    }
+  }
+
+  false
+}
+
+// Whether a line has a pixel that's out of reach of all but its stroke's lines, in start..end.
+fn Survey.always_shows(self, line: Line, start: Int, end: Int) -> Bool {
+  Piece { x0, y0, x1, y1 } = line.ends
+  if y0 == y1 {
+    @near_either_end(0, min(x0, x1), max(x0, x1), x => @is_clear(x, Mark { stop: y0 }, start, end))
+  } else if x0 == x1 {
+    @near_either_end(1, min(y0, y1), max(y0, y1), y => @is_clear(Mark { stop: x0 }, y, start, end))
+  } else {
+    @is_clear(Mark { stop: x0 }, Mark { stop: y0 }, start, end)
+      or @is_clear(Mark { stop: x1 }, Mark { stop: y1 }, start, end)
+  }
+}
+
+// Whether two lines face each other along this axis, across a pixel that no line can reach.
+fn Survey.keeps_blank(self, a: Bounds, b: Bounds, along: Axis) -> Bool {
+  (axis, other) = (Int(along), Int(along.other()))
+  (from, to) = (min(a.high[axis], b.high[axis]), max(a.low[axis], b.low[axis]))
+  (low, high) = (max(a.low[other], b.low[other]), min(a.high[other], b.high[other]))
+  is_ahead(@spans[axis], from, to, 2)
+    and [Mark { stop: from, offset: 1 }, Mark { stop: to, offset: -1 }].any(between => {
+      @near_either_end(other, low, high, beside => {
+        if along == :across { @is_clear(between, beside) } else { @is_clear(beside, between) }
+      })
+    })
+}
