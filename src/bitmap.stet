@@ -18,16 +18,37 @@ pub table Pitch | bits: u8 | left_column: u64 {
 // The pixel at x, y is bit `y * pitch.bits + x`. Whoever has a bitmap knows its pitch.
 pub data Bitmap<n> { words: [u64; n] }
 
-const max_bytes = max_size * max_size / 8
+pub const max_bytes = max_size * max_size / 8
 
 // Blank bytes and then black ones, so that a window on it has all the rows from any one down.
-const horizon: List<u8> = List.filled(max_bytes, u8(0)) + List.filled(max_bytes, u8(255))
+const horizon: [u8; 2 * max_bytes] = {
+  var bytes = [u8(0); 2 * max_bytes]
+  bytes[max_bytes..].fill(255)
+  bytes
+}
 
-// The rows of every line that fits the pitch, in the order that `line` finds them.
-const narrow_lines: List<u8> = every_line(:narrow)
-const medium_lines: List<u8> = every_line(:medium)
+// The rows of every line that fits the pitch, in order of how far right it goes, and then of how
+// far up or down. There's a margin at each end.
+const rows_per_run = max_size * (max_size + 1)
+const narrow_size = 2 * max_bytes + 31 * rows_per_run * 2
+const medium_size = 2 * max_bytes + 63 * rows_per_run * 4
+const narrow_lines: [u8; narrow_size] = every_line<narrow_size>(:narrow)
+const medium_lines: [u8; medium_size] = every_line<medium_size>(:medium)
 
-pub fn pitch_for(width: Int) -> Pitch {
+type DropStart = u16 where it < rows_per_run
+
+// Where the lines that go `drop` down begin among those of one run, by `drop + max_size - 1`.
+const drop_starts: [DropStart; 2 * max_size - 1] = {
+  var starts = [DropStart(0); 2 * max_size - 1]
+  for at, edit start in starts {
+    drop = at + 1 - max_size
+    start = u16(if drop > 0 { drop * (drop + 1) - 1 } else { drop * (drop - 2) })
+  }
+
+  starts
+}
+
+pub inline fn pitch_for(width: Int) -> Pitch {
   if width <= 16 { :narrow } else if width <= 32 { :medium } else { :wide }
 }
 
@@ -66,11 +87,13 @@ pub inline fn line<n>(pitch: Pitch, x0: Pixel, y0: Pixel, x1: Pixel, y1: Pixel) 
   if pitch == :wide { return wide_line<n>(x0, y0, x1, y1) }
 
   (left, top, bottom) = (min(x0, x1), min(y0, y1), max(y0, y1))
-  reach = Int(pitch.bits) - 1
-  earlier = (2 * reach + 1) * (bottom - top) + 2 * (x1 - x0 + reach) + Int(y1 < y0)
-  start = max_bytes + earlier * (bottom - top + 1) * (pitch.bits / 8)
-  lines =
-    window<n>(if pitch == :narrow { narrow_lines } else { medium_lines }, start, pitch, u8(top))
+  start = line_start(pitch, x1 - x0, y1 - y0)
+  lines = if pitch == :narrow {
+    window<n>(narrow_lines, start, pitch, u8(top))
+  } else {
+    window<n>(medium_lines, start, pitch, u8(top))
+  }
+
   band = rows<n>(pitch, top, bottom)
   of_words<n>(k => (lines.words[k] & band.words[k]) <<% left)
 }
@@ -82,20 +105,59 @@ fn wide_line<n>(x0: Pixel, y0: Pixel, x1: Pixel, y1: Pixel) -> Bitmap<n> {
   Bitmap { words }
 }
 
-fn every_line(pitch: Pitch) -> List<u8> {
-  var bytes = List.filled(max_bytes, u8(0))
-  reach = Int(pitch.bits) - 1
-  for drop in 0..max_size {
-    for run in -reach..=reach {
-      for (y0, y1) in [(0, drop), (drop, 0)] {
-        var traced = List.filled(drop + 1, u64(0))
-        trace_line(max(-run, 0), y0, max(run, 0), y1, edit traced)
-        for row in traced { bytes.extend(row.le_bytes()[..pitch.bits / 8]) }
+inline fn line_start(pitch: Pitch, run: Int, drop: Int) -> Int {
+  first_row = (run + pitch.bits - 1) * rows_per_run + drop_starts[drop + max_size - 1]
+  max_bytes + first_row * (pitch.bits / 8)
+}
+
+fn every_line<size>(pitch: Pitch) -> [u8; size] {
+  var bytes = [u8(0); size]
+  (reach, row_size) = (Int(pitch.bits) - 1, pitch.bits / 8)
+  for run in -reach..=reach {
+    for drop in 1 - max_size..max_size {
+      var traced = List.filled(drop.abs() + 1, u64(0))
+      trace_line(max(-run, 0), max(-drop, 0), max(run, 0), max(drop, 0), edit traced)
+      for y, black in traced {
+        bytes[line_start(pitch, run, drop) + y * row_size..][..row_size].copy_from(
+          black.le_bytes()[..row_size]
+        )
       }
     }
   }
 
-  bytes + List.filled(max_bytes, u8(0))
+  bytes
+}
+
+// What `stamp` may read on each side of its rows.
+pub const margin = 128
+
+// Returns some rows that were stored as bytes from `start` on, moved to `left` and `top`.
+pub inline fn stamp<n>(
+  pitch: Pitch,
+  bytes: [u8],
+  start: Int,
+  stored: Pitch,
+  left: Pixel,
+  top: Pixel,
+  bottom: Pixel,
+) -> Bitmap<n> {
+  var loaded = blank<n>()
+  if pitch == :wide {
+    for y in top..=bottom {
+      loaded.words[y] = bytes.load_le64(start + (y - top) * (stored.bits / 8))
+        & (u64.max_value() >> (64 - stored.bits))
+    }
+  } else if stored == pitch {
+    loaded = window<n>(bytes, start, pitch, u8(top))
+  } else {
+    // Two narrow rows spread out to fill each word.
+    seen = bytes[start - 2 * top..][..4 * n]
+    pairs = of_words<n>(k => seen.load_le32(4 * k))
+    loaded = of_words<n>(k => (pairs.words[k] | (pairs.words[k] <<% 16)) & 0x0000_ffff_0000_ffff)
+  }
+
+  band = rows<n>(pitch, top, bottom)
+  of_words<n>(k => (loaded.words[k] & band.words[k]) <<% left)
 }
 
 // Ties are rounded the same way in every direction, so that the two legs of 木 are mirror images.
@@ -132,11 +194,13 @@ pub inline fn Bitmap.without(self, other: Bitmap<n>) -> Bitmap<n> {
   of_words<n>(k => @words[k] & ~other.words[k])
 }
 
-pub inline fn Bitmap.is_blank(self) -> Bool {
-  var black = u64(0)
-  for k in 0..n { black |= @words[k] }
-  black == 0
+// Returns these pixels or none, with no branch to mispredict.
+pub inline fn Bitmap.only_if(self, is_kept: Bool) -> Bitmap<n> {
+  mask = u64(0) -% u64(Int(is_kept))
+  of_words<n>(k => @words[k] & mask)
 }
+
+pub inline fn Bitmap.is_blank(self) -> Bool { @words == [u64(0); n] }
 
 pub inline fn Bitmap.overlaps(self, other: Bitmap<n>) -> Bool {
   not @intersection(other).is_blank()

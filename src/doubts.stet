@@ -3,10 +3,7 @@
 // on is still inspected in full.
 import ./geometry { Axis }
 import ./ruler { Spans, Stop }
-import ./shape { Fault, Line, Piece, Shape }
-
-// Both are in the shape's order.
-pub data Doubts { lines: List<u32>, faults: List<Fault> }
+import ./shape { Checklist, Line, Parallel, Piece, Shape }
 
 // A column or a row, as a number of pixels past a stop.
 data Mark { stop: Stop, offset: Int = 0 }
@@ -16,51 +13,42 @@ data Bounds { low: [Stop; 2], high: [Stop; 2] }
 
 data Survey { spans: [Spans; 2], bounds: List<Bounds> }
 
-pub fn Doubts.new(shape: Shape) -> Doubts {
+pub fn doubts_of(shape: Shape) -> Checklist {
   survey = Survey {
     spans: [shape.rulers[0].spans(), shape.rulers[1].spans()],
     bounds: shape.lines.map(line => bounds_of(line.ends)),
   }
 
-  var doubts = Doubts { lines: [], faults: [] }, is_needed = List.filled(shape.lines.size, false)
-  for fault in shape.faults {
-    match fault {
-      :hidden(stroke) => {
-        (start, end) = (shape.stroke_starts[stroke], shape.stroke_starts[stroke + 1])
-        if shape.lines[start..end].any(line => survey.always_shows(line, start, end)) { continue }
-        for own in survey.bounds[start..end] { survey.note_lines_in(own, edit is_needed) }
-      }
-      :parted(_) => continue  // Joined lines are drawn through the same point.
-      :touching(pair) => {
-        if survey.are_apart(survey.bounds[pair.first], survey.bounds[pair.second], 2) { continue }
-        (is_needed[pair.first], is_needed[pair.second]) = (true, true)
-      }
-      :filled_in(pair) => {
-        (a, b) = (survey.bounds[pair.first], survey.bounds[pair.second])
-        if survey.keeps_blank(a, b, :across) or survey.keeps_blank(a, b, :down) { continue }
-        survey.note_lines_in(a.around(b), edit is_needed)
-      }
-    }
+  all = shape.checklist
+  strokes = all.strokes.filter(stroke => {
+    not shape.lines[stroke.start..stroke.end].any(
+      line => survey.always_shows(line, stroke.start, stroke.end)
+    )
+  })
 
-    doubts.faults.push(fault)
+  separate = all.separate.filter(
+    pair => not survey.are_apart(survey.bounds[pair.first], survey.bounds[pair.second], 2)
+  )
+  parallel = all.parallel.filter(each => not survey.keeps_blank(each))
+
+  var is_needed = List.filled(shape.lines.size, false)
+  for stroke in strokes {
+    for own in survey.bounds[stroke.start..stroke.end] { survey.note_lines_in(own, edit is_needed) }
   }
 
-  for at, needed in is_needed {
-    if needed { doubts.lines.push(u32(at)) }
+  for pair in separate {
+    (is_needed[pair.first], is_needed[pair.second]) = (true, true)
   }
 
-  doubts
-}
-
-// Returns the stops on one axis that its lines are drawn through.
-pub fn Doubts.stops(self, shape: Shape, axis: Axis) -> List<Stop> {
-  var used = List<Stop>()
-  for number in @lines {
-    line = shape.lines[number]
-    for piece in shape.pieces[line.start..line.end] { used.extend(piece.on(axis)) }
+  for Parallel { pair, .. } in parallel {
+    survey.note_lines_in(
+      survey.bounds[pair.first].around(survey.bounds[pair.second]),
+      edit is_needed,
+    )
   }
 
-  used
+  // Joined lines are never in doubt, since they're drawn through the same point.
+  Checklist { steps: all.steps.filter(step => is_needed[step.line]), strokes, separate, parallel }
 }
 
 fn bounds_of(ends: Piece) -> Bounds {
@@ -137,11 +125,12 @@ fn Survey.always_shows(self, line: Line, start: Int, end: Int) -> Bool {
   }
 }
 
-// Whether two lines face each other along this axis, across a pixel that no line can reach.
-fn Survey.keeps_blank(self, a: Bounds, b: Bounds, along: Axis) -> Bool {
+// Whether two lines face each other across a pixel that no line can reach.
+fn Survey.keeps_blank(self, parallel: Parallel) -> Bool {
+  along = parallel.facing else return false
   (axis, other) = (Int(along), Int(along.other()))
-  (from, to) = (min(a.high[axis], b.high[axis]), max(a.low[axis], b.low[axis]))
-  (low, high) = (max(a.low[other], b.low[other]), min(a.high[other], b.high[other]))
+  [from, to] = parallel.between.on(along)
+  [low, high] = parallel.between.on(along.other())
   is_ahead(@spans[axis], from, to, 2)
     and [Mark { stop: from, offset: 1 }, Mark { stop: to, offset: -1 }].any(between => {
       @near_either_end(other, low, high, beside => {

@@ -4,9 +4,9 @@ import ./samples { drawn }
 // Adds a box that's three rows high, and returns why it's flagged.
 fn reason_for(width: u8, is_forced: Bool) -> Reason? {
   var box = Drawings(Shape(drawn("0,0 0,100; 0,0 100,0 100,100; 0,100 100,100")))
-  var fit = Fit { columns: [0; grid + 1], rows: [0; grid + 1], is_forced }, inspector = Inspector()
+  var fit = Fit { columns: [0; grid + 1], rows: [0; grid + 1], is_forced }, scratch = Scratch()
   (fit.columns[1], fit.rows[1]) = (width - 1, 2)
-  id = box.add(fit, Extent { width, height: 3 }, edit inspector)
+  id = box.add(fit, Extent { width, height: 3 }, edit scratch)
   box.reason(id)
 }
 

@@ -1,11 +1,10 @@
 // Answers the layout's two questions about a part: what it needs, and how it fits a given extent.
 // They're asked in bulk, so that all of a part's answers come from one search.
 import ./component { Component }
-import ./doubts { Doubts }
-import ./drawings { DrawingId, Drawings }
-import ./inspect { Inspector }
+import ./doubts { doubts_of }
+import ./drawings { DrawingId, Drawings, Scratch }
 import ./ruler { Places, Ruler }
-import ./shape { Extent, Shape }
+import ./shape { Checklist, Extent, Shape }
 import ./snap { Fit, Search, nothing }
 import ./source { Part }
 
@@ -24,7 +23,7 @@ data SameHeight { widths: u64, first: DrawingId }
 // What's been worked out about one part.
 pub type Fitting {
   pub readonly drawings: Drawings,
-  doubts: Doubts,
+  doubts: Checklist,
   by_height: List<SameHeight> = [],
   // Its tight extents. If it has none it will be flagged, and its needs are an estimate, so that it
   // still has a fair share.
@@ -36,7 +35,7 @@ pub type Fitting {
 // The same for a part with its room, by what's in the room.
 data Outer {
   shape: Shape,
-  doubts: Doubts,
+  doubts: Checklist,
   tight: Map<Extent, List<Extent>> = Map(),
   needs: Map<Extent, List<Extent>> = Map(),
   drawn: Map<Enclosure, Enclosing> = Map(),
@@ -51,13 +50,13 @@ pub fn Area.holding(self, inner: Area) -> Enclosure {
 pub fn Fitting.new(part: Part) -> Fitting {
   design = Component(part.strokes)
   shape = Shape(design)
-  doubts = Doubts(shape)
+  doubts = doubts_of(shape)
   var search = Search(shape, doubts)
   tight = search.tight_extents(nothing)
   needs = needs_of(tight, search.least(nothing))
   outer = if part.room is some(room) {
     roomy = Shape(design.with_room(room))
-    Box.of(Outer { doubts: Doubts(roomy), shape: roomy })
+    Box.of(Outer { doubts: doubts_of(roomy), shape: roomy })
   } else {
     none
   }
@@ -82,9 +81,9 @@ pub fn Fitting.enclosing(self, enclosure: Enclosure) -> Enclosing? {
 // `draw_alone` has to have been given the area's extent.
 pub inline fn Fitting.drawing(self, area: Area) -> DrawingId {
   SameHeight { widths, first } = @by_height[area.height - 1]
-  up_to_here = widths <<% (64 - area.width)
-  if up_to_here >> 63 == 0 { panic("a part is drawn at every extent that it's given") }
-  first + u32(up_to_here.count_ones() - 1)
+  own = u64(1) << (area.width - 1)
+  if widths & own == 0 { panic("a part is drawn at every extent that it's given") }
+  first + u32(@drawings.size_of(widths & (own - 1), area.height))
 }
 
 pub fn Fitting.measure_around(edit self, inners: [Extent]) {
@@ -102,7 +101,7 @@ pub fn Fitting.draw_around(edit self, enclosures: [Enclosure]) {
   if enclosures.is_empty() { return }
   edit outer = @outer else panic("a description only encloses with a part that has a room")
   corners = outer.shape.lines[outer.shape.lines.size - 1].ends
-  var search = Search(outer.shape, outer.doubts), inspector = Inspector()
+  var search = Search(outer.shape, outer.doubts), scratch = Scratch()
   for enclosure in enclosures {
     if outer.drawn.has(enclosure) { continue }
     extent = Extent { width: enclosure.width, height: enclosure.height }
@@ -113,7 +112,7 @@ pub fn Fitting.draw_around(edit self, enclosures: [Enclosure]) {
     drop_room(edit fit.columns, outer.shape.rulers[0], @drawings.shape.rulers[0])
     drop_room(edit fit.rows, outer.shape.rulers[1], @drawings.shape.rulers[1])
     outer.drawn[enclosure] = Enclosing {
-      drawing: @drawings.add(fit, extent, edit inspector),
+      drawing: @drawings.add(fit, extent, edit scratch),
       room: Area { left, top, width: right - left + 1, height: bottom - top + 1 },
     }
   }
@@ -132,15 +131,17 @@ fn drop_room(edit places: Places, with_room: Ruler, alone: Ruler) {
 pub fn Fitting.draw_alone(edit self, wanted: [u64]) {
   shape = copy @drawings.shape
   var search = Search(shape, @doubts)
-  var inspector = Inspector()
+  var scratch = Scratch()
   var tight = Map.of_pairs([(nothing, @tight)])
-  @drawings.reserve(wanted.sum(widths => widths.count_ones()))
+  @drawings.reserve(
+    List.filled_by(wanted.size, at => @drawings.size_of(wanted[at], u8(at + 1))).sum()
+  )
   @by_height = List.filled_by(wanted.size, at => {
-    first = @drawings.count
+    first = @drawings.next_id()
     var widths = wanted[at]
     for _ in 0..widths.count_ones() {
       extent = Extent { width: widths.trailing_zeros() + 1, height: at + 1 }
-      _ = @drawings.add(search.fit(nothing, extent, edit tight), extent, edit inspector)
+      _ = @drawings.add(search.fit(nothing, extent, edit tight), extent, edit scratch)
       widths &= widths - 1
     }
 

@@ -2,8 +2,9 @@
 // drawing of each part goes where, and a glyph is quick to draw from that whenever it's needed.
 import parallel
 import ./description { Description }
+import ./drawings { Placement }
 import ./fitting { Area, Enclosure, Fitting }
-import ./glyph { Glyph, GlyphSize, Placement }
+import ./glyph { Glyph, GlyphSize }
 import ./layout { Layout, Questions }
 import ./shape { Extent }
 import ./source { Source }
@@ -133,7 +134,7 @@ fn wanted_extents(batches: [Batch], parts: Int, largest: Int) -> List<u64> {
   wanted
 }
 
-pub fn Font.placements(self, batch: Batch, size_at: Int) -> Placements {
+pub simd fn Font.placements(self, batch: Batch, size_at: Int) -> Placements {
   areas = batch.areas[size_at * batch.slots.size..]
   var all = List<Placement>()
   all.reserve(batch.slots.size)

@@ -1,13 +1,11 @@
 // Puts placed parts together into a bitmap. This is the only way to draw a Glyph, and it only takes
 // drawings that have been inspected, whatever the layout did.
+import hint
 import ./bitmap { Bitmap, Pitch, max_size }
-import ./drawings { DrawingId, Reason }
+import ./drawings { Drawings, Placement, Reason, redraw }
 import ./fitting { Fitting }
-import ./shape { Fault, Shape, Snapping }
 
 pub type GlyphSize = Int where 1 <= it <= max_size
-
-pub data Placement { part: u32, drawing: DrawingId, left: u8, top: u8 }
 
 pub data Flag { part: u32, reason: Reason }
 
@@ -44,80 +42,91 @@ pub fn Glyph.draw(
   (@size, @pitch) = (size, bitmap.pitch_for(size))
   @flags.clear()
   match @pitch {
-    :narrow => @draw_in<4>(parts, placements, is_marking)
-    :medium => @draw_in<16>(parts, placements, is_marking)
-    :wide => @draw_in<64>(parts, placements, is_marking)
+    :narrow => @draw_in<4, 16>(parts, placements, is_marking)
+    :medium => @draw_in<16, 32>(parts, placements, is_marking)
+    :wide => @draw_in<64, 64>(parts, placements, is_marking)
   }
 }
 
-simd fn Glyph.draw_in<n>(edit self, parts: [Fitting], placements: [Placement], is_marking: Bool) {
-  // This is @pitch, but as a constant.
-  pitch: Pitch = if n == 4 { :narrow } else if n == 16 { :medium } else { :wide }
-  var canvas = bitmap.blank<n>(), marked = bitmap.blank<n>()
-  for Placement { part, drawing, left, top } in placements {
-    drawings = parts[part].drawings
-    shape = drawings.shape
-    snapping = drawings.snapping(drawing, left, top)
-    if max(snapping.x(u8(snapping.columns.size - 1)), snapping.y(u8(snapping.rows.size - 1)))
-        >= @size {
-      panic("a stroke was placed outside the square")
-    }
-
-    ink = snapping.draw<n>(shape.pieces, pitch)
-    if drawings.reason(drawing) is some(reason) {
-      @flags.push(Flag { part, reason })
+simd fn Glyph.draw_in<n, width>(
+  edit self,
+  parts: [Fitting],
+  placements: [Placement],
+  is_marking: Bool,
+) {
+  pitch = bitmap.pitch_for(width)
+  var canvas = bitmap.blank<n>()
+  for k in 0..n { @marked[k] = 0 }
+  for placement in placements {
+    drawings = parts[placement.part].drawings
+    ink = drawings.ink<n>(placement, @size, pitch)
+    if drawings.reason(placement.drawing) is some(reason) {
+      @flags.push(Flag { part: placement.part, reason })
       if is_marking {
-        marked = marked.union(
-          if reason is :fault(at) {
-            blamed<n>(shape.faults[at], shape, snapping, pitch)
-          } else {
-            ink
-          }
-        )
+        if reason is :fault(number) {
+          @mark_fault<n, width>(number, drawings, placement)
+        } else {
+          @mark<n>(ink)
+        }
       }
     }
 
     near = canvas.halo(pitch)
     if ink.overlaps(near) {
-      @flags.push(Flag { part, reason: :collided })
-      if is_marking {
-        marked = marked.union(lines_in<n>(near, shape, snapping, pitch))
-      }
+      @flags.push(Flag { part: placement.part, reason: :collided })
+      if is_marking { @mark_lines_in<n, width>(near, drawings, placement) }
     }
 
     canvas = canvas.union(ink)
   }
 
-  for k in 0..n { (@ink[k], @marked[k]) = (canvas.words[k], marked.words[k]) }
+  for k in 0..n { @ink[k] = canvas.words[k] }
 }
 
-inline fn blamed<n>(fault: Fault, shape: Shape, snapping: Snapping, pitch: Pitch) -> Bitmap<n> {
-  match fault {
-    :hidden(stroke) => {
-      first = shape.lines[shape.stroke_starts[stroke]]
-      last = shape.lines[shape.stroke_starts[stroke + 1] - 1]
-      snapping.draw<n>(shape.pieces[first.start..last.end], pitch)
+inline fn Glyph.mark<n>(edit self, blamed: Bitmap<n>) {
+  for k in 0..n { @marked[k] |= blamed.words[k] }
+}
+
+simd fn Glyph.mark_fault<n, width>(
+  edit self,
+  number: u32,
+  drawings: Drawings,
+  placement: Placement,
+) {
+  hint.no_inline()
+  shape = drawings.shape
+  (columns, rows) = drawings.places(placement.drawing)
+  (first, last, apart) = match shape.checklist.fault(number) {
+    :hidden(stroke) => (stroke.start, stroke.end - 1, u32(1))
+    :parted(pair) | :touching(pair) | :filled_in(pair) =>
+      (pair.first, pair.second, pair.second - pair.first)
+  }
+
+  var at = first
+  while at <= last {
+    for step in shape.checklist.steps[shape.lines[at].start..shape.lines[at].end] {
+      @mark<n>(redraw<n>(step, columns, rows, placement, bitmap.pitch_for(width)))
     }
-    :parted(pair) | :touching(pair) | :filled_in(pair) => shape.draw_line<n>(
-      shape.lines[pair.first],
-      snapping,
-      pitch,
-    ).union(shape.draw_line<n>(shape.lines[pair.second], snapping, pitch))
+
+    at += apart
   }
 }
 
-// Returns the whole of each line that has a pixel in the zone.
-inline fn lines_in<n>(
+// Marks the whole of each line that has a pixel in the zone.
+simd fn Glyph.mark_lines_in<n, width>(
+  edit self,
   zone: Bitmap<n>,
-  shape: Shape,
-  snapping: Snapping,
-  pitch: Pitch,
-) -> Bitmap<n> {
-  var found = bitmap.blank<n>()
-  for line in shape.lines {
-    drawn = shape.draw_line<n>(line, snapping, pitch)
-    if drawn.overlaps(zone) { found = found.union(drawn) }
+  drawings: Drawings,
+  placement: Placement,
+) {
+  hint.no_inline()
+  (columns, rows) = drawings.places(placement.drawing)
+  var line = bitmap.blank<n>(), blamed = bitmap.blank<n>()
+  for step in drawings.shape.checklist.steps {
+    line = line.only_if(step.begins == :nothing)
+      .union(redraw<n>(step, columns, rows, placement, bitmap.pitch_for(width)))
+    blamed = blamed.union(line.only_if(line.overlaps(zone)))
   }
 
-  found
+  @mark<n>(blamed)
 }

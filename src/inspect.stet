@@ -1,151 +1,219 @@
 // Judges a drawn component by its pixels alone. The code that places strokes only proposes a
 // drawing, and this decides whether it keeps the rules.
-import ./bitmap { Bitmap, Pitch }
-import ./shape { Extent, Fault, Pair, Piece, Shape, Snapping }
+import ./bitmap { Bitmap, Pitch, Pixel }
+import ./shape { Checklist, Extent, Pair, Parallel, Piece, Shape, Snapping, Step, Stroke }
 
-// The faults that a drawing has. `first` and `first_touching` are positions in the list of those
-// that were looked for, or its size if there's none.
-pub data Findings { count: Int, first: Int, first_touching: Int }
+// How many faults a drawing has, and the number of the one to mend first, if it has any.
+pub data Findings { count: u32, to_mend: u32 }
 
 // Space for the pixels of each line, in each size of bitmap. It's meant to be reused.
 pub type Inspector {
-  small: List<Bitmap<4>> = [],
-  medium: List<Bitmap<8>> = [],
-  large: List<Bitmap<16>> = [],
-  huge: List<Bitmap<64>> = [],
-  every_line: List<u32> = [],
+  of_4: List<Bitmap<4>> = [],
+  of_8: List<Bitmap<8>> = [],
+  of_16: List<Bitmap<16>> = [],
+  of_32: List<Bitmap<32>> = [],
+  of_64: List<Bitmap<64>> = [],
 }
 
-// The pixels at the edges of a line.
-data Bounds { left: Int, top: Int, right: Int, bottom: Int }
+// `overdrawn` has the pixels that more than one stroke has.
+data Drawn<n> { ink: Bitmap<n>, overdrawn: Bitmap<n> }
 
 pub fn Inspector.new() -> Inspector { Inspector {} }
 
-// Draws the whole shape, and returns the position of the first of its faults that the drawing has.
-pub fn Inspector.worst_fault(edit self, shape: Shape, snapping: Snapping, extent: Extent) -> u32? {
-  var lines = @every_line.take()
-  for number in lines.size..shape.lines.size { lines.push(u32(number)) }
-  found = @inspect(shape, lines[..shape.lines.size], shape.faults, snapping, extent)
-  @every_line = lines
-  if found.count == 0 { none } else { u32(found.first) }
-}
-
-// Draws some of a shape's lines, given in order, and looks for some of its faults.
+// Draws the whole shape into `rows`, at the pitch for its width, and returns the number of its
+// worst fault.
 pub fn Inspector.inspect(
   edit self,
   shape: Shape,
-  lines: [u32],
-  faults: [Fault],
+  snapping: Snapping,
+  extent: Extent,
+  edit rows: [u8; bitmap.max_bytes],
+) -> u32? {
+  match (bitmap.pitch_for(extent.width), extent.height) {
+    (:narrow, 0..=16) => worst_fault<4, 16>(shape, snapping, edit @of_4, edit rows)
+    (:narrow, 17..=32) => worst_fault<8, 16>(shape, snapping, edit @of_8, edit rows)
+    (:narrow, _) => worst_fault<16, 16>(shape, snapping, edit @of_16, edit rows)
+    (:medium, 0..=16) => worst_fault<8, 32>(shape, snapping, edit @of_8, edit rows)
+    (:medium, 17..=32) => worst_fault<16, 32>(shape, snapping, edit @of_16, edit rows)
+    (:medium, _) => worst_fault<32, 32>(shape, snapping, edit @of_32, edit rows)
+    (:wide, _) => worst_fault<64, 64>(shape, snapping, edit @of_64, edit rows)
+  }
+}
+
+// Looks for just some of a shape's faults, to guide a search.
+pub inline fn Inspector.survey(
+  edit self,
+  shape: Shape,
+  doubts: Checklist,
   snapping: Snapping,
   extent: Extent,
 ) -> Findings {
-  pitch = bitmap.pitch_for(extent.width)
-  match pitch.words_for(extent.height) {
-    0..=4 => inspect_in<4>(shape, lines, faults, snapping, pitch, edit @small)
-    5..=8 => inspect_in<8>(shape, lines, faults, snapping, pitch, edit @medium)
-    9..=16 => inspect_in<16>(shape, lines, faults, snapping, pitch, edit @large)
-    else => inspect_in<64>(shape, lines, faults, snapping, pitch, edit @huge)
+  match (bitmap.pitch_for(extent.width), extent.height) {
+    (:narrow, 0..=16) => count_faults<4, 16>(shape, doubts, snapping, edit @of_4)
+    (:narrow, 17..=32) => count_faults<8, 16>(shape, doubts, snapping, edit @of_8)
+    (:narrow, _) => count_faults<16, 16>(shape, doubts, snapping, edit @of_16)
+    (:medium, 0..=16) => count_faults<8, 32>(shape, doubts, snapping, edit @of_8)
+    (:medium, 17..=32) => count_faults<16, 32>(shape, doubts, snapping, edit @of_16)
+    (:medium, _) => count_faults<32, 32>(shape, doubts, snapping, edit @of_32)
+    (:wide, _) => count_faults<64, 64>(shape, doubts, snapping, edit @of_64)
   }
 }
 
-simd fn inspect_in<n>(
+simd fn worst_fault<n, width>(
   shape: Shape,
-  lines: [u32],
-  faults: [Fault],
   snapping: Snapping,
-  pitch: Pitch,
   edit inks: List<Bitmap<n>>,
-) -> Findings {
-  blank = bitmap.blank<n>()
-  if inks.size < shape.lines.size { inks.grow_to(shape.lines.size, blank) }
+  edit rows: [u8; bitmap.max_bytes],
+) -> u32? {
+  pitch = bitmap.pitch_for(width)
+  checklist = shape.checklist
+  if inks.size < shape.lines.size { inks.grow_to(shape.lines.size, bitmap.blank<n>()) }
+  Drawn { ink, overdrawn } = draw<n>(checklist.steps, snapping, pitch, edit inks)
+  for k in 0..n { rows.store_le64(8 * k, ink.words[k]) }
 
-  // `overdrawn` has the pixels that more than one stroke has.
-  var ink = blank, earlier_strokes = blank, overdrawn = blank, stroke = u32(0)
-  for number in lines {
-    line = shape.lines[number]
-    if line.stroke != stroke { (stroke, earlier_strokes) = (line.stroke, ink) }
-    drawn = shape.draw_line<n>(line, snapping, pitch)
-    inks[number] = drawn
-    overdrawn = overdrawn.union(drawn.intersection(earlier_strokes))
-    ink = ink.union(drawn)
+  for at, stroke in checklist.strokes {
+    if is_hidden<n>(stroke, inks, overdrawn) { return u32(at) }
   }
 
-  // Pairs with the same second line come together, and share its halo.
-  var halo = blank, haloed = -1
-  var count = 0, first: Int = faults.size, first_touching: Int = faults.size
-  for at, fault in reverse faults {
-    is_found = match fault {
-      :hidden(hidden) => {
-        var own = blank
-        for line in inks[shape.stroke_starts[hidden]..shape.stroke_starts[hidden + 1]] {
-          own = own.union(line)
-        }
+  for at, pair in checklist.joined {
+    if not inks[pair.first].overlaps(inks[pair.second]) { return u32(checklist.strokes.size + at) }
+  }
 
-        own.without(overdrawn).is_blank()
-      }
-      :parted(pair) => not inks[pair.first].overlaps(inks[pair.second])
-      :touching(pair) => {
-        if pair.second != haloed {
-          (haloed, halo) = (Int(pair.second), inks[pair.second].halo(pitch))
-        }
-
-        is_touching = inks[pair.first].overlaps(halo)
-        first_touching = if is_touching { at } else { first_touching }
-        is_touching
-      }
-      :filled_in(pair) => is_filled_in<n>(shape, pair, snapping, pitch, inks, ink)
+  // No pair has line 0 as its second.
+  var halo = bitmap.blank<n>(), haloed = u32(0)
+  for at, pair in checklist.separate {
+    if pair.second != haloed {
+      (haloed, halo) = (pair.second, inks[pair.second].halo(pitch))
     }
 
-    count += Int(is_found)
-    first = if is_found { at } else { first }
+    if inks[pair.first].overlaps(halo) { return u32(checklist.first_separate() + at) }
   }
 
-  Findings { count, first, first_touching }
+  for at, parallel in checklist.parallel {
+    if is_filled_in<n>(parallel, shape, snapping, pitch, inks, ink) {
+      return u32(checklist.first_parallel() + at)
+    }
+  }
+
+  none
+}
+
+simd fn count_faults<n, width>(
+  shape: Shape,
+  doubts: Checklist,
+  snapping: Snapping,
+  edit inks: List<Bitmap<n>>,
+) -> Findings {
+  pitch = bitmap.pitch_for(width)
+  if inks.size < shape.lines.size { inks.grow_to(shape.lines.size, bitmap.blank<n>()) }
+  Drawn { ink, overdrawn } = draw<n>(doubts.steps, snapping, pitch, edit inks)
+
+  // The last that's found here is mended first. A stroke is often hidden only because it lies on a
+  // separate one, so that's a pair that touches, if there is one.
+  var count = 0, to_mend = 0
+  for at, parallel in reverse doubts.parallel {
+    if is_filled_in<n>(parallel, shape, snapping, pitch, inks, ink) {
+      (count, to_mend) = (count + 1, doubts.first_parallel() + at)
+    }
+  }
+
+  for at, stroke in reverse doubts.strokes {
+    is_found = is_hidden<n>(stroke, inks, overdrawn)
+    count += Int(is_found)
+    to_mend = if is_found { at } else { to_mend }
+  }
+
+  first_separate = doubts.first_separate()
+  var halo = bitmap.blank<n>(), haloed = u32(0)
+  for at, pair in reverse doubts.separate {
+    if pair.second != haloed {
+      (haloed, halo) = (pair.second, inks[pair.second].halo(pitch))
+    }
+
+    is_found = inks[pair.first].overlaps(halo)
+    count += Int(is_found)
+    to_mend = if is_found { first_separate + at } else { to_mend }
+  }
+
+  Findings { count: u32(count), to_mend: u32(to_mend) }
+}
+
+// Leaves each line's pixels at its position in `inks`.
+inline fn draw<n>(
+  steps: [Step],
+  snapping: Snapping,
+  pitch: Pitch,
+  edit inks: [Bitmap<n>],
+) -> Drawn<n> {
+  blank = bitmap.blank<n>()
+  var line = blank, ink = blank, earlier_strokes = blank, overdrawn = blank
+  for step in steps {
+    (x0, y0, x1, y1) = placed(step.piece, snapping)
+    if step.begins == :room {
+      (line, earlier_strokes) = (bitmap.rectangle<n>(pitch, x0, y0, x1, y1), ink)
+    } else {
+      if step.begins != :nothing { line = blank }
+      if step.begins == :stroke { earlier_strokes = ink }
+      line = line.union(bitmap.line<n>(pitch, x0, y0, x1, y1))
+    }
+
+    inks[step.line] = line
+    overdrawn = overdrawn.union(line.intersection(earlier_strokes))
+    ink = ink.union(line)
+  }
+
+  Drawn { ink, overdrawn }
+}
+
+inline fn placed(piece: Piece, snapping: Snapping) -> (Pixel, Pixel, Pixel, Pixel) {
+  (
+    snapping.columns[piece.x0],
+    snapping.rows[piece.y0],
+    snapping.columns[piece.x1],
+    snapping.rows[piece.y1],
+  )
+}
+
+inline fn is_hidden<n>(stroke: Stroke, inks: [Bitmap<n>], overdrawn: Bitmap<n>) -> Bool {
+  for line in stroke.start..stroke.end {
+    if not inks[line].without(overdrawn).is_blank() { return false }
+  }
+
+  true
 }
 
 inline fn is_filled_in<n>(
+  parallel: Parallel,
   shape: Shape,
-  pair: Pair,
   snapping: Snapping,
   pitch: Pitch,
   inks: [Bitmap<n>],
   ink: Bitmap<n>,
 ) -> Bool {
-  a = bounds(shape.lines[pair.first].ends, snapping)
-  b = bounds(shape.lines[pair.second].ends, snapping)
-
   // A line has a pixel in every row and column that it spans. So where two face each other across
   // whole rows or columns, any blank there is between them.
-  (left, right) = (max(a.left, b.left), min(a.right, b.right))
-  (top, bottom) = (max(a.top, b.top), min(a.bottom, b.bottom))
-  if left <= right and bottom + 1 < top {
-    if not bitmap.rectangle<n>(pitch, left, bottom + 1, right, top - 1).without(ink).is_blank() {
-      return false
-    }
-  } else if top <= bottom and right + 1 < left {
-    if not bitmap.rectangle<n>(pitch, right + 1, top, left - 1, bottom).without(ink).is_blank() {
+  if parallel.facing is some(axis) {
+    (x0, y0, x1, y1) = placed(parallel.between, snapping)
+    (across, down) = (Int(axis == :across), Int(axis == :down))
+    (left, top, right, bottom) = (x0 + across, y0 + down, x1 - across, y1 - down)
+    if left <= right
+        and top <= bottom
+        and not bitmap.rectangle<n>(pitch, left, top, right, bottom).without(ink).is_blank() {
       return false
     }
   }
 
-  first = inks[pair.first]
-  second = inks[pair.second]
-  not first.overlaps(second.halo(pitch))
+  Pair { first, second } = parallel.pair
+  (a, b) = (shape.lines[first].ends, shape.lines[second].ends)
+  top = snapping.rows[min(a.low(:down), b.low(:down))]
+  bottom = snapping.rows[max(a.high(:down), b.high(:down))]
+  not inks[first].overlaps(inks[second].halo(pitch))
     and not bitmap.has_blank_between(
       ink.words,
-      first.words,
-      second.words,
+      inks[first].words,
+      inks[second].words,
       pitch,
-      min(a.top, b.top),
-      max(a.bottom, b.bottom),
+      top,
+      bottom,
     )
-}
-
-inline fn bounds(ends: Piece, snapping: Snapping) -> Bounds {
-  Bounds {
-    left: snapping.x(ends.low(:across)),
-    top: snapping.y(ends.low(:down)),
-    right: snapping.x(ends.high(:across)),
-    bottom: snapping.y(ends.high(:down)),
-  }
 }

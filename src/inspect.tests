@@ -4,22 +4,23 @@ import ./geometry { Point, Segment, grid }
 import ./plain/ink { Ink }
 import ./plain/inspect as plain_inspect
 import ./plain/shape as plain_shape
-import ./ruler { Ruler }
+import ./ruler { Place, Ruler }
 import ./samples { any_design, drawn }
+import ./shape { Fault }
 
 type Length = Int where 1 <= it <= max_size
 
 // Returns any places that are in order, by stop and by coordinate.
-fn any_places(ruler: Ruler, pixels: Int) -> (List<u8>, [u8; grid + 1]) {
-  places = ruler.coordinates.map(_ => u8(Sim.below(pixels))).sorted()
+fn any_places(ruler: Ruler, pixels: Int) -> (List<Place>, [u8; grid + 1]) {
+  places = ruler.coordinates.map(_ => Place(Sim.below(pixels))).sorted()
   var by_coordinate = [u8(0); grid + 1]
   for stop, coordinate in ruler.coordinates { by_coordinate[coordinate] = places[stop] }
-  (places, by_coordinate)
+  (places + List.filled(grid, Place(0)), by_coordinate)
 }
 
-fn converted(fault: plain_inspect.Fault) -> Fault {
+fn converted(fault: plain_inspect.Fault, shape: Shape) -> Fault {
   match fault {
-    :hidden(stroke) => :hidden(u32(stroke))
+    :hidden(stroke) => :hidden(shape.checklist.strokes[stroke])
     :parted(pair) => :parted(Pair { first: u32(pair.first), second: u32(pair.second) })
     :touching(pair) => :touching(Pair { first: u32(pair.first), second: u32(pair.second) })
     :filled_in(pair) => :filled_in(Pair { first: u32(pair.first), second: u32(pair.second) })
@@ -30,19 +31,27 @@ fn expect_plain_faults(strokes: Str, has_room: Bool, extent: Extent) {
   room = Segment { start: Point { x: 100, y: 10 }, end: Point { x: 70, y: 90 } }
   design = if has_room { drawn(strokes).with_room(room) } else { drawn(strokes) }
   (fast, slow) = (Shape(design), plain_shape.Shape(design))
-  lines = List.filled_by(fast.lines.size, at => u32(at))
-  var inspector = Inspector(), inks = List<Ink>()
+  var inspector = Inspector(), inks = List<Ink>(), bytes = [u8(0); bitmap.max_bytes]
   for _ in 0..8 {
     (columns, plain_columns) = any_places(fast.rulers[0], extent.width)
     (rows, plain_rows) = any_places(fast.rulers[1], extent.height)
     plain =
       slow.draw(plain_shape.Snapping { columns: plain_columns, rows: plain_rows }, 0, 0, edit inks)
-    expected = plain.faults.map(fault => converted(fault))
-    found = inspector.inspect(fast, lines, fast.faults, Snapping { columns, rows }, extent)
+    expected = plain.faults.map(fault => converted(fault, fast))
+    snapping = Snapping { columns, rows }
+    worst = inspector.inspect(fast, snapping, extent, edit bytes)
+    expect worst.map(number => fast.checklist.fault(number)) == expected.first()
+
+    row_size = bitmap.pitch_for(extent.width).bits / 8
+    for y in 0..extent.height {
+      expect bytes[y * row_size..][..row_size].load_le64_padded() == plain.ink.row(y)
+    }
+
+    found = inspector.survey(fast, fast.checklist, snapping, extent)
     expect found.count == expected.size
-    expect fast.faults.get(found.first) == expected.first()
-    expect fast.faults.get(found.first_touching)
-      == expected.first_where(fault => fault is :touching(_))
+    to_mend =
+      expected.first_where(fault => fault is :touching(_)) else expected.first() else continue
+    expect fast.checklist.fault(found.to_mend) == to_mend
   }
 }
 

@@ -3,7 +3,7 @@
 import ./bitmap { max_size }
 import ./geometry { grid }
 import ./memo { Memo, mix, pack }
-import ./ruler { Block, Gap, Places, Room, Ruler, Spans, Stop, lanes, pushed }
+import ./ruler { Block, Gap, Place, Places, Room, Ruler, Spans, Stop, lanes, pushed }
 
 // The position of a placing in its Placer.
 pub type PlacingId = u32
@@ -15,8 +15,8 @@ data Placing {
   gaps_end: u32,
   // How far the stops are from their proportional places, in all.
   strain: u32,
-  // The first placing whose watched stops are the same distances apart.
-  look: PlacingId,
+  // Placings share this if their watched stops are the same distances apart.
+  look: u32,
 }
 
 pub type Placer {
@@ -28,15 +28,17 @@ pub type Placer {
   placings: List<Placing> = [],
   // Each placing's gaps are in the order of their ranks.
   gaps: List<Gap> = [],
-  // For each placing, the pixel of each stop, then the earliest that it could be, then the latest,
-  // and then how far it is from the first watched stop, if it's watched.
-  marks: List<u8> = [],
+  // For each placing, the pixel of each stop, then the earliest that it could be, then the latest.
+  // It ends with enough zeros for `places`.
+  marks: List<Place> = List.filled(grid, Place(0)),
+  // For each look, how far each watched stop is from the first of them.
+  distances: List<u8> = [],
   // These find a placing by its pixels alone, by the placing and gap that led to it, by a hash of
   // all its gaps, and by a hash of its look.
   loosest: [PlacingId?; max_size + 1] = [none; max_size + 1],
   by_step: Memo = Memo(),
   by_gaps: Memo = Memo(),
-  by_places: Memo = Memo(),
+  by_look: Memo = Memo(),
   // What the ruler's own gaps do, for each number of pixels that has a placing.
   own_pushes: List<Pushes> = [],
   own_pushes_at: [u16; max_size + 1] = [0; max_size + 1],
@@ -61,18 +63,18 @@ pub fn Placer.new(ruler: Ruler, watched_stops: [Stop] = []) -> Placer {
 
 inline fn Placer.stride(self) -> Int { lanes * Int(@spans.blocks) }
 
-// Returns the pixel of each stop, and then some zeros.
-pub inline fn Placer.places(self, id: PlacingId) -> [u8] {
-  @marks[4 * @stride() * id..][..@stride()]
+// Returns the pixel of each stop, and then some that mean nothing.
+pub inline fn Placer.places(self, id: PlacingId) -> [Place] {
+  @marks[3 * @stride() * id..][..grid + 1]
 }
 
 pub inline fn Placer.strain(self, id: PlacingId) -> u32 { @placings[id].strain }
 
-pub inline fn Placer.look(self, id: PlacingId) -> PlacingId { @placings[id].look }
+pub inline fn Placer.look(self, id: PlacingId) -> u32 { @placings[id].look }
 
 // Whether the placing's pixels are enough for this gap too.
 pub inline fn Placer.has_room(self, id: PlacingId, gap: Gap) -> Bool {
-  earliest = (4 * Int(id) + 1) * @stride()
+  earliest = (3 * Int(id) + 1) * @stride()
   Int(@marks[earliest + gap.from]) + gap.pixels <= @marks[earliest + @stride() + gap.to]
 }
 
@@ -167,8 +169,9 @@ simd fn Placer.place(edit self, pixels: u8, gaps_start: Size) -> PlacingId {
   push_apart(@spans, @gaps[gaps_start..], edit @pushes)
 
   id = u32(@placings.size)
-  start = @marks.size
-  @marks.grow_by(4 * stride, 0)
+  (start, look_start) = (@marks.size - grid, @distances.size)
+  @distances.grow_by(stride, 0)
+  @marks.grow_by(3 * stride, 0)
   var strain = u32(0)
   for block, pushes in @pushes {
     // One solution makes room by pushing stops later, and the other by pushing them earlier. Their
@@ -184,7 +187,9 @@ simd fn Placer.place(edit self, pixels: u8, gaps_start: Size) -> PlacingId {
     store(block_of(k => earliest[k] / grid), edit @marks[at + stride..][..lanes])
     store(block_of(k => latest[k] / grid), edit @marks[at + 2 * stride..][..lanes])
     (watched, origin) = (@watched[block], i16(@marks[start + @first_watched]))
-    store(block_of(k => (places[k] - origin) & watched[k]), edit @marks[at + 3 * stride..][..lanes])
+    distances = block_of(k => (places[k] - origin) & watched[k])
+    edit stored = @distances[look_start + block * lanes..][..lanes]
+    for k in 0..lanes { stored[k] = u8(distances[k]) }
 
     coordinates = @coordinates[block]
     errors = block_of(k => i16((places[k] * grid - coordinates[k] * scale).abs()))
@@ -193,7 +198,7 @@ simd fn Placer.place(edit self, pixels: u8, gaps_start: Size) -> PlacingId {
     strain += u32(total)
   }
 
-  look = @first_like(id)
+  look = @share_look(look_start)
   @placings.push(Placing {
     pixels,
     gaps_start: u32(gaps_start),
@@ -223,19 +228,18 @@ inline fn push_apart(spans: Spans, gaps: [Gap], edit pushes: [Pushes]) {
   }
 }
 
-inline fn Placer.distances(self, id: PlacingId) -> [u8] {
-  @marks[(4 * Int(id) + 3) * @stride()..][..@stride()]
-}
-
-inline fn Placer.first_like(edit self, id: PlacingId) -> PlacingId {
+// Drops the look that was just added if there's one like it, and returns where the one kept starts.
+inline fn Placer.share_look(edit self, start: Size) -> u32 {
   var hash = u64(1)
-  for at in 0..@stride() by 8 { hash = mix(hash, @distances(id).load_le64(at)) }
-  if @by_places.get(hash) is some(known) and @distances(u32(known)) == @distances(id) {
+  for at in start..@distances.size by 8 { hash = mix(hash, @distances.load_le64(at)) }
+  if @by_look.get(hash) is some(known)
+      and @distances[u32(known)..].starts_with(@distances[start..]) {
+    @distances.truncate(start)
     return u32(known)
   }
 
-  @by_places.put(hash, id)
-  id
+  @by_look.put(hash, u64(start))
+  u32(start)
 }
 
 inline fn block_of(lane: fn(Int) -> i16) -> Block {
@@ -244,10 +248,10 @@ inline fn block_of(lane: fn(Int) -> i16) -> Block {
   block
 }
 
-inline fn store(pixels: Block, edit bytes: [u8]) {
+inline fn store(pixels: Block, edit bytes: [Place]) {
   require bytes.size == lanes
 
-  var narrow = [u8(0); lanes]
-  for k in 0..lanes { narrow[k] = u8(pixels[k]) }
+  var narrow = [Place(0); lanes]
+  for k in 0..lanes { narrow[k] = Place(pixels[k]) }
   for k in 0..lanes { bytes[k] = narrow[k] }
 }

@@ -28,8 +28,8 @@ fn Ruler.any_gap(self, pixels: Int) -> (Gap, plain.Gap) {
   )
 }
 
-fn Ruler.agrees(self, fast: [u8], slow: plain.Places) -> Bool {
-  fast[..@coordinates.size] == @coordinates.map(coordinate => slow[coordinate])
+fn Ruler.agrees(self, fast: [Place], slow: plain.Places) -> Bool {
+  fast[..@coordinates.size] == @coordinates.map(coordinate => Place(slow[coordinate]))
 }
 
 test "as gaps are added, stops go where the plain ruler puts them" (wishes: Wishes, spare: u8) {

@@ -1,5 +1,6 @@
 // One axis of a component. Every coordinate that its strokes use is a stop. Stops keep their order,
 // and a gap holds two of them a number of pixels apart.
+import ./bitmap { max_size }
 import ./geometry { Coordinate, grid }
 
 // A stop's position in its ruler.
@@ -10,8 +11,10 @@ pub data Gap { from: Stop, to: Stop, pixels: u8 }
 // The gap for what a part encloses, which may be far more than any glyph has.
 pub data Room { from: Stop = 0, to: Stop = 0, pixels: Int = 0 }
 
+pub type Place = u8 where it < max_size
+
 // The pixel for each stop. Other entries mean nothing.
-pub type Places = [u8; grid + 1]
+pub type Places = [Place; grid + 1]
 
 pub type Ruler {
   // These are in order, and include both edges of the grid.

@@ -1,9 +1,8 @@
 // A component in terms of its stops, with the gaps that any drawing of it has to keep, and the
 // faults that one could have.
-import ./bitmap { Bitmap, Pitch }
 import ./component { Component }
-import ./geometry { Axis, Coordinate, Point, Segment }
-import ./ruler { Ruler, Stop }
+import ./geometry { Axis, Coordinate, Point, Segment, grid }
+import ./ruler { Place, Ruler, Stop }
 
 // A stroke of one line that's no longer than this on either axis may shrink to a single pixel.
 const dot_length = 20
@@ -18,32 +17,51 @@ pub data Extent { width: Int, height: Int }
 // The stops at the ends of something straight.
 pub data Piece { x0: Stop, y0: Stop, x1: Stop, y1: Stop }
 
-// It's drawn as the shape's pieces in start..end.
+// It's drawn by the steps in start..end of its shape's checklist.
 pub data Line { ends: Piece, stroke: u32, start: u32, end: u32, is_room: Bool }
 
 // The positions of two lines in a shape.
 pub data Pair { first: u32, second: u32 }
 
 pub type Fault =
-  | hidden(u32)      // This stroke has no pixel of its own.
+  | hidden(Stroke)   // This stroke has no pixel of its own.
   | parted(Pair)     // These joined lines share no pixel.
   | touching(Pair)   // These separate lines touch.
   | filled_in(Pair)  // Other strokes leave no blank between these parallel lines.
 
-// The pixel for each of a shape's stops, counted from `left` and `top`.
-pub data Snapping { columns: [u8], rows: [u8], left: u8 = 0, top: u8 = 0 }
+// One piece of a line to draw, and what it begins.
+pub data Step { piece: Piece, line: u32, begins: Beginning }
+pub type Beginning = nothing | line | stroke | room
+
+// A stroke, whose lines are in start..end.
+pub data Stroke { start: u32, end: u32 }
+
+// Two lines that run beside each other. If they face each other along an axis, `between` is the
+// rectangle from one to the other, where both reach.
+pub data Parallel { pair: Pair, facing: Axis?, between: Piece }
+
+// What to draw, and which faults to look for. The worst come first, and they're numbered from 0
+// through all four lists.
+pub data Checklist {
+  steps: List<Step> = [],
+  strokes: List<Stroke> = [],
+  joined: List<Pair> = [],
+  // Pairs with the same second line come together.
+  separate: List<Pair> = [],
+  parallel: List<Parallel> = [],
+}
+
+// The pixel for each of a shape's stops. Other entries mean nothing.
+pub data Snapping { columns: [Place], rows: [Place] } where columns.size > grid, rows.size > grid
 
 pub type Shape {
   // There's one for each axis.
   pub readonly rulers: [Ruler; 2],
   pub readonly lines: List<Line> = [],
-  pub readonly pieces: List<Piece> = [],
-  // Each stretch of a line from one joint or end to the next, with its stroke.
+  // Each stretch of a line from one joint or end to the next, with its line.
   pub readonly stretches: List<(u32, Piece)> = [],
-  // Stroke n has the lines in stroke_starts[n]..stroke_starts[n + 1].
-  pub readonly stroke_starts: List<u32>,
-  // Every way in which a drawing could break the rules. The worst come first.
-  pub readonly faults: List<Fault>,
+  // This has every way in which a drawing could break the rules.
+  pub readonly checklist: Checklist,
 }
 
 pub fn Extent.along(self, axis: Axis) -> Int {
@@ -67,8 +85,14 @@ pub fn Shape.new(design: Component) -> Shape {
   for line in design.lines { points.extend(line.path) }
   var shape = Shape {
     rulers: [Ruler(points.map(point => point.x)), Ruler(points.map(point => point.y))],
-    stroke_starts: design.stroke_starts.map(start => u32(start)),
-    faults: possible_faults(design),
+    checklist: Checklist {
+      strokes: List.filled_by(design.stroke_count(), at => Stroke {
+        start: u32(design.stroke_starts[at]),
+        end: u32(design.stroke_starts[at + 1]),
+      }),
+      joined: design.joined.map(pair => narrowed(pair)),
+      separate: design.separate.map(pair => narrowed(pair)),
+    },
   }
 
   var is_joined = List.filled(design.lines.size, false)
@@ -85,19 +109,40 @@ pub fn Shape.new(design: Component) -> Shape {
     shape.keep_apart(design.lines[pair.first], design.lines[pair.second])
   }
 
+  shape.checklist.parallel = design.parallel.map(pair => shape.parallel(narrowed(pair)))
   shape
 }
 
-fn possible_faults(design: Component) -> List<Fault> {
-  var faults = List<Fault>()
-  faults.reserve_exact(
-    design.stroke_count() + design.joined.size + design.separate.size + design.parallel.size
-  )
-  for stroke in 0..design.stroke_count() { faults.push(:hidden(u32(stroke))) }
-  for pair in design.joined { faults.push(:parted(narrowed(pair))) }
-  for pair in design.separate { faults.push(:touching(narrowed(pair))) }
-  for pair in design.parallel { faults.push(:filled_in(narrowed(pair))) }
-  faults
+fn Shape.parallel(self, pair: Pair) -> Parallel {
+  (a, b) = (@lines[pair.first].ends, @lines[pair.second].ends)
+  (x0, x1) = (max(a.low(:across), b.low(:across)), min(a.high(:across), b.high(:across)))
+  (y0, y1) = (max(a.low(:down), b.low(:down)), min(a.high(:down), b.high(:down)))
+  facing: Axis? = if x1 < x0 and y0 <= y1 {
+    :across
+  } else if y1 < y0 and x0 <= x1 {
+    :down
+  } else {
+    none
+  }
+
+  Parallel {
+    pair,
+    facing,
+    between: Piece { x0: min(x0, x1), y0: min(y0, y1), x1: max(x0, x1), y1: max(y0, y1) },
+  }
+}
+
+pub fn Checklist.first_separate(self) -> Int { @strokes.size + @joined.size }
+
+pub fn Checklist.first_parallel(self) -> Int { @first_separate() + @separate.size }
+
+pub fn Checklist.fault_count(self) -> Int { @first_parallel() + @parallel.size }
+
+pub fn Checklist.fault(self, number: Int) -> Fault {
+  if number < @strokes.size { return :hidden(@strokes[number]) }
+  if number < @first_separate() { return :parted(@joined[number - @strokes.size]) }
+  if number < @first_parallel() { return :touching(@separate[number - @first_separate()]) }
+  :filled_in(@parallel[number - @first_parallel()].pair)
 }
 
 fn narrowed(pair: component.Pair) -> Pair {
@@ -105,17 +150,31 @@ fn narrowed(pair: component.Pair) -> Pair {
 }
 
 fn Shape.add_line(edit self, line: component.Line) {
-  (stroke, start) = (u32(line.stroke), u32(@pieces.size))
+  (stroke, number, start) = (u32(line.stroke), u32(@lines.size), u32(@checklist.steps.size))
   for at in 1..line.path.size {
-    stretch = @piece(line.path[at - 1], line.path[at])
-    @stretches.push((stroke, stretch))
-    if line.segment.is_slanted() { @pieces.push(stretch) }
+    piece = @piece(line.path[at - 1], line.path[at])
+    @stretches.push((number, piece))
+    if line.segment.is_slanted() {
+      @checklist.steps.push(Step { piece, line: number, begins: :nothing })
+    }
   }
 
   // A level or upright line passes through its joints without being bent to them.
   ends = @piece(line.segment.start, line.segment.end)
-  if not line.segment.is_slanted() { @pieces.push(ends) }
-  @lines.push(Line { ends, stroke, start, end: u32(@pieces.size), is_room: line.is_room })
+  if not line.segment.is_slanted() {
+    @checklist.steps.push(Step { piece: ends, line: number, begins: :nothing })
+  }
+
+  is_first = @checklist.strokes[stroke].start == number
+  @checklist.steps[start].begins = if line.is_room {
+    :room
+  } else if is_first {
+    :stroke
+  } else {
+    :line
+  }
+
+  @lines.push(Line { ends, stroke, start, end: u32(@checklist.steps.size), is_room: line.is_room })
 }
 
 fn Shape.piece(self, from: Point, to: Point) -> Piece {
@@ -136,7 +195,7 @@ pub fn Shape.segment(self, piece: Piece) -> Segment {
   }
 }
 
-pub fn Shape.stroke_count(self) -> Int { @stroke_starts.size - 1 }
+pub fn Shape.stroke_count(self) -> Int { @checklist.strokes.size }
 
 fn is_dot(line: component.Line, design: Component) -> Bool {
   design.stroke_starts[line.stroke + 1] - design.stroke_starts[line.stroke] == 1
@@ -194,26 +253,4 @@ fn clearance(a: Segment, b: Segment, axis: Axis) -> (Coordinate, Coordinate)? {
   from = min(a.high(axis), b.high(axis))
   to = max(a.low(axis), b.low(axis))
   if from < to { (from, to) } else { none }
-}
-
-pub inline fn Snapping.x(self, stop: Stop) -> Int { Int(@left) + @columns[stop] }
-
-pub inline fn Snapping.y(self, stop: Stop) -> Int { Int(@top) + @rows[stop] }
-
-pub inline fn Snapping.draw<n>(self, pieces: [Piece], pitch: Pitch) -> Bitmap<n> {
-  var ink = bitmap.blank<n>()
-  for piece in pieces {
-    ink = ink.union(bitmap.line<n>(pitch, @x(piece.x0), @y(piece.y0), @x(piece.x1), @y(piece.y1)))
-  }
-
-  ink
-}
-
-pub inline fn Shape.draw_line<n>(self, line: Line, snapping: Snapping, pitch: Pitch) -> Bitmap<n> {
-  if not line.is_room {
-    return snapping.draw<n>(@pieces[line.start..line.end], pitch)
-  }
-
-  Piece { x0, y0, x1, y1 } = line.ends
-  bitmap.rectangle<n>(pitch, snapping.x(x0), snapping.y(y0), snapping.x(x1), snapping.y(y1))
 }

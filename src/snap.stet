@@ -2,13 +2,12 @@
 // most of it. Each fault that's left, usually at a slant or a dot, suggests some more gaps, and
 // the search follows whichever drawing has the fewest faults and the least distortion.
 import ./bitmap { max_size }
-import ./doubts { Doubts }
 import ./geometry { Axis }
 import ./inspect { Inspector }
 import ./memo { Memo, pack, unpack }
 import ./placer { Placer, PlacingId }
 import ./ruler { Gap, Places, Room, Stop }
-import ./shape { Extent, Fault, Piece, Shape, Snapping }
+import ./shape { Checklist, Extent, Fault, Piece, Shape, Snapping }
 
 // How many faulty drawings are followed up before the search gives up on an extent.
 const patience = 24
@@ -37,10 +36,10 @@ const not_found = u64.max_value()
 // depend on what was asked before it.
 pub type Search {
   shape: read Shape,
-  doubts: read Doubts,
+  doubts: read Checklist,
   across: Placer,
   down: Placer,
-  // These are by the fault's position, and are filled in as they're needed.
+  // These are by the fault's number, and are filled in as they're needed.
   remedies: List<Remedies?>,
   // What inspection found, by the looks of the two placings.
   findings: Memo = Memo(),
@@ -50,14 +49,18 @@ pub type Search {
   inspector: Inspector = Inspector(),
 }
 
-pub fn Search.new(shape: Shape, doubts: Doubts) -> Search {
+pub fn Search.new(shape: Shape, doubts: Checklist) -> Search {
   Search {
     shape,
     doubts,
-    across: Placer(shape.rulers[0], doubts.stops(shape, :across)),
-    down: Placer(shape.rulers[1], doubts.stops(shape, :down)),
-    remedies: List.filled(doubts.faults.size, none),
+    across: Placer(shape.rulers[0], stops_drawn(doubts, :across)),
+    down: Placer(shape.rulers[1], stops_drawn(doubts, :down)),
+    remedies: List.filled(doubts.fault_count(), none),
   }
+}
+
+fn stops_drawn(doubts: Checklist, axis: Axis) -> List<Stop> {
+  List.filled_by(2 * doubts.steps.size, at => doubts.steps[at / 2].piece.on(axis)[at % 2])
 }
 
 fn Search.room(self, axis: Axis, inner: Extent) -> Room {
@@ -116,8 +119,8 @@ fn cheapest(attempts: [Attempt]) -> Int {
 // Attempts each remedy for a drawing's fault that there's room for.
 fn Search.follow(edit self, best: Attempt, extent: Extent) {
   known = @remedies[best.fault].take() else Remedies {
-    across: remedies(@shape, @doubts.faults[best.fault], :across),
-    down: remedies(@shape, @doubts.faults[best.fault], :down),
+    across: remedies(@shape, @doubts.fault(best.fault), :across),
+    down: remedies(@shape, @doubts.fault(best.fault), :down),
   }
 
   for remedy in known.across {
@@ -155,25 +158,19 @@ inline fn Search.attempt(edit self, across: PlacingId, down: PlacingId, extent: 
 // Returns the number of faults and the one to mend.
 fn Search.inspect(edit self, across: PlacingId, down: PlacingId, extent: Extent) -> u64 {
   snapping = Snapping { columns: @across.places(across), rows: @down.places(down) }
-  found = @inspector.inspect(@shape, @doubts.lines, @doubts.faults, snapping, extent)
-
-  // A stroke is often hidden only because it lies on a separate one, so those are parted first.
-  fault = if found.first_touching < @doubts.faults.size {
-    found.first_touching
-  } else {
-    found.first
-  }
-
-  pack(u32(found.count), u32(fault))
+  found = @inspector.survey(@shape, @doubts, snapping, extent)
+  pack(found.count, found.to_mend)
 }
 
 fn remedies(shape: Shape, fault: Fault, axis: Axis) -> List<Remedy> {
   match fault {
     :hidden(hidden) => {
       var found = List<Remedy>()
-      for (stroke, stretch) in shape.stretches {
+      for (line, stretch) in shape.stretches {
         (from, to) = (stretch.low(axis), stretch.high(axis))
-        if stroke == hidden and from < to { found.push_unique(Remedy { from, to }) }
+        if hidden.start <= line < hidden.end and from < to {
+          found.push_unique(Remedy { from, to })
+        }
       }
 
       found

@@ -20,8 +20,12 @@ pub fn find_complaints(glyph: Glyph, parts: [Fitting], edit found: List<Complain
 fn complaint(flag: Flag, shape: Shape) -> Complaint {
   part = flag.part
   match flag.reason {
-    :fault(at) => match shape.faults[at] {
-      :hidden(stroke) => Complaint { part, kind: :hidden, first: stroke + 1 }
+    :fault(at) => match shape.checklist.fault(at) {
+      :hidden(stroke) => Complaint {
+        part,
+        kind: :hidden,
+        first: shape.lines[stroke.start].stroke + 1,
+      }
       :parted(pair) => about_pair(part, :parted, pair, shape)
       :touching(pair) => about_pair(part, :touching, pair, shape)
       :filled_in(pair) => about_pair(part, :filled_in, pair, shape)
