@@ -3,10 +3,11 @@
 // ⿰{hand}木.
 import ./geometry { Axis }
 
-pub type Description =
-  | part(Size)                      // a component, by its position in the source
-  | split(Axis, List<Description>)  // parts side by side, or stacked
-  | enclosed(Size, Description)     // a component, and what's in its room
+// A description is a list of these, in the order that it's written.
+pub type Term =
+  | part(u32)        // a component, by its position in the source
+  | split(Axis, u8)  // this many descriptions follow, and go side by side or stacked
+  | enclosed(u32)    // a component, with the description that follows in its room
 
 // What a description can know of a component.
 pub data Known { number: Size, operator: Char? }
@@ -14,27 +15,26 @@ pub data Known { number: Size, operator: Char? }
 // What's wrong with a line, in words for its author.
 pub data Problem { message: Text }
 
-pub fn parse(text: Str, parts: Map<Text, Known>) -> Description fails Problem {
+// Adds the description's terms to the list.
+pub fn parse(text: Str, parts: Map<Text, Known>, edit terms: List<Term>) fails Problem {
   var at = 0
-  description = parse_at(text, edit at, parts) catch TooDeep(_) {
+  parse_at(text, edit at, parts, edit terms) catch TooDeep(_) {
     fail Problem { message: "the description is nested too deeply to fit any size" }
   }
 
   if at < text.size {
     fail Problem { message: "the description has {text[at..]} left over" }
   }
-
-  description
 }
 
-fn parse_at(text: Str, edit at: Int, parts: Map<Text, Known>) -> Description {
+fn parse_at(text: Str, edit at: Int, parts: Map<Text, Known>, edit terms: List<Term>) {
   // Each level takes two more pixels of the width or the height, so no size could hold more.
   max_depth 64
 
   name = next_name(text, edit at)
   if enclosing_operator(name) is some(operator) {
-    outer = parse_outer(operator, text, edit at, parts)
-    return :enclosed(outer, parse_at(text, edit at, parts))
+    terms.push(:enclosed(u32(parse_outer(operator, text, edit at, parts))))
+    return parse_at(text, edit at, parts, edit terms)
   }
 
   (axis, count) = match name {
@@ -42,12 +42,11 @@ fn parse_at(text: Str, edit at: Int, parts: Map<Text, Known>) -> Description {
     "⿲" => (Axis.across, 3)
     "⿱" => (Axis.down, 2)
     "⿳" => (Axis.down, 3)
-    else => return :part(find_part(name, parts).number)
+    else => return terms.push(:part(u32(find_part(name, parts).number)))
   }
 
-  var children = List<Description>()
-  for _ in 0..count { children.push(parse_at(text, edit at, parts)) }
-  :split(axis, children)
+  terms.push(:split(axis, u8(count)))
+  for _ in 0..count { parse_at(text, edit at, parts, edit terms) }
 }
 
 fn parse_outer(operator: Char, text: Str, edit at: Int, parts: Map<Text, Known>) -> Size {
@@ -85,7 +84,8 @@ fn find_part(name: Str, parts: Map<Text, Known>) -> Known {
 }
 
 pub fn enclosing_operator(word: Str) -> Char? {
-  [char] = word.char_list() else return none
+  char = try word.chars.first()
+  if word.size > char.utf8_size() { return none }
   if char is '⿴'..='⿺' | '⿼' | '⿽' { char } else { none }
 }
 

@@ -1,9 +1,13 @@
-fn described(text: Str) -> Description {
-  parse(text, Map.of_pairs([
+fn described(text: Str) -> List<Term> {
+  parts: Map<Text, Known> = Map.of_pairs([
     ("木", Known { number: 0, operator: none }),
     ("𠂇", Known { number: 1, operator: '⿸' }),
     ("hand", Known { number: 2, operator: none }),
-  ]))
+  ])
+
+  var terms = List<Term>()
+  parse(text, parts, edit terms)
+  terms
 }
 
 fn problem(text: Str) -> Text {
@@ -12,13 +16,13 @@ fn problem(text: Str) -> Text {
 }
 
 test "operators nest, and braces hold a long name" {
-  expect described("木") == :part(0)
+  expect described("木") == [:part(0)]
   expect described("⿰\{hand}⿳木𠂇木")
-    == :split(:across, [:part(2), :split(:down, [:part(0), :part(1), :part(0)])])
+    == [:split(:across, 2), :part(2), :split(:down, 3), :part(0), :part(1), :part(0)]
 }
 
 test "a part encloses another only in the way that its room allows" {
-  expect described("⿸𠂇⿰木木") == :enclosed(1, :split(:across, [:part(0), :part(0)]))
+  expect described("⿸𠂇⿰木木") == [:enclosed(1), :split(:across, 2), :part(0), :part(0)]
   expect problem("⿴𠂇木") == "𠂇 has no room for ⿴"
   expect problem("⿸木木") == "木 has no room for ⿸"
   expect problem("⿸⿰木木木") == "the outside of ⿸ has to be a single part"

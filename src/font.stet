@@ -1,7 +1,7 @@
 // Lays out every character at every size, on all cores. A Font holds no bitmaps: it knows which
 // drawing of each part goes where, and a glyph is quick to draw from that whenever it's needed.
 import parallel
-import ./description { Description }
+import ./description { Term }
 import ./drawings { Placement }
 import ./fitting { Area, Enclosure, Fitting }
 import ./glyph { Glyph, GlyphSize }
@@ -63,7 +63,7 @@ pub fn build(take source: Source, sizes: [GlyphSize], batch_size: Int = 64) -> F
 fn Batch.new(source: Source, first: Int, end: Int, sizes: Int) -> Batch {
   var batch = Batch { first, waiting: List.filled_by(end - first, at => u32(at)) }
   for character in source.characters[first..end] {
-    batch.add_slots(character.description)
+    batch.add_slots(source.description(character))
     batch.slot_starts.push(u32(batch.slots.size))
   }
 
@@ -71,13 +71,12 @@ fn Batch.new(source: Source, first: Int, end: Int, sizes: Int) -> Batch {
   batch
 }
 
-fn Batch.add_slots(edit self, description: Description) {
-  match description {
-    :part(part) => @slots.push(:alone(u32(part)))
-    :split(_, children) => for child in children { @add_slots(child) }
-    :enclosed(part, inside) => {
-      @slots.extend([:outer(u32(part)), :room])
-      @add_slots(inside)
+fn Batch.add_slots(edit self, description: [Term]) {
+  for term in description {
+    match term {
+      :part(part) => @slots.push(:alone(part))
+      :split(_, _) => {}
+      :enclosed(part) => @slots.extend([:outer(part), :room])
     }
   }
 }
@@ -87,7 +86,9 @@ pub fn Batch.count(self) -> Int { @slot_starts.size - 1 }
 fn Batch.advance(edit self, source: Source, sizes: [GlyphSize], parts: [Fitting]) {
   var layout = Layout()
   @waiting = @waiting.take().into_filtered(character => {
-    if not layout.measure(source.characters[@first + character].description, parts) { return true }
+    if not layout.measure(source.description(source.characters[@first + character]), parts) {
+      return true
+    }
 
     var is_done = true
     for at, size in sizes {

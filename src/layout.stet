@@ -1,7 +1,7 @@
 // Lays a description out in a square. Going up the description, it finds the tight extents of each
 // group of parts. Going down, it divides each box so that every part gets one of those, and shares
 // out the spare pixels by density.
-import ./description { Description }
+import ./description { Term }
 import ./fitting { Area, Enclosure, Fitting }
 import ./geometry { Axis }
 import ./glyph { GlyphSize }
@@ -42,17 +42,19 @@ data Option { inner: Extent, outer: Extent }
 pub fn Layout.new() -> Layout { Layout {} }
 
 // Returns false if it has to wait for the answers to its questions.
-pub fn Layout.measure(edit self, description: Description, parts: [Fitting]) -> Bool {
+pub fn Layout.measure(edit self, description: [Term], parts: [Fitting]) -> Bool {
   @nodes.clear()
   @needs.clear()
   @options.clear()
   asked = @questions.inners.size
-  _ = @add_node(description, parts)
+  var at = 0
+  _ = @add_node(description, edit at, parts)
   @questions.inners.size == asked
 }
 
-fn Layout.add_node(edit self, description: Description, parts: [Fitting]) -> Size {
-  node = match description {
+fn Layout.add_node(edit self, description: [Term], edit at: Int, parts: [Fitting]) -> Size {
+  at += 1
+  node = match description[at - 1] {
     :part(part) => {
       start = @needs.size
       for need in parts[part].needs { @needs.push(need) }
@@ -62,14 +64,14 @@ fn Layout.add_node(edit self, description: Description, parts: [Fitting]) -> Siz
         content: :part,
       }
     }
-    :split(axis, children) => {
-      (a, b) = (@add_node(children[0], parts), @add_node(children[1], parts))
+    :split(axis, count) => {
+      (a, b) = (@add_node(description, edit at, parts), @add_node(description, edit at, parts))
       needs = @side_by_side(axis, @nodes[a].needs, @nodes[b].needs)
       strokes = @nodes[a].strokes + @nodes[b].strokes
-      if children.size == 2 {
+      if count == 2 {
         Node { needs, strokes, content: :two(axis, [a, b]) }
       } else {
-        c = @add_node(children[2], parts)
+        c = @add_node(description, edit at, parts)
         Node {
           needs: @side_by_side(axis, needs, @nodes[c].needs),
           strokes: strokes + @nodes[c].strokes,
@@ -77,9 +79,9 @@ fn Layout.add_node(edit self, description: Description, parts: [Fitting]) -> Siz
         }
       }
     }
-    :enclosed(part, inside) => {
-      inner = @add_node(inside, parts)
-      @around(u32(part), inner, parts)
+    :enclosed(part) => {
+      inner = @add_node(description, edit at, parts)
+      @around(part, inner, parts)
     }
   }
 

@@ -18,9 +18,8 @@ fn glyph_of(parts: [Part], written: Str, size: GlyphSize) -> Glyph {
     names[part.name] = description.Known { number, operator: '⿴' }
   }
 
-  described = description.parse(written, names) catch e { panic("{e.message}") }
-  characters = [Character { code: ' ', written, description: described }].list()
-  font.build(Source { parts: copy parts, names, characters }, [size]).glyph(0, 0)
+  described = source.of_one(copy parts, names, written) catch e { panic("{e.message}") }
+  font.build(described, [size]).glyph(0, 0)
 }
 
 fn sample(written: Str, size: GlyphSize) -> Glyph {

@@ -43,7 +43,7 @@ pub fn Listing.lines(self, font: Font, safe_names: [Text]) -> List<u8> {
     (number, size) = (@next(edit at), @next(edit at))
     if number != titled {
       character = font.source.characters[@first + number]
-      title = "{code_text(character.code)} {printf.replace_control_chars(character.written)} at "
+      title = "{code_text(character.code)} {printf.replace_control_chars(font.source.written(character))} at "
       titled = number
     }
 

@@ -3,7 +3,6 @@ import cli
 import cores
 import file_changes { Writer }
 import io
-import ./description { Problem }
 import ./font { Font }
 import ./glyph { GlyphSize }
 import ./listing { Listing }
@@ -140,12 +139,11 @@ fn save_sheet(built: Font, flagged: Int, path: Path) -> List<Listing> {
 
 fn show(written: Str, files: Files, sizes: [GlyphSize]) -> Outcome fails Failure {
   input = read_source(files)
-  described = description.parse(written, input.names) catch e {
+  described = source.of_one(input.parts, input.names, written) catch e {
     fail Failure { outcome: :bad_input, messages: [e.message] }
   }
 
-  characters = [source.Character { code: ' ', written, description: described }].list()
-  built = font.build(Source { ..input, characters }, sizes)
+  built = font.build(described, sizes)
   glyphs = List.filled_by(sizes.size, at => built.glyph(0, at))
   for glyph in glyphs {
     size = glyph.size

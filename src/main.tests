@@ -2,6 +2,7 @@
 import server/scenarios {
   CommandResult, check_all_or_nothing, check_concurrent, read_file_bytes, run_command, write_file,
 }
+import sim
 import ./plain/model
 import ./samples
 
@@ -121,4 +122,22 @@ test "any collection comes out as the plain version builds it" (size: GlyphSize)
   text = samples.any_collection()
   trace(text)
   with_tool(() => expect_plain_output(text, if size > 11 { [11, size] } else { [size] }))
+}
+
+test "any spacing and any order of codes are read as the plain version reads them" (_run: u32)
+    with scenarios {
+  var text = parts + "\n"
+  for _ in 0..=Sim.below(4) {
+    code = sim.one_of(["U+41", "A", "U+42", "C", "U+E000", "十"])
+    for word in ["char", code, sim.one_of(["⿱十二", "\{⿰}二\{十}", "十", "二", "⿰十", "水"])] {
+      text.add(word)
+      text.add(sim.one_of([" ", " ", " ", " ", " ", "  ", "\t", "\r", "\u{c}", "\u{3000}"]))
+    }
+
+    if Sim.below(2) == 0 { _ = text.pop() }
+    text.add(sim.one_of(["\n", "\n", "\r\n", "#十\n"]))
+  }
+
+  trace(text)
+  with_tool(() => expect_plain_output(text, [7]))
 }

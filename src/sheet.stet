@@ -88,7 +88,7 @@ pub fn Sheet.piece(self, font: Font, batch: Batch) -> Piece {
     )
     out.extend(code_text(character.code))
     out.extend(` <span lang="zh-Hant">`)
-    out.extend(escaped(character.written))
+    out.extend(escaped(font.source.written(character)))
     out.extend("</span></h2>\n")
 
     id = "{Int(character.code)}"

@@ -1,6 +1,7 @@
 // Reads the volunteers' files of components and characters. README.md has the format.
+import parallel
 import ./component { Stroke, segments }
-import ./description { Description, Known, Problem }
+import ./description { Known, Problem, Term }
 import ./geometry { Coordinate, Point, Segment, grid }
 
 pub data File { name: Text, text: Text }
@@ -8,13 +9,18 @@ pub data File { name: Text, text: Text }
 // `room` is a diagonal of the rectangle that holds what the part encloses.
 pub data Part { name: Text, strokes: List<Stroke>, room: Segment? = none }
 
-pub data Character { code: Char, written: Text, description: Description }
+data Span { start: u32 = 0, end: u32 = 0 }
 
-pub data Source {
-  parts: List<Part>,
-  names: Map<Text, Known>,
+// Its description is in the source's lists, as it's written and as terms.
+pub type Character { pub readonly code: Char, written: Span, terms: Span = Span {} }
+
+pub type Source {
+  pub readonly parts: List<Part>,
+  pub readonly names: Map<Text, Known>,
   // These are in the order of their codes.
-  characters: List<Character>,
+  pub readonly characters: List<Character>,
+  all_written: Text,
+  terms: List<Term>,
 }
 
 // Each begins with its file and line.
@@ -28,8 +34,16 @@ type Reader {
   names: Map<Text, Known> = Map(),
   part_positions: List<Position> = [],
   is_in_part: Bool = false,
-  characters: Map<Char, (Position, Text)> = Map(),
+  characters: List<Character> = [],
+  character_positions: List<Position> = [],
+  all_written: Text = "",
+  // The position of each character in its list. It's only filled in once a code is out of order.
+  by_code: Map<Char, Size> = Map(),
 }
+
+const characters_per_job = 1024
+const separators = ascii_set(" \t\r\u{c}#")
+const wide_space = "\u{3000}"
 
 pub fn parse(files: [File]) -> Source fails Mistakes {
   var reader = Reader {}, messages = List<Text>()
@@ -52,19 +66,76 @@ pub fn parse(files: [File]) -> Source fails Mistakes {
     }
   }
 
-  var characters = List<Character>()
-  for code, (position, written) in reader.characters {
-    described = description.parse(written, reader.names) catch problem {
-      messages.push("{position.text(files)}: {problem.message}")
-      continue
+  Reader { parts, names, character_positions, all_written, characters: unsorted, .. } = take reader
+  var characters = unsorted, terms = List<Term>()
+  bounds = List.filled_by(
+    characters.size.ceil_div(characters_per_job) + 1,
+    job => min(job * characters_per_job, characters.size),
+  )
+  jobs = parallel.map_parts(edit characters, bounds, (_, edit some_characters) => {
+    read_descriptions(edit some_characters, all_written, names)
+  })
+
+  terms.reserve_exact(jobs.sum(job => job.terms.size))
+  for number, job in jobs {
+    for (at, problem) in job.problems {
+      messages.push("{character_positions[bounds[number] + at].text(files)}: {problem.message}")
     }
 
-    characters.push(Character { code, written, description: described })
+    for edit character in characters[bounds[number]..bounds[number + 1]] {
+      character.terms.start += u32(terms.size)
+      character.terms.end += u32(terms.size)
+    }
+
+    terms.extend(job.terms)
   }
 
   if not messages.is_empty() { fail Mistakes { messages } }
   characters.sort_by_int(character => Int(character.code))
-  Source { parts: reader.parts, names: reader.names, characters }
+  Source { parts, names, characters, all_written, terms }
+}
+
+data Described { terms: List<Term> = [], problems: List<(Int, Problem)> = [] }
+
+fn read_descriptions(
+  edit characters: [Character],
+  all_written: Str,
+  names: Map<Text, Known>,
+) -> Described {
+  var described = Described {}
+  for at, edit character in characters {
+    start = u32(described.terms.size)
+    written = all_written[character.written.start..character.written.end]
+    description.parse(written, names, edit described.terms) catch problem {
+      described.problems.push((at, problem))
+    }
+
+    character.terms = Span { start, end: u32(described.terms.size) }
+  }
+
+  described
+}
+
+// Returns a source that has these parts, and one character with this description.
+pub fn of_one(take parts: List<Part>, take names: Map<Text, Known>, written: Str) -> Source
+    fails Problem {
+  var terms = List<Term>()
+  description.parse(written, names, edit terms)
+  only = Character {
+    code: ' ',
+    written: Span { end: u32(written.size) },
+    terms: Span { end: u32(terms.size) },
+  }
+
+  Source { parts, names, characters: [only], all_written: written, terms }
+}
+
+pub fn Source.written(self, character: Character) -> Str {
+  @all_written[character.written.start..character.written.end]
+}
+
+pub fn Source.description(self, character: Character) -> [Term] {
+  @terms[character.terms.start..character.terms.end]
 }
 
 pub fn code_text(code: Char) -> Text { "U+{Int(code).hex(4).upper_ascii()}" }
@@ -72,8 +143,17 @@ pub fn code_text(code: Char) -> Text { "U+{Int(code).hex(4).upper_ascii()}" }
 fn Position.text(self, files: [File]) -> Text { "{files[@file].name}:{@line}" }
 
 fn Reader.read_line(edit self, line: Str, position: Position, files: [File]) {
+  // Nearly every line is a character's, with single spaces and no comment.
+  if line.strip_prefix("char ") is some(rest)
+      and rest.cut(' ') is (name, some(written))
+      and is_word(name)
+      and is_word(written)
+      and not rest.contains(wide_space) {
+    return @add_character([name, written], position, files)
+  }
+
   // A Chinese keyboard's space bar often types the wide space.
-  spaced = line.cut('#').0.replace("\u{3000}", " ")
+  spaced = line.cut('#').0.replace(wide_space, " ")
   words = spaced.words().list()
   match words {
     [] => {}
@@ -91,6 +171,8 @@ fn Reader.read_line(edit self, line: Str, position: Position, files: [File]) {
     else => fail Problem { message: "expected part, stroke, room or char, but found {words[0]}" }
   }
 }
+
+fn is_word(text: Str) -> Bool { not text.is_empty() and text.find_in(separators) is none }
 
 fn Reader.start_part(edit self, words: [Str], position: Position, files: [File]) {
   // The part is opened even if its name is wrong, so that its strokes aren't reported too.
@@ -137,11 +219,21 @@ fn Reader.add_character(edit self, words: [Str], position: Position, files: [Fil
     else fail Problem { message: "expected a code and a description, as in: char U+E000 ⿰木木" }
 
   code = parse_code(name) else fail Problem { message: "{name} isn't a character or its code" }
-  if @characters.get(code) is some((first, _)) {
+  if @find_character(code) is some(at) {
+    first = @character_positions[at]
     fail Problem { message: "{code_text(code)} is already described at {first.text(files)}" }
   }
 
-  @characters[code] = (position, written)
+  start = u32(@all_written.size)
+  @all_written.add(written)
+  @characters.push(Character { code, written: Span { start, end: u32(@all_written.size) } })
+  @character_positions.push(position)
+}
+
+fn Reader.find_character(edit self, code: Char) -> Size? {
+  if @by_code.is_empty() and Int((try @characters.last()).code) < Int(code) { return none }
+  for at in @by_code.size..@characters.size { @by_code[@characters[at].code] = at }
+  @by_code.get(code)
 }
 
 fn check_part(part: Part) {
