@@ -13,15 +13,15 @@ fn built(sizes: [GlyphSize], batch_size: Int) -> Font {
 fn flagged_at(size: GlyphSize) -> Text {
   all = built([size], 1)
   var flagged = ""
-  for at, character in all.source.characters {
-    if all.glyph(at, 0).is_flagged() { flagged.push_char(character.code) }
+  for at, code in all.codes {
+    if all.glyph(at, 0).is_flagged() { flagged.push_char(code) }
   }
 
   flagged
 }
 
 fn glyphs_of(all: Font, size_at: Int) -> List<Glyph> {
-  List.filled_by(all.source.characters.size, at => all.glyph(at, size_at))
+  List.filled_by(all.codes.size, at => all.glyph(at, size_at))
 }
 
 test "only the most crowded example is flagged at 16 pixels, and none from 21 up" {

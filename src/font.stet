@@ -10,7 +10,11 @@ import ./shape { Extent }
 import ./source { Source }
 
 pub type Font {
-  pub readonly source: Source,
+  // These are in order, and character n has all_written[written_starts[n]..written_starts[n + 1]].
+  pub readonly codes: List<Char>,
+  all_written: Text,
+  written_starts: List<u32>,
+  pub readonly part_names: List<Text>,
   pub readonly sizes: List<GlyphSize>,
   pub readonly parts: List<Fitting>,
   pub readonly batches: List<Batch>,
@@ -37,7 +41,7 @@ type Slot = alone(u32) | outer(u32) | room
 pub type Placements { all: List<Placement>, starts: List<u32> }
 
 // The size of a batch only affects the speed.
-pub fn build(take source: Source, sizes: [GlyphSize], batch_size: Int = 64) -> Font {
+pub fn build(source: Source, sizes: [GlyphSize], batch_size: Int = 64) -> Font {
   require batch_size > 0
 
   var parts = parallel.map(source.parts, part => Fitting(part))
@@ -57,7 +61,22 @@ pub fn build(take source: Source, sizes: [GlyphSize], batch_size: Int = 64) -> F
   largest = sizes.max() else 0
   wanted = wanted_extents(batches, parts.size, largest)
   parts.parallel_each((at, edit part) => part.draw_alone(wanted[at * largest..][..largest]))
-  Font { source, sizes: copy sizes, parts, batches }
+
+  var all_written = "", written_starts: List<u32> = [0]
+  for character in source.characters {
+    all_written.add(source.written(character))
+    written_starts.push(u32(all_written.size))
+  }
+
+  Font {
+    codes: source.characters.map(character => character.code),
+    all_written,
+    written_starts,
+    part_names: source.parts.map(part => copy part.name),
+    sizes: copy sizes,
+    parts,
+    batches,
+  }
 }
 
 fn Batch.new(source: Source, first: Int, end: Int, sizes: Int) -> Batch {
@@ -180,7 +199,11 @@ pub fn Font.glyph(self, character: Int, size_at: Int) -> Glyph {
   drawn
 }
 
+pub fn Font.written(self, character: Int) -> Str {
+  @all_written[@written_starts[character]..@written_starts[character + 1]]
+}
+
 pub fn Font.summary(self, flagged: Int) -> Text {
-  glyphs = (@source.characters.size * @sizes.size).with_noun("glyph", "glyphs")
+  glyphs = (@codes.size * @sizes.size).with_noun("glyph", "glyphs")
   "{glyphs} built, {flagged.with_commas()} flagged"
 }

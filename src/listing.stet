@@ -32,7 +32,7 @@ inline fn Listing.next(self, edit at: Int) -> Int {
 
 // Returns the parts' names, as they're safe to print.
 pub fn names(font: Font) -> List<Text> {
-  font.source.parts.map(part => printf.replace_control_chars(part.name))
+  font.part_names.map(name => printf.replace_control_chars(name))
 }
 
 // Returns a line for each glyph.
@@ -42,8 +42,8 @@ pub fn Listing.lines(self, font: Font, safe_names: [Text]) -> List<u8> {
   while at < @numbers.size {
     (number, size) = (@next(edit at), @next(edit at))
     if number != titled {
-      character = font.source.characters[@first + number]
-      title = "{code_text(character.code)} {printf.replace_control_chars(font.source.written(character))} at "
+      character = @first + number
+      title = "{code_text(font.codes[character])} {printf.replace_control_chars(font.written(character))} at "
       titled = number
     }
 

@@ -3,6 +3,7 @@ import cli
 import cores
 import file_changes { Writer }
 import io
+import parallel
 import ./font { Font }
 import ./glyph { GlyphSize }
 import ./listing { Listing }
@@ -12,6 +13,7 @@ import ./source { Mistakes, Source }
 import ./wording { Complaint }
 
 const default_sizes: List<GlyphSize> = [12, 16, 24]
+const jobs_per_core = 4
 
 // Builds small bitmaps of Chinese characters from their components.
 data Options {
@@ -41,7 +43,7 @@ table Outcome | exit_code: u8 {
 
 data Failure { outcome: Outcome, messages: List<Text> }
 
-data Flags { count: Int, listings: List<Listing> }
+data Saved { built: Font, flagged: Int, listings: List<Listing> }
 
 fn read_source(files: Files) -> Source fails Failure {
   texts = files.map(file => source.File {
@@ -56,45 +58,67 @@ fn read_source(files: Files) -> Source fails Failure {
 
 fn build(files: Files, folder: Path, sizes: [GlyphSize]) -> Outcome fails Failure {
   // No file is changed until all of the input has been read without a mistake.
-  claim before save(_, _, _) { source.parse returned _ }
+  claim before save(_, _, _, _) { source.parse returned _ }
   claim never uses files except [files.read, save]
 
-  built = font.build(read_source(files), sizes)
-  flags = save(built, folder, files) catch io.Error(e) {
+  Saved { built, flagged, listings } = save(
+    read_source(files),
+    sizes,
+    folder,
+    files,
+  ) catch io.Error(e) {
     fail Failure { outcome: :lost_output, messages: ["{e}"] }
   }
 
   names = listing.names(built)
   cores.fold(
-    flags.listings,
+    listings,
     :in_order,
     (),
     each => each.lines(built, names),
     (edit _, take lines) => Stdout.write(lines),
   )
-  io.print_error(built.summary(flags.count))
-  if flags.count > 0 { :flagged } else { :clean }
+  io.print_error(built.summary(flagged))
+  if flagged > 0 { :flagged } else { :clean }
 }
 
-fn save(built: Font, folder: Path, inputs: Files) -> Flags {
+fn save(take input: Source, sizes: [GlyphSize], folder: Path, files: Files) -> Saved {
   // The old sheet goes first, so that a failure never leaves it to vouch for the new glyphs.
   claim before save_glyphs(_, _) { io.remove returned _ }
   claim before save_sheet(_, _, _) { save_glyphs returned _ }
 
   glyphs: Path = "{folder}/glyphs.bin"
   proof_sheet: Path = "{folder}/proof.html"
-  for input in inputs {
-    if io.is_same_file(input.path(), glyphs) or io.is_same_file(input.path(), proof_sheet) {
-      fail Failure { outcome: :bad_input, messages: ["the output would replace {input.text()}"] }
+  for file in files {
+    if io.is_same_file(file.path(), glyphs) or io.is_same_file(file.path(), proof_sheet) {
+      fail Failure { outcome: :bad_input, messages: ["the output would replace {file.text()}"] }
     }
   }
 
   // Without the lock, two builds could leave the glyphs of one beside the sheet of the other.
   io.make_folders(folder)
   _lock = io.lock("{folder}/")
+  built = build_while_removing(input, sizes, proof_sheet)
   io.remove(proof_sheet)
-  count = save_glyphs(built, glyphs)
-  Flags { count, listings: save_sheet(built, count, proof_sheet) }
+  flagged = save_glyphs(built, glyphs)
+  Saved { listings: save_sheet(built, flagged, proof_sheet), built, flagged }
+}
+
+locked port Remover = cores.Crew<()>
+
+// The disk is slow to free a large sheet, so this gives it a head start. The caller still has to
+// remove the file, which makes that durable and reports any failure.
+fn build_while_removing(take input: Source, sizes: [GlyphSize], old_sheet: Path) -> Font {
+  with Remover = cores.Crew<()>.new(1) {
+    cores.with_threads(
+      Remover,
+      () => {
+        _ = Remover.start(())
+        font.build(input, sizes)
+      },
+      _ => io.remove(old_sheet, durable: false) catch _ {},
+    )
+  }
 }
 
 // Returns how many of them are flagged.
@@ -102,16 +126,7 @@ fn save_glyphs(built: Font, path: Path) -> Int {
   var flagged = 0
   file_changes.save_by_writer(path, (edit out) => {
     out.add(pack.header(built))
-    (out, flagged) = cores.fold(
-      pack.sections(built),
-      :in_order,
-      (out.take(), 0),
-      section => pack.pack(built, section),
-      (edit total, take packed) => {
-        total.0.add(packed.bytes)
-        total.1 += packed.flagged
-      },
-    )
+    flagged = add_pieces(pack.sections(built), edit out, section => pack.pack(built, section)).sum()
   })
 
   flagged
@@ -122,19 +137,41 @@ fn save_sheet(built: Font, flagged: Int, path: Path) -> List<Listing> {
   var listings = List<Listing>()
   file_changes.save_by_writer(path, (edit out) => {
     out.add(sheet.head(built.summary(flagged)).text())
-    (out, listings) = cores.fold(
-      built.batches,
-      :in_order,
-      (out.take(), List<Listing>()),
-      batch => page.piece(built, batch),
-      (edit total, take piece) => {
-        total.0.add(piece.bytes)
-        total.1.push(piece.listing)
-      },
-    )
+    listings = add_pieces(built.batches, edit out, batch => page.piece(built, batch))
   })
 
   listings
+}
+
+// Writes the bytes that `make` gives for each job, and returns what came with them. A `cores.fold`
+// would be simpler, but a Writer only keeps the disk busy while there are no other tasks.
+inline fn add_pieces<J, T: Owned>(
+  jobs: [J],
+  edit out: Writer,
+  make: pure fn(J) -> (List<u8>, T),
+) -> List<T> {
+  var results = List<T>(), ready = List<List<u8>>()
+  for round in jobs.chunks(jobs_per_core * cores.count()) {
+    // This core writes the last round, and then takes a smaller share of the next.
+    cut = round.size - round.size / (cores.count() + 1)
+    (later, earlier) = parallel.both_complete(
+      () => {
+        for bytes in take ready.take() { out.add(bytes) }
+        parallel.map(round[cut..], make)
+      },
+      () => parallel.map(round[..cut], make),
+    )
+
+    var made = earlier
+    made.append(later)
+    for (bytes, extra) in take made {
+      ready.push(bytes)
+      results.push(extra)
+    }
+  }
+
+  for bytes in ready { out.add(bytes) }
+  results
 }
 
 fn show(written: Str, files: Files, sizes: [GlyphSize]) -> Outcome fails Failure {

@@ -10,14 +10,12 @@ const batches_per_section = 16
 // The glyphs of some batches at one size. Each can be made on a different core.
 pub data Section { size_at: Int, start: Int, end: Int }
 
-pub data Packed { bytes: List<u8>, flagged: Int }
-
 pub fn header(font: Font) -> List<u8> {
   var bytes = copy magic.bytes
-  bytes.put_le32(u32(font.source.characters.size))
+  bytes.put_le32(u32(font.codes.size))
   bytes.push(u8(font.sizes.size))
   for size in font.sizes { bytes.push(u8(size)) }
-  bytes.put_le32s(font.source.characters, character => u32(Int(character.code)))
+  bytes.put_le32s(font.codes, code => u32(Int(code)))
   bytes
 }
 
@@ -33,23 +31,24 @@ pub fn sections(font: Font) -> List<Section> {
   all
 }
 
-pub fn pack(font: Font, section: Section) -> Packed {
+// Returns a section's bytes, and how many of its glyphs are flagged.
+pub fn pack(font: Font, section: Section) -> (List<u8>, Int) {
   size = font.sizes[section.size_at]
   batches = font.batches[section.start..section.end]
-  var packed = Packed { bytes: [], flagged: 0 }, glyph = Glyph(), rows = [u8(0); 8 * max_size]
-  packed.bytes.reserve(batches.sum(batch => batch.count()) * (1 + size * size.ceil_div(8)))
+  var bytes = List<u8>(), flagged = 0, glyph = Glyph(), rows = [u8(0); 8 * max_size]
+  bytes.reserve(batches.sum(batch => batch.count()) * (1 + size * size.ceil_div(8)))
   for batch in batches {
     placements = font.placements(batch, section.size_at)
     for character in 0..batch.count() {
       glyph.draw(font.parts, placements.of(character), size, is_marking: false)
       store_rows(glyph, edit rows)
-      packed.flagged += Int(glyph.is_flagged())
-      packed.bytes.push(u8(Int(glyph.is_flagged())))
-      packed.bytes.extend(rows[..size * size.ceil_div(8)])
+      flagged += Int(glyph.is_flagged())
+      bytes.push(u8(Int(glyph.is_flagged())))
+      bytes.extend(rows[..size * size.ceil_div(8)])
     }
   }
 
-  packed
+  (bytes, flagged)
 }
 
 simd fn store_rows(glyph: Glyph, edit rows: [u8; 8 * max_size]) {

@@ -14,7 +14,7 @@ fn font_of(sizes: [GlyphSize]) -> Font {
 }
 
 fn whole_file(built: Font) -> List<u8> {
-  header(built) + sections(built).flat_map(section => pack(built, section).bytes)
+  header(built) + sections(built).flat_map(section => pack(built, section).0)
 }
 
 test "the format, worked by hand" {

@@ -18,9 +18,6 @@ pub type Sheet { names: List<Text>, frames: List<Frame>, usual_section_size: Int
 // The markup that's the same in every figure of one size.
 data Frame { before_id: Text, before_path: Text, before_link: Text, caption: Text }
 
-// A batch's sections, and the flags that they show.
-pub data Piece { bytes: List<u8>, listing: Listing }
-
 // A short text in the low bytes of a word, with its length in the highest, to be stored at one go.
 type Snippet = u64
 
@@ -55,7 +52,7 @@ pub fn head(summary: Str) -> Html {
 
 pub fn Sheet.new(font: Font) -> Sheet {
   Sheet {
-    names: font.source.parts.map(part => escaped(part.name)),
+    names: font.part_names.map(name => escaped(name)),
     frames: font.sizes.map(size => frame_for(size)),
     usual_section_size: font.sizes.sum(size => 350 + 25 * size),
   }
@@ -72,12 +69,13 @@ fn frame_for(size: Int) -> Frame {
   }
 }
 
-pub fn Sheet.piece(self, font: Font, batch: Batch) -> Piece {
+// Returns a batch's sections, and the flags that they show.
+pub fn Sheet.piece(self, font: Font, batch: Batch) -> (List<u8>, Listing) {
   placements = List.filled_by(font.sizes.size, at => font.placements(batch, at))
   var glyphs = List.filled(font.sizes.size, Glyph()), complaints = List<Complaint>()
   var out = List<u8>(), listing = Listing(batch.first), space: PathSpace = [0; max_path_size]
   out.reserve(batch.count() * @usual_section_size)
-  for number, character in font.source.characters[batch.first..][..batch.count()] {
+  for number, code in font.codes[batch.first..][..batch.count()] {
     for at, edit glyph in glyphs {
       glyph.draw(font.parts, placements[at].of(number), font.sizes[at], is_marking: true)
     }
@@ -86,12 +84,12 @@ pub fn Sheet.piece(self, font: Font, batch: Batch) -> Piece {
     out.extend(
       if has_flag { `<section class="has-flag"><h2>` } else { `<section class="clean"><h2>` }
     )
-    out.extend(code_text(character.code))
+    out.extend(code_text(code))
     out.extend(` <span lang="zh-Hant">`)
-    out.extend(escaped(font.source.written(character)))
+    out.extend(escaped(font.written(batch.first + number)))
     out.extend("</span></h2>\n")
 
-    id = "{Int(character.code)}"
+    id = "{Int(code)}"
     for at, glyph in glyphs {
       open_figure(glyph, id, @frames[at], edit space, edit out)
       if glyph.is_flagged() {
@@ -108,7 +106,7 @@ pub fn Sheet.piece(self, font: Font, batch: Batch) -> Piece {
   }
 
   listing.shrink()
-  Piece { bytes: out, listing }
+  (out, listing)
 }
 
 // Adds a figure, as far as the size in its caption.

@@ -4,7 +4,7 @@ import ./source { File }
 fn page(text: Str, size: Int) -> Text {
   built = font.build(source.parse([File { name: "f", text }]), [size], 1)
   summary = built.summary(Int(built.glyph(0, 0).is_flagged()))
-  bytes = concat([head(summary).text(), Sheet(built).piece(built, built.batches[0]).bytes])
+  bytes = concat([head(summary).text(), Sheet(built).piece(built, built.batches[0]).0])
   bytes.into_text() else panic("the page is UTF-8")
 }
 
