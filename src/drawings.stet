@@ -10,6 +10,8 @@ import ./snap { Fit }
 // Where a drawing begins among the bytes of its part's.
 pub type DrawingId = u32
 
+pub data Corner { left: u8, top: u8 }
+
 pub data Placement { part: u32, drawing: DrawingId, left: u8, top: u8 }
 
 pub type Reason =

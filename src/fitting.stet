@@ -1,5 +1,6 @@
 // Answers the layout's two questions about a part: what it needs, and how it fits a given extent.
 // They're asked in bulk, so that all of a part's answers come from one search.
+import ./bitmap { max_size }
 import ./component { Component }
 import ./doubts { doubts_of }
 import ./drawings { DrawingId, Drawings, Scratch }
@@ -11,8 +12,9 @@ import ./source { Part }
 // A rectangle of pixels.
 pub data Area { left: u8 = 0, top: u8 = 0, width: u8, height: u8 }
 
-// The extent of an enclosing part, and the one that its room has to hold.
-pub data Enclosure { width: u8, height: u8, inner_width: u8, inner_height: u8 }
+// The extent of an enclosing part, and the one that its room has to hold, in a byte for each
+// length. A single number is much quicker to look up than a record.
+pub type Enclosure = u32
 
 // `room` is counted from the part's own top left.
 pub data Enclosing { drawing: DrawingId, room: Area }
@@ -43,8 +45,11 @@ data Outer {
 
 pub fn Area.extent(self) -> Extent { Extent { width: @width, height: @height } }
 
+// Numbers every extent, by its height and then its width.
+pub fn Area.extent_number(self) -> u32 { u32(@height - 1) * max_size + (@width - 1) }
+
 pub fn Area.holding(self, inner: Area) -> Enclosure {
-  Enclosure { width: @width, height: @height, inner_width: inner.width, inner_height: inner.height }
+  [@width, @height, inner.width, inner.height].load_le32(0)
 }
 
 pub fn Fitting.new(part: Part) -> Fitting {
@@ -78,12 +83,13 @@ pub fn Fitting.enclosing(self, enclosure: Enclosure) -> Enclosing? {
   (try @outer).drawn.get(enclosure)
 }
 
-// `draw_alone` has to have been given the area's extent.
-pub inline fn Fitting.drawing(self, area: Area) -> DrawingId {
-  SameHeight { widths, first } = @by_height[area.height - 1]
-  own = u64(1) << (area.width - 1)
+// `draw_alone` has to have been given the extent.
+pub inline fn Fitting.drawing(self, extent_number: u32) -> DrawingId {
+  height = u8(extent_number / max_size + 1)
+  SameHeight { widths, first } = @by_height[height - 1]
+  own = u64(1) << (extent_number % max_size)
   if widths & own == 0 { panic("a part is drawn at every extent that it's given") }
-  first + u32(@drawings.size_of(widths & (own - 1), area.height))
+  first + u32(@drawings.size_of(widths & (own - 1), height))
 }
 
 pub fn Fitting.measure_around(edit self, inners: [Extent]) {
@@ -104,8 +110,9 @@ pub fn Fitting.draw_around(edit self, enclosures: [Enclosure]) {
   var search = Search(outer.shape, outer.doubts), scratch = Scratch()
   for enclosure in enclosures {
     if outer.drawn.has(enclosure) { continue }
-    extent = Extent { width: enclosure.width, height: enclosure.height }
-    inner = Extent { width: enclosure.inner_width, height: enclosure.inner_height }
+    [width, height, inner_width, inner_height] = enclosure.le_bytes()
+    (extent, inner) =
+      (Extent { width, height }, Extent { width: inner_width, height: inner_height })
     var fit = search.fit(inner, extent, edit outer.tight)
     (left, right) = (fit.columns[corners.low(:across)], fit.columns[corners.high(:across)])
     (top, bottom) = (fit.rows[corners.low(:down)], fit.rows[corners.high(:down)])

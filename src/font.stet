@@ -1,11 +1,11 @@
 // Lays out every character at every size, on all cores. A Font holds no bitmaps: it knows which
 // drawing of each part goes where, and a glyph is quick to draw from that whenever it's needed.
 import parallel
-import ./description { Term }
-import ./drawings { Placement }
-import ./fitting { Area, Enclosure, Fitting }
-import ./glyph { Glyph, GlyphSize }
-import ./layout { Layout, Questions }
+import ./bitmap { max_size }
+import ./drawings { Corner }
+import ./fitting { Enclosure, Fitting }
+import ./glyph { Glyph, GlyphSize, Placements }
+import ./layout { Layout, Questions, Spots }
 import ./shape { Extent }
 import ./source { Source }
 
@@ -24,21 +24,18 @@ pub type Font {
 pub type Batch {
   // The position of its first character in the source.
   pub readonly first: Int,
-  // Its character n has the slots in slot_starts[n]..slot_starts[n + 1].
-  slots: List<Slot> = [],
-  slot_starts: List<u32> = [0],
-  // For each size, an area for each slot.
-  areas: List<Area> = [],
+  // Its character n has the parts in starts[n]..starts[n + 1].
+  parts: List<u32>,
+  is_enclosing: List<Bool>,
+  starts: List<u32>,
+  spots: Spots,
   // The characters that aren't laid out yet, and what they're waiting for.
   waiting: List<u32>,
   questions: Questions = Questions {},
 }
 
-// What one of a layout's areas is for.
-type Slot = alone(u32) | outer(u32) | room
-
-// Where the parts of a batch's characters go, at one size.
-pub type Placements { all: List<Placement>, starts: List<u32> }
+// How many parts ahead a drawing is fetched from memory.
+const lookahead = 8
 
 // The size of a batch only affects the speed.
 pub fn build(source: Source, sizes: [GlyphSize], batch_size: Int = 64) -> Font {
@@ -61,6 +58,7 @@ pub fn build(source: Source, sizes: [GlyphSize], batch_size: Int = 64) -> Font {
   largest = sizes.max() else 0
   wanted = wanted_extents(batches, parts.size, largest)
   parts.parallel_each((at, edit part) => part.draw_alone(wanted[at * largest..][..largest]))
+  batches.parallel_each((_, edit batch) => batch.find_drawings(parts))
 
   var all_written = "", written_starts: List<u32> = [0]
   for character in source.characters {
@@ -80,27 +78,34 @@ pub fn build(source: Source, sizes: [GlyphSize], batch_size: Int = 64) -> Font {
 }
 
 fn Batch.new(source: Source, first: Int, end: Int, sizes: Int) -> Batch {
-  var batch = Batch { first, waiting: List.filled_by(end - first, at => u32(at)) }
+  var parts = List<u32>(), is_enclosing = List<Bool>(), starts: List<u32> = [0]
   for character in source.characters[first..end] {
-    batch.add_slots(source.description(character))
-    batch.slot_starts.push(u32(batch.slots.size))
-  }
-
-  batch.areas = List.filled(sizes * batch.slots.size, Area { width: 0, height: 0 })
-  batch
-}
-
-fn Batch.add_slots(edit self, description: [Term]) {
-  for term in description {
-    match term {
-      :part(part) => @slots.push(:alone(part))
-      :split(_, _) => {}
-      :enclosed(part) => @slots.extend([:outer(part), :room])
+    for term in source.description(character) {
+      (:part(part) | :enclosed(part)) = term else continue
+      parts.push(part)
+      is_enclosing.push(term is :enclosed(_))
     }
+
+    starts.push(u32(parts.size))
+  }
+
+  spots = Spots {
+    count: parts.size,
+    corners: List.filled(sizes * parts.size, Corner { left: 0, top: 0 }),
+    drawings: List.filled(sizes * parts.size, u32(0)),
+  }
+
+  Batch {
+    first,
+    parts,
+    is_enclosing,
+    starts,
+    spots,
+    waiting: List.filled_by(end - first, at => u32(at)),
   }
 }
 
-pub fn Batch.count(self) -> Int { @slot_starts.size - 1 }
+pub fn Batch.count(self) -> Int { @starts.size - 1 }
 
 fn Batch.advance(edit self, source: Source, sizes: [GlyphSize], parts: [Fitting]) {
   var layout = Layout()
@@ -109,16 +114,7 @@ fn Batch.advance(edit self, source: Source, sizes: [GlyphSize], parts: [Fitting]
       return true
     }
 
-    var is_done = true
-    for at, size in sizes {
-      is_done &= layout.arrange(
-        size,
-        parts,
-        edit @areas[at * @slots.size + @slot_starts[character]..],
-      )
-    }
-
-    not is_done
+    not layout.arrange(sizes, parts, edit @spots, @starts[character])
   })
 
   @questions = layout.questions
@@ -140,62 +136,62 @@ fn answer(batches: [Batch], edit parts: [Fitting]) {
 
 // Returns a word for each part and height, with a bit for each width that it has to be drawn at.
 fn wanted_extents(batches: [Batch], parts: Int, largest: Int) -> List<u64> {
-  var wanted = List.filled(parts * largest, u64(0))
-  for batch in batches {
-    for first, slot in batch.slots {
-      :alone(part) = slot else continue
-      for at in first..batch.areas.size by batch.slots.size {
-        area = batch.areas[at]
-        wanted[part * largest + area.height - 1] |= u64(1) << (area.width - 1)
-      }
-    }
-  }
-
-  wanted
-}
-
-pub simd fn Font.placements(self, batch: Batch, size_at: Int) -> Placements {
-  areas = batch.areas[size_at * batch.slots.size..]
-  var all = List<Placement>()
-  all.reserve(batch.slots.size)
-  var starts = List.filled(batch.count() + 1, u32(0))
-  for character in 0..batch.count() {
-    for at in batch.slot_starts[character]..batch.slot_starts[character + 1] {
-      area = areas[at]
-      (part, drawing) = match batch.slots[at] {
-        :alone(alone) => (alone, @parts[alone].drawing(area))
-        :outer(outer) => {
-          enclosing = @parts[outer].enclosing(area.holding(areas[at + 1]))
-          (outer, enclosing?.drawing else panic("every question was answered"))
+  parallel.fold(
+    batches.size,
+    4,
+    List.filled(parts * largest, u64(0)),
+    (edit wanted, number) => {
+      batch = batches[number]
+      for first, part in batch.parts {
+        if batch.is_enclosing[first] { continue }
+        edit own = wanted[part * largest..][..largest]
+        for at in first..batch.spots.drawings.size by batch.parts.size {
+          extent = batch.spots.drawings[at]
+          own[extent / max_size] |= u64(1) << (extent % max_size)
         }
-        :room => continue
       }
+    },
+    (edit wanted, take more) => for at, widths in more { wanted[at] |= widths },
+  )
+}
 
-      @parts[part].drawings.prefetch(drawing)
-      all.push(Placement { part, drawing, left: area.left, top: area.top })
+simd fn Batch.find_drawings(edit self, parts: [Fitting]) {
+  for first, part in @parts {
+    if @is_enclosing[first] { continue }
+    for at in first..@spots.drawings.size by @parts.size {
+      @spots.drawings[at] = parts[part].drawing(@spots.drawings[at])
     }
+  }
+}
 
-    starts[character + 1] = u32(all.size)
+// Draws one of a batch's characters. It's quickest to take them in order.
+pub fn Font.draw(
+  self,
+  batch: Batch,
+  character: Int,
+  size_at: Int,
+  edit into: Glyph,
+  is_marking: Bool,
+) {
+  (start, end) = (Int(batch.starts[character]), Int(batch.starts[character + 1]))
+  drawings = batch.spots.drawings[size_at * batch.parts.size..]
+  for ahead in start + lookahead..min(end + lookahead, batch.parts.size) {
+    @parts[batch.parts[ahead]].drawings.prefetch(drawings[ahead])
   }
 
-  Placements { all, starts }
+  placements = Placements {
+    parts: batch.parts[start..end],
+    drawings: drawings[start..],
+    corners: batch.spots.corners[size_at * batch.parts.size + start..],
+  }
+
+  into.draw(@parts, placements, @sizes[size_at], is_marking)
 }
 
-// Returns those of one character, by its position in the batch.
-pub fn Placements.of(self, character: Int) -> [Placement] {
-  @all[@starts[character]..@starts[character + 1]]
-}
-
-// Draws a single glyph. For many, it's far quicker to go through the batches.
 pub fn Font.glyph(self, character: Int, size_at: Int) -> Glyph {
   batch = @batches[@batches.partition_point(each => each.first <= character) - 1]
   var drawn = Glyph()
-  drawn.draw(
-    @parts,
-    @placements(batch, size_at).of(character - batch.first),
-    @sizes[size_at],
-    is_marking: true,
-  )
+  @draw(batch, character - batch.first, size_at, edit drawn, is_marking: true)
   drawn
 }
 

@@ -2,10 +2,13 @@
 // drawings that have been inspected, whatever the layout did.
 import hint
 import ./bitmap { Bitmap, Pitch, max_size }
-import ./drawings { Drawings, Placement, Reason, redraw }
+import ./drawings { Corner, DrawingId, Drawings, Placement, Reason, redraw }
 import ./fitting { Fitting }
 
 pub type GlyphSize = Int where 1 <= it <= max_size
+
+// The parts of one character, each with its drawing and where that goes.
+pub data Placements { parts: [u32], drawings: [DrawingId], corners: [Corner] }
 
 pub data Flag { part: u32, reason: Reason }
 
@@ -35,7 +38,7 @@ pub fn Glyph.picture(self, words: [u64]) -> List<Text> {
 pub fn Glyph.draw(
   edit self,
   parts: [Fitting],
-  placements: [Placement],
+  placements: Placements,
   size: GlyphSize,
   is_marking: Bool,
 ) {
@@ -51,13 +54,15 @@ pub fn Glyph.draw(
 simd fn Glyph.draw_in<n, width>(
   edit self,
   parts: [Fitting],
-  placements: [Placement],
+  placements: Placements,
   is_marking: Bool,
 ) {
   pitch = bitmap.pitch_for(width)
   var canvas = bitmap.blank<n>()
   for k in 0..n { @marked[k] = 0 }
-  for placement in placements {
+  for at, part in placements.parts {
+    Corner { left, top } = placements.corners[at]
+    placement = Placement { part, drawing: placements.drawings[at], left, top }
     drawings = parts[placement.part].drawings
     ink = drawings.ink<n>(placement, @size, pitch)
     if drawings.reason(placement.drawing) is some(reason) {

@@ -6,10 +6,10 @@ import ./source { Part }
 fn glyph_of(design: Str, places: [(u8, u8)]) -> Glyph {
   var part = Fitting(Part { name: "a", strokes: strokes_of(design) }), glyph = Glyph()
   part.draw_alone([0, 0, 0b111])
-  placements = places.map(((left, width)) => {
-    Placement { part: 0, drawing: part.drawing(Area { width, height: 3 }), left, top: 0 }
-  })
-
+  numbers = places.map(_ => u32(0))
+  drawings = places.map(((_, width)) => part.drawing(Area { width, height: 3 }.extent_number()))
+  corners = places.map(((left, _)) => Corner { left, top: 0 })
+  placements = Placements { parts: numbers, drawings, corners }
   glyph.draw([part], placements, 7, is_marking: true)
   glyph
 }

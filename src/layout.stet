@@ -1,8 +1,10 @@
 // Lays a description out in a square. Going up the description, it finds the tight extents of each
 // group of parts. Going down, it divides each box so that every part gets one of those, and shares
 // out the spare pixels by density.
+import hint
 import ./description { Term }
-import ./fitting { Area, Enclosure, Fitting }
+import ./drawings { Corner }
+import ./fitting { Area, Enclosing, Enclosure, Fitting }
 import ./geometry { Axis }
 import ./glyph { GlyphSize }
 import ./shape { Extent }
@@ -15,12 +17,19 @@ const ink_per_blank = 14
 // What the layout asked of enclosing parts, and they haven't worked out yet.
 pub data Questions { inners: List<(u32, Extent)> = [], enclosures: List<(u32, Enclosure)> = [] }
 
+// Where some parts go: `count` of them at the first size, then the same at the next, and so on. An
+// enclosing part has its drawing. Any other has just its extent's number there, until it's drawn.
+pub data Spots { count: Int, corners: List<Corner>, drawings: List<u32> }
+
 // One description, with what each group of parts needs. It's meant to be reused for the next.
 pub type Layout {
   // Each comes after its children, so the last is the whole character.
   nodes: List<Node> = [],
   needs: List<Extent> = [],
   options: List<Option> = [],
+  spots: Int = 0,
+  // For each node, its area at each size.
+  areas: List<Area> = [],
   pub questions: Questions = Questions {},
 }
 
@@ -30,14 +39,18 @@ data Range { start: Size, end: Size }
 // `needs` runs from narrow and tall to wide and flat. It's only empty if a question is open.
 data Node { needs: Range, strokes: Int, content: Content }
 
+// A spot is a part's position among those of the description.
 type Content =
-  | part
+  | part(spot: Int)
   | two(Axis, [Size; 2])
   | three(Axis, [Size; 3])
-  | enclosed(part: u32, inner: Size, options: Range)
+  | enclosed(spot: Int, part: u32, inner: Size, options: Range)
 
 // One of an enclosing part's needs, when it holds one of the needs of what's inside it.
 data Option { inner: Extent, outer: Extent }
+
+// The area of anything that's inside a part that hasn't been drawn yet.
+const unknown = Area { width: 0, height: 0 }
 
 pub fn Layout.new() -> Layout { Layout {} }
 
@@ -46,6 +59,7 @@ pub fn Layout.measure(edit self, description: [Term], parts: [Fitting]) -> Bool 
   @nodes.clear()
   @needs.clear()
   @options.clear()
+  @spots = 0
   asked = @questions.inners.size
   var at = 0
   _ = @add_node(description, edit at, parts)
@@ -53,15 +67,17 @@ pub fn Layout.measure(edit self, description: [Term], parts: [Fitting]) -> Bool 
 }
 
 fn Layout.add_node(edit self, description: [Term], edit at: Int, parts: [Fitting]) -> Size {
+  (term, spot) = (description[at], @spots)
   at += 1
-  node = match description[at - 1] {
+  @spots += Int(term is not :split(_, _))
+  node = match term {
     :part(part) => {
       start = @needs.size
       for need in parts[part].needs { @needs.push(need) }
       Node {
         needs: Range { start, end: @needs.size },
         strokes: parts[part].drawings.shape.stroke_count(),
-        content: :part,
+        content: :part(spot),
       }
     }
     :split(axis, count) => {
@@ -81,7 +97,7 @@ fn Layout.add_node(edit self, description: [Term], edit at: Int, parts: [Fitting
     }
     :enclosed(part) => {
       inner = @add_node(description, edit at, parts)
-      @around(part, inner, parts)
+      @around(spot, part, inner, parts)
     }
   }
 
@@ -105,7 +121,7 @@ fn Layout.side_by_side(edit self, axis: Axis, first: Range, second: Range) -> Ra
   Range { start, end: @needs.size }
 }
 
-fn Layout.around(edit self, part: u32, inside: Size, parts: [Fitting]) -> Node {
+fn Layout.around(edit self, spot: Int, part: u32, inside: Size, parts: [Fitting]) -> Node {
   (start, first_option, asked) = (@needs.size, @options.size, @questions.inners.size)
   for at in @nodes[inside].needs.start..@nodes[inside].needs.end {
     inner = @needs[at]
@@ -124,63 +140,62 @@ fn Layout.around(edit self, part: u32, inside: Size, parts: [Fitting]) -> Node {
   Node {
     needs: Range { start, end: @needs.size },
     strokes: parts[part].drawings.shape.stroke_count() + @nodes[inside].strokes,
-    content: :enclosed(part, inside, Range { start: first_option, end: @options.size }),
+    content: :enclosed(spot, part, inside, Range { start: first_option, end: @options.size }),
   }
 }
 
-// Writes the area of each part of what was measured, in order. That of an enclosing part is
-// followed by the extent that its room has to hold. Returns false if it has to wait for answers.
-pub fn Layout.arrange(edit self, size: GlyphSize, parts: [Fitting], edit areas: [Area]) -> Bool {
-  asked = @questions.enclosures.size
-  _ = @fill(@nodes.size - 1, Area { width: u8(size), height: u8(size) }, parts, edit areas, 0)
+// Fills in the spots of what was measured, from `first` on. Returns false
+// if it has to wait for answers.
+pub fn Layout.arrange(
+  edit self,
+  sizes: [GlyphSize],
+  parts: [Fitting],
+  edit spots: Spots,
+  first: Int,
+) -> Bool {
+  (asked, count) = (@questions.enclosures.size, sizes.size)
+  @areas.grow_to(@nodes.size * count, unknown)
+  for at, size in sizes {
+    @areas[(@nodes.size - 1) * count + at] = Area { width: u8(size), height: u8(size) }
+  }
+
+  for node in reverse 0..@nodes.size {
+    match @nodes[node].content {
+      :two(axis, children) => @divide<2, 3>(node, axis, children, count)
+      :three(axis, children) => @divide<3, 5>(node, axis, children, count)
+      :part(spot) => {
+        for at, area in @areas[node * count..][..count] {
+          if area.width > 0 { spots.set(at, first + spot, area, area.extent_number()) }
+        }
+      }
+      :enclosed(spot, part, inner, options) => {
+        for at in 0..count {
+          area = @areas[node * count + at]
+          @areas[inner * count + at] = unknown
+          if area.width == 0 { continue }
+          enclosure = area.holding(grant(@options[options.start..options.end], area.extent()))
+          Enclosing { drawing, room } = parts[part].enclosing(enclosure) else {
+            @questions.enclosures.push((part, enclosure))
+            continue
+          }
+
+          spots.set(at, first + spot, area, drawing)
+          @areas[inner * count + at] = Area {
+            ..room,
+            left: area.left + room.left,
+            top: area.top + room.top,
+          }
+        }
+      }
+    }
+  }
+
   @questions.enclosures.size == asked
 }
 
-// Writes a node's areas from `at` on, and returns where they end.
-inline fn Layout.fill(
-  edit self,
-  node: Size,
-  area: Area,
-  parts: [Fitting],
-  edit areas: [Area],
-  at: Int,
-) -> Int {
-  if @nodes[node].content is not :part { return @fill_group(node, area, parts, edit areas, at) }
-  areas[at] = area
-  at + 1
-}
-
-fn Layout.fill_group(
-  edit self,
-  node: Size,
-  area: Area,
-  parts: [Fitting],
-  edit areas: [Area],
-  at: Int,
-) -> Int {
-  var end = at
-  match @nodes[node].content {
-    :part => panic("a part isn't a group")
-    :two(axis, children) => for k, box in @divide<2, 3>(area, axis, children) {
-      end = @fill(children[k], box, parts, edit areas, end)
-    }
-    :three(axis, children) => for k, box in @divide<3, 5>(area, axis, children) {
-      end = @fill(children[k], box, parts, edit areas, end)
-    }
-    :enclosed(part, inner, options) => {
-      granted = grant(@options[options.start..options.end], area.extent())
-      (areas[at], areas[at + 1]) = (area, granted)
-      room = parts[part].enclosing(area.holding(granted))?.room else {
-        @questions.enclosures.push((part, area.holding(granted)))
-        return end
-      }
-
-      inside = Area { ..room, left: area.left + room.left, top: area.top + room.top }
-      end = @fill(inner, inside, parts, edit areas, at + 2)
-    }
-  }
-
-  end
+inline fn Spots.set(edit self, size_at: Int, spot: Int, area: Area, drawing: u32) {
+  @corners[size_at * @count + spot] = Corner { left: area.left, top: area.top }
+  @drawings[size_at * @count + spot] = drawing
 }
 
 // Returns whichever of the inner needs leaves an enclosing part the most to spare. If none fits,
@@ -196,17 +211,56 @@ fn grant(options: [Option], extent: Extent) -> Area {
   }
 }
 
-// Returns an area for each child. If they can't all have what they need, the blanks between them
-// go first, and then they shrink in proportion. Parts and blanks take turns, and make m in all.
-inline fn Layout.divide<n, m>(self, area: Area, axis: Axis, children: [Size; n]) -> [Area; n] {
-  var areas = [area; n]
-  pixels = area.extent().along(axis)
-  if pixels < n { return areas }
+// Gives each child its area at each of the sizes. Parts and blanks take turns, and make m in all.
+fn Layout.divide<n, m>(edit self, node: Int, axis: Axis, children: [Size; n], sizes: Int) {
+  hint.no_inline()
+  var demands = [Demand { least: 0, weight: 0 }; m], last_needs = [0; n], dealt = 0
+  for at in 0..sizes {
+    area = @areas[node * sizes + at]
+    pixels = area.extent().along(axis)
+    if pixels < n {
+      for k in 0..n { @areas[children[k] * sizes + at] = area }
+      continue
+    }
 
+    var needs = [0; n], needed = 0, is_same = true
+    for k in 0..n {
+      range = @nodes[children[k]].needs
+      needs[k] = need(@needs[range.start..range.end], axis, area.extent())
+      needed += needs[k]
+      is_same &= needs[k] == last_needs[k]
+    }
+
+    // Pixels are dealt one at a time, so with the same demands the last size's deal can go on.
+    if not (is_same & (needed + n - 1 <= dealt) & (dealt <= pixels)) {
+      demands = @demands<n, m>(children, needs, pixels)
+    }
+
+    lengths = share<m>(pixels, demands)
+    (last_needs, dealt) = (needs, pixels)
+    var start = 0
+    for k in 0..m {
+      if k % 2 == 0 {
+        @areas[children[k / 2] * sizes + at] = slice(area, axis, u8(start), u8(lengths[k]))
+      }
+
+      demands[k].least = lengths[k]
+      start += lengths[k]
+    }
+  }
+}
+
+// If the children can't all have what they need, the blanks between them go first, and then they
+// shrink in proportion.
+inline fn Layout.demands<n, m>(
+  self,
+  children: [Size; n],
+  needs: [Int; n],
+  pixels: Int,
+) -> [Demand; m] {
   var demands = [Demand { least: 0, weight: 0 }; m], needed = 0, densities = 0
   for k in 0..n {
-    child = @nodes[children[k]]
-    least = need(@needs[child.needs.start..child.needs.end], axis, area.extent())
+    (child, least) = (@nodes[children[k]], needs[k])
     demands[2 * k] = Demand { least, weight: ink_per_blank * density(least, child.strokes) }
     needed += least
     densities += density(least, child.strokes)
@@ -218,14 +272,7 @@ inline fn Layout.divide<n, m>(self, area: Area, axis: Axis, children: [Size; n])
     for k in 0..n { demands[2 * k].least = 1 }
   }
 
-  lengths = share<m>(pixels, demands)
-  var start = 0
-  for k in 0..m {
-    if k % 2 == 0 { areas[k / 2] = slice(area, axis, u8(start), u8(lengths[k])) }
-    start += lengths[k]
-  }
-
-  areas
+  demands
 }
 
 // How crowded a group is along an axis, by the pixels that it needs there and by its strokes. The

@@ -38,9 +38,8 @@ pub fn pack(font: Font, section: Section) -> (List<u8>, Int) {
   var bytes = List<u8>(), flagged = 0, glyph = Glyph(), rows = [u8(0); 8 * max_size]
   bytes.reserve(batches.sum(batch => batch.count()) * (1 + size * size.ceil_div(8)))
   for batch in batches {
-    placements = font.placements(batch, section.size_at)
     for character in 0..batch.count() {
-      glyph.draw(font.parts, placements.of(character), size, is_marking: false)
+      font.draw(batch, character, section.size_at, edit glyph, is_marking: false)
       store_rows(glyph, edit rows)
       flagged += Int(glyph.is_flagged())
       bytes.push(u8(Int(glyph.is_flagged())))

@@ -5,7 +5,7 @@ pub data Demand { least: Size, weight: Size }
 // Gives each demand its least, and then deals out the other pixels one at a time, each to the
 // demand that's furthest below its weight (Sainte-Laguë's method). A tie goes to the later one,
 // since the right or lower part of a character is written larger.
-pub fn share<n>(pixels: Size, demands: [Demand; n]) -> [Int; n] {
+pub inline fn share<n>(pixels: Size, demands: [Demand; n]) -> [Int; n] {
   require demands.size > 0, demands.sum(demand => demand.least) <= pixels
 
   // No demand goes short, and every pixel is given out once.
@@ -15,15 +15,16 @@ pub fn share<n>(pixels: Size, demands: [Demand; n]) -> [Int; n] {
   var shares = [0; n]
   for at in 0..n { shares[at] = demands[at].least }
   for _ in shares.sum()..pixels {
-    var best = 0
-    for at in 1..demands.size {
-      if demands[at].weight * (2 * shares[best] + 1)
-          >= demands[best].weight * (2 * shares[at] + 1) {
-        best = at
-      }
+    // Nothing is indexed by `best`, so that the shares can stay in registers.
+    var best = 0, weight = demands[0].weight, divisor = 2 * shares[0] + 1
+    for at in 1..n {
+      is_better = demands[at].weight * divisor >= weight * (2 * shares[at] + 1)
+      best = if is_better { at } else { best }
+      weight = if is_better { demands[at].weight } else { weight }
+      divisor = if is_better { 2 * shares[at] + 1 } else { divisor }
     }
 
-    shares[best] += 1
+    for at in 0..n { shares[at] += Int(at == best) }
   }
 
   shares

@@ -71,14 +71,11 @@ fn frame_for(size: Int) -> Frame {
 
 // Returns a batch's sections, and the flags that they show.
 pub fn Sheet.piece(self, font: Font, batch: Batch) -> (List<u8>, Listing) {
-  placements = List.filled_by(font.sizes.size, at => font.placements(batch, at))
   var glyphs = List.filled(font.sizes.size, Glyph()), complaints = List<Complaint>()
   var out = List<u8>(), listing = Listing(batch.first), space: PathSpace = [0; max_path_size]
   out.reserve(batch.count() * @usual_section_size)
   for number, code in font.codes[batch.first..][..batch.count()] {
-    for at, edit glyph in glyphs {
-      glyph.draw(font.parts, placements[at].of(number), font.sizes[at], is_marking: true)
-    }
+    for at, edit glyph in glyphs { font.draw(batch, number, at, edit glyph, is_marking: true) }
 
     has_flag = glyphs.any(glyph => glyph.is_flagged())
     out.extend(
