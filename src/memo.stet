@@ -1,6 +1,8 @@
 // A table of answers that have been worked out, by a key of 63 bits. The search asks millions of
 // times, and this takes one probe where a Map takes two.
 
+import hint
+
 // A key is stored with one added, so that 0 is a free slot.
 data Slot { key: u64 = 0, value: u64 = 0 }
 
@@ -14,18 +16,20 @@ pub inline fn pack(high: u32, low: u32) -> u64 { (u64(high) << 32) | low }
 
 pub inline fn unpack(both: u64) -> (u32, u32) { (u32(both >> 32), u32.wrap(both)) }
 
-pub inline fn Memo.get(self, key: u64) -> u64? {
-  slot = @slots[@position(key + 1)]
-  if slot.key == 0 { none } else { slot.value }
-}
+// Returns the key's value, and first stores what `make` gives if there's none.
+pub inline fn Memo.get_or_make(edit self, key: u64, make: fn() -> u64) -> u64 {
+  at = @position(key + 1)
+  if @slots[at].key != 0 { return @slots[at].value }
 
-pub fn Memo.put(edit self, key: u64, value: u64) {
+  value = make()
+  @slots[at] = Slot { key: key + 1, value }
   @count += 1
   if 2 * @count > @slots.size { @grow() }
-  @slots[@position(key + 1)] = Slot { key: key + 1, value }
+  value
 }
 
 fn Memo.grow(edit self) {
+  hint.no_inline()
   for slot in replace(edit @slots, List.filled(4 * @slots.size, Slot {})) {
     if slot.key != 0 { @slots[@position(slot.key)] = slot }
   }

@@ -1,5 +1,6 @@
 // Shares out the pixels along one axis, for a search that keeps adding gaps. The same gaps come up
 // again and again, with other gaps and sizes on the other axis, so each placing is made just once.
+import hint
 import ./bitmap { max_size }
 import ./geometry { grid }
 import ./memo { Memo, mix, pack }
@@ -13,11 +14,26 @@ data Placing {
   // The gaps that it has besides the ruler's own are in this range of the Placer's.
   gaps_start: u32,
   gaps_end: u32,
+  summary: Summary,
+  // The last of its Sequels, counted from 1.
+  last_sequels: u32 = 0,
+}
+
+// What a search needs to know of a placing.
+pub data Summary {
+  id: PlacingId,
   // How far the stops are from their proportional places, in all.
   strain: u32,
   // Placings share this if their watched stops are the same distances apart.
   look: u32,
 }
+
+// Two stops that might mend a fault if they were a pixel further apart, and at least `least`. It
+// only applies while that comes to no more than `most`.
+pub data Remedy { from: Stop, to: Stop, least: u8 = 1, most: u8 = max_size }
+
+// The placings that one fault's remedies lead to from another, as a range of `summaries`.
+data Sequels { fault: u32, start: u32, end: u32, earlier: u32 }
 
 pub type Placer {
   pub readonly spans: Spans,
@@ -33,10 +49,10 @@ pub type Placer {
   marks: List<Place> = List.filled(grid, Place(0)),
   // For each look, how far each watched stop is from the first of them.
   distances: List<u8> = [],
-  // These find a placing by its pixels alone, by the placing and gap that led to it, by a hash of
-  // all its gaps, and by a hash of its look.
+  sequels: List<Sequels> = [],
+  pub readonly summaries: List<Summary> = [],
+  // These find a placing by its pixels alone or by a hash of its gaps, and a look by its hash.
   loosest: [PlacingId?; max_size + 1] = [none; max_size + 1],
-  by_step: Memo = Memo(),
   by_gaps: Memo = Memo(),
   by_look: Memo = Memo(),
   // What the ruler's own gaps do, for each number of pixels that has a placing.
@@ -68,9 +84,7 @@ pub inline fn Placer.places(self, id: PlacingId) -> [Place] {
   @marks[3 * @stride() * id..][..grid + 1]
 }
 
-pub inline fn Placer.strain(self, id: PlacingId) -> u32 { @placings[id].strain }
-
-pub inline fn Placer.look(self, id: PlacingId) -> u32 { @placings[id].look }
+pub inline fn Placer.summary(self, id: PlacingId) -> Summary { @placings[id].summary }
 
 // Whether the placing's pixels are enough for this gap too.
 pub inline fn Placer.has_room(self, id: PlacingId, gap: Gap) -> Bool {
@@ -96,44 +110,68 @@ pub fn Placer.start(edit self, room: Room, pixels: Int) -> PlacingId {
 
 // Returns the placing that has this gap too, in place of any that was added between the same stops.
 // It has to have room for the gap.
-pub inline fn Placer.stricter(edit self, id: PlacingId, gap: Gap) -> PlacingId {
-  step = pack(id, code(gap))
-  if @by_step.get(step) is some(known) { return u32(known) }
+pub simd fn Placer.stricter(edit self, id: PlacingId, gap: Gap) -> PlacingId {
+  Placing { pixels, gaps_start, gaps_end, .. } = @placings[id]
+  start = @gaps.size
+  var hash = 2 * u64(pixels) +% scrambled(gap), is_added = false
+  for at in gaps_start..gaps_end {
+    kept = @gaps[at]
+    if kept.rank() >= gap.rank() and not is_added {
+      @gaps.push(gap)
+      is_added = true
+      if kept.rank() == gap.rank() { continue }
+    }
 
-  found = @add_gap(id, gap)
-  @by_step.put(step, found)
-  found
+    @gaps.push(kept)
+    hash +%= scrambled(kept)
+  }
+
+  if not is_added { @gaps.push(gap) }
+  known = u32(@by_gaps.get_or_make(hash >> 1, () => u64(@placings.size)))
+  if @placings.get(known) is some(twin)
+      and twin.pixels == pixels
+      and @gaps[twin.gaps_start..twin.gaps_end] == @gaps[start..] {
+    @gaps.truncate(start)
+    return known
+  }
+
+  @place(pixels, start)
 }
 
-inline fn code(gap: Gap) -> u32 { (gap.rank() << 8) | gap.pixels }
+inline fn scrambled(gap: Gap) -> u64 { mix(1 << 40, (u64(gap.rank()) << 8) | gap.pixels) }
 
-fn Placer.add_gap(edit self, id: PlacingId, added: Gap) -> PlacingId {
-  parent = @placings[id]
-  start = @gaps.size
-  var at: Int = parent.gaps_start
-  while at < parent.gaps_end and @gaps[at].rank() < added.rank() {
-    @gaps.push(@gaps[at])
-    at += 1
+// Returns the range of `summaries` with the placings that a fault's remedies lead to from this one.
+pub inline fn Placer.follow(
+  edit self,
+  id: PlacingId,
+  fault: u32,
+  remedies: [Remedy],
+) -> (u32, u32) {
+  var number = @placings[id].last_sequels
+  while number > 0 {
+    known = @sequels[number - 1]
+    if known.fault == fault { return (known.start, known.end) }
+    number = known.earlier
   }
 
-  @gaps.push(added)
-  for later in at..parent.gaps_end {
-    if @gaps[later].rank() != added.rank() { @gaps.push(@gaps[later]) }
-  }
+  @apply(id, fault, remedies)
+}
 
-  var hash = mix(0, parent.pixels)
-  for gap in @gaps[start..] { hash = mix(hash, code(gap)) }
-  if @by_gaps.get(hash) is some(known) {
-    twin = @placings[u32(known)]
-    if twin.pixels == parent.pixels and @gaps[twin.gaps_start..twin.gaps_end] == @gaps[start..] {
-      @gaps.truncate(start)
-      return u32(known)
+simd fn Placer.apply(edit self, id: PlacingId, fault: u32, remedies: [Remedy]) -> (u32, u32) {
+  hint.no_inline()
+  start = u32(@summaries.size)
+  for Remedy { from, to, least, most } in remedies {
+    gap = Gap { from, to, pixels: max(@places(id)[to] - @places(id)[from] + 1, least) }
+    if (gap.pixels <= most) & @has_room(id, gap) {
+      next = @stricter(id, gap)
+      @summaries.push(@summary(next))
     }
   }
 
-  placed = @place(parent.pixels, start)
-  @by_gaps.put(hash, placed)
-  placed
+  end = u32(@summaries.size)
+  @sequels.push(Sequels { fault, start, end, earlier: @placings[id].last_sequels })
+  @placings[id].last_sequels = u32(@sequels.size)
+  (start, end)
 }
 
 simd fn Placer.place_loosest(edit self, pixels: Int) -> PlacingId {
@@ -203,8 +241,7 @@ simd fn Placer.place(edit self, pixels: u8, gaps_start: Size) -> PlacingId {
     pixels,
     gaps_start: u32(gaps_start),
     gaps_end: u32(@gaps.size),
-    strain,
-    look,
+    summary: Summary { id, strain, look },
   })
 
   id
@@ -232,14 +269,15 @@ inline fn push_apart(spans: Spans, gaps: [Gap], edit pushes: [Pushes]) {
 inline fn Placer.share_look(edit self, start: Size) -> u32 {
   var hash = u64(1)
   for at in start..@distances.size by 8 { hash = mix(hash, @distances.load_le64(at)) }
-  if @by_look.get(hash) is some(known)
-      and @distances[u32(known)..].starts_with(@distances[start..]) {
-    @distances.truncate(start)
-    return u32(known)
+  known = u32(@by_look.get_or_make(hash, () => u64(start)))
+  if known == start { return known }
+
+  for at in 0..@stride() by 8 {
+    if @distances.load_le64(known + at) != @distances.load_le64(start + at) { return u32(start) }
   }
 
-  @by_look.put(hash, u64(start))
-  u32(start)
+  @distances.truncate(start)
+  known
 }
 
 inline fn block_of(lane: fn(Int) -> i16) -> Block {

@@ -39,7 +39,8 @@ test "as gaps are added, stops go where the plain ruler puts them" (wishes: Wish
   var id = placer.start(Room {}, pixels)
   for _ in 0..20 {
     places = slow.place(pixels)
-    expect fast.agrees(placer.places(id), places) and placer.strain(id) == slow.strain(places)
+    expect fast.agrees(placer.places(id), places)
+      and placer.summary(id).strain == slow.strain(places)
 
     (gap, plain_gap) = fast.any_gap(Sim.below(pixels + 1))
     if places[plain_gap.to] - places[plain_gap.from] >= gap.pixels { continue }

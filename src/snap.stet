@@ -1,11 +1,12 @@
 // Searches for a way to snap a shape to pixels that passes inspection. A shape's own gaps settle
 // most of it. Each fault that's left, usually at a slant or a dot, suggests some more gaps, and
 // the search follows whichever drawing has the fewest faults and the least distortion.
+import hint
 import ./bitmap { max_size }
 import ./geometry { Axis }
 import ./inspect { Inspector }
 import ./memo { Memo, pack, unpack }
-import ./placer { Placer, PlacingId }
+import ./placer { Placer, PlacingId, Remedy, Summary }
 import ./ruler { Gap, Places, Room, Stop }
 import ./shape { Checklist, Extent, Fault, Piece, Shape, Snapping }
 
@@ -24,13 +25,7 @@ pub data Fit { columns: Places, rows: Places, is_forced: Bool }
 // A drawing. Its cost is its number of faults and then its strain, and `fault` is the one to mend.
 data Attempt { cost: u64, across: PlacingId, down: PlacingId, fault: u32 }
 
-// Two stops that might mend a fault if they were a pixel further apart, and at least `least`. It
-// only applies while that comes to no more than `most`.
-data Remedy { from: Stop, to: Stop, least: u8 = 1, most: u8 = max_size }
-
 data Remedies { across: List<Remedy>, down: List<Remedy> }
-
-const not_found = u64.max_value()
 
 // Searches on one shape repeat much of each other's work, so they share this. An answer doesn't
 // depend on what was asked before it.
@@ -43,8 +38,9 @@ pub type Search {
   remedies: List<Remedies?>,
   // What inspection found, by the looks of the two placings.
   findings: Memo = Memo(),
-  // The placings that a search ended with, by those that it began with.
+  // The position of a search's result, by the placings that it began with.
   snapped: Memo = Memo(),
+  results: List<(PlacingId, PlacingId)?> = [],
   attempts: List<Attempt> = [],
   inspector: Inspector = Inspector(),
 }
@@ -83,26 +79,31 @@ fn Search.snap(edit self, inner: Extent, extent: Extent) -> (PlacingId, PlacingI
 
   across = @across.start(@room(:across, inner), extent.width)
   down = @down.start(@room(:down, inner), extent.height)
-  found = @snapped.get(pack(across, down)) else {
+  at = Int(@snapped.get_or_make(pack(across, down), () => u64(@results.size)))
+  if at == @results.size {
     mended = @mend(across, down, extent)
-    @snapped.put(pack(across, down), mended)
-    mended
+    @results.push(mended)
   }
 
-  if found == not_found { none } else { unpack(found) }
+  @results[at]
 }
 
-fn Search.mend(edit self, across: PlacingId, down: PlacingId, extent: Extent) -> u64 {
+simd fn Search.mend(
+  edit self,
+  across: PlacingId,
+  down: PlacingId,
+  extent: Extent,
+) -> (PlacingId, PlacingId)? {
   @attempts.clear()
-  @attempt(across, down, extent)
+  @attempt(@across.summary(across), @down.summary(down), extent)
   for followed in 0..=patience {
     if @attempts.is_empty() { break }
     best = @attempts.swap_remove(cheapest(@attempts))
-    if unpack(best.cost).0 == 0 { return pack(best.across, best.down) }
+    if unpack(best.cost).0 == 0 { return (best.across, best.down) }
     if followed < patience { @follow(best, extent) }
   }
 
-  not_found
+  none
 }
 
 // Returns the position of the first attempt that has the least cost.
@@ -117,49 +118,38 @@ fn cheapest(attempts: [Attempt]) -> Int {
 }
 
 // Attempts each remedy for a drawing's fault that there's room for.
-fn Search.follow(edit self, best: Attempt, extent: Extent) {
-  known = @remedies[best.fault].take() else Remedies {
-    across: remedies(@shape, @doubts.fault(best.fault), :across),
-    down: remedies(@shape, @doubts.fault(best.fault), :down),
+inline fn Search.follow(edit self, best: Attempt, extent: Extent) {
+  if @remedies[best.fault] is none { @find_remedies(best.fault) }
+  known = @remedies[best.fault] else panic("they were just found")
+  (across_start, across_end) = @across.follow(best.across, best.fault, known.across)
+  (down_start, down_end) = @down.follow(best.down, best.fault, known.down)
+  for at in across_start..across_end {
+    @attempt(@across.summaries[at], @down.summary(best.down), extent)
   }
 
-  for remedy in known.across {
-    if apply(remedy, best.across, edit @across) is some(across) {
-      @attempt(across, best.down, extent)
-    }
+  for at in down_start..down_end {
+    @attempt(@across.summary(best.across), @down.summaries[at], extent)
   }
+}
 
-  for remedy in known.down {
-    if apply(remedy, best.down, edit @down) is some(down) { @attempt(best.across, down, extent) }
+fn Search.find_remedies(edit self, number: u32) {
+  hint.no_inline()
+  fault = @doubts.fault(number)
+  @remedies[number] = Remedies {
+    across: remedies(@shape, fault, :across),
+    down: remedies(@shape, fault, :down),
   }
-
-  @remedies[best.fault] = known
 }
 
-inline fn apply(remedy: Remedy, id: PlacingId, edit placer: Placer) -> PlacingId? {
-  places = placer.places(id)
-  pixels = max(places[remedy.to] - places[remedy.from] + 1, remedy.least)
-  gap = Gap { from: remedy.from, to: remedy.to, pixels }
-  if pixels <= remedy.most and placer.has_room(id, gap) { placer.stricter(id, gap) } else { none }
-}
+inline fn Search.attempt(edit self, across: Summary, down: Summary, extent: Extent) {
+  (count, fault) = unpack(@findings.get_or_make(pack(across.look, down.look), () => {
+    snapping = Snapping { columns: @across.places(across.id), rows: @down.places(down.id) }
+    found = @inspector.survey(@shape, @doubts, snapping, extent)
+    pack(found.count, found.to_mend)
+  }))
 
-inline fn Search.attempt(edit self, across: PlacingId, down: PlacingId, extent: Extent) {
-  looks = pack(@across.look(across), @down.look(down))
-  (count, fault) = unpack(@findings.get(looks) else {
-    found = @inspect(across, down, extent)
-    @findings.put(looks, found)
-    found
-  })
-
-  cost = pack(count, @across.strain(across) + @down.strain(down))
-  @attempts.push(Attempt { cost, across, down, fault })
-}
-
-// Returns the number of faults and the one to mend.
-fn Search.inspect(edit self, across: PlacingId, down: PlacingId, extent: Extent) -> u64 {
-  snapping = Snapping { columns: @across.places(across), rows: @down.places(down) }
-  found = @inspector.survey(@shape, @doubts, snapping, extent)
-  pack(found.count, found.to_mend)
+  cost = pack(count, across.strain + down.strain)
+  @attempts.push(Attempt { cost, across: across.id, down: down.id, fault })
 }
 
 fn remedies(shape: Shape, fault: Fault, axis: Axis) -> List<Remedy> {
