@@ -4,7 +4,7 @@ import ./bitmap { Bitmap, Pitch, margin, max_bytes }
 import ./geometry { grid }
 import ./inspect { Inspector }
 import ./ruler { Place }
-import ./shape { Extent, Piece, Shape, Snapping, Step }
+import ./shape { Extent, Fault, Pair, Piece, Shape, Snapping, Step }
 import ./snap { Fit }
 
 // Where a drawing begins among the bytes of its part's.
@@ -12,65 +12,151 @@ pub type DrawingId = u32
 
 pub data Corner { left: u8, top: u8 }
 
-pub data Placement { part: u32, drawing: DrawingId, left: u8, top: u8 }
+pub data Placement { drawing: DrawingId, left: u8, top: u8 }
 
-pub type Reason =
-  | fault(u32)  // The worst that inspection found, by its number in the shape's checklist.
-  | cramped     // It has no such fault, but may have lost an end that should stick out.
-  | collided    // It touches a part that was drawn before it.
+pub type Kind =
+  // The worst fault that inspection found.
+  | hidden
+  | parted
+  | touching
+  | filled_in
+  | cramped   // It has no such fault, but may have lost an end that should stick out.
+  | collided  // It touches a part that was drawn before it.
 
-// A drawing is stored as its verdict, its width and its height, then its rows, and then the pixel
-// of each stop, across and down. A verdict is one of these two, or the number of a fault.
-const header_size = 6
-const passed = u32.max_value()
-const cramped = passed - 1
+// The strokes at fault are counted from 1, in the order that the part lists them, and 0 stands for
+// none. So two reasons are equal exactly if their words are.
+pub data Reason { kind: Kind, first: u32 = 0, second: u32 = 0 }
+
+// A drawing is stored as its verdict, its width and its height, and then its rows. If it has a
+// fault, the strokes and the rows of the lines to blame come next. Last is the pixel of each stop,
+// across and down. A verdict is a Kind's position, or `passed`.
+const header_size = 3
+const strokes_size = 8
+const passed = 255
 
 // `bytes` has a margin at each end.
-pub type Drawings { bytes: List<u8>, stops_across: u8, stops_down: u8, pub readonly shape: Shape }
+pub type Drawings {
+  bytes: List<u8>,
+  pub readonly steps: List<Step>,
+  stops_across: u8,
+  stops_down: u8,
+}
 
 // What adding a drawing needs. It's meant to be reused.
 pub type Scratch { inspector: Inspector = Inspector(), rows: [u8; max_bytes] = [0; max_bytes] }
 
 pub fn Scratch.new() -> Scratch { Scratch {} }
 
-pub fn Drawings.new(take shape: Shape) -> Drawings {
+pub fn Drawings.new(shape: Shape) -> Drawings {
   Drawings {
     bytes: List.filled(2 * margin, u8(0)),
     stops_across: u8(shape.rulers[0].coordinates.size),
     stops_down: u8(shape.rulers[1].coordinates.size),
-    shape,
+    steps: shape.checklist.steps,
   }
 }
 
-// Returns the bytes that some drawings of one height take. Bit n stands for a width of n + 1.
-pub inline fn Drawings.size_of(self, widths: u64, height: u8) -> Int {
-  row_sizes =
-    2 * widths.count_ones() + 2 * (widths >> 16).count_ones() + 4 * (widths >> 32).count_ones()
-  widths.count_ones() * (header_size + Int(@stops_across) + @stops_down) + row_sizes * height
+// Returns the bytes that some drawings of one height take, and `faulty` has those with a fault. Bit
+// n stands for a width of n + 1.
+pub inline fn Drawings.size_of(self, widths: u64, faulty: u64, height: u8) -> Int {
+  widths.count_ones() * (header_size + Int(@stops_across) + @stops_down)
+    + faulty.count_ones() * strokes_size
+    + (row_sizes(widths) + row_sizes(faulty)) * height
 }
 
-pub fn Drawings.reserve(edit self, size: Int) { @bytes.reserve_exact(size) }
+inline fn row_sizes(widths: u64) -> Int {
+  2 * widths.count_ones() + 2 * (widths >> 16).count_ones() + 4 * (widths >> 32).count_ones()
+}
+
+pub fn Drawings.shrink(edit self) { @bytes.shrink_to_fit() }
 
 pub fn Drawings.next_id(self) -> DrawingId { u32(@bytes.size - margin) }
 
-pub fn Drawings.add(edit self, fit: Fit, extent: Extent, edit scratch: Scratch) -> DrawingId {
+// The shape has to be the one that this was made for.
+pub simd fn Drawings.add(
+  edit self,
+  shape: Shape,
+  fit: Fit,
+  extent: Extent,
+  edit scratch: Scratch,
+) -> DrawingId {
   snapping = Snapping { columns: fit.columns, rows: fit.rows }
-  worst = scratch.inspector.inspect(@shape, snapping, extent, edit scratch.rows)
+  worst = scratch.inspector.inspect(shape, snapping, extent, edit scratch.rows)
 
-  id = @next_id()
-  @bytes.grow_by(@size_of(u64(1) << (extent.width - 1), u8(extent.height)), 0)
+  (id, own) = (@next_id(), u64(1) << (extent.width - 1))
+  @bytes.grow_by(@size_of(own, if worst is none { 0 } else { own }, u8(extent.height)), 0)
   edit stored = @bytes[id..]
-  stored.store_le32(0, worst else if fit.is_forced { cramped } else { passed })
-  (stored[4], stored[5]) = (u8(extent.width), u8(extent.height))
+  stored[0] = if fit.is_forced { u8(Int(Kind.cramped)) } else { passed }
+  (stored[1], stored[2]) = (u8(extent.width), u8(extent.height))
+  size = rows_size(stored)
+  stored[header_size..][..size].copy_from(scratch.rows[..size])
+  if worst is some(number) {
+    reason = blame(shape.checklist.fault(number), shape, snapping, extent, edit scratch.rows)
+    stored[0] = u8(Int(reason.kind))
+    stored.store_le32(header_size + size, reason.first)
+    stored.store_le32(header_size + size + 4, reason.second)
+    stored[header_size + size + strokes_size..][..size].copy_from(scratch.rows[..size])
+  }
+
   columns_at = places_start(stored)
-  stored[header_size..columns_at].copy_from(scratch.rows[..columns_at - header_size])
   store_places(fit.columns[..@stops_across], extent.width, edit stored[columns_at..])
   store_places(fit.rows[..@stops_down], extent.height, edit stored[columns_at + @stops_across..])
   id
 }
 
+// Draws the lines that are at fault into `rows`.
+fn blame(
+  fault: Fault,
+  shape: Shape,
+  snapping: Snapping,
+  extent: Extent,
+  edit rows: [u8; max_bytes],
+) -> Reason {
+  (kind, pair) = match fault {
+    :hidden(stroke) => (Kind.hidden, Pair { first: stroke.start, second: stroke.end - 1 })
+    :parted(both) => (Kind.parted, both)
+    :touching(both) => (Kind.touching, both)
+    :filled_in(both) => (Kind.filled_in, both)
+  }
+
+  (a, b) = (shape.lines[pair.first], shape.lines[pair.second])
+  first = shape.checklist.steps[a.start..if kind == :hidden { b.start } else { a.end }]
+  second = shape.checklist.steps[b.start..b.end]
+  pitch = bitmap.pitch_for(extent.width)
+  if pitch.words_for(extent.height) <= 8 {
+    draw_steps<8>([first, second], snapping, pitch, edit rows)
+  } else {
+    draw_steps<64>([first, second], snapping, pitch, edit rows)
+  }
+
+  Reason { kind, first: a.stroke + 1, second: if kind == :hidden { 0 } else { b.stroke + 1 } }
+}
+
+simd fn draw_steps<n>(
+  groups: [[Step]],
+  snapping: Snapping,
+  pitch: Pitch,
+  edit rows: [u8; max_bytes],
+) {
+  var drawn = bitmap.blank<n>()
+  for steps in groups {
+    for step in steps {
+      (x0, y0, x1, y1) = snapping.placed(step.piece)
+      drawn = drawn.union(bitmap.line<n>(pitch, x0, y0, x1, y1))
+    }
+  }
+
+  for k in 0..n { rows.store_le64(8 * k, drawn.words[k]) }
+}
+
+inline fn rows_size(stored: [u8]) -> Int { Int(stored[2]) * (bitmap.pitch_for(stored[1]).bits / 8) }
+
+inline fn is_fault(verdict: u8) -> Bool { verdict < Int(Kind.cramped) }
+
 inline fn places_start(stored: [u8]) -> Int {
-  header_size + Int(stored[5]) * (bitmap.pitch_for(stored[4]).bits / 8)
+  header_size
+    + rows_size(stored)
+    + if is_fault(stored[0]) { strokes_size + rows_size(stored) } else { 0 }
 }
 
 inline fn store_places(places: [Place], pixels: Int, edit stored: [u8]) {
@@ -91,16 +177,41 @@ pub inline fn Drawings.prefetch(self, id: DrawingId) {
   @bytes.prefetch(Int(id) + 64)
 }
 
+pub inline fn Drawings.has_fault(self, id: DrawingId) -> Bool { is_fault(@bytes[id]) }
+
 // Returns why any glyph that has this drawing is flagged.
 pub inline fn Drawings.reason(self, id: DrawingId) -> Reason? {
-  verdict = @bytes.load_le32(id)
-  if verdict == passed { none } else if verdict == cramped { :cramped } else { :fault(verdict) }
+  stored = @bytes[id..]
+  if stored[0] == passed { return none }
+  if not is_fault(stored[0]) { return Reason { kind: :cramped } }
+  at = header_size + rows_size(stored)
+  Reason {
+    kind: Kind.all[stored[0]],
+    first: stored.load_le32(at),
+    second: stored.load_le32(at + 4),
+  }
 }
 
 // Returns a drawing's pixels, at its place in a square of this size.
 pub inline fn Drawings.ink<n>(self, at: Placement, size: Int, pitch: Pitch) -> Bitmap<n> {
-  start = Int(at.drawing) + header_size
-  (width, height) = (Int(@bytes[start - 2]), Int(@bytes[start - 1]))
+  @stamp<n>(at, header_size, size, pitch)
+}
+
+// The same, for the lines that are to blame in a drawing that's flagged.
+pub inline fn Drawings.blamed<n>(self, at: Placement, size: Int, pitch: Pitch) -> Bitmap<n> {
+  skipped = if @has_fault(at.drawing) { rows_size(@bytes[at.drawing..]) + strokes_size } else { 0 }
+  @stamp<n>(at, header_size + skipped, size, pitch)
+}
+
+inline fn Drawings.stamp<n>(
+  self,
+  at: Placement,
+  offset: Int,
+  size: Int,
+  pitch: Pitch,
+) -> Bitmap<n> {
+  start = Int(at.drawing) + offset
+  (width, height) = (Int(@bytes[Int(at.drawing) + 1]), Int(@bytes[Int(at.drawing) + 2]))
   if max(at.left + width, at.top + height) > size {
     panic("a stroke was placed outside the square")
   }

@@ -3,18 +3,19 @@ import ./samples { drawn }
 
 // Adds a box that's three rows high, and returns why it's flagged.
 fn reason_for(width: u8, is_forced: Bool) -> Reason? {
-  var box = Drawings(Shape(drawn("0,0 0,100; 0,0 100,0 100,100; 0,100 100,100")))
+  shape = Shape(drawn("0,0 0,100; 0,0 100,0 100,100; 0,100 100,100"))
+  var box = Drawings(shape)
   var fit = Fit { columns: [0; grid + 1], rows: [0; grid + 1], is_forced }, scratch = Scratch()
   (fit.columns[1], fit.rows[1]) = (width - 1, 2)
-  id = box.add(fit, Extent { width, height: 3 }, edit scratch)
+  id = box.add(shape, fit, Extent { width, height: 3 }, edit scratch)
   box.reason(id)
 }
 
 test "a fault is flagged even if the search thought that the part had room" {
-  expect reason_for(2, false) is some(:fault(_))
+  expect reason_for(2, false) == Reason { kind: :hidden, first: 3 }
   expect reason_for(3, false) is none
 }
 
 test "a forced part is flagged even if inspection finds nothing" {
-  expect reason_for(3, true) is some(:cramped)
+  expect reason_for(3, true) == Reason { kind: :cramped }
 }

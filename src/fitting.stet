@@ -20,13 +20,13 @@ pub type Enclosure = u32
 pub data Enclosing { drawing: DrawingId, room: Area }
 
 // Bit n of `widths` stands for a drawing that's n + 1 wide. They're in that order, from `first` on.
-data SameHeight { widths: u64, first: DrawingId }
+data SameHeight { widths: u64, faulty: u64, first: DrawingId }
 
 // What's been worked out about one part.
 pub type Fitting {
-  pub readonly drawings: Drawings,
+  pub readonly shape: Shape,
+  drawings: Drawings,
   doubts: Checklist,
-  by_height: List<SameHeight> = [],
   // Its tight extents. If it has none it will be flagged, and its needs are an estimate, so that it
   // still has a fair share.
   pub readonly tight: List<Extent>,
@@ -34,7 +34,7 @@ pub type Fitting {
   outer: Box<Outer>?,
 }
 
-// The same for a part with its room, by what's in the room.
+// What's been worked out about a part with its room, by what's in the room.
 data Outer {
   shape: Shape,
   doubts: Checklist,
@@ -42,6 +42,9 @@ data Outer {
   needs: Map<Extent, List<Extent>> = Map(),
   drawn: Map<Enclosure, Enclosing> = Map(),
 }
+
+// All of a part's drawings, and the way to find those of the part alone.
+pub type Drawn { pub readonly drawings: Drawings, by_height: List<SameHeight> }
 
 pub fn Area.extent(self) -> Extent { Extent { width: @width, height: @height } }
 
@@ -66,7 +69,7 @@ pub fn Fitting.new(part: Part) -> Fitting {
     none
   }
 
-  Fitting { drawings: Drawings(shape), doubts, tight, needs, outer }
+  Fitting { drawings: Drawings(shape), shape, doubts, tight, needs, outer }
 }
 
 fn needs_of(tight: [Extent], least: Extent) -> List<Extent> {
@@ -84,12 +87,12 @@ pub fn Fitting.enclosing(self, enclosure: Enclosure) -> Enclosing? {
 }
 
 // `draw_alone` has to have been given the extent.
-pub inline fn Fitting.drawing(self, extent_number: u32) -> DrawingId {
+pub inline fn Drawn.drawing(self, extent_number: u32) -> DrawingId {
   height = u8(extent_number / max_size + 1)
-  SameHeight { widths, first } = @by_height[height - 1]
+  SameHeight { widths, faulty, first } = @by_height[height - 1]
   own = u64(1) << (extent_number % max_size)
   if widths & own == 0 { panic("a part is drawn at every extent that it's given") }
-  first + u32(@drawings.size_of(widths & (own - 1), height))
+  first + u32(@drawings.size_of(widths & (own - 1), faulty & (own - 1), height))
 }
 
 pub fn Fitting.measure_around(edit self, inners: [Extent]) {
@@ -116,10 +119,10 @@ pub fn Fitting.draw_around(edit self, enclosures: [Enclosure]) {
     var fit = search.fit(inner, extent, edit outer.tight)
     (left, right) = (fit.columns[corners.low(:across)], fit.columns[corners.high(:across)])
     (top, bottom) = (fit.rows[corners.low(:down)], fit.rows[corners.high(:down)])
-    drop_room(edit fit.columns, outer.shape.rulers[0], @drawings.shape.rulers[0])
-    drop_room(edit fit.rows, outer.shape.rulers[1], @drawings.shape.rulers[1])
+    drop_room(edit fit.columns, outer.shape.rulers[0], @shape.rulers[0])
+    drop_room(edit fit.rows, outer.shape.rulers[1], @shape.rulers[1])
     outer.drawn[enclosure] = Enclosing {
-      drawing: @drawings.add(fit, extent, edit scratch),
+      drawing: @drawings.add(@shape, fit, extent, edit scratch),
       room: Area { left, top, width: right - left + 1, height: bottom - top + 1 },
     }
   }
@@ -135,23 +138,24 @@ fn drop_room(edit places: Places, with_room: Ruler, alone: Ruler) {
 }
 
 // Draws the part at each of these extents, which has bit `width - 1` of `wanted[height - 1]`.
-pub fn Fitting.draw_alone(edit self, wanted: [u64]) {
-  shape = copy @drawings.shape
-  var search = Search(shape, @doubts)
-  var scratch = Scratch()
+pub fn Fitting.draw_alone(take self, wanted: [u64]) -> Drawn {
+  var search = Search(@shape, @doubts), scratch = Scratch(), drawings = take @drawings
   var tight = Map.of_pairs([(nothing, @tight)])
-  @drawings.reserve(
-    List.filled_by(wanted.size, at => @drawings.size_of(wanted[at], u8(at + 1))).sum()
-  )
-  @by_height = List.filled_by(wanted.size, at => {
-    first = @drawings.next_id()
-    var widths = wanted[at]
-    for _ in 0..widths.count_ones() {
-      extent = Extent { width: widths.trailing_zeros() + 1, height: at + 1 }
-      _ = @drawings.add(search.fit(nothing, extent, edit tight), extent, edit scratch)
-      widths &= widths - 1
+  by_height = List.filled_by(wanted.size, at => {
+    var drawn = SameHeight { widths: wanted[at], faulty: 0, first: drawings.next_id() }
+    var left = wanted[at]
+    for _ in 0..left.count_ones() {
+      extent = Extent { width: left.trailing_zeros() + 1, height: at + 1 }
+      id = drawings.add(@shape, search.fit(nothing, extent, edit tight), extent, edit scratch)
+      drawn.faulty |= u64(Int(drawings.has_fault(id))) << (extent.width - 1)
+      left &= left - 1
     }
 
-    SameHeight { widths: wanted[at], first }
+    drawn
   })
+
+  drawings.shrink()
+  Drawn { drawings, by_height }
 }
+
+pub fn Drawn.into_drawings(take self) -> Drawings { take @drawings }

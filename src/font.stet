@@ -2,8 +2,8 @@
 // drawing of each part goes where, and a glyph is quick to draw from that whenever it's needed.
 import parallel
 import ./bitmap { max_size }
-import ./drawings { Corner }
-import ./fitting { Enclosure, Fitting }
+import ./drawings { Corner, Drawings }
+import ./fitting { Drawn, Enclosure, Fitting }
 import ./glyph { Glyph, GlyphSize, Placements }
 import ./layout { Layout, Questions, Spots }
 import ./shape { Extent }
@@ -16,7 +16,7 @@ pub type Font {
   written_starts: List<u32>,
   pub readonly part_names: List<Text>,
   pub readonly sizes: List<GlyphSize>,
-  pub readonly parts: List<Fitting>,
+  pub readonly parts: List<Drawings>,
   pub readonly batches: List<Batch>,
 }
 
@@ -57,8 +57,21 @@ pub fn build(source: Source, sizes: [GlyphSize], batch_size: Int = 64) -> Font {
 
   largest = sizes.max() else 0
   wanted = wanted_extents(batches, parts.size, largest)
-  parts.parallel_each((at, edit part) => part.draw_alone(wanted[at * largest..][..largest]))
-  batches.parallel_each((_, edit batch) => batch.find_drawings(parts))
+  var unfinished = List<Fitting?>(), finished = List<Drawings>()
+  for part in take parts { unfinished.push(part) }
+
+  // Each is used up, so that its memory can hold the drawings of the next.
+  drawn = parallel.map_parts(
+    edit unfinished,
+    List.filled_by(unfinished.size + 1, at => at),
+    (at, edit only) => {
+      part = only[0].take() else panic("each part is drawn once")
+      part.draw_alone(wanted[at * largest..][..largest])
+    },
+  )
+
+  batches.parallel_each((_, edit batch) => batch.find_drawings(drawn))
+  for part in take drawn { finished.push(part.into_drawings()) }
 
   var all_written = "", written_starts: List<u32> = [0]
   for character in source.characters {
@@ -72,7 +85,7 @@ pub fn build(source: Source, sizes: [GlyphSize], batch_size: Int = 64) -> Font {
     written_starts,
     part_names: source.parts.map(part => copy part.name),
     sizes: copy sizes,
-    parts,
+    parts: finished,
     batches,
   }
 }
@@ -155,7 +168,7 @@ fn wanted_extents(batches: [Batch], parts: Int, largest: Int) -> List<u64> {
   )
 }
 
-simd fn Batch.find_drawings(edit self, parts: [Fitting]) {
+simd fn Batch.find_drawings(edit self, parts: [Drawn]) {
   for first, part in @parts {
     if @is_enclosing[first] { continue }
     for at in first..@spots.drawings.size by @parts.size {
@@ -176,7 +189,7 @@ pub fn Font.draw(
   (start, end) = (Int(batch.starts[character]), Int(batch.starts[character + 1]))
   drawings = batch.spots.drawings[size_at * batch.parts.size..]
   for ahead in start + lookahead..min(end + lookahead, batch.parts.size) {
-    @parts[batch.parts[ahead]].drawings.prefetch(drawings[ahead])
+    @parts[batch.parts[ahead]].prefetch(drawings[ahead])
   }
 
   placements = Placements {

@@ -3,7 +3,6 @@
 import hint
 import ./bitmap { Bitmap, Pitch, max_size }
 import ./drawings { Corner, DrawingId, Drawings, Placement, Reason, redraw }
-import ./fitting { Fitting }
 
 pub type GlyphSize = Int where 1 <= it <= max_size
 
@@ -37,7 +36,7 @@ pub fn Glyph.picture(self, words: [u64]) -> List<Text> {
 
 pub fn Glyph.draw(
   edit self,
-  parts: [Fitting],
+  parts: [Drawings],
   placements: Placements,
   size: GlyphSize,
   is_marking: Bool,
@@ -53,7 +52,7 @@ pub fn Glyph.draw(
 
 simd fn Glyph.draw_in<n, width>(
   edit self,
-  parts: [Fitting],
+  parts: [Drawings],
   placements: Placements,
   is_marking: Bool,
 ) {
@@ -62,23 +61,17 @@ simd fn Glyph.draw_in<n, width>(
   for k in 0..n { @marked[k] = 0 }
   for at, part in placements.parts {
     Corner { left, top } = placements.corners[at]
-    placement = Placement { part, drawing: placements.drawings[at], left, top }
-    drawings = parts[placement.part].drawings
+    placement = Placement { drawing: placements.drawings[at], left, top }
+    drawings = parts[part]
     ink = drawings.ink<n>(placement, @size, pitch)
     if drawings.reason(placement.drawing) is some(reason) {
-      @flags.push(Flag { part: placement.part, reason })
-      if is_marking {
-        if reason is :fault(number) {
-          @mark_fault<n, width>(number, drawings, placement)
-        } else {
-          @mark<n>(ink)
-        }
-      }
+      @flags.push_unique(Flag { part, reason })
+      if is_marking { @mark<n>(drawings.blamed<n>(placement, @size, pitch)) }
     }
 
     near = canvas.halo(pitch)
     if ink.overlaps(near) {
-      @flags.push(Flag { part: placement.part, reason: :collided })
+      @flags.push_unique(Flag { part, reason: Reason { kind: :collided } })
       if is_marking { @mark_lines_in<n, width>(near, drawings, placement) }
     }
 
@@ -92,31 +85,6 @@ inline fn Glyph.mark<n>(edit self, blamed: Bitmap<n>) {
   for k in 0..n { @marked[k] |= blamed.words[k] }
 }
 
-simd fn Glyph.mark_fault<n, width>(
-  edit self,
-  number: u32,
-  drawings: Drawings,
-  placement: Placement,
-) {
-  hint.no_inline()
-  shape = drawings.shape
-  (columns, rows) = drawings.places(placement.drawing)
-  (first, last, apart) = match shape.checklist.fault(number) {
-    :hidden(stroke) => (stroke.start, stroke.end - 1, u32(1))
-    :parted(pair) | :touching(pair) | :filled_in(pair) =>
-      (pair.first, pair.second, pair.second - pair.first)
-  }
-
-  var at = first
-  while at <= last {
-    for step in shape.checklist.steps[shape.lines[at].start..shape.lines[at].end] {
-      @mark<n>(redraw<n>(step, columns, rows, placement, bitmap.pitch_for(width)))
-    }
-
-    at += apart
-  }
-}
-
 // Marks the whole of each line that has a pixel in the zone.
 simd fn Glyph.mark_lines_in<n, width>(
   edit self,
@@ -127,7 +95,7 @@ simd fn Glyph.mark_lines_in<n, width>(
   hint.no_inline()
   (columns, rows) = drawings.places(placement.drawing)
   var line = bitmap.blank<n>(), blamed = bitmap.blank<n>()
-  for step in drawings.shape.checklist.steps {
+  for step in drawings.steps {
     line = line.only_if(step.begins == :nothing)
       .union(redraw<n>(step, columns, rows, placement, bitmap.pitch_for(width)))
     blamed = blamed.union(line.only_if(line.overlaps(zone)))

@@ -1,6 +1,6 @@
 // Judges a drawn component by its pixels alone. The code that places strokes only proposes a
 // drawing, and this decides whether it keeps the rules.
-import ./bitmap { Bitmap, Pitch, Pixel }
+import ./bitmap { Bitmap, Pitch }
 import ./shape { Checklist, Extent, Pair, Parallel, Piece, Shape, Snapping, Step, Stroke }
 
 // How many faults a drawing has, and the number of the one to mend first, if it has any.
@@ -148,7 +148,7 @@ inline fn draw<n>(
   blank = bitmap.blank<n>()
   var line = blank, ink = blank, earlier_strokes = blank, overdrawn = blank
   for step in steps {
-    (x0, y0, x1, y1) = placed(step.piece, snapping)
+    (x0, y0, x1, y1) = snapping.placed(step.piece)
     if step.begins == :room {
       (line, earlier_strokes) = (bitmap.rectangle<n>(pitch, x0, y0, x1, y1), ink)
     } else {
@@ -163,15 +163,6 @@ inline fn draw<n>(
   }
 
   Drawn { ink, overdrawn }
-}
-
-inline fn placed(piece: Piece, snapping: Snapping) -> (Pixel, Pixel, Pixel, Pixel) {
-  (
-    snapping.columns[piece.x0],
-    snapping.rows[piece.y0],
-    snapping.columns[piece.x1],
-    snapping.rows[piece.y1],
-  )
 }
 
 inline fn is_hidden<n>(stroke: Stroke, inks: [Bitmap<n>], overdrawn: Bitmap<n>) -> Bool {
@@ -193,7 +184,7 @@ inline fn is_filled_in<n>(
   // A line has a pixel in every row and column that it spans. So where two face each other across
   // whole rows or columns, any blank there is between them.
   if parallel.facing is some(axis) {
-    (x0, y0, x1, y1) = placed(parallel.between, snapping)
+    (x0, y0, x1, y1) = snapping.placed(parallel.between)
     (across, down) = (Int(axis == :across), Int(axis == :down))
     (left, top, right, bottom) = (x0 + across, y0 + down, x1 - across, y1 - down)
     if left <= right

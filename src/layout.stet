@@ -76,7 +76,7 @@ fn Layout.add_node(edit self, description: [Term], edit at: Int, parts: [Fitting
       for need in parts[part].needs { @needs.push(need) }
       Node {
         needs: Range { start, end: @needs.size },
-        strokes: parts[part].drawings.shape.stroke_count(),
+        strokes: parts[part].shape.stroke_count(),
         content: :part(spot),
       }
     }
@@ -139,7 +139,7 @@ fn Layout.around(edit self, spot: Int, part: u32, inside: Size, parts: [Fitting]
   if @questions.inners.size > asked { @needs.truncate(start) }
   Node {
     needs: Range { start, end: @needs.size },
-    strokes: parts[part].drawings.shape.stroke_count() + @nodes[inside].strokes,
+    strokes: parts[part].shape.stroke_count() + @nodes[inside].strokes,
     content: :enclosed(spot, part, inside, Range { start: first_option, end: @options.size }),
   }
 }

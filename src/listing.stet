@@ -2,22 +2,24 @@
 // then it's kept as numbers, which take a seventh of the space of its words.
 import leb128
 import printf
+import ./drawings { Kind, Reason }
 import ./font { Font }
+import ./glyph { Flag }
 import ./source { code_text }
-import ./wording { Complaint, Kind }
+import ./wording
 
-// For each flagged glyph, `numbers` has its character, its size, the number of its complaints and
+// For each flagged glyph, `numbers` has its character, its size, the number of its flags and
 // then those. Characters are counted from `first`.
 pub type Listing { first: Int, numbers: List<u8> = [] }
 
 pub fn Listing.new(first: Int) -> Listing { Listing { first } }
 
-pub fn Listing.add(edit self, character: Int, size: Int, complaints: [Complaint]) {
-  for number in [character, size, complaints.size] { @put(number) }
-  for complaint in complaints {
-    @put(Int(complaint.part) * Kind.all.size + Int(complaint.kind))
-    @put(complaint.first)
-    if complaint.first > 0 { @put(complaint.second) }
+pub fn Listing.add(edit self, character: Int, size: Int, flags: [Flag]) {
+  for number in [character, size, flags.size] { @put(number) }
+  for Flag { part, reason } in flags {
+    @put(Int(part) * Kind.all.size + Int(reason.kind))
+    @put(reason.first)
+    if reason.first > 0 { @put(reason.second) }
   }
 }
 
@@ -37,7 +39,7 @@ pub fn names(font: Font) -> List<Text> {
 
 // Returns a line for each glyph.
 pub fn Listing.lines(self, font: Font, safe_names: [Text]) -> List<u8> {
-  var out = List<u8>(), complaints = List<Complaint>(), at = 0, titled = -1, title = ""
+  var out = List<u8>(), flags = List<Flag>(), at = 0, titled = -1, title = ""
   out.reserve(10 * @numbers.size)
   while at < @numbers.size {
     (number, size) = (@next(edit at), @next(edit at))
@@ -47,18 +49,18 @@ pub fn Listing.lines(self, font: Font, safe_names: [Text]) -> List<u8> {
       titled = number
     }
 
-    complaints.clear()
+    flags.clear()
     for _ in 0..@next(edit at) {
       (both, first) = (@next(edit at), u32(@next(edit at)))
       second = if first > 0 { u32(@next(edit at)) } else { 0 }
       (part, kind) = (u32(both / Kind.all.size), Kind.all[both % Kind.all.size])
-      complaints.push(Complaint { part, kind, first, second })
+      flags.push(Flag { part, reason: Reason { kind, first, second } })
     }
 
     out.extend(title)
     out.extend_number(size, 10)
     out.extend(" px: ")
-    wording.add_reasons(complaints, safe_names, edit out)
+    wording.add_reasons(flags, safe_names, edit out)
     out.push('\n')
   }
 

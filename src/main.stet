@@ -10,7 +10,7 @@ import ./listing { Listing }
 import ./pack
 import ./sheet { Sheet }
 import ./source { Mistakes, Source }
-import ./wording { Complaint }
+import ./wording
 
 const default_sizes: List<GlyphSize> = [12, 16, 24]
 const jobs_per_core = 4
@@ -184,9 +184,8 @@ fn show(written: Str, files: Files, sizes: [GlyphSize]) -> Outcome fails Failure
   glyphs = List.filled_by(sizes.size, at => built.glyph(0, at))
   for glyph in glyphs {
     size = glyph.size
-    var complaints = List<Complaint>(), words = List<u8>()
-    wording.find_complaints(glyph, built.parts, edit complaints)
-    wording.add_reasons(complaints, listing.names(built), edit words)
+    var words = List<u8>()
+    wording.add_reasons(glyph.flags, listing.names(built), edit words)
     reasons = words.utf8_lossy()
     Console.print(if glyph.is_flagged() { "{size} px, flagged: {reasons}" } else { "{size} px" })
 

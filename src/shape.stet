@@ -1,5 +1,6 @@
 // A component in terms of its stops, with the gaps that any drawing of it has to keep, and the
 // faults that one could have.
+import ./bitmap { Pixel }
 import ./component { Component }
 import ./geometry { Axis, Coordinate, Point, Segment, grid }
 import ./ruler { Place, Ruler, Stop }
@@ -253,4 +254,8 @@ fn clearance(a: Segment, b: Segment, axis: Axis) -> (Coordinate, Coordinate)? {
   from = min(a.high(axis), b.high(axis))
   to = max(a.low(axis), b.low(axis))
   if from < to { (from, to) } else { none }
+}
+
+pub inline fn Snapping.placed(self, piece: Piece) -> (Pixel, Pixel, Pixel, Pixel) {
+  (@columns[piece.x0], @rows[piece.y0], @columns[piece.x1], @rows[piece.y1])
 }

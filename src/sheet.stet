@@ -7,7 +7,7 @@ import ./font { Batch, Font }
 import ./glyph { Glyph }
 import ./listing { Listing }
 import ./source { code_text }
-import ./wording { Complaint }
+import ./wording
 
 const style: Html = embed "sheet.html"
 const zoom = 4
@@ -71,7 +71,7 @@ fn frame_for(size: Int) -> Frame {
 
 // Returns a batch's sections, and the flags that they show.
 pub fn Sheet.piece(self, font: Font, batch: Batch) -> (List<u8>, Listing) {
-  var glyphs = List.filled(font.sizes.size, Glyph()), complaints = List<Complaint>()
+  var glyphs = List.filled(font.sizes.size, Glyph())
   var out = List<u8>(), listing = Listing(batch.first), space: PathSpace = [0; max_path_size]
   out.reserve(batch.count() * @usual_section_size)
   for number, code in font.codes[batch.first..][..batch.count()] {
@@ -90,10 +90,9 @@ pub fn Sheet.piece(self, font: Font, batch: Batch) -> (List<u8>, Listing) {
     for at, glyph in glyphs {
       open_figure(glyph, id, @frames[at], edit space, edit out)
       if glyph.is_flagged() {
-        wording.find_complaints(glyph, font.parts, edit complaints)
-        listing.add(number, glyph.size, complaints)
+        listing.add(number, glyph.size, glyph.flags)
         out.extend(", flagged: ")
-        wording.add_reasons(complaints, @names, edit out)
+        wording.add_reasons(glyph.flags, @names, edit out)
       }
 
       out.extend("</figcaption></figure>\n")
