@@ -15,7 +15,8 @@ pub table Pitch | bits: u8 | left_column: u64 {
   wide          | 64       | 1
 }
 
-// The pixel at x, y is bit `y * pitch.bits + x`. Whoever has a bitmap knows its pitch.
+// The pixel at x, y is bit `y * pitch.bits + x`. Whoever has a bitmap knows its pitch, and n is a
+// multiple of 4.
 pub data Bitmap<n> { words: [u64; n] }
 
 pub const max_bytes = max_size * max_size / 8
@@ -200,7 +201,15 @@ pub inline fn Bitmap.only_if(self, is_kept: Bool) -> Bitmap<n> {
   of_words<n>(k => @words[k] & mask)
 }
 
-pub inline fn Bitmap.is_blank(self) -> Bool { @words == [u64(0); n] }
+pub inline fn Bitmap.is_blank(self) -> Bool {
+  // Comparing all of a large bitmap at once would be a call.
+  var folded = [u64(0); 4]
+  for at in 0..n / 4 {
+    for k in 0..4 { folded[k] |= @words[4 * at + k] }
+  }
+
+  folded == [u64(0); 4]
+}
 
 pub inline fn Bitmap.overlaps(self, other: Bitmap<n>) -> Bool {
   not @intersection(other).is_blank()

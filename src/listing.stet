@@ -5,6 +5,7 @@ import printf
 import ./drawings { Kind, Reason }
 import ./font { Font }
 import ./glyph { Flag }
+import ./output { Output }
 import ./source { code_text }
 import ./wording
 
@@ -37,10 +38,9 @@ pub fn names(font: Font) -> List<Text> {
   font.part_names.map(name => printf.replace_control_chars(name))
 }
 
-// Returns a line for each glyph.
-pub fn Listing.lines(self, font: Font, safe_names: [Text]) -> List<u8> {
-  var out = List<u8>(), flags = List<Flag>(), at = 0, titled = -1, title = ""
-  out.reserve(10 * @numbers.size)
+// Adds a line for each glyph.
+pub fn Listing.add_lines(self, font: Font, safe_names: [Text], edit out: Output) {
+  var flags = List<Flag>(), at = 0, titled = -1, title = ""
   while at < @numbers.size {
     (number, size) = (@next(edit at), @next(edit at))
     if number != titled {
@@ -57,12 +57,10 @@ pub fn Listing.lines(self, font: Font, safe_names: [Text]) -> List<u8> {
       flags.push(Flag { part, reason: Reason { kind, first, second } })
     }
 
-    out.extend(title)
-    out.extend_number(size, 10)
-    out.extend(" px: ")
+    out.add(title)
+    out.add_number(size)
+    out.add(" px: ")
     wording.add_reasons(flags, safe_names, edit out)
-    out.push('\n')
+    out.add("\n")
   }
-
-  out
 }

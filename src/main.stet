@@ -1,19 +1,20 @@
 // The command line, and all reading and writing of files.
 import cli
 import cores
-import file_changes { Writer }
+import file_changes { PendingFile, SaveOptions }
 import io
-import parallel
 import ./font { Font }
 import ./glyph { GlyphSize }
 import ./listing { Listing }
+import ./output { Output }
 import ./pack
 import ./sheet { Sheet }
 import ./source { Mistakes, Source }
 import ./wording
 
 const default_sizes: List<GlyphSize> = [12, 16, 24]
-const jobs_per_core = 4
+const sheet_name = "proof.html"
+const listings_per_job = 8
 
 // Builds small bitmaps of Chinese characters from their components.
 data Options {
@@ -71,12 +72,12 @@ fn build(files: Files, folder: Path, sizes: [GlyphSize]) -> Outcome fails Failur
   }
 
   names = listing.names(built)
-  cores.fold(
-    listings,
-    :in_order,
-    (),
-    each => each.lines(built, names),
-    (edit _, take lines) => Stdout.write(lines),
+  _ = output.stream(
+    listings.chunks(listings_per_job).list(),
+    (some_listings, edit out) => for each in some_listings {
+      each.add_lines(built, names, edit out)
+    },
+    bytes => Stdout.write(bytes),
   )
   io.print_error(built.summary(flagged))
   if flagged > 0 { :flagged } else { :clean }
@@ -88,7 +89,7 @@ fn save(take input: Source, sizes: [GlyphSize], folder: Path, files: Files) -> S
   claim before save_sheet(_, _, _) { save_glyphs returned _ }
 
   glyphs: Path = "{folder}/glyphs.bin"
-  proof_sheet: Path = "{folder}/proof.html"
+  proof_sheet: Path = "{folder}/{sheet_name}"
   for file in files {
     if io.is_same_file(file.path(), glyphs) or io.is_same_file(file.path(), proof_sheet) {
       fail Failure { outcome: :bad_input, messages: ["the output would replace {file.text()}"] }
@@ -101,7 +102,7 @@ fn save(take input: Source, sizes: [GlyphSize], folder: Path, files: Files) -> S
   built = build_while_removing(input, sizes, proof_sheet)
   io.remove(proof_sheet)
   flagged = save_glyphs(built, glyphs)
-  Saved { listings: save_sheet(built, flagged, proof_sheet), built, flagged }
+  Saved { listings: save_sheet(built, flagged, folder), built, flagged }
 }
 
 locked port Remover = cores.Crew<()>
@@ -126,52 +127,48 @@ fn save_glyphs(built: Font, path: Path) -> Int {
   var flagged = 0
   file_changes.save_by_writer(path, (edit out) => {
     out.add(pack.header(built))
-    flagged = add_pieces(pack.sections(built), edit out, section => pack.pack(built, section)).sum()
+    flagged = output
+      .stream(
+        pack.sections(built),
+        (section, edit piece) => pack.add_section(built, section, edit piece),
+        bytes => out.add(bytes),
+      )
+      .sum()
   })
 
   flagged
 }
 
+// This writes straight to the pending file, since a Writer would copy every byte once more.
 fn save_sheet(built: Font, flagged: Int, path: Path) -> List<Listing> {
   page = Sheet(built)
-  var listings = List<Listing>()
-  file_changes.save_by_writer(path, (edit out) => {
-    out.add(sheet.head(built.summary(flagged)).text())
-    listings = add_pieces(built.batches, edit out, batch => page.piece(built, batch))
-  })
+  folder = io.Folder.open_to_edit(path)
+  file_changes.with_uncommitted_file_in(
+    folder,
+    sheet_name,
+    SaveOptions { mode: 0o666 },
+    pending => {
+      var end = 0
+      listings = {
+        add_to(pending, edit end, sheet.head(built.summary(flagged)).text())
+        output.stream(
+          built.batches,
+          (batch, edit piece) => page.add_sections(built, batch, edit piece),
+          bytes => add_to(pending, edit end, bytes),
+        )
+      } catch reason {
+        fail folder.error(sheet_name, reason)
+      }
 
-  listings
+      pending.commit()
+      listings
+    },
+  )
 }
 
-// Writes the bytes that `make` gives for each job, and returns what came with them. A `cores.fold`
-// would be simpler, but a Writer only keeps the disk busy while there are no other tasks.
-inline fn add_pieces<J, T: Owned>(
-  jobs: [J],
-  edit out: Writer,
-  make: pure fn(J) -> (List<u8>, T),
-) -> List<T> {
-  var results = List<T>(), ready = List<List<u8>>()
-  for round in jobs.chunks(jobs_per_core * cores.count()) {
-    // This core writes the last round, and then takes a smaller share of the next.
-    cut = round.size - round.size / (cores.count() + 1)
-    (later, earlier) = parallel.both_complete(
-      () => {
-        for bytes in take ready.take() { out.add(bytes) }
-        parallel.map(round[cut..], make)
-      },
-      () => parallel.map(round[..cut], make),
-    )
-
-    var made = earlier
-    made.append(later)
-    for (bytes, extra) in take made {
-      ready.push(bytes)
-      results.push(extra)
-    }
-  }
-
-  for bytes in ready { out.add(bytes) }
-  results
+fn add_to(pending: PendingFile, edit end: Int, bytes: [u8]) {
+  pending.file.write_at(end, bytes)
+  end += bytes.size
 }
 
 fn show(written: Str, files: Files, sizes: [GlyphSize]) -> Outcome fails Failure {
@@ -184,9 +181,9 @@ fn show(written: Str, files: Files, sizes: [GlyphSize]) -> Outcome fails Failure
   glyphs = List.filled_by(sizes.size, at => built.glyph(0, at))
   for glyph in glyphs {
     size = glyph.size
-    var words = List<u8>()
+    var words = Output()
     wording.add_reasons(glyph.flags, listing.names(built), edit words)
-    reasons = words.utf8_lossy()
+    reasons = words.bytes().utf8_lossy()
     Console.print(if glyph.is_flagged() { "{size} px, flagged: {reasons}" } else { "{size} px" })
 
     // A terminal's cells are about twice as tall as they're wide.

@@ -1,8 +1,9 @@
 // Writes the packed glyphs. README.md has the format. Every record of a size has the same length,
 // so a reader finds a glyph by one binary search of the codes.
-import ./bitmap { max_size }
+import ./bitmap { max_bytes }
 import ./font { Font }
 import ./glyph { Glyph }
+import ./output { Output }
 
 const magic = "RCG1"
 const batches_per_section = 16
@@ -31,26 +32,25 @@ pub fn sections(font: Font) -> List<Section> {
   all
 }
 
-// Returns a section's bytes, and how many of its glyphs are flagged.
-pub fn pack(font: Font, section: Section) -> (List<u8>, Int) {
-  size = font.sizes[section.size_at]
-  batches = font.batches[section.start..section.end]
-  var bytes = List<u8>(), flagged = 0, glyph = Glyph(), rows = [u8(0); 8 * max_size]
-  bytes.reserve(batches.sum(batch => batch.count()) * (1 + size * size.ceil_div(8)))
-  for batch in batches {
+// Returns how many of the section's glyphs are flagged.
+pub simd fn add_section(font: Font, section: Section, edit out: Output) -> Int {
+  var flagged = 0, glyph = Glyph()
+  for batch in font.batches[section.start..section.end] {
     for character in 0..batch.count() {
       font.draw(batch, character, section.size_at, edit glyph, is_marking: false)
-      store_rows(glyph, edit rows)
       flagged += Int(glyph.is_flagged())
-      bytes.push(u8(Int(glyph.is_flagged())))
-      bytes.extend(rows[..size * size.ceil_div(8)])
+      out.add_with(1 + max_bytes, (edit record) => {
+        record[0] = u8(Int(glyph.is_flagged()))
+        store_rows(glyph, edit record[1..])
+        1 + glyph.size * glyph.size.ceil_div(8)
+      })
     }
   }
 
-  (bytes, flagged)
+  flagged
 }
 
-simd fn store_rows(glyph: Glyph, edit rows: [u8; 8 * max_size]) {
+inline fn store_rows(glyph: Glyph, edit rows: [u8]) {
   for at, word in glyph.ink[..glyph.pitch.words_for(glyph.pitch.bits)] {
     rows.store_le64(8 * at, mirror_bytes(word))
   }

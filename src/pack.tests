@@ -14,7 +14,9 @@ fn font_of(sizes: [GlyphSize]) -> Font {
 }
 
 fn whole_file(built: Font) -> List<u8> {
-  header(built) + sections(built).flat_map(section => pack(built, section).0)
+  var out = Output()
+  for section in sections(built) { _ = add_section(built, section, edit out) }
+  header(built) + out.bytes()
 }
 
 test "the format, worked by hand" {

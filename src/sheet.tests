@@ -4,16 +4,18 @@ import ./source { File }
 fn page(text: Str, size: Int) -> Text {
   built = font.build(source.parse([File { name: "f", text }]), [size], 1)
   summary = built.summary(Int(built.glyph(0, 0).is_flagged()))
-  bytes = concat([head(summary).text(), Sheet(built).piece(built, built.batches[0]).0])
+  var out = Output()
+  _ = Sheet(built).add_sections(built, built.batches[0], edit out)
+  bytes = concat([head(summary).text(), out.bytes()])
   bytes.into_text() else panic("the page is UTF-8")
 }
 
 type Rows = List<u64> where it.size <= max_size
 
 fn path(words: [u64], pitch: Pitch = :wide) -> Text {
-  var space: PathSpace = [0; max_path_size], out = List<u8>()
-  add_path(words, pitch, edit space, edit out)
-  out.utf8_lossy()
+  var out = Output()
+  add_path(words, pitch, edit out)
+  out.bytes().utf8_lossy()
 }
 
 test "a path has exactly the pixels of its rows" (rows: Rows) {

@@ -1,39 +1,40 @@
 // Puts flags into words, for the terminal and the proof sheet.
-import ./drawings { Reason }
+import ./drawings { Kind, Reason }
 import ./glyph { Flag }
+import ./output { Fragment, Output, fragment }
+
+table ending(kind: Kind) -> Str {
+  :hidden    => " is hidden"
+  :parted    => " have come apart"
+  :touching  => " touch"
+  :filled_in => " have no blank between them"
+  :cramped   => " has too little room to keep its shape"
+  :collided  => " touches another part"
+}
+
+const endings: List<Fragment<48>> = Kind.all.map(kind => fragment<48>(ending(kind)))
 
 // Says why a glyph is flagged. The parts' names have to be escaped already for where this goes.
-pub fn add_reasons(flags: [Flag], names: [Text], edit out: List<u8>) {
-  for at, Flag { part, reason: Reason { kind, first, second } } in flags {
-    if at > 0 { out.extend("; ") }
-    if first > 0 { add_strokes(first, second, edit out) }
-    out.extend(names[part])
-    match kind {
-      :hidden => out.extend(" is hidden")
-      :parted => out.extend(" have come apart")
-      :touching => out.extend(" touch")
-      :filled_in => out.extend(" have no blank between them")
-      :cramped => out.extend(" has too little room to keep its shape")
-      :collided => out.extend(" touches another part")
-    }
+pub fn add_reasons(flags: [Flag], names: [Text], edit out: Output) {
+  for at, Flag { part, reason } in flags {
+    if at > 0 { out.add("; ") }
+    if reason.first > 0 { add_strokes(reason, edit out) }
+    out.add(names[part])
+    out.add_fragment(endings[Int(reason.kind)])
   }
 }
 
-fn add_strokes(first: u32, second: u32, edit out: List<u8>) {
-  out.extend(
-    if second == 0 {
-      "stroke "
-    } else if second == first {
-      "two lines in stroke "
-    } else {
-      "strokes "
-    }
-  )
-  out.extend_number(first, 10)
-  if second != 0 and second != first {
-    out.extend(" and ")
-    out.extend_number(second, 10)
+fn add_strokes(reason: Reason, edit out: Output) {
+  Reason { first, second, .. } = reason
+  if second == 0 or second == first {
+    out.add(if second == 0 { "stroke " } else { "two lines in stroke " })
+    out.add_number(first)
+  } else {
+    out.add("strokes ")
+    out.add_number(first)
+    out.add(" and ")
+    out.add_number(second)
   }
 
-  out.extend(" of ")
+  out.add(" of ")
 }
