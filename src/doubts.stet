@@ -3,7 +3,7 @@
 // on is still inspected in full.
 import ./geometry { Axis }
 import ./ruler { Spans, Stop }
-import ./shape { Checklist, Line, Parallel, Piece, Shape }
+import ./shape { Checklist, Line, Parallel, Piece, Shape, Step }
 
 // A column or a row, as a number of pixels past a stop.
 data Mark { stop: Stop, offset: Int = 0 }
@@ -48,7 +48,18 @@ pub fn doubts_of(shape: Shape) -> Checklist {
   }
 
   // Joined lines are never in doubt, since they're drawn through the same point.
-  Checklist { steps: all.steps.filter(step => is_needed[step.line]), strokes, separate, parallel }
+  Checklist { steps: steps_of(shape, is_needed), strokes, separate, parallel }
+}
+
+// Returns the steps that draw just these lines. A stroke begins at the first of them that it has.
+fn steps_of(shape: Shape, is_needed: [Bool]) -> List<Step> {
+  var steps = shape.checklist.steps.filter(step => is_needed[step.line])
+  for at in 1..steps.size {
+    is_first = shape.lines[steps[at].line].stroke != shape.lines[steps[at - 1].line].stroke
+    if is_first and steps[at].begins == :line { steps[at].begins = :stroke }
+  }
+
+  steps
 }
 
 fn bounds_of(ends: Piece) -> Bounds {

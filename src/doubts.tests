@@ -22,6 +22,19 @@ test "bars leave no doubt, and dots that could be parted either way do" {
   expect doubts_of(Shape(drawn("0,0 100,0; 45,45; 55,55"))).steps.map(step => step.line) == [1, 2]
 }
 
+test "a stroke still hides another when its first line isn't drawn" {
+  shape = Shape(drawn("0,0; 100,100 0,100 0,0"))
+  (columns, width) = any_places(shape.rulers[0])
+  (rows, height) = any_places(shape.rulers[1])
+  var inspector = Inspector()
+  expect inspector.survey(
+    shape,
+    doubts_of(shape),
+    Snapping { columns, rows },
+    Extent { width, height },
+  ).count == 1
+}
+
 test "a drawing that keeps the gaps has no fault but those in doubt" (has_room: Bool, _run: u32) {
   room = Segment { start: Point { x: 100, y: 10 }, end: Point { x: 70, y: 90 } }
   design = drawn(any_design(60))
