@@ -79,8 +79,9 @@ fn next_name(text: Str, edit at: Int) -> Str {
 }
 
 fn find_part(name: Str, parts: Map<Text, Known>) -> Known {
+  if parts.get(name) is some(known) { return known }
   if has_operator(name) { fail Problem { message: "{name} isn't supported" } }
-  parts.get(name) else fail Problem { message: "no part is named {name}" }
+  fail Problem { message: "no part is named {name}" }
 }
 
 pub fn enclosing_operator(word: Str) -> Char? {

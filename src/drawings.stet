@@ -68,6 +68,8 @@ inline fn row_sizes(widths: u64) -> Int {
   2 * widths.count_ones() + 2 * (widths >> 16).count_ones() + 4 * (widths >> 32).count_ones()
 }
 
+pub fn Drawings.reserve(edit self, size: Int) { @bytes.reserve_exact(size) }
+
 pub fn Drawings.shrink(edit self) { @bytes.shrink_to_fit() }
 
 pub fn Drawings.next_id(self) -> DrawingId { u32(@bytes.size - margin) }
@@ -172,9 +174,13 @@ inline fn store_places(places: [Place], pixels: Int, edit stored: [u8]) {
   }
 }
 
-pub inline fn Drawings.prefetch(self, id: DrawingId) {
-  @bytes.prefetch(id)
-  @bytes.prefetch(Int(id) + 64)
+// A drawing is read through a window as large as the glyph, which begins `top` rows above it.
+pub inline fn Drawings.prefetch(self, id: DrawingId, top: u8, pitch: Pitch) {
+  row_size = if pitch == :medium { 4 } else { 2 }
+  window = Int(id) + header_size - row_size * top
+  for at in [window, window + 8 * row_size * row_size - 1, Int(id), Int(id) + 64] {
+    @bytes.prefetch(at)
+  }
 }
 
 pub inline fn Drawings.has_fault(self, id: DrawingId) -> Bool { is_fault(@bytes[id]) }

@@ -4,6 +4,7 @@ import ./bitmap { max_size }
 import ./component { Component }
 import ./doubts { doubts_of }
 import ./drawings { DrawingId, Drawings, Scratch }
+import ./memo { pack }
 import ./ruler { Places, Ruler }
 import ./shape { Checklist, Extent, Shape }
 import ./snap { Fit, Search, nothing }
@@ -39,7 +40,8 @@ data Outer {
   shape: Shape,
   doubts: Checklist,
   tight: Map<Extent, List<Extent>> = Map(),
-  needs: Map<Extent, List<Extent>> = Map(),
+  // These are by `key`.
+  needs: Map<u64, List<Extent>> = Map(),
   drawn: Map<Enclosure, Enclosing> = Map(),
 }
 
@@ -72,13 +74,15 @@ pub fn Fitting.new(part: Part) -> Fitting {
   Fitting { drawings: Drawings(shape), shape, doubts, tight, needs, outer }
 }
 
+fn key(inner: Extent) -> u64 { pack(u32(inner.width), u32(inner.height)) }
+
 fn needs_of(tight: [Extent], least: Extent) -> List<Extent> {
   if tight.is_empty() { [least] } else { copy tight }
 }
 
 // This is none until `measure_around` has been given the inner extent.
 pub fn Fitting.needs_around(self, inner: Extent) -> read List<Extent>? {
-  (try @outer).needs.get(inner)
+  (try @outer).needs.get(key(inner))
 }
 
 // This is none until `draw_around` has been given the enclosure.
@@ -100,9 +104,9 @@ pub fn Fitting.measure_around(edit self, inners: [Extent]) {
   edit outer = @outer else panic("a description only encloses with a part that has a room")
   var search = Search(outer.shape, outer.doubts)
   for inner in inners {
-    if outer.needs.has(inner) { continue }
+    if outer.needs.has(key(inner)) { continue }
     tight = outer.tight.get_or_insert_by(inner, () => search.tight_extents(inner))
-    outer.needs[inner] = needs_of(tight, search.least(inner))
+    outer.needs[key(inner)] = needs_of(tight, search.least(inner))
   }
 }
 
@@ -111,6 +115,9 @@ pub fn Fitting.draw_around(edit self, enclosures: [Enclosure]) {
   edit outer = @outer else panic("a description only encloses with a part that has a room")
   corners = outer.shape.lines[outer.shape.lines.size - 1].ends
   var search = Search(outer.shape, outer.doubts), scratch = Scratch()
+
+  // A room often has no need to grow, and then different insides share one drawing.
+  var by_places = Map<List<u8>, DrawingId>(), places = List<u8>()
   for enclosure in enclosures {
     if outer.drawn.has(enclosure) { continue }
     [width, height, inner_width, inner_height] = enclosure.le_bytes()
@@ -121,8 +128,15 @@ pub fn Fitting.draw_around(edit self, enclosures: [Enclosure]) {
     (top, bottom) = (fit.rows[corners.low(:down)], fit.rows[corners.high(:down)])
     drop_room(edit fit.columns, outer.shape.rulers[0], @shape.rulers[0])
     drop_room(edit fit.rows, outer.shape.rulers[1], @shape.rulers[1])
+    places.clear()
+    places.extend([width, height, u8(Int(fit.is_forced))])
+    for x in fit.columns[..@shape.rulers[0].coordinates.size] { places.push(x) }
+    for y in fit.rows[..@shape.rulers[1].coordinates.size] { places.push(y) }
     outer.drawn[enclosure] = Enclosing {
-      drawing: @drawings.add(@shape, fit, extent, edit scratch),
+      drawing: by_places.get_or_insert_by(
+        places[..],
+        () => @drawings.add(@shape, fit, extent, edit scratch),
+      ),
       room: Area { left, top, width: right - left + 1, height: bottom - top + 1 },
     }
   }
@@ -141,6 +155,9 @@ fn drop_room(edit places: Places, with_room: Ruler, alone: Ruler) {
 pub fn Fitting.draw_alone(take self, wanted: [u64]) -> Drawn {
   var search = Search(@shape, @doubts), scratch = Scratch(), drawings = take @drawings
   var tight = Map.of_pairs([(nothing, @tight)])
+  drawings.reserve(
+    List.filled_by(wanted.size, at => drawings.size_of(wanted[at], wanted[at], u8(at + 1))).sum()
+  )
   by_height = List.filled_by(wanted.size, at => {
     var drawn = SameHeight { widths: wanted[at], faulty: 0, first: drawings.next_id() }
     var left = wanted[at]

@@ -35,7 +35,7 @@ pub type Batch {
 }
 
 // How many parts ahead a drawing is fetched from memory.
-const lookahead = 8
+const lookahead = 12
 
 // The size of a batch only affects the speed.
 pub fn build(source: Source, sizes: [GlyphSize], batch_size: Int = 64) -> Font {
@@ -188,14 +188,17 @@ pub fn Font.draw(
 ) {
   (start, end) = (Int(batch.starts[character]), Int(batch.starts[character + 1]))
   drawings = batch.spots.drawings[size_at * batch.parts.size..]
-  for ahead in start + lookahead..min(end + lookahead, batch.parts.size) {
-    @parts[batch.parts[ahead]].prefetch(drawings[ahead])
+  corners = batch.spots.corners[size_at * batch.parts.size..]
+  pitch = bitmap.pitch_for(@sizes[size_at])
+  fetched = if start == 0 { 0 } else { start + lookahead }
+  for ahead in fetched..min(end + lookahead, batch.parts.size) {
+    @parts[batch.parts[ahead]].prefetch(drawings[ahead], corners[ahead].top, pitch)
   }
 
   placements = Placements {
     parts: batch.parts[start..end],
     drawings: drawings[start..],
-    corners: batch.spots.corners[size_at * batch.parts.size + start..],
+    corners: corners[start..],
   }
 
   into.draw(@parts, placements, @sizes[size_at], is_marking)

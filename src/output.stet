@@ -4,7 +4,7 @@ import cores
 import hint
 import parallel
 
-const jobs_per_core = 4
+const jobs_per_core = 2
 
 // The first `size` bytes are in use.
 pub type Output { room: List<u8> = [], size: Size = 0 }

@@ -198,20 +198,32 @@ simd fn Placer.place_loosest(edit self, pixels: Int) -> PlacingId {
 // Puts each stop near its proportional place among this many pixels, and keeps the ruler's gaps and
 // those from `gaps_start` on.
 simd fn Placer.place(edit self, pixels: u8, gaps_start: Size) -> PlacingId {
+  // Most rulers have one block, and their copy of the code needs no loops.
+  if @spans.blocks == 1 {
+    @place_blocks(1, pixels, gaps_start)
+  } else {
+    @place_blocks(@spans.blocks, pixels, gaps_start)
+  }
+}
+
+inline fn Placer.place_blocks(edit self, blocks: Int, pixels: u8, gaps_start: Size) -> PlacingId {
   require 1 <= pixels <= max_size
 
-  (blocks, stride) = (Int(@spans.blocks), @stride())
+  stride = lanes * blocks
   scale = i16(pixels - 1)
   last = scale * grid
   for block in 0..blocks { @pushes[block] = @own_pushes[@own_pushes_at[pixels] + block] }
-  push_apart(@spans, @gaps[gaps_start..], edit @pushes)
+  push_apart(@spans, @gaps[gaps_start..], edit @pushes[..blocks])
 
   id = u32(@placings.size)
   (start, look_start) = (@marks.size - grid, @distances.size)
-  @distances.grow_by(stride, 0)
-  @marks.grow_by(3 * stride, 0)
+  for _ in 0..blocks {
+    @distances.extend([u8(0); lanes])
+    @marks.extend([Place(0); 3 * lanes])
+  }
+
   var strain = u32(0)
-  for block, pushes in @pushes {
+  for block, pushes in @pushes[..blocks] {
     // One solution makes room by pushing stops later, and the other by pushing them earlier. Their
     // mean keeps the gaps too, and spreads a crowd evenly to both sides.
     earliest = block_of(k => max(pushes.head[k], 0))
@@ -236,7 +248,7 @@ simd fn Placer.place(edit self, pixels: u8, gaps_start: Size) -> PlacingId {
     strain += u32(total)
   }
 
-  look = @share_look(look_start)
+  look = @share_look(look_start, stride)
   @placings.push(Placing {
     pixels,
     gaps_start: u32(gaps_start),
@@ -255,8 +267,8 @@ inline fn push_apart(spans: Spans, gaps: [Gap], edit pushes: [Pushes]) {
     early = pushes[back.to / lanes].early[back.to % lanes] + i16(back.pixels) * grid
     tail = pushes[back.to / lanes].tail[back.to % lanes] + i16(back.pixels) * grid
     for block, edit pushing in pushes {
-      after = spans.after[Int(ahead.to) * spans.blocks + block]
-      before = spans.before[Int(back.from) * spans.blocks + block]
+      after = spans.after[Int(ahead.to) * pushes.size + block]
+      before = spans.before[Int(back.from) * pushes.size + block]
       pushing.late = pushed(pushing.late, after, late)
       pushing.head = pushed(pushing.head, after, head)
       pushing.early = pushed(pushing.early, before, early)
@@ -266,13 +278,13 @@ inline fn push_apart(spans: Spans, gaps: [Gap], edit pushes: [Pushes]) {
 }
 
 // Drops the look that was just added if there's one like it, and returns where the one kept starts.
-inline fn Placer.share_look(edit self, start: Size) -> u32 {
+inline fn Placer.share_look(edit self, start: Size, stride: Int) -> u32 {
   var hash = u64(1)
-  for at in start..@distances.size by 8 { hash = mix(hash, @distances.load_le64(at)) }
+  for at in 0..stride by 8 { hash = mix(hash, @distances.load_le64(start + at)) }
   known = u32(@by_look.get_or_make(hash, () => u64(start)))
   if known == start { return known }
 
-  for at in 0..@stride() by 8 {
+  for at in 0..stride by 8 {
     if @distances.load_le64(known + at) != @distances.load_le64(start + at) { return u32(start) }
   }
 

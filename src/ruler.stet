@@ -115,7 +115,7 @@ pub fn Spans.between(self, from: Int, to: Int) -> Int {
 
 fn Spans.around(self, room: Room, from: Int, to: Int) -> Int {
   direct = @between(from, to)
-  if from > room.from or to < room.to { return direct }
+  if room.pixels == 0 or from > room.from or to < room.to { return direct }
   max(direct, @between(from, room.from) + room.pixels + @between(room.to, to))
 }
 

@@ -74,28 +74,26 @@ pub fn Search.least(self, inner: Extent) -> Extent {
 }
 
 // Returns the placings of a faultless snapping that fills the extent, or none if none was found.
-fn Search.snap(edit self, inner: Extent, extent: Extent) -> (PlacingId, PlacingId)? {
+simd fn Search.snap(edit self, inner: Extent, extent: Extent) -> (PlacingId, PlacingId)? {
   if not @least(inner).fits_in(extent) { return none }
 
   across = @across.start(@room(:across, inner), extent.width)
   down = @down.start(@room(:down, inner), extent.height)
+  @attempts.clear()
+  @attempt(@across.summary(across), @down.summary(down), extent)
+  if unpack(@attempts[0].cost).0 == 0 { return (across, down) }
+
   at = Int(@snapped.get_or_make(pack(across, down), () => u64(@results.size)))
   if at == @results.size {
-    mended = @mend(across, down, extent)
+    mended = @mend(extent)
     @results.push(mended)
   }
 
   @results[at]
 }
 
-simd fn Search.mend(
-  edit self,
-  across: PlacingId,
-  down: PlacingId,
-  extent: Extent,
-) -> (PlacingId, PlacingId)? {
-  @attempts.clear()
-  @attempt(@across.summary(across), @down.summary(down), extent)
+// Follows up the first attempt.
+simd fn Search.mend(edit self, extent: Extent) -> (PlacingId, PlacingId)? {
   for followed in 0..=patience {
     if @attempts.is_empty() { break }
     best = @attempts.swap_remove(cheapest(@attempts))

@@ -153,8 +153,13 @@ fn Reader.read_line(edit self, line: Str, position: Position, files: [File]) {
   }
 
   // A Chinese keyboard's space bar often types the wide space.
-  spaced = line.cut('#').0.replace(wide_space, " ")
-  words = spaced.words().list()
+  content = line.cut('#').0
+  if not content.contains(wide_space) { return @read_words(content, position, files) }
+  @read_words(content.replace(wide_space, " "), position, files)
+}
+
+fn Reader.read_words(edit self, line: Str, position: Position, files: [File]) {
+  words = line.words().list()
   match words {
     [] => {}
     ["part", ..] => @start_part(words[1..], position, files)

@@ -1,0 +1,43 @@
+#!/usr/bin/env python3
+"""Rebuilds a whole collection over an older build, and checks every byte that's written.
+
+The digests are those of the plain version's output. The program shares work between characters,
+and some ways to get that wrong only show in a collection this large. If a rule changes, take new
+digests once the program agrees with src/plain/ again.
+"""
+import hashlib
+import os
+import subprocess
+import sys
+import time
+from pathlib import Path
+
+EXPECTED = {
+    "out/glyphs.bin": "fb906cad5c56ca4d",
+    "out/proof.html": "b0adf09296a96178",
+    "flags.txt": "c785f8fa13283cd0",
+}
+
+
+def digest(name):
+    return hashlib.sha256(Path(name).read_bytes()).hexdigest()[:16]
+
+
+def build(sizes):
+    command = [os.environ["PROGRAM"], "build", "source.txt", "-o", "out"]
+    with open("flags.txt", "wb") as flags:
+        run = subprocess.run(command + ["--size=%d" % size for size in sizes], stdout=flags)
+    assert run.returncode == 1
+
+
+generator = Path(__file__).resolve().parent.parent / "bench/collection.py"
+Path("source.txt").write_bytes(subprocess.check_output([sys.executable, generator]))
+assert digest("source.txt") == "c1cdbb30e3e25e24", "the generated collection has changed"
+
+build([8])
+started = time.monotonic()
+build([12, 14, 15, 16, 20, 24, 32])
+print("rebuilt in %.2f s" % (time.monotonic() - started))
+
+found = {name: digest(name) for name in EXPECTED}
+assert found == EXPECTED, found
