@@ -1,8 +1,6 @@
 // Sets of black pixels, packed so tightly that 16 by 16 of them fill one vector register. Drawing a
 // line or comparing two bitmaps then takes a few instructions, with no loop over the rows.
 
-import hint
-
 pub const max_size = 64
 
 // A column or a row.
@@ -100,7 +98,6 @@ pub inline fn line<n>(pitch: Pitch, x0: Pixel, y0: Pixel, x1: Pixel, y1: Pixel) 
 }
 
 fn wide_line<n>(x0: Pixel, y0: Pixel, x1: Pixel, y1: Pixel) -> Bitmap<n> {
-  hint.no_inline()
   var words = [u64(0); n]
   trace_line(x0, y0, x1, y1, edit words)
   Bitmap { words }

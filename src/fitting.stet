@@ -20,7 +20,8 @@ pub type Enclosure = u32
 // `room` is counted from the part's own top left.
 pub data Enclosing { drawing: DrawingId, room: Area }
 
-// Bit n of `widths` stands for a drawing that's n + 1 wide. They're in that order, from `first` on.
+// Bit n of `widths` stands for a drawing that's n + 1 wide. They're in that order, from `first` on,
+// and `faulty` has those with a fault, which take more bytes.
 data SameHeight { widths: u64, faulty: u64, first: DrawingId }
 
 // What's been worked out about one part.
@@ -151,7 +152,7 @@ fn drop_room(edit places: Places, with_room: Ruler, alone: Ruler) {
   }
 }
 
-// Draws the part at each of these extents, which has bit `width - 1` of `wanted[height - 1]`.
+// Draws the part at each extent for which `wanted[height - 1]` has bit `width - 1`.
 pub fn Fitting.draw_alone(take self, wanted: [u64]) -> Drawn {
   var search = Search(@shape, @doubts), scratch = Scratch(), drawings = take @drawings
   var tight = Map.of_pairs([(nothing, @tight)])

@@ -1,4 +1,4 @@
-// Lays out every character at every size, on all cores. A Font holds no bitmaps: it knows which
+// Lays out every character at every size, on all cores. A Font holds no glyphs: it knows which
 // drawing of each part goes where, and a glyph is quick to draw from that whenever it's needed.
 import parallel
 import ./bitmap { max_size }
@@ -55,22 +55,9 @@ pub fn build(source: Source, sizes: [GlyphSize], batch_size: Int = 64) -> Font {
     answer(batches, edit parts)
   }
 
-  largest = sizes.max() else 0
-  wanted = wanted_extents(batches, parts.size, largest)
-  var unfinished = List<Fitting?>(), finished = List<Drawings>()
-  for part in take parts { unfinished.push(part) }
-
-  // Each is used up, so that its memory can hold the drawings of the next.
-  drawn = parallel.map_parts(
-    edit unfinished,
-    List.filled_by(unfinished.size + 1, at => at),
-    (at, edit only) => {
-      part = only[0].take() else panic("each part is drawn once")
-      part.draw_alone(wanted[at * largest..][..largest])
-    },
-  )
-
+  drawn = draw_parts(parts, batches, sizes.max() else 0)
   batches.parallel_each((_, edit batch) => batch.find_drawings(drawn))
+  var finished = List<Drawings>()
   for part in take drawn { finished.push(part.into_drawings()) }
 
   var all_written = "", written_starts: List<u32> = [0]
@@ -144,6 +131,18 @@ fn answer(batches: [Batch], edit parts: [Fitting]) {
   parts.parallel_each((at, edit part) => {
     part.measure_around(inners[at])
     part.draw_around(enclosures[at])
+  })
+}
+
+// Each part is used up, so that its memory can hold the drawings of the next.
+fn draw_parts(take parts: List<Fitting>, batches: [Batch], largest: Int) -> List<Drawn> {
+  wanted = wanted_extents(batches, parts.size, largest)
+  bounds = List.filled_by(parts.size + 1, at => at)
+  var unfinished = List<Fitting?>()
+  for part in take parts { unfinished.push(part) }
+  parallel.map_parts(edit unfinished, bounds, (at, edit only) => {
+    part = only[0].take() else panic("each part is drawn once")
+    part.draw_alone(wanted[at * largest..][..largest])
   })
 }
 

@@ -1,6 +1,5 @@
 // Puts placed parts together into a bitmap. This is the only way to draw a Glyph, and it only takes
 // drawings that have been inspected, whatever the layout did.
-import hint
 import ./bitmap { Bitmap, Pitch, max_size }
 import ./drawings { Corner, DrawingId, Drawings, Placement, Reason, redraw }
 
@@ -92,7 +91,6 @@ simd fn Glyph.mark_lines_in<n, width>(
   drawings: Drawings,
   placement: Placement,
 ) {
-  hint.no_inline()
   (columns, rows) = drawings.places(placement.drawing)
   var line = bitmap.blank<n>(), blamed = bitmap.blank<n>()
   for step in drawings.steps {

@@ -1,7 +1,6 @@
 // Lays a description out in a square. Going up the description, it finds the tight extents of each
 // group of parts. Going down, it divides each box so that every part gets one of those, and shares
 // out the spare pixels by density.
-import hint
 import ./description { Term }
 import ./drawings { Corner }
 import ./fitting { Area, Enclosing, Enclosure, Fitting }
@@ -213,7 +212,6 @@ fn grant(options: [Option], extent: Extent) -> Area {
 
 // Gives each child its area at each of the sizes. Parts and blanks take turns, and make m in all.
 fn Layout.divide<n, m>(edit self, node: Int, axis: Axis, children: [Size; n], sizes: Int) {
-  hint.no_inline()
   var demands = [Demand { least: 0, weight: 0 }; m], last_needs = [0; n], dealt = 0
   for at in 0..sizes {
     area = @areas[node * sizes + at]

@@ -85,7 +85,7 @@ fn build(files: Files, folder: Path, sizes: [GlyphSize]) -> Outcome fails Failur
 
 fn save(take input: Source, sizes: [GlyphSize], folder: Path, files: Files) -> Saved {
   // The old sheet goes first, so that a failure never leaves it to vouch for the new glyphs.
-  claim before save_glyphs(_, _) { io.remove returned _ }
+  claim before save_glyphs(_, _) { io.remove(durable: true) returned _ }
   claim before save_sheet(_, _, _) { save_glyphs returned _ }
 
   glyphs: Path = "{folder}/glyphs.bin"
@@ -124,16 +124,18 @@ fn build_while_removing(take input: Source, sizes: [GlyphSize], old_sheet: Path)
 
 // Returns how many of them are flagged.
 fn save_glyphs(built: Font, path: Path) -> Int {
+  claim if succeeds { file_changes.save_by_writer returned _ }
+
   var flagged = 0
   file_changes.save_by_writer(path, (edit out) => {
     out.add(pack.header(built))
-    flagged = output
-      .stream(
-        pack.sections(built),
-        (section, edit piece) => pack.add_section(built, section, edit piece),
-        bytes => out.add(bytes),
-      )
-      .sum()
+    counts = output.stream(
+      pack.sections(built),
+      (section, edit piece) => pack.add_section(built, section, edit piece),
+      bytes => out.add(bytes),
+    )
+
+    flagged = counts.sum()
   })
 
   flagged

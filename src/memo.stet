@@ -1,8 +1,6 @@
 // A table of answers that have been worked out, by a key of 63 bits. The search asks millions of
 // times, and this takes one probe where a Map takes two.
 
-import hint
-
 // A key is stored with one added, so that 0 is a free slot.
 data Slot { key: u64 = 0, value: u64 = 0 }
 
@@ -29,7 +27,6 @@ pub inline fn Memo.get_or_make(edit self, key: u64, make: fn() -> u64) -> u64 {
 }
 
 fn Memo.grow(edit self) {
-  hint.no_inline()
   for slot in replace(edit @slots, List.filled(4 * @slots.size, Slot {})) {
     if slot.key != 0 { @slots[@position(slot.key)] = slot }
   }

@@ -1,7 +1,6 @@
 // Bytes on their way to a file. Most come a few at a time, so this keeps room past its end, and a
 // short text is added by one store of a fixed size, whatever its length.
 import cores
-import hint
 import parallel
 
 const jobs_per_core = 2
@@ -40,10 +39,7 @@ pub inline fn Output.add_with(edit self, most: Size, fill: fn(edit [u8]) -> Int)
   @size += fill(edit @room[@size..@size + most])
 }
 
-fn Output.grow(edit self, more: Size) {
-  hint.no_inline()
-  @room.grow_to(@size + more + 4096, 0)
-}
+fn Output.grow(edit self, more: Size) { @room.grow_to(@size + more + 4096, 0) }
 
 pub inline fn Output.add(edit self, text: [u8]) {
   @add_with(text.size, (edit room) => {

@@ -1,6 +1,5 @@
 // Shares out the pixels along one axis, for a search that keeps adding gaps. The same gaps come up
 // again and again, with other gaps and sizes on the other axis, so each placing is made just once.
-import hint
 import ./bitmap { max_size }
 import ./geometry { grid }
 import ./memo { Memo, mix, pack }
@@ -158,7 +157,6 @@ pub inline fn Placer.follow(
 }
 
 simd fn Placer.apply(edit self, id: PlacingId, fault: u32, remedies: [Remedy]) -> (u32, u32) {
-  hint.no_inline()
   start = u32(@summaries.size)
   for Remedy { from, to, least, most } in remedies {
     gap = Gap { from, to, pixels: max(@places(id)[to] - @places(id)[from] + 1, least) }

@@ -9,8 +9,8 @@ pub inline fn share<n>(pixels: Size, demands: [Demand; n]) -> [Int; n] {
   require demands.size > 0, demands.sum(demand => demand.least) <= pixels
 
   // No demand goes short, and every pixel is given out once.
-  tested claim result.size == demands.size and result.sum() == pixels
-  tested claim every at in 0..demands.size { result[at] >= demands[at].least }
+  claim result.size == demands.size and result.sum() == pixels
+  claim every at in 0..demands.size { result[at] >= demands[at].least }
 
   var shares = [0; n]
   for at in 0..n { shares[at] = demands[at].least }

@@ -1,7 +1,6 @@
 // Searches for a way to snap a shape to pixels that passes inspection. A shape's own gaps settle
 // most of it. Each fault that's left, usually at a slant or a dot, suggests some more gaps, and
 // the search follows whichever drawing has the fewest faults and the least distortion.
-import hint
 import ./bitmap { max_size }
 import ./geometry { Axis }
 import ./inspect { Inspector }
@@ -131,7 +130,6 @@ inline fn Search.follow(edit self, best: Attempt, extent: Extent) {
 }
 
 fn Search.find_remedies(edit self, number: u32) {
-  hint.no_inline()
   fault = @doubts.fault(number)
   @remedies[number] = Remedies {
     across: remedies(@shape, fault, :across),
