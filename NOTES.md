@@ -32,4 +32,5 @@
 - A part has at most one room, and the outside of an enclosure is a single part. ⿻ (overlaid) and
   the mirroring operators are refused. A description nests at most 64 deep.
 - A description names parts, never other described characters.
-- A build that fails while saving may leave no proof sheet, but never one of other glyphs.
+- Once its input has been accepted, a build that fails or is stopped may leave no proof sheet, but
+  never one of other glyphs.

@@ -16,8 +16,9 @@ it flags the size and says why.
 
 The proof sheet is a web page with every glyph, enlarged and at its true size, and the lines to
 blame in red. `show` draws one description in the terminal. The sizes are 12, 16 and 24 unless you
-give others, from 1 to 64. After changing a component, just build again: 20,000 characters from
-1,000 components take about 0.4 s at three sizes, on four cores.
+give others, from 1 to 64. After changing a component, just build again: 60,000 characters from
+2,000 components take about 0.8 s and 60 MB at seven sizes, on four cores. Over a third of that time
+goes to their 310 MB proof sheet. bench/collection.py prints such a collection.
 
 The exit code is 0 if nothing is flagged, 1 if something is (the files are still written), 2 for a
 mistake in the input (nothing is written), and 3 if the files couldn't be saved.
@@ -63,20 +64,28 @@ A glyph is one byte that's 1 if it's flagged and 0 if not, and then its rows fro
 takes a whole number of bytes, with the leftmost pixel in the highest bit and 1 for ink.
 
 ## What's proved and what's tested
-The rules are in NOTES.md. A search proposes where strokes go, and **every glyph is then inspected,
-pixel by pixel, on every run.** The search isn't proved, so a flag means that no way was found, and
-not that none exists. Below, a line is one straight piece of a stroke.
+The rules are in NOTES.md. A search proposes where strokes go, and **on every run, each drawing of a
+part is then inspected pixel by pixel, and each glyph is checked for parts that touch.** The search
+isn't proved, so a flag means that no way was found, and not that none exists. Below, a line is one
+straight piece of a stroke.
+
+src/plain/ has a slow, plain version of the whole build. Only the tests run it.
 
 Proved:
-- If inspection finds no fault in a part, then each pair of lines listed as joined shares a pixel,
-  no pair listed as separate touches, even at a corner, and each stroke has a pixel that no other
-  stroke of the part has. The part's bitmap is exactly the pixels of its lines.
 - When pixels are shared out among parts, each gets at least the number asked for it, and the
   shares add up.
 - `build` changes no file until its input has been parsed. It saves the glyphs only after a
   removal, which is of the old sheet, and the new sheet only after the glyphs.
 
+Proved of the plain version alone:
+- If its inspection finds no fault in a part, then each pair of lines listed as joined shares a
+  pixel, no pair listed as separate touches, even at a corner, and each stroke has a pixel that no
+  other stroke of the part has. The part's bitmap is exactly the pixels of its lines.
+
 Only tested:
+- That the command's own inspection finds the same faults and pixels as that one, and that the
+  command writes the same bytes as the plain version. They're compared on the examples and on
+  generated input, and test/rebuild.py checks the digests of a build of 60,000 characters.
 - Listing which lines are joined, separate and parallel; drawing a line; and the check that a third
   stroke hasn't filled the blank between two parallel ones.
 - That a fault, or two parts that touch, becomes a flag, and that glyphs with enough room aren't
