@@ -1,5 +1,6 @@
 // Sets of black pixels, packed so tightly that 16 by 16 of them fill one vector register. Drawing a
 // line or comparing two bitmaps then takes a few instructions, with no loop over the rows.
+part proofs/bitmap
 
 pub const max_size = 64
 
@@ -16,6 +17,31 @@ pub table Pitch | bits: u8 | left_column: u64 {
 // The pixel at x, y is bit `y * pitch.bits + x`. Whoever has a bitmap knows its pitch, and n is a
 // multiple of 4.
 pub data Bitmap<n> { words: [u64; n] }
+
+// Whether the pixel at x, y is black. Every claim about a bitmap is in these terms.
+pub spec fn has_pixel(words: [u64], pitch: Pitch, x: Int, y: Int) -> Bool {
+  opaque
+
+  claim if result { 0 <= x < pitch.bits and 0 <= y < pitch.rows_in(words.size) }
+
+  0 <= x < pitch.bits and 0 <= y < pitch.rows_in(words.size) and match pitch {
+    :narrow => has_bit(words[y / 4], 16 * (y % 4) + x)
+    :medium => has_bit(words[y / 2], 32 * (y % 2) + x)
+    :wide => has_bit(words[y], x)
+  }
+}
+
+pub spec fn Pitch.rows_in(self, words: Int) -> Int {
+  match self {
+    :narrow => 4 * words
+    :medium => 2 * words
+    :wide => words
+  }
+}
+
+pub spec fn Bitmap.has(self, pitch: Pitch, x: Int, y: Int) -> Bool {
+  has_pixel(@words, pitch, x, y)
+}
 
 pub const max_bytes = max_size * max_size / 8
 
@@ -53,9 +79,15 @@ pub inline fn pitch_for(width: Int) -> Pitch {
 
 pub fn Pitch.words_for(self, height: Int) -> Int { (height * @bits).ceil_div(64) }
 
-pub inline fn blank<n>() -> Bitmap<n> { Bitmap { words: [u64(0); n] } }
+pub inline fn blank<n>() -> Bitmap<n> {
+  claim every pitch in Pitch.all, x in 0..max_size, y in 0..max_size { not result.has(pitch, x, y) }
+
+  Bitmap { words: [u64(0); n] }
+}
 
 inline fn of_words<n>(word: fn(Int) -> u64) -> Bitmap<n> {
+  claim every k in 0..n { result.words[k] == word(k) }
+
   var words = [u64(0); n]
   for k in 0..n { words[k] = word(k) }
   Bitmap { words }
@@ -181,14 +213,26 @@ fn trace_line(x0: Pixel, y0: Pixel, x1: Pixel, y1: Pixel, edit traced: [u64]) {
 }
 
 pub inline fn Bitmap.union(self, other: Bitmap<n>) -> Bitmap<n> {
+  claim every pitch in Pitch.all, x in 0..max_size, y in 0..max_size {
+    result.has(pitch, x, y) == (@has(pitch, x, y) or other.has(pitch, x, y))
+  }
+
   of_words<n>(k => @words[k] | other.words[k])
 }
 
 pub inline fn Bitmap.intersection(self, other: Bitmap<n>) -> Bitmap<n> {
+  claim every pitch in Pitch.all, x in 0..max_size, y in 0..max_size {
+    result.has(pitch, x, y) == (@has(pitch, x, y) and other.has(pitch, x, y))
+  }
+
   of_words<n>(k => @words[k] & other.words[k])
 }
 
 pub inline fn Bitmap.without(self, other: Bitmap<n>) -> Bitmap<n> {
+  claim every pitch in Pitch.all, x in 0..max_size, y in 0..max_size {
+    result.has(pitch, x, y) == (@has(pitch, x, y) and not other.has(pitch, x, y))
+  }
+
   of_words<n>(k => @words[k] & ~other.words[k])
 }
 
@@ -199,36 +243,80 @@ pub inline fn Bitmap.only_if(self, is_kept: Bool) -> Bitmap<n> {
 }
 
 pub inline fn Bitmap.is_blank(self) -> Bool {
+  claim every pitch in Pitch.all {
+    if pitch.rows_in(n) <= max_size {
+      result == every x in 0..max_size, y in 0..max_size { not @has(pitch, x, y) }
+    }
+  }
+
   // Comparing all of a large bitmap at once would be a call.
   var folded = [u64(0); 4]
   for at in 0..n / 4 {
     for k in 0..4 { folded[k] |= @words[4 * at + k] }
   }
 
+  prove (folded == [u64(0); 4]) == every k in 0..n { @words[k] == 0 }
+  prove every pitch in Pitch.all {
+    if pitch.rows_in(n) <= max_size {
+      (every k in 0..n { @words[k] == 0 })
+        == every x in 0..max_size, y in 0..max_size { not @has(pitch, x, y) }
+    }
+  } by {
+    blank_is_zeros(@words, pitch)
+  }
+
   folded == [u64(0); 4]
 }
 
 pub inline fn Bitmap.overlaps(self, other: Bitmap<n>) -> Bool {
+  claim every pitch in Pitch.all {
+    if pitch.rows_in(n) <= max_size {
+      result
+        == any x in 0..max_size, y in 0..max_size { @has(pitch, x, y) and other.has(pitch, x, y) }
+    }
+  }
+
   not @intersection(other).is_blank()
 }
 
 // Returns the pixels that are on or next to these, even if only at a corner.
 pub inline fn Bitmap.halo(self, pitch: Pitch) -> Bitmap<n> {
+  claim every x in 0..pitch.bits, y in 0..pitch.rows_in(n) {
+    result.has(pitch, x, y)
+      == any near_x in x - 1..x + 2, near_y in y - 1..y + 2 { @has(pitch, near_x, near_y) }
+  }
+
+  @widened(pitch).heightened(pitch)
+}
+
+inline fn Bitmap.widened(self, pitch: Pitch) -> Bitmap<n> {
+  claim every x in 0..pitch.bits, y in 0..pitch.rows_in(n) {
+    result.has(pitch, x, y) == (@has(pitch, x - 1, y) or @has(pitch, x, y) or @has(pitch, x + 1, y))
+  }
+
   inner = ~pitch.left_column
-  broad = of_words<n>(k => @words[k] | ((@words[k] <<% 1) & inner) | ((@words[k] & inner) >> 1))
-  before = of_words<n>(k => if k > 0 { broad.words[k - 1] } else { 0 })
-  after = of_words<n>(k => if k + 1 < n { broad.words[k + 1] } else { 0 })
+  of_words<n>(k => @words[k] | ((@words[k] <<% 1) & inner) | ((@words[k] & inner) >> 1))
+}
+
+inline fn Bitmap.heightened(self, pitch: Pitch) -> Bitmap<n> {
+  claim every x in 0..pitch.bits, y in 0..pitch.rows_in(n) {
+    result.has(pitch, x, y) == (@has(pitch, x, y - 1) or @has(pitch, x, y) or @has(pitch, x, y + 1))
+  }
+
+  before = of_words<n>(k => if k > 0 { @words[k - 1] } else { 0 })
+  after = of_words<n>(k => if k + 1 < n { @words[k + 1] } else { 0 })
+  tall = of_words<n>(k => spread(before.words[k], @words[k], after.words[k], pitch))
+  proof rows_spread(@words, tall.words, pitch)
+  tall
+}
+
+// Adds to each row of a word the rows above and below it.
+inline fn spread(before: u64, word: u64, after: u64, pitch: Pitch) -> u64 {
+  claim is_spread(result, before, word, after, pitch)
 
   // A row may be a whole word, which takes two shifts to push out.
   (most, rest) = (Pixel(pitch.bits - 1), Pixel(64 - pitch.bits))
-  of_words<n>(k => {
-    word = broad.words[k]
-    word
-      | (word <<% most <<% 1)
-      | (word >> most >> 1)
-      | (before.words[k] >> rest)
-      | (after.words[k] <<% rest)
-  })
+  word | (word <<% most <<% 1) | (word >> most >> 1) | (before >> rest) | (after <<% rest)
 }
 
 // Returns a row, with column x at bit x.
