@@ -39,9 +39,55 @@ pub spec fn Pitch.rows_in(self, words: Int) -> Int {
   }
 }
 
+// Whether a bitmap of this many words has a place for the pixel at x, y, and no more than
+// `max_size` rows.
+pub spec fn Pitch.holds(self, words: Int, x: Int, y: Int) -> Bool {
+  x < @bits and y < @rows_in(words) <= max_size
+}
+
 pub spec fn Bitmap.has(self, pitch: Pitch, x: Int, y: Int) -> Bool {
   has_pixel(@words, pitch, x, y)
 }
+
+// The same for rows that are stored as bytes, where row 0 begins at `start`.
+pub spec fn has_stored_pixel(bytes: [u8], start: Int, pitch: Pitch, x: Int, y: Int) -> Bool {
+  opaque
+
+  at = start + pitch.bytes_in(y) + x / 8
+  0 <= x < pitch.bits and 0 <= at < bytes.size and has_bit(bytes[at], x % 8)
+}
+
+pub spec fn Pitch.bytes_in(self, rows: Int) -> Int {
+  match self {
+    :narrow => 2 * rows
+    :medium => 4 * rows
+    :wide => 8 * rows
+  }
+}
+
+// A line has one pixel at each step along its longer axis: the one that's nearest to the true line.
+pub spec fn is_on_line(x0: Int, y0: Int, x1: Int, y1: Int, x: Int, y: Int) -> Bool {
+  opaque
+
+  claim if result { is_between(x, x0, x1) and is_between(y, y0, y1) }
+
+  is_between(x, x0, x1)
+    and is_between(y, y0, y1)
+    and is_nearest((x1 - x0).abs(), (y1 - y0).abs(), (x - x0).abs(), (y - y0).abs())
+}
+
+// This counts from a line's start. A tie goes toward its end.
+spec fn is_nearest(width: Int, height: Int, x: Int, y: Int) -> Bool {
+  opaque
+
+  if width < height {
+    -height < 2 * (x * height - y * width) <= height
+  } else {
+    width == 0 or -width < 2 * (y * width - x * height) <= width
+  }
+}
+
+pub spec fn is_between(at: Int, a: Int, b: Int) -> Bool { a <= at <= b or b <= at <= a }
 
 pub const max_bytes = max_size * max_size / 8
 
@@ -57,8 +103,11 @@ const horizon: [u8; 2 * max_bytes] = {
 const rows_per_run = max_size * (max_size + 1)
 const narrow_size = 2 * max_bytes + 31 * rows_per_run * 2
 const medium_size = 2 * max_bytes + 63 * rows_per_run * 4
-const narrow_lines: [u8; narrow_size] = every_line<narrow_size>(:narrow)
-const medium_lines: [u8; medium_size] = every_line<medium_size>(:medium)
+const narrow_lines: LineTable<narrow_size> = every_line<narrow_size>(:narrow)
+const medium_lines: LineTable<medium_size> = every_line<medium_size>(:medium)
+
+type LineTable<size> { bytes: [u8; size], pitch: Pitch }
+  claim is_line_table(@bytes, @pitch)
 
 type DropStart = u16 where it < rows_per_run
 
@@ -95,41 +144,108 @@ inline fn of_words<n>(word: fn(Int) -> u64) -> Bitmap<n> {
 
 // Returns the rows in `bytes` from `start` on, moved down to `top`, and what's around them.
 inline fn window<n>(bytes: [u8], start: Int, pitch: Pitch, top: u8) -> Bitmap<n> {
+  claim every x in 0..pitch.bits, y in 0..pitch.rows_in(n) {
+    result.has(pitch, x, y) == has_stored_pixel(bytes, start, pitch, x, y - top)
+  }
+
   from = start - Int(top) * (pitch.bits / 8)
   seen = bytes[from..from + 8 * n]
-  of_words<n>(k => seen.load_le64(8 * k))
+  loaded = of_words<n>(k => seen.load_le64(8 * k))
+  proof words_are_bytes(loaded.words, bytes, from, pitch)
+  loaded
 }
 
 inline fn rows<n>(pitch: Pitch, top: Pixel, bottom: Pixel) -> Bitmap<n> {
+  claim every x in 0..pitch.bits, y in 0..max_size {
+    result.has(pitch, x, y) == (top <= y <= bottom and y < pitch.rows_in(n))
+  }
+
+  proof horizon_has_lower_rows(pitch)
   window<n>(horizon, max_bytes, pitch, u8(top))
     .without(window<n>(horizon, max_bytes, pitch, u8(bottom + 1)))
 }
 
 // Returns the solid rectangle that has these pixels at opposite corners.
 pub inline fn rectangle<n>(pitch: Pitch, x0: Pixel, y0: Pixel, x1: Pixel, y1: Pixel) -> Bitmap<n> {
-  columns = (pitch.left_column <<% max(x0, x1) <<% 1) -% (pitch.left_column <<% min(x0, x1))
-  band = rows<n>(pitch, min(y0, y1), max(y0, y1))
-  of_words<n>(k => band.words[k] & columns)
+  claim if pitch.holds(n, max(x0, x1), max(y0, y1)) {
+    every x in 0..max_size, y in 0..max_size {
+      result.has(pitch, x, y) == (is_between(x, x0, x1) and is_between(y, y0, y1))
+    }
+  }
+
+  rows<n>(pitch, min(y0, y1), max(y0, y1)).intersection(columns<n>(pitch, min(x0, x1), max(x0, x1)))
+}
+
+inline fn columns<n>(pitch: Pitch, left: Pixel, right: Pixel) -> Bitmap<n> {
+  claim if left <= right < pitch.bits {
+    every x in 0..pitch.bits, y in 0..pitch.rows_in(n) {
+      result.has(pitch, x, y) == (left <= x <= right)
+    }
+  }
+
+  word = (pitch.left_column <<% right <<% 1) -% (pitch.left_column <<% left)
+  proof if left <= right < pitch.bits { word_has_columns(word, pitch, left, right) }
+  of_words<n>(_ => word)
+}
+
+// What's moved past the end of a row would turn up in the next.
+inline fn Bitmap.moved_right(self, distance: Pixel) -> Bitmap<n> {
+  claim every pitch in Pitch.all {
+    if has_room(@words, pitch, distance) { is_moved(result.words, @words, pitch, distance) }
+  }
+
+  moved = of_words<n>(k => @words[k] <<% distance)
+  prove every pitch in Pitch.all {
+    if has_room(@words, pitch, distance) { is_moved(moved.words, @words, pitch, distance) }
+  } by {
+    shift_moves_pixels(moved.words, @words, pitch, distance)
+  }
+
+  moved
 }
 
 // Returns a line that's one pixel thick and includes both ends.
 pub inline fn line<n>(pitch: Pitch, x0: Pixel, y0: Pixel, x1: Pixel, y1: Pixel) -> Bitmap<n> {
+  claim if pitch.holds(n, max(x0, x1), max(y0, y1)) {
+    every x in 0..max_size, y in 0..max_size {
+      result.has(pitch, x, y) == is_on_line(x0, y0, x1, y1, x, y)
+    }
+  }
+
   // A table of these would take 4 MB.
   if pitch == :wide { return wide_line<n>(x0, y0, x1, y1) }
 
   (left, top, bottom) = (min(x0, x1), min(y0, y1), max(y0, y1))
   start = line_start(pitch, x1 - x0, y1 - y0)
   lines = if pitch == :narrow {
-    window<n>(narrow_lines, start, pitch, u8(top))
+    window<n>(narrow_lines.bytes, start, pitch, u8(top))
   } else {
-    window<n>(medium_lines, start, pitch, u8(top))
+    window<n>(medium_lines.bytes, start, pitch, u8(top))
   }
 
-  band = rows<n>(pitch, top, bottom)
-  of_words<n>(k => (lines.words[k] & band.words[k]) <<% left)
+  at_left = lines.intersection(rows<n>(pitch, top, bottom))
+  proof if pitch.holds(n, max(x0, x1), max(y0, y1)) {
+    if pitch == :narrow {
+      table_has_line(narrow_lines.bytes, pitch, x0, y0, x1, y1)
+    } else {
+      table_has_line(medium_lines.bytes, pitch, x0, y0, x1, y1)
+    }
+
+    prove every x in 0..max_size, y in 0..max_size {
+      at_left.has(pitch, x, y) == is_on_line(x0, y0, x1, y1, x + left, y)
+    }
+
+    prove has_room(at_left.words, pitch, left)
+  }
+
+  at_left.moved_right(left)
 }
 
 fn wide_line<n>(x0: Pixel, y0: Pixel, x1: Pixel, y1: Pixel) -> Bitmap<n> {
+  claim every x in 0..max_size, y in 0..min(n, max_size) {
+    result.has(:wide, x, y) == is_on_line(x0, y0, x1, y1, x, y)
+  }
+
   var words = [u64(0); n]
   trace_line(x0, y0, x1, y1, edit words)
   Bitmap { words }
@@ -140,7 +256,7 @@ inline fn line_start(pitch: Pitch, run: Int, drop: Int) -> Int {
   max_bytes + first_row * (pitch.bits / 8)
 }
 
-fn every_line<size>(pitch: Pitch) -> [u8; size] {
+fn every_line<size>(pitch: Pitch) -> LineTable<size> {
   var bytes = [u8(0); size]
   (reach, row_size) = (Int(pitch.bits) - 1, pitch.bits / 8)
   for run in -reach..=reach {
@@ -155,7 +271,65 @@ fn every_line<size>(pitch: Pitch) -> [u8; size] {
     }
   }
 
-  bytes
+  // This runs as the program is compiled, so a wrong table can't be built.
+  if not has_every_line(bytes, pitch) { panic("no line in the table overwrites another") }
+  LineTable { bytes, pitch }
+}
+
+fn has_every_line(bytes: [u8], pitch: Pitch) -> Bool {
+  claim if result { is_line_table(bytes, pitch) }
+
+  reach = Int(pitch.bits) - 1
+  for run in -reach..reach + 1 {
+    invariant every r in -reach..run, drop in 1 - max_size..max_size {
+      is_stored_line(bytes, pitch, r, drop)
+    }
+
+    for drop in 1 - max_size..max_size {
+      invariant every d in 1 - max_size..drop { is_stored_line(bytes, pitch, run, d) }
+
+      if not has_line(bytes, pitch, run, drop) { return false }
+    }
+  }
+
+  true
+}
+
+fn has_line(bytes: [u8], pitch: Pitch, run: Int, drop: Int) -> Bool {
+  require -Int(pitch.bits) < run < pitch.bits, -max_size < drop < max_size
+  claim if result { is_stored_line(bytes, pitch, run, drop) }
+
+  var traced = List.filled(drop.abs() + 1, u64(0))
+  trace_line(max(-run, 0), max(-drop, 0), max(run, 0), max(drop, 0), edit traced)
+  start = line_start(pitch, run, drop)
+  for y, black in traced {
+    invariant every x in 0..pitch.bits, done in 0..y {
+      has_stored_pixel(bytes, start, pitch, x, done) == has_bit(traced[done], x)
+    }
+
+    if stored_row(bytes, start, pitch, y) != black { return false }
+  }
+
+  true
+}
+
+// Returns a row, with column x at bit x. It reads 8 bytes, however short the row is.
+inline fn stored_row(bytes: [u8], start: Int, pitch: Pitch, y: Int) -> u64 {
+  claim every x in 0..64 {
+    has_bit(result, x) == has_stored_pixel(bytes, start, pitch, x, y)
+  }
+
+  at = start + y * (pitch.bits / 8)
+  word = bytes.load_le64(at)
+  proof word_is_bytes(bytes, at)
+  prove at == start + pitch.bytes_in(y)
+  first_row(word, pitch)
+}
+
+inline fn first_row(word: u64, pitch: Pitch) -> u64 {
+  claim every x in 0..64 { has_bit(result, x) == (x < pitch.bits and has_bit(word, x)) }
+
+  word & (u64.max_value() >> (64 - pitch.bits))
 }
 
 // What `stamp` may read on each side of its rows.
@@ -192,11 +366,33 @@ pub inline fn stamp<n>(
 
 // Ties are rounded the same way in every direction, so that the two legs of 木 are mirror images.
 fn trace_line(x0: Pixel, y0: Pixel, x1: Pixel, y1: Pixel, edit traced: [u64]) {
+  claim traced.size == old traced.size
+  claim every x in 0..max_size, y in 0..traced.size {
+    has_bit(traced[y], x) == (has_bit((old traced)[y], x) or is_on_line(x0, y0, x1, y1, x, y))
+  }
+
   width = (x1 - x0).abs()
   height = (y1 - y0).abs()
   steps = max(width, height)
   var x: Int = x0, y: Int = y0, x_error = steps, y_error = steps
-  for _ in 0..=steps {
+  for step in 0..steps + 1 {
+    invariant if step <= steps {
+      has_traced(x0, x1, steps, step, x, x_error) and has_traced(y0, y1, steps, step, y, y_error)
+    }
+
+    invariant every column in 0..max_size, row_at in 0..traced.size {
+      has_bit(traced[row_at], column)
+        == (has_bit((old traced)[row_at], column)
+          or is_on_line(x0, y0, x1, y1, column, row_at)
+            and max((column - x0).abs(), (row_at - y0).abs()) < step)
+    }
+
+    proof step_is_on_line(x0, y0, x1, y1, step, x, y, x_error, y_error)
+    proof if step < steps {
+      next_step(x0, x1, steps, step, x, x_error)
+      next_step(y0, y1, steps, step, y, y_error)
+    }
+
     traced[y] |= u64(1) << x
     x_error += 2 * width
     if x_error >= 2 * steps {

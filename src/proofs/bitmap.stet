@@ -53,3 +53,202 @@ proof fn rows_spread(words: [u64], tall: [u64], pitch: Pitch) {
     cases pitch
   }
 }
+
+proof fn word_is_bytes(bytes: [u8], at: Int) {
+  require 0 <= at, at + 8 <= bytes.size
+  claim every bit in 0..64 {
+    has_bit(bytes.load_le64(at), bit) == has_bit(bytes[at + bit / 8], bit % 8)
+  }
+
+  loaded_word_has_bytes(bytes, at)
+  byte_has_bits(bytes.load_le64(at))
+}
+
+proof fn byte_has_bits(word: u64) {
+  claim every bit in 0..64 {
+    has_bit(word, bit) == has_bit(byte_of(word, bit / 8), bit % 8)
+  } by bits
+}
+
+pub proof fn words_are_bytes(words: [u64], bytes: [u8], start: Int, pitch: Pitch) {
+  require 0 <= start, start + 8 * words.size <= bytes.size
+  require every k in 0..words.size { words[k] == bytes.load_le64(start + 8 * k) }
+  claim every x in 0..pitch.bits, y in 0..pitch.rows_in(words.size) {
+    has_pixel(words, pitch, x, y) == has_stored_pixel(bytes, start, pitch, x, y)
+  } by {
+    word_is_bytes(bytes, start + 8 * (pitch.bytes_in(y) / 8))
+    cases pitch
+  }
+}
+
+proof fn horizon_has_lower_rows(pitch: Pitch) {
+  claim every x in 0..pitch.bits, y in -max_size..max_size {
+    has_stored_pixel(horizon, max_bytes, pitch, x, y) == (y >= 0)
+  }
+
+  prove every at in 0..2 * max_bytes {
+    horizon[at] == if at < max_bytes { 0 } else { 255 }
+  }
+}
+
+proof fn word_has_columns(word: u64, pitch: Pitch, left: Pixel, right: Pixel) {
+  require left <= right < pitch.bits
+  require word == (pitch.left_column <<% right <<% 1) -% (pitch.left_column <<% left)
+  claim every bit in 0..64 { has_bit(word, bit) == (left <= bit % pitch.bits <= right) } by {
+    cases pitch
+  }
+}
+
+// Whether no pixel is within this distance of the right edge.
+spec fn has_room(words: [u64], pitch: Pitch, distance: Int) -> Bool {
+  distance < pitch.bits
+    and pitch.rows_in(words.size) <= max_size
+    and every x in 0..max_size, y in 0..max_size {
+      if has_pixel(words, pitch, x, y) { x + distance < pitch.bits }
+    }
+}
+
+spec fn is_moved(moved: [u64], words: [u64], pitch: Pitch, distance: Int) -> Bool {
+  every x in 0..max_size, y in 0..max_size {
+    has_pixel(moved, pitch, x, y) == has_pixel(words, pitch, x - distance, y)
+  }
+}
+
+proof fn shift_moves_bits(word: u64, distance: Pixel) {
+  claim every bit in 0..64 {
+    has_bit(word <<% distance, bit) == has_bit(word, bit - distance)
+  } by bits
+}
+
+proof fn shift_moves_pixels(moved: [u64], words: [u64], pitch: Pitch, distance: Pixel) {
+  require moved.size == words.size, has_room(words, pitch, distance)
+  require every k in 0..words.size { moved[k] == words[k] <<% distance }
+  claim is_moved(moved, words, pitch, distance)
+
+  prove every x in 0..pitch.bits, y in 0..pitch.rows_in(words.size) {
+    has_pixel(moved, pitch, x, y) == has_pixel(words, pitch, x - distance, y)
+  } by {
+    shift_moves_bits(words[pitch.bytes_in(y) / 8], distance)
+    prove if x < distance {
+      not has_pixel(words, pitch, x - distance + pitch.bits, y - 1)
+    }
+
+    cases pitch
+  }
+
+  prove every x in 0..max_size, y in 0..max_size {
+    if has_pixel(words, pitch, x - distance, y) { x < pitch.bits }
+  }
+}
+
+// Whether a line's tracing has got to `at` on one axis after this many steps.
+spec fn has_traced(from: Int, to: Int, steps: Int, step: Int, at: Int, error: Int) -> Bool {
+  opaque
+
+  is_between(at, from, to)
+    and 0 <= error < max(2 * steps, 1)
+    and error == steps + 2 * step * (to - from).abs() - 2 * steps * (at - from).abs()
+}
+
+proof fn next_step(from: Pixel, to: Pixel, steps: Int, step: Int, at: Int, error: Int) {
+  require 0 <= step < steps < max_size,
+    (to - from).abs() <= steps,
+    has_traced(from, to, steps, step, at, error)
+
+  spec added = error + 2 * (to - from).abs()
+  claim if added >= 2 * steps {
+    has_traced(from, to, steps, step + 1, at + (to - from).sign(), added - 2 * steps)
+  } else {
+    has_traced(from, to, steps, step + 1, at, added)
+  }
+}
+
+proof fn step_is_on_line(
+  x0: Pixel,
+  y0: Pixel,
+  x1: Pixel,
+  y1: Pixel,
+  step: Int,
+  x: Int,
+  y: Int,
+  x_error: Int,
+  y_error: Int,
+) {
+  spec steps = max((x1 - x0).abs(), (y1 - y0).abs())
+
+  require 0 <= step <= steps
+  require has_traced(x0, x1, steps, step, x, x_error), has_traced(y0, y1, steps, step, y, y_error)
+
+  claim every column in 0..max_size, row_at in 0..max_size {
+    (is_on_line(x0, y0, x1, y1, column, row_at)
+        and max((column - x0).abs(), (row_at - y0).abs()) == step)
+      == (column == x and row_at == y)
+  } by {
+    step_is_nearest(
+      (x1 - x0).abs(),
+      (y1 - y0).abs(),
+      step,
+      (x - x0).abs(),
+      (y - y0).abs(),
+      (column - x0).abs(),
+      (row_at - y0).abs(),
+    )
+  }
+}
+
+proof fn step_is_nearest(
+  width: Int,
+  height: Int,
+  step: Int,
+  x: Int,
+  y: Int,
+  other_x: Int,
+  other_y: Int,
+) {
+  spec steps = max(width, height)
+
+  require 0 <= step <= steps, 0 <= x <= width, 0 <= y <= height, other_x >= 0, other_y >= 0
+  require 0 <= steps + 2 * step * width - 2 * steps * x < max(2 * steps, 1)
+  require 0 <= steps + 2 * step * height - 2 * steps * y < max(2 * steps, 1)
+
+  claim (other_x <= width
+      and other_y <= height
+      and is_nearest(width, height, other_x, other_y)
+      and max(other_x, other_y) == step)
+    == (other_x == x and other_y == y)
+}
+
+spec fn is_stored_line(bytes: [u8], pitch: Pitch, run: Int, drop: Int) -> Bool {
+  opaque
+
+  -Int(pitch.bits) < run < pitch.bits
+    and -max_size < drop < max_size
+    and every x in 0..pitch.bits, y in 0..drop.abs() + 1 {
+      has_stored_pixel(bytes, line_start(pitch, run, drop), pitch, x, y)
+        == is_on_line(max(-run, 0), max(-drop, 0), max(run, 0), max(drop, 0), x, y)
+    }
+}
+
+spec fn is_line_table(bytes: [u8], pitch: Pitch) -> Bool {
+  opaque
+
+  every run in 1 - pitch.bits..pitch.bits, drop in 1 - max_size..max_size {
+    is_stored_line(bytes, pitch, run, drop)
+  }
+}
+
+proof fn table_has_line(bytes: [u8], pitch: Pitch, x0: Pixel, y0: Pixel, x1: Pixel, y1: Pixel) {
+  require is_line_table(bytes, pitch), max(x0, x1) < pitch.bits
+  claim every x in 0..pitch.bits, y in min(y0, y1)..max(y0, y1) + 1 {
+    has_stored_pixel(bytes, line_start(pitch, x1 - x0, y1 - y0), pitch, x, y - min(y0, y1))
+      == is_on_line(x0, y0, x1, y1, x + min(x0, x1), y)
+  } by {
+    prove is_stored_line(bytes, pitch, x1 - x0, y1 - y0)
+    line_moves(x0, y0, x1, y1, x + min(x0, x1), y, min(x0, x1), min(y0, y1))
+  }
+}
+
+proof fn line_moves(x0: Int, y0: Int, x1: Int, y1: Int, x: Int, y: Int, left: Int, up: Int) {
+  claim is_on_line(x0, y0, x1, y1, x, y)
+    == is_on_line(x0 - left, y0 - up, x1 - left, y1 - up, x - left, y - up)
+}
