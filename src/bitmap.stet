@@ -345,24 +345,67 @@ pub inline fn stamp<n>(
   top: Pixel,
   bottom: Pixel,
 ) -> Bitmap<n> {
+  spec fits = stored.bits <= pitch.bits
+    and top <= bottom
+    and pitch.holds(n, left, bottom)
+    and every x in 0..max_size, y in 0..bottom - top + 1 {
+      if has_stored_pixel(bytes, start, stored, x, y) { left + x < pitch.bits }
+    }
+
+  claim if fits {
+    every x in 0..max_size, y in 0..max_size {
+      result.has(pitch, x, y)
+        == (top <= y <= bottom and has_stored_pixel(bytes, start, stored, x - left, y - top))
+    }
+  }
+
   var loaded = blank<n>()
   if pitch == :wide {
-    for y in top..=bottom {
-      loaded.words[y] = bytes.load_le64(start + (y - top) * (stored.bits / 8))
-        & (u64.max_value() >> (64 - stored.bits))
+    for y in top..bottom + 1 {
+      invariant every x in 0..max_size, done in top..y {
+        has_bit(loaded.words[done], x) == has_stored_pixel(bytes, start, stored, x, done - top)
+      }
+
+      loaded.words[y] = stored_row(bytes, start, stored, y - top)
     }
   } else if stored == pitch {
     loaded = window<n>(bytes, start, pitch, u8(top))
   } else {
-    // Two narrow rows spread out to fill each word.
-    seen = bytes[start - 2 * top..][..4 * n]
-    pairs = of_words<n>(k => seen.load_le32(4 * k))
-    loaded = of_words<n>(k => (pairs.words[k] | (pairs.words[k] <<% 16)) & 0x0000_ffff_0000_ffff)
+    loaded = narrow_window<n>(bytes, start, top)
   }
 
-  band = rows<n>(pitch, top, bottom)
-  of_words<n>(k => (loaded.words[k] & band.words[k]) <<% left)
+  prove if fits {
+    every x in 0..pitch.bits, y in top..bottom + 1 {
+      loaded.has(pitch, x, y) == has_stored_pixel(bytes, start, stored, x, y - top)
+    }
+  }
+
+  at_left = loaded.intersection(rows<n>(pitch, top, bottom))
+  prove if fits {
+    every x in 0..max_size, y in 0..max_size {
+      at_left.has(pitch, x, y)
+        == (top <= y <= bottom and has_stored_pixel(bytes, start, stored, x, y - top))
+    }
+  }
+
+  prove if fits { has_room(at_left.words, pitch, left) }
+  at_left.moved_right(left)
 }
+
+// Like `window`, for narrow rows in a medium bitmap. Two of them spread out to fill each word.
+inline fn narrow_window<n>(bytes: [u8], start: Int, top: Pixel) -> Bitmap<n> {
+  claim every x in 0..32, y in 0..2 * n {
+    result.has(:medium, x, y) == has_stored_pixel(bytes, start, :narrow, x, y - top)
+  }
+
+  seen = bytes[start - 2 * top..][..4 * n]
+  pairs = of_words<n>(k => seen.load_le32(4 * k))
+  loaded = of_words<n>(k => unzipped(pairs.words[k]))
+  proof narrow_rows_are_bytes(loaded.words, bytes, start - 2 * top)
+  loaded
+}
+
+inline fn unzipped(pair: u64) -> u64 { (pair | (pair <<% 16)) & 0x0000_ffff_0000_ffff }
 
 // Ties are rounded the same way in every direction, so that the two legs of 木 are mirror images.
 fn trace_line(x0: Pixel, y0: Pixel, x1: Pixel, y1: Pixel, edit traced: [u64]) {
@@ -517,12 +560,27 @@ inline fn spread(before: u64, word: u64, after: u64, pitch: Pitch) -> u64 {
 
 // Returns a row, with column x at bit x.
 pub inline fn row(words: [u64], pitch: Pitch, y: Pixel) -> u64 {
+  claim every x in 0..64 { has_bit(result, x) == has_pixel(words, pitch, x, y) } by { cases pitch }
+
   bit = y * Int(pitch.bits)
-  (words[bit / 64] >> (bit % 64)) & (u64.max_value() >> (64 - pitch.bits))
+  word = words[bit / 64]
+  proof shift_drops_bits(word, bit % 64)
+  first_row(word >> (bit % 64), pitch)
 }
 
 // Whether some row or column has a pixel that's blank in `ink`, with `first` on one side of it and
-// `second` on the other. Those two lie in the rows top..=bottom.
+// `second` on the other.
+pub spec fn is_blank_between(ink: [u64], first: [u64], second: [u64], pitch: Pitch) -> Bool {
+  opaque
+
+  any x in 0..max_size, y in 0..max_size, a in 0..max_size, b in 0..max_size {
+    not has_pixel(ink, pitch, x, y)
+      and (is_between(x, a, b) and has_pixel(first, pitch, a, y) and has_pixel(second, pitch, b, y)
+        or is_between(y, a, b) and has_pixel(first, pitch, x, a) and has_pixel(second, pitch, x, b))
+  }
+}
+
+// Looks for such a pixel. The two lines lie in the rows top..=bottom.
 pub inline fn has_blank_between(
   ink: [u64],
   first: [u64],
@@ -531,14 +589,25 @@ pub inline fn has_blank_between(
   top: Pixel,
   bottom: Pixel,
 ) -> Bool {
+  claim if result { is_blank_between(ink, first, second, pitch) }
+
   // These are the columns in which each has been passed, and those in which a blank came after it.
   var past_first = u64(0), past_second = u64(0), clear_of_first = u64(0), clear_of_second = u64(0)
-  for y in top..=bottom {
+  for y in top..bottom + 1 {
+    invariant is_past(past_first, first, pitch, y) and is_past(past_second, second, pitch, y)
+    invariant is_clear_of(clear_of_first, first, ink, pitch, y)
+    invariant is_clear_of(clear_of_second, second, ink, pitch, y)
+
     (a, b, white) = (row(first, pitch, y), row(second, pitch, y), ~row(ink, pitch, y))
     in_column = (clear_of_first & b) | (clear_of_second & a)
     in_row = white & ((right_of(a) & left_of(b)) | (right_of(b) & left_of(a)))
-    if in_column | in_row != 0 { return true }
+    if in_column | in_row != 0 {
+      proof finds_blank(ink, first, second, pitch, y, clear_of_first, clear_of_second, a, b, white)
+      return true
+    }
 
+    proof passes_row(ink, first, pitch, y, past_first, clear_of_first, a, white)
+    proof passes_row(ink, second, pitch, y, past_second, clear_of_second, b, white)
     clear_of_first |= past_first & white
     clear_of_second |= past_second & white
     past_first |= a

@@ -252,3 +252,138 @@ proof fn line_moves(x0: Int, y0: Int, x1: Int, y1: Int, x: Int, y: Int, left: In
   claim is_on_line(x0, y0, x1, y1, x, y)
     == is_on_line(x0 - left, y0 - up, x1 - left, y1 - up, x - left, y - up)
 }
+
+proof fn shift_drops_bits(word: u64, distance: Pixel) {
+  claim every bit in 0..64 {
+    has_bit(word >> distance, bit) == has_bit(word, bit + distance)
+  } by bits
+}
+
+proof fn pair_is_bytes(bytes: [u8], at: Int) {
+  require 0 <= at, at + 4 <= bytes.size
+  claim every bit in 0..64 {
+    has_bit(unzipped(bytes.load_le32(at)), bit)
+      == (bit % 32 < 16 and has_bit(bytes[at + 2 * (bit / 32) + bit % 16 / 8], bit % 8))
+  }
+
+  prove has_le32(bytes, at, bytes.load_le32(at))
+
+  unzips(bytes.load_le32(at))
+}
+
+proof fn unzips(pair: u32) {
+  claim every bit in 0..64 {
+    has_bit(unzipped(pair), bit)
+      == (bit % 32 < 16
+        and has_bit(u8.wrap(pair >> (8 * (2 * (bit / 32) + bit % 16 / 8))), bit % 8))
+  } by bits
+}
+
+proof fn narrow_rows_are_bytes(words: [u64], bytes: [u8], start: Int) {
+  require 0 <= start, start + 4 * words.size <= bytes.size
+  require every k in 0..words.size { words[k] == unzipped(bytes.load_le32(start + 4 * k)) }
+  claim every x in 0..32, y in 0..2 * words.size {
+    has_pixel(words, :medium, x, y) == has_stored_pixel(bytes, start, :narrow, x, y)
+  } by {
+    pair_is_bytes(bytes, start + 4 * (y / 2))
+  }
+}
+
+// Whether the line has a pixel above row y in each of these columns.
+spec fn is_past(passed: u64, line: [u64], pitch: Pitch, y: Int) -> Bool {
+  opaque
+
+  every x in 0..64 {
+    if has_bit(passed, x) {
+      any above in 0..y { has_pixel(line, pitch, x, above) }
+    }
+  }
+}
+
+// The same, with a blank after that pixel.
+spec fn is_clear_of(cleared: u64, line: [u64], ink: [u64], pitch: Pitch, y: Int) -> Bool {
+  opaque
+
+  every x in 0..64 {
+    if has_bit(cleared, x) {
+      any gap in 0..y, above in 0..gap {
+        has_pixel(line, pitch, x, above) and not has_pixel(ink, pitch, x, gap)
+      }
+    }
+  }
+}
+
+proof fn passes_row(
+  ink: [u64],
+  line: [u64],
+  pitch: Pitch,
+  y: Pixel,
+  passed: u64,
+  cleared: u64,
+  black: u64,
+  white: u64,
+) {
+  require is_past(passed, line, pitch, y), is_clear_of(cleared, line, ink, pitch, y)
+  require every x in 0..64 { has_bit(black, x) == has_pixel(line, pitch, x, y) }
+  require every x in 0..64 { has_bit(white, x) != has_pixel(ink, pitch, x, y) }
+  claim is_past(passed | black, line, pitch, y + 1)
+  claim is_clear_of(cleared | (passed & white), line, ink, pitch, y + 1)
+}
+
+proof fn sides_have_ink(black: u64, x: Pixel) {
+  claim if has_bit(right_of(black), x) {
+    black.trailing_zeros() < x and has_bit(black, black.trailing_zeros())
+  } by bits
+
+  claim if has_bit(left_of(black), x) {
+    63 - black.leading_zeros() > x and has_bit(black, 63 - black.leading_zeros())
+  } by bits
+}
+
+proof fn finds_blank(
+  ink: [u64],
+  first: [u64],
+  second: [u64],
+  pitch: Pitch,
+  y: Pixel,
+  clear_of_first: u64,
+  clear_of_second: u64,
+  a: u64,
+  b: u64,
+  white: u64,
+) {
+  spec found = (clear_of_first & b)
+    | (clear_of_second & a)
+    | (white & ((right_of(a) & left_of(b)) | (right_of(b) & left_of(a))))
+
+  require found != 0
+  require is_clear_of(clear_of_first, first, ink, pitch, y),
+    is_clear_of(clear_of_second, second, ink, pitch, y)
+  require every x in 0..64 { has_bit(a, x) == has_pixel(first, pitch, x, y) }
+  require every x in 0..64 { has_bit(b, x) == has_pixel(second, pitch, x, y) }
+  require every x in 0..64 { has_bit(white, x) != has_pixel(ink, pitch, x, y) }
+
+  claim is_blank_between(ink, first, second, pitch)
+
+  x = Int(found.trailing_zeros())
+  prove has_bit(found, x)
+  sides_have_ink(a, x)
+  sides_have_ink(b, x)
+  if has_bit(clear_of_first, x) and has_bit(b, x) {
+    prove has_pixel(second, pitch, x, y)
+    prove is_blank_between(ink, first, second, pitch)
+  } else if has_bit(clear_of_second, x) and has_bit(a, x) {
+    prove has_pixel(first, pitch, x, y)
+    prove is_blank_between(ink, first, second, pitch)
+  } else {
+    prove not has_pixel(ink, pitch, x, y)
+    if has_bit(right_of(a), x) and has_bit(left_of(b), x) {
+      prove has_pixel(first, pitch, a.trailing_zeros(), y)
+        and has_pixel(second, pitch, 63 - b.leading_zeros(), y)
+    } else {
+      prove has_bit(right_of(b), x) and has_bit(left_of(a), x)
+      prove has_pixel(second, pitch, b.trailing_zeros(), y)
+        and has_pixel(first, pitch, 63 - a.leading_zeros(), y)
+    }
+  }
+}
