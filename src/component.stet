@@ -1,5 +1,7 @@
 // A component's strokes, and which of their lines are joined or separate. These relations are all
 // that a bitmap of it is judged by.
+part proofs/component
+
 import ./geometry { Point, Segment }
 
 // The points that the pen passes through. A single point is a dot.
@@ -23,14 +25,110 @@ pub type Component {
   pub readonly lines: List<Line>,
   // Stroke n has the lines in stroke_starts[n]..stroke_starts[n + 1].
   pub readonly stroke_starts: List<Size>,
-  // Every pair of lines is in one of these two.
   pub readonly joined: List<Pair>,
   pub readonly separate: List<Pair>,
   // The separate pairs that run beside each other.
   pub readonly parallel: List<Pair>,
 }
+  claim are_grouped(@lines, @stroke_starts)
+  claim every line in @lines { line.has_true_path() }
+  // Every pair of lines is listed as joined or separate, and a separate one may be parallel too.
+  claim every second in 0..@lines.size, first in 0..second {
+    if @lines[first].meets(@lines[second]) {
+      @joined.has(Pair { first, second })
+    } else {
+      @separate.has(Pair { first, second })
+        and (@parallel.has(Pair { first, second }) or not @lines[first].runs_beside(@lines[second]))
+    }
+  }
+  // No pair is listed wrongly.
+  claim every pair in @joined {
+    pair.first < pair.second < @lines.size and @lines[pair.first].meets(@lines[pair.second])
+  }
+  claim every pair in @separate {
+    pair.first < pair.second < @lines.size and not @lines[pair.first].meets(@lines[pair.second])
+  }
+  claim every pair in @parallel {
+    @separate.has(pair)
+      and pair.first < pair.second < @lines.size
+      and @lines[pair.first].runs_beside(@lines[pair.second])
+  }
+
+pub spec fn Line.meets(self, other: Line) -> Bool {
+  not @is_room and not other.is_room and have_joint(@segment, other.segment)
+}
+
+pub spec fn Line.runs_beside(self, other: Line) -> Bool {
+  not @is_room and not other.is_room and are_beside(@segment, other.segment)
+}
+
+spec fn have_joint(a: Segment, b: Segment) -> Bool {
+  opaque
+
+  a.joint(b) is not none
+}
+
+spec fn are_beside(a: Segment, b: Segment) -> Bool {
+  opaque
+
+  a.runs_beside(b)
+}
+
+// Whether its path goes from its start to its end, and stays in the rectangle between them.
+pub spec fn Line.has_true_path(self) -> Bool {
+  opaque
+
+  @path.size >= 2
+    and @path[0] == @segment.start
+    and @path[@path.size - 1] == @segment.end
+    and every point in @path { @segment.surrounds(point) }
+}
+
+// Whether the strokes take the lines in order, and each has at least one.
+pub spec fn are_grouped(lines: [Line], starts: [Size]) -> Bool {
+  starts.size > 0
+    and starts[0] == 0
+    and starts[starts.size - 1] == lines.size
+    and (every later in 0..starts.size, stroke in 0..later { starts[stroke] < starts[later] })
+    and every at, line in lines {
+      line.stroke + 1 < starts.size and starts[line.stroke] <= at < starts[line.stroke + 1]
+    }
+}
+
+// Whether these are all the lines of the strokes, and no others.
+pub spec fn are_lines_of(lines: [Line], starts: [Size], strokes: [Stroke]) -> Bool {
+  starts.size == strokes.size + 1
+    and (every stroke, points in strokes {
+      starts[stroke + 1] - starts[stroke] == max(points.size - 1, 1)
+    })
+    and every at, line in lines {
+      not line.is_room
+        and line.stroke < strokes.size
+        and is_piece_of(line.segment, strokes[line.stroke], at - starts[line.stroke])
+    }
+}
+
+// A dot's one piece starts and ends at its point.
+spec fn is_piece_of(segment: Segment, points: [Point], at: Int) -> Bool {
+  0 <= at < points.size
+    and segment.start == points[at]
+    and segment.end == points[min(at + 1, points.size - 1)]
+}
+
+pub spec fn Component.is_made_of(self, strokes: [Stroke]) -> Bool {
+  opaque
+
+  claim if result {
+    every line in @lines { not line.is_room }
+  }
+
+  are_lines_of(@lines, @stroke_starts, strokes)
+}
 
 pub fn segments(stroke: Stroke) -> List<Segment> {
+  claim result.size == max(stroke.size - 1, 1)
+  claim every at, segment in result { is_piece_of(segment, stroke, at) }
+
   List.filled_by(max(stroke.size - 1, 1), at => Segment {
     start: stroke[at],
     end: stroke[min(at + 1, stroke.size - 1)],
@@ -38,23 +136,38 @@ pub fn segments(stroke: Stroke) -> List<Segment> {
 }
 
 pub fn Component.new(strokes: [Stroke]) -> Component {
-  var lines = List<Line>(), stroke_starts: List<Size> = [0]
-  for stroke, points in strokes {
-    for segment in segments(points) {
-      lines.push(Line { stroke, segment, path: [segment.start, segment.end] })
+  claim result.is_made_of(strokes)
+
+  (straight, stroke_starts) = lines_of(strokes)
+  var lines = straight, joined = List<Pair>(), separate = List<Pair>()
+  spec unjoined = lines
+  for second in 0..lines.size {
+    invariant are_same_lines(lines, unjoined)
+    invariant every later in 0..second, first in 0..later {
+      is_listed(Pair { first, second: later }, joined, separate)
     }
 
-    stroke_starts.push(lines.size)
-  }
+    invariant are_all(joined, unjoined, true) and are_all(separate, unjoined, false)
 
-  var joined = List<Pair>(), separate = List<Pair>()
-  for second in 0..lines.size {
     for first in 0..second {
+      invariant are_same_lines(lines, unjoined)
+      invariant every later in 0..second, earlier in 0..later {
+        is_listed(Pair { first: earlier, second: later }, joined, separate)
+      }
+
+      invariant every earlier in 0..first {
+        is_listed(Pair { first: earlier, second }, joined, separate)
+      }
+
+      invariant are_all(joined, unjoined, true) and are_all(separate, unjoined, false)
+
       if lines[first].segment.joint(lines[second].segment) is some(joint) {
+        prove unjoined[first].meets(unjoined[second])
         lines[first].pass_through(joint)
         lines[second].pass_through(joint)
         joined.push(Pair { first, second })
       } else {
+        prove not unjoined[first].meets(unjoined[second])
         separate.push(Pair { first, second })
       }
     }
@@ -62,18 +175,40 @@ pub fn Component.new(strokes: [Stroke]) -> Component {
 
   parallel =
     separate.filter(pair => lines[pair.first].segment.runs_beside(lines[pair.second].segment))
+  prove every pair in separate {
+    parallel.has(pair) == lines[pair.first].runs_beside(lines[pair.second])
+  }
+
   Component { lines, stroke_starts, joined, separate, parallel }
+}
+
+// Returns the strokes' lines with no joints, and where each stroke's begin.
+fn lines_of(strokes: [Stroke]) -> (List<Line>, List<Size>) {
+  claim are_grouped(result.0, result.1) and are_lines_of(result.0, result.1, strokes)
+  claim every line in result.0 { line.has_true_path() }
+
+  var lines = List<Line>(), starts: List<Size> = [0]
+  for stroke, points in strokes {
+    invariant are_grouped(lines, starts) and are_lines_of(lines, starts, strokes[..stroke])
+    invariant every line in lines { line.has_true_path() }
+
+    lines.append(segments(points)
+      .map(segment => Line { stroke, segment, path: [segment.start, segment.end] }))
+    starts.push(lines.size)
+  }
+
+  (lines, starts)
 }
 
 // Returns this with a room, as one more stroke that's separate from all the others.
 pub fn Component.with_room(take self, room: Segment) -> Component {
-  for first in 0..@lines.size { @separate.push(Pair { first, second: @lines.size }) }
-  @lines.push(Line {
-    stroke: @stroke_count(),
-    segment: room,
-    path: [room.start, room.end],
-    is_room: true,
-  })
+  (stroke, second) = (@stroke_count(), @lines.size)
+  @separate.append(List.filled_by(second, first => Pair { first, second }))
+  prove every first in 0..second {
+    @separate[@separate.size - second + first] == Pair { first, second }
+  }
+
+  @lines.push(Line { stroke, segment: room, path: [room.start, room.end], is_room: true })
 
   @stroke_starts.push(@lines.size)
   self
@@ -82,6 +217,10 @@ pub fn Component.with_room(take self, room: Segment) -> Component {
 pub fn Component.stroke_count(self) -> Int { @stroke_starts.size - 1 }
 
 fn Line.pass_through(edit self, joint: Point) {
+  proved require @has_true_path() and @segment.surrounds(joint)
+  claim @has_true_path() and @path.has(joint)
+  claim self == Line { ..old self, path: @path }
+
   if @path.has(joint) { return }
   earlier =
     @path[1..@path.size - 1].count(point => @segment.progress(point) < @segment.progress(joint))

@@ -1,4 +1,5 @@
 // Exact geometry on the grid that components are drawn on. x runs right, and y runs down.
+part proofs/geometry
 
 pub const grid = 100
 
@@ -44,8 +45,12 @@ fn Segment.side(self, point: Point) -> Int {
 }
 
 // Whether the point is in the rectangle that the segment spans.
-fn Segment.surrounds(self, point: Point) -> Bool {
+pub fn Segment.surrounds(self, point: Point) -> Bool {
   @low(:across) <= point.x <= @high(:across) and @low(:down) <= point.y <= @high(:down)
+}
+
+spec fn Segment.passes_through(self, point: Point) -> Bool {
+  @surrounds(point) and @side(point) == 0
 }
 
 // Whether the point is less than one unit from the segment. A slanted segment passes through few
@@ -56,6 +61,13 @@ fn Segment.holds(self, point: Point) -> Bool {
 
 // Returns a grid point where the two segments meet, or none if they're separate.
 pub fn Segment.joint(self, other: Segment) -> Point? {
+  claim if result is some(point) { @surrounds(point) and other.surrounds(point) }
+
+  // Two that pass through the same grid point are never taken to be separate.
+  claim every point: Point {
+    if @passes_through(point) and other.passes_through(point) { result is not none }
+  }
+
   if other.holds(@start) { return @start }
   if other.holds(@end) { return @end }
   if @holds(other.start) { return other.start }
@@ -63,7 +75,30 @@ pub fn Segment.joint(self, other: Segment) -> Point? {
 
   before = other.side(@start)
   after = other.side(@end)
-  if before * after >= 0 or @side(other.start) * @side(other.end) >= 0 { return none }
+  if before * after >= 0 or @side(other.start) * @side(other.end) >= 0 {
+    prove every point: Point { not (@passes_through(point) and other.passes_through(point)) } by {
+      meeting_is_crossing(self, other, point)
+      meeting_is_crossing(other, self, point)
+    }
+
+    return none
+  }
+
+  proof crossing_is_on_both(self, other)
+  proof mean_is_between(@start.x, @end.x, after.abs(), before.abs())
+  proof mean_is_between(@start.y, @end.y, after.abs(), before.abs())
+  proof mean_is_between(
+    other.start.x,
+    other.end.x,
+    @side(other.end).abs(),
+    @side(other.start).abs(),
+  )
+  proof mean_is_between(
+    other.start.y,
+    other.end.y,
+    @side(other.end).abs(),
+    @side(other.start).abs(),
+  )
 
   // They cross, at the point that divides this segment as the distances of its ends do.
   whole = before.abs() + after.abs()
@@ -85,6 +120,13 @@ pub fn Segment.meets_rectangle(self, diagonal: Segment) -> Bool {
 
 // Whether the two are within 14 degrees of parallel, and run beside each other for some way.
 pub fn Segment.runs_beside(self, other: Segment) -> Bool {
+  // Two bars, or two uprights, do if they overlap along their length.
+  claim every axis in Axis.all {
+    if @extent(axis.other()) == 0 and other.extent(axis.other()) == 0 {
+      result == (max(@low(axis), other.low(axis)) < min(@high(axis), other.high(axis)))
+    }
+  }
+
   along = @dx() * other.dx() + @dy() * other.dy()
   askew = @dx() * other.dy() - @dy() * other.dx()
   4 * askew.abs() <= along.abs()
