@@ -482,6 +482,8 @@ pub inline fn Bitmap.only_if(self, is_kept: Bool) -> Bitmap<n> {
 }
 
 pub inline fn Bitmap.is_blank(self) -> Bool {
+  require n % 4 == 0
+
   claim every pitch in Pitch.all {
     if pitch.rows_in(n) <= max_size {
       result == every x in 0..max_size, y in 0..max_size { not @has(pitch, x, y) }

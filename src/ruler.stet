@@ -22,6 +22,11 @@ pub type Ruler {
   // These are sorted by `to`, so that one pass in either direction can satisfy them all.
   gaps: List<Gap>,
 }
+  claim are_in_order(@coordinates)
+
+pub spec fn are_in_order(coordinates: [u8]) -> Bool {
+  every later in 0..coordinates.size, at in 0..later { coordinates[at] < coordinates[later] }
+}
 
 // A vector, with a distance for each of 16 stops. A pixel is `grid` of its units, which makes each
 // stop's proportional place exact.
@@ -44,7 +49,13 @@ pub fn Ruler.new(used: [Coordinate]) -> Ruler {
   var words: [u64; 2] = [1, 1 << (grid - 64)], coordinates = List<u8>()
   for coordinate in used { words[coordinate / 64] |= u64(1) << (coordinate % 64) }
   for at in 0..2 {
+    invariant are_in_order(coordinates) and every each in coordinates { each < 64 * at }
+
     while words[at] != 0 {
+      invariant are_in_order(coordinates)
+        and every each in coordinates { each < 64 * at + words[at].trailing_zeros() }
+
+      prove (words[at] & (words[at] - 1)).trailing_zeros() > words[at].trailing_zeros() by bits
       coordinates.push(u8(64 * at + words[at].trailing_zeros()))
       words[at] &= words[at] - 1
     }
@@ -56,6 +67,8 @@ pub fn Ruler.new(used: [Coordinate]) -> Ruler {
 }
 
 pub fn Ruler.stop(self, coordinate: Coordinate) -> Stop {
+  claim @coordinates.get(result) == u8(coordinate)
+
   Stop(@coordinates.find(u8(coordinate)) else panic("every coordinate in use is a stop"))
 }
 
@@ -63,6 +76,8 @@ pub fn Ruler.stop(self, coordinate: Coordinate) -> Stop {
 pub fn Ruler.keep(edit self, a: Stop, b: Stop, pixels: u8) {
   // Any more, and the longest chain wouldn't fit in a Block.
   require pixels <= 2
+
+  claim @coordinates == old @coordinates
 
   if a == b { return }
   gap = Gap { from: min(a, b), to: max(a, b), pixels }

@@ -1,9 +1,12 @@
 // A component in terms of its stops, with the gaps that any drawing of it has to keep, and the
 // faults that one could have.
+part proofs/shape
+
 import ./bitmap { Pixel }
 import ./component { Component }
 import ./geometry { Axis, Coordinate, Point, Segment, grid }
-import ./ruler { Place, Ruler, Stop }
+import ./ruler { Place, Ruler, Stop, are_in_order }
+import ./sketch { Sketch, bends, is_gap_between, is_rising }
 
 // A stroke of one line that's no longer than this on either axis may shrink to a single pixel.
 const dot_length = 20
@@ -63,6 +66,63 @@ pub type Shape {
   pub readonly stretches: List<(u32, Piece)> = [],
   // This has every way in which a drawing could break the rules.
   pub readonly checklist: Checklist,
+  pub readonly design: ProofOnly<Component>,
+}
+
+// Whether its checklist draws every line of its design, and has every stroke and pair in it.
+pub spec fn Shape.is_faithful(self) -> Bool {
+  opaque
+
+  @lines.size == @design.lines.size
+    and @outline().has_steps_of(@design)
+    and lists_all(@checklist, @design)
+    and @outline().has_gaps_of(@checklist.parallel, @design)
+}
+
+// Whether the stops keep their order, in a box of this extent.
+pub spec fn Shape.is_snapped_in(self, snapping: Snapping, extent: Extent) -> Bool {
+  opaque
+
+  is_in_order(snapping.columns, @rulers[0].coordinates.size, extent.width)
+    and is_in_order(snapping.rows, @rulers[1].coordinates.size, extent.height)
+}
+
+pub spec fn is_in_order(places: [Place], stops: Int, pixels: Int) -> Bool {
+  0 < pixels <= bitmap.max_size
+    and stops <= places.size
+    and every later in 0..stops, at in 0..later + 1 { places[at] <= places[later] < pixels }
+}
+
+// Returns its design, as this snapping draws it.
+pub spec fn Shape.sketch(self, snapping: Snapping) -> Sketch {
+  opaque
+
+  claim result.design == @design
+
+  Sketch {
+    design: @design,
+    columns: by_coordinate(@rulers[0].coordinates, snapping.columns),
+    rows: by_coordinate(@rulers[1].coordinates, snapping.rows),
+  }
+}
+
+// A coordinate that isn't a stop goes with the next that is, and no line uses it.
+spec fn by_coordinate(coordinates: [u8], places: [Place]) -> [Int] {
+  range_list(0, grid + 1).map(coordinate => place_of(coordinates, places, coordinate))
+}
+
+spec fn place_of(coordinates: [u8], places: [Place], coordinate: Int) -> Int {
+  opaque
+
+  Int(places.get(min(stops_before(coordinates, coordinate), coordinates.size - 1)) else 0)
+}
+
+spec fn stops_before(coordinates: [u8], coordinate: Int) -> Int {
+  opaque
+
+  claim 0 <= result <= coordinates.size
+
+  coordinates.count(each => each < coordinate)
 }
 
 pub fn Extent.along(self, axis: Axis) -> Int {
@@ -82,19 +142,46 @@ pub fn Piece.low(self, axis: Axis) -> Stop { min(@on(axis)[0], @on(axis)[1]) }
 pub fn Piece.high(self, axis: Axis) -> Stop { max(@on(axis)[0], @on(axis)[1]) }
 
 pub fn Shape.new(design: Component) -> Shape {
+  claim result.design == design and result.is_faithful()
+
   var points = List<Point>()
   for line in design.lines { points.extend(line.path) }
   var shape = Shape {
     rulers: [Ruler(points.map(point => point.x)), Ruler(points.map(point => point.y))],
-    checklist: Checklist {
-      strokes: List.filled_by(design.stroke_count(), at => Stroke {
-        start: u32(design.stroke_starts[at]),
-        end: u32(design.stroke_starts[at + 1]),
-      }),
-      joined: design.joined.map(pair => narrowed(pair)),
-      separate: design.separate.map(pair => narrowed(pair)),
-    },
+    checklist: checklist_of(design),
+    design: proof_only(design),
   }
+
+  for at, line in design.lines {
+    invariant shape.design == design and shape.lines.size == at
+    invariant shape.outline().has_steps_of(design) and lists_all(shape.checklist, design)
+
+    shape.add_line(line)
+  }
+
+  shape.keep_gaps(design)
+  parallel = design.parallel.map(pair => shape.parallel(narrowed(pair)))
+  prove shape.outline().has_gaps_of(parallel, design)
+  shape.checklist.parallel = parallel
+  shape
+}
+
+// This has no steps or parallel pairs yet.
+fn checklist_of(design: Component) -> Checklist {
+  claim lists_all(result, design) and result.steps.is_empty()
+
+  Checklist {
+    strokes: List.filled_by(design.stroke_count(), at => Stroke {
+      start: u32(design.stroke_starts[at]),
+      end: u32(design.stroke_starts[at + 1]),
+    }),
+    joined: design.joined.map(pair => narrowed(pair)),
+    separate: design.separate.map(pair => narrowed(pair)),
+  }
+}
+
+fn Shape.keep_gaps(edit self, design: Component) {
+  claim @differs_only_in_gaps(old self)
 
   var is_joined = List.filled(design.lines.size, false)
   for pair in design.joined {
@@ -102,20 +189,30 @@ pub fn Shape.new(design: Component) -> Shape {
   }
 
   for at, line in design.lines {
-    shape.add_line(line)
-    if not line.is_room and not is_dot(line, design) { shape.keep_outline(line, is_joined[at]) }
+    invariant @differs_only_in_gaps(old self)
+
+    if not line.is_room and not is_dot(line, design) { @keep_outline(line, is_joined[at]) }
   }
 
   for pair in design.separate {
-    shape.keep_apart(design.lines[pair.first], design.lines[pair.second])
-  }
+    invariant @differs_only_in_gaps(old self)
 
-  shape.checklist.parallel = design.parallel.map(pair => shape.parallel(narrowed(pair)))
-  shape
+    @keep_apart(design.lines[pair.first], design.lines[pair.second])
+  }
 }
 
 fn Shape.parallel(self, pair: Pair) -> Parallel {
+  claim result.pair == pair
+  claim if @lines.size == @design.lines.size and @outline().has_steps_of(@design) {
+    @outline().has_gap_of(result, @design)
+  }
+
   (a, b) = (@lines[pair.first].ends, @lines[pair.second].ends)
+  proof if @lines.size == @design.lines.size and @outline().has_steps_of(@design) {
+    prove @outline().has_line_of(@design, pair.first)
+      and @outline().has_line_of(@design, pair.second)
+  }
+
   (x0, x1) = (max(a.low(:across), b.low(:across)), min(a.high(:across), b.high(:across)))
   (y0, y1) = (max(a.low(:down), b.low(:down)), min(a.high(:down), b.high(:down)))
   facing: Axis? = if x1 < x0 and y0 <= y1 {
@@ -151,8 +248,22 @@ fn narrowed(pair: component.Pair) -> Pair {
 }
 
 fn Shape.add_line(edit self, line: component.Line) {
+  proved require @lines.size < @design.lines.size and line == @design.lines[@lines.size]
+  proved require @outline().has_steps_of(@design) and lists_all(@checklist, @design)
+  claim @design == old @design and @lines.size == old @lines.size + 1
+  claim @outline().has_steps_of(@design) and lists_all(@checklist, @design)
+
+  spec before = @outline()
+  prove line.has_true_path()
   (stroke, number, start) = (u32(line.stroke), u32(@lines.size), u32(@checklist.steps.size))
   for at in 1..line.path.size {
+    invariant @checklist.steps.size == start + if line.segment.is_slanted() { at - 1 } else { 0 }
+    invariant @checklist.steps[..start] == before.steps
+    invariant every k in start..@checklist.steps.size {
+      before.is_step(@checklist.steps[k], number, line.path[k - start], line.path[k - start + 1])
+        and @checklist.steps[k].begins == :nothing
+    }
+
     piece = @piece(line.path[at - 1], line.path[at])
     @stretches.push((number, piece))
     if line.segment.is_slanted() {
@@ -176,9 +287,13 @@ fn Shape.add_line(edit self, line: component.Line) {
   }
 
   @lines.push(Line { ends, stroke, start, end: u32(@checklist.steps.size), is_room: line.is_room })
+  prove @outline().has_line_of(@design, number)
+  proof adds_line(before, @outline(), @design)
 }
 
 fn Shape.piece(self, from: Point, to: Point) -> Piece {
+  claim @outline().is_piece(result, from, to)
+
   [across, down] = @rulers
   Piece {
     x0: across.stop(from.x),
@@ -207,8 +322,12 @@ fn is_dot(line: component.Line, design: Component) -> Bool {
 // A line keeps some length, a slanted one stays slanted, and an end that goes past a joint still
 // does. That last is all that tells 土 from 工.
 fn Shape.keep_outline(edit self, line: component.Line, is_joined: Bool) {
+  claim @differs_only_in_gaps(old self)
+
   segment = line.segment
   for axis in Axis.all {
+    invariant @differs_only_in_gaps(old self)
+
     is_sweep = is_joined and segment.is_slanted() and segment.extent(axis) >= sweep_length
     @keep(axis, segment.low(axis), segment.high(axis), if is_sweep { 2 } else { 1 })
   }
@@ -219,6 +338,8 @@ fn Shape.keep_outline(edit self, line: component.Line, is_joined: Bool) {
 }
 
 fn Shape.keep(edit self, axis: Axis, a: Coordinate, b: Coordinate, pixels: u8) {
+  claim @differs_only_in_gaps(old self)
+
   edit along = @rulers[Int(axis)]
   along.keep(along.stop(a), along.stop(b), pixels)
 }
@@ -226,6 +347,8 @@ fn Shape.keep(edit self, axis: Axis, a: Coordinate, b: Coordinate, pixels: u8) {
 // Adds the gap between two separate lines, if there's no choice about it. The search settles
 // the other pairs, where the best way to part them depends on the room that there is.
 fn Shape.keep_apart(edit self, first: component.Line, second: component.Line) {
+  claim @differs_only_in_gaps(old self)
+
   (a, b) = (first.segment, second.segment)
   (axis, gap) = match (clearance(a, b, :across), clearance(a, b, :down)) {
     (some(gap), none) => (Axis.across, gap)

@@ -387,3 +387,36 @@ proof fn finds_blank(
     }
   }
 }
+
+// Returns a column at which a line has a pixel in row y.
+pub spec fn column_in_row(x0: Int, y0: Int, x1: Int, y1: Int, y: Int) -> Int {
+  opaque
+
+  claim if is_between(y, y0, y1) { is_on_line(x0, y0, x1, y1, result, y) }
+
+  if not is_between(y, y0, y1) { return x0 }
+  along = nearest_column((x1 - x0).abs(), (y1 - y0).abs(), (y - y0).abs())
+  if x0 <= x1 { x0 + along } else { x0 - along }
+}
+
+spec fn nearest_column(width: Int, height: Int, y: Int) -> Int {
+  opaque
+
+  require width >= 0, 0 <= y <= height
+  claim 0 <= result <= width and is_nearest(width, height, result, y)
+
+  if height == 0 { 0 } else { (2 * y * width + height) / (2 * height) }
+}
+
+pub proof fn line_turns(x0: Int, y0: Int, x1: Int, y1: Int, x: Int, y: Int) {
+  claim is_on_line(x0, y0, x1, y1, x, y) == is_on_line(y0, x0, y1, x1, y, x)
+
+  if is_between(x, x0, x1) and is_between(y, y0, y1) {
+    nearest_turns((x1 - x0).abs(), (y1 - y0).abs(), (x - x0).abs(), (y - y0).abs())
+  }
+}
+
+proof fn nearest_turns(width: Int, height: Int, x: Int, y: Int) {
+  require 0 <= x <= width, 0 <= y <= height
+  claim is_nearest(width, height, x, y) == is_nearest(height, width, y, x)
+}

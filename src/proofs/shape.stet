@@ -1,0 +1,186 @@
+// How a shape's checklist stands for its design.
+part of shape
+
+// The part of a shape that says what's drawn: the coordinates of its stops, its lines and its
+// steps.
+pub spec data Outline { across: List<u8>, down: List<u8>, lines: List<Line>, steps: List<Step> }
+
+pub spec fn Shape.outline(self) -> Outline {
+  Outline {
+    across: @rulers[0].coordinates,
+    down: @rulers[1].coordinates,
+    lines: @lines,
+    steps: @checklist.steps,
+  }
+}
+
+spec fn Shape.differs_only_in_gaps(self, other: Shape) -> Bool {
+  @rulers[0].coordinates == other.rulers[0].coordinates
+    and @rulers[1].coordinates == other.rulers[1].coordinates
+    and @lines == other.lines
+    and @checklist == other.checklist
+    and @design == other.design
+}
+
+pub spec fn Outline.is_piece(self, piece: Piece, from: Point, to: Point) -> Bool {
+  is_stop(@across, piece.x0, from.x)
+    and is_stop(@down, piece.y0, from.y)
+    and is_stop(@across, piece.x1, to.x)
+    and is_stop(@down, piece.y1, to.y)
+}
+
+spec fn is_stop(coordinates: [u8], stop: Int, coordinate: Int) -> Bool {
+  0 <= stop < coordinates.size and coordinates[stop] == coordinate
+}
+
+pub spec fn Outline.is_step(self, step: Step, line: Int, from: Point, to: Point) -> Bool {
+  step.line == line and @is_piece(step.piece, from, to)
+}
+
+pub spec fn beginning_of(design: Component, number: Int) -> Beginning {
+  line = design.lines.get(number) else return :nothing
+  if line.is_room {
+    :room
+  } else if design.stroke_starts.get(line.stroke) is some(start) and start == number {
+    :stroke
+  } else {
+    :line
+  }
+}
+
+// Whether a line's steps follow those of the line before, and go from each of its bends to the
+// next.
+pub spec fn Outline.has_line_of(self, design: Component, number: Int) -> Bool {
+  opaque
+
+  if not (0 <= number < min(@lines.size, design.lines.size)) { return false }
+  (line, drawn) = (@lines[number], design.lines[number])
+  points = bends(drawn)
+  line.start == (if number == 0 { 0 } else { @lines[number - 1].end })
+    and line.start < line.end <= @steps.size
+    and line.end - line.start == points.size - 1
+    and @is_piece(line.ends, drawn.segment.start, drawn.segment.end)
+    and every at in line.start..line.end {
+      @is_step(@steps[at], number, points[at - line.start], points[at - line.start + 1])
+        and @steps[at].begins
+          == if at == line.start { beginning_of(design, number) } else { :nothing }
+    }
+}
+
+pub spec fn Outline.has_steps_of(self, design: Component) -> Bool {
+  opaque
+
+  @steps.size == (if @lines.size == 0 { 0 } else { @lines[@lines.size - 1].end })
+    and every number in 0..@lines.size { @has_line_of(design, number) }
+}
+
+proof fn adds_line(before: Outline, after: Outline, design: Component) {
+  require before.has_steps_of(design), after.across == before.across, after.down == before.down
+  require after.lines.size == before.lines.size + 1,
+    after.lines[..before.lines.size] == before.lines
+  require after.steps.size >= before.steps.size, after.steps[..before.steps.size] == before.steps
+  require after.has_line_of(design, before.lines.size),
+    after.lines[before.lines.size].end == after.steps.size
+  claim after.has_steps_of(design)
+
+  prove every number in 0..before.lines.size { after.has_line_of(design, number) } by {
+    prove before.has_line_of(design, number)
+  }
+}
+
+pub spec fn lists_all(checklist: Checklist, design: Component) -> Bool {
+  are_strokes(checklist.strokes, design.stroke_starts)
+    and are_pairs(checklist.joined, design.joined)
+    and are_pairs(checklist.separate, design.separate)
+}
+
+pub spec fn are_strokes(strokes: [Stroke], starts: [Size]) -> Bool {
+  strokes.size == starts.size - 1
+    and every at, stroke in strokes { stroke.start == starts[at] and stroke.end == starts[at + 1] }
+}
+
+pub spec fn are_pairs(pairs: [Pair], listed: [component.Pair]) -> Bool {
+  pairs.size == listed.size and every at, pair in pairs { is_pair(pair, listed[at]) }
+}
+
+pub spec fn is_pair(pair: Pair, listed: component.Pair) -> Bool {
+  pair.first == listed.first and pair.second == listed.second
+}
+
+pub spec fn Outline.has_gaps_of(self, all: [Parallel], design: Component) -> Bool {
+  all.size == design.parallel.size and every at, parallel in all {
+    is_pair(parallel.pair, design.parallel[at]) and @has_gap_of(parallel, design)
+  }
+}
+
+pub spec fn Outline.has_gap_of(self, parallel: Parallel, design: Component) -> Bool {
+  opaque
+
+  Pair { first, second } = parallel.pair
+  if max(first, second) >= design.lines.size { return false }
+  axis = parallel.facing else return true
+  gap = gap_between(design.lines[first].segment, design.lines[second].segment)
+  @is_piece(parallel.between, gap.start, gap.end)
+    and is_gap_between(gap, design.lines[first].segment, design.lines[second].segment, axis)
+}
+
+pub spec fn gap_between(a: Segment, b: Segment) -> Segment {
+  (x0, x1) = (max(a.low(:across), b.low(:across)), min(a.high(:across), b.high(:across)))
+  (y0, y1) = (max(a.low(:down), b.low(:down)), min(a.high(:down), b.high(:down)))
+  Segment {
+    start: Point { x: min(x0, x1), y: min(y0, y1) },
+    end: Point { x: max(x0, x1), y: max(y0, y1) },
+  }
+}
+
+proof fn counts_stops(coordinates: [u8], stop: Int) {
+  require are_in_order(coordinates), 0 <= stop < coordinates.size
+  claim stops_before(coordinates, coordinates[stop]) == stop
+
+  prove coordinates[..stop].count(each => each < coordinates[stop]) == stop
+  prove coordinates[stop..].count(each => each < coordinates[stop]) == 0
+}
+
+proof fn places_rise(coordinates: [u8], places: [Place], pixels: Int) {
+  require is_in_order(places, coordinates.size, pixels)
+  claim is_rising(by_coordinate(coordinates, places), pixels)
+
+  prove every at in 0..grid + 1 { 0 <= place_of(coordinates, places, at) < pixels }
+  prove every later in 0..grid + 1, at in 0..later {
+    place_of(coordinates, places, at) <= place_of(coordinates, places, later)
+  } by {
+    prove stops_before(coordinates, at) <= stops_before(coordinates, later)
+  }
+}
+
+pub proof fn sketch_is_in_box(shape: Shape, snapping: Snapping, extent: Extent) {
+  require shape.is_snapped_in(snapping, extent)
+  claim shape.sketch(snapping).is_in_box(extent.width, extent.height)
+
+  places_rise(shape.rulers[0].coordinates, snapping.columns, extent.width)
+  places_rise(shape.rulers[1].coordinates, snapping.rows, extent.height)
+}
+
+// A piece's stops are placed where the sketch has its points.
+pub proof fn piece_is_placed(
+  shape: Shape,
+  snapping: Snapping,
+  extent: Extent,
+  piece: Piece,
+  from: Point,
+  to: Point,
+) {
+  require shape.is_snapped_in(snapping, extent), shape.outline().is_piece(piece, from, to)
+
+  spec drawn = shape.sketch(snapping)
+  claim snapping.columns[piece.x0] == drawn.column(from.x)
+    and snapping.columns[piece.x1] == drawn.column(to.x)
+  claim snapping.rows[piece.y0] == drawn.row(from.y) and snapping.rows[piece.y1] == drawn.row(to.y)
+  claim max(snapping.columns[piece.x0], snapping.columns[piece.x1]) < extent.width
+  claim max(snapping.rows[piece.y0], snapping.rows[piece.y1]) < extent.height
+
+  counts_stops(shape.rulers[0].coordinates, piece.x0)
+  counts_stops(shape.rulers[0].coordinates, piece.x1)
+  counts_stops(shape.rulers[1].coordinates, piece.y0)
+  counts_stops(shape.rulers[1].coordinates, piece.y1)
+}
