@@ -451,6 +451,24 @@ fn trace_line(x0: Pixel, y0: Pixel, x1: Pixel, y1: Pixel, edit traced: [u64]) {
   }
 }
 
+pub inline fn Bitmap.store(self, edit bytes: [u8; max_bytes]) {
+  claim every pitch in Pitch.all, x in 0..pitch.bits, y in 0..pitch.rows_in(n) {
+    has_stored_pixel(bytes, 0, pitch, x, y) == @has(pitch, x, y)
+  }
+
+  for k in 0..n {
+    invariant every done in 0..k { bytes.load_le64(8 * done) == @words[done] }
+
+    bytes.store_le64(8 * k, @words[k])
+  }
+
+  prove every pitch in Pitch.all, x in 0..pitch.bits, y in 0..pitch.rows_in(n) {
+    has_stored_pixel(bytes, 0, pitch, x, y) == @has(pitch, x, y)
+  } by {
+    words_are_bytes(@words, bytes, 0, pitch)
+  }
+}
+
 pub inline fn Bitmap.union(self, other: Bitmap<n>) -> Bitmap<n> {
   claim every pitch in Pitch.all, x in 0..max_size, y in 0..max_size {
     result.has(pitch, x, y) == (@has(pitch, x, y) or other.has(pitch, x, y))
@@ -522,12 +540,18 @@ pub inline fn Bitmap.overlaps(self, other: Bitmap<n>) -> Bool {
 
 // Returns the pixels that are on or next to these, even if only at a corner.
 pub inline fn Bitmap.halo(self, pitch: Pitch) -> Bitmap<n> {
-  claim every x in 0..pitch.bits, y in 0..pitch.rows_in(n) {
-    result.has(pitch, x, y)
-      == any near_x in x - 1..x + 2, near_y in y - 1..y + 2 { @has(pitch, near_x, near_y) }
-  }
+  claim result.is_halo_of(self, pitch)
 
   @widened(pitch).heightened(pitch)
+}
+
+pub spec fn Bitmap.is_halo_of(self, other: Bitmap<n>, pitch: Pitch) -> Bool {
+  opaque
+
+  every x in 0..pitch.bits, y in 0..pitch.rows_in(n) {
+    @has(pitch, x, y)
+      == any near_x in x - 1..x + 2, near_y in y - 1..y + 2 { other.has(pitch, near_x, near_y) }
+  }
 }
 
 inline fn Bitmap.widened(self, pitch: Pitch) -> Bitmap<n> {

@@ -118,11 +118,13 @@ spec fn is_piece_of(segment: Segment, points: [Point], at: Int) -> Bool {
 pub spec fn Component.is_made_of(self, strokes: [Stroke]) -> Bool {
   opaque
 
-  claim if result {
-    every line in @lines { not line.is_room }
-  }
+  claim if result { @has_no_room() }
 
   are_lines_of(@lines, @stroke_starts, strokes)
+}
+
+pub spec fn Component.has_no_room(self) -> Bool {
+  every line in @lines { not line.is_room }
 }
 
 pub fn segments(stroke: Stroke) -> List<Segment> {

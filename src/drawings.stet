@@ -1,10 +1,10 @@
 // All the ways that one part is drawn. Adding a drawing inspects it, and moving it changes none of
 // its faults, so one inspection serves every glyph that it goes into.
-import ./bitmap { Bitmap, Pitch, margin, max_bytes }
+import ./bitmap { Bitmap, Pitch, margin, max_bytes, max_size }
 import ./geometry { grid }
 import ./inspect { Inspector }
 import ./ruler { Place }
-import ./shape { Extent, Fault, Pair, Piece, Shape, Snapping, Step }
+import ./shape { Extent, Fault, Pair, Piece, Shape, Snapping, Step, is_in_order }
 import ./snap { Fit }
 
 // Where a drawing begins among the bytes of its part's.
@@ -40,7 +40,11 @@ pub type Drawings {
   pub readonly steps: List<Step>,
   stops_across: u8,
   stops_down: u8,
+  pub readonly shape: ProofOnly<Shape>,
 }
+  claim @shape.is_faithful() and @shape.design.has_no_room()
+  claim @stops_across == @shape.rulers[0].coordinates.size
+  claim @stops_down == @shape.rulers[1].coordinates.size
 
 // What adding a drawing needs. It's meant to be reused.
 pub type Scratch { inspector: Inspector = Inspector(), rows: [u8; max_bytes] = [0; max_bytes] }
@@ -48,11 +52,15 @@ pub type Scratch { inspector: Inspector = Inspector(), rows: [u8; max_bytes] = [
 pub fn Scratch.new() -> Scratch { Scratch {} }
 
 pub fn Drawings.new(shape: Shape) -> Drawings {
+  proved require shape.is_faithful() and shape.design.has_no_room()
+  claim result.shape == shape
+
   Drawings {
     bytes: List.filled(2 * margin, u8(0)),
     stops_across: u8(shape.rulers[0].coordinates.size),
     stops_down: u8(shape.rulers[1].coordinates.size),
     steps: shape.checklist.steps,
+    shape: proof_only(shape),
   }
 }
 
@@ -74,7 +82,6 @@ pub fn Drawings.shrink(edit self) { @bytes.shrink_to_fit() }
 
 pub fn Drawings.next_id(self) -> DrawingId { u32(@bytes.size - margin) }
 
-// The shape has to be the one that this was made for.
 pub simd fn Drawings.add(
   edit self,
   shape: Shape,
@@ -82,6 +89,10 @@ pub simd fn Drawings.add(
   extent: Extent,
   edit scratch: Scratch,
 ) -> DrawingId {
+  proved require shape == @shape
+
+  check_places(fit.columns[..@stops_across], extent.width)
+  check_places(fit.rows[..@stops_down], extent.height)
   snapping = Snapping { columns: fit.columns, rows: fit.rows }
   worst = scratch.inspector.inspect(shape, snapping, extent, edit scratch.rows)
 
@@ -101,8 +112,8 @@ pub simd fn Drawings.add(
   }
 
   columns_at = places_start(stored)
-  store_places(fit.columns[..@stops_across], extent.width, edit stored[columns_at..])
-  store_places(fit.rows[..@stops_down], extent.height, edit stored[columns_at + @stops_across..])
+  store_places(fit.columns[..@stops_across], edit stored[columns_at..])
+  store_places(fit.rows[..@stops_down], edit stored[columns_at + @stops_across..])
   id
 }
 
@@ -161,17 +172,29 @@ inline fn places_start(stored: [u8]) -> Int {
     + if is_fault(stored[0]) { strokes_size + rows_size(stored) } else { 0 }
 }
 
-inline fn store_places(places: [Place], pixels: Int, edit stored: [u8]) {
-  require places.size <= stored.size
+// The search isn't proved, so this checks all that an inspection takes for granted of it.
+inline fn check_places(places: [Place], pixels: Int) {
+  require 0 < pixels <= max_size
+
+  claim is_in_order(places, places.size, pixels)
 
   var next = pixels - 1
   for stop, place in reverse places {
+    invariant next < pixels and every later in stop..places.size { next <= places[later] < pixels }
+    invariant every later in stop..places.size, at in stop..later { places[at] <= places[later] }
+
     if place > next {
       panic("a stop was placed out of order, or outside its part's box")
     }
 
-    (stored[stop], next) = (place, Int(place))
+    next = Int(place)
   }
+}
+
+inline fn store_places(places: [Place], edit stored: [u8]) {
+  require places.size <= stored.size
+
+  for stop, place in places { stored[stop] = place }
 }
 
 // A drawing is read through a window as large as the glyph, which begins `top` rows above it.

@@ -35,6 +35,7 @@ pub type Fitting {
   pub readonly needs: List<Extent>,
   outer: Box<Outer>?,
 }
+  claim @drawings.shape == @shape
 
 // What's been worked out about a part with its room, by what's in the room.
 data Outer {

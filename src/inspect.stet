@@ -1,7 +1,14 @@
 // Judges a drawn component by its pixels alone. The code that places strokes only proposes a
 // drawing, and this decides whether it keeps the rules.
-import ./bitmap { Bitmap, Pitch }
-import ./shape { Checklist, Extent, Pair, Parallel, Piece, Shape, Snapping, Step, Stroke }
+part proofs/inspect
+
+import ./bitmap { Bitmap, Pitch, has_pixel, has_stored_pixel, max_size }
+import ./sketch { Sketch, bends, blank_in_gap, stays_in_box }
+import ./geometry { Axis }
+import ./shape {
+  Checklist, Extent, Pair, Parallel, Piece, Shape, Snapping, Step, Stroke, are_strokes,
+  beginning_of, piece_is_placed, sketch_is_in_box, Beginning, gap_between, is_pair,
+}
 
 // How many faults a drawing has, and the number of the one to mend first, if it has any.
 pub data Findings { count: u32, to_mend: u32 }
@@ -20,6 +27,20 @@ data Drawn<n> { ink: Bitmap<n>, overdrawn: Bitmap<n> }
 
 pub fn Inspector.new() -> Inspector { Inspector {} }
 
+// Whether this is a whole part, with no room, and its stops are in order within the extent.
+pub spec fn can_inspect(shape: Shape, snapping: Snapping, extent: Extent) -> Bool {
+  shape.is_faithful() and shape.design.has_no_room() and shape.is_snapped_in(snapping, extent)
+}
+
+// Whether the rows from `start` on have all the pixels of the sketch's lines, and no others.
+pub spec fn are_rows_of(bytes: [u8], start: Int, sketch: Sketch, extent: Extent) -> Bool {
+  opaque
+
+  every x in 0..max_size, y in 0..extent.height {
+    has_stored_pixel(bytes, start, bitmap.pitch_for(extent.width), x, y) == sketch.has_ink(x, y)
+  }
+}
+
 // Draws the whole shape into `rows`, at the pitch for its width, and returns the number of its
 // worst fault.
 pub fn Inspector.inspect(
@@ -29,14 +50,22 @@ pub fn Inspector.inspect(
   extent: Extent,
   edit rows: [u8; bitmap.max_bytes],
 ) -> u32? {
+  proved require can_inspect(shape, snapping, extent)
+  claim are_rows_of(rows, 0, shape.sketch(snapping), extent)
+  claim if result is none { shape.sketch(snapping).is_faultless() }
+
   match (bitmap.pitch_for(extent.width), extent.height) {
-    (:narrow, 0..=16) => worst_fault<4, 16>(shape, snapping, edit @of_4, edit rows)
-    (:narrow, 17..=32) => worst_fault<8, 16>(shape, snapping, edit @of_8, edit rows)
-    (:narrow, _) => worst_fault<16, 16>(shape, snapping, edit @of_16, edit rows)
-    (:medium, 0..=16) => worst_fault<8, 32>(shape, snapping, edit @of_8, edit rows)
-    (:medium, 17..=32) => worst_fault<16, 32>(shape, snapping, edit @of_16, edit rows)
-    (:medium, _) => worst_fault<32, 32>(shape, snapping, edit @of_32, edit rows)
-    (:wide, _) => worst_fault<64, 64>(shape, snapping, edit @of_64, edit rows)
+    (:narrow, 0..=16) =>
+      worst_fault<4, 16>(shape, snapping, proof_only(extent), edit @of_4, edit rows)
+    (:narrow, 17..=32) =>
+      worst_fault<8, 16>(shape, snapping, proof_only(extent), edit @of_8, edit rows)
+    (:narrow, _) => worst_fault<16, 16>(shape, snapping, proof_only(extent), edit @of_16, edit rows)
+    (:medium, 0..=16) =>
+      worst_fault<8, 32>(shape, snapping, proof_only(extent), edit @of_8, edit rows)
+    (:medium, 17..=32) =>
+      worst_fault<16, 32>(shape, snapping, proof_only(extent), edit @of_16, edit rows)
+    (:medium, _) => worst_fault<32, 32>(shape, snapping, proof_only(extent), edit @of_32, edit rows)
+    (:wide, _) => worst_fault<64, 64>(shape, snapping, proof_only(extent), edit @of_64, edit rows)
   }
 }
 
@@ -49,50 +78,131 @@ pub inline fn Inspector.survey(
   extent: Extent,
 ) -> Findings {
   match (bitmap.pitch_for(extent.width), extent.height) {
-    (:narrow, 0..=16) => count_faults<4, 16>(shape, doubts, snapping, edit @of_4)
-    (:narrow, 17..=32) => count_faults<8, 16>(shape, doubts, snapping, edit @of_8)
-    (:narrow, _) => count_faults<16, 16>(shape, doubts, snapping, edit @of_16)
-    (:medium, 0..=16) => count_faults<8, 32>(shape, doubts, snapping, edit @of_8)
-    (:medium, 17..=32) => count_faults<16, 32>(shape, doubts, snapping, edit @of_16)
-    (:medium, _) => count_faults<32, 32>(shape, doubts, snapping, edit @of_32)
-    (:wide, _) => count_faults<64, 64>(shape, doubts, snapping, edit @of_64)
+    (:narrow, 0..=16) =>
+      count_faults<4, 16>(shape, doubts, snapping, proof_only(extent), edit @of_4)
+    (:narrow, 17..=32) =>
+      count_faults<8, 16>(shape, doubts, snapping, proof_only(extent), edit @of_8)
+    (:narrow, _) => count_faults<16, 16>(shape, doubts, snapping, proof_only(extent), edit @of_16)
+    (:medium, 0..=16) =>
+      count_faults<8, 32>(shape, doubts, snapping, proof_only(extent), edit @of_8)
+    (:medium, 17..=32) =>
+      count_faults<16, 32>(shape, doubts, snapping, proof_only(extent), edit @of_16)
+    (:medium, _) => count_faults<32, 32>(shape, doubts, snapping, proof_only(extent), edit @of_32)
+    (:wide, _) => count_faults<64, 64>(shape, doubts, snapping, proof_only(extent), edit @of_64)
   }
 }
 
 simd fn worst_fault<n, width>(
   shape: Shape,
   snapping: Snapping,
+  extent: ProofOnly<Extent>,
   edit inks: List<Bitmap<n>>,
   edit rows: [u8; bitmap.max_bytes],
 ) -> u32? {
+  spec sketch = shape.sketch(snapping)
+  proved require can_draw(shape, snapping, extent, bitmap.pitch_for(width), n)
+  proved require bitmap.pitch_for(width) == bitmap.pitch_for(extent.width)
+  claim are_rows_of(rows, 0, sketch, extent)
+  claim if result is none { sketch.is_faultless() }
+
   pitch = bitmap.pitch_for(width)
   checklist = shape.checklist
   if inks.size < shape.lines.size { inks.grow_to(shape.lines.size, bitmap.blank<n>()) }
-  Drawn { ink, overdrawn } = draw<n>(checklist.steps, snapping, pitch, edit inks)
-  for k in 0..n { rows.store_le64(8 * k, ink.words[k]) }
+  Drawn { ink, overdrawn } =
+    draw<n>(checklist.steps, snapping, pitch, edit inks, proof_only(shape), extent)
+  ink.store(edit rows)
+  proof rows_are_stored(rows, ink.words, sketch, extent, n)
+  proof lists_its_design(shape, sketch)
 
-  for at, stroke in checklist.strokes {
-    if is_hidden<n>(stroke, inks, overdrawn) { return u32(at) }
+  if first_hidden<n>(checklist.strokes, inks, overdrawn, proof_only(sketch), proof_only(pitch))
+      is some(at) {
+    return u32(at)
   }
 
-  for at, pair in checklist.joined {
-    if not inks[pair.first].overlaps(inks[pair.second]) { return u32(checklist.strokes.size + at) }
+  if first_parted<n>(checklist.joined, inks, proof_only(sketch), proof_only(pitch)) is some(at) {
+    return u32(checklist.strokes.size + at)
   }
+
+  if first_touching<n>(checklist.separate, inks, proof_only(sketch), pitch) is some(at) {
+    return u32(checklist.first_separate() + at)
+  }
+
+  for at, parallel in checklist.parallel {
+    invariant every done in checklist.parallel[..at] { keeps_blank(sketch, done.pair) }
+
+    if is_filled_in<n>(parallel, shape, snapping, pitch, inks, ink, extent) {
+      return u32(checklist.first_parallel() + at)
+    }
+  }
+
+  proof passes_checklist(shape, sketch)
+  none
+}
+
+inline fn first_hidden<n>(
+  strokes: [Stroke],
+  inks: [Bitmap<n>],
+  overdrawn: Bitmap<n>,
+  sketch: ProofOnly<Sketch>,
+  pitch: ProofOnly<Pitch>,
+) -> Int? {
+  proved require are_lines_of<n>(inks, sketch, pitch)
+    and has_overlaps(overdrawn.words, sketch, pitch)
+  proved require are_strokes(strokes, sketch.design.stroke_starts)
+  claim if result is none {
+    every stroke in 0..strokes.size { sketch.has_own_pixel(stroke) }
+  }
+
+  for at, stroke in strokes {
+    invariant every done in 0..at { sketch.has_own_pixel(done) }
+
+    if is_hidden<n>(stroke, inks, overdrawn) { return at }
+    proof stroke_shows<n>(inks, overdrawn, sketch, pitch, at)
+  }
+
+  none
+}
+
+inline fn first_parted<n>(
+  joined: [Pair],
+  inks: [Bitmap<n>],
+  sketch: ProofOnly<Sketch>,
+  pitch: ProofOnly<Pitch>,
+) -> Int? {
+  proved require are_lines_of<n>(inks, sketch, pitch) and are_ordered(joined, sketch)
+  claim (result is none) == every pair in joined { sketch.share_pixel(pair.first, pair.second) }
+
+  for at, pair in joined {
+    invariant every done in joined[..at] { sketch.share_pixel(done.first, done.second) }
+
+    proof overlap_is_shared<n>(inks, sketch, pitch, pair.first, pair.second)
+    if not inks[pair.first].overlaps(inks[pair.second]) { return at }
+  }
+
+  none
+}
+
+inline fn first_touching<n>(
+  separate: [Pair],
+  inks: [Bitmap<n>],
+  sketch: ProofOnly<Sketch>,
+  pitch: Pitch,
+) -> Int? {
+  proved require are_lines_of<n>(inks, sketch, pitch) and are_ordered(separate, sketch)
+  claim (result is none) == every pair in separate { not sketch.touch(pair.first, pair.second) }
 
   // No pair has line 0 as its second.
   var halo = bitmap.blank<n>(), haloed = u32(0)
-  for at, pair in checklist.separate {
+  for at, pair in separate {
+    invariant haloed == 0 or haloed < inks.size and halo.is_halo_of(inks[haloed], pitch)
+    invariant every done in separate[..at] { not sketch.touch(done.first, done.second) }
+
     if pair.second != haloed {
       (haloed, halo) = (pair.second, inks[pair.second].halo(pitch))
     }
 
-    if inks[pair.first].overlaps(halo) { return u32(checklist.first_separate() + at) }
-  }
-
-  for at, parallel in checklist.parallel {
-    if is_filled_in<n>(parallel, shape, snapping, pitch, inks, ink) {
-      return u32(checklist.first_parallel() + at)
-    }
+    proof overlap_is_touch<n>(inks, halo, sketch, pitch, pair.first, pair.second)
+    if inks[pair.first].overlaps(halo) { return at }
   }
 
   none
@@ -102,17 +212,19 @@ simd fn count_faults<n, width>(
   shape: Shape,
   doubts: Checklist,
   snapping: Snapping,
+  extent: ProofOnly<Extent>,
   edit inks: List<Bitmap<n>>,
 ) -> Findings {
   pitch = bitmap.pitch_for(width)
   if inks.size < shape.lines.size { inks.grow_to(shape.lines.size, bitmap.blank<n>()) }
-  Drawn { ink, overdrawn } = draw<n>(doubts.steps, snapping, pitch, edit inks)
+  Drawn { ink, overdrawn } =
+    draw<n>(doubts.steps, snapping, pitch, edit inks, proof_only(shape), extent)
 
   // The last that's found here is mended first. A stroke is often hidden only because it lies on a
   // separate one, so that's a pair that touches, if there is one.
   var count = 0, to_mend = 0
   for at, parallel in reverse doubts.parallel {
-    if is_filled_in<n>(parallel, shape, snapping, pitch, inks, ink) {
+    if is_filled_in<n>(parallel, shape, snapping, pitch, inks, ink, extent) {
       (count, to_mend) = (count + 1, doubts.first_parallel() + at)
     }
   }
@@ -144,10 +256,48 @@ inline fn draw<n>(
   snapping: Snapping,
   pitch: Pitch,
   edit inks: [Bitmap<n>],
+  shape: ProofOnly<Shape>,
+  extent: ProofOnly<Extent>,
 ) -> Drawn<n> {
+  spec sketch = shape.sketch(snapping)
+  spec is_whole = steps == shape.checklist.steps and can_draw(shape, snapping, extent, pitch, n)
+  claim if is_whole {
+    are_lines_of<n>(inks, sketch, pitch)
+      and is_ink_of(result.ink.words, sketch, pitch)
+      and has_overlaps(result.overdrawn.words, sketch, pitch)
+  }
+
   blank = bitmap.blank<n>()
   var line = blank, ink = blank, earlier_strokes = blank, overdrawn = blank
-  for step in steps {
+  spec var pen = Pen { line: -1, points: 0 }
+  proof pen_starts<n>(inks, blank, sketch, pitch)
+  for at, step in steps {
+    invariant if is_whole {
+      pen.is_at(shape, at)
+        and pen.has_drawn<n>(
+          inks,
+          Canvas {
+            line: line.words,
+            ink: ink.words,
+            earlier_strokes: earlier_strokes.words,
+            overdrawn: overdrawn.words,
+          },
+          sketch,
+          pitch,
+        )
+    }
+
+    spec (old_inks, before) = (
+      inks,
+      Canvas {
+        line: line.words,
+        ink: ink.words,
+        earlier_strokes: earlier_strokes.words,
+        overdrawn: overdrawn.words,
+      },
+    )
+    spec next = pen.after(step)
+    proof if is_whole { pen_moves(pen, shape, snapping, extent, at) }
     (x0, y0, x1, y1) = snapping.placed(step.piece)
     if step.begins == :room {
       (line, earlier_strokes) = (bitmap.rectangle<n>(pitch, x0, y0, x1, y1), ink)
@@ -160,12 +310,50 @@ inline fn draw<n>(
     inks[step.line] = line
     overdrawn = overdrawn.union(line.intersection(earlier_strokes))
     ink = ink.union(line)
+    spec after = Canvas {
+      line: line.words,
+      ink: ink.words,
+      earlier_strokes: earlier_strokes.words,
+      overdrawn: overdrawn.words,
+    }
+
+    proof if is_whole {
+      prove after.follows(before, step.begins, next, sketch, pitch)
+      pen_draws<n>(pen, step, old_inks, inks, before, after, sketch, pitch)
+    }
+
+    spec pen = next
+  }
+
+  proof if is_whole {
+    pen_ends<n>(
+      pen,
+      shape,
+      snapping,
+      extent,
+      inks,
+      Canvas {
+        line: line.words,
+        ink: ink.words,
+        earlier_strokes: earlier_strokes.words,
+        overdrawn: overdrawn.words,
+      },
+      pitch,
+    )
   }
 
   Drawn { ink, overdrawn }
 }
 
 inline fn is_hidden<n>(stroke: Stroke, inks: [Bitmap<n>], overdrawn: Bitmap<n>) -> Bool {
+  claim every pitch in Pitch.all {
+    if pitch.rows_in(n) <= max_size and not result {
+      any line in stroke.start..stroke.end {
+        line < inks.size and sticks_out(inks[line].words, overdrawn.words, pitch)
+      }
+    }
+  }
+
   for line in stroke.start..stroke.end {
     if not inks[line].without(overdrawn).is_blank() { return false }
   }
@@ -180,7 +368,15 @@ inline fn is_filled_in<n>(
   pitch: Pitch,
   inks: [Bitmap<n>],
   ink: Bitmap<n>,
+  extent: ProofOnly<Extent>,
 ) -> Bool {
+  spec sketch = shape.sketch(snapping)
+  spec is_whole = can_draw(shape, snapping, extent, pitch, n)
+    and shape.outline().has_gap_of(parallel, shape.design)
+    and are_lines_of<n>(inks, sketch, pitch)
+    and is_ink_of(ink.words, sketch, pitch)
+  claim if is_whole and not result { keeps_blank(sketch, parallel.pair) }
+
   // A line has a pixel in every row and column that it spans. So where two face each other across
   // whole rows or columns, any blank there is between them.
   if parallel.facing is some(axis) {
@@ -190,6 +386,15 @@ inline fn is_filled_in<n>(
     if left <= right
         and top <= bottom
         and not bitmap.rectangle<n>(pitch, left, top, right, bottom).without(ink).is_blank() {
+      proof if is_whole {
+        gap_has_blank<n>(parallel, axis, shape, snapping, extent, pitch, ink, 0, 0)
+        prove every x in left..right + 1, y in top..bottom + 1 {
+          ink.has(pitch, x, y) or keeps_blank(sketch, parallel.pair)
+        } by {
+          gap_has_blank<n>(parallel, axis, shape, snapping, extent, pitch, ink, x, y)
+        }
+      }
+
       return false
     }
   }
@@ -198,7 +403,13 @@ inline fn is_filled_in<n>(
   (a, b) = (shape.lines[first].ends, shape.lines[second].ends)
   top = snapping.rows[min(a.low(:down), b.low(:down))]
   bottom = snapping.rows[max(a.high(:down), b.high(:down))]
-  not inks[first].overlaps(inks[second].halo(pitch))
+  halo = inks[second].halo(pitch)
+  proof if is_whole {
+    overlap_is_touch<n>(inks, halo, sketch, pitch, first, second)
+    blank_is_between<n>(inks, ink, sketch, pitch, first, second)
+  }
+
+  not inks[first].overlaps(halo)
     and not bitmap.has_blank_between(
       ink.words,
       inks[first].words,
