@@ -1,10 +1,13 @@
 // All the ways that one part is drawn. Adding a drawing inspects it, and moving it changes none of
 // its faults, so one inspection serves every glyph that it goes into.
-import ./bitmap { Bitmap, Pitch, margin, max_bytes, max_size }
+part proofs/drawings
+
+import ./bitmap { Bitmap, Pitch, margin, max_bytes, max_size, has_stored_pixel }
 import ./geometry { grid }
-import ./inspect { Inspector }
+import ./inspect { Inspector, are_rows_of }
 import ./ruler { Place }
-import ./shape { Extent, Fault, Pair, Piece, Shape, Snapping, Step, is_in_order }
+import ./shape { Extent, Fault, Pair, Piece, Shape, Snapping, Step, is_in_order, sketch_is_in_box }
+import ./sketch { Sketch, stays_in_box }
 import ./snap { Fit }
 
 // Where a drawing begins among the bytes of its part's.
@@ -34,6 +37,13 @@ const header_size = 3
 const strokes_size = 8
 const passed = 255
 
+// What the claims know of a drawing. Only one that's passed can be in a glyph that has no flag.
+pub spec data Inspected { sketch: Sketch, extent: Extent, is_passed: Bool }
+
+pub spec fn Inspected.is_sound(self) -> Bool {
+  @sketch.is_in_box(@extent.width, @extent.height) and (@sketch.is_faultless() or not @is_passed)
+}
+
 // `bytes` has a margin at each end.
 pub type Drawings {
   bytes: List<u8>,
@@ -41,7 +51,16 @@ pub type Drawings {
   stops_across: u8,
   stops_down: u8,
   pub readonly shape: ProofOnly<Shape>,
+  pub readonly inspected: ProofOnly<SpecMap<DrawingId, Inspected>>,
 }
+  // Each drawing is of this part, is only passed if it has no fault, and is stored as it was
+  // inspected.
+  claim every _, drawing in @inspected {
+    drawing.sketch.design == @shape.design and drawing.is_sound()
+  }
+  claim every id, drawing in @inspected {
+    is_stored(@bytes, id, drawing) and id + head_size(drawing.extent) <= @bytes.size - margin
+  }
   claim @shape.is_faithful() and @shape.design.has_no_room()
   claim @stops_across == @shape.rulers[0].coordinates.size
   claim @stops_down == @shape.rulers[1].coordinates.size
@@ -61,7 +80,14 @@ pub fn Drawings.new(shape: Shape) -> Drawings {
     stops_down: u8(shape.rulers[1].coordinates.size),
     steps: shape.checklist.steps,
     shape: proof_only(shape),
+    inspected: proof_only(SpecMap<DrawingId, Inspected>()),
   }
+}
+
+// Whether this is the same part, and still has every drawing that `earlier` had.
+pub spec fn Drawings.extends(self, earlier: Drawings) -> Bool {
+  @shape == earlier.shape
+    and every id, drawing in earlier.inspected { @inspected.get(id) == drawing }
 }
 
 // Returns the bytes that some drawings of one height take, and `faulty` has those with a fault. Bit
@@ -76,9 +102,17 @@ inline fn row_sizes(widths: u64) -> Int {
   2 * widths.count_ones() + 2 * (widths >> 16).count_ones() + 4 * (widths >> 32).count_ones()
 }
 
-pub fn Drawings.reserve(edit self, size: Int) { @bytes.reserve_exact(size) }
+pub fn Drawings.reserve(edit self, size: Int) {
+  claim self == old self
 
-pub fn Drawings.shrink(edit self) { @bytes.shrink_to_fit() }
+  @bytes.reserve_exact(size)
+}
+
+pub fn Drawings.shrink(edit self) {
+  claim self == old self
+
+  @bytes.shrink_to_fit()
+}
 
 pub fn Drawings.next_id(self) -> DrawingId { u32(@bytes.size - margin) }
 
@@ -89,7 +123,14 @@ pub simd fn Drawings.add(
   extent: Extent,
   edit scratch: Scratch,
 ) -> DrawingId {
+  spec sketch = shape.sketch(Snapping { columns: fit.columns, rows: fit.rows })
   proved require shape == @shape
+  claim result == (old self).next_id() and @extends(old self)
+  claim @inspected.get(result) is some(drawing)
+    and drawing.sketch == sketch
+    and drawing.extent == extent
+    and (not drawing.is_passed or not fit.is_forced)
+  claim @next_id() == result + @drawing_size(extent, @has_fault(result))
 
   check_places(fit.columns[..@stops_across], extent.width)
   check_places(fit.rows[..@stops_down], extent.height)
@@ -97,24 +138,59 @@ pub simd fn Drawings.add(
   worst = scratch.inspector.inspect(shape, snapping, extent, edit scratch.rows)
 
   (id, own) = (@next_id(), u64(1) << (extent.width - 1))
-  @bytes.grow_by(@size_of(own, if worst is none { 0 } else { own }, u8(extent.height)), 0)
-  edit stored = @bytes[id..]
+  size = @size_of(own, if worst is none { 0 } else { own }, u8(extent.height))
+  proof size_of_one(self, extent, worst is not none)
+  proof sketch_is_in_box(shape, snapping, extent)
+  spec before = @bytes
+  @bytes.grow_by(size, 0)
+  store(shape, fit, extent, worst, edit scratch.rows, edit @bytes[id..], proof_only(sketch))
+
+  spec drawing = Inspected { sketch, extent, is_passed: worst is none and not fit.is_forced }
+  proof stays_stored(@bytes[id..], 0, @bytes, id, drawing)
+  prove every earlier, other in @inspected { is_stored(@bytes, earlier, other) } by {
+    stays_stored(before, earlier, @bytes, earlier, other)
+  }
+
+  @inspected = proof_only(@inspected.with_entry(id, drawing))
+  id
+}
+
+// `rows` has what inspection drew, and `worst` is what it found.
+inline fn store(
+  shape: Shape,
+  fit: Fit,
+  extent: Extent,
+  worst: u32?,
+  edit rows: [u8; max_bytes],
+  edit stored: [u8],
+  sketch: ProofOnly<Sketch>,
+) {
+  proved require are_rows_of(rows, 0, sketch, extent)
+    and sketch.is_in_box(extent.width, extent.height)
+  claim stored.size >= header_size and stored[1] == extent.width and stored[2] == extent.height
+  claim (stored[0] == passed) == (worst is none and not fit.is_forced)
+  claim is_fault(stored[0]) == (worst is not none)
+  claim are_rows_of(stored, header_size, sketch, extent)
+
   stored[0] = if fit.is_forced { u8(Int(Kind.cramped)) } else { passed }
   (stored[1], stored[2]) = (u8(extent.width), u8(extent.height))
   size = rows_size(stored)
-  stored[header_size..][..size].copy_from(scratch.rows[..size])
+  stored[header_size..][..size].copy_from(rows[..size])
   if worst is some(number) {
-    reason = blame(shape.checklist.fault(number), shape, snapping, extent, edit scratch.rows)
+    snapping = Snapping { columns: fit.columns, rows: fit.rows }
+    reason = blame(shape.checklist.fault(number), shape, snapping, extent, edit rows)
     stored[0] = u8(Int(reason.kind))
-    stored.store_le32(header_size + size, reason.first)
-    stored.store_le32(header_size + size + 4, reason.second)
-    stored[header_size + size + strokes_size..][..size].copy_from(scratch.rows[..size])
+    edit rest = stored[header_size + size..]
+    rest.store_le32(0, reason.first)
+    rest.store_le32(4, reason.second)
+    rest[strokes_size..][..size].copy_from(rows[..size])
   }
 
+  (across, down) = (shape.rulers[0].coordinates.size, shape.rulers[1].coordinates.size)
   columns_at = places_start(stored)
-  store_places(fit.columns[..@stops_across], edit stored[columns_at..])
-  store_places(fit.rows[..@stops_down], edit stored[columns_at + @stops_across..])
-  id
+  store_places(fit.columns[..across], edit stored[columns_at..])
+  store_places(fit.rows[..down], edit stored[columns_at + across..])
+  proof rows_are_copied(old rows, 0, stored, header_size, sketch, extent)
 }
 
 // Draws the lines that are at fault into `rows`.
@@ -125,6 +201,8 @@ fn blame(
   extent: Extent,
   edit rows: [u8; max_bytes],
 ) -> Reason {
+  claim Int(result.kind) < Int(Kind.cramped)
+
   (kind, pair) = match fault {
     :hidden(stroke) => (Kind.hidden, Pair { first: stroke.start, second: stroke.end - 1 })
     :parted(both) => (Kind.parted, both)
@@ -210,6 +288,8 @@ pub inline fn Drawings.has_fault(self, id: DrawingId) -> Bool { is_fault(@bytes[
 
 // Returns why any glyph that has this drawing is flagged.
 pub inline fn Drawings.reason(self, id: DrawingId) -> Reason? {
+  claim if @inspected.get(id) is some(drawing) { (result is none) == drawing.is_passed }
+
   stored = @bytes[id..]
   if stored[0] == passed { return none }
   if not is_fault(stored[0]) { return Reason { kind: :cramped } }
@@ -223,6 +303,20 @@ pub inline fn Drawings.reason(self, id: DrawingId) -> Reason? {
 
 // Returns a drawing's pixels, at its place in a square of this size.
 pub inline fn Drawings.ink<n>(self, at: Placement, size: Int, pitch: Pitch) -> Bitmap<n> {
+  proved require 0 < size and pitch.holds(n, size - 1, size - 1)
+  claim if @inspected.get(at.drawing) is some(drawing) {
+    at.left + drawing.extent.width <= size
+      and at.top + drawing.extent.height <= size
+      and every x in 0..max_size, y in 0..max_size {
+        result.has(pitch, x, y) == drawing.sketch.has_ink(x - at.left, y - at.top)
+      }
+  }
+
+  proof if @inspected.get(at.drawing) is some(drawing) {
+    prove is_stored(@bytes, at.drawing, drawing)
+    rows_stay_in_box(@bytes, Int(at.drawing) + header_size, drawing)
+  }
+
   @stamp<n>(at, header_size, size, pitch)
 }
 

@@ -55,6 +55,8 @@ simd fn Glyph.draw_in<n, width>(
   placements: Placements,
   is_marking: Bool,
 ) {
+  proved require bitmap.pitch_for(width).holds(n, @size - 1, @size - 1)
+
   pitch = bitmap.pitch_for(width)
   var canvas = bitmap.blank<n>()
   for k in 0..n { @marked[k] = 0 }
