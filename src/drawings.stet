@@ -51,7 +51,7 @@ pub type Drawings {
   stops_across: u8,
   stops_down: u8,
   pub readonly shape: ProofOnly<Shape>,
-  pub readonly inspected: ProofOnly<SpecMap<DrawingId, Inspected>>,
+  pub readonly inspected: ProofOnly<SpecMap<Int, Inspected>>,
 }
   // Each drawing is of this part, is only passed if it has no fault, and is stored as it was
   // inspected.
@@ -80,9 +80,11 @@ pub fn Drawings.new(shape: Shape) -> Drawings {
     stops_down: u8(shape.rulers[1].coordinates.size),
     steps: shape.checklist.steps,
     shape: proof_only(shape),
-    inspected: proof_only(SpecMap<DrawingId, Inspected>()),
+    inspected: proof_only(SpecMap<Int, Inspected>()),
   }
 }
+
+pub spec fn Drawings.has(self, id: Int) -> Bool { @inspected.has(id) }
 
 // Whether this is the same part, and still has every drawing that `earlier` had.
 pub spec fn Drawings.extends(self, earlier: Drawings) -> Bool {
@@ -114,6 +116,9 @@ pub fn Drawings.shrink(edit self) {
   @bytes.shrink_to_fit()
 }
 
+// Where the next drawing will begin.
+pub spec fn Drawings.end(self) -> Int { @bytes.size - margin }
+
 pub fn Drawings.next_id(self) -> DrawingId { u32(@bytes.size - margin) }
 
 pub simd fn Drawings.add(
@@ -125,12 +130,12 @@ pub simd fn Drawings.add(
 ) -> DrawingId {
   spec sketch = shape.sketch(Snapping { columns: fit.columns, rows: fit.rows })
   proved require shape == @shape
-  claim result == (old self).next_id() and @extends(old self)
+  claim result == (old self).end() and @extends(old self)
   claim @inspected.get(result) is some(drawing)
     and drawing.sketch == sketch
     and drawing.extent == extent
     and (not drawing.is_passed or not fit.is_forced)
-  claim @next_id() == result + @drawing_size(extent, @has_fault(result))
+  claim @end() == result + @drawing_size(extent, @has_fault(result))
 
   check_places(fit.columns[..@stops_across], extent.width)
   check_places(fit.rows[..@stops_down], extent.height)

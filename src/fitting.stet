@@ -1,5 +1,7 @@
 // Answers the layout's two questions about a part: what it needs, and how it fits a given extent.
 // They're asked in bulk, so that all of a part's answers come from one search.
+part proofs/fitting
+
 import ./bitmap { max_size }
 import ./component { Component }
 import ./doubts { doubts_of }
@@ -17,8 +19,8 @@ pub data Area { left: u8 = 0, top: u8 = 0, width: u8, height: u8 }
 // length. A single number is much quicker to look up than a record.
 pub type Enclosure = u32
 
-// `room` is counted from the part's own top left.
-pub data Enclosing { drawing: DrawingId, room: Area }
+// `number` counts the part's drawings around a room, and `room` is from the part's own top left.
+pub data Enclosing { number: u32, room: Area }
 
 // Bit n of `widths` stands for a drawing that's n + 1 wide. They're in that order, from `first` on,
 // and `faulty` has those with a fault, which take more bytes.
@@ -28,6 +30,8 @@ data SameHeight { widths: u64, faulty: u64, first: DrawingId }
 pub type Fitting {
   pub readonly shape: Shape,
   drawings: Drawings,
+  // Its drawings around a room, by their numbers.
+  around: List<DrawingId> = [],
   doubts: Checklist,
   // Its tight extents. If it has none it will be flagged, and its needs are an estimate, so that it
   // still has a fair share.
@@ -36,6 +40,7 @@ pub type Fitting {
   outer: Box<Outer>?,
 }
   claim @drawings.shape == @shape
+  claim every id in @around { @drawings.has(id) }
 
 // What's been worked out about a part with its room, by what's in the room.
 data Outer {
@@ -47,8 +52,14 @@ data Outer {
   drawn: Map<Enclosure, Enclosing> = Map(),
 }
 
-// All of a part's drawings, and the way to find those of the part alone.
-pub type Drawn { pub readonly drawings: Drawings, by_height: List<SameHeight> }
+// All of a part's drawings, and the ways to find them.
+pub type Drawn {
+  pub readonly drawings: Drawings,
+  by_height: List<SameHeight>,
+  around: List<DrawingId>,
+}
+  claim every at, row in @by_height { row.is_in(@drawings, at + 1, max_size) }
+  claim every id in @around { @drawings.has(id) }
 
 pub fn Area.extent(self) -> Extent { Extent { width: @width, height: @height } }
 
@@ -60,6 +71,8 @@ pub fn Area.holding(self, inner: Area) -> Enclosure {
 }
 
 pub fn Fitting.new(part: Part) -> Fitting {
+  claim result.shape.design.is_made_of(part.strokes)
+
   design = Component(part.strokes)
   shape = Shape(design)
   doubts = doubts_of(shape)
@@ -94,14 +107,27 @@ pub fn Fitting.enclosing(self, enclosure: Enclosure) -> Enclosing? {
 
 // `draw_alone` has to have been given the extent.
 pub inline fn Drawn.drawing(self, extent_number: u32) -> DrawingId {
+  claim @drawings.inspected.get(result) is some(found)
+    and found.extent
+      == Extent { width: extent_number % max_size + 1, height: extent_number / max_size + 1 }
+
   height = u8(extent_number / max_size + 1)
   SameHeight { widths, faulty, first } = @by_height[height - 1]
   own = u64(1) << (extent_number % max_size)
   if widths & own == 0 { panic("a part is drawn at every extent that it's given") }
+  proof finds_width(@by_height[height - 1], @drawings, height, extent_number % max_size)
   first + u32(@drawings.size_of(widths & (own - 1), faulty & (own - 1), height))
 }
 
+pub inline fn Drawn.drawing_around(self, number: u32) -> DrawingId {
+  claim @drawings.has(result)
+
+  @around[number]
+}
+
 pub fn Fitting.measure_around(edit self, inners: [Extent]) {
+  claim @shape == old @shape
+
   if inners.is_empty() { return }
   edit outer = @outer else panic("a description only encloses with a part that has a room")
   var search = Search(outer.shape, outer.doubts)
@@ -113,14 +139,18 @@ pub fn Fitting.measure_around(edit self, inners: [Extent]) {
 }
 
 pub fn Fitting.draw_around(edit self, enclosures: [Enclosure]) {
+  claim @shape == old @shape
+
   if enclosures.is_empty() { return }
   edit outer = @outer else panic("a description only encloses with a part that has a room")
   corners = outer.shape.lines[outer.shape.lines.size - 1].ends
   var search = Search(outer.shape, outer.doubts), scratch = Scratch()
 
   // A room often has no need to grow, and then different insides share one drawing.
-  var by_places = Map<List<u8>, DrawingId>(), places = List<u8>()
+  var by_places = Map<List<u8>, u32>(), places = List<u8>()
   for enclosure in enclosures {
+    invariant @drawings.shape == @shape and every id in @around { @drawings.has(id) }
+
     if outer.drawn.has(enclosure) { continue }
     [width, height, inner_width, inner_height] = enclosure.le_bytes()
     (extent, inner) =
@@ -135,10 +165,10 @@ pub fn Fitting.draw_around(edit self, enclosures: [Enclosure]) {
     for x in fit.columns[..@shape.rulers[0].coordinates.size] { places.push(x) }
     for y in fit.rows[..@shape.rulers[1].coordinates.size] { places.push(y) }
     outer.drawn[enclosure] = Enclosing {
-      drawing: by_places.get_or_insert_by(
-        places[..],
-        () => @drawings.add(@shape, fit, extent, edit scratch),
-      ),
+      number: by_places.get_or_insert_by(places[..], () => {
+        @around.push(@drawings.add(@shape, fit, extent, edit scratch))
+        u32(@around.size - 1)
+      }),
       room: Area { left, top, width: right - left + 1, height: bottom - top + 1 },
     }
   }
@@ -155,26 +185,68 @@ fn drop_room(edit places: Places, with_room: Ruler, alone: Ruler) {
 
 // Draws the part at each extent for which `wanted[height - 1]` has bit `width - 1`.
 pub fn Fitting.draw_alone(take self, wanted: [u64]) -> Drawn {
+  claim result.drawings.shape == @shape
+
+  spec (shape, around) = (@shape, @around)
   var search = Search(@shape, @doubts), scratch = Scratch(), drawings = take @drawings
-  var tight = Map.of_pairs([(nothing, @tight)])
+  var tight = Map.of_pairs([(nothing, @tight)]), by_height = List<SameHeight>()
   drawings.reserve(
     List.filled_by(wanted.size, at => drawings.size_of(wanted[at], wanted[at], u8(at + 1))).sum()
   )
-  by_height = List.filled_by(wanted.size, at => {
-    var drawn = SameHeight { widths: wanted[at], faulty: 0, first: drawings.next_id() }
-    var left = wanted[at]
-    for _ in 0..left.count_ones() {
-      extent = Extent { width: left.trailing_zeros() + 1, height: at + 1 }
-      id = drawings.add(@shape, search.fit(nothing, extent, edit tight), extent, edit scratch)
-      drawn.faulty |= u64(Int(drawings.has_fault(id))) << (extent.width - 1)
-      left &= left - 1
-    }
 
-    drawn
-  })
+  by_height.reserve_exact(wanted.size)
+  for at, widths in wanted {
+    invariant drawings.shape == shape and every id in around { drawings.has(id) }
+    invariant by_height.size == at
+      and every done, row in by_height { row.is_in(drawings, done + 1, max_size) }
+
+    spec before = drawings
+    by_height.push(
+      draw_widths(
+        @shape,
+        widths,
+        u8(at + 1),
+        edit drawings,
+        extent => search.fit(nothing, extent, edit tight),
+        edit scratch,
+      )
+    )
+    prove every done in 0..at { by_height[done].is_in(drawings, done + 1, max_size) } by {
+      row_stays(by_height[done], before, drawings, done + 1, max_size)
+    }
+  }
 
   drawings.shrink()
-  Drawn { drawings, by_height }
+  Drawn { drawings, by_height, around: take @around }
+}
+
+inline fn draw_widths(
+  shape: Shape,
+  widths: u64,
+  height: u8,
+  edit drawings: Drawings,
+  fit: fn(Extent) -> Fit,
+  edit scratch: Scratch,
+) -> SameHeight {
+  proved require drawings.shape == shape
+  claim drawings.extends(old drawings) and result.is_in(drawings, height, max_size)
+
+  var drawn = SameHeight { widths, faulty: 0, first: drawings.next_id() }, left = widths
+  proof row_starts(drawn, drawings, height)
+  while left != 0 {
+    invariant drawings.extends(old drawings)
+      and drawn.widths == widths
+      and drawn.has_come_to(left, drawings, height)
+
+    spec (row, before) = (drawn, drawings)
+    extent = Extent { width: left.trailing_zeros() + 1, height }
+    id = drawings.add(shape, fit(extent), extent, edit scratch)
+    drawn.faulty |= u64(Int(drawings.has_fault(id))) << (extent.width - 1)
+    proof row_grows(row, drawn, left, before, drawings, height, drawings.has_fault(id))
+    left &= left - 1
+  }
+
+  drawn
 }
 
 pub fn Drawn.into_drawings(take self) -> Drawings { take @drawings }

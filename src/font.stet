@@ -19,6 +19,8 @@ pub type Font {
   pub readonly parts: List<Drawings>,
   pub readonly batches: List<Batch>,
 }
+  // Whatever the layout did, each part of each character has a drawing of that part at every size.
+  claim every batch in @batches { batch.is_drawn_in(@parts, @sizes.size) }
 
 // Some neighboring characters, which are laid out and written as one piece of work.
 pub type Batch {
@@ -32,6 +34,24 @@ pub type Batch {
   // The characters that aren't laid out yet, and what they're waiting for.
   waiting: List<u32>,
   questions: Questions = Questions {},
+}
+
+spec fn Batch.is_drawn_in(self, parts: [Drawings], sizes: Int) -> Bool {
+  opaque
+
+  every size_at in 0..sizes, spot in 0..@parts.size { @is_found(parts, size_at, spot) }
+}
+
+spec fn Batch.is_found(self, parts: [Drawings], size_at: Int, spot: Int) -> Bool {
+  at = size_at * @parts.size + spot
+  0 <= spot < @parts.size
+    and @parts[spot] < parts.size
+    and 0 <= at < @spots.drawings.size
+    and parts[@parts[spot]].has(@spots.drawings[at])
+}
+
+spec fn Batch.has_same_characters(self, other: Batch) -> Bool {
+  @first == other.first and @parts == other.parts and @starts == other.starts
 }
 
 // How many parts ahead a drawing is fetched from memory.
@@ -56,9 +76,14 @@ pub fn build(source: Source, sizes: [GlyphSize], batch_size: Int = 64) -> Font {
   }
 
   drawn = draw_parts(parts, batches, sizes.max() else 0)
-  batches.parallel_each((_, edit batch) => batch.find_drawings(drawn))
+  batches.parallel_each((_, edit batch) => { batch.find_drawings(sizes.size, drawn) })
   var finished = List<Drawings>()
-  for part in take drawn { finished.push(part.into_drawings()) }
+  spec all = drawn.map(part => part.drawings)
+  for at, part in take drawn {
+    invariant finished == all[..at]
+
+    finished.push(part.into_drawings())
+  }
 
   var all_written = "", written_starts: List<u32> = [0]
   for character in source.characters {
@@ -167,13 +192,57 @@ fn wanted_extents(batches: [Batch], parts: Int, largest: Int) -> List<u64> {
   )
 }
 
-simd fn Batch.find_drawings(edit self, parts: [Drawn]) {
-  for first, part in @parts {
-    if @is_enclosing[first] { continue }
-    for at in first..@spots.drawings.size by @parts.size {
-      @spots.drawings[at] = parts[part].drawing(@spots.drawings[at])
+simd fn Batch.find_drawings(edit self, sizes: Int, parts: [Drawn]) {
+  claim @has_same_characters(old self)
+  claim @is_drawn_in(parts.map(part => part.drawings), sizes)
+
+  find_drawings(@parts, @is_enclosing, sizes, parts, edit @spots.drawings)
+}
+
+inline fn find_drawings(
+  numbers: [u32],
+  is_enclosing: [Bool],
+  sizes: Int,
+  parts: [Drawn],
+  edit drawings: [u32],
+) {
+  claim every size_at in 0..sizes, spot in 0..numbers.size {
+    is_found(numbers, parts, drawings, size_at, spot)
+  }
+
+  for spot, part in numbers {
+    invariant every size_at in 0..sizes, done in 0..spot {
+      is_found(numbers, parts, drawings, size_at, done)
+    }
+
+    drawn = parts[part]
+    for size_at in 0..sizes {
+      invariant every each in 0..sizes, done in 0..spot {
+        is_found(numbers, parts, drawings, each, done)
+      }
+
+      invariant every done in 0..size_at { is_found(numbers, parts, drawings, done, spot) }
+
+      at = size_at * numbers.size + spot
+      prove every each in 0..sizes, other in 0..numbers.size {
+        if each * numbers.size + other == at { each == size_at and other == spot }
+      }
+
+      drawings[at] = if is_enclosing[spot] {
+        drawn.drawing_around(drawings[at])
+      } else {
+        drawn.drawing(drawings[at])
+      }
     }
   }
+}
+
+spec fn is_found(numbers: [u32], parts: [Drawn], drawings: [u32], size_at: Int, spot: Int) -> Bool {
+  at = size_at * numbers.size + spot
+  0 <= spot < numbers.size
+    and numbers[spot] < parts.size
+    and 0 <= at < drawings.size
+    and parts[numbers[spot]].drawings.has(drawings[at])
 }
 
 // Draws one of a batch's characters. It's quickest to take them in order.

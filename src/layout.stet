@@ -16,8 +16,9 @@ const ink_per_blank = 14
 // What the layout asked of enclosing parts, and they haven't worked out yet.
 pub data Questions { inners: List<(u32, Extent)> = [], enclosures: List<(u32, Enclosure)> = [] }
 
-// Where some parts go: `count` of them at the first size, then the same at the next, and so on. An
-// enclosing part has its drawing. Any other has just its extent's number there, until it's drawn.
+// Where some parts go: `count` of them at the first size, then the same at the next, and so on.
+// Until they're all drawn, an enclosing part has its drawing's number there, and any other its
+// extent's.
 pub data Spots { count: Int, corners: List<Corner>, drawings: List<u32> }
 
 // One description, with what each group of parts needs. It's meant to be reused for the next.
@@ -173,12 +174,12 @@ pub fn Layout.arrange(
           @areas[inner * count + at] = unknown
           if area.width == 0 { continue }
           enclosure = area.holding(grant(@options[options.start..options.end], area.extent()))
-          Enclosing { drawing, room } = parts[part].enclosing(enclosure) else {
+          Enclosing { number, room } = parts[part].enclosing(enclosure) else {
             @questions.enclosures.push((part, enclosure))
             continue
           }
 
-          spots.set(at, first + spot, area, drawing)
+          spots.set(at, first + spot, area, number)
           @areas[inner * count + at] = Area {
             ..room,
             left: area.left + room.left,
