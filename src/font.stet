@@ -4,7 +4,7 @@ import parallel
 import ./bitmap { max_size }
 import ./drawings { Corner, Drawings }
 import ./fitting { Drawn, Enclosure, Fitting }
-import ./glyph { Glyph, GlyphSize, Placements }
+import ./glyph { Glyph, GlyphSize, Placed, Placements, keeps_rules }
 import ./layout { Layout, Questions, Spots }
 import ./shape { Extent }
 import ./source { Source }
@@ -245,18 +245,48 @@ spec fn is_found(numbers: [u32], parts: [Drawn], drawings: [u32], size_at: Int, 
     and parts[numbers[spot]].drawings.has(drawings[at])
 }
 
+// Returns the parts of one of a batch's characters, as they're drawn at one of the sizes.
+pub spec fn Font.placed(self, batch_at: Int, character: Int, size_at: Int) -> [Placed] {
+  opaque
+
+  batch = @batches.get(batch_at) else return []
+  placements = batch.placements(character, size_at) else return []
+  if placements.are_drawn_in(@parts) { placements.placed(@parts) } else { [] }
+}
+
+spec fn Batch.placements(self, character: Int, size_at: Int) -> Placements? {
+  (start, end) = (try @starts.get(character), try @starts.get(character + 1))
+  (first, last) = (size_at * @parts.size, size_at * @parts.size + @parts.size)
+  if not (start <= end <= @parts.size
+      and 0 <= first
+      and last <= min(@spots.drawings.size, @spots.corners.size)) {
+    return none
+  }
+
+  Placements {
+    parts: @parts[start..end],
+    drawings: @spots.drawings[first + start..last],
+    corners: @spots.corners[first + start..last],
+  }
+}
+
 // Draws one of a batch's characters. It's quickest to take them in order.
 pub fn Font.draw(
   self,
-  batch: Batch,
+  batch_at: Int,
   character: Int,
   size_at: Int,
   edit into: Glyph,
   is_marking: Bool,
 ) {
+  spec placed = @placed(batch_at, character, size_at)
+  claim 0 <= size_at < @sizes.size and into.shows(placed, @sizes[size_at])
+  claim into.is_flagged() or keeps_rules(placed, into.size)
+
+  batch = @batches[batch_at]
   (start, end) = (Int(batch.starts[character]), Int(batch.starts[character + 1]))
-  drawings = batch.spots.drawings[size_at * batch.parts.size..]
-  corners = batch.spots.corners[size_at * batch.parts.size..]
+  drawings = batch.spots.drawings[size_at * batch.parts.size..][..batch.parts.size]
+  corners = batch.spots.corners[size_at * batch.parts.size..][..batch.parts.size]
   pitch = bitmap.pitch_for(@sizes[size_at])
   fetched = if start == 0 { 0 } else { start + lookahead }
   for ahead in fetched..min(end + lookahead, batch.parts.size) {
@@ -269,13 +299,16 @@ pub fn Font.draw(
     corners: corners[start..],
   }
 
+  prove batch.is_drawn_in(@parts, @sizes.size)
+  prove every spot in start..end { batch.is_found(@parts, size_at, spot) }
+  prove batch.placements(character, size_at) == placements
   into.draw(@parts, placements, @sizes[size_at], is_marking)
 }
 
 pub fn Font.glyph(self, character: Int, size_at: Int) -> Glyph {
-  batch = @batches[@batches.partition_point(each => each.first <= character) - 1]
+  batch_at = @batches.partition_point(each => each.first <= character) - 1
   var drawn = Glyph()
-  @draw(batch, character - batch.first, size_at, edit drawn, is_marking: true)
+  @draw(batch_at, character - @batches[batch_at].first, size_at, edit drawn, is_marking: true)
   drawn
 }
 

@@ -1,12 +1,19 @@
 // Puts placed parts together into a bitmap. This is the only way to draw a Glyph, and it only takes
 // drawings that have been inspected, whatever the layout did.
-import ./bitmap { Bitmap, Pitch, max_size }
-import ./drawings { Corner, DrawingId, Drawings, Placement, Reason, redraw }
+part proofs/glyph
+
+import ./bitmap { Bitmap, Pitch, has_pixel, is_between, max_size }
+import ./drawings { Corner, DrawingId, Drawings, Inspected, Placement, Reason, redraw }
+import ./shape { Extent }
+import ./sketch { stays_in_box }
 
 pub type GlyphSize = Int where 1 <= it <= max_size
 
 // The parts of one character, each with its drawing and where that goes.
 pub data Placements { parts: [u32], drawings: [DrawingId], corners: [Corner] }
+
+// What the claims know of one part of a character.
+pub spec data Placed { drawing: Inspected, left: Int, top: Int }
 
 pub data Flag { part: u32, reason: Reason }
 
@@ -19,6 +26,87 @@ pub type Glyph {
   // The pixels of the lines that are to blame for the flags, if they were asked for.
   pub readonly marked: [u64; max_size] = [0; max_size],
   pub readonly flags: List<Flag> = [],
+}
+
+pub spec fn Placements.are_drawn_in(self, all: [Drawings]) -> Bool {
+  @parts.size <= min(@drawings.size, @corners.size)
+    and every at, part in @parts { part < all.size and all[part].has(@drawings[at]) }
+}
+
+// Returns each part's drawing as it was inspected, with where it goes.
+pub spec fn Placements.placed(self, all: [Drawings]) -> [Placed] {
+  opaque
+
+  require @are_drawn_in(all)
+  claim result.size == @parts.size
+  claim every at, each in result {
+    all[@parts[at]].inspected.get(@drawings[at]) == each.drawing
+      and each.left == @corners[at].left
+      and each.top == @corners[at].top
+  }
+
+  range_list(0, @parts.size).map(at => Placed {
+    drawing: all[@parts[at]].inspected[@drawings[at]],
+    left: @corners[at].left,
+    top: @corners[at].top,
+  })
+}
+
+pub spec fn Placed.has_ink(self, x: Int, y: Int) -> Bool {
+  @drawing.sketch.has_ink(x - @left, y - @top)
+}
+
+pub spec fn has_ink(parts: [Placed], x: Int, y: Int) -> Bool {
+  opaque
+
+  any part in parts { part.has_ink(x, y) }
+}
+
+pub spec fn Placed.touches(self, other: Placed) -> Bool {
+  opaque
+
+  any x in 0..max_size, y in 0..max_size, near_x in x - 1..x + 2, near_y in y - 1..y + 2 {
+    @has_ink(x, y) and other.has_ink(near_x, near_y)
+  }
+}
+
+// Whether it has no pixel outside a square of this size.
+pub spec fn Placed.is_in_square(self, size: Int) -> Bool {
+  Extent { width, height } = @drawing.extent
+  @drawing.sketch.is_in_box(width, height)
+    and 0 <= @left <= size - width
+    and 0 <= @top <= size - height
+}
+
+// Whether a glyph of these parts needs no flag.
+pub spec fn is_clean(parts: [Placed]) -> Bool {
+  opaque
+
+  (every part in parts { part.drawing.is_passed }) and are_apart(parts)
+}
+
+pub spec fn are_apart(parts: [Placed]) -> Bool {
+  every later in 0..parts.size, at in 0..later { not parts[later].touches(parts[at]) }
+}
+
+// Rules 1 to 4 of NOTES.md.
+pub spec fn keeps_rules(parts: [Placed], size: Int) -> Bool {
+  opaque
+
+  (every part in parts {
+    part.drawing.sketch.is_faultless() and part.is_in_square(size)
+  }) and are_apart(parts)
+}
+
+// Whether this is the glyph of these parts: it has just their ink, and is flagged unless they're
+// clean.
+pub spec fn Glyph.shows(self, parts: [Placed], size: Int) -> Bool {
+  @size == size
+    and @pitch == bitmap.pitch_for(@size)
+    and @flags.is_empty() == is_clean(parts)
+    and every x in 0..max_size, y in 0..size {
+      has_pixel(@ink, @pitch, x, y) == has_ink(parts, x, y)
+    }
 }
 
 pub fn Glyph.new() -> Glyph { Glyph {} }
@@ -40,6 +128,11 @@ pub fn Glyph.draw(
   size: GlyphSize,
   is_marking: Bool,
 ) {
+  proved require placements.are_drawn_in(parts)
+  claim @shows(placements.placed(parts), size)
+  claim every part in placements.placed(parts) { part.is_in_square(size) }
+  claim @is_flagged() or keeps_rules(placements.placed(parts), size)
+
   (@size, @pitch) = (size, bitmap.pitch_for(size))
   @flags.clear()
   match @pitch {
@@ -55,12 +148,21 @@ simd fn Glyph.draw_in<n, width>(
   placements: Placements,
   is_marking: Bool,
 ) {
-  proved require bitmap.pitch_for(width).holds(n, @size - 1, @size - 1)
+  spec placed = placements.placed(parts)
+  proved require placements.are_drawn_in(parts) and @flags.is_empty()
+  proved require @pitch == bitmap.pitch_for(width)
+    and @pitch == bitmap.pitch_for(@size)
+    and @pitch.holds(n, @size - 1, @size - 1)
+  claim @shows(placed, old @size)
+  claim every part in placed { part.is_in_square(old @size) and part.drawing.is_sound() }
 
   pitch = bitmap.pitch_for(width)
   var canvas = bitmap.blank<n>()
   for k in 0..n { @marked[k] = 0 }
   for at, part in placements.parts {
+    invariant @size == old @size and @pitch == pitch and @flags.is_empty() == is_clean(placed[..at])
+    invariant is_ink_of(canvas.words, pitch, placed[..at]) and are_sound(placed[..at], @size)
+
     Corner { left, top } = placements.corners[at]
     placement = Placement { drawing: placements.drawings[at], left, top }
     drawings = parts[part]
@@ -71,6 +173,7 @@ simd fn Glyph.draw_in<n, width>(
     }
 
     near = canvas.halo(pitch)
+    proof adds_part<n>(placed, at, @size, pitch, canvas, ink, near)
     if ink.overlaps(near) {
       @flags.push_unique(Flag { part, reason: Reason { kind: :collided } })
       if is_marking { @mark_lines_in<n, width>(near, drawings, placement) }
@@ -80,9 +183,12 @@ simd fn Glyph.draw_in<n, width>(
   }
 
   for k in 0..n { @ink[k] = canvas.words[k] }
+  proof bitmap.more_words_add_rows(canvas.words, @ink, pitch)
 }
 
 inline fn Glyph.mark<n>(edit self, blamed: Bitmap<n>) {
+  claim self == Glyph { ..old self, marked: @marked }
+
   for k in 0..n { @marked[k] |= blamed.words[k] }
 }
 
@@ -93,6 +199,8 @@ simd fn Glyph.mark_lines_in<n, width>(
   drawings: Drawings,
   placement: Placement,
 ) {
+  claim self == Glyph { ..old self, marked: @marked }
+
   (columns, rows) = drawings.places(placement.drawing)
   var line = bitmap.blank<n>(), blamed = bitmap.blank<n>()
   for step in drawings.steps {

@@ -154,7 +154,7 @@ fn save_sheet(built: Font, flagged: Int, path: Path) -> List<Listing> {
       listings = {
         add_to(pending, edit end, sheet.head(built.summary(flagged)).text())
         output.stream(
-          built.batches,
+          List.filled_by(built.batches.size, at => at),
           (batch, edit piece) => page.add_sections(built, batch, edit piece),
           bytes => add_to(pending, edit end, bytes),
         )

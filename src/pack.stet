@@ -35,8 +35,8 @@ pub fn sections(font: Font) -> List<Section> {
 // Returns how many of the section's glyphs are flagged.
 pub simd fn add_section(font: Font, section: Section, edit out: Output) -> Int {
   var flagged = 0, glyph = Glyph()
-  for batch in font.batches[section.start..section.end] {
-    for character in 0..batch.count() {
+  for batch in section.start..section.end {
+    for character in 0..font.batches[batch].count() {
       font.draw(batch, character, section.size_at, edit glyph, is_marking: false)
       flagged += Int(glyph.is_flagged())
       out.add_with(1 + max_bytes, (edit record) => {

@@ -4,7 +4,7 @@
 import markup
 import masks
 import ./bitmap { Pitch, max_size }
-import ./font { Batch, Font }
+import ./font { Font }
 import ./glyph { Glyph }
 import ./listing { Listing }
 import ./output { Fragment, Output, fragment, small_numbers }
@@ -73,11 +73,14 @@ fn frame_for(size: Int) -> Frame {
 }
 
 // Adds a batch's sections, and returns the flags that they show.
-pub simd fn Sheet.add_sections(self, font: Font, batch: Batch, edit out: Output) -> Listing {
+pub simd fn Sheet.add_sections(self, font: Font, batch_at: Int, edit out: Output) -> Listing {
+  batch = font.batches[batch_at]
   var glyphs = List.filled(font.sizes.size, Glyph())
   var listing = Listing(batch.first)
   for number, code in font.codes[batch.first..][..batch.count()] {
-    for at, edit glyph in glyphs { font.draw(batch, number, at, edit glyph, is_marking: true) }
+    for at, edit glyph in glyphs {
+      font.draw(batch_at, number, at, edit glyph, is_marking: true)
+    }
 
     has_flag = glyphs.any(glyph => glyph.is_flagged())
     out.add(if has_flag { `<section class="has-flag"><h2>` } else { `<section class="clean"><h2>` })

@@ -5,7 +5,7 @@ fn page(text: Str, size: Int) -> Text {
   built = font.build(source.parse([File { name: "f", text }]), [size], 1)
   summary = built.summary(Int(built.glyph(0, 0).is_flagged()))
   var out = Output()
-  _ = Sheet(built).add_sections(built, built.batches[0], edit out)
+  _ = Sheet(built).add_sections(built, 0, edit out)
   bytes = concat([head(summary).text(), out.bytes()])
   bytes.into_text() else panic("the page is UTF-8")
 }

@@ -420,3 +420,10 @@ proof fn nearest_turns(width: Int, height: Int, x: Int, y: Int) {
   require 0 <= x <= width, 0 <= y <= height
   claim is_nearest(width, height, x, y) == is_nearest(height, width, y, x)
 }
+
+pub proof fn more_words_add_rows(words: [u64], more: [u64], pitch: Pitch) {
+  require words.size <= more.size, every k in 0..words.size { more[k] == words[k] }
+  claim every x in 0..max_size, y in 0..pitch.rows_in(words.size) {
+    has_pixel(more, pitch, x, y) == has_pixel(words, pitch, x, y)
+  }
+}
