@@ -9,6 +9,13 @@ pub type Term =
   | split(Axis, u8)  // this many descriptions follow, and go side by side or stacked
   | enclosed(u32)    // a component, with the description that follows in its room
 
+pub spec fn Term.parts(self) -> [u32] {
+  match self {
+    :part(number) | :enclosed(number) => [number]
+    :split(_, _) => []
+  }
+}
+
 // What a description can know of a component.
 pub data Known { number: Size, operator: Char? }
 

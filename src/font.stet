@@ -1,5 +1,7 @@
 // Lays out every character at every size, on all cores. A Font holds no glyphs: it knows which
 // drawing of each part goes where, and a glyph is quick to draw from that whenever it's needed.
+part proofs/font
+
 import parallel
 import ./bitmap { max_size }
 import ./drawings { Corner, Drawings }
@@ -18,7 +20,13 @@ pub type Font {
   pub readonly sizes: List<GlyphSize>,
   pub readonly parts: List<Drawings>,
   pub readonly batches: List<Batch>,
+  pub readonly source: ProofOnly<Source>,
 }
+  // It has every character and every part of its source.
+  claim @codes == @source.characters.map(character => character.code)
+  claim are_batches_of(@batches, @source) and are_in_turn(@batches, @codes.size)
+  claim @parts.size == @source.parts.size
+  claim every at, part in @parts { part.shape.design.is_made_of(@source.parts[at].strokes) }
   // Whatever the layout did, each part of each character has a drawing of that part at every size.
   claim every batch in @batches { batch.is_drawn_in(@parts, @sizes.size) }
 
@@ -36,24 +44,6 @@ pub type Batch {
   questions: Questions = Questions {},
 }
 
-spec fn Batch.is_drawn_in(self, parts: [Drawings], sizes: Int) -> Bool {
-  opaque
-
-  every size_at in 0..sizes, spot in 0..@parts.size { @is_found(parts, size_at, spot) }
-}
-
-spec fn Batch.is_found(self, parts: [Drawings], size_at: Int, spot: Int) -> Bool {
-  at = size_at * @parts.size + spot
-  0 <= spot < @parts.size
-    and @parts[spot] < parts.size
-    and 0 <= at < @spots.drawings.size
-    and parts[@parts[spot]].has(@spots.drawings[at])
-}
-
-spec fn Batch.has_same_characters(self, other: Batch) -> Bool {
-  @first == other.first and @parts == other.parts and @starts == other.starts
-}
-
 // How many parts ahead a drawing is fetched from memory.
 const lookahead = 12
 
@@ -61,22 +51,27 @@ const lookahead = 12
 pub fn build(source: Source, sizes: [GlyphSize], batch_size: Int = 64) -> Font {
   require batch_size > 0
 
+  claim result.source == source and result.sizes == sizes
+
   var parts = parallel.map(source.parts, part => Fitting(part))
-  count = source.characters.size
-  var batches = parallel.filled_by(count.ceil_div(batch_size), at => {
-    Batch(source, at * batch_size, min((at + 1) * batch_size, count), sizes.size)
-  })
+  var batches = batches_of(source, sizes.size, batch_size)
 
   // What's inside an enclosure has to wait for the outside to be drawn, and that for the inside to
   // be measured. So each level of enclosure takes two more rounds.
   loop {
+    invariant are_fittings_of(parts, source) and are_batches_of(batches, source)
+
+    spec before = batches
     batches.parallel_each((_, edit batch) => batch.advance(source, sizes, parts))
+    proof batches_stay(before, batches, source)
     if batches.all(batch => batch.waiting.is_empty()) { break }
     answer(batches, edit parts)
   }
 
+  spec laid_out = batches
   drawn = draw_parts(parts, batches, sizes.max() else 0)
   batches.parallel_each((_, edit batch) => { batch.find_drawings(sizes.size, drawn) })
+  proof batches_stay(laid_out, batches, source)
   var finished = List<Drawings>()
   spec all = drawn.map(part => part.drawings)
   for at, part in take drawn {
@@ -99,18 +94,51 @@ pub fn build(source: Source, sizes: [GlyphSize], batch_size: Int = 64) -> Font {
     sizes: copy sizes,
     parts: finished,
     batches,
+    source: proof_only(source),
   }
 }
 
+fn batches_of(source: Source, sizes: Int, batch_size: Int) -> List<Batch> {
+  require batch_size > 0
+
+  claim are_batches_of(result, source)
+
+  count = source.characters.size
+  batches = parallel.filled_by(count.ceil_div(batch_size), at => {
+    Batch(source, at * batch_size, min((at + 1) * batch_size, count), sizes)
+  })
+
+  prove every at, batch in batches {
+    batch.first == at * batch_size
+      and batch.end() == min((at + 1) * batch_size, count)
+      and batch.first < count
+  }
+
+  prove are_in_turn(batches, count)
+  batches
+}
+
 fn Batch.new(source: Source, first: Int, end: Int, sizes: Int) -> Batch {
+  claim result.first == first and result.end() == end and first <= end
+  claim are_listed(result.parts, result.starts, source, first)
+
   var parts = List<u32>(), is_enclosing = List<Bool>(), starts: List<u32> = [0]
-  for character in source.characters[first..end] {
-    for term in source.description(character) {
+  for at, character in source.characters[first..end] {
+    invariant starts.size == at + 1
+      and starts[at] == parts.size
+      and are_listed(parts, starts, source, first)
+
+    spec before = parts
+    terms = source.description(character)
+    for done, term in terms {
+      invariant parts == before + terms[..done].flat_map(each => each.parts())
+
       (:part(part) | :enclosed(part)) = term else continue
       parts.push(part)
       is_enclosing.push(term is :enclosed(_))
     }
 
+    prove parts == before + source.parts_in(first + at)
     starts.push(u32(parts.size))
   }
 
@@ -132,7 +160,12 @@ fn Batch.new(source: Source, first: Int, end: Int, sizes: Int) -> Batch {
 
 pub fn Batch.count(self) -> Int { @starts.size - 1 }
 
+// The position in the source just past its last character.
+pub spec fn Batch.end(self) -> Int { @first + @starts.size - 1 }
+
 fn Batch.advance(edit self, source: Source, sizes: [GlyphSize], parts: [Fitting]) {
+  claim @has_same_characters(old self)
+
   var layout = Layout()
   @waiting = @waiting.take().into_filtered(character => {
     if not layout.measure(source.description(source.characters[@first + character]), parts) {
@@ -146,6 +179,9 @@ fn Batch.advance(edit self, source: Source, sizes: [GlyphSize], parts: [Fitting]
 }
 
 fn answer(batches: [Batch], edit parts: [Fitting]) {
+  claim parts.size == old parts.size
+    and every at, part in parts { part.shape == (old parts)[at].shape }
+
   var inners = List.filled(parts.size, List<Extent>())
   var enclosures = List.filled(parts.size, List<Enclosure>())
   for batch in batches {
@@ -161,10 +197,21 @@ fn answer(batches: [Batch], edit parts: [Fitting]) {
 
 // Each part is used up, so that its memory can hold the drawings of the next.
 fn draw_parts(take parts: List<Fitting>, batches: [Batch], largest: Int) -> List<Drawn> {
+  claim result.size == parts.size
+    and every at, drawn in result { drawn.drawings.shape == parts[at].shape }
+
+  spec all = parts
   wanted = wanted_extents(batches, parts.size, largest)
   bounds = List.filled_by(parts.size + 1, at => at)
   var unfinished = List<Fitting?>()
-  for part in take parts { unfinished.push(part) }
+  for at, part in take parts {
+    invariant unfinished.size == at and every done in 0..at {
+      unfinished[done] is some(kept) and kept.shape == all[done].shape
+    }
+
+    unfinished.push(part)
+  }
+
   parallel.map_parts(edit unfinished, bounds, (at, edit only) => {
     part = only[0].take() else panic("each part is drawn once")
     part.draw_alone(wanted[at * largest..][..largest])
@@ -237,36 +284,21 @@ inline fn find_drawings(
   }
 }
 
-spec fn is_found(numbers: [u32], parts: [Drawn], drawings: [u32], size_at: Int, spot: Int) -> Bool {
-  at = size_at * numbers.size + spot
-  0 <= spot < numbers.size
-    and numbers[spot] < parts.size
-    and 0 <= at < drawings.size
-    and parts[numbers[spot]].drawings.has(drawings[at])
-}
-
-// Returns the parts of one of a batch's characters, as they're drawn at one of the sizes.
-pub spec fn Font.placed(self, batch_at: Int, character: Int, size_at: Int) -> [Placed] {
+// Returns the parts of a character, as they're drawn at one of the sizes.
+pub spec fn Font.placed(self, character: Int, size_at: Int) -> [Placed] {
   opaque
 
-  batch = @batches.get(batch_at) else return []
-  placements = batch.placements(character, size_at) else return []
+  batch = @batches.first_where(each => character < each.end()) else return []
+  placements = batch.placements(character - batch.first, size_at) else return []
   if placements.are_drawn_in(@parts) { placements.placed(@parts) } else { [] }
 }
 
-spec fn Batch.placements(self, character: Int, size_at: Int) -> Placements? {
-  (start, end) = (try @starts.get(character), try @starts.get(character + 1))
-  (first, last) = (size_at * @parts.size, size_at * @parts.size + @parts.size)
-  if not (start <= end <= @parts.size
-      and 0 <= first
-      and last <= min(@spots.drawings.size, @spots.corners.size)) {
-    return none
-  }
-
-  Placements {
-    parts: @parts[start..end],
-    drawings: @spots.drawings[first + start..last],
-    corners: @spots.corners[first + start..last],
+// Whether these are all the parts that a character's description names, each with all its strokes.
+pub spec fn are_parts_of(placed: [Placed], source: Source, character: Int) -> Bool {
+  numbers = source.parts_in(character)
+  placed.size == numbers.size and every at, number in numbers {
+    number < source.parts.size
+      and placed[at].drawing.sketch.design.is_made_of(source.parts[number].strokes)
   }
 }
 
@@ -279,7 +311,9 @@ pub fn Font.draw(
   edit into: Glyph,
   is_marking: Bool,
 ) {
-  spec placed = @placed(batch_at, character, size_at)
+  spec number = start_of(@batches, batch_at) + character
+  spec placed = @placed(number, size_at)
+  claim are_parts_of(placed, @source, number)
   claim 0 <= size_at < @sizes.size and into.shows(placed, @sizes[size_at])
   claim into.is_flagged() or keeps_rules(placed, into.size)
 
@@ -302,6 +336,10 @@ pub fn Font.draw(
   prove batch.is_drawn_in(@parts, @sizes.size)
   prove every spot in start..end { batch.is_found(@parts, size_at, spot) }
   prove batch.placements(character, size_at) == placements
+  proof finds_batch(@batches, @codes.size, batch_at, number)
+  prove placed == placements.placed(@parts)
+  prove are_listed(batch.parts, batch.starts, @source, batch.first)
+  prove placements.parts == @source.parts_in(number)
   into.draw(@parts, placements, @sizes[size_at], is_marking)
 }
 

@@ -135,7 +135,20 @@ pub fn Source.written(self, character: Character) -> Str {
 }
 
 pub fn Source.description(self, character: Character) -> [Term] {
+  claim every at, each in @characters {
+    if each == character { @parts_in(at) == result.flat_map(term => term.parts()) }
+  }
+
   @terms[character.terms.start..character.terms.end]
+}
+
+// Returns the parts that a character's description names, in order.
+pub spec fn Source.parts_in(self, character: Int) -> [u32] {
+  opaque
+
+  described = @characters.get(character) else return []
+  Span { start, end } = described.terms
+  if start <= end <= @terms.size { @terms[start..end].flat_map(term => term.parts()) } else { [] }
 }
 
 pub fn code_text(code: Char) -> Text { "U+{Int(code).hex(4).upper_ascii()}" }
