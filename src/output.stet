@@ -7,6 +7,7 @@ const jobs_per_core = 2
 
 // The first `size` bytes are in use.
 pub type Output { room: List<u8> = [], size: Size = 0 }
+  claim @size <= @room.size
 
 // A text of up to n bytes.
 pub type Fragment<n> { padded: [u8; n], size: u8 }
@@ -36,7 +37,9 @@ pub fn Output.bytes(self) -> [u8] { @room[..@size] }
 // Lets `fill` write up to this many bytes. It returns how many of them to keep.
 pub inline fn Output.add_with(edit self, most: Size, fill: fn(edit [u8]) -> Int) {
   if @size + most > @room.size { @grow(most) }
-  @size += fill(edit @room[@size..@size + most])
+  kept = fill(edit @room[@size..@size + most])
+  if not (0 <= kept <= most) { panic("more bytes were kept than were written") }
+  @size += kept
 }
 
 fn Output.grow(edit self, more: Size) { @room.grow_to(@size + more + 4096, 0) }

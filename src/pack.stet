@@ -1,8 +1,10 @@
 // Writes the packed glyphs. README.md has the format. Every record of a size has the same length,
 // so a reader finds a glyph by one binary search of the codes.
-import ./bitmap { max_bytes }
-import ./font { Font }
-import ./glyph { Glyph }
+part proofs/pack
+
+import ./bitmap { Pitch, has_pixel, max_bytes, max_size }
+import ./font { Font, start_of, starts_rise }
+import ./glyph { Glyph, GlyphSize, Placed, has_ink, is_clean }
 import ./output { Output }
 
 const magic = "RCG1"
@@ -11,21 +13,111 @@ const batches_per_section = 16
 // The glyphs of some batches at one size. Each can be made on a different core.
 pub data Section { size_at: Int, start: Int, end: Int }
 
+// The whole file, as README.md describes it.
+pub spec fn packed(font: Font) -> [u8] { header_of(font) + records_before(font, font.sizes.size) }
+
+spec fn header_of(font: Font) -> [u8] {
+  opaque
+
+  "RCG1".bytes
+    + four_bytes(font.codes.size)
+    + [u8(font.sizes.size % 256)]
+    + font.sizes.map(size => u8(size))
+    + font.codes.flat_map(code => four_bytes(Int(code)))
+}
+
+spec fn four_bytes(number: Int) -> [u8] {
+  require number >= 0
+
+  [
+    u8(number % 256),
+    u8(number / 0x100 % 256),
+    u8(number / 0x1_0000 % 256),
+    u8(number / 0x100_0000 % 256),
+  ]
+}
+
+// Every character at the first size, then at the next, and so on, up to this many sizes.
+spec fn records_before(font: Font, sizes: Int) -> [u8] {
+  opaque
+
+  range_list(0, sizes).flat_map(size_at => records(font, size_at, 0, font.codes.size))
+}
+
+spec fn records(font: Font, size_at: Int, first: Int, end: Int) -> [u8] {
+  opaque
+
+  range_list(first, end).flat_map(character => record_of(font, character, size_at))
+}
+
+// A glyph's flag, and then its rows.
+spec fn record_of(font: Font, character: Int, size_at: Int) -> [u8] {
+  opaque
+
+  size = font.sizes.get(size_at) else return []
+  (parts, row_size) = (font.placed(character, size_at), (size + 7) / 8)
+  [if is_clean(parts) { u8(0) } else { u8(1) }] + range_list(0, size * row_size)
+    .map(at => eight_pixels(parts, 8 * (at % row_size), at / row_size))
+}
+
+// The leftmost is in the highest bit.
+spec fn eight_pixels(parts: [Placed], x: Int, y: Int) -> u8 {
+  opaque
+
+  u8(
+    128 * Int(has_ink(parts, x, y))
+      + 64 * Int(has_ink(parts, x + 1, y))
+      + 32 * Int(has_ink(parts, x + 2, y))
+      + 16 * Int(has_ink(parts, x + 3, y))
+      + 8 * Int(has_ink(parts, x + 4, y))
+      + 4 * Int(has_ink(parts, x + 5, y))
+      + 2 * Int(has_ink(parts, x + 6, y))
+      + Int(has_ink(parts, x + 7, y))
+  )
+}
+
+pub spec fn Section.bytes(self, font: Font) -> [u8] {
+  opaque
+
+  records(font, @size_at, start_of(font.batches, @start), start_of(font.batches, @end))
+}
+
 pub fn header(font: Font) -> List<u8> {
+  claim result == header_of(font)
+
   var bytes = copy magic.bytes
   bytes.put_le32(u32(font.codes.size))
   bytes.push(u8(font.sizes.size))
-  for size in font.sizes { bytes.push(u8(size)) }
+  bytes.append(font.sizes.map(size => u8(size)))
+  spec start = bytes
+  prove start
+    == "RCG1".bytes
+      + four_bytes(font.codes.size)
+      + [u8(font.sizes.size % 256)]
+      + font.sizes.map(size => u8(size))
   bytes.put_le32s(font.codes, code => u32(Int(code)))
+  proof codes_follow(bytes[start.size..], font.codes)
   bytes
 }
 
 // Returns what follows the header, in order.
 pub fn sections(font: Font) -> List<Section> {
+  claim header_of(font) + result.flat_map(section => section.bytes(font)) == packed(font)
+
   var all = List<Section>()
   for size_at in 0..font.sizes.size {
-    for start in 0..font.batches.size by batches_per_section {
-      all.push(Section { size_at, start, end: min(start + batches_per_section, font.batches.size) })
+    invariant all.flat_map(section => section.bytes(font)) == records_before(font, size_at)
+
+    var start = 0
+    while start < font.batches.size {
+      invariant 0 <= start <= font.batches.size
+      invariant all.flat_map(section => section.bytes(font))
+        == records_before(font, size_at) + records(font, size_at, 0, start_of(font.batches, start))
+
+      end = min(start + batches_per_section, font.batches.size)
+      proof section_follows(font, Section { size_at, start, end })
+      all.push(Section { size_at, start, end })
+      start = end
     }
   }
 
@@ -34,33 +126,88 @@ pub fn sections(font: Font) -> List<Section> {
 
 // Returns how many of the section's glyphs are flagged.
 pub simd fn add_section(font: Font, section: Section, edit out: Output) -> Int {
+  require 0 <= section.start <= section.end
+
+  claim out.bytes() == (old out).bytes() + section.bytes(font)
+
+  spec (before, first) = (out.bytes(), start_of(font.batches, section.start))
   var flagged = 0, glyph = Glyph()
   for batch in section.start..section.end {
+    invariant first <= start_of(font.batches, batch)
+    invariant out.bytes()
+      == before + records(font, section.size_at, first, start_of(font.batches, batch))
+
     for character in 0..font.batches[batch].count() {
+      spec number = start_of(font.batches, batch) + character
+
+      invariant out.bytes() == before + records(font, section.size_at, first, number)
+
       font.draw(batch, character, section.size_at, edit glyph, is_marking: false)
       flagged += Int(glyph.is_flagged())
-      out.add_with(1 + max_bytes, (edit record) => {
-        record[0] = u8(Int(glyph.is_flagged()))
-        store_rows(glyph, edit record[1..])
-        1 + glyph.size * glyph.size.ceil_div(8)
-      })
+      spec earlier = out.bytes()
+      add_record(glyph, edit out)
+      proof is_record(out.bytes()[earlier.size..], glyph, font, number, section.size_at)
+      proof one_more_record(font, section.size_at, first, number)
     }
   }
 
   flagged
 }
 
+inline fn add_record(glyph: Glyph, edit out: Output) {
+  spec before = (old out).bytes()
+  proved require glyph.pitch == bitmap.pitch_for(glyph.size)
+  claim before.is_prefix_of(out.bytes()) and is_record_of(out.bytes()[before.size..], glyph)
+
+  out.add_with(1 + max_bytes, (edit record) => store_record(glyph, edit record))
+}
+
+// Returns its length.
+inline fn store_record(glyph: Glyph, edit record: [u8]) -> Int {
+  proved require glyph.pitch == bitmap.pitch_for(glyph.size)
+  claim 0 < result <= record.size and is_record_of(record[..result], glyph)
+
+  record[0] = u8(Int(glyph.is_flagged()))
+  store_rows(glyph, edit record[1..])
+  proof rows_make_record(record, glyph)
+  1 + glyph.size * glyph.size.ceil_div(8)
+}
+
 inline fn store_rows(glyph: Glyph, edit rows: [u8]) {
+  proved require glyph.pitch == bitmap.pitch_for(glyph.size)
+  claim has_rows(rows, glyph, glyph.size)
+
   for at, word in glyph.ink[..glyph.pitch.words_for(glyph.pitch.bits)] {
-    rows.store_le64(8 * at, mirror_bytes(word))
+    invariant 8 * at <= rows.size
+      and every done in 0..8 * at { is_mirrored(rows[done], glyph.ink[done / 8], done % 8) }
+
+    store_mirrored(word, 8 * at, edit rows)
   }
 
   // The file's rows may be shorter than the bitmap's.
   (row_size, pitch) = (glyph.size.ceil_div(8), Int(glyph.pitch.bits) / 8)
-  if row_size == pitch { return }
-  for y in 0..glyph.size {
-    rows.store_le64(y * row_size, mirror_bytes(bitmap.row(glyph.ink, glyph.pitch, y)))
+  if row_size == pitch {
+    proof words_are_rows(rows, glyph)
+    return
   }
+
+  for y in 0..glyph.size {
+    invariant has_rows(rows, glyph, y)
+
+    spec before = rows
+    black = bitmap.row(glyph.ink, glyph.pitch, y)
+    store_mirrored(black, y * row_size, edit rows)
+    proof adds_row(before, rows, glyph, y, black)
+  }
+}
+
+inline fn store_mirrored(word: u64, at: Int, edit bytes: [u8]) {
+  claim 0 <= at <= bytes.size - 8 and bytes[..at] == (old bytes)[..at]
+  claim every each in at..at + 8 { is_mirrored(bytes[each], word, each - at) }
+
+  mirrored = mirror_bytes(word)
+  bytes.store_le64(at, mirrored)
+  proof bytes_are_mirrored(bytes, at, word, mirrored)
 }
 
 // In the file, a byte's leftmost pixel is its highest bit.
