@@ -1,13 +1,14 @@
 // The command line, and all reading and writing of files.
 import cli
 import cores
-import file_changes { PendingFile, SaveOptions }
+import file_changes { PendingFile, SaveOptions, Writer }
 import io
+import parallel
 import ./font { Font }
 import ./glyph { GlyphSize }
 import ./listing { Listing }
 import ./output { Output }
-import ./pack
+import ./pack { Piece }
 import ./sheet { Sheet }
 import ./source { Mistakes, Source }
 import ./wording
@@ -126,19 +127,68 @@ fn build_while_removing(take input: Source, sizes: [GlyphSize], old_sheet: Path)
 fn save_glyphs(built: Font, path: Path) -> Int {
   claim if succeeds { file_changes.save_by_writer returned _ }
 
+  claim never uses files except [file_changes.save_by_writer, add_glyphs]
+
   var flagged = 0
-  file_changes.save_by_writer(path, (edit out) => {
-    out.add(pack.header(built))
-    counts = output.stream(
-      pack.sections(built),
-      (section, edit piece) => pack.add_section(built, section, edit piece),
-      bytes => out.add(bytes),
+  file_changes.save_by_writer(path, (edit out) => { flagged = add_glyphs(built, edit out) })
+  flagged
+}
+
+// Writes one round of sections while the cores make the next. `output.stream` does the same, but a
+// proof can't see what its jobs make.
+fn add_glyphs(built: Font, edit out: Writer) -> Int {
+  spec file = pack.packed(built)
+  require out.position() == 0
+
+  // Each byte that's written is the one that belongs there, and none is left out.
+  claim never uses files except [add_in_place]
+  claim if succeeds { out.position() == file.size }
+
+  expected: ProofOnly<List<u8>> = proof_only(file)
+  (header, sections) = (pack.header(built), pack.sections(built))
+  add_in_place(header, edit out, expected)
+  var flagged = 0, ready = List<Piece>(), start = 0
+  while start < sections.size {
+    invariant 0 <= start <= sections.size and out.position() <= file.size
+    invariant file[out.position()..] == pack.joined(ready) + pack.bytes_of(sections[start..], built)
+
+    end = min(start + output.jobs_per_round(), sections.size)
+    prove pack.bytes_of(sections[start..], built)
+      == pack.bytes_of(sections[start..end], built) + pack.bytes_of(sections[end..], built)
+    (_, made) = parallel.both_complete(
+      () => add_pieces(ready, edit out, expected),
+      () => pack.pieces(built, sections[start..end]),
     )
 
-    flagged = counts.sum()
-  })
+    flagged += made.sum(piece => piece.flagged)
+    (ready, start) = (made, end)
+  }
 
+  add_pieces(ready, edit out, expected)
   flagged
+}
+
+fn add_pieces(pieces: [Piece], edit out: Writer, file: ProofOnly<List<u8>>) {
+  spec start = (old out).position()
+  proved require start <= file.size and pack.joined(pieces).is_prefix_of(file[start..])
+  claim if succeeds { out.position() == start + pack.joined(pieces).size }
+
+  for at, piece in pieces {
+    invariant out.position() == start + pack.joined(pieces[..at]).size
+
+    prove pack.joined(pieces)
+      == pack.joined(pieces[..at]) + piece.out.bytes() + pack.joined(pieces[at + 1..])
+    add_in_place(piece.out.bytes(), edit out, file)
+  }
+}
+
+fn add_in_place(bytes: [u8], edit out: Writer, file: ProofOnly<List<u8>>) {
+  proved require appears_at(file, bytes, out.position())
+  claim before Writer.add(writer, added) { appears_at(file, added, writer.position()) }
+  claim never uses files except [Writer.add]
+  claim if succeeds { out.position() == (old out).position() + bytes.size }
+
+  out.add(bytes)
 }
 
 // This writes straight to the pending file, since a Writer would copy every byte once more.

@@ -32,6 +32,8 @@ pub inline fn Fragment.store(self, edit bytes: [u8]) -> u8 {
 
 pub fn Output.new() -> Output { Output {} }
 
+pub fn Output.with_room(size: Size) -> Output { Output { room: List.filled(size, u8(0)) } }
+
 pub fn Output.bytes(self) -> [u8] { @room[..@size] }
 
 // Lets `fill` write up to this many bytes. It returns how many of them to keep.
@@ -59,6 +61,12 @@ pub inline fn Output.add_number(edit self, number: Int) {
   if small_numbers.get(number) is some(digits) { @add_fragment(digits) } else { @add("{number}") }
 }
 
+pub fn jobs_per_round() -> Int {
+  claim result > 0
+
+  jobs_per_core * cores.count()
+}
+
 // Makes each job's bytes on some core, and passes them to `write` in order. Returns what `make`
 // does. A `cores.fold` would be simpler, but a file's Writer only sends bytes on to the disk as it
 // goes while there are no other tasks.
@@ -68,7 +76,7 @@ pub inline fn stream<J, T: Owned, E>(
   write: nonblocking fn([u8]) fails E,
 ) -> List<T> {
   var results = List<T>(), ready = List<Output>(), next = List<Output>()
-  for round in jobs.chunks(jobs_per_core * cores.count()) {
+  for round in jobs.chunks(jobs_per_round()) {
     (_, made) = parallel.both_complete(
       () => for output in ready { write(output.bytes()) },
       () => make_all(round, edit next, make),

@@ -2,6 +2,8 @@
 // so a reader finds a glyph by one binary search of the codes.
 part proofs/pack
 
+import parallel
+
 import ./bitmap { Pitch, has_pixel, max_bytes, max_size }
 import ./font { Font, start_of, starts_rise }
 import ./glyph { Glyph, GlyphSize, Placed, has_ink, is_clean }
@@ -12,6 +14,9 @@ const batches_per_section = 16
 
 // The glyphs of some batches at one size. Each can be made on a different core.
 pub data Section { size_at: Int, start: Int, end: Int }
+
+// A section's bytes, and how many of its glyphs are flagged.
+pub data Piece { out: Output, flagged: Int }
 
 // The whole file, as README.md describes it.
 pub spec fn packed(font: Font) -> [u8] { header_of(font) + records_before(font, font.sizes.size) }
@@ -82,6 +87,12 @@ pub spec fn Section.bytes(self, font: Font) -> [u8] {
   records(font, @size_at, start_of(font.batches, @start), start_of(font.batches, @end))
 }
 
+pub spec fn bytes_of(sections: [Section], font: Font) -> [u8] {
+  sections.flat_map(section => section.bytes(font))
+}
+
+pub spec fn joined(pieces: [Piece]) -> [u8] { pieces.flat_map(piece => piece.out.bytes()) }
+
 pub fn header(font: Font) -> List<u8> {
   claim result == header_of(font)
 
@@ -102,16 +113,16 @@ pub fn header(font: Font) -> List<u8> {
 
 // Returns what follows the header, in order.
 pub fn sections(font: Font) -> List<Section> {
-  claim header_of(font) + result.flat_map(section => section.bytes(font)) == packed(font)
+  claim header_of(font) + bytes_of(result, font) == packed(font)
 
   var all = List<Section>()
   for size_at in 0..font.sizes.size {
-    invariant all.flat_map(section => section.bytes(font)) == records_before(font, size_at)
+    invariant bytes_of(all, font) == records_before(font, size_at)
 
     var start = 0
     while start < font.batches.size {
       invariant 0 <= start <= font.batches.size
-      invariant all.flat_map(section => section.bytes(font))
+      invariant bytes_of(all, font)
         == records_before(font, size_at) + records(font, size_at, 0, start_of(font.batches, start))
 
       end = min(start + batches_per_section, font.batches.size)
@@ -124,8 +135,27 @@ pub fn sections(font: Font) -> List<Section> {
   all
 }
 
+pub fn pieces(font: Font, sections: [Section]) -> List<Piece> {
+  claim joined(result) == bytes_of(sections, font)
+
+  made = parallel.map(sections, section => piece(font, section))
+  prove every at, each in made { each.out.bytes() == sections[at].bytes(font) }
+  proof pieces_are_sections(made, sections, font)
+  made
+}
+
+fn piece(font: Font, section: Section) -> Piece {
+  claim result.out.bytes() == section.bytes(font)
+
+  size = font.sizes[section.size_at]
+  count = font.batches[section.start..section.end].sum(batch => batch.count())
+  var out = Output.with_room(count * (1 + size * size.ceil_div(8)) + max_bytes)
+  flagged = add_section(font, section, edit out)
+  Piece { out, flagged }
+}
+
 // Returns how many of the section's glyphs are flagged.
-pub simd fn add_section(font: Font, section: Section, edit out: Output) -> Int {
+simd fn add_section(font: Font, section: Section, edit out: Output) -> Int {
   require 0 <= section.start <= section.end
 
   claim out.bytes() == (old out).bytes() + section.bytes(font)

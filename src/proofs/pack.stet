@@ -181,3 +181,12 @@ proof fn codes_follow(bytes: [u8], codes: [Char]) {
     prove bytes[4 * count..] == four_bytes(Int(last))
   }
 }
+
+proof fn pieces_are_sections(made: [Piece], all: [Section], font: Font) {
+  require made.size == all.size, every at, each in made { each.out.bytes() == all[at].bytes(font) }
+  claim joined(made) == bytes_of(all, font)
+
+  if made.size > 0 {
+    pieces_are_sections(made[..made.size - 1], all[..all.size - 1], font)
+  }
+}
