@@ -2,7 +2,7 @@
 // drawings that have been inspected, whatever the layout did.
 part proofs/glyph
 
-import ./bitmap { Bitmap, Pitch, has_pixel, is_between, max_size }
+import ./bitmap { Bitmap, Pitch, has_pixel, Pixel, is_between, max_size }
 import ./drawings { Corner, DrawingId, Drawings, Inspected, Placement, Reason, redraw }
 import ./shape { Extent }
 import ./sketch { stays_in_box }
@@ -107,6 +107,52 @@ pub spec fn Glyph.shows(self, parts: [Placed], size: Int) -> Bool {
     and every x in 0..max_size, y in 0..size {
       has_pixel(@ink, @pitch, x, y) == has_ink(parts, x, y)
     }
+}
+
+// No other part fills in the blank that a part keeps between two of its lines.
+pub proof fn blank_stays(parts: [Placed], size: GlyphSize, at: Int, first: Int, second: Int) {
+  require keeps_rules(parts, size), 0 <= at < parts.size
+
+  spec part = parts[at]
+
+  require part.drawing.sketch.have_blank_between(first, second)
+
+  claim shows_blank_between(parts, part, first, second)
+
+  sketch = part.drawing.sketch
+  prove every x in 0..max_size, y in 0..max_size, a in 0..max_size, b in 0..max_size {
+    if not sketch.has_ink(x, y)
+        and is_between(x, a, b)
+        and sketch.covers(first, a, y)
+        and sketch.covers(second, b, y) {
+      shows_blank_between(parts, part, first, second)
+    }
+  } by {
+    blank_in_row(parts, size, at, first, second, x, y, a, b)
+  }
+
+  prove every x in 0..max_size, y in 0..max_size, a in 0..max_size, b in 0..max_size {
+    if not sketch.has_ink(x, y)
+        and is_between(y, a, b)
+        and sketch.covers(first, x, a)
+        and sketch.covers(second, x, b) {
+      shows_blank_between(parts, part, first, second)
+    }
+  } by {
+    blank_in_column(parts, size, at, first, second, x, y, a, b)
+  }
+}
+
+// Like `Sketch.have_blank_between`, for a pixel that's blank in the whole glyph.
+spec fn shows_blank_between(parts: [Placed], part: Placed, first: Int, second: Int) -> Bool {
+  opaque
+
+  sketch = part.drawing.sketch
+  any x in 0..max_size, y in 0..max_size, a in 0..max_size, b in 0..max_size {
+    not has_ink(parts, part.left + x, part.top + y)
+      and (is_between(x, a, b) and sketch.covers(first, a, y) and sketch.covers(second, b, y)
+        or is_between(y, a, b) and sketch.covers(first, x, a) and sketch.covers(second, x, b))
+  }
 }
 
 pub fn Glyph.new() -> Glyph { Glyph {} }

@@ -99,3 +99,104 @@ proof fn stays_clean(parts: [Placed], at: Int) {
       and parts[at].drawing.is_passed
       and not any other in parts[..at] { parts[at].touches(other) })
 }
+
+// No other part has a pixel that's next to this one's ink.
+proof fn neighbor_is_blank(
+  parts: [Placed],
+  size: GlyphSize,
+  at: Int,
+  x: Int,
+  y: Int,
+  near_x: Int,
+  near_y: Int,
+) {
+  require keeps_rules(parts, size),
+    0 <= at < parts.size,
+    (near_x - x).abs() <= 1,
+    (near_y - y).abs() <= 1
+
+  spec part = parts[at]
+
+  require part.drawing.sketch.has_ink(x, y), not part.drawing.sketch.has_ink(near_x, near_y)
+
+  claim not has_ink(parts, part.left + near_x, part.top + near_y)
+
+  (own_x, own_y, other_x, other_y) =
+    (part.left + x, part.top + y, part.left + near_x, part.top + near_y)
+  prove part.has_ink(own_x, own_y)
+    and are_apart(parts)
+    and every each in parts { each.is_in_square(size) }
+  stays_in_square(parts, size, own_x, own_y)
+  stays_in_square(parts, size, other_x, other_y)
+  prove every other in 0..parts.size { not parts[other].has_ink(other_x, other_y) } by {
+    prove has_ink(parts, own_x, own_y) and has_ink(parts, other_x, other_y)
+    prove part.touches(parts[other])
+    prove parts[other].touches(part)
+  }
+}
+
+// Walks from a blank toward the first line, until the part's own ink is next to it.
+proof fn blank_in_row(
+  parts: [Placed],
+  size: GlyphSize,
+  at: Int,
+  first: Int,
+  second: Int,
+  x: Pixel,
+  y: Pixel,
+  a: Pixel,
+  b: Pixel,
+) {
+  require keeps_rules(parts, size), 0 <= at < parts.size
+
+  spec sketch = parts[at].drawing.sketch
+
+  require not sketch.has_ink(x, y),
+    is_between(x, a, b),
+    sketch.covers(first, a, y),
+    sketch.covers(second, b, y)
+  decreases (x - a).abs()
+
+  claim shows_blank_between(parts, parts[at], first, second)
+
+  prove sketch.has_ink(a, y)
+  next = if a < x { x - 1 } else { x + 1 }
+  if sketch.has_ink(next, y) {
+    neighbor_is_blank(parts, size, at, next, y, x, y)
+  } else {
+    blank_in_row(parts, size, at, first, second, next, y, a, b)
+  }
+}
+
+// Walks from a blank toward the first line, until the part's own ink is next to it.
+proof fn blank_in_column(
+  parts: [Placed],
+  size: GlyphSize,
+  at: Int,
+  first: Int,
+  second: Int,
+  x: Pixel,
+  y: Pixel,
+  a: Pixel,
+  b: Pixel,
+) {
+  require keeps_rules(parts, size), 0 <= at < parts.size
+
+  spec sketch = parts[at].drawing.sketch
+
+  require not sketch.has_ink(x, y),
+    is_between(y, a, b),
+    sketch.covers(first, x, a),
+    sketch.covers(second, x, b)
+  decreases (y - a).abs()
+
+  claim shows_blank_between(parts, parts[at], first, second)
+
+  prove sketch.has_ink(x, a)
+  next = if a < y { y - 1 } else { y + 1 }
+  if sketch.has_ink(x, next) {
+    neighbor_is_blank(parts, size, at, x, next, x, y)
+  } else {
+    blank_in_column(parts, size, at, first, second, x, next, a, b)
+  }
+}
