@@ -19,3 +19,19 @@ test "a fault is flagged even if the search thought that the part had room" {
 test "a forced part is flagged even if inspection finds nothing" {
   expect reason_for(3, true) == Reason { kind: :cramped }
 }
+
+// Adds a box with a cross in it, five columns wide.
+fn reason_between_bars(height: u8) -> Reason? {
+  shape =
+    Shape(drawn("0,0 100,0; 0,100 100,100; 0,0 100,100; 100,0 0,100; 0,0 0,100; 100,0 100,100"))
+  var part = Drawings(shape), scratch = Scratch()
+  var fit = Fit { columns: [0; grid + 1], rows: [0; grid + 1], is_forced: false }
+  (fit.columns[1], fit.columns[2], fit.rows[1], fit.rows[2]) = (2, 4, height / 2, height - 1)
+  id = part.add(shape, fit, Extent { width: 5, height }, edit scratch)
+  part.reason(id)
+}
+
+test "two parallel bars are flagged if other strokes fill the row between them" {
+  expect reason_between_bars(3) == Reason { kind: :filled_in, first: 1, second: 2 }
+  expect reason_between_bars(5) is none
+}

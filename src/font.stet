@@ -51,7 +51,7 @@ const lookahead = 12
 pub fn build(source: Source, sizes: [GlyphSize], batch_size: Int = 64) -> Font {
   require batch_size > 0
 
-  claim result.source == source and result.sizes == sizes
+  claim identical(result.source, source) and result.sizes == sizes
 
   var parts = parallel.map(source.parts, part => Fitting(part))
   var batches = batches_of(source, sizes.size, batch_size)

@@ -50,3 +50,23 @@ test "only segments that face each other run side by side" {
   expect not bar.runs_beside(segment(60, 0, 90, 0))
   expect not bar.runs_beside(segment(20, 30, 20, 30))
 }
+
+test "two slants run side by side exactly if they're within 14 degrees" (a: Segment, turn: Point) {
+  // Both start at one point and head right, so they overlap along x.
+  b = Segment { start: a.start, end: turn }
+  if min(a.end.x, turn.x) <= a.start.x { return }
+
+  [first, second] = [a, b].map(each => {
+    F64(each.end.y - each.start.y).atan2(F64(each.end.x - each.start.x)).to_degrees()
+  }) else panic("there are two")
+
+  angle = min((first - second).abs(), 180.0 - (first - second).abs())
+  if angle < 14.03 { expect a.runs_beside(b) }
+  if angle > 14.04 { expect not a.runs_beside(b) }
+}
+
+test "a rise of one in four is the most that still runs beside a bar" {
+  bar = segment(0, 0, 100, 0)
+  expect bar.runs_beside(segment(0, 30, 100, 55)) and not bar.runs_beside(segment(0, 30, 100, 56))
+  expect segment(100, 30, 0, 55).runs_beside(bar) and not segment(100, 30, 0, 56).runs_beside(bar)
+}

@@ -215,6 +215,9 @@ fn grant(options: [Option], extent: Extent) -> Area {
 fn Layout.divide<n, m>(edit self, node: Int, axis: Axis, children: [Size; n], sizes: Int) {
   var demands = [Demand { least: 0, weight: 0 }; m], last_needs = [0; n], dealt = 0
   for at in 0..sizes {
+    invariant last_needs.sum() + n - 1 > dealt
+      or every k in 0..n { demands[2 * k].least >= last_needs[k] }
+
     area = @areas[node * sizes + at]
     pixels = area.extent().along(axis)
     if pixels < n {
@@ -224,6 +227,8 @@ fn Layout.divide<n, m>(edit self, node: Int, axis: Axis, children: [Size; n], si
 
     var needs = [0; n], needed = 0, is_same = true
     for k in 0..n {
+      invariant needed == needs[..k].sum() and (not is_same or needs[..k] == last_needs[..k])
+
       range = @nodes[children[k]].needs
       needs[k] = need(@needs[range.start..range.end], axis, area.extent())
       needed += needs[k]
@@ -235,10 +240,12 @@ fn Layout.divide<n, m>(edit self, node: Int, axis: Axis, children: [Size; n], si
       demands = @demands<n, m>(children, needs, pixels)
     }
 
-    lengths = share<m>(pixels, demands)
+    lengths = share_among<n, m>(pixels, demands, proof_only(needs))
     (last_needs, dealt) = (needs, pixels)
     var start = 0
     for k in 0..m {
+      invariant every done in 0..k { demands[done].least == lengths[done] }
+
       if k % 2 == 0 {
         @areas[children[k / 2] * sizes + at] = slice(area, axis, u8(start), u8(lengths[k]))
       }
@@ -249,6 +256,19 @@ fn Layout.divide<n, m>(edit self, node: Int, axis: Axis, children: [Size; n], si
   }
 }
 
+// Rule 5 of NOTES.md: if there are pixels enough for every child's need, then no child goes short.
+inline fn share_among<n, m>(
+  pixels: Size,
+  demands: [Demand; m],
+  needs: ProofOnly<[Int; n]>,
+) -> [Int; m] {
+  proved require needs.sum() > pixels or every k in 0..n { demands[2 * k].least >= needs[k] }
+  claim result.sum() == pixels
+  claim needs.sum() > pixels or every k in 0..n { result[2 * k] >= needs[k] }
+
+  share<m>(pixels, demands)
+}
+
 // If the children can't all have what they need, the blanks between them go first, and then they
 // shrink in proportion.
 inline fn Layout.demands<n, m>(
@@ -257,6 +277,8 @@ inline fn Layout.demands<n, m>(
   needs: [Int; n],
   pixels: Int,
 ) -> [Demand; m] {
+  claim needs.sum() > pixels or every k in 0..n { result[2 * k].least == needs[k] }
+
   var demands = [Demand { least: 0, weight: 0 }; m], needed = 0, densities = 0
   for k in 0..n {
     (child, least) = (@nodes[children[k]], needs[k])

@@ -89,6 +89,12 @@ fn save(take input: Source, sizes: [GlyphSize], folder: Path, files: Files) -> S
   claim before save_glyphs(_, _) { io.remove(durable: true) returned _ }
   claim before save_sheet(_, _, _) { save_glyphs returned _ }
 
+  // Both files are of this input, at these sizes.
+  claim before save_glyphs(built, _) { identical(built.source, input) and built.sizes == sizes }
+  claim before save_sheet(built, _, _) {
+    any save_glyphs(saved, _) returned _ { identical(saved, built) }
+  }
+
   glyphs: Path = "{folder}/glyphs.bin"
   proof_sheet: Path = "{folder}/{sheet_name}"
   for file in files {
@@ -111,6 +117,8 @@ locked port Remover = cores.Crew<()>
 // The disk is slow to free a large sheet, so this gives it a head start. The caller still has to
 // remove the file, which makes that durable and reports any failure.
 fn build_while_removing(take input: Source, sizes: [GlyphSize], old_sheet: Path) -> Font {
+  claim if succeeds { identical(result.source, input) and result.sizes == sizes }
+
   with Remover = cores.Crew<()>.new(1) {
     cores.with_threads(
       Remover,
@@ -125,7 +133,9 @@ fn build_while_removing(take input: Source, sizes: [GlyphSize], old_sheet: Path)
 
 // Returns how many of them are flagged.
 fn save_glyphs(built: Font, path: Path) -> Int {
-  claim if succeeds { file_changes.save_by_writer returned _ }
+  claim if succeeds {
+    file_changes.save_by_writer returned _ and add_glyphs returned _
+  }
 
   claim never uses files except [file_changes.save_by_writer, add_glyphs]
 
