@@ -5,6 +5,8 @@
   apart. But closing another gap can make a different character, as 己 becomes 巳. So any two lines
   that are separate in a component must stay separate, and a size is flagged if they can't. That
   flags some sizes that the spec's words alone would pass.
+- **Do parallel strokes need a blank along their whole length?** One blank pixel between them, in
+  any row or column, is taken to be enough, since strokes that join them have to cross the gap.
 - **Does a flagged glyph belong in the packed file?** It's written, as well as it could be drawn,
   with its flag beside it, so that whoever uses the file can choose.
 
@@ -19,6 +21,7 @@
 
 ## Other rules
 - Strokes are one pixel thick at every size. Pixels that meet at a corner count as touching.
+- Two separate lines count as parallel if they're within 14 degrees, and overlap along an axis.
 - A glyph fills its whole square. For a blank between characters, build one size smaller.
 - An end that goes past a joint keeps at least a pixel, as in 土 against 工, and a slant stays a
   slant, unless it's a short dot. A part with too little room for that is flagged too.

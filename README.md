@@ -65,32 +65,50 @@ takes a whole number of bytes, with the leftmost pixel in the highest bit and 1 
 
 ## What's proved and what's tested
 The rules are in NOTES.md. A search proposes where strokes go, and **on every run, each drawing of a
-part is then inspected pixel by pixel, and each glyph is checked for parts that touch.** The search
-isn't proved, so a flag means that no way was found, and not that none exists. Below, a line is one
-straight piece of a stroke.
+part is then inspected pixel by pixel, and each glyph is checked for parts that touch.** The proofs
+are of those checks, and of all that lies between them and glyphs.bin. The search isn't proved, so
+a flag means that no way was found, and not that none exists. Below, a line is one straight piece
+of a stroke. src/sketch.stet states the rules for a part, src/glyph.stet for a glyph and
+src/pack.stet for the file. Their lemmas are in src/proofs/.
 
-src/plain/ has a slow, plain version of the whole build. Only the tests run it.
-
-Proved:
-- When pixels are shared out among parts, each gets at least the number asked for it, and the
-  shares add up.
+Proved of the code that runs, for a build that doesn't crash:
+- **In a glyph that has no flag,** each part's joined lines share a pixel, and its separate lines
+  don't touch, even at a corner. Each stroke has a pixel that no other stroke has. Two separate
+  parallel lines have a pixel between them, in some row or column, that no stroke of any part fills.
+  No two parts touch.
+- That goes for every pair of lines in a part, since each is listed as joined or separate.
+- **Every glyph, flagged or not,** has each part that its description names, with each of that part's
+  strokes. Its rows are exactly the pixels of their lines, so storing, sharing and moving a drawing
+  loses none and adds none. A line's pixels are the nearest ones from each of its snapped points
+  to the next, and snapping keeps points in their order.
+- **glyphs.bin** is written with just the bytes that are described above: the header, and the flag
+  and rows of that glyph for every character at every size.
+- A bitmap's union, intersection, without, overlaps and halo are right, pixel by pixel.
+- When parts go side by side or are stacked, and there are pixels enough for what they all need, each
+  gets at least its need. The shares and the blanks add up.
 - `build` changes no file until its input has been parsed. It saves the glyphs only after a
-  removal, which is of the old sheet, and the new sheet only after the glyphs.
+  removal, which is of the old sheet, and the new sheet only after the glyphs, from the same font.
 
-Proved of the plain version alone:
-- If its inspection finds no fault in a part, then each pair of lines listed as joined shares a
-  pixel, no pair listed as separate touches, even at a corner, and each stroke has a pixel that no
-  other stroke of the part has. The part's bitmap is exactly the pixels of its lines.
+Checked as it runs, and the build crashes if one fails:
+- The search keeps a part's points in order and inside its box, and the layout keeps that box inside
+  the square. The tables of lines are checked in the same way, as the program is compiled.
 
 Only tested:
-- That the command's own inspection finds the same faults and pixels as that one, and that the
-  command writes the same bytes as the plain version. They're compared on the examples and on
-  generated input, and test/rebuild.py checks the digests of a build of 60,000 characters.
-- Listing which lines are joined, separate and parallel; drawing a line; and the check that a third
-  stroke hasn't filled the blank between two parallel ones.
-- That a fault, or two parts that touch, becomes a flag, and that glyphs with enough room aren't
-  flagged. That includes working out what each part needs.
-- Reading the input and writing both files, with crashes, disk failures and two builds at once.
+- Which lines count as joined or parallel. It's proved that two which pass through the same grid
+  point are joined, and that two bars or two uprights are parallel if they overlap along their
+  length. Crossings between grid points, the margin of one unit and the 14 degrees that slants may
+  differ by are compared with floating-point geometry.
+- Reading the input. The proofs start from the strokes and descriptions that were read.
+- That glyphs with enough room aren't flagged, since flagging them all would keep the rules. So are
+  what each part needs, how spare pixels are shared, where each part goes, and that an end which
+  goes past a joint keeps a pixel.
+- The proof sheet and `show`, which are given the proved glyphs and turn them into text. So are
+  each flag's reason, the lines in red, the list of flags, their count and the exit code.
+- Saving both files through crashes, disk failures and two builds at once.
+- That the command writes the same bytes as src/plain/, a slow, plain version of the whole build that
+  only the tests run. They're compared on the examples and on generated input, and test/rebuild.py
+  checks the digests of a build of 60,000 characters. The two share src/component.stet and
+  src/geometry.stet.
 - test/large.py builds 20,000 characters. It checks that each unflagged glyph has as many islands of
   ink as its parts have groups of joined strokes, and that the packed file, the sheet and the list
   of flags agree.
