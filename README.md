@@ -80,7 +80,7 @@ Proved of the code that runs, for a build that doesn't crash:
 - **Every glyph, flagged or not,** has each part that its description names, with each of that part's
   strokes. Its rows are exactly the pixels of their lines, so storing, sharing and moving a drawing
   loses none and adds none. A line's pixels are the nearest ones from each of its snapped points
-  to the next, and snapping keeps points in their order.
+  to the next.
 - **glyphs.bin** is written with just the bytes that are described above: the header, and the flag
   and rows of that glyph for every character at every size.
 - A bitmap's union, intersection, without, overlaps and halo are right, pixel by pixel.

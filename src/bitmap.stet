@@ -281,10 +281,6 @@ fn has_every_line(bytes: [u8], pitch: Pitch) -> Bool {
 
   reach = Int(pitch.bits) - 1
   for run in -reach..reach + 1 {
-    invariant every r in -reach..run, drop in 1 - max_size..max_size {
-      is_stored_line(bytes, pitch, r, drop)
-    }
-
     for drop in 1 - max_size..max_size {
       invariant every d in 1 - max_size..drop { is_stored_line(bytes, pitch, run, d) }
 
@@ -303,10 +299,6 @@ fn has_line(bytes: [u8], pitch: Pitch, run: Int, drop: Int) -> Bool {
   trace_line(max(-run, 0), max(-drop, 0), max(run, 0), max(drop, 0), edit traced)
   start = line_start(pitch, run, drop)
   for y, black in traced {
-    invariant every x in 0..pitch.bits, done in 0..y {
-      has_stored_pixel(bytes, start, pitch, x, done) == has_bit(traced[done], x)
-    }
-
     if stored_row(bytes, start, pitch, y) != black { return false }
   }
 
@@ -586,11 +578,10 @@ inline fn spread(before: u64, word: u64, after: u64, pitch: Pitch) -> u64 {
 
 // Returns a row, with column x at bit x.
 pub inline fn row(words: [u64], pitch: Pitch, y: Pixel) -> u64 {
-  claim every x in 0..64 { has_bit(result, x) == has_pixel(words, pitch, x, y) } by { cases pitch }
+  claim every x in 0..64 { has_bit(result, x) == has_pixel(words, pitch, x, y) }
 
   bit = y * Int(pitch.bits)
   word = words[bit / 64]
-  proof shift_drops_bits(word, bit % 64)
   first_row(word >> (bit % 64), pitch)
 }
 
@@ -620,9 +611,11 @@ pub inline fn has_blank_between(
   // These are the columns in which each has been passed, and those in which a blank came after it.
   var past_first = u64(0), past_second = u64(0), clear_of_first = u64(0), clear_of_second = u64(0)
   for y in top..bottom + 1 {
-    invariant is_past(past_first, first, pitch, y) and is_past(past_second, second, pitch, y)
-    invariant is_clear_of(clear_of_first, first, ink, pitch, y)
-    invariant is_clear_of(clear_of_second, second, ink, pitch, y)
+    // Each bit of the four masks stands for pixels in the rows above this one.
+    invariant is_past(past_first, first, pitch, y)
+      and is_past(past_second, second, pitch, y)
+      and is_clear_of(clear_of_first, first, ink, pitch, y)
+      and is_clear_of(clear_of_second, second, ink, pitch, y)
 
     (a, b, white) = (row(first, pitch, y), row(second, pitch, y), ~row(ink, pitch, y))
     in_column = (clear_of_first & b) | (clear_of_second & a)

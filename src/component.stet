@@ -144,13 +144,6 @@ pub fn Component.new(strokes: [Stroke]) -> Component {
   var lines = straight, joined = List<Pair>(), separate = List<Pair>()
   spec unjoined = lines
   for second in 0..lines.size {
-    invariant are_same_lines(lines, unjoined)
-    invariant every later in 0..second, first in 0..later {
-      is_listed(Pair { first, second: later }, joined, separate)
-    }
-
-    invariant are_all(joined, unjoined, true) and are_all(separate, unjoined, false)
-
     for first in 0..second {
       invariant are_same_lines(lines, unjoined)
       invariant every later in 0..second, earlier in 0..later {
@@ -164,7 +157,6 @@ pub fn Component.new(strokes: [Stroke]) -> Component {
       invariant are_all(joined, unjoined, true) and are_all(separate, unjoined, false)
 
       if lines[first].segment.joint(lines[second].segment) is some(joint) {
-        prove unjoined[first].meets(unjoined[second])
         lines[first].pass_through(joint)
         lines[second].pass_through(joint)
         joined.push(Pair { first, second })
@@ -191,9 +183,6 @@ fn lines_of(strokes: [Stroke]) -> (List<Line>, List<Size>) {
 
   var lines = List<Line>(), starts: List<Size> = [0]
   for stroke, points in strokes {
-    invariant are_grouped(lines, starts) and are_lines_of(lines, starts, strokes[..stroke])
-    invariant every line in lines { line.has_true_path() }
-
     lines.append(segments(points)
       .map(segment => Line { stroke, segment, path: [segment.start, segment.end] }))
     starts.push(lines.size)

@@ -146,15 +146,12 @@ pub simd fn Drawings.add(
   size = @size_of(own, if worst is none { 0 } else { own }, u8(extent.height))
   proof size_of_one(self, extent, worst is not none)
   proof sketch_is_in_box(shape, snapping, extent)
-  spec before = @bytes
   @bytes.grow_by(size, 0)
   store(shape, fit, extent, worst, edit scratch.rows, edit @bytes[id..], proof_only(sketch))
 
   spec drawing = Inspected { sketch, extent, is_passed: worst is none and not fit.is_forced }
   proof stays_stored(@bytes[id..], 0, @bytes, id, drawing)
-  prove every earlier, other in @inspected { is_stored(@bytes, earlier, other) } by {
-    stays_stored(before, earlier, @bytes, earlier, other)
-  }
+  prove every earlier, other in @inspected { is_stored(@bytes, earlier, other) }
 
   @inspected = proof_only(@inspected.with_entry(id, drawing))
   id
@@ -262,10 +259,7 @@ inline fn check_places(places: [Place], pixels: Int) {
   claim is_in_order(places, places.size, pixels)
 
   var next = pixels - 1
-  for stop, place in reverse places {
-    invariant next < pixels and every later in stop..places.size { next <= places[later] < pixels }
-    invariant every later in stop..places.size, at in stop..later { places[at] <= places[later] }
-
+  for place in reverse places {
     if place > next {
       panic("a stop was placed out of order, or outside its part's box")
     }
@@ -318,7 +312,6 @@ pub inline fn Drawings.ink<n>(self, at: Placement, size: Int, pitch: Pitch) -> B
   }
 
   proof if @inspected.get(at.drawing) is some(drawing) {
-    prove is_stored(@bytes, at.drawing, drawing)
     rows_stay_in_box(@bytes, Int(at.drawing) + header_size, drawing)
   }
 

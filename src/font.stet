@@ -108,13 +108,6 @@ fn batches_of(source: Source, sizes: Int, batch_size: Int) -> List<Batch> {
     Batch(source, at * batch_size, min((at + 1) * batch_size, count), sizes)
   })
 
-  prove every at, batch in batches {
-    batch.first == at * batch_size
-      and batch.end() == min((at + 1) * batch_size, count)
-      and batch.first < count
-  }
-
-  prove are_in_turn(batches, count)
   batches
 }
 
@@ -138,7 +131,6 @@ fn Batch.new(source: Source, first: Int, end: Int, sizes: Int) -> Batch {
       is_enclosing.push(term is :enclosed(_))
     }
 
-    prove parts == before + source.parts_in(first + at)
     starts.push(u32(parts.size))
   }
 
@@ -264,16 +256,9 @@ inline fn find_drawings(
 
     drawn = parts[part]
     for size_at in 0..sizes {
-      invariant every each in 0..sizes, done in 0..spot {
-        is_found(numbers, parts, drawings, each, done)
-      }
-
       invariant every done in 0..size_at { is_found(numbers, parts, drawings, done, spot) }
 
       at = size_at * numbers.size + spot
-      prove every each in 0..sizes, other in 0..numbers.size {
-        if each * numbers.size + other == at { each == size_at and other == spot }
-      }
 
       drawings[at] = if is_enclosing[spot] {
         drawn.drawing_around(drawings[at])
@@ -333,13 +318,10 @@ pub fn Font.draw(
     corners: corners[start..],
   }
 
-  prove batch.is_drawn_in(@parts, @sizes.size)
   prove every spot in start..end { batch.is_found(@parts, size_at, spot) }
-  prove batch.placements(character, size_at) == placements
   proof finds_batch(@batches, @codes.size, batch_at, number)
   prove placed == placements.placed(@parts)
   prove are_listed(batch.parts, batch.starts, @source, batch.first)
-  prove placements.parts == @source.parts_in(number)
   into.draw(@parts, placements, @sizes[size_at], is_marking)
 }
 

@@ -128,8 +128,6 @@ simd fn worst_fault<n, width>(
   }
 
   for at, parallel in checklist.parallel {
-    invariant every done in checklist.parallel[..at] { keeps_blank(sketch, done.pair) }
-
     if is_filled_in<n>(parallel, shape, snapping, pitch, inks, ink, extent) {
       return u32(checklist.first_parallel() + at)
     }
@@ -154,8 +152,6 @@ inline fn first_hidden<n>(
   }
 
   for at, stroke in strokes {
-    invariant every done in 0..at { sketch.has_own_pixel(done) }
-
     if is_hidden<n>(stroke, inks, overdrawn) { return at }
     proof stroke_shows<n>(inks, overdrawn, sketch, pitch, at)
   }
@@ -173,8 +169,6 @@ inline fn first_parted<n>(
   claim (result is none) == every pair in joined { sketch.share_pixel(pair.first, pair.second) }
 
   for at, pair in joined {
-    invariant every done in joined[..at] { sketch.share_pixel(done.first, done.second) }
-
     proof overlap_is_shared<n>(inks, sketch, pitch, pair.first, pair.second)
     if not inks[pair.first].overlaps(inks[pair.second]) { return at }
   }
@@ -194,8 +188,8 @@ inline fn first_touching<n>(
   // No pair has line 0 as its second.
   var halo = bitmap.blank<n>(), haloed = u32(0)
   for at, pair in separate {
+    // The halo that's kept from an earlier pair is still that line's.
     invariant haloed == 0 or haloed < inks.size and halo.is_halo_of(inks[haloed], pitch)
-    invariant every done in separate[..at] { not sketch.touch(done.first, done.second) }
 
     if pair.second != haloed {
       (haloed, halo) = (pair.second, inks[pair.second].halo(pitch))

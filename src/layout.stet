@@ -244,8 +244,6 @@ fn Layout.divide<n, m>(edit self, node: Int, axis: Axis, children: [Size; n], si
     (last_needs, dealt) = (needs, pixels)
     var start = 0
     for k in 0..m {
-      invariant every done in 0..k { demands[done].least == lengths[done] }
-
       if k % 2 == 0 {
         @areas[children[k / 2] * sizes + at] = slice(area, axis, u8(start), u8(lengths[k]))
       }

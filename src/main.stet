@@ -159,12 +159,9 @@ fn add_glyphs(built: Font, edit out: Writer) -> Int {
   add_in_place(header, edit out, expected)
   var flagged = 0, ready = List<Piece>(), start = 0
   while start < sections.size {
-    invariant 0 <= start <= sections.size and out.position() <= file.size
     invariant file[out.position()..] == pack.joined(ready) + pack.bytes_of(sections[start..], built)
 
     end = min(start + output.jobs_per_round(), sections.size)
-    prove pack.bytes_of(sections[start..], built)
-      == pack.bytes_of(sections[start..end], built) + pack.bytes_of(sections[end..], built)
     (_, made) = parallel.both_complete(
       () => add_pieces(ready, edit out, expected),
       () => pack.pieces(built, sections[start..end]),
@@ -186,8 +183,6 @@ fn add_pieces(pieces: [Piece], edit out: Writer, file: ProofOnly<List<u8>>) {
   for at, piece in pieces {
     invariant out.position() == start + pack.joined(pieces[..at]).size
 
-    prove pack.joined(pieces)
-      == pack.joined(pieces[..at]) + piece.out.bytes() + pack.joined(pieces[at + 1..])
     add_in_place(piece.out.bytes(), edit out, file)
   }
 }

@@ -101,11 +101,6 @@ pub fn header(font: Font) -> List<u8> {
   bytes.push(u8(font.sizes.size))
   bytes.append(font.sizes.map(size => u8(size)))
   spec start = bytes
-  prove start
-    == "RCG1".bytes
-      + four_bytes(font.codes.size)
-      + [u8(font.sizes.size % 256)]
-      + font.sizes.map(size => u8(size))
   bytes.put_le32s(font.codes, code => u32(Int(code)))
   proof codes_follow(bytes[start.size..], font.codes)
   bytes
@@ -121,7 +116,6 @@ pub fn sections(font: Font) -> List<Section> {
 
     var start = 0
     while start < font.batches.size {
-      invariant 0 <= start <= font.batches.size
       invariant bytes_of(all, font)
         == records_before(font, size_at) + records(font, size_at, 0, start_of(font.batches, start))
 
@@ -140,7 +134,6 @@ pub fn pieces(font: Font, sections: [Section]) -> List<Piece> {
 
   made = parallel.map(sections, section => piece(font, section))
   prove every at, each in made { each.out.bytes() == sections[at].bytes(font) }
-  proof pieces_are_sections(made, sections, font)
   made
 }
 
@@ -164,8 +157,6 @@ simd fn add_section(font: Font, section: Section, edit out: Output) -> Int {
   var flagged = 0, glyph = Glyph()
   for batch in section.start..section.end {
     invariant first <= start_of(font.batches, batch)
-    invariant out.bytes()
-      == before + records(font, section.size_at, first, start_of(font.batches, batch))
 
     for character in 0..font.batches[batch].count() {
       spec number = start_of(font.batches, batch) + character
@@ -199,7 +190,6 @@ inline fn store_record(glyph: Glyph, edit record: [u8]) -> Int {
 
   record[0] = u8(Int(glyph.is_flagged()))
   store_rows(glyph, edit record[1..])
-  proof rows_make_record(record, glyph)
   1 + glyph.size * glyph.size.ceil_div(8)
 }
 
@@ -216,14 +206,9 @@ inline fn store_rows(glyph: Glyph, edit rows: [u8]) {
 
   // The file's rows may be shorter than the bitmap's.
   (row_size, pitch) = (glyph.size.ceil_div(8), Int(glyph.pitch.bits) / 8)
-  if row_size == pitch {
-    proof words_are_rows(rows, glyph)
-    return
-  }
+  if row_size == pitch { return }
 
   for y in 0..glyph.size {
-    invariant has_rows(rows, glyph, y)
-
     spec before = rows
     black = bitmap.row(glyph.ink, glyph.pitch, y)
     store_mirrored(black, y * row_size, edit rows)

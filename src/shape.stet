@@ -161,7 +161,6 @@ pub fn Shape.new(design: Component) -> Shape {
 
   shape.keep_gaps(design)
   parallel = design.parallel.map(pair => shape.parallel(narrowed(pair)))
-  prove shape.outline().has_gaps_of(parallel, design)
   shape.checklist.parallel = parallel
   shape
 }
@@ -189,14 +188,10 @@ fn Shape.keep_gaps(edit self, design: Component) {
   }
 
   for at, line in design.lines {
-    invariant @differs_only_in_gaps(old self)
-
     if not line.is_room and not is_dot(line, design) { @keep_outline(line, is_joined[at]) }
   }
 
   for pair in design.separate {
-    invariant @differs_only_in_gaps(old self)
-
     @keep_apart(design.lines[pair.first], design.lines[pair.second])
   }
 }
@@ -254,11 +249,9 @@ fn Shape.add_line(edit self, line: component.Line) {
   claim @outline().has_steps_of(@design) and lists_all(@checklist, @design)
 
   spec before = @outline()
-  prove line.has_true_path()
   (stroke, number, start) = (u32(line.stroke), u32(@lines.size), u32(@checklist.steps.size))
   for at in 1..line.path.size {
     invariant @checklist.steps.size == start + if line.segment.is_slanted() { at - 1 } else { 0 }
-    invariant @checklist.steps[..start] == before.steps
     invariant every k in start..@checklist.steps.size {
       before.is_step(@checklist.steps[k], number, line.path[k - start], line.path[k - start + 1])
         and @checklist.steps[k].begins == :nothing
@@ -326,8 +319,6 @@ fn Shape.keep_outline(edit self, line: component.Line, is_joined: Bool) {
 
   segment = line.segment
   for axis in Axis.all {
-    invariant @differs_only_in_gaps(old self)
-
     is_sweep = is_joined and segment.is_slanted() and segment.extent(axis) >= sweep_length
     @keep(axis, segment.low(axis), segment.high(axis), if is_sweep { 2 } else { 1 })
   }

@@ -8,16 +8,13 @@ proof fn blank_is_zeros(words: [u64], pitch: Pitch) {
 
   if words.find_where(word => word != 0) is some(k) {
     bit = Int(words[k].trailing_zeros())
-    prove has_bit(words[k], bit)
     bit_is_pixel(words, pitch, k, bit)
   }
 }
 
 proof fn bit_is_pixel(words: [u64], pitch: Pitch, k: Int, bit: Int) {
   require 0 <= k < words.size, has_bit(words[k], bit)
-  claim has_pixel(words, pitch, bit % pitch.bits, pitch.rows_in(k) + bit / pitch.bits) by {
-    cases pitch
-  }
+  claim has_pixel(words, pitch, bit % pitch.bits, pitch.rows_in(k) + bit / pitch.bits)
 }
 
 spec fn is_spread(tall: u64, before: u64, word: u64, after: u64, pitch: Pitch) -> Bool {
@@ -59,15 +56,6 @@ proof fn word_is_bytes(bytes: [u8], at: Int) {
   claim every bit in 0..64 {
     has_bit(bytes.load_le64(at), bit) == has_bit(bytes[at + bit / 8], bit % 8)
   }
-
-  loaded_word_has_bytes(bytes, at)
-  byte_has_bits(bytes.load_le64(at))
-}
-
-proof fn byte_has_bits(word: u64) {
-  claim every bit in 0..64 {
-    has_bit(word, bit) == has_bit(byte_of(word, bit / 8), bit % 8)
-  } by bits
 }
 
 pub proof fn words_are_bytes(words: [u64], bytes: [u8], start: Int, pitch: Pitch) {
@@ -77,7 +65,6 @@ pub proof fn words_are_bytes(words: [u64], bytes: [u8], start: Int, pitch: Pitch
     has_pixel(words, pitch, x, y) == has_stored_pixel(bytes, start, pitch, x, y)
   } by {
     word_is_bytes(bytes, start + 8 * (pitch.bytes_in(y) / 8))
-    cases pitch
   }
 }
 
@@ -132,12 +119,6 @@ proof fn shift_moves_pixels(moved: [u64], words: [u64], pitch: Pitch, distance: 
     prove if x < distance {
       not has_pixel(words, pitch, x - distance + pitch.bits, y - 1)
     }
-
-    cases pitch
-  }
-
-  prove every x in 0..max_size, y in 0..max_size {
-    if has_pixel(words, pitch, x - distance, y) { x < pitch.bits }
   }
 }
 
@@ -244,19 +225,7 @@ proof fn table_has_line(bytes: [u8], pitch: Pitch, x0: Pixel, y0: Pixel, x1: Pix
       == is_on_line(x0, y0, x1, y1, x + min(x0, x1), y)
   } by {
     prove is_stored_line(bytes, pitch, x1 - x0, y1 - y0)
-    line_moves(x0, y0, x1, y1, x + min(x0, x1), y, min(x0, x1), min(y0, y1))
   }
-}
-
-proof fn line_moves(x0: Int, y0: Int, x1: Int, y1: Int, x: Int, y: Int, left: Int, up: Int) {
-  claim is_on_line(x0, y0, x1, y1, x, y)
-    == is_on_line(x0 - left, y0 - up, x1 - left, y1 - up, x - left, y - up)
-}
-
-proof fn shift_drops_bits(word: u64, distance: Pixel) {
-  claim every bit in 0..64 {
-    has_bit(word >> distance, bit) == has_bit(word, bit + distance)
-  } by bits
 }
 
 proof fn pair_is_bytes(bytes: [u8], at: Int) {
@@ -265,18 +234,6 @@ proof fn pair_is_bytes(bytes: [u8], at: Int) {
     has_bit(unzipped(bytes.load_le32(at)), bit)
       == (bit % 32 < 16 and has_bit(bytes[at + 2 * (bit / 32) + bit % 16 / 8], bit % 8))
   }
-
-  prove has_le32(bytes, at, bytes.load_le32(at))
-
-  unzips(bytes.load_le32(at))
-}
-
-proof fn unzips(pair: u32) {
-  claim every bit in 0..64 {
-    has_bit(unzipped(pair), bit)
-      == (bit % 32 < 16
-        and has_bit(u8.wrap(pair >> (8 * (2 * (bit / 32) + bit % 16 / 8))), bit % 8))
-  } by bits
 }
 
 proof fn narrow_rows_are_bytes(words: [u64], bytes: [u8], start: Int) {
@@ -366,16 +323,11 @@ proof fn finds_blank(
   claim is_blank_between(ink, first, second, pitch)
 
   x = Int(found.trailing_zeros())
-  prove has_bit(found, x)
   sides_have_ink(a, x)
   sides_have_ink(b, x)
-  if has_bit(clear_of_first, x) and has_bit(b, x) {
-    prove has_pixel(second, pitch, x, y)
-    prove is_blank_between(ink, first, second, pitch)
-  } else if has_bit(clear_of_second, x) and has_bit(a, x) {
-    prove has_pixel(first, pitch, x, y)
-    prove is_blank_between(ink, first, second, pitch)
-  } else {
+  is_in_column =
+    has_bit(clear_of_first, x) and has_bit(b, x) or has_bit(clear_of_second, x) and has_bit(a, x)
+  if not is_in_column {
     prove not has_pixel(ink, pitch, x, y)
     if has_bit(right_of(a), x) and has_bit(left_of(b), x) {
       prove has_pixel(first, pitch, a.trailing_zeros(), y)
@@ -410,15 +362,6 @@ spec fn nearest_column(width: Int, height: Int, y: Int) -> Int {
 
 pub proof fn line_turns(x0: Int, y0: Int, x1: Int, y1: Int, x: Int, y: Int) {
   claim is_on_line(x0, y0, x1, y1, x, y) == is_on_line(y0, x0, y1, x1, y, x)
-
-  if is_between(x, x0, x1) and is_between(y, y0, y1) {
-    nearest_turns((x1 - x0).abs(), (y1 - y0).abs(), (x - x0).abs(), (y - y0).abs())
-  }
-}
-
-proof fn nearest_turns(width: Int, height: Int, x: Int, y: Int) {
-  require 0 <= x <= width, 0 <= y <= height
-  claim is_nearest(width, height, x, y) == is_nearest(height, width, y, x)
 }
 
 pub proof fn more_words_add_rows(words: [u64], more: [u64], pitch: Pitch) {

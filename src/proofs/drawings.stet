@@ -35,7 +35,6 @@ proof fn size_of_one(all: Drawings, extent: Extent, is_faulty: Bool) {
     == all.drawing_size(extent, is_faulty)
 
   row_size_of_one(extent.width - 1)
-  cases bitmap.pitch_for(extent.width), is_faulty
 }
 
 proof fn row_size_of_one(bit: bitmap.Pixel) {
@@ -59,16 +58,6 @@ proof fn rows_are_copied(
   require every at in 0..size { to[to_start + at] == from[from_start + at] }
 
   claim are_rows_of(to, to_start, sketch, extent)
-
-  prove every x in 0..max_size, y in 0..extent.height {
-    has_stored_pixel(to, to_start, pitch, x, y) == has_stored_pixel(from, from_start, pitch, x, y)
-  } by {
-    if x < pitch.bits {
-      at = pitch.bytes_in(y) + x / 8
-      prove 0 <= at < size
-      prove to[to_start + at] == from[from_start + at]
-    }
-  }
 }
 
 proof fn stays_stored(from: [u8], from_id: Int, to: [u8], to_id: Int, drawing: Inspected) {
@@ -82,25 +71,6 @@ proof fn stays_stored(from: [u8], from_id: Int, to: [u8], to_id: Int, drawing: I
   require every at in 0..size { to[to_id + at] == from[from_id + at] }
 
   claim is_stored(to, to_id, drawing)
-
-  prove drawing.extent.height >= 0
-  prove to[to_id] == from[from_id]
-    and to[to_id + 1] == from[from_id + 1]
-    and to[to_id + 2] == from[from_id + 2]
-  prove every at in 0..size - header_size {
-    to[to_id + header_size + at] == from[from_id + header_size + at]
-  } by {
-    prove to[to_id + (header_size + at)] == from[from_id + (header_size + at)]
-  }
-
-  rows_are_copied(
-    from,
-    from_id + header_size,
-    to,
-    to_id + header_size,
-    drawing.sketch,
-    drawing.extent,
-  )
 }
 
 // The stored rows have all of a drawing's pixels, so moving them loses none.
@@ -112,8 +82,6 @@ proof fn rows_stay_in_box(bytes: [u8], start: Int, drawing: Inspected) {
 
   claim every x in -256..max_size, y in -256..max_size {
     sketch.has_ink(x, y) == (0 <= y < extent.height and has_stored_pixel(bytes, start, pitch, x, y))
-  } by {
-    stays_in_box(sketch, extent.width, extent.height, x, y)
   }
 
   claim every x in 0..max_size, y in 0..extent.height {

@@ -111,7 +111,6 @@ proof fn row_sizes_grow(mask: u64, bit: bitmap.Pixel) {
   claim more.count_ones() == mask.count_ones() + 1
   claim row_sizes(more) == row_sizes(mask) + if bit < 16 { 2 } else if bit < 32 { 4 } else { 8 }
 
-  counts_one_more(mask, bit)
   prove more >> 16 == if bit < 16 { mask >> 16 } else { (mask >> 16) | (u64(1) <<% (bit - 16)) }
   prove more >> 32 == if bit < 32 { mask >> 32 } else { (mask >> 32) | (u64(1) <<% (bit - 32)) }
   if bit >= 16 { counts_one_more(mask >> 16, bit - 16) }
@@ -136,7 +135,6 @@ proof fn weight_grows(
 
   row_sizes_grow(widths, bit)
   row_sizes_grow(faulty, bit)
-  cases is_faulty, bit < 16, bit < 32
 }
 
 proof fn row_grows(
@@ -167,7 +165,6 @@ proof fn row_grows(
     grown.id(after, height, other) == row.id(after, height, other)
   }
 
-  prove grown.is_in(after, height, next)
   weight_grows(
     below(row.widths, bit),
     row.faulty,

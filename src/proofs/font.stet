@@ -78,8 +78,6 @@ proof fn batches_stay(before: [Batch], after: [Batch], source: Source) {
   require are_batches_of(before, source), after.size == before.size
   require every at, batch in after { batch.has_same_characters(before[at]) }
   claim are_batches_of(after, source)
-
-  prove every at in 0..after.size + 1 { start_of(after, at) == start_of(before, at) }
 }
 
 pub proof fn starts_rise(batches: [Batch], count: Int, earlier: Int, later: Int) {
@@ -95,9 +93,7 @@ proof fn finds_batch(batches: [Batch], count: Int, at: Int, character: Int) {
     batches[at].first <= character < batches[at].end()
   claim batches.first_where(each => character < each.end()) == batches[at]
 
-  prove every earlier in 0..at { batches[earlier].end() <= character } by {
-    starts_rise(batches, count, earlier + 1, at)
-  }
+  prove every earlier in 0..at { batches[earlier].end() <= character }
 }
 
 spec fn are_fittings_of(parts: [Fitting], source: Source) -> Bool {

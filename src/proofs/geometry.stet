@@ -20,12 +20,8 @@ proof fn crossing_is_on_both(a: Segment, b: Segment) {
   claim a.start.x * q.abs() + a.end.x * p.abs() == b.start.x * s.abs() + b.end.x * r.abs()
   claim a.start.y * q.abs() + a.end.y * p.abs() == b.start.y * s.abs() + b.end.y * r.abs()
 
-  prove p - q == s - r
-  prove a.end.x * p - a.start.x * q == b.start.x * s - b.end.x * r
-  prove a.end.y * p - a.start.y * q == b.start.y * s - b.end.y * r
   signs_differ(p, q)
   signs_differ(r, s)
-  prove p > 0 and q < 0 and r < 0 and s > 0 or p < 0 and q > 0 and r > 0 and s < 0
 }
 
 proof fn signs_differ(p: Int, q: Int) {
@@ -45,8 +41,6 @@ proof fn meeting_is_crossing(a: Segment, b: Segment, point: Point) {
   holds_its_points(a, point)
   is_inside(a, point)
   is_inside(b, point)
-  prove p * (a.end.x - point.x) + q * (point.x - a.start.x)
-    == b.side(point) * a.dx() - a.side(point) * b.dx()
   prove p * (a.end.y - point.y) + q * (point.y - a.start.y)
     == b.side(point) * a.dy() - a.side(point) * b.dy()
   if p == 0 and q == 0 { overlap_has_an_end(a, b, point) }
@@ -87,14 +81,8 @@ proof fn overlap_has_an_end(a: Segment, b: Segment, point: Point) {
     in_step(b, a.start, b.start)
     in_step(b, a.start, b.end)
     in_step(b, a.end, b.start)
-    in_step(b, a.end, b.end)
     prove a.surrounds(b.start)
-    prove a.side(b.start) * b.dx()
-      == (a.start.x - b.start.x) * b.side(a.end) - (a.end.x - b.start.x) * b.side(a.start)
-    prove a.side(b.start) * b.dy()
-      == (a.start.y - b.start.y) * b.side(a.end) - (a.end.y - b.start.y) * b.side(a.start)
     prove a.side(b.start) == 0
-    holds_its_points(a, b.start)
   }
 }
 
@@ -102,13 +90,4 @@ proof fn overlap_has_an_end(a: Segment, b: Segment, point: Point) {
 proof fn in_step(line: Segment, from: Point, to: Point) {
   require line.side(from) == 0, line.side(to) == 0
   claim (to.y - from.y).sign() * line.dx().sign() == (to.x - from.x).sign() * line.dy().sign()
-
-  prove (to.y - from.y) * line.dx() == (to.x - from.x) * line.dy()
-
-  same_signs(to.y - from.y, line.dx(), to.x - from.x, line.dy())
-}
-
-proof fn same_signs(a: Int, b: Int, c: Int, d: Int) {
-  require a * b == c * d
-  claim a.sign() * b.sign() == c.sign() * d.sign()
 }

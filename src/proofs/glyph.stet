@@ -12,18 +12,6 @@ spec fn are_sound(parts: [Placed], size: Int) -> Bool {
 proof fn stays_in_square(parts: [Placed], size: Int, x: Int, y: Int) {
   require every part in parts { part.is_in_square(size) }
   claim if has_ink(parts, x, y) { 0 <= x < size and 0 <= y < size }
-
-  prove every part in parts {
-    if part.has_ink(x, y) { 0 <= x < size and 0 <= y < size }
-  } by {
-    stays_in_box(
-      part.drawing.sketch,
-      part.drawing.extent.width,
-      part.drawing.extent.height,
-      x - part.left,
-      y - part.top,
-    )
-  }
 }
 
 proof fn adds_part<n>(
@@ -70,9 +58,7 @@ proof fn adds_part<n>(
     prove ink.has(pitch, x, y)
   }
 
-  prove is_hit == touches_any(part, earlier)
   touches_one(part, earlier)
-  stays_clean(parts, at)
 }
 
 spec fn touches_any(part: Placed, others: [Placed]) -> Bool {
@@ -83,21 +69,6 @@ spec fn touches_any(part: Placed, others: [Placed]) -> Bool {
 
 proof fn touches_one(part: Placed, others: [Placed]) {
   claim touches_any(part, others) == any other in others { part.touches(other) }
-
-  prove every other in others, x in 0..max_size, y in 0..max_size, near_x in x - 1
-    ..x + 2, near_y in y - 1..y + 2 {
-      if part.has_ink(x, y) and other.has_ink(near_x, near_y) {
-        has_ink(others, near_x, near_y) and part.touches(other)
-      }
-    }
-}
-
-proof fn stays_clean(parts: [Placed], at: Int) {
-  require 0 <= at < parts.size
-  claim is_clean(parts[..at + 1])
-    == (is_clean(parts[..at])
-      and parts[at].drawing.is_passed
-      and not any other in parts[..at] { parts[at].touches(other) })
 }
 
 // No other part has a pixel that's next to this one's ink.
@@ -123,16 +94,8 @@ proof fn neighbor_is_blank(
 
   (own_x, own_y, other_x, other_y) =
     (part.left + x, part.top + y, part.left + near_x, part.top + near_y)
-  prove part.has_ink(own_x, own_y)
-    and are_apart(parts)
-    and every each in parts { each.is_in_square(size) }
   stays_in_square(parts, size, own_x, own_y)
   stays_in_square(parts, size, other_x, other_y)
-  prove every other in 0..parts.size { not parts[other].has_ink(other_x, other_y) } by {
-    prove has_ink(parts, own_x, own_y) and has_ink(parts, other_x, other_y)
-    prove part.touches(parts[other])
-    prove parts[other].touches(part)
-  }
 }
 
 // Walks from a blank toward the first line, until the part's own ink is next to it.
@@ -159,7 +122,6 @@ proof fn blank_in_row(
 
   claim shows_blank_between(parts, parts[at], first, second)
 
-  prove sketch.has_ink(a, y)
   next = if a < x { x - 1 } else { x + 1 }
   if sketch.has_ink(next, y) {
     neighbor_is_blank(parts, size, at, next, y, x, y)
@@ -192,7 +154,6 @@ proof fn blank_in_column(
 
   claim shows_blank_between(parts, parts[at], first, second)
 
-  prove sketch.has_ink(x, a)
   next = if a < y { y - 1 } else { y + 1 }
   if sketch.has_ink(x, next) {
     neighbor_is_blank(parts, size, at, x, next, x, y)

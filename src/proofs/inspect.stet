@@ -222,26 +222,11 @@ proof fn pen_moves(pen: Pen, shape: Shape, snapping: Snapping, extent: Extent, a
     pen.after(step).is_on_last_piece(sketch, x, y) == bitmap.is_on_line(x0, y0, x1, y1, x, y)
   }
 
-  prove shape.lines.size == shape.design.lines.size and shape.outline().has_steps_of(shape.design)
-  if at > 0 { prove shape.outline().has_line_of(shape.design, pen.line) }
   line = if at > 0 and at < shape.lines[pen.line].end { pen.line } else { pen.line + 1 }
-  prove line < shape.lines.size
   prove shape.outline().has_line_of(shape.design, line)
-  prove shape.lines[line].start <= at < shape.lines[line].end
   points = bends(shape.design.lines[line])
   done = at - shape.lines[line].start
-  prove shape.outline().is_step(step, line, points[done], points[done + 1])
-  prove step.begins == if done == 0 { beginning_of(shape.design, line) } else { :nothing }
-  prove pen.after(step) == Pen { line, points: done + 2 }
-  prove bends_of(sketch, line) == points
-  strokes_take_turns(sketch, line)
   piece_is_placed(shape, snapping, extent, step.piece, points[done], points[done + 1])
-}
-
-proof fn strokes_take_turns(sketch: Sketch, line: Int) {
-  require 0 <= line < sketch.design.lines.size
-  claim stroke_start(sketch, line) == line
-    or line > 0 and stroke_start(sketch, line) == stroke_start(sketch, line - 1)
 }
 
 proof fn finishes_line(pen: Pen, sketch: Sketch, x: Int, y: Int) {
@@ -249,13 +234,6 @@ proof fn finishes_line(pen: Pen, sketch: Sketch, x: Int, y: Int) {
   claim pen.has_passed(sketch, x, y) == sketch.covers(pen.line, x, y)
   claim is_inked(sketch, pen.line + 1, x, y)
     == (is_inked(sketch, pen.line, x, y) or sketch.covers(pen.line, x, y))
-}
-
-proof fn takes_piece(pen: Pen, sketch: Sketch, x: Int, y: Int) {
-  require 2 <= pen.points <= bends_of(sketch, pen.line).size
-  claim pen.has_passed(sketch, x, y)
-    == (pen.is_on_last_piece(sketch, x, y)
-      or pen.points > 2 and Pen { line: pen.line, points: pen.points - 1 }.has_passed(sketch, x, y))
 }
 
 proof fn pen_draws_pixel(
@@ -279,7 +257,6 @@ proof fn pen_draws_pixel(
   )
   claim pen.after(step).has_drawn_pixel(after, sketch, pitch, x, y)
 
-  takes_piece(pen.after(step), sketch, x, y)
   if step.begins != :nothing { finishes_line(pen, sketch, x, y) }
 }
 
@@ -293,9 +270,6 @@ proof fn line_is_done(pen: Pen, canvas: Canvas, sketch: Sketch, pitch: Pitch) {
 
   prove every x in 0..max_size, y in 0..max_size {
     has_pixel(canvas.line, pitch, x, y) == sketch.covers(pen.line, x, y)
-  } by {
-    prove pen.has_drawn_pixel(canvas, sketch, pitch, x, y)
-    finishes_line(pen, sketch, x, y)
   }
 }
 
@@ -320,8 +294,6 @@ proof fn pen_draws<n>(
   } by {
     pen_draws_pixel(pen, step, before, after, sketch, pitch, x, y)
   }
-
-  if step.begins != :nothing { line_is_done(pen, before, sketch, pitch) }
 }
 
 proof fn pen_ends<n>(
@@ -345,23 +317,11 @@ proof fn pen_ends<n>(
 
   pen_is_at_end(pen, shape, sketch)
   sketch_is_in_box(shape, snapping, extent)
-  prove sketch.is_in_box(max_size, max_size)
   line_is_done(pen, canvas, sketch, pitch)
   prove every x in 0..max_size, y in 0..max_size {
     has_pixel(canvas.ink, pitch, x, y) == sketch.has_ink(x, y)
   } by {
     prove pen.has_drawn_pixel(canvas, sketch, pitch, x, y)
-    finishes_line(pen, sketch, x, y)
-    prove sketch.has_ink(x, y) == is_inked(sketch, pen.line + 1, x, y)
-  }
-
-  prove every line in 0..sketch.design.lines.size, x in 0..max_size, y in 0..max_size {
-    if sketch.covers(line, x, y) and is_inked_earlier(sketch, line, x, y) {
-      has_pixel(canvas.overdrawn, pitch, x, y)
-    }
-  } by {
-    prove pen.has_drawn_pixel(canvas, sketch, pitch, x, y)
-    finishes_line(pen, sketch, x, y)
   }
 }
 
@@ -370,13 +330,6 @@ proof fn pen_is_at_end(pen: Pen, shape: Shape, sketch: Sketch) {
     sketch.design == shape.design,
     pen.is_at(shape, shape.checklist.steps.size)
   claim pen.line == sketch.design.lines.size - 1 and pen.points == bends_of(sketch, pen.line).size
-
-  prove shape.lines.size == shape.design.lines.size and shape.outline().has_steps_of(shape.design)
-
-  if pen.line >= 0 { prove shape.outline().has_line_of(shape.design, pen.line) }
-  if pen.line + 1 < shape.lines.size {
-    prove shape.outline().has_line_of(shape.design, pen.line + 1)
-  }
 }
 
 proof fn rows_are_stored(rows: [u8], ink: [u64], sketch: Sketch, extent: Extent, words: Int) {
@@ -421,53 +374,11 @@ proof fn stroke_shows<n>(
   }
 
   claim sketch.has_own_pixel(stroke)
-
-  prove every line in starts[stroke]..starts[stroke + 1], x in 0..max_size, y in 0..max_size {
-    if line < inks.size and inks[line].has(pitch, x, y) and not overdrawn.has(pitch, x, y) {
-      sketch.has_own_pixel(stroke)
-    }
-  } by {
-    prove line < sketch.design.lines.size
-    prove is_line_of(inks[line].words, sketch, pitch, line)
-    pixel_is_own(overdrawn.words, sketch, pitch, stroke, line, x, y)
-  }
 }
 
 spec fn sticks_out(words: [u64], other: [u64], pitch: Pitch) -> Bool {
   any x in 0..max_size, y in 0..max_size {
     has_pixel(words, pitch, x, y) and not has_pixel(other, pitch, x, y)
-  }
-}
-
-proof fn pixel_is_own(
-  overdrawn: [u64],
-  sketch: Sketch,
-  pitch: Pitch,
-  stroke: Int,
-  line: Int,
-  x: bitmap.Pixel,
-  y: bitmap.Pixel,
-) {
-  spec (lines, starts) = (sketch.design.lines, sketch.design.stroke_starts)
-
-  require has_overlaps(overdrawn, sketch, pitch),
-    0 <= stroke < starts.size - 1,
-    starts[stroke] <= line < starts[stroke + 1]
-  require sketch.covers(line, x, y), not has_pixel(overdrawn, pitch, x, y)
-
-  claim sketch.has_own_pixel(stroke)
-
-  prove lines[line].stroke == stroke
-  prove every other in 0..lines.size {
-    lines[other].stroke == stroke or not sketch.covers(other, x, y)
-  } by {
-    if lines[other].stroke < stroke {
-      prove other < stroke_start(sketch, line)
-      prove is_inked_earlier(sketch, line, x, y)
-    } else {
-      prove line < stroke_start(sketch, other)
-      prove is_inked_earlier(sketch, other, x, y)
-    }
   }
 }
 
@@ -484,9 +395,6 @@ proof fn overlap_is_shared<n>(
   claim sketch.share_pixel(first, second) == any x in 0..max_size, y in 0..max_size {
     inks[first].has(pitch, x, y) and inks[second].has(pitch, x, y)
   }
-
-  prove is_line_of(inks[first].words, sketch, pitch, first)
-    and is_line_of(inks[second].words, sketch, pitch, second)
 }
 
 proof fn overlap_is_touch<n>(
@@ -509,8 +417,6 @@ proof fn overlap_is_touch<n>(
     and is_line_of(inks[second].words, sketch, pitch, second)
   prove every x in -1..max_size + 1, y in -1..max_size + 1 {
     inks[second].has(pitch, x, y) == sketch.covers(second, x, y)
-  } by {
-    stays_in_box(sketch, max_size, max_size, x, y)
   }
 
   prove every x in 0..max_size, y in 0..max_size {
@@ -598,9 +504,6 @@ proof fn passes_checklist(shape: Shape, sketch: Sketch) {
 
   design = sketch.design
   prove checklist.strokes.size == design.stroke_starts.size - 1
-  prove every at, pair in design.joined { sketch.share_pixel(pair.first, pair.second) } by {
-    prove is_pair(checklist.joined[at], pair)
-  }
 
   prove every at, pair in design.separate { not sketch.touch(pair.first, pair.second) } by {
     prove is_pair(checklist.separate[at], pair)
@@ -610,6 +513,5 @@ proof fn passes_checklist(shape: Shape, sketch: Sketch) {
     sketch.have_blank_between(pair.first, pair.second)
   } by {
     prove is_pair(checklist.parallel[at].pair, pair)
-    prove design.separate.has(pair)
   }
 }

@@ -28,13 +28,6 @@ spec fn is_record_of(record: [u8], glyph: Glyph) -> Bool {
     and has_rows(record[1..], glyph, glyph.size)
 }
 
-proof fn rows_make_record(record: [u8], glyph: Glyph) {
-  require record.size > 0,
-    record[0] == Int(glyph.is_flagged()),
-    has_rows(record[1..], glyph, glyph.size)
-  claim is_record_of(record[..1 + glyph.size * row_size_of(glyph)], glyph)
-}
-
 spec fn is_mirrored(byte: u8, word: u64, column: Int) -> Bool {
   opaque
 
@@ -54,32 +47,8 @@ proof fn bytes_are_mirrored(bytes: [u8], at: Int, word: u64, mirrored: u64) {
   require 0 <= at <= bytes.size - 8, mirrored == mirror_bytes(word), bytes.load_le64(at) == mirrored
   claim every each in at..at + 8 { is_mirrored(bytes[each], word, each - at) } by {
     loaded_word_has_bytes(bytes, at)
-    prove byte_of(mirrored, each - at) == bytes[at + (each - at)]
     byte_is_mirrored(word, each - at)
   }
-}
-
-proof fn words_are_rows(bytes: [u8], glyph: Glyph) {
-  spec size = glyph.pitch.bytes_in(glyph.pitch.bits)
-  spec row_size = row_size_of(glyph)
-
-  require row_size == glyph.pitch.bytes_in(1), size <= bytes.size
-  require every at in 0..size { is_mirrored(bytes[at], glyph.ink[at / 8], at % 8) }
-
-  claim has_rows(bytes, glyph, glyph.size)
-
-  prove glyph.size * row_size <= size by { cases glyph.pitch }
-  prove every at in 0..size { is_byte_of(bytes[at], glyph, at % row_size, at / row_size) } by {
-    byte_is_in_word(bytes[at], glyph, at)
-  }
-}
-
-proof fn byte_is_in_word(byte: u8, glyph: Glyph, at: Int) {
-  spec row_size = glyph.pitch.bytes_in(1)
-
-  require 0 <= at < max_bytes, is_mirrored(byte, glyph.ink[at / 8], at % 8)
-
-  claim is_byte_of(byte, glyph, at % row_size, at / row_size) by { cases glyph.pitch }
 }
 
 proof fn adds_row(before: [u8], after: [u8], glyph: Glyph, y: Int, black: u64) {
@@ -94,25 +63,6 @@ proof fn adds_row(before: [u8], after: [u8], glyph: Glyph, y: Int, black: u64) {
   require every x in 0..64 { has_bit(black, x) == has_pixel(glyph.ink, glyph.pitch, x, y) }
 
   claim has_rows(after, glyph, y + 1)
-
-  prove every at in start..start + row_size {
-    is_byte_of(after[at], glyph, at % row_size, at / row_size)
-  } by {
-    prove at / row_size == y and at % row_size == at - start
-    prove is_mirrored(after[at], black, at - start)
-  }
-}
-
-proof fn byte_is_its_bits(byte: u8) {
-  claim byte
-    == 128 * Int(has_bit(byte, 7))
-      + 64 * Int(has_bit(byte, 6))
-      + 32 * Int(has_bit(byte, 5))
-      + 16 * Int(has_bit(byte, 4))
-      + 8 * Int(has_bit(byte, 3))
-      + 4 * Int(has_bit(byte, 2))
-      + 2 * Int(has_bit(byte, 1))
-      + Int(has_bit(byte, 0))
 }
 
 proof fn byte_has_ink(byte: u8, glyph: Glyph, parts: [Placed], column: Int, y: Int) {
@@ -125,8 +75,6 @@ proof fn byte_has_ink(byte: u8, glyph: Glyph, parts: [Placed], column: Int, y: I
   prove every bit in 0..8 {
     has_bit(byte, 7 - bit) == has_ink(parts, 8 * column + bit, y)
   }
-
-  byte_is_its_bits(byte)
 }
 
 proof fn is_record(record: [u8], glyph: Glyph, font: Font, character: Int, size_at: Int) {
@@ -139,16 +87,11 @@ proof fn is_record(record: [u8], glyph: Glyph, font: Font, character: Int, size_
   claim record == record_of(font, character, size_at)
 
   row_size = row_size_of(glyph)
-  prove record.size == 1 + glyph.size * row_size and has_rows(record[1..], glyph, glyph.size)
   prove every at in 0..glyph.size * row_size {
     record[1 + at] == eight_pixels(parts, 8 * (at % row_size), at / row_size)
   } by {
-    prove is_byte_of(record[1..][at], glyph, at % row_size, at / row_size)
     byte_has_ink(record[1 + at], glyph, parts, at % row_size, at / row_size)
   }
-
-  prove record[1..] == range_list(0, glyph.size * row_size)
-    .map(at => eight_pixels(parts, 8 * (at % row_size), at / row_size))
 }
 
 proof fn one_more_record(font: Font, size_at: Int, first: Int, end: Int) {
@@ -165,7 +108,6 @@ proof fn section_follows(font: Font, section: Section) {
     == records(font, section.size_at, 0, first) + section.bytes(font)
 
   starts_rise(font.batches, font.codes.size, 0, section.start)
-  starts_rise(font.batches, font.codes.size, section.start, section.end)
   prove range_list(0, end) == range_list(0, first) + range_list(first, end)
 }
 
@@ -177,16 +119,6 @@ proof fn codes_follow(bytes: [u8], codes: [Char]) {
   if codes.last() is some(last) {
     count = codes.size - 1
     codes_follow(bytes[..4 * count], codes[..count])
-    prove has_le32(bytes, 4 * count, u32(Int(last)))
     prove bytes[4 * count..] == four_bytes(Int(last))
-  }
-}
-
-proof fn pieces_are_sections(made: [Piece], all: [Section], font: Font) {
-  require made.size == all.size, every at, each in made { each.out.bytes() == all[at].bytes(font) }
-  claim joined(made) == bytes_of(all, font)
-
-  if made.size > 0 {
-    pieces_are_sections(made[..made.size - 1], all[..all.size - 1], font)
   }
 }

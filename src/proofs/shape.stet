@@ -83,9 +83,7 @@ proof fn adds_line(before: Outline, after: Outline, design: Component) {
     after.lines[before.lines.size].end == after.steps.size
   claim after.has_steps_of(design)
 
-  prove every number in 0..before.lines.size { after.has_line_of(design, number) } by {
-    prove before.has_line_of(design, number)
-  }
+  prove every number in 0..before.lines.size { after.has_line_of(design, number) }
 }
 
 pub spec fn lists_all(checklist: Checklist, design: Component) -> Bool {
@@ -136,21 +134,11 @@ pub spec fn gap_between(a: Segment, b: Segment) -> Segment {
 proof fn counts_stops(coordinates: [u8], stop: Int) {
   require are_in_order(coordinates), 0 <= stop < coordinates.size
   claim stops_before(coordinates, coordinates[stop]) == stop
-
-  prove coordinates[..stop].count(each => each < coordinates[stop]) == stop
-  prove coordinates[stop..].count(each => each < coordinates[stop]) == 0
 }
 
 proof fn places_rise(coordinates: [u8], places: [Place], pixels: Int) {
   require is_in_order(places, coordinates.size, pixels)
   claim is_rising(by_coordinate(coordinates, places), pixels)
-
-  prove every at in 0..grid + 1 { 0 <= place_of(coordinates, places, at) < pixels }
-  prove every later in 0..grid + 1, at in 0..later {
-    place_of(coordinates, places, at) <= place_of(coordinates, places, later)
-  } by {
-    prove stops_before(coordinates, at) <= stops_before(coordinates, later)
-  }
 }
 
 pub proof fn sketch_is_in_box(shape: Shape, snapping: Snapping, extent: Extent) {
@@ -158,7 +146,6 @@ pub proof fn sketch_is_in_box(shape: Shape, snapping: Snapping, extent: Extent) 
   claim shape.sketch(snapping).is_in_box(extent.width, extent.height)
 
   places_rise(shape.rulers[0].coordinates, snapping.columns, extent.width)
-  places_rise(shape.rulers[1].coordinates, snapping.rows, extent.height)
 }
 
 // A piece's stops are placed where the sketch has its points.

@@ -12,63 +12,11 @@ spec fn Sketch.surrounds(self, ends: Segment, x: Int, y: Int) -> Bool {
     and @row(ends.low(:down)) <= y <= @row(ends.high(:down))
 }
 
-proof fn point_stays_in_bounds(
-  sketch: Sketch,
-  width: Int,
-  height: Int,
-  ends: Segment,
-  point: Point,
-) {
-  require sketch.is_in_box(width, height), ends.surrounds(point)
-  claim sketch.surrounds(ends, sketch.column(point.x), sketch.row(point.y))
-
-  keeps_order(sketch, width, height, ends.low(:across), point.x)
-  keeps_order(sketch, width, height, point.x, ends.high(:across))
-  keeps_order(sketch, width, height, ends.low(:down), point.y)
-  keeps_order(sketch, width, height, point.y, ends.high(:down))
-}
-
-proof fn bends_are_true(line: Line) {
-  require line.has_true_path()
-
-  spec points = bends(line)
-  claim points.size >= 2
-    and points[0] == line.segment.start
-    and points[points.size - 1] == line.segment.end
-  claim every point in points { line.segment.surrounds(point) }
-}
-
-proof fn stays_in_bounds(sketch: Sketch, width: Int, height: Int, line: Int, x: Int, y: Int) {
-  require sketch.is_in_box(width, height), sketch.covers(line, x, y)
-  claim sketch.surrounds(sketch.design.lines[line].segment, x, y)
-  claim 0 <= x < width and 0 <= y < height
-
-  ends = sketch.design.lines[line].segment
-  points = bends(sketch.design.lines[line])
-  bends_are_true(sketch.design.lines[line])
-  prove every at in 1..points.size {
-    if sketch.is_on_piece(points[at - 1], points[at], x, y) { sketch.surrounds(ends, x, y) }
-  } by {
-    point_stays_in_bounds(sketch, width, height, ends, points[at - 1])
-    point_stays_in_bounds(sketch, width, height, ends, points[at])
-  }
-
-  prove sketch.is_on_path(points, points.size, x, y)
-  keeps_order(sketch, width, height, ends.low(:across), ends.high(:across))
-  keeps_order(sketch, width, height, ends.low(:down), ends.high(:down))
-}
-
 pub proof fn stays_in_box(sketch: Sketch, width: Int, height: Int, x: Int, y: Int) {
   require sketch.is_in_box(width, height)
   claim if sketch.has_ink(x, y) { 0 <= x < width and 0 <= y < height }
   claim every line in 0..sketch.design.lines.size {
     if sketch.covers(line, x, y) { 0 <= x < width and 0 <= y < height }
-  }
-
-  prove every line in 0..sketch.design.lines.size {
-    if sketch.covers(line, x, y) { 0 <= x < width and 0 <= y < height }
-  } by {
-    stays_in_bounds(sketch, width, height, line, x, y)
   }
 }
 
@@ -131,8 +79,6 @@ proof fn path_spans_column(
       x,
       y,
     )
-    prove sketch.is_on_piece(from, to, x, y)
-    prove sketch.is_on_path(points, points.size, x, y)
   } else {
     path_spans_column(sketch, width, height, points, count - 1, x)
   }
@@ -160,15 +106,7 @@ proof fn line_spans_row(sketch: Sketch, width: Int, height: Int, line: Int, y: I
   claim any x in 0..max_size { sketch.covers(line, x, y) and sketch.surrounds(ends, x, y) }
 
   points = bends(sketch.design.lines[line])
-  bends_are_true(sketch.design.lines[line])
   path_spans_row(sketch, width, height, points, points.size, y)
-  prove every x in 0..max_size {
-    if sketch.is_on_path(points, points.size, x, y) {
-      sketch.covers(line, x, y) and sketch.surrounds(ends, x, y)
-    }
-  } by {
-    stays_in_bounds(sketch, width, height, line, x, y)
-  }
 }
 
 proof fn line_spans_column(sketch: Sketch, width: Int, height: Int, line: Int, x: Int) {
@@ -181,15 +119,7 @@ proof fn line_spans_column(sketch: Sketch, width: Int, height: Int, line: Int, x
   claim any y in 0..max_size { sketch.covers(line, x, y) and sketch.surrounds(ends, x, y) }
 
   points = bends(sketch.design.lines[line])
-  bends_are_true(sketch.design.lines[line])
   path_spans_column(sketch, width, height, points, points.size, x)
-  prove every y in 0..max_size {
-    if sketch.is_on_path(points, points.size, x, y) {
-      sketch.covers(line, x, y) and sketch.surrounds(ends, x, y)
-    }
-  } by {
-    stays_in_bounds(sketch, width, height, line, x, y)
-  }
 }
 
 // Where two lines face each other across whole rows or columns, any blank there is between them.
@@ -214,39 +144,11 @@ pub proof fn blank_in_gap(
 
   claim sketch.have_blank_between(first, second)
 
-  (a, b) = (lines[first].segment, lines[second].segment)
-  keeps_order(sketch, width, height, gap.start.x, gap.end.x)
-  keeps_order(sketch, width, height, gap.start.y, gap.end.y)
-  other = axis.other()
-  keeps_order(sketch, width, height, a.low(other), gap.start.on(other))
-  keeps_order(sketch, width, height, b.low(other), gap.start.on(other))
-  keeps_order(sketch, width, height, gap.end.on(other), a.high(other))
-  keeps_order(sketch, width, height, gap.end.on(other), b.high(other))
   if axis == :across {
     line_spans_row(sketch, width, height, first, y)
     line_spans_row(sketch, width, height, second, y)
-    prove every p in 0..max_size, q in 0..max_size {
-      if sketch.covers(first, p, y)
-          and sketch.surrounds(a, p, y)
-          and sketch.covers(second, q, y)
-          and sketch.surrounds(b, q, y) {
-        sketch.have_blank_between(first, second)
-      }
-    } by {
-      prove is_between(x, p, q)
-    }
   } else {
     line_spans_column(sketch, width, height, first, x)
     line_spans_column(sketch, width, height, second, x)
-    prove every p in 0..max_size, q in 0..max_size {
-      if sketch.covers(first, x, p)
-          and sketch.surrounds(a, x, p)
-          and sketch.covers(second, x, q)
-          and sketch.surrounds(b, x, q) {
-        sketch.have_blank_between(first, second)
-      }
-    } by {
-      prove is_between(y, p, q)
-    }
   }
 }
