@@ -27,6 +27,7 @@ fn sample(written: Str, size: GlyphSize) -> Glyph {
     Part { name: "日", strokes: strokes_of(samples.sun) },
     Part { name: "口", strokes: strokes_of(box), room: room(25, 25, 75, 75) },
     Part { name: "丶", strokes: strokes_of("45,45; 55,55") },
+    Part { name: "冖", strokes: strokes_of("12,30 0,48; 12,30 100,30 100,90") },
     Part { name: "丿", strokes: strokes_of("100,0 0,100"), room: room(60, 60, 100, 100) },
   ]
 
@@ -65,6 +66,14 @@ test "what's enclosed keeps clear of walls and slants" {
 test "a part turns to suit its box" {
   expect picture(sample("⿰丶口", 5)) == "..### #.#.# ..#.# #.#.# ..###"
   expect picture(sample("⿱丶口", 5)) == ".#.#. ..... ##### #...# #####"
+}
+
+test "a dot at the end of a bar isn't drawn as more of the bar" {
+  glyph = sample("⿳冖日口", 14)
+  expect not glyph.is_flagged()
+  rows = glyph.picture(glyph.ink)
+  bar = rows.find_where(row => row.has('#')) else panic("it has ink")
+  expect rows[bar].starts_with(".") and rows[bar + 1].starts_with("#")
 }
 
 test "any parts can be laid out at any size, and if there's room for their needs, cleanly" (
