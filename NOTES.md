@@ -24,7 +24,8 @@
 - Two separate lines count as parallel if they're within 14 degrees, and overlap along an axis.
 - A glyph fills its whole square. For a blank between characters, build one size smaller.
 - An end that goes past a joint keeps at least a pixel, as in 土 against 工, and a slant stays a
-  slant, unless it's a short dot. A part with too little room for that is flagged too.
+  slant, unless it's a short dot that's joined to nothing. A part with too little room for that is
+  flagged too.
 - Two lines of different lengths can come out the same length, with no flag.
 - A part's density along an axis grows with the pixels that it needs there, and with its strokes.
 - A room keeps the proportions that it was drawn with, and grows when what's in it needs more.

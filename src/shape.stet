@@ -8,7 +8,8 @@ import ./geometry { Axis, Coordinate, Point, Segment, grid }
 import ./ruler { Place, Ruler, Stop, are_in_order }
 import ./sketch { Sketch, bends, is_gap_between, is_rising }
 
-// A stroke of one line that's no longer than this on either axis may shrink to a single pixel.
+// A stroke of one line that's no longer than this on either axis may shrink to a single pixel,
+// unless it's joined to another. Then it could pass for more of that one.
 const dot_length = 20
 
 // A joined slant that covers this much of an axis needs three pixels of it. In two, the legs of 木
@@ -188,7 +189,8 @@ fn Shape.keep_gaps(edit self, design: Component) {
   }
 
   for at, line in design.lines {
-    if not line.is_room and not is_dot(line, design) { @keep_outline(line, is_joined[at]) }
+    may_shrink = line.is_room or is_dot(line, design) and not is_joined[at]
+    if not may_shrink { @keep_outline(line, is_joined[at]) }
   }
 
   for pair in design.separate {

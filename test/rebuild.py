@@ -13,9 +13,9 @@ import time
 from pathlib import Path
 
 EXPECTED = {
-    "out/glyphs.bin": "fb906cad5c56ca4d",
-    "out/proof.html": "b0adf09296a96178",
-    "flags.txt": "c785f8fa13283cd0",
+    "out/glyphs.bin": "0ae01591481b0f6a",
+    "out/proof.html": "f2aa1ecd01a1080b",
+    "flags.txt": "088a5634d5f95e55",
 }
 
 

@@ -5,7 +5,8 @@ import ./ink { Ink }
 import ./inspect { Inspection, inspect }
 import ./ruler { Gap, Places, Ruler }
 
-// A stroke of one line that's no longer than this on either axis may shrink to a single pixel.
+// A stroke of one line that's no longer than this on either axis may shrink to a single pixel,
+// unless it's joined to another. Then it could pass for more of that one.
 const dot_length = 20
 
 // A joined slant that covers this much of an axis needs three pixels of it. In two, the legs of 木
@@ -66,7 +67,8 @@ pub fn Shape.new(take component: Component) -> Shape {
   }
 
   for at, line in component.lines {
-    if not line.is_room and not is_dot(line, component) { rulers.keep_outline(line, is_joined[at]) }
+    may_shrink = line.is_room or is_dot(line, component) and not is_joined[at]
+    if not may_shrink { rulers.keep_outline(line, is_joined[at]) }
   }
 
   for pair in component.separate {
