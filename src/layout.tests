@@ -28,6 +28,7 @@ fn sample(written: Str, size: GlyphSize) -> Glyph {
     Part { name: "口", strokes: strokes_of(box), room: room(25, 25, 75, 75) },
     Part { name: "丶", strokes: strokes_of("45,45; 55,55") },
     Part { name: "冖", strokes: strokes_of("12,30 0,48; 12,30 100,30 100,90") },
+    Part { name: "力", strokes: strokes_of("0,30 100,30; 80,22 0,90") },
     Part { name: "丿", strokes: strokes_of("100,0 0,100"), room: room(60, 60, 100, 100) },
   ]
 
@@ -74,6 +75,14 @@ test "a dot at the end of a bar isn't drawn as more of the bar" {
   rows = glyph.picture(glyph.ink)
   bar = rows.find_where(row => row.has('#')) else panic("it has ink")
   expect rows[bar].starts_with(".") and rows[bar + 1].starts_with("#")
+}
+
+test "a slant that crosses a bar still shows above it" {
+  glyph = sample("⿱力力", 12)
+  expect not glyph.is_flagged()
+  rows = glyph.picture(glyph.ink)
+  bar = rows.find("############") else panic("it has a bar")
+  expect rows[..bar].any(row => row.has('#'))
 }
 
 test "any parts can be laid out at any size, and if there's room for their needs, cleanly" (
