@@ -55,7 +55,7 @@ spec fn Segment.passes_through(self, point: Point) -> Bool {
 
 // Whether the point is less than one unit from the segment. A slanted segment passes through few
 // grid points, so without this margin a stroke could seldom be made to end on one.
-fn Segment.holds(self, point: Point) -> Bool {
+pub fn Segment.holds(self, point: Point) -> Bool {
   @surrounds(point) and (@start == @end or @side(point) * @side(point) < @progress(@end))
 }
 

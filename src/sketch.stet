@@ -72,7 +72,7 @@ pub spec fn Sketch.is_faultless(self) -> Bool {
   (every stroke in 0..@design.stroke_starts.size - 1 { @has_own_pixel(stroke) })
     and every second in 0..lines.size, first in 0..second {
       if lines[first].meets(lines[second]) {
-        @share_pixel(first, second)
+        @share_pixel(first, second) and @keeps_ends(first, second) and @keeps_ends(second, first)
       } else {
         not @touch(first, second)
           and (@have_blank_between(first, second) or not lines[first].runs_beside(lines[second]))
@@ -95,6 +95,17 @@ pub spec fn Sketch.share_pixel(self, first: Int, second: Int) -> Bool {
   opaque
 
   any x in 0..max_size, y in 0..max_size { @covers(first, x, y) and @covers(second, x, y) }
+}
+
+// Whether each end of a line is drawn clear of another line, unless it was put on that one.
+pub spec fn Sketch.keeps_ends(self, line: Int, other: Int) -> Bool {
+  opaque
+
+  own = @design.lines.get(line) else return false
+  met = @design.lines.get(other) else return false
+  every end in [own.segment.start, own.segment.end] {
+    met.segment.holds(end) or not @covers(other, @column(end.x), @row(end.y))
+  }
 }
 
 // Pixels that meet at a corner touch.
