@@ -73,9 +73,9 @@ src/pack.stet for the file. Their lemmas are in src/proofs/.
 
 Proved of the code that runs, for a build that doesn't crash:
 - **In a glyph that has no flag,** each part's joined lines share a pixel, and its separate lines
-  don't touch, even at a corner. Each stroke has a pixel that no other stroke has. Two separate
-  parallel lines have a pixel between them, in some row or column, that no stroke of any part fills.
-  No two parts touch.
+  don't touch, even at a corner. Each stroke has a pixel that no other stroke has. A line's end is
+  never drawn on another line, unless you put it there. Two separate parallel lines have a pixel
+  between them, in some row or column, that no stroke of any part fills. No two parts touch.
 - That goes for every pair of lines in a part, since each is listed as joined or separate.
 - **Every glyph, flagged or not,** has each part that its description names, with each of that part's
   strokes. Its rows are exactly the pixels of their lines, so storing, sharing and moving a drawing
@@ -100,8 +100,8 @@ Only tested:
   differ by are compared with floating-point geometry.
 - Reading the input. The proofs start from the strokes and descriptions that were read.
 - That glyphs with enough room aren't flagged, since flagging them all would keep the rules. So are
-  what each part needs, how spare pixels are shared, where each part goes, and that an end which
-  goes past a joint keeps a pixel.
+  what each part needs, how spare pixels are shared, where each part goes, and that a slant stays a
+  slant.
 - The proof sheet and `show`, which are given the proved glyphs and turn them into text. So are
   each flag's reason, the lines in red, the list of flags, their count and the exit code.
 - Saving both files through crashes, disk failures and two builds at once.

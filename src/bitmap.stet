@@ -491,6 +491,12 @@ pub inline fn Bitmap.only_if(self, is_kept: Bool) -> Bitmap<n> {
   of_words<n>(k => @words[k] & mask)
 }
 
+pub inline fn Bitmap.is_black(self, pitch: Pitch, x: Pixel, y: Pixel) -> Bool {
+  claim result == @has(pitch, x, y)
+
+  (row(@words, pitch, y) >> x) & 1 == 1
+}
+
 pub inline fn Bitmap.is_blank(self) -> Bool {
   require n % 4 == 0
 

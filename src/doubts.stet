@@ -3,7 +3,7 @@
 // on is still inspected in full.
 import ./geometry { Axis }
 import ./ruler { Spans, Stop }
-import ./shape { Checklist, Line, Parallel, Piece, Shape, Step }
+import ./shape { Checklist, Line, Overhang, Parallel, Piece, Shape, Step }
 
 // A column or a row, as a number of pixels past a stop.
 data Mark { stop: Stop, offset: Int = 0 }
@@ -30,13 +30,14 @@ pub fn doubts_of(shape: Shape) -> Checklist {
     pair => not survey.are_apart(survey.bounds[pair.first], survey.bounds[pair.second], 2)
   )
   parallel = all.parallel.filter(each => not survey.keeps_blank(each))
+  overhangs = all.overhangs.filter(each => not survey.sticks_out(each))
 
   var is_needed = List.filled(shape.lines.size, false)
   for stroke in strokes {
     for own in survey.bounds[stroke.start..stroke.end] { survey.note_lines_in(own, edit is_needed) }
   }
 
-  for pair in separate {
+  for pair in separate + overhangs.map(each => each.pair) {
     (is_needed[pair.first], is_needed[pair.second]) = (true, true)
   }
 
@@ -48,7 +49,7 @@ pub fn doubts_of(shape: Shape) -> Checklist {
   }
 
   // Joined lines are never in doubt, since they're drawn through the same point.
-  Checklist { steps: steps_of(shape, is_needed), strokes, separate, parallel }
+  Checklist { steps: steps_of(shape, is_needed), strokes, separate, parallel, overhangs }
 }
 
 // Returns the steps that draw just these lines. A stroke begins at the first of them that it has.
@@ -134,6 +135,13 @@ fn Survey.always_shows(self, line: Line, start: Int, end: Int) -> Bool {
     @is_clear(Mark { stop: x0 }, Mark { stop: y0 }, start, end)
       or @is_clear(Mark { stop: x1 }, Mark { stop: y1 }, start, end)
   }
+}
+
+// Whether an end is out of reach of the line that it has to be clear of.
+fn Survey.sticks_out(self, overhang: Overhang) -> Bool {
+  other = @bounds[overhang.pair.second]
+  @misses(other, 0, Mark { stop: overhang.piece.x1 })
+    or @misses(other, 1, Mark { stop: overhang.piece.y1 })
 }
 
 // Whether two lines face each other across a pixel that no line can reach.

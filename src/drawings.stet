@@ -23,7 +23,8 @@ pub type Kind =
   | parted
   | touching
   | filled_in
-  | cramped   // It has no such fault, but may have lost an end that should stick out.
+  | swallowed
+  | cramped   // It has no such fault, but may have lost a slant, or the length of a line.
   | collided  // It touches a part that was drawn before it.
 
 // The strokes at fault are counted from 1, in the order that the part lists them, and 0 stands for
@@ -210,6 +211,7 @@ fn blame(
     :parted(both) => (Kind.parted, both)
     :touching(both) => (Kind.touching, both)
     :filled_in(both) => (Kind.filled_in, both)
+    :swallowed(overhang) => (Kind.swallowed, overhang.pair)
   }
 
   (a, b) = (shape.lines[pair.first], shape.lines[pair.second])

@@ -35,3 +35,19 @@ test "two parallel bars are flagged if other strokes fill the row between them" 
   expect reason_between_bars(3) == Reason { kind: :filled_in, first: 1, second: 2 }
   expect reason_between_bars(5) is none
 }
+
+// Adds a slant that crosses a bar, with its top end in this row and the bar in row 1.
+fn reason_with_end_in(row: u8) -> Reason? {
+  shape = Shape(drawn("0,30 100,30; 80,22 0,90"))
+  var part = Drawings(shape), scratch = Scratch()
+  var fit = Fit { columns: [0; grid + 1], rows: [0; grid + 1], is_forced: false }
+  (fit.columns[1], fit.columns[2], fit.columns[3]) = (3, 4, 5)
+  (fit.rows[1], fit.rows[2], fit.rows[3], fit.rows[4]) = (row, 1, 4, 4)
+  id = part.add(shape, fit, Extent { width: 6, height: 5 }, edit scratch)
+  part.reason(id)
+}
+
+test "an end that's drawn on the bar that it crosses is flagged" {
+  expect reason_with_end_in(1) == Reason { kind: :swallowed, first: 2, second: 1 }
+  expect reason_with_end_in(0) is none
+}

@@ -6,7 +6,7 @@ import ./bitmap { Bitmap, Pitch, has_pixel, has_stored_pixel, max_size }
 import ./sketch { Sketch, bends, blank_in_gap, stays_in_box }
 import ./geometry { Axis }
 import ./shape {
-  Checklist, Extent, Pair, Parallel, Piece, Shape, Snapping, Step, Stroke, are_strokes,
+  Checklist, Extent, Overhang, Pair, Parallel, Piece, Shape, Snapping, Step, Stroke, are_strokes,
   beginning_of, piece_is_placed, sketch_is_in_box, Beginning, gap_between, is_pair,
 }
 
@@ -133,6 +133,12 @@ simd fn worst_fault<n, width>(
     }
   }
 
+  if first_swallowed<n>(checklist.overhangs, snapping, inks, proof_only(sketch), pitch)
+      is some(at) {
+    return u32(checklist.first_overhang() + at)
+  }
+
+  proof ends_are_kept(shape, snapping, extent)
   proof passes_checklist(shape, sketch)
   none
 }
@@ -202,6 +208,25 @@ inline fn first_touching<n>(
   none
 }
 
+inline fn first_swallowed<n>(
+  overhangs: [Overhang],
+  snapping: Snapping,
+  inks: [Bitmap<n>],
+  sketch: ProofOnly<Sketch>,
+  pitch: Pitch,
+) -> Int? {
+  proved require are_lines_of<n>(inks, sketch, pitch)
+  claim if result is none {
+    every overhang in overhangs { is_clear(overhang, snapping, sketch) }
+  }
+
+  for at, overhang in overhangs {
+    if is_swallowed<n>(overhang, snapping, pitch, inks) { return at }
+  }
+
+  none
+}
+
 simd fn count_faults<n, width>(
   shape: Shape,
   doubts: Checklist,
@@ -217,6 +242,12 @@ simd fn count_faults<n, width>(
   // The last that's found here is mended first. A stroke is often hidden only because it lies on a
   // separate one, so that's a pair that touches, if there is one.
   var count = 0, to_mend = 0
+  for at, overhang in reverse doubts.overhangs {
+    is_found = is_swallowed<n>(overhang, snapping, pitch, inks)
+    count += Int(is_found)
+    to_mend = if is_found { doubts.first_overhang() + at } else { to_mend }
+  }
+
   for at, parallel in reverse doubts.parallel {
     if is_filled_in<n>(parallel, shape, snapping, pitch, inks, ink, extent) {
       (count, to_mend) = (count + 1, doubts.first_parallel() + at)
@@ -353,6 +384,16 @@ inline fn is_hidden<n>(stroke: Stroke, inks: [Bitmap<n>], overdrawn: Bitmap<n>) 
   }
 
   true
+}
+
+inline fn is_swallowed<n>(
+  overhang: Overhang,
+  snapping: Snapping,
+  pitch: Pitch,
+  inks: [Bitmap<n>],
+) -> Bool {
+  (_, _, x, y) = snapping.placed(overhang.piece)
+  inks[overhang.pair.second].is_black(pitch, x, y)
 }
 
 inline fn is_filled_in<n>(

@@ -24,6 +24,12 @@ fn converted(fault: plain_inspect.Fault, shape: Shape) -> Fault {
     :parted(pair) => :parted(Pair { first: u32(pair.first), second: u32(pair.second) })
     :touching(pair) => :touching(Pair { first: u32(pair.first), second: u32(pair.second) })
     :filled_in(pair) => :filled_in(Pair { first: u32(pair.first), second: u32(pair.second) })
+    :swallowed(pair, end) => :swallowed(
+      shape.checklist.overhangs.first_where(each => {
+        each.pair == Pair { first: u32(pair.first), second: u32(pair.second) }
+          and shape.segment(each.piece).end == end
+      }) else panic("every such end is listed")
+    )
   }
 }
 

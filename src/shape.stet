@@ -29,10 +29,11 @@ pub data Line { ends: Piece, stroke: u32, start: u32, end: u32, is_room: Bool }
 pub data Pair { first: u32, second: u32 }
 
 pub type Fault =
-  | hidden(Stroke)   // This stroke has no pixel of its own.
-  | parted(Pair)     // These joined lines share no pixel.
-  | touching(Pair)   // These separate lines touch.
-  | filled_in(Pair)  // Other strokes leave no blank between these parallel lines.
+  | hidden(Stroke)       // This stroke has no pixel of its own.
+  | parted(Pair)         // These joined lines share no pixel.
+  | touching(Pair)       // These separate lines touch.
+  | filled_in(Pair)      // Other strokes leave no blank between these parallel lines.
+  | swallowed(Overhang)  // This end is drawn on the line that it should be clear of.
 
 // One piece of a line to draw, and what it begins.
 pub data Step { piece: Piece, line: u32, begins: Beginning }
@@ -45,8 +46,12 @@ pub data Stroke { start: u32, end: u32 }
 // rectangle from one to the other, where both reach.
 pub data Parallel { pair: Pair, facing: Axis?, between: Piece }
 
+// An end of the pair's first line that isn't on its second, though they're joined. `piece` runs
+// from their joint to that end.
+pub data Overhang { pair: Pair, piece: Piece }
+
 // What to draw, and which faults to look for. The worst come first, and they're numbered from 0
-// through all four lists.
+// through all five lists.
 pub data Checklist {
   steps: List<Step> = [],
   strokes: List<Stroke> = [],
@@ -54,6 +59,7 @@ pub data Checklist {
   // Pairs with the same second line come together.
   separate: List<Pair> = [],
   parallel: List<Parallel> = [],
+  overhangs: List<Overhang> = [],
 }
 
 // The pixel for each of a shape's stops. Other entries mean nothing.
@@ -78,6 +84,7 @@ pub spec fn Shape.is_faithful(self) -> Bool {
     and @outline().has_steps_of(@design)
     and lists_all(@checklist, @design)
     and @outline().has_gaps_of(@checklist.parallel, @design)
+    and @outline().has_ends_of(@checklist.overhangs, @design)
 }
 
 // Whether the stops keep their order, in a box of this extent.
@@ -162,11 +169,13 @@ pub fn Shape.new(design: Component) -> Shape {
 
   shape.keep_gaps(design)
   parallel = design.parallel.map(pair => shape.parallel(narrowed(pair)))
+  overhangs = shape.overhangs(design)
   shape.checklist.parallel = parallel
+  shape.checklist.overhangs = overhangs
   shape
 }
 
-// This has no steps or parallel pairs yet.
+// This has no steps, parallel pairs or overhangs yet.
 fn checklist_of(design: Component) -> Checklist {
   claim lists_all(result, design) and result.steps.is_empty()
 
@@ -227,17 +236,55 @@ fn Shape.parallel(self, pair: Pair) -> Parallel {
   }
 }
 
+fn Shape.overhangs(self, design: Component) -> List<Overhang> {
+  claim @outline().has_ends_of(result, design)
+
+  var all = List<Overhang>()
+  for at, pair in design.joined {
+    invariant every done in design.joined[..at] { @outline().has_ends_at(all, design, done) }
+
+    (a, b) = (design.lines[pair.first].segment, design.lines[pair.second].segment)
+    joint = a.joint(b) else panic("joined lines have a joint")
+    Pair { first, second } = narrowed(pair)
+    @add_overhangs(Pair { first, second }, a, b, joint, edit all)
+    @add_overhangs(Pair { first: second, second: first }, b, a, joint, edit all)
+  }
+
+  all
+}
+
+fn Shape.add_overhangs(
+  self,
+  pair: Pair,
+  own: Segment,
+  other: Segment,
+  joint: Point,
+  edit all: List<Overhang>,
+) {
+  claim (old all).is_prefix_of(all)
+  claim @outline().has_ends(all, pair.first, pair.second, own, other)
+
+  if not other.holds(own.start) { all.push(Overhang { pair, piece: @piece(joint, own.start) }) }
+  if not other.holds(own.end) { all.push(Overhang { pair, piece: @piece(joint, own.end) }) }
+}
+
 pub fn Checklist.first_separate(self) -> Int { @strokes.size + @joined.size }
 
 pub fn Checklist.first_parallel(self) -> Int { @first_separate() + @separate.size }
 
-pub fn Checklist.fault_count(self) -> Int { @first_parallel() + @parallel.size }
+pub fn Checklist.first_overhang(self) -> Int { @first_parallel() + @parallel.size }
+
+pub fn Checklist.fault_count(self) -> Int { @first_overhang() + @overhangs.size }
 
 pub fn Checklist.fault(self, number: Int) -> Fault {
   if number < @strokes.size { return :hidden(@strokes[number]) }
   if number < @first_separate() { return :parted(@joined[number - @strokes.size]) }
   if number < @first_parallel() { return :touching(@separate[number - @first_separate()]) }
-  :filled_in(@parallel[number - @first_parallel()].pair)
+  if number < @first_overhang() {
+    return :filled_in(@parallel[number - @first_parallel()].pair)
+  }
+
+  :swallowed(@overhangs[number - @first_overhang()])
 }
 
 fn narrowed(pair: component.Pair) -> Pair {

@@ -163,6 +163,10 @@ fn remedies(shape: Shape, fault: Fault, axis: Axis) -> List<Remedy> {
     }
     :touching(pair) | :filled_in(pair) =>
       partings(shape, shape.lines[pair.first].ends, shape.lines[pair.second].ends, axis)
+    :swallowed(overhang) => {
+      (from, to) = (overhang.piece.low(axis), overhang.piece.high(axis))
+      if from < to { [Remedy { from, to }] } else { [] }
+    }
     :parted(_) => panic("joined lines are drawn through the same point")
   }
 }

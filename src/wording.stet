@@ -8,6 +8,7 @@ table ending(kind: Kind) -> Str {
   :parted    => " have come apart"
   :touching  => " touch"
   :filled_in => " have no blank between them"
+  :swallowed => " have lost an end that should stick out"
   :cramped   => " has too little room to keep its shape"
   :collided  => " touches another part"
 }

@@ -13,9 +13,9 @@ import time
 from pathlib import Path
 
 EXPECTED = {
-    "out/glyphs.bin": "0ae01591481b0f6a",
-    "out/proof.html": "f2aa1ecd01a1080b",
-    "flags.txt": "088a5634d5f95e55",
+    "out/glyphs.bin": "22303b726081f2f5",
+    "out/proof.html": "629b995c52ccc3dd",
+    "flags.txt": "7551ae49782d965a",
 }
 
 

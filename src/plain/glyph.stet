@@ -18,7 +18,7 @@ pub data Placement {
 
 pub type Reason =
   | fault(Fault)  // The worst that inspection found.
-  | cramped       // It has no such fault, but may have lost an end that should stick out.
+  | cramped       // It has no such fault, but may have lost a slant, or the length of a line.
   | collided      // It touches a part that was drawn before it.
 
 pub data Flag { part: Size, reason: Reason }
@@ -76,7 +76,7 @@ fn mark(fault: Fault, component: Component, lines: [Ink], edit marked: Ink) {
     :hidden(stroke) => for at, line in component.lines {
       if line.stroke == stroke { marked.add(lines[at]) }
     }
-    :parted(pair) | :touching(pair) | :filled_in(pair) => {
+    :parted(pair) | :touching(pair) | :filled_in(pair) | :swallowed(pair, _) => {
       marked.add(lines[pair.first])
       marked.add(lines[pair.second])
     }

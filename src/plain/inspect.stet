@@ -1,6 +1,7 @@
 // Judges a drawn component by its pixels alone. The code that places strokes only proposes a
 // drawing, and this decides whether it keeps the rules.
 import /src/component { Component, Pair }
+import /src/geometry { Point }
 import ./ink { Ink, are_touching, max_size }
 
 pub type Fault =
@@ -8,6 +9,8 @@ pub type Fault =
   | parted(Pair)     // These joined lines share no pixel.
   | touching(Pair)   // These separate lines touch.
   | filled_in(Pair)  // Other strokes leave no blank between these parallel lines.
+  // This end of the first line is drawn on the second, and wasn't put there.
+  | swallowed(Pair, Point)
 
 pub data Inspection { ink: Ink, faults: List<Fault> }
 

@@ -1,5 +1,5 @@
 // A component, with the gaps that any drawing of it has to keep, and a way to draw it.
-import /src/component { Component, Line }
+import /src/component { Component, Line, Pair }
 import /src/geometry { Axis, Coordinate, Point, Segment }
 import ./ink { Ink }
 import ./inspect { Inspection, inspect }
@@ -164,5 +164,18 @@ pub fn Shape.draw(
     }
   }
 
-  inspect(@component, inks[..@component.lines.size])
+  var inspection = inspect(@component, inks[..@component.lines.size])
+  for joined in @component.joined {
+    for pair in [joined, Pair { first: joined.second, second: joined.first }] {
+      own = @component.lines[pair.first].segment
+      for end in [own.start, own.end] {
+        (x, y) = (left + snapping.columns[end.x], top + snapping.rows[end.y])
+        if inks[pair.second].has(x, y) and not @component.lines[pair.second].segment.holds(end) {
+          inspection.faults.push(:swallowed(pair, end))
+        }
+      }
+    }
+  }
+
+  inspection
 }

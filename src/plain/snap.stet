@@ -68,6 +68,11 @@ fn remedies(shape: Shape, snapping: Snapping, fault: Fault) -> List<(Axis, Gap)>
           gaps.push_unique((axis, gap))
         }
       }
+      :swallowed(pair, end) => {
+        (a, b) = (lines[min(pair.first, pair.second)], lines[max(pair.first, pair.second)])
+        joint = a.segment.joint(b.segment) else panic("joined lines have a joint")
+        if wider(snapping, axis, joint, end) is some(gap) { gaps.push((axis, gap)) }
+      }
       :parted(_) => panic("joined lines are drawn through the same point")
     }
   }

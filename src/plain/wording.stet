@@ -20,6 +20,8 @@ fn reason(flag: Flag, name: Str, component: Component) -> Text {
     :fault(:parted(pair)) => "{strokes(pair, component)} of {name} have come apart"
     :fault(:touching(pair)) => "{strokes(pair, component)} of {name} touch"
     :fault(:filled_in(pair)) => "{strokes(pair, component)} of {name} have no blank between them"
+    :fault(:swallowed(pair, _)) =>
+      "{strokes(pair, component)} of {name} have lost an end that should stick out"
     :cramped => "{name} has too little room to keep its shape"
     :collided => "{name} touches another part"
   }

@@ -490,6 +490,58 @@ proof fn gap_has_blank<n>(
   }
 }
 
+spec fn is_clear(overhang: Overhang, snapping: Snapping, sketch: Sketch) -> Bool {
+  not sketch.covers(
+    overhang.pair.second,
+    snapping.columns[overhang.piece.x1],
+    snapping.rows[overhang.piece.y1],
+  )
+}
+
+proof fn end_is_kept(
+  shape: Shape,
+  snapping: Snapping,
+  extent: Extent,
+  overhang: Overhang,
+  end: geometry.Point,
+) {
+  spec sketch = shape.sketch(snapping)
+
+  require shape.is_snapped_in(snapping, extent),
+    shape.outline().ends_at(overhang.piece, end),
+    is_clear(overhang, snapping, sketch)
+
+  claim not sketch.covers(overhang.pair.second, sketch.column(end.x), sketch.row(end.y))
+
+  Piece { x1, y1, .. } = overhang.piece
+  piece_is_placed(shape, snapping, extent, Piece { x0: x1, y0: y1, x1, y1 }, end, end)
+}
+
+proof fn ends_are_kept(shape: Shape, snapping: Snapping, extent: Extent) {
+  spec sketch = shape.sketch(snapping)
+
+  require can_inspect(shape, snapping, extent)
+  require every overhang in shape.checklist.overhangs { is_clear(overhang, snapping, sketch) }
+
+  claim keeps_all_ends(sketch)
+
+  prove every overhang in shape.checklist.overhangs, end: geometry.Point {
+    if shape.outline().ends_at(overhang.piece, end) {
+      not sketch.covers(overhang.pair.second, sketch.column(end.x), sketch.row(end.y))
+    }
+  } by {
+    if shape.outline().ends_at(overhang.piece, end) {
+      end_is_kept(shape, snapping, extent, overhang, end)
+    }
+  }
+}
+
+spec fn keeps_all_ends(sketch: Sketch) -> Bool {
+  every pair in sketch.design.joined {
+    sketch.keeps_ends(pair.first, pair.second) and sketch.keeps_ends(pair.second, pair.first)
+  }
+}
+
 // With nothing found on the checklist, there's nothing to find.
 proof fn passes_checklist(shape: Shape, sketch: Sketch) {
   spec checklist = shape.checklist
@@ -499,6 +551,7 @@ proof fn passes_checklist(shape: Shape, sketch: Sketch) {
   require every pair in checklist.joined { sketch.share_pixel(pair.first, pair.second) }
   require every pair in checklist.separate { not sketch.touch(pair.first, pair.second) }
   require every parallel in checklist.parallel { keeps_blank(sketch, parallel.pair) }
+  require keeps_all_ends(sketch)
 
   claim sketch.is_faultless()
 

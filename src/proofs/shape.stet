@@ -122,6 +122,42 @@ pub spec fn Outline.has_gap_of(self, parallel: Parallel, design: Component) -> B
     and is_gap_between(gap, design.lines[first].segment, design.lines[second].segment, axis)
 }
 
+// Whether these have every end of a joined line that isn't on the line that it's joined to.
+pub spec fn Outline.has_ends_of(self, all: [Overhang], design: Component) -> Bool {
+  every pair in design.joined { @has_ends_at(all, design, pair) }
+}
+
+pub spec fn Outline.has_ends_at(
+  self,
+  all: [Overhang],
+  design: Component,
+  pair: component.Pair,
+) -> Bool {
+  first = design.lines.get(pair.first) else return false
+  second = design.lines.get(pair.second) else return false
+  @has_ends(all, pair.first, pair.second, first.segment, second.segment)
+    and @has_ends(all, pair.second, pair.first, second.segment, first.segment)
+}
+
+pub spec fn Outline.has_ends(
+  self,
+  all: [Overhang],
+  first: Int,
+  second: Int,
+  own: Segment,
+  other: Segment,
+) -> Bool {
+  every end in [own.start, own.end] {
+    other.holds(end) or any each in all {
+      each.pair.first == first and each.pair.second == second and @ends_at(each.piece, end)
+    }
+  }
+}
+
+pub spec fn Outline.ends_at(self, piece: Piece, end: Point) -> Bool {
+  is_stop(@across, piece.x1, end.x) and is_stop(@down, piece.y1, end.y)
+}
+
 pub spec fn gap_between(a: Segment, b: Segment) -> Segment {
   (x0, x1) = (max(a.low(:across), b.low(:across)), min(a.high(:across), b.high(:across)))
   (y0, y1) = (max(a.low(:down), b.low(:down)), min(a.high(:down), b.high(:down)))
