@@ -29,6 +29,7 @@ fn sample(written: Str, size: GlyphSize) -> Glyph {
     Part { name: "丶", strokes: strokes_of("45,45; 55,55") },
     Part { name: "冖", strokes: strokes_of("12,30 0,48; 12,30 100,30 100,90") },
     Part { name: "力", strokes: strokes_of("0,30 100,30; 80,22 0,90") },
+    Part { name: "一", strokes: strokes_of("0,0 100,0") },
     Part { name: "丿", strokes: strokes_of("100,0 0,100"), room: room(60, 60, 100, 100) },
   ]
 
@@ -46,6 +47,12 @@ test "the denser part gets more rows" {
   // The densities are 25 and 16, and there are 15 rows to share.
   expect left_edge(sample("⿱日口", 16)) == "#########.######"
   expect left_edge(sample("⿱口日", 16)) == "######.#########"
+}
+
+test "a sparse part gets no row to spare while a crowded one goes short" {
+  // 一 needs one row, and the three 日 need 17. A spare row would be a blank under 一.
+  glyph = sample("⿱一⿳日日日", 16)
+  expect glyph.is_flagged() and left_edge(glyph) == "#".repeat(16)
 }
 
 test "a size is flagged exactly when the parts can't fit" (size: GlyphSize) {
