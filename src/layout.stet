@@ -254,7 +254,8 @@ fn Layout.divide<n, m>(edit self, node: Int, axis: Axis, children: [Size; n], si
   }
 }
 
-// Rule 5 of NOTES.md: if there are pixels enough for every child's need, then no child goes short.
+// Rule 5 of NOTES.md: no child goes short if there are pixels enough for them all, and while one
+// does, no other has any to spare.
 inline fn share_among<n, m>(
   pixels: Size,
   demands: [Demand; m],
@@ -263,6 +264,9 @@ inline fn share_among<n, m>(
   proved require needs.sum() > pixels or every k in 0..n { demands[2 * k].least >= needs[k] }
   claim result.sum() == pixels
   claim needs.sum() > pixels or every k in 0..n { result[2 * k] >= needs[k] }
+  claim every short in 0..n, other in 0..n {
+    if result[2 * short] < needs[short] { result[2 * other] <= needs[other] }
+  }
 
   share<m>(pixels, demands)
 }
