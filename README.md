@@ -84,8 +84,9 @@ Proved of the code that runs, for a build that doesn't crash:
 - **glyphs.bin** is written with just the bytes that are described above: the header, and the flag
   and rows of that glyph for every character at every size.
 - A bitmap's union, intersection, without, overlaps and halo are right, pixel by pixel.
-- When parts go side by side or are stacked, and there are pixels enough for what they all need, each
-  gets at least its need. The shares and the blanks add up.
+- When two or three parts go side by side or are stacked, each gets at least its need if there are
+  pixels enough for them all. If there aren't, none gets more than its need. The shares and the
+  blanks add up. Working out the needs, and moving the parts to their shares, are only tested.
 - `build` changes no file until its input has been parsed. It saves the glyphs only after a
   removal, which is of the old sheet, and the new sheet only after the glyphs, from the same font.
 

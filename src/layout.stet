@@ -262,6 +262,7 @@ inline fn share_among<n, m>(
   needs: ProofOnly<[Int; n]>,
 ) -> [Int; m] {
   proved require needs.sum() > pixels or every k in 0..n { demands[2 * k].least >= needs[k] }
+  proved require needs.sum() <= pixels or are_shrinking<n, m>(demands, needs)
   claim result.sum() == pixels
   claim needs.sum() > pixels or every k in 0..n { result[2 * k] >= needs[k] }
   claim every short in 0..n, other in 0..n {
@@ -271,15 +272,25 @@ inline fn share_among<n, m>(
   share<m>(pixels, demands)
 }
 
+// Whether each child's weight is its need, and the blanks have none.
+spec fn are_shrinking<n, m>(demands: [Demand; m], needs: [Int; n]) -> Bool {
+  demands.sum(demand => demand.weight) == needs.sum() and every k in 0..n {
+    demands[2 * k].least <= needs[k] and demands[2 * k].weight == needs[k]
+  }
+}
+
 // If the children can't all have what they need, the blanks between them go first, and then they
-// shrink in proportion.
+// shrink in proportion to their needs.
 inline fn Layout.demands<n, m>(
   self,
   children: [Size; n],
   needs: [Int; n],
   pixels: Int,
 ) -> [Demand; m] {
+  require needs.all(need => need > 0)
+
   claim needs.sum() > pixels or every k in 0..n { result[2 * k].least == needs[k] }
+  claim needs.sum() <= pixels or are_shrinking<n, m>(result, needs)
 
   var demands = [Demand { least: 0, weight: 0 }; m], needed = 0, densities = 0
   for k in 0..n {
@@ -292,7 +303,7 @@ inline fn Layout.demands<n, m>(
   if needed + n - 1 <= pixels {
     for k in 1..n { demands[2 * k - 1] = Demand { least: 1, weight: densities } }
   } else if needed > pixels {
-    for k in 0..n { demands[2 * k].least = 1 }
+    for k in 0..n { demands[2 * k] = Demand { least: 1, weight: needs[k] } }
   }
 
   demands

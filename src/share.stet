@@ -12,12 +12,30 @@ pub inline fn share<n>(pixels: Size, demands: [Demand; n]) -> [Int; n] {
   claim result.size == demands.size and result.sum() == pixels
   claim every at in 0..demands.size { result[at] >= demands[at].least }
 
+  // If the weights come to all the pixels or more, none is dealt a pixel beyond its weight.
+  claim if pixels <= demands.sum(demand => demand.weight) {
+    every at in 0..n { result[at] <= max(demands[at].least, demands[at].weight) }
+  }
+
   var shares = [0; n]
   for at in 0..n { shares[at] = demands[at].least }
-  for _ in shares.sum()..pixels {
+  for dealt in shares.sum()..pixels {
+    invariant shares.sum() == dealt
+    invariant if pixels <= demands.sum(demand => demand.weight) {
+      every at in 0..n { shares[at] <= max(demands[at].least, demands[at].weight) }
+    }
+
     // Nothing is indexed by `best`, so that the shares can stay in registers.
     var best = 0, weight = demands[0].weight, divisor = 2 * shares[0] + 1
     for at in 1..n {
+      invariant 0 <= best < at
+        and weight == demands[best].weight
+        and divisor == 2 * shares[best] + 1
+      invariant shares[best] < weight
+        or every done in 0..at { shares[done] >= demands[done].weight }
+
+      proof short_comes_first(weight, shares[best], demands[at].weight, shares[at])
+      proof short_comes_first(demands[at].weight, shares[at], weight, shares[best])
       is_better = demands[at].weight * divisor >= weight * (2 * shares[at] + 1)
       best = if is_better { at } else { best }
       weight = if is_better { demands[at].weight } else { weight }
@@ -28,4 +46,11 @@ pub inline fn share<n>(pixels: Size, demands: [Demand; n]) -> [Int; n] {
   }
 
   shares
+}
+
+// A demand that's below its weight is dealt to before one that has reached its own.
+proof fn short_comes_first(weight: Int, held: Int, other_weight: Int, other_held: Int) {
+  claim if 0 <= held < weight and 0 <= other_weight <= other_held {
+    weight * (2 * other_held + 1) > other_weight * (2 * held + 1)
+  }
 }

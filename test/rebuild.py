@@ -13,9 +13,9 @@ import time
 from pathlib import Path
 
 EXPECTED = {
-    "out/glyphs.bin": "22303b726081f2f5",
-    "out/proof.html": "629b995c52ccc3dd",
-    "flags.txt": "7551ae49782d965a",
+    "out/glyphs.bin": "2492eac0d437554d",
+    "out/proof.html": "92459c9d71832d2f",
+    "flags.txt": "6af769c975226e7c",
 }
 
 

@@ -132,7 +132,7 @@ fn enclose(
 }
 
 // Returns an area for each child. If they can't all have what they need, the blanks between them
-// go first, and then they shrink in proportion.
+// go first, and then they shrink in proportion to their needs.
 fn divide(area: Area, axis: Axis, children: [Node]) -> List<Area> {
   pixels = area.extent.along(axis)
   if pixels < children.size { return children.map(_ => area) }
@@ -151,10 +151,13 @@ fn divide(area: Area, axis: Axis, children: [Node]) -> List<Area> {
       })
     }
 
-    demands.push(Demand {
-      least: if needs.sum() <= pixels { need } else { 1 },
-      weight: ink_per_blank * densities[at],
-    })
+    demands.push(
+      if needs.sum() <= pixels {
+        Demand { least: need, weight: ink_per_blank * densities[at] }
+      } else {
+        Demand { least: 1, weight: need }
+      }
+    )
   }
 
   var areas = List<Area>(), start = 0
