@@ -30,6 +30,13 @@ fn sample(written: Str, size: GlyphSize) -> Glyph {
     Part { name: "冖", strokes: strokes_of("12,30 0,48; 12,30 100,30 100,90") },
     Part { name: "力", strokes: strokes_of("0,30 100,30; 80,22 0,90") },
     Part { name: "一", strokes: strokes_of("0,0 100,0") },
+    Part {
+      name: "凵",
+      strokes: strokes_of("0,25 0,100 100,100 100,25"),
+      room: room(16, 0, 84, 84),
+    },
+    Part { name: "上", strokes: strokes_of("50,10") },
+    Part { name: "下", strokes: strokes_of("50,90") },
     Part { name: "丿", strokes: strokes_of("100,0 0,100"), room: room(60, 60, 100, 100) },
   ]
 
@@ -74,6 +81,11 @@ test "what's enclosed keeps clear of walls and slants" {
 test "a part turns to suit its box" {
   expect picture(sample("⿰丶口", 5)) == "..### #.#.# ..#.# #.#.# ..###"
   expect picture(sample("⿱丶口", 5)) == ".#.#. ..... ##### #...# #####"
+}
+
+test "parts that have one column between them are flagged, even if their ink could miss" {
+  expect sample("⿴凵⿰上下", 5).is_flagged()
+  expect not sample("⿴凵⿰上下", 7).is_flagged()
 }
 
 test "a dot at the end of a bar isn't drawn as more of the bar" {
