@@ -30,7 +30,8 @@
 - A part's density along an axis grows with the pixels that it needs there, and with its strokes.
 - A room keeps the proportions that it was drawn with, and grows when what's in it needs more.
 - If parts don't fit with a blank row or column between them, they're put next to each other, and
-  flagged only if their ink touches. If they still don't fit, they shrink in proportion to their needs.
+  flagged only if their ink touches. If they still don't fit, they shrink in proportion to their
+  needs. Parts that can't have a row or a column each are all drawn on one pixel, and flagged.
 - A part that has a fault is reported by its worst one. A stroke that's drawn wholly on top of
   another is flagged as hidden at every size.
 - A part has at most one room, and the outside of an enclosure is a single part. ⿻ (overlaid) and

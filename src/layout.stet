@@ -221,7 +221,9 @@ fn Layout.divide<n, m>(edit self, node: Int, axis: Axis, children: [Size; n], si
     area = @areas[node * sizes + at]
     pixels = area.extent().along(axis)
     if pixels < n {
-      for k in 0..n { @areas[children[k] * sizes + at] = area }
+      // On one pixel they're sure to collide, and be flagged. An unknown area stays so.
+      pixel = Area { ..area, width: min(area.width, 1), height: min(area.height, 1) }
+      for k in 0..n { @areas[children[k] * sizes + at] = pixel }
       continue
     }
 

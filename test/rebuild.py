@@ -13,9 +13,9 @@ import time
 from pathlib import Path
 
 EXPECTED = {
-    "out/glyphs.bin": "2492eac0d437554d",
-    "out/proof.html": "92459c9d71832d2f",
-    "flags.txt": "6af769c975226e7c",
+    "out/glyphs.bin": "a5d4c9bd31cc984b",
+    "out/proof.html": "d48d6c766b344d98",
+    "flags.txt": "8f3c9704629b96cb",
 }
 
 

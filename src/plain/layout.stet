@@ -135,7 +135,11 @@ fn enclose(
 // go first, and then they shrink in proportion to their needs.
 fn divide(area: Area, axis: Axis, children: [Node]) -> List<Area> {
   pixels = area.extent.along(axis)
-  if pixels < children.size { return children.map(_ => area) }
+
+  // On one pixel they're sure to collide, and be flagged.
+  if pixels < children.size {
+    return children.map(_ => Area { ..area, extent: Extent { width: 1, height: 1 } })
+  }
 
   needs = children.map(child => child.need(axis, area.extent))
   densities = List.filled_by(children.size, at => density(needs[at], children[at].strokes))
