@@ -15,6 +15,11 @@ test "characters are sorted by code, and may use parts from a later file" {
   expect source.parts[0].strokes[0] == [Point { x: 0, y: 50 }, Point { x: 100, y: 50 }]
 }
 
+test "a comment ends at a lone carriage return" {
+  source = parse([File { name: "f", text: bar + "# rare\rchar 一 一\r" }])
+  expect source.characters.size == 1
+}
+
 test "every line with a mistake is reported" {
   expect mistakes("stroke 0,0\npart 一\nstroke\nstroke 0,101\nstroke 0,0 5\nstrike 0,0") == [
     "f:1: a stroke has to follow a part",
