@@ -1,3 +1,6 @@
+import sim
+import ./samples
+
 fn mistakes(text: Str) -> List<Text> {
   _ = parse([File { name: "f", text }]) catch e { return e.messages }
   []
@@ -18,6 +21,15 @@ test "characters are sorted by code, and may use parts from a later file" {
 test "a comment ends at a lone carriage return" {
   source = parse([File { name: "f", text: bar + "# rare\rchar 一 一\r" }])
   expect source.characters.size == 1
+}
+
+test "the examples are read the same, however each line ends" (_run: u32) {
+  text = samples.parts + samples.characters
+  var mixed = ""
+  for line in text.lines() { mixed.add(line + sim.one_of(["\n", "\r\n", "\r"])) }
+  expected = parse([File { name: "f", text }])
+  found = parse([File { name: "f", text: mixed }]) catch e { panic("{e.messages}") }
+  expect found == expected
 }
 
 test "every line with a mistake is reported" {
