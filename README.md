@@ -24,7 +24,8 @@ The exit code is 0 if nothing is flagged, 1 if something is (the files are still
 mistake in the input (nothing is written), and 3 if the files couldn't be saved.
 
 ## Input
-Files are UTF-8 text, and can be given in any order. `#` starts a comment.
+Files are UTF-8 text, and can be given in any order. A line ends with LF, CR LF or CR, and `#`
+starts a comment.
 
     part 囗
       stroke 0,0 0,100

@@ -42,14 +42,14 @@ type Reader {
 }
 
 const characters_per_job = 1024
-const separators = ascii_set(" \t\r\u{c}#")
+const separators = ascii_set(" \t\u{c}#")
 const wide_space = "\u{3000}"
 
 pub fn parse(files: [File]) -> Source fails Mistakes {
   var reader = Reader {}, messages = List<Text>()
   for number, file in files {
     reader.is_in_part = false
-    for index, line in file.text.trim_prefix("\u{feff}").lines() {
+    for index, line in lines_of(file.text.trim_prefix("\u{feff}")) {
       position = Position { file: number, line: index + 1 }
       reader.read_line(line, position, files) catch problem {
         messages.push("{position.text(files)}: {problem.message}")
@@ -93,6 +93,12 @@ pub fn parse(files: [File]) -> Source fails Mistakes {
   if not messages.is_empty() { fail Mistakes { messages } }
   characters.sort_by_int(character => Int(character.code))
   Source { parts, names, characters, all_written, terms }
+}
+
+// A line ends where an editor shows it to: at LF, at CR LF or at a lone CR.
+fn lines_of(text: Str) -> List<Str> {
+  lines = text.lines()
+  if text.has('\r') { lines.flat_map(line => line.split('\r').list()) } else { lines }
 }
 
 data Described { terms: List<Term> = [], problems: List<(Int, Problem)> = [] }

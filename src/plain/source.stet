@@ -35,7 +35,8 @@ pub fn parse(files: [File]) -> Source fails Mistakes {
   var reader = Reader {}, messages = List<Text>()
   for number, file in files {
     reader.is_in_part = false
-    for index, line in file.text.trim_prefix("\u{feff}").lines() {
+    text = file.text.trim_prefix("\u{feff}").replace("\r\n", "\n").replace("\r", "\n")
+    for index, line in text.lines() {
       position = Position { file: number, line: index + 1 }
       reader.read_line(line, position, files) catch problem {
         messages.push("{position.text(files)}: {problem.message}")
