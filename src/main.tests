@@ -77,6 +77,16 @@ test "a mistake leaves the last build as it was" with scenarios {
   })
 }
 
+// 木 in Big5, which older records from Taiwan often use.
+const big5: [u8; 2] = [0xa4, 0xec]
+
+test "text that isn't UTF-8 is reported with its line" with scenarios {
+  with_tool(() => {
+    write_file("chars", concat(["char 二 二\nchar 十 十  # ", big5, "\n"]))
+    expect run_command("build parts chars -o out") == refusal("chars:2: this line isn't UTF-8")
+  })
+}
+
 test "build never replaces an input, and exits with 3 if it can't save" with scenarios {
   with_tool(() => {
     write_file("glyphs.bin", parts)
