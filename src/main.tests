@@ -87,6 +87,35 @@ test "text that isn't UTF-8 is reported with its line" with scenarios {
   })
 }
 
+test "any damage is reported with its line, and leaves the last build" (_run: u32) with scenarios {
+  lines = (parts + "\nchar 二 二\nchar U+E000 ⿱十二").lines()
+  (damaged, ending) = (Sim.below(lines.size), sim.one_of(["\n", "\r\n", "\r"]))
+
+  // It's put anywhere in the line, even inside a character. A byte from 0xf8 up is never UTF-8.
+  damage = sim.one_of([concat([big5]), concat([[u8(0xf8 + Sim.below(8))]]), concat([" ⿻ "])])
+  var bytes = List<u8>()
+  for at, line in lines {
+    cut = Sim.below(line.size + 1)
+    bytes.extend(
+      if at == damaged {
+        concat([line.bytes[..cut], damage, line.bytes[cut..]])
+      } else {
+        concat([line])
+      }
+    )
+    bytes.extend(ending)
+  }
+
+  with_tool(() => {
+    expect run_command("build parts chars -o out").exit_code == 0
+    before = (read_file_bytes("out/glyphs.bin"), read_file_bytes("out/proof.html"))
+    write_file("f", bytes)
+    run = run_command("build f -o out")
+    expect run.exit_code == 2 and run.stderr.starts_with("rarechars: f:{damaged + 1}: ")
+    expect (read_file_bytes("out/glyphs.bin"), read_file_bytes("out/proof.html")) == before
+  })
+}
+
 test "build never replaces an input, and exits with 3 if it can't save" with scenarios {
   with_tool(() => {
     write_file("glyphs.bin", parts)
