@@ -48,14 +48,14 @@ data Failure { outcome: Outcome, messages: List<Text> }
 data Saved { built: Font, flagged: Int, listings: List<Listing> }
 
 fn read_source(files: Files) -> Source fails Failure {
-  texts = files.map(file => source.File {
-    name: file.text(),
-    text: io.read_text(file.path()),
-  }) catch e {
-    fail Failure { outcome: :bad_input, messages: ["{e}"] }
-  }
+  source.parse(files.map(file => source.File(file.text(), io.read(file.path())))) catch e {
+    messages: List<Text> = match e {
+      Mistakes(mistakes) => mistakes.messages
+      io.Error(reason) => ["{reason}"]
+    }
 
-  source.parse(texts) catch e { fail Failure { outcome: :bad_input, messages: e.messages } }
+    fail Failure { outcome: :bad_input, messages }
+  }
 }
 
 fn build(files: Files, folder: Path, sizes: [GlyphSize]) -> Outcome fails Failure {
