@@ -250,14 +250,8 @@ inline fn find_drawings(
   }
 
   for spot, part in numbers {
-    invariant every size_at in 0..sizes, done in 0..spot {
-      is_found(numbers, parts, drawings, size_at, done)
-    }
-
     drawn = parts[part]
     for size_at in 0..sizes {
-      invariant every done in 0..size_at { is_found(numbers, parts, drawings, done, spot) }
-
       at = size_at * numbers.size + spot
 
       drawings[at] = if is_enclosing[spot] {

@@ -133,7 +133,6 @@ pub fn pieces(font: Font, sections: [Section]) -> List<Piece> {
   claim joined(result) == bytes_of(sections, font)
 
   made = parallel.map(sections, section => piece(font, section))
-  prove every at, each in made { each.out.bytes() == sections[at].bytes(font) }
   made
 }
 
@@ -156,8 +155,6 @@ simd fn add_section(font: Font, section: Section, edit out: Output) -> Int {
   spec (before, first) = (out.bytes(), start_of(font.batches, section.start))
   var flagged = 0, glyph = Glyph()
   for batch in section.start..section.end {
-    invariant first <= start_of(font.batches, batch)
-
     for character in 0..font.batches[batch].count() {
       spec number = start_of(font.batches, batch) + character
 

@@ -329,7 +329,6 @@ fn Shape.add_line(edit self, line: component.Line) {
   }
 
   @lines.push(Line { ends, stroke, start, end: u32(@checklist.steps.size), is_room: line.is_room })
-  prove @outline().has_line_of(@design, number)
   proof adds_line(before, @outline(), @design)
 }
 

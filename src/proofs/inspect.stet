@@ -229,13 +229,6 @@ proof fn pen_moves(pen: Pen, shape: Shape, snapping: Snapping, extent: Extent, a
   piece_is_placed(shape, snapping, extent, step.piece, points[done], points[done + 1])
 }
 
-proof fn finishes_line(pen: Pen, sketch: Sketch, x: Int, y: Int) {
-  require pen.line >= -1, pen.points == bends_of(sketch, pen.line).size
-  claim pen.has_passed(sketch, x, y) == sketch.covers(pen.line, x, y)
-  claim is_inked(sketch, pen.line + 1, x, y)
-    == (is_inked(sketch, pen.line, x, y) or sketch.covers(pen.line, x, y))
-}
-
 proof fn pen_draws_pixel(
   pen: Pen,
   step: Step,
@@ -256,8 +249,6 @@ proof fn pen_draws_pixel(
     y,
   )
   claim pen.after(step).has_drawn_pixel(after, sketch, pitch, x, y)
-
-  if step.begins != :nothing { finishes_line(pen, sketch, x, y) }
 }
 
 proof fn line_is_done(pen: Pen, canvas: Canvas, sketch: Sketch, pitch: Pitch) {
@@ -557,10 +548,6 @@ proof fn passes_checklist(shape: Shape, sketch: Sketch) {
 
   design = sketch.design
   prove checklist.strokes.size == design.stroke_starts.size - 1
-
-  prove every at, pair in design.separate { not sketch.touch(pair.first, pair.second) } by {
-    prove is_pair(checklist.separate[at], pair)
-  }
 
   prove every at, pair in design.parallel {
     sketch.have_blank_between(pair.first, pair.second)

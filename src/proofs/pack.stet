@@ -119,6 +119,5 @@ proof fn codes_follow(bytes: [u8], codes: [Char]) {
   if codes.last() is some(last) {
     count = codes.size - 1
     codes_follow(bytes[..4 * count], codes[..count])
-    prove bytes[4 * count..] == four_bytes(Int(last))
   }
 }

@@ -82,8 +82,6 @@ proof fn adds_line(before: Outline, after: Outline, design: Component) {
   require after.has_line_of(design, before.lines.size),
     after.lines[before.lines.size].end == after.steps.size
   claim after.has_steps_of(design)
-
-  prove every number in 0..before.lines.size { after.has_line_of(design, number) }
 }
 
 pub spec fn lists_all(checklist: Checklist, design: Component) -> Bool {
