@@ -1,12 +1,19 @@
 # Notes
 
 ## Open questions
+- **Should a longer line have to stay longer?** SPEC.md doesn't ask it, so two lines of different
+  lengths can come out the same, with no flag. With the example parts, ⿰言⿰土土 and ⿰言⿰士士 are
+  the same bitmap at 12 and 16 px. Keeping such lines apart would take more pixels, and more flags.
 - **Should strokes that aren't parallel be allowed to touch?** SPEC.md only keeps parallel ones
   apart. But closing another gap can make a different character, as 己 becomes 巳. So any two lines
   that are separate in a component must stay separate, and a size is flagged if they can't. That
   flags some sizes that the spec's words alone would pass.
 - **Do parallel strokes need a blank along their whole length?** One blank pixel between them, in
   any row or column, is taken to be enough, since strokes that join them have to cross the gap.
+  So a flat slant from one bar to the next can lie along both, with no flag.
+- **May a size be flagged when a smaller one isn't?** It can be, since the search gives up on some
+  parts whose strokes nearly meet. That happens to about 1 in 400 of bench/collection.py's
+  characters, and to none of the examples. The smaller glyph could be centered in the square instead.
 - **Does a flagged glyph belong in the packed file?** It's written, as well as it could be drawn,
   with its flag beside it, so that whoever uses the file can choose.
 
@@ -26,7 +33,6 @@
 - An end that goes past a joint keeps at least a pixel, as in 土 against 工, and a slant stays a
   slant, unless it's a short dot that's joined to nothing. A part with too little room for that is
   flagged too.
-- Two lines of different lengths can come out the same length, with no flag.
 - A part's density along an axis grows with the pixels that it needs there, and with its strokes.
 - A room keeps the proportions that it was drawn with, and grows when what's in it needs more.
 - If parts don't fit with a blank row or column between them, they're put next to each other, and

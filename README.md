@@ -87,7 +87,7 @@ Proved of the code that runs, for a build that doesn't crash:
 - A bitmap's union, intersection, without, overlaps and halo are right, pixel by pixel.
 - When two or three parts go side by side or are stacked, each gets at least its need if there are
   pixels enough for them all. If there aren't, none gets more than its need. The shares and the
-  blanks add up. Working out the needs, and moving the parts to their shares, are only tested.
+  blanks add up.
 - `build` changes no file until its input has been parsed. It saves the glyphs only after a
   removal, which is of the old sheet, and the new sheet only after the glyphs, from the same font.
 
@@ -96,14 +96,16 @@ Checked as it runs, and the build crashes if one fails:
   the square. The tables of lines are checked in the same way, as the program is compiled.
 
 Only tested:
-- Which lines count as joined or parallel. It's proved that two which pass through the same grid
-  point are joined, and that two bars or two uprights are parallel if they overlap along their
-  length. Crossings between grid points, the margin of one unit and the 14 degrees that slants may
-  differ by are compared with floating-point geometry.
+- Which lines count as joined or parallel, and which ends count as put on another line. It's proved
+  that two lines which pass through the same grid point are joined, and that two bars or two
+  uprights are parallel if they overlap along their length. Crossings between grid points, the
+  margin of one unit and the 14 degrees that slants may differ by are compared with floating-point
+  geometry.
 - Reading the input. The proofs start from the strokes and descriptions that were read.
-- That glyphs with enough room aren't flagged, since flagging them all would keep the rules. So are
-  what each part needs, how spare pixels are shared, where each part goes, and that a slant stays a
-  slant.
+- That glyphs with enough room aren't flagged, since flagging them all would keep the rules.
+- What each part needs, how spare pixels are shared, and that an unflagged glyph has its parts in
+  the order described.
+- That a joined slant stays a slant, so that its own pixel can't pass for more of a bar or upright.
 - The proof sheet and `show`, which are given the proved glyphs and turn them into text. So are
   each flag's reason, the lines in red, the list of flags, their count and the exit code.
 - Saving both files through crashes, disk failures and two builds at once.

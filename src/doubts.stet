@@ -37,6 +37,7 @@ pub fn doubts_of(shape: Shape) -> Checklist {
     for own in survey.bounds[stroke.start..stroke.end] { survey.note_lines_in(own, edit is_needed) }
   }
 
+  // An overhang's own line is drawn too, since a search only tells drawings apart by their lines.
   for pair in separate + overhangs.map(each => each.pair) {
     (is_needed[pair.first], is_needed[pair.second]) = (true, true)
   }
