@@ -1,0 +1,34 @@
+#!/usr/bin/env python3
+"""Kills a large rebuild later and later, and checks the last build until saving has begun."""
+import os
+import subprocess
+import sys
+import time
+from pathlib import Path
+
+BUILD = [os.environ["PROGRAM"], "build", "source.txt", "-o", "out"]
+
+
+def saved():
+    return {path.name: path.read_bytes() for path in Path("out").iterdir()}
+
+
+Path("source.txt").write_text("part a\nstroke 0,50 100,50\nchar A a\n")
+subprocess.run(BUILD, check=True)
+before = saved()
+
+generator = Path(__file__).resolve().parent.parent / "bench/collection.py"
+Path("source.txt").write_bytes(subprocess.check_output([sys.executable, generator]))
+delay = 0.025
+while True:
+    build = subprocess.Popen(BUILD, stdout=subprocess.DEVNULL)
+    time.sleep(delay)
+    build.kill()
+    assert build.wait() in (-9, 1)
+
+    # Saving leaves a draft or a new file.
+    after = saved()
+    if after.items() - before.items():
+        break
+    assert after == before, "only %s is left after %.2f s" % (list(after), delay)
+    delay *= 2
