@@ -85,6 +85,12 @@ fn build(files: Files, folder: Path, sizes: [GlyphSize]) -> Outcome fails Failur
 }
 
 fn save(take input: Source, sizes: [GlyphSize], folder: Path, files: Files) -> Saved {
+  // Neither file is touched until every glyph has been drawn.
+  claim before io.remove(_, _) { add_glyphs returned _ }
+  claim never uses files except [
+    files.read, io.make_folders, io.lock, io.remove, save_glyphs, save_sheet,
+  ]
+
   // The old sheet goes first, so that a failure never leaves it to vouch for the new glyphs.
   claim before save_glyphs(_, _) { io.remove(durable: true) returned _ }
   claim before save_sheet(_, _, _) { save_glyphs returned _ }
