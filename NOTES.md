@@ -9,6 +9,7 @@
 6. The packed file and the proof sheet show the glyphs that were checked, with every flag.
 7. A mistake in my files is reported with its line, and leaves my last build as it was.
 8. In a glyph with no flag, the long stroke of every long and short pair is longer than the short one.
+9. A build that's stopped before it begins saving leaves my last build as it was.
 
 ## Other rules
 - Strokes are one pixel thick at every size. Pixels that meet at a corner count as touching.
@@ -34,5 +35,5 @@
 - A part has at most one room, and the outside of an enclosure is a single part. ⿻ (overlaid) and
   the mirroring operators are refused. A description nests at most 64 deep.
 - A description names parts, never other described characters.
-- Once its input has been accepted, a build that fails or is stopped may leave no proof sheet, but
-  never one of other glyphs.
+- Until the glyphs are drawn and saving begins, a build that fails or is stopped leaves both files
+  as they were. Later it may leave no proof sheet, but never one of other glyphs.

@@ -88,8 +88,9 @@ Proved of the code that runs, for a build that doesn't crash:
 - When two or three parts go side by side or are stacked, each gets at least its need if there are
   pixels enough for them all. If there aren't, none gets more than its need. The shares and the
   blanks add up.
-- `build` changes no file until its input has been parsed. It saves the glyphs only after a
-  removal, which is of the old sheet, and the new sheet only after the glyphs, from the same font.
+- `build` changes no file until its input has been parsed, and removes none until every glyph has
+  been drawn. Saving the glyphs only succeeds after a removal, which is of the old sheet. The new
+  sheet is saved only after the glyphs, from the same font.
 
 Checked as it runs, and the build crashes if one fails:
 - The search keeps a part's points in order and inside its box, and the layout keeps that box inside
@@ -108,7 +109,8 @@ Only tested:
 - That a joined slant stays a slant, so that its own pixel can't pass for more of a bar or upright.
 - The proof sheet and `show`, which are given the proved glyphs and turn them into text. So are
   each flag's reason, the lines in red, the list of flags, their count and the exit code.
-- Saving both files through crashes, disk failures and two builds at once.
+- Saving both files through crashes, disk failures and two builds at once, which never leave a sheet
+  of other glyphs. test/stop.py kills a large build before it begins saving.
 - That the command writes the same bytes as src/plain/, a slow, plain version of the whole build that
   only the tests run. They're compared on the examples and on generated input, and test/rebuild.py
   checks the digests of a build of 60,000 characters. The two share src/component.stet and

@@ -1,6 +1,5 @@
 // The command line, and all reading and writing of files.
 import cli
-import cores
 import file_changes { PendingFile, SaveOptions, Writer }
 import io
 import parallel
@@ -85,20 +84,13 @@ fn build(files: Files, folder: Path, sizes: [GlyphSize]) -> Outcome fails Failur
 }
 
 fn save(take input: Source, sizes: [GlyphSize], folder: Path, files: Files) -> Saved {
-  // Neither file is touched until every glyph has been drawn.
-  claim before io.remove(_, _) { add_glyphs returned _ }
-  claim never uses files except [
-    files.read, io.make_folders, io.lock, io.remove, save_glyphs, save_sheet,
-  ]
-
-  // The old sheet goes first, so that a failure never leaves it to vouch for the new glyphs.
-  claim before save_glyphs(_, _) { io.remove(durable: true) returned _ }
+  claim never uses files except [files.read, io.make_folders, io.lock, save_glyphs, save_sheet]
   claim before save_sheet(_, _, _) { save_glyphs returned _ }
 
   // Both files are of this input, at these sizes.
-  claim before save_glyphs(built, _) { identical(built.source, input) and built.sizes == sizes }
+  claim before save_glyphs(built, _, _) { identical(built.source, input) and built.sizes == sizes }
   claim before save_sheet(built, _, _) {
-    any save_glyphs(saved, _) returned _ { identical(saved, built) }
+    any save_glyphs(saved, _, _) returned _ { identical(saved, built) }
   }
 
   glyphs: Path = "{folder}/glyphs.bin"
@@ -112,41 +104,33 @@ fn save(take input: Source, sizes: [GlyphSize], folder: Path, files: Files) -> S
   // Without the lock, two builds could leave the glyphs of one beside the sheet of the other.
   io.make_folders(folder)
   _lock = io.lock("{folder}/")
-  built = build_while_removing(input, sizes, proof_sheet)
-  io.remove(proof_sheet)
-  flagged = save_glyphs(built, glyphs)
+  built = font.build(input, sizes)
+  flagged = save_glyphs(built, glyphs, proof_sheet)
   Saved { listings: save_sheet(built, flagged, folder), built, flagged }
 }
 
-locked port Remover = cores.Crew<()>
+// Returns how many of them are flagged. They're drawn as they're written, to a hidden file that
+// takes the old one's place when the closure returns.
+fn save_glyphs(built: Font, path: Path, old_sheet: Path) -> Int {
+  // Neither file is touched until every glyph has been drawn.
+  claim before io.remove(_, _) { add_glyphs returned _ }
 
-// The disk is slow to free a large sheet, so this gives it a head start. The caller still has to
-// remove the file, which makes that durable and reports any failure.
-fn build_while_removing(take input: Source, sizes: [GlyphSize], old_sheet: Path) -> Font {
-  claim if succeeds { identical(result.source, input) and result.sizes == sizes }
+  // The old sheet goes first, so that a failure never leaves it to vouch for the new glyphs.
+  claim before io.remove(_, _) { not (file_changes.save_by_writer returned _) }
+  claim if succeeds { io.remove(durable: true) returned _ }
 
-  with Remover = cores.Crew<()>.new(1) {
-    cores.with_threads(
-      Remover,
-      () => {
-        _ = Remover.start(())
-        font.build(input, sizes)
-      },
-      _ => io.remove(old_sheet, durable: false) catch _ {},
-    )
-  }
-}
-
-// Returns how many of them are flagged.
-fn save_glyphs(built: Font, path: Path) -> Int {
   claim if succeeds {
     file_changes.save_by_writer returned _ and add_glyphs returned _
   }
 
-  claim never uses files except [file_changes.save_by_writer, add_glyphs]
+  claim never uses files except [file_changes.save_by_writer, add_glyphs, io.remove]
 
   var flagged = 0
-  file_changes.save_by_writer(path, (edit out) => { flagged = add_glyphs(built, edit out) })
+  file_changes.save_by_writer(path, (edit out) => {
+    flagged = add_glyphs(built, edit out)
+    io.remove(old_sheet)
+  })
+
   flagged
 }
 

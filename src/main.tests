@@ -1,6 +1,8 @@
 // These tests run the real main on a simulated machine.
+import file_details
 import server/scenarios {
-  CommandResult, check_all_or_nothing, check_concurrent, read_file_bytes, run_command, write_file,
+  CommandResult, check_all_or_nothing, check_concurrent, main_host, read_file_bytes, run_command,
+  write_file,
 }
 import sim
 import ./plain/model
@@ -22,6 +24,10 @@ fn with_tool(scene: fn()) {
     files: [("parts", parts), ("chars", "char 二 二\nchar U+E000 ⿱十二")],
     scene,
   )
+}
+
+fn saved() -> (List<u8>?, List<u8>?) {
+  (read_file_bytes("out/glyphs.bin"), read_file_bytes("out/proof.html"))
 }
 
 fn refusal(message: Str) -> CommandResult {
@@ -108,11 +114,11 @@ test "any damage is reported with its line, and leaves the last build" (_run: u3
 
   with_tool(() => {
     expect run_command("build parts chars -o out").exit_code == 0
-    before = (read_file_bytes("out/glyphs.bin"), read_file_bytes("out/proof.html"))
+    before = saved()
     write_file("f", bytes)
     run = run_command("build f -o out")
     expect run.exit_code == 2 and run.stderr.starts_with("rarechars: f:{damaged + 1}: ")
-    expect (read_file_bytes("out/glyphs.bin"), read_file_bytes("out/proof.html")) == before
+    expect saved() == before
   })
 }
 
@@ -128,6 +134,27 @@ test "whatever fails, the glyphs are the old ones or the new ones" with scenario
   with_tool(() => {
     expect run_command("build parts chars -o out -s 8").exit_code == 0
     check_all_or_nothing("build parts chars -o out -s 9", ignored_files: ["out/proof.html"])
+  })
+}
+
+test "whatever fails, the sheet is never one of other glyphs" with scenarios {
+  with_tool(() => {
+    expect run_command("build parts chars -o out -s 9").exit_code == 0
+    after = saved()
+    expect run_command("build parts chars -o out -s 8").exit_code == 0
+    before = saved()
+    simulate(() => { _ = run_command("build parts chars -o out -s 9") })
+    expect [before, (before.0, none), (after.0, none), after].has(saved())
+  })
+}
+
+test "a build that can't begin to save the glyphs leaves both files" with scenarios {
+  with_tool(() => {
+    expect run_command("build parts chars -o out").exit_code == 0
+    before = saved()
+    main_host().run_function(() => file_details.chmod("out/glyphs.bin", 0o444))
+    expect run_command("build parts chars -o out -s 9").exit_code == 3
+    expect saved() == before
   })
 }
 
