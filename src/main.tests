@@ -30,6 +30,14 @@ fn saved() -> (List<u8>?, List<u8>?) {
   (read_file_bytes("out/glyphs.bin"), read_file_bytes("out/proof.html"))
 }
 
+fn chmod(path: Path, mode: Int) {
+  main_host().run_function(() => file_details.chmod(path, mode))
+}
+
+fn mode_of(path: Path) -> Int? {
+  main_host().run_function(() => file_details.metadata(path, follow: true)?.mode)
+}
+
 fn refusal(message: Str) -> CommandResult {
   CommandResult { exit_code: 2, stderr: "rarechars: {message}\n" }
 }
@@ -152,9 +160,20 @@ test "a build that can't begin to save the glyphs leaves both files" with scenar
   with_tool(() => {
     expect run_command("build parts chars -o out").exit_code == 0
     before = saved()
-    main_host().run_function(() => file_details.chmod("out/glyphs.bin", 0o444))
+    chmod("out/glyphs.bin", 0o444)
     expect run_command("build parts chars -o out -s 9").exit_code == 3
     expect saved() == before
+  })
+}
+
+test "a private build stays private" with scenarios {
+  with_tool(() => {
+    expect run_command("build parts chars -o out").exit_code == 0
+    expect mode_of("out/glyphs.bin") == 0o644 and mode_of("out/proof.html") == 0o644
+    chmod("out/glyphs.bin", 0o600)
+    chmod("out/proof.html", 0o600)
+    expect run_command("build parts chars -o out").exit_code == 0
+    expect mode_of("out/glyphs.bin") == 0o600 and mode_of("out/proof.html") == 0o600
   })
 }
 
