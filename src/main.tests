@@ -5,6 +5,7 @@ import server/scenarios {
   write_file,
 }
 import sim
+import unix
 import ./plain/model
 import ./samples
 
@@ -34,8 +35,8 @@ fn chmod(path: Path, mode: Int) {
   main_host().run_function(() => file_details.chmod(path, mode))
 }
 
-fn mode_of(path: Path) -> Int? {
-  main_host().run_function(() => file_details.metadata(path, follow: true)?.mode)
+fn details(path: Path) -> unix.Metadata {
+  main_host().run_function(() => file_details.metadata(path, follow: true)) else panic("no file")
 }
 
 fn refusal(message: Str) -> CommandResult {
@@ -169,11 +170,40 @@ test "a build that can't begin to save the glyphs leaves both files" with scenar
 test "a private build stays private" with scenarios {
   with_tool(() => {
     expect run_command("build parts chars -o out").exit_code == 0
-    expect mode_of("out/glyphs.bin") == 0o644 and mode_of("out/proof.html") == 0o644
+    expect details("out/glyphs.bin").mode == 0o644 and details("out/proof.html").mode == 0o644
     chmod("out/glyphs.bin", 0o600)
     chmod("out/proof.html", 0o600)
     expect run_command("build parts chars -o out").exit_code == 0
-    expect mode_of("out/glyphs.bin") == 0o600 and mode_of("out/proof.html") == 0o600
+    expect details("out/glyphs.bin").mode == 0o600 and details("out/proof.html").mode == 0o600
+  })
+}
+
+type Mode = Int where 0 <= it <= 0o777
+
+fn permissions() -> List<(Int, Int, Int)> {
+  [details("out/glyphs.bin"), details("out/proof.html")].map(
+    file => (file.mode, file.user, file.group)
+  )
+}
+
+test "a rebuild keeps any permissions, or fails if the glyphs are read-only" (
+  glyphs_mode: Mode,
+  sheet_mode: Mode,
+  group: u8,
+) with scenarios {
+  with_tool(() => {
+    expect run_command("build parts chars -o out").exit_code == 0
+    main_host().run_function(() => {
+      file_details.chown("out/glyphs.bin", none, Int(group))
+      file_details.chown("out/proof.html", none, Int(group) + 1)
+    })
+
+    chmod("out/glyphs.bin", glyphs_mode)
+    chmod("out/proof.html", sheet_mode)
+    before = permissions()
+    expect run_command("build parts chars -o out -s 9").exit_code
+      == if glyphs_mode & 0o200 == 0 { 3 } else { 0 }
+    expect permissions() == before
   })
 }
 
