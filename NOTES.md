@@ -10,6 +10,7 @@
 7. A mistake in my files is reported with its line, and leaves my last build as it was.
 8. In a glyph with no flag, the long stroke of every long and short pair is longer than the short one.
 9. A build that's stopped before it begins saving leaves my last build as it was.
+10. A finished rebuild keeps the permissions of the files that it replaces.
 
 ## Other rules
 - Strokes are one pixel thick at every size. Pixels that meet at a corner count as touching.
@@ -37,3 +38,6 @@
 - A description names parts, never other described characters.
 - Until the glyphs are drawn and saving begins, a build that fails or is stopped leaves both files
   as they were. Later it may leave no proof sheet, but never one of other glyphs.
+- A file that isn't there is made with the usual permissions, even if a stopped build removed it.
+- A read-only glyphs.bin is refused, but a read-only proof.html is replaced. A link named proof.html
+  is replaced by a file whose mode gives others no more than the one that it led to.

@@ -1,6 +1,7 @@
 // The command line, and all reading and writing of files.
 import cli
 import file_changes { PendingFile, SaveOptions, Writer }
+import file_details
 import io
 import parallel
 import ./font { Font }
@@ -84,12 +85,20 @@ fn build(files: Files, folder: Path, sizes: [GlyphSize]) -> Outcome fails Failur
 }
 
 fn save(take input: Source, sizes: [GlyphSize], folder: Path, files: Files) -> Saved {
-  claim never uses files except [files.read, io.make_folders, io.lock, save_glyphs, save_sheet]
-  claim before save_sheet(_, _, _) { save_glyphs returned _ }
+  claim never uses files except [
+    files.read,
+    io.make_folders,
+    io.lock,
+    io.Folder.open_to_edit,
+    file_changes.with_uncommitted_file_in,
+    save_glyphs,
+    save_sheet,
+  ]
+  claim before save_sheet(_, _, _, _) { save_glyphs returned _ }
 
   // Both files are of this input, at these sizes.
   claim before save_glyphs(built, _, _) { identical(built.source, input) and built.sizes == sizes }
-  claim before save_sheet(built, _, _) {
+  claim before save_sheet(built, _, _, _) {
     any save_glyphs(saved, _, _) returned _ { identical(saved, built) }
   }
 
@@ -105,8 +114,28 @@ fn save(take input: Source, sizes: [GlyphSize], folder: Path, files: Files) -> S
   io.make_folders(folder)
   _lock = io.lock("{folder}/")
   built = font.build(input, sizes)
-  flagged = save_glyphs(built, glyphs, proof_sheet)
-  Saved { listings: save_sheet(built, flagged, folder), built, flagged }
+
+  // The new sheet takes its permissions from the old one, so it's begun before that's removed.
+  place = io.Folder.open_to_edit(folder)
+  options = sheet_options(proof_sheet)
+  (flagged, listings) = file_changes.with_uncommitted_file_in(
+    place,
+    sheet_name,
+    options,
+    pending => {
+      count = save_glyphs(built, glyphs, proof_sheet)
+      (count, save_sheet(built, count, pending, place))
+    },
+  )
+
+  Saved { built, flagged, listings }
+}
+
+// The old sheet is replaced even if it's read-only, or a link. Nothing is inherited from a link, so
+// then the mode comes from the file that it leads to.
+fn sheet_options(path: Path) -> SaveOptions {
+  mode = file_details.metadata(path, follow: true)?.mode else 0o666
+  SaveOptions { mode: 0o600 | (mode & 0o066), overwrite: :link }
 }
 
 // Returns how many of them are flagged. They're drawn as they're written, to a hidden file that
@@ -187,30 +216,22 @@ fn add_in_place(bytes: [u8], edit out: Writer, file: ProofOnly<List<u8>>) {
 }
 
 // This writes straight to the pending file, since a Writer would copy every byte once more.
-fn save_sheet(built: Font, flagged: Int, path: Path) -> List<Listing> {
+fn save_sheet(built: Font, flagged: Int, pending: PendingFile, folder: io.Folder) -> List<Listing> {
   page = Sheet(built)
-  folder = io.Folder.open_to_edit(path)
-  file_changes.with_uncommitted_file_in(
-    folder,
-    sheet_name,
-    SaveOptions { mode: 0o666 },
-    pending => {
-      var end = 0
-      listings = {
-        add_to(pending, edit end, sheet.head(built.summary(flagged)).text())
-        output.stream(
-          List.filled_by(built.batches.size, at => at),
-          (batch, edit piece) => page.add_sections(built, batch, edit piece),
-          bytes => add_to(pending, edit end, bytes),
-        )
-      } catch reason {
-        fail folder.error(sheet_name, reason)
-      }
+  var end = 0
+  listings = {
+    add_to(pending, edit end, sheet.head(built.summary(flagged)).text())
+    output.stream(
+      List.filled_by(built.batches.size, at => at),
+      (batch, edit piece) => page.add_sections(built, batch, edit piece),
+      bytes => add_to(pending, edit end, bytes),
+    )
+  } catch reason {
+    fail folder.error(sheet_name, reason)
+  }
 
-      pending.commit()
-      listings
-    },
-  )
+  pending.commit()
+  listings
 }
 
 fn add_to(pending: PendingFile, edit end: Int, bytes: [u8]) {

@@ -178,6 +178,17 @@ test "a private build stays private" with scenarios {
   })
 }
 
+test "a link to a private sheet is replaced by a private sheet" with scenarios {
+  with_tool(() => {
+    write_file("out/kept.html", "old")
+    chmod("out/kept.html", 0o600)
+    main_host().run_function(() => file_details.make_symlink("kept.html", "out/proof.html"))
+    expect run_command("build parts chars -o out").exit_code == 0
+    expect details("out/proof.html").mode == 0o600
+    expect read_file_bytes("out/kept.html") == concat(["old"])
+  })
+}
+
 type Mode = Int where 0 <= it <= 0o777
 
 fn permissions() -> List<(Int, Int, Int)> {
@@ -186,11 +197,8 @@ fn permissions() -> List<(Int, Int, Int)> {
   )
 }
 
-test "a rebuild keeps any permissions, or fails if the glyphs are read-only" (
-  glyphs_mode: Mode,
-  sheet_mode: Mode,
-  group: u8,
-) with scenarios {
+test "a rebuild keeps any permissions" (glyphs_mode: Mode, sheet_mode: Mode, group: u8)
+    with scenarios {
   with_tool(() => {
     expect run_command("build parts chars -o out").exit_code == 0
     main_host().run_function(() => {
@@ -201,8 +209,10 @@ test "a rebuild keeps any permissions, or fails if the glyphs are read-only" (
     chmod("out/glyphs.bin", glyphs_mode)
     chmod("out/proof.html", sheet_mode)
     before = permissions()
-    expect run_command("build parts chars -o out -s 9").exit_code
-      == if glyphs_mode & 0o200 == 0 { 3 } else { 0 }
+
+    // Read-only glyphs aren't replaced, and nor is a sheet whose access list can't be read.
+    is_refused = glyphs_mode & 0o200 == 0 or sheet_mode & 0o600 == 0 and sheet_mode & 0o077 != 0
+    expect run_command("build parts chars -o out -s 9").exit_code == if is_refused { 3 } else { 0 }
     expect permissions() == before
   })
 }
