@@ -262,6 +262,10 @@ fn show(written: Str, files: Files, sizes: [GlyphSize]) -> Outcome fails Failure
 }
 
 fn run(options: Options) -> Outcome fails Failure {
+  // No command ends as usual unless all that it printed was written. A flush reports earlier
+  // losses.
+  claim if succeeds { Stdout.flush returned :done }
+
   var sizes = if options.sizes.is_empty() { default_sizes } else { options.sizes.sorted() }
   sizes.dedup()
   match options.command {
