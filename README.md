@@ -21,7 +21,9 @@ give others, from 1 to 64. After changing a component, just build again: 60,000 
 goes to their 310 MB proof sheet. bench/collection.py prints such a collection.
 
 The exit code is 0 if nothing is flagged, 1 if something is (the files are still written), 2 for a
-mistake in the input (nothing is written), and 3 if the files couldn't be saved.
+mistake in the input (nothing is written), and 3 if the files couldn't be saved or standard output
+couldn't be written. The list of flags is printed last, so both files are saved even if it's lost. A
+reader that closes the pipe early, as `head` does, ends the command quietly.
 
 ## Input
 Files are UTF-8 text, and can be given in any order. A line ends with LF, CR LF or CR, and `#`
@@ -91,6 +93,8 @@ Proved of the code that runs, for a build that doesn't crash:
 - `build` changes no file until its input has been parsed, and removes none until every glyph has
   been drawn. Saving the glyphs only succeeds after a removal, which is of the old sheet. The new
   sheet is saved only after the glyphs, from the same font.
+- Neither `build` nor `show` ends as usual until a flush of standard output has succeeded. That a flush
+  reports every lost write, and the exit code that follows, are only tested.
 
 Checked as it runs, and the build crashes if one fails:
 - The search keeps a part's points in order and inside its box, and the layout keeps that box inside

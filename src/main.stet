@@ -268,10 +268,16 @@ fn run(options: Options) -> Outcome fails Failure {
 
   var sizes = if options.sizes.is_empty() { default_sizes } else { options.sizes.sorted() }
   sizes.dedup()
-  match options.command {
+  outcome = match options.command {
     :build(files, to) => build(files, to.out.path(), sizes)
     :show(written, files) => show(written, files, sizes)
   }
+
+  if Stdout.flush() is :failed(reason) {
+    fail Failure { outcome: :lost_output, messages: ["output was lost: {reason}"] }
+  }
+
+  outcome
 }
 
 fn main() -> u8 {
