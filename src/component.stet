@@ -1,8 +1,11 @@
-// A component's strokes, and which of their lines are joined or separate. These relations are all
-// that a bitmap of it is judged by.
+// A component's strokes, and which of their lines are joined, separate, or long and short. These
+// relations are all that a bitmap of it is judged by.
 part proofs/component
 
-import ./geometry { Point, Segment }
+import ./geometry { Axis, Point, Segment }
+
+// How many units shorter a stroke has to be for the difference to be kept.
+const least_difference = 20
 
 // The points that the pen passes through. A single point is a dot.
 pub type Stroke = List<Point> where it.size > 0
@@ -20,6 +23,10 @@ pub data Line {
 
 // The positions of two lines in a component.
 pub data Pair { first: Size, second: Size }
+
+// The positions of two lines whose difference in length has to show, such as the bars of 土. Both
+// run along the axis.
+pub data LongAndShort { long: Size, short: Size, axis: Axis }
 
 pub type Component {
   pub readonly lines: List<Line>,
@@ -206,6 +213,50 @@ pub fn Component.with_room(take self, room: Segment) -> Component {
 }
 
 pub fn Component.stroke_count(self) -> Int { @stroke_starts.size - 1 }
+
+pub fn Component.long_and_short_pairs(self) -> List<LongAndShort> {
+  var pairs = List<LongAndShort>()
+  for Pair { first, second } in @separate {
+    axis = @direction(first) else continue
+    if @direction(second) != axis { continue }
+    if @outreaches(first, second, axis) and @are_bridged(first, second) {
+      pairs.push(LongAndShort { long: first, short: second, axis })
+    } else if @outreaches(second, first, axis) and @are_bridged(first, second) {
+      pairs.push(LongAndShort { long: second, short: first, axis })
+    }
+  }
+
+  pairs
+}
+
+// Returns the axis that a line runs along, if it's a whole stroke, and is level or upright.
+fn Component.direction(self, line: Size) -> Axis? {
+  Line { stroke, segment, .. } = @lines[line]
+  if @stroke_starts[stroke + 1] - @stroke_starts[stroke] > 1 { return none }
+  if segment.is_slanted() or segment.start == segment.end { return none }
+  if segment.start.y == segment.end.y { :across } else { :down }
+}
+
+fn Component.outreaches(self, long: Size, short: Size, axis: Axis) -> Bool {
+  (a, b) = (@lines[long].segment, @lines[short].segment)
+  a.low(axis) <= b.low(axis)
+    and b.high(axis) <= a.high(axis)
+    and a.extent(axis) - b.extent(axis) >= least_difference
+}
+
+// Whether some one line is joined to both.
+fn Component.are_bridged(self, first: Size, second: Size) -> Bool {
+  for bridge in 0..@lines.size {
+    if @are_joined(bridge, first) and @are_joined(bridge, second) { return true }
+  }
+
+  false
+}
+
+fn Component.are_joined(self, a: Size, b: Size) -> Bool {
+  (first, second) = (@lines[min(a, b)], @lines[max(a, b)])
+  not first.is_room and not second.is_room and first.segment.joint(second.segment) is not none
+}
 
 fn Line.pass_through(edit self, joint: Point) {
   proved require @has_true_path() and @segment.surrounds(joint)

@@ -27,3 +27,36 @@ test "every pair is classed, and joined lines pass through a common point" (scri
     )
   }
 }
+
+fn long_and_short(design: Str) -> List<(Int, Int)> {
+  drawn(design).long_and_short_pairs().map(pair => (Int(pair.long), Int(pair.short)))
+}
+
+test "a short stroke is within a long one, ends included, and at least 20 units shorter" {
+  for (top, is_pair) in [
+    ("10,0 90,0", true),
+    ("90,0 10,0", true),
+    ("10,0 91,0", false),
+    ("0,0 80,0", true),
+    ("20,0 100,0", true),
+    ("10,0 90,1", false),
+    ("10,0 50,0 90,0", false),
+    ("50,0", false),
+  ] {
+    expect long_and_short("{top}; 50,0 50,100; 0,100 100,100")
+      == if is_pair { [(2, 0)] } else { [] }
+  }
+
+  expect long_and_short("0,0 70,0; 50,0 50,100; 10,100 100,100") == []
+  expect drawn("0,0 0,100; 0,50 100,50; 100,90 100,10").long_and_short_pairs()
+    == [LongAndShort { long: 0, short: 2, axis: :down }]
+}
+
+test "a long and short pair is separate, with one line that's joined to both" {
+  two = "15,0 85,0; 0,100 100,100"
+  expect long_and_short(two) == []
+  expect long_and_short("{two}; 30,0 60,100") == [(1, 0)]
+  expect long_and_short("{two}; 0,50 30,0 60,100") == [(1, 0)]
+  expect long_and_short("{two}; 50,0 50,50 50,100") == []
+  expect long_and_short("15,0 85,0; 0,0 100,0; 50,0 50,100") == []
+}
