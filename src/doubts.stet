@@ -50,7 +50,14 @@ pub fn doubts_of(shape: Shape) -> Checklist {
   }
 
   // Joined lines are never in doubt, since they're drawn through the same point.
-  Checklist { steps: steps_of(shape, is_needed), strokes, separate, parallel, overhangs }
+  Checklist {
+    steps: steps_of(shape, is_needed),
+    strokes,
+    separate,
+    parallel,
+    overhangs,
+    differences: all.differences,
+  }
 }
 
 // Returns the steps that draw just these lines. A stroke begins at the first of them that it has.

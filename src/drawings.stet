@@ -24,6 +24,7 @@ pub type Kind =
   | touching
   | filled_in
   | swallowed
+  | evened
   | cramped   // It has no such fault, but may have lost a slant, or the length of a line.
   | collided  // It touches a part that was drawn before it.
 
@@ -212,6 +213,7 @@ fn blame(
     :touching(both) => (Kind.touching, both)
     :filled_in(both) => (Kind.filled_in, both)
     :swallowed(overhang) => (Kind.swallowed, overhang.pair)
+    :evened(difference) => (Kind.evened, difference.pair)
   }
 
   (a, b) = (shape.lines[pair.first], shape.lines[pair.second])

@@ -51,3 +51,23 @@ test "an end that's drawn on the bar that it crosses is flagged" {
   expect reason_with_end_in(1) == Reason { kind: :swallowed, first: 2, second: 1 }
   expect reason_with_end_in(0) is none
 }
+
+// Adds 土, at these pixels for its stops.
+fn reason_for_earth(columns: [u8], rows: [u8], is_forced: Bool) -> Reason? {
+  shape = Shape(drawn("0,100 100,100; 50,0 50,100; 12,40 88,40"))
+  var part = Drawings(shape), scratch = Scratch()
+  var fit = Fit { columns: [0; grid + 1], rows: [0; grid + 1], is_forced }
+  for stop, x in columns { fit.columns[stop] = x }
+  for stop, y in rows { fit.rows[stop] = y }
+  id = part.add(shape, fit, Extent { width: 4, height: 4 }, edit scratch)
+  part.reason(id)
+}
+
+test "a lost difference in length ranks below the other faults, and above being cramped" {
+  (even, lost) = ([u8(0), 0, 1, 3, 3], Reason { kind: :evened, first: 1, second: 3 })
+  expect reason_for_earth([0, 0, 1, 2, 3], [0, 1, 3], false) is none
+  expect reason_for_earth(even, [0, 1, 3], false) == lost
+  expect reason_for_earth(even, [0, 1, 3], true) == lost
+  expect reason_for_earth(even, [0, 0, 3], false)?.kind == :swallowed
+  expect reason_for_earth(even, [0, 1, 2], false)?.kind == :touching
+}

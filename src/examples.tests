@@ -24,8 +24,10 @@ fn glyphs_of(all: Font, size_at: Int) -> List<Glyph> {
   List.filled_by(all.codes.size, at => all.glyph(at, size_at))
 }
 
-test "only the most crowded example is flagged at 16 pixels, and none from 21 up" {
-  expect flagged_at(16) == "鑫"
+test "only the most crowded examples are flagged at 16 pixels, and none from 21 up" {
+  // 峯 needs 17 rows, with one to keep the middle of 山 taller than its side.
+  expect flagged_at(16) == "峯鑫"
+  expect flagged_at(17) == "鑫"
 
   // 金 needs ten rows, and 鑫 stacks two of them.
   expect flagged_at(20) == "鑫"
@@ -36,5 +38,21 @@ test "a glyph doesn't depend on the batches, or on the other sizes" {
   alone = glyphs_of(built([16], 1), 0)
   for batch_size in [1, 3, 40] {
     expect glyphs_of(built([12, 16, 24], batch_size), 1) == alone
+  }
+}
+
+test "土 and 士 never give the same glyph unless it's flagged" {
+  alike = "char A ⿰魚土\nchar B ⿰魚士\nchar C ⿰言⿰土土\nchar D ⿰言⿰士士"
+  input = source.parse([File { name: "parts", text: parts }, File { name: "alike", text: alike }])
+  for size in 1..=64 {
+    glyphs = glyphs_of(font.build(input, [size]), 0)
+    for at in [0, 2] {
+      (earth, scholar) = (glyphs[at], glyphs[at + 1])
+      if earth.is_flagged() and scholar.is_flagged() {
+        expect size < if at == 0 { 12 } else { 16 }
+      } else {
+        expect earth.picture(earth.ink) != scholar.picture(scholar.ink)
+      }
+    }
   }
 }

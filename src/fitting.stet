@@ -9,7 +9,7 @@ import ./drawings { DrawingId, Drawings, Scratch }
 import ./memo { pack }
 import ./ruler { Places, Ruler }
 import ./shape { Checklist, Extent, Shape }
-import ./snap { Fit, Search, nothing }
+import ./snap { Aim, Fit, Search, Tight, nothing }
 import ./source { Part }
 
 // A rectangle of pixels.
@@ -46,7 +46,7 @@ pub type Fitting {
 data Outer {
   shape: Shape,
   doubts: Checklist,
-  tight: Map<Extent, List<Extent>> = Map(),
+  tight: Tight = Map(),
   // These are by `key`.
   needs: Map<u64, List<Extent>> = Map(),
   drawn: Map<Enclosure, Enclosing> = Map(),
@@ -77,7 +77,7 @@ pub fn Fitting.new(part: Part) -> Fitting {
   shape = Shape(design)
   doubts = doubts_of(shape)
   var search = Search(shape, doubts)
-  tight = search.tight_extents(nothing)
+  tight = search.tight_extents(:every_rule, nothing)
   needs = needs_of(tight, search.least(nothing))
   outer = if part.room is some(room) {
     roomy = Shape(design.with_room(room))
@@ -133,7 +133,10 @@ pub fn Fitting.measure_around(edit self, inners: [Extent]) {
   var search = Search(outer.shape, outer.doubts)
   for inner in inners {
     if outer.needs.has(key(inner)) { continue }
-    tight = outer.tight.get_or_insert_by(inner, () => search.tight_extents(inner))
+    tight = outer.tight.get_or_insert_by(
+      (:every_rule, inner),
+      () => search.tight_extents(:every_rule, inner),
+    )
     outer.needs[key(inner)] = needs_of(tight, search.least(inner))
   }
 }
@@ -189,7 +192,7 @@ pub fn Fitting.draw_alone(take self, wanted: [u64]) -> Drawn {
 
   spec (shape, around) = (@shape, @around)
   var search = Search(@shape, @doubts), scratch = Scratch(), drawings = take @drawings
-  var tight = Map.of_pairs([(nothing, @tight)]), by_height = List<SameHeight>()
+  var tight = Map.of_pairs([((Aim.every_rule, nothing), @tight)]), by_height = List<SameHeight>()
   drawings.reserve(
     List.filled_by(wanted.size, at => drawings.size_of(wanted[at], wanted[at], u8(at + 1))).sum()
   )

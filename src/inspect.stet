@@ -69,7 +69,8 @@ pub fn Inspector.inspect(
   }
 }
 
-// Looks for just some of a shape's faults, to guide a search.
+// Looks for just some of a shape's faults, to guide a search. It leaves out the differences in
+// length, which need no drawing.
 pub inline fn Inspector.survey(
   edit self,
   shape: Shape,
@@ -136,6 +137,10 @@ simd fn worst_fault<n, width>(
   if first_swallowed<n>(checklist.overhangs, snapping, inks, proof_only(sketch), pitch)
       is some(at) {
     return u32(checklist.first_overhang() + at)
+  }
+
+  for at, difference in checklist.differences {
+    if snapping.ends_set_in(difference) == 0 { return u32(checklist.first_difference() + at) }
   }
 
   proof ends_are_kept(shape, snapping, extent)

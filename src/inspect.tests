@@ -5,7 +5,7 @@ import ./plain/ink { Ink }
 import ./plain/inspect as plain_inspect
 import ./plain/shape as plain_shape
 import ./ruler { Place, Ruler }
-import ./samples { any_design, drawn }
+import ./samples { any_design, any_ladder, drawn }
 import ./shape { Fault }
 
 type Length = Int where 1 <= it <= max_size
@@ -29,6 +29,14 @@ fn converted(fault: plain_inspect.Fault, shape: Shape) -> Fault {
         each.pair == Pair { first: u32(pair.first), second: u32(pair.second) }
           and shape.segment(each.piece).end == end
       }) else panic("every such end is listed")
+    )
+    :evened(pair) => :evened(
+      shape.checklist.differences.first_where(each => {
+        each.pair == Pair {
+          first: u32(min(pair.long, pair.short)),
+          second: u32(max(pair.long, pair.short)),
+        }
+      }) else panic("every such pair is listed")
     )
   }
 }
@@ -54,9 +62,11 @@ fn expect_plain_faults(strokes: Str, has_room: Bool, extent: Extent) {
     }
 
     found = inspector.survey(fast, fast.checklist, snapping, extent)
-    expect found.count == expected.size
+    lost = fast.checklist.differences.filter(difference => snapping.ends_set_in(difference) == 0)
+    expect expected[found.count..] == lost.map(difference => Fault.evened(difference))
+    surveyed = expected[..found.count]
     to_mend =
-      expected.first_where(fault => fault is :touching(_)) else expected.first() else continue
+      surveyed.first_where(fault => fault is :touching(_)) else surveyed.first() else continue
     expect fast.checklist.fault(found.to_mend) == to_mend
   }
 }
@@ -71,4 +81,12 @@ test "it finds a blank that's filled in, as the proved inspection does" (
 ) {
   crossed = "0,0 100,0; 0,100 100,100; 0,0 0,100; 100,0 100,100; 0,0 100,100; 0,100 100,0"
   expect_plain_faults(crossed, false, Extent { width: 3 + width % 3, height: 3 + height % 3 })
+}
+
+test "it finds a lost difference in length, as the plain inspection does" (
+  width: Length,
+  height: Length,
+  has_room: Bool,
+) {
+  expect_plain_faults(any_ladder(60), has_room, Extent { width, height })
 }

@@ -54,6 +54,41 @@ test "show draws each size once, and says which are flagged" with scenarios {
   })
 }
 
+test "build flags a lost difference in length, in long and short pairs alone" with scenarios {
+  with_tool(() => {
+    write_file(
+      "font",
+      """
+        part by-20;10,0 90,0;50,0 50,100;0,100 100,100
+        part by-19;10,0 91,0;50,0 50,100;0,100 100,100
+        part not-within;0,0 70,0;50,0 50,100;10,100 100,100
+        part 二;15,0 85,0;0,100 100,100
+        char U+E000 \{by-19}
+        char U+E001 \{by-20}
+        char U+E002 \{not-within}
+        char U+E003 二
+        """.replace(";", "\nstroke "),
+    )
+    expect run_command("build font -o out -s 3") == CommandResult {
+      exit_code: 1,
+      stdout: "U+E001 \{by-20} at 3 px: strokes 1 and 3 of by-20 have lost their difference in length\n",
+      stderr: "4 glyphs built, 1 flagged\n",
+    }
+  })
+}
+
+test "characters with 土 and 士 get the pixels that tell them apart" with scenarios {
+  with_tool(() => {
+    write_file("examples", samples.parts)
+    write_file("fish", "char U+29D5A ⿰魚土\nchar U+E000 ⿰魚士")
+    write_file("words", "char U+E000 ⿰言⿰土土\nchar U+E001 ⿰言⿰士士")
+    expect run_command("build examples fish -o out -s 12 -s 16 -s 24")
+      == CommandResult { stderr: "6 glyphs built, 0 flagged\n" }
+    expect run_command("build examples words -o out -s 16")
+      == CommandResult { stderr: "2 glyphs built, 0 flagged\n" }
+  })
+}
+
 test "bad input is refused with 2" with scenarios {
   with_tool(() => {
     expect run_command("show 十 x") == refusal("\"x\": no such file or folder")
@@ -247,6 +282,13 @@ test "any collection comes out as the plain version builds it" (size: GlyphSize)
   text = samples.any_collection()
   trace(text)
   with_tool(() => expect_plain_output(text, if size > 11 { [11, size] } else { [size] }))
+}
+
+test "any long and short strokes come out as the plain version builds them" (_run: u32)
+    with scenarios {
+  text = samples.any_ladders()
+  trace(text)
+  with_tool(() => expect_plain_output(text, [3 + Sim.below(6), 9 + Sim.below(12)]))
 }
 
 test "any spacing and any order of codes are read as the plain version reads them" (_run: u32)

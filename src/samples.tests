@@ -51,6 +51,25 @@ pub fn any_design(reach: Int) -> Text {
     .join(";")
 }
 
+// Returns bars or uprights on one line that joins them. Many are long and short pairs, and about
+// half are centered. They lie in 0..=reach, and may have other strokes among them.
+pub fn any_ladder(reach: Int) -> Text {
+  is_upright = Sim.below(2) == 0
+  var lines: List<(Int, Int, Int, Int)> = [(reach / 2, 0, reach / 2, reach)]
+  rungs = 2 + Sim.below(3)
+  for rung in 0..rungs {
+    (y, start) = (reach * rung / (rungs - 1), 5 * Sim.below(reach / 10 + 1))
+    end = reach - sim.one_of([start, 5 * Sim.below(reach / 10 + 1)])
+    lines.insert(Sim.below(lines.size + 1), sim.one_of([(start, y, end, y), (end, y, start, y)]))
+  }
+
+  strokes = lines.map(((x0, y0, x1, y1)) => {
+    if is_upright { "{y0},{x0} {y1},{x1}" } else { "{x0},{y0} {x1},{y1}" }
+  })
+
+  strokes.join(";") + if Sim.below(3) == 0 { ";" + any_design(reach) } else { "" }
+}
+
 fn any_description(depth: Int) -> Text {
   if depth == 0 { return sim.one_of(["a", "\{<b&'\u{202e}>}", "厂", "囗"]) }
   (operator, count) =
@@ -71,6 +90,22 @@ pub fn any_collection() -> Text {
     """.replace(";", "\nstroke ")
   for code in reverse 0..4 {
     text.add("char U+E00{code} {any_description(Sim.below(5))}\n")
+  }
+
+  text
+}
+
+// The same, with long and short pairs in a plain part and in one that encloses.
+pub fn any_ladders() -> Text {
+  var text = """
+    part a;{any_ladder(100)}
+    part b;{any_ladder(100)}
+    part 厂;{any_ladder(60)}
+    room ⿸ 70,20 100,100
+
+    """.replace(";", "\nstroke ")
+  for at, written in ["a", "b", "⿰ab", "⿱ab", "⿸厂a", "⿱b⿸厂a"] {
+    text.add("char U+E00{at} {written}\n")
   }
 
   text

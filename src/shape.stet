@@ -3,7 +3,7 @@
 part proofs/shape
 
 import ./bitmap { Pixel }
-import ./component { Component }
+import ./component { Component, LongAndShort }
 import ./geometry { Axis, Coordinate, Point, Segment, grid }
 import ./ruler { Place, Ruler, Stop, are_in_order }
 import ./sketch { Sketch, bends, is_gap_between, is_rising }
@@ -34,6 +34,7 @@ pub type Fault =
   | touching(Pair)       // These separate lines touch.
   | filled_in(Pair)      // Other strokes leave no blank between these parallel lines.
   | swallowed(Overhang)  // This end is drawn on the line that it should be clear of.
+  | evened(Difference)   // The long stroke is drawn no longer than the short one.
 
 // One piece of a line to draw, and what it begins.
 pub data Step { piece: Piece, line: u32, begins: Beginning }
@@ -50,8 +51,15 @@ pub data Parallel { pair: Pair, facing: Axis?, between: Piece }
 // from their joint to that end.
 pub data Overhang { pair: Pair, piece: Piece }
 
+// The difference in length of a long and short pair, whose earlier line comes first. It's made up
+// of a margin at each end.
+pub data Difference { pair: Pair, axis: Axis, margins: [Margin; 2] }
+
+// The stops at one end of a long stroke and the same end of a short one, in order.
+pub data Margin { from: Stop, to: Stop }
+
 // What to draw, and which faults to look for. The worst come first, and they're numbered from 0
-// through all five lists.
+// through all six lists.
 pub data Checklist {
   steps: List<Step> = [],
   strokes: List<Stroke> = [],
@@ -60,6 +68,7 @@ pub data Checklist {
   separate: List<Pair> = [],
   parallel: List<Parallel> = [],
   overhangs: List<Overhang> = [],
+  differences: List<Difference> = [],
 }
 
 // The pixel for each of a shape's stops. Other entries mean nothing.
@@ -170,12 +179,14 @@ pub fn Shape.new(design: Component) -> Shape {
   shape.keep_gaps(design)
   parallel = design.parallel.map(pair => shape.parallel(narrowed(pair)))
   overhangs = shape.overhangs(design)
+  differences = design.long_and_short_pairs().map(pair => shape.difference(design, pair))
   shape.checklist.parallel = parallel
   shape.checklist.overhangs = overhangs
+  shape.checklist.differences = differences
   shape
 }
 
-// This has no steps, parallel pairs or overhangs yet.
+// This has no steps, parallel pairs, overhangs or differences yet.
 fn checklist_of(design: Component) -> Checklist {
   claim lists_all(result, design) and result.steps.is_empty()
 
@@ -268,13 +279,28 @@ fn Shape.add_overhangs(
   if not other.holds(own.end) { all.push(Overhang { pair, piece: @piece(joint, own.end) }) }
 }
 
+fn Shape.difference(self, design: Component, pair: LongAndShort) -> Difference {
+  LongAndShort { long, short, axis } = pair
+  (a, b, along) = (design.lines[long].segment, design.lines[short].segment, @rulers[Int(axis)])
+  Difference {
+    pair: Pair { first: u32(min(long, short)), second: u32(max(long, short)) },
+    axis,
+    margins: [
+      Margin { from: along.stop(a.low(axis)), to: along.stop(b.low(axis)) },
+      Margin { from: along.stop(b.high(axis)), to: along.stop(a.high(axis)) },
+    ],
+  }
+}
+
 pub fn Checklist.first_separate(self) -> Int { @strokes.size + @joined.size }
 
 pub fn Checklist.first_parallel(self) -> Int { @first_separate() + @separate.size }
 
 pub fn Checklist.first_overhang(self) -> Int { @first_parallel() + @parallel.size }
 
-pub fn Checklist.fault_count(self) -> Int { @first_overhang() + @overhangs.size }
+pub fn Checklist.first_difference(self) -> Int { @first_overhang() + @overhangs.size }
+
+pub fn Checklist.fault_count(self) -> Int { @first_difference() + @differences.size }
 
 pub fn Checklist.fault(self, number: Int) -> Fault {
   if number < @strokes.size { return :hidden(@strokes[number]) }
@@ -284,7 +310,8 @@ pub fn Checklist.fault(self, number: Int) -> Fault {
     return :filled_in(@parallel[number - @first_parallel()].pair)
   }
 
-  :swallowed(@overhangs[number - @first_overhang()])
+  if number < @first_difference() { return :swallowed(@overhangs[number - @first_overhang()]) }
+  :evened(@differences[number - @first_difference()])
 }
 
 fn narrowed(pair: component.Pair) -> Pair {
@@ -420,4 +447,11 @@ fn clearance(a: Segment, b: Segment, axis: Axis) -> (Coordinate, Coordinate)? {
 
 pub inline fn Snapping.placed(self, piece: Piece) -> (Pixel, Pixel, Pixel, Pixel) {
   (@columns[piece.x0], @rows[piece.y0], @columns[piece.x1], @rows[piece.y1])
+}
+
+// Returns at how many of its ends the short stroke is set in from the long one.
+pub inline fn Snapping.ends_set_in(self, difference: Difference) -> Int {
+  places = if difference.axis == :across { @columns } else { @rows }
+  [low, high] = difference.margins
+  Int(places[low.from] < places[low.to]) + Int(places[high.from] < places[high.to])
 }

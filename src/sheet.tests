@@ -42,6 +42,12 @@ test "a flagged glyph has its reason and its lines in red, and a clean one has n
   expect not page(two, 3).contains("px, flagged")
 }
 
+test "strokes that have lost their difference in length are in red" {
+  sheet = page("part 工\nstroke 10,0 90,0\nstroke 50,0 50,100\nstroke 0,100 100,100\nchar 工 工", 3)
+  expect sheet.contains("<path class='blamed' d='M0 0h3M0 2h3'/>")
+  expect sheet.contains("strokes 1 and 3 of 工 have lost their difference in length")
+}
+
 test "a part's name can't add markup" {
   sheet = page("part <script>\nstroke 0,0\nstroke 0,0\nchar A \{<script>}", 8)
   expect sheet.contains("stroke 1 of &lt;script&gt; is hidden") and not sheet.contains("<script>")

@@ -18,7 +18,13 @@ const trade = 3
 // The inner extent of a shape that encloses nothing. It asks nothing of a room.
 pub const nothing = Extent { width: 1, height: 1 }
 
-// `is_forced` means that no faultless snapping was found.
+// The rules that a search keeps.
+pub type Aim = every_rule | all_but_lengths
+
+// A shape's tight extents, by the aim and the inner extent.
+pub type Tight = Map<(Aim, Extent), List<Extent>>
+
+// `is_forced` means that no snapping was found for either aim.
 pub data Fit { columns: Places, rows: Places, is_forced: Bool }
 
 // A drawing. Its cost is its number of faults and then its strain, and `fault` is the one to mend.
@@ -37,7 +43,7 @@ pub type Search {
   remedies: List<Remedies?>,
   // What inspection found, by the looks of the two placings.
   findings: Memo = Memo(),
-  // The position of a search's result, by the placings that it began with.
+  // The position of a search's result, by its aim and the placings that it began with.
   snapped: Memo = Memo(),
   results: List<(PlacingId, PlacingId)?> = [],
   attempts: List<Attempt> = [],
@@ -72,19 +78,20 @@ pub fn Search.least(self, inner: Extent) -> Extent {
   }
 }
 
-// Returns the placings of a faultless snapping that fills the extent, or none if none was found.
-simd fn Search.snap(edit self, inner: Extent, extent: Extent) -> (PlacingId, PlacingId)? {
+// Returns the placings of a snapping that fills the extent and meets the aim, if it finds one.
+simd fn Search.snap(edit self, aim: Aim, inner: Extent, extent: Extent) -> (PlacingId, PlacingId)? {
   if not @least(inner).fits_in(extent) { return none }
 
   across = @across.start(@room(:across, inner), extent.width)
   down = @down.start(@room(:down, inner), extent.height)
   @attempts.clear()
-  @attempt(@across.summary(across), @down.summary(down), extent)
+  @attempt(aim, @across.summary(across), @down.summary(down), extent)
   if unpack(@attempts[0].cost).0 == 0 { return (across, down) }
 
-  at = Int(@snapped.get_or_make(pack(across, down), () => u64(@results.size)))
+  key = pack(across, 2 * down + u32(Int(aim)))
+  at = Int(@snapped.get_or_make(key, () => u64(@results.size)))
   if at == @results.size {
-    mended = @mend(extent)
+    mended = @mend(aim, extent)
     @results.push(mended)
   }
 
@@ -92,12 +99,12 @@ simd fn Search.snap(edit self, inner: Extent, extent: Extent) -> (PlacingId, Pla
 }
 
 // Follows up the first attempt.
-simd fn Search.mend(edit self, extent: Extent) -> (PlacingId, PlacingId)? {
+simd fn Search.mend(edit self, aim: Aim, extent: Extent) -> (PlacingId, PlacingId)? {
   for followed in 0..=patience {
     if @attempts.is_empty() { break }
     best = @attempts.swap_remove(cheapest(@attempts))
     if unpack(best.cost).0 == 0 { return (best.across, best.down) }
-    if followed < patience { @follow(best, extent) }
+    if followed < patience { @follow(aim, best, extent) }
   }
 
   none
@@ -115,17 +122,17 @@ fn cheapest(attempts: [Attempt]) -> Int {
 }
 
 // Attempts each remedy for a drawing's fault that there's room for.
-inline fn Search.follow(edit self, best: Attempt, extent: Extent) {
+inline fn Search.follow(edit self, aim: Aim, best: Attempt, extent: Extent) {
   if @remedies[best.fault] is none { @find_remedies(best.fault) }
   known = @remedies[best.fault] else panic("they were just found")
   (across_start, across_end) = @across.follow(best.across, best.fault, known.across)
   (down_start, down_end) = @down.follow(best.down, best.fault, known.down)
   for at in across_start..across_end {
-    @attempt(@across.summaries[at], @down.summary(best.down), extent)
+    @attempt(aim, @across.summaries[at], @down.summary(best.down), extent)
   }
 
   for at in down_start..down_end {
-    @attempt(@across.summary(best.across), @down.summaries[at], extent)
+    @attempt(aim, @across.summary(best.across), @down.summaries[at], extent)
   }
 }
 
@@ -137,15 +144,28 @@ fn Search.find_remedies(edit self, number: u32) {
   }
 }
 
-inline fn Search.attempt(edit self, across: Summary, down: Summary, extent: Extent) {
-  (count, fault) = unpack(@findings.get_or_make(pack(across.look, down.look), () => {
+inline fn Search.attempt(edit self, aim: Aim, across: Summary, down: Summary, extent: Extent) {
+  var (count, fault) = unpack(@findings.get_or_make(pack(across.look, down.look), () => {
     snapping = Snapping { columns: @across.places(across.id), rows: @down.places(down.id) }
     found = @inspector.survey(@shape, @doubts, snapping, extent)
     pack(found.count, found.to_mend)
   }))
 
+  // A lost difference has the fewest remedies, so it's mended first.
+  if aim == :every_rule {
+    for at, difference in reverse @doubts.differences {
+      if @snapping(across.id, down.id).ends_set_in(difference) == 0 {
+        (count, fault) = (count + 1, u32(@doubts.first_difference() + at))
+      }
+    }
+  }
+
   cost = pack(count, across.strain + down.strain)
   @attempts.push(Attempt { cost, across: across.id, down: down.id, fault })
+}
+
+inline fn Search.snapping(self, across: PlacingId, down: PlacingId) -> Snapping {
+  Snapping { columns: @across.places(across), rows: @down.places(down) }
 }
 
 fn remedies(shape: Shape, fault: Fault, axis: Axis) -> List<Remedy> {
@@ -167,6 +187,9 @@ fn remedies(shape: Shape, fault: Fault, axis: Axis) -> List<Remedy> {
       (from, to) = (overhang.piece.low(axis), overhang.piece.high(axis))
       if from < to { [Remedy { from, to }] } else { [] }
     }
+    :evened(difference) => difference.margins
+      .filter(margin => difference.axis == axis and margin.from < margin.to)
+      .map(margin => Remedy { from: margin.from, to: margin.to })
     :parted(_) => panic("joined lines are drawn through the same point")
   }
 }
@@ -196,14 +219,14 @@ fn partings(shape: Shape, a: Piece, b: Piece, axis: Axis) -> List<Remedy> {
 
 // Fills the extent, faults and all if it has to. It's sure to be faultless if one of the shape's
 // tight extents fits. The search can fail at a size above one that works, and then this centers a
-// smaller drawing. `tight` keeps those extents for each inner one, as they're needed.
-pub fn Search.fit(
-  edit self,
-  inner: Extent,
-  extent: Extent,
-  edit tight: Map<Extent, List<Extent>>,
-) -> Fit {
-  some((across, down)) = @within(inner, extent, edit tight) else return Fit {
+// smaller drawing. `tight` keeps those extents, as they're needed.
+pub fn Search.fit(edit self, inner: Extent, extent: Extent, edit tight: Tight) -> Fit {
+  var found = @within(:every_rule, inner, extent, edit tight)
+  if found is none and not @doubts.differences.is_empty() {
+    found = @within(:all_but_lengths, inner, extent, edit tight)
+  }
+
+  some((across, down)) = found else return Fit {
     columns: force(edit @across, @room(:across, inner), extent.width),
     rows: force(edit @down, @room(:down, inner), extent.height),
     is_forced: true,
@@ -218,15 +241,16 @@ pub fn Search.fit(
 
 fn Search.within(
   edit self,
+  aim: Aim,
   inner: Extent,
   extent: Extent,
-  edit tight: Map<Extent, List<Extent>>,
+  edit tight: Tight,
 ) -> (PlacingId, PlacingId)? {
-  if @snap(inner, extent) is some(placings) { return placings }
+  if @snap(aim, inner, extent) is some(placings) { return placings }
   if not @least(inner).fits_in(extent) { return none }
 
   goal = try tight
-    .get_or_insert_by(inner, () => @tight_extents(inner))
+    .get_or_insert_by((aim, inner), () => @tight_extents(aim, inner))
     .first_where(each => each.fits_in(extent))
   var tried = extent
   loop {
@@ -236,7 +260,7 @@ fn Search.within(
       tried.height -= 1
     }
 
-    if @snap(inner, tried) is some(placings) { return placings }
+    if @snap(aim, inner, tried) is some(placings) { return placings }
   }
 }
 
@@ -248,12 +272,12 @@ fn force(edit placer: Placer, room: Room, pixels: Int) -> Places {
 
 // Returns the smallest extents at which `snap` was found to succeed, from narrow and tall to wide
 // and flat. It's empty if the shape can't be drawn at any size.
-pub fn Search.tight_extents(edit self, inner: Extent) -> List<Extent> {
+pub fn Search.tight_extents(edit self, aim: Aim, inner: Extent) -> List<Extent> {
   least = @least(inner)
   var first = least
   loop {
     if max(first.width, first.height) > max_size { return [] }
-    if @snap(inner, first) is not none { break }
+    if @snap(aim, inner, first) is not none { break }
     first = Extent { width: first.width + 1, height: first.height + 1 }
   }
 
@@ -263,7 +287,7 @@ pub fn Search.tight_extents(edit self, inner: Extent) -> List<Extent> {
   // This walks along the border between the extents that work and those that don't.
   var width = least.width, height = min(first.height + trade, max_size)
   while height >= least.height and width <= min(first.width + trade, max_size) {
-    if @snap(inner, Extent { width, height }) is none {
+    if @snap(aim, inner, Extent { width, height }) is none {
       width += 1
     } else {
       add_tight(edit found, 0, Extent { width, height })

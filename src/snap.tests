@@ -1,7 +1,7 @@
 import sim
 import ./doubts { doubts_of }
 import ./geometry { Point, grid }
-import ./samples { any_design, strokes_of }
+import ./samples { any_design, any_ladder, drawn, strokes_of }
 import ./component { Component }
 
 // Returns any strokes, and a short one that starts at one of their points.
@@ -22,7 +22,7 @@ test "a slant that's joined to another line is drawn as a slant, or flagged" (_r
   design = any_design_with_dot()
   shape = Shape(design)
   doubts = doubts_of(shape)
-  var search = Search(shape, doubts), tight = Map<Extent, List<Extent>>()
+  var search = Search(shape, doubts), tight: Tight = Map()
   for _ in 0..8 {
     extent = Extent { width: 1 + Sim.below(16), height: 1 + Sim.below(16) }
     fit = search.fit(nothing, extent, edit tight)
@@ -34,5 +34,41 @@ test "a slant that's joined to another line is drawn as a slant, or flagged" (_r
         expect fit.columns[x0] != fit.columns[x1] and fit.rows[y0] != fit.rows[y1]
       }
     }
+  }
+}
+
+fn needs(design: Str) -> List<(Int, Int)> {
+  shape = Shape(drawn(design))
+  doubts = doubts_of(shape)
+  var search = Search(shape, doubts)
+  search.tight_extents(:every_rule, nothing).map(extent => (extent.width, extent.height))
+}
+
+test "a part needs a pixel for a difference in length, unless its other gaps give one" {
+  expect needs("10,0 91,0; 50,0 50,100; 0,100 100,100") == [(3, 3)]
+  expect needs("10,0 90,0; 50,0 50,100; 0,100 100,100") == [(4, 3)]
+  expect needs("50,0 90,0; 50,0 50,100; 0,100 100,100") == [(3, 3)]
+  expect needs("20,0 80,0; 10,50 90,50; 50,0 50,100; 0,100 100,100") == [(5, 5)]
+
+  // Both short bars can share the pixel at the right.
+  expect needs("15,0 80,0; 0,50 80,50; 50,0 50,100; 0,100 100,100") == [(4, 5)]
+}
+
+test "a difference in length never costs a part any other rule" (_run: u32) {
+  shape = Shape(drawn(any_ladder(grid)))
+  doubts = doubts_of(shape)
+  var search = Search(shape, doubts), tight: Tight = Map(), inspector = Inspector()
+  var rows = [u8(0); bitmap.max_bytes]
+  for least in search.tight_extents(:all_but_lengths, nothing) {
+    extent = Extent {
+      width: min(least.width + Sim.below(3), max_size),
+      height: min(least.height + Sim.below(3), max_size),
+    }
+
+    fit = search.fit(nothing, extent, edit tight)
+    expect not fit.is_forced
+    snapping = Snapping { columns: fit.columns, rows: fit.rows }
+    worst = inspector.inspect(shape, snapping, extent, edit rows) else continue
+    expect shape.checklist.fault(worst) is :evened(_)
   }
 }

@@ -9,6 +9,7 @@ table ending(kind: Kind) -> Str {
   :touching  => " touch"
   :filled_in => " have no blank between them"
   :swallowed => " have lost an end that should stick out"
+  :evened    => " have lost their difference in length"
   :cramped   => " has too little room to keep its shape"
   :collided  => " touches another part"
 }

@@ -13,9 +13,9 @@ import time
 from pathlib import Path
 
 EXPECTED = {
-    "out/glyphs.bin": "a5d4c9bd31cc984b",
-    "out/proof.html": "d48d6c766b344d98",
-    "flags.txt": "8f3c9704629b96cb",
+    "out/glyphs.bin": "0a494f22fb10e773",
+    "out/proof.html": "5d0943ab520b3fd5",
+    "flags.txt": "9cb3e490e81c0536",
 }
 
 

@@ -21,7 +21,7 @@ data Enclosure { shape: Shape, room: Segment }
 // A part alone, or with an inner extent that its room has to hold.
 pub data Job { part: Size, inner: Extent? }
 
-// `is_forced` means that no faultless snapping was found.
+// `is_forced` means that no snapping was found, even without the differences in length.
 pub data Fit { snapping: Snapping, is_forced: Bool }
 
 // A search costs far more than a drawing, and the same ones recur in many characters, so each core
@@ -89,7 +89,13 @@ pub fn Workbench.fit(edit self, library: Library, job: Job, extent: Extent) -> F
 
   rulers = library.rulers(job)
   tight = @tight_extents(library, job)
-  found = snap.within(library.shape(job), rulers, extent, tight, edit @inks)
+  var found = snap.within(library.shape(job), rulers, extent, tight, edit @inks)
+  if found is none and not library.shape(job).long_and_short.is_empty() {
+    lenient = library.shape(job).without_lengths()
+    tighter = snap.tight_extents(lenient, rulers, edit @inks)
+    found = snap.within(lenient, rulers, extent, tighter, edit @inks)
+  }
+
   fit = Fit { snapping: found else snap.force(rulers, extent), is_forced: found is none }
   @fits[(job, extent)] = fit
   fit

@@ -80,5 +80,9 @@ fn mark(fault: Fault, component: Component, lines: [Ink], edit marked: Ink) {
       marked.add(lines[pair.first])
       marked.add(lines[pair.second])
     }
+    :evened(pair) => {
+      marked.add(lines[pair.long])
+      marked.add(lines[pair.short])
+    }
   }
 }

@@ -19,6 +19,8 @@ pub fn Ink.row(self, y: Pixel) -> u64 { @rows[y] }
 
 pub fn Ink.has(self, x: Pixel, y: Pixel) -> Bool { (@rows[y] >> x) & 1 == 1 }
 
+pub fn Ink.pixel_count(self) -> Int { @rows.sum(row => row.count_ones()) }
+
 pub fn Ink.first_rows(self, count: Edge) -> List<u64> { copy @rows[..count] }
 
 // Whether all of it is in the square of this size at the top left.

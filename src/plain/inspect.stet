@@ -1,6 +1,6 @@
 // Judges a drawn component by its pixels alone. The code that places strokes only proposes a
 // drawing, and this decides whether it keeps the rules.
-import /src/component { Component, Pair }
+import /src/component { Component, LongAndShort, Pair }
 import /src/geometry { Point }
 import ./ink { Ink, are_touching, max_size }
 
@@ -11,6 +11,8 @@ pub type Fault =
   | filled_in(Pair)  // Other strokes leave no blank between these parallel lines.
   // This end of the first line is drawn on the second, and wasn't put there.
   | swallowed(Pair, Point)
+  // The long stroke is drawn no longer than the short one.
+  | evened(LongAndShort)
 
 pub data Inspection { ink: Ink, faults: List<Fault> }
 

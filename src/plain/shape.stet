@@ -1,5 +1,5 @@
 // A component, with the gaps that any drawing of it has to keep, and a way to draw it.
-import /src/component { Component, Line, Pair }
+import /src/component { Component, Line, LongAndShort, Pair }
 import /src/geometry { Axis, Coordinate, Point, Segment }
 import ./ink { Ink }
 import ./inspect { Inspection, inspect }
@@ -21,7 +21,11 @@ pub data Rulers { across: Ruler, down: Ruler }
 // The pixel for each of a shape's coordinates.
 pub data Snapping { columns: Places, rows: Places }
 
-pub type Shape { pub readonly component: Component, pub readonly rulers: Rulers }
+pub type Shape {
+  pub readonly component: Component,
+  pub readonly rulers: Rulers,
+  pub readonly long_and_short: List<LongAndShort>,
+}
 
 pub fn Extent.along(self, axis: Axis) -> Int {
   if axis == :across { @width } else { @height }
@@ -75,7 +79,52 @@ pub fn Shape.new(take component: Component) -> Shape {
     rulers.keep_apart(component.lines[pair.first], component.lines[pair.second])
   }
 
-  Shape { component, rulers }
+  long_and_short = component.separate.flat_map(pair => {
+    Axis.all
+      .flat_map(
+        axis => [
+          LongAndShort { long: pair.first, short: pair.second, axis },
+          LongAndShort { long: pair.second, short: pair.first, axis },
+        ].list()
+      )
+      .filter(each => is_long_and_short(each, component))
+  })
+
+  Shape { component, rulers, long_and_short }
+}
+
+// Returns the same shape, with no difference in length to keep.
+pub fn Shape.without_lengths(self) -> Shape { Shape { ..self, long_and_short: [] } }
+
+// The two lines have to be separate.
+fn is_long_and_short(pair: LongAndShort, component: Component) -> Bool {
+  LongAndShort { long, short, axis } = pair
+  (a, b) = (component.lines[long].segment, component.lines[short].segment)
+  [component.lines[long], component.lines[short]].all(line => {
+    component.lines.count(each => each.stroke == line.stroke) == 1
+      and line.segment.extent(axis) > 0
+      and line.segment.extent(axis.other()) == 0
+  })
+    and joined_to(long, component).has_any(joined_to(short, component))
+    and [b.start, b.end].all(end => a.low(axis) <= end.on(axis) <= a.high(axis))
+    and b.extent(axis) + 20 <= a.extent(axis)
+}
+
+fn joined_to(line: Size, component: Component) -> Set<Size> {
+  Set.of(
+    component.joined
+      .filter(pair => pair.first == line or pair.second == line)
+      .map(pair => if pair.first == line { pair.second } else { pair.first })
+  )
+}
+
+// Returns a gap of one pixel for each end at which the long stroke reaches past the short one.
+pub fn Shape.margins(self, pair: LongAndShort) -> List<Gap> {
+  (long, short) = (@component.lines[pair.long].segment, @component.lines[pair.short].segment)
+  [
+    gap_between(long.low(pair.axis), short.low(pair.axis), 1),
+    gap_between(long.high(pair.axis), short.high(pair.axis), 1),
+  ].filter_map(gap => gap)
 }
 
 fn is_dot(line: Line, component: Component) -> Bool {
@@ -174,6 +223,12 @@ pub fn Shape.draw(
           inspection.faults.push(:swallowed(pair, end))
         }
       }
+    }
+  }
+
+  for pair in @long_and_short {
+    if inks[pair.long].pixel_count() <= inks[pair.short].pixel_count() {
+      inspection.faults.push(:evened(pair))
     }
   }
 

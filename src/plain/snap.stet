@@ -44,8 +44,11 @@ fn attempt(shape: Shape, take rulers: Rulers, extent: Extent, edit inks: List<In
   faults = shape.draw(snapping, 0, 0, edit inks).faults
   strain = rulers.across.strain(snapping.columns) + rulers.down.strain(snapping.rows)
 
-  // A stroke is often hidden only because it lies on a separate one, so those are parted first.
-  fault = faults.first_where(each => each is :touching(_)) else faults.first()
+  // A lost difference in length has the fewest remedies, so it's mended first. A stroke is often
+  // hidden only because it lies on a separate one, so those are parted next.
+  fault = faults.first_where(each => each is :evened(_))
+    else faults.first_where(each => each is :touching(_))
+    else faults.first()
   Attempt { rulers, snapping, fault, cost: (faults.size, strain) }
 }
 
@@ -72,6 +75,9 @@ fn remedies(shape: Shape, snapping: Snapping, fault: Fault) -> List<(Axis, Gap)>
         (a, b) = (lines[min(pair.first, pair.second)], lines[max(pair.first, pair.second)])
         joint = a.segment.joint(b.segment) else panic("joined lines have a joint")
         if wider(snapping, axis, joint, end) is some(gap) { gaps.push((axis, gap)) }
+      }
+      :evened(pair) => if pair.axis == axis {
+        for gap in shape.margins(pair) { gaps.push((axis, gap)) }
       }
       :parted(_) => panic("joined lines are drawn through the same point")
     }

@@ -22,6 +22,10 @@ fn reason(flag: Flag, name: Str, component: Component) -> Text {
     :fault(:filled_in(pair)) => "{strokes(pair, component)} of {name} have no blank between them"
     :fault(:swallowed(pair, _)) =>
       "{strokes(pair, component)} of {name} have lost an end that should stick out"
+    :fault(:evened(pair)) => {
+      in_order = Pair { first: min(pair.long, pair.short), second: max(pair.long, pair.short) }
+      "{strokes(in_order, component)} of {name} have lost their difference in length"
+    }
     :cramped => "{name} has too little room to keep its shape"
     :collided => "{name} touches another part"
   }
