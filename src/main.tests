@@ -54,6 +54,42 @@ test "show draws each size once, and says which are flagged" with scenarios {
   })
 }
 
+test "show draws the long stroke longer, and a centered short one set in at both ends"
+    with scenarios {
+  with_tool(() => {
+    write_file(
+      "f",
+      """
+        part 土;12,40 88,40;50,0 50,100;0,100 100,100
+        part 士;0,40 100,40;50,0 50,100;15,100 85,100
+        part 工;10,0 90,0;50,0 50,100;0,100 100,100
+        part H;0,0 0,100;0,50 100,50;100,90 100,10
+        """.replace(";", "\nstroke "),
+    )
+    expect run_command("show 土 f -s 5") == CommandResult {
+      stdout: "5 px\n . .██ . .\n . .██ . .\n .██████ .\n . .██ . .\n██████████\n",
+    }
+
+    expect run_command("show 士 f -s 5") == CommandResult {
+      stdout: "5 px\n . .██ . .\n . .██ . .\n██████████\n . .██ . .\n .██████ .\n",
+    }
+
+    expect run_command("show 工 f -s 3 -s 5") == CommandResult {
+      exit_code: 1,
+      stdout: "3 px, flagged: strokes 1 and 3 of 工 have lost their difference in length\n"
+        + "██████\n .██ .\n██████\n"
+        + "5 px\n .██████ .\n . .██ . .\n . .██ . .\n . .██ . .\n██████████\n",
+    }
+
+    expect run_command("show H f -s 3 -s 5") == CommandResult {
+      exit_code: 1,
+      stdout: "3 px, flagged: strokes 1 and 3 of H have lost their difference in length\n"
+        + "██ .██\n██████\n██ .██\n"
+        + "5 px\n██ . . . .\n██ . . .██\n██████████\n██ . . .██\n██ . . . .\n",
+    }
+  })
+}
+
 test "build flags a lost difference in length, in long and short pairs alone" with scenarios {
   with_tool(() => {
     write_file(
@@ -289,6 +325,17 @@ test "any long and short strokes come out as the plain version builds them" (_ru
   text = samples.any_ladders()
   trace(text)
   with_tool(() => expect_plain_output(text, [3 + Sim.below(6), 9 + Sim.below(12)]))
+}
+
+test "a room that's as wide as a short stroke's margin still grows to hold its inside"
+    with scenarios {
+  text = """
+    part 工;20,0 80,0;50,0 50,100;0,100 100,100
+    room ⿷ 0,30 20,70
+    part 川;0,0 0,100;50,0 50,100;100,0 100,100
+    char A ⿷工川
+    """.replace(";", "\nstroke ")
+  with_tool(() => expect_plain_output(text, [8, 9, 10, 11, 12, 14, 16]))
 }
 
 test "any spacing and any order of codes are read as the plain version reads them" (_run: u32)

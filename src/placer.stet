@@ -107,7 +107,7 @@ pub fn Placer.start(edit self, room: Room, pixels: Int) -> PlacingId {
   @stricter(id, Gap { from: room.from, to: room.to, pixels: u8(room.pixels) })
 }
 
-// Returns the placing that has this gap too, in place of any that was added between the same stops.
+// Returns the placing that has this gap too, in place of any narrower one between the same stops.
 // It has to have room for the gap.
 pub simd fn Placer.stricter(edit self, id: PlacingId, gap: Gap) -> PlacingId {
   Placing { pixels, gaps_start, gaps_end, .. } = @placings[id]
@@ -115,6 +115,11 @@ pub simd fn Placer.stricter(edit self, id: PlacingId, gap: Gap) -> PlacingId {
   var hash = 2 * u64(pixels) +% scrambled(gap), is_added = false
   for at in gaps_start..gaps_end {
     kept = @gaps[at]
+    if kept.rank() == gap.rank() and kept.pixels >= gap.pixels {
+      @gaps.truncate(start)
+      return id
+    }
+
     if kept.rank() >= gap.rank() and not is_added {
       @gaps.push(gap)
       is_added = true

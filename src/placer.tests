@@ -43,7 +43,6 @@ test "as gaps are added, stops go where the plain ruler puts them" (wishes: Wish
       and placer.summary(id).strain == slow.strain(places)
 
     (gap, plain_gap) = fast.any_gap(Sim.below(pixels + 1))
-    if places[plain_gap.to] - places[plain_gap.from] >= gap.pixels { continue }
     var stricter = slow
     stricter.keep(plain_gap)
     expect placer.has_room(id, gap) == (stricter.least() <= pixels)

@@ -53,7 +53,7 @@ pub data Overhang { pair: Pair, piece: Piece }
 
 // The difference in length of a long and short pair, whose earlier line comes first. It's made up
 // of a margin at each end.
-pub data Difference { pair: Pair, axis: Axis, margins: [Margin; 2] }
+pub data Difference { pair: Pair, axis: Axis, margins: [Margin; 2], is_centered: Bool }
 
 // The stops at one end of a long stroke and the same end of a short one, in order.
 pub data Margin { from: Stop, to: Stop }
@@ -289,6 +289,7 @@ fn Shape.difference(self, design: Component, pair: LongAndShort) -> Difference {
       Margin { from: along.stop(a.low(axis)), to: along.stop(b.low(axis)) },
       Margin { from: along.stop(b.high(axis)), to: along.stop(a.high(axis)) },
     ],
+    is_centered: b.low(axis) - a.low(axis) == a.high(axis) - b.high(axis),
   }
 }
 

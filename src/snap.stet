@@ -7,7 +7,7 @@ import ./inspect { Inspector }
 import ./memo { Memo, pack, unpack }
 import ./placer { Placer, PlacingId, Remedy, Summary }
 import ./ruler { Gap, Places, Room, Stop }
-import ./shape { Checklist, Extent, Fault, Piece, Shape, Snapping }
+import ./shape { Checklist, Difference, Extent, Fault, Margin, Piece, Shape, Snapping }
 
 // How many faulty drawings are followed up before the search gives up on an extent.
 const patience = 24
@@ -84,6 +84,16 @@ simd fn Search.snap(edit self, aim: Aim, inner: Extent, extent: Extent) -> (Plac
 
   across = @across.start(@room(:across, inner), extent.width)
   down = @down.start(@room(:down, inner), extent.height)
+  @snap_from(aim, across, down, extent)
+}
+
+inline fn Search.snap_from(
+  edit self,
+  aim: Aim,
+  across: PlacingId,
+  down: PlacingId,
+  extent: Extent,
+) -> (PlacingId, PlacingId)? {
   @attempts.clear()
   @attempt(aim, @across.summary(across), @down.summary(down), extent)
   if unpack(@attempts[0].cost).0 == 0 { return (across, down) }
@@ -246,7 +256,7 @@ fn Search.within(
   extent: Extent,
   edit tight: Tight,
 ) -> (PlacingId, PlacingId)? {
-  if @snap(aim, inner, extent) is some(placings) { return placings }
+  if @snap(aim, inner, extent) is some(placings) { return @set_in(aim, inner, extent, placings) }
   if not @least(inner).fits_in(extent) { return none }
 
   goal = try tight
@@ -260,8 +270,50 @@ fn Search.within(
       tried.height -= 1
     }
 
-    if @snap(aim, inner, tried) is some(placings) { return placings }
+    if @snap(aim, inner, tried) is some(placings) { return @set_in(aim, inner, tried, placings) }
   }
+}
+
+// Improves on what `snap` found, by setting each centered short stroke in at both ends, if that can
+// be done along with those before it.
+fn Search.set_in(
+  edit self,
+  aim: Aim,
+  inner: Extent,
+  extent: Extent,
+  found: (PlacingId, PlacingId),
+) -> (PlacingId, PlacingId) {
+  if aim != :every_rule or @doubts.differences.is_empty() { return found }
+
+  // These have the gaps for the strokes that are set in so far, and none that a search added.
+  var across = @across.start(@room(:across, inner), extent.width)
+  var down = @down.start(@room(:down, inner), extent.height), best = found
+  for difference in @doubts.differences {
+    if not difference.is_centered { continue }
+    stricter = match difference.axis {
+      :across => (with_margins(edit @across, across, difference) else continue, down)
+      :down => (across, with_margins(edit @down, down, difference) else continue)
+    }
+
+    if @snapping(best.0, best.1).ends_set_in(difference) < 2 {
+      best = @snap_from(aim, stricter.0, stricter.1, extent) else continue
+    }
+
+    (across, down) = stricter
+  }
+
+  best
+}
+
+fn with_margins(edit placer: Placer, id: PlacingId, difference: Difference) -> PlacingId? {
+  var stricter = id
+  for Margin { from, to } in difference.margins {
+    gap = Gap { from, to, pixels: 1 }
+    if not placer.has_room(stricter, gap) { return none }
+    stricter = placer.stricter(stricter, gap)
+  }
+
+  stricter
 }
 
 fn force(edit placer: Placer, room: Room, pixels: Int) -> Places {

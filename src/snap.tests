@@ -72,3 +72,26 @@ test "a difference in length never costs a part any other rule" (_run: u32) {
     expect shape.checklist.fault(worst) is :evened(_)
   }
 }
+
+// Returns at how many ends each short stroke is set in.
+fn ends_set_in(design: Str, width: Int, height: Int) -> List<Int> {
+  shape = Shape(drawn(design))
+  doubts = doubts_of(shape)
+  var search = Search(shape, doubts), tight: Tight = Map()
+  fit = search.fit(nothing, Extent { width, height }, edit tight)
+  snapping = Snapping { columns: fit.columns, rows: fit.rows }
+  shape.checklist.differences.map(difference => snapping.ends_set_in(difference))
+}
+
+test "each centered short stroke is set in at both ends if there's room for it" {
+  nested = "20,0 80,0; 10,50 90,50; 50,0 50,100; 0,100 100,100"
+  expect ends_set_in(nested, 5, 5).all(ends => ends > 0)
+  expect ends_set_in(nested, 6, 5) == [2, 2, 1]
+  for width in 7..=max_size { expect ends_set_in(nested, width, 5) == [2, 2, 2] }
+
+  // 工 beside H. One that has no room doesn't hold back the other.
+  both = "10,0 30,0; 20,0 20,100; 0,100 40,100; 60,0 60,100; 60,50 100,50; 100,10 100,90"
+  expect ends_set_in(both, 8, 5) == [1, 2]
+  expect ends_set_in(both, 9, 4) == [2, 1]
+  expect ends_set_in(both, 9, 5) == [2, 2]
+}

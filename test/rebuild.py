@@ -13,9 +13,9 @@ import time
 from pathlib import Path
 
 EXPECTED = {
-    "out/glyphs.bin": "0a494f22fb10e773",
-    "out/proof.html": "5d0943ab520b3fd5",
-    "flags.txt": "9cb3e490e81c0536",
+    "out/glyphs.bin": "dc7f0c3352671035",
+    "out/proof.html": "7b4bcf8c67fa939e",
+    "flags.txt": "3b62e786a96b79c7",
 }
 
 

@@ -113,6 +113,31 @@ fn wider(snapping: Snapping, axis: Axis, a: Point, b: Point) -> Gap? {
   Gap { ..gap, pixels: snapping.pixels_in(axis, gap) + 1 }
 }
 
+// Returns a faultless snapping like the one that `snap` found, with each centered short stroke in
+// turn set in at both ends, if that can be done as well.
+fn set_in(
+  shape: Shape,
+  take rulers: Rulers,
+  extent: Extent,
+  take snapping: Snapping,
+  edit inks: List<Ink>,
+) -> Snapping {
+  for pair in shape.long_and_short {
+    [low, high] = shape.margins(pair) else continue
+    if low.to - low.from != high.to - high.from { continue }
+    var stricter = copy rulers
+    stricter.keep(pair.axis, low)
+    stricter.keep(pair.axis, high)
+    if [low, high].any(gap => snapping.pixels_in(pair.axis, gap) == 0) {
+      snapping = snap(shape, stricter, extent, edit inks) else continue
+    }
+
+    rulers = stricter
+  }
+
+  snapping
+}
+
 // Like `snap`, but sure to succeed if one of the shape's tight extents fits. The search can fail at
 // a size above one that works, and then this centers a smaller drawing.
 pub fn within(
@@ -125,7 +150,8 @@ pub fn within(
   var tried = extent
   loop {
     if snap(shape, rulers, tried, edit inks) is some(snapping) {
-      return snapping.moved((extent.width - tried.width) / 2, (extent.height - tried.height) / 2)
+      return set_in(shape, rulers, tried, snapping, edit inks)
+        .moved((extent.width - tried.width) / 2, (extent.height - tried.height) / 2)
     }
 
     goal = try tight.first_where(each => each.fits_in(extent))
