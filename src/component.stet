@@ -81,6 +81,38 @@ spec fn are_beside(a: Segment, b: Segment) -> Bool {
   a.runs_beside(b)
 }
 
+// Whether two of its lines are a long and short pair, as README.md defines one.
+pub spec fn Component.is_long_and_short(self, long: Int, short: Int, axis: Axis) -> Bool {
+  opaque
+
+  claim if result { 0 <= long < @lines.size and 0 <= short < @lines.size }
+
+  a = @lines.get(long) else return false
+  b = @lines.get(short) else return false
+  @is_stroke_along(a, axis)
+    and @is_stroke_along(b, axis)
+    and not @joins(long, short)
+    and (any line in 0..@lines.size { @joins(line, long) and @joins(line, short) })
+    and a.segment.low(axis) <= b.segment.low(axis)
+    and b.segment.high(axis) <= a.segment.high(axis)
+    and b.segment.extent(axis) + 20 <= a.segment.extent(axis)
+}
+
+// Whether the line is all of its stroke, and has two ends that differ only along this axis.
+spec fn Component.is_stroke_along(self, line: Line, axis: Axis) -> Bool {
+  (start, end) = (line.segment.start, line.segment.end)
+  @stroke_starts.get(line.stroke) is some(first)
+    and @stroke_starts.get(line.stroke + 1) == first + 1
+    and start.on(axis) != end.on(axis)
+    and start.on(axis.other()) == end.on(axis.other())
+}
+
+spec fn Component.joins(self, a: Int, b: Int) -> Bool {
+  first = @lines.get(min(a, b)) else return false
+  second = @lines.get(max(a, b)) else return false
+  first.meets(second)
+}
+
 // Whether its path goes from its start to its end, and stays in the rectangle between them.
 pub spec fn Line.has_true_path(self) -> Bool {
   opaque
@@ -215,8 +247,19 @@ pub fn Component.with_room(take self, room: Segment) -> Component {
 pub fn Component.stroke_count(self) -> Int { @stroke_starts.size - 1 }
 
 pub fn Component.long_and_short_pairs(self) -> List<LongAndShort> {
+  claim every pair in result { @is_long_and_short(pair.long, pair.short, pair.axis) }
+  claim every long in 0..@lines.size, short in 0..@lines.size, axis in Axis.all {
+    if @is_long_and_short(long, short, axis) { result.has(LongAndShort { long, short, axis }) }
+  }
+
   var pairs = List<LongAndShort>()
-  for Pair { first, second } in @separate {
+  for at, Pair { first, second } in @separate {
+    invariant every pair in pairs { @is_long_and_short(pair.long, pair.short, pair.axis) }
+    invariant every done in @separate[..at], axis in Axis.all {
+      @is_listed_if_pair(done.first, done.second, axis, pairs)
+        and @is_listed_if_pair(done.second, done.first, axis, pairs)
+    }
+
     axis = @direction(first) else continue
     if @direction(second) != axis { continue }
     if @outreaches(first, second, axis) and @are_bridged(first, second) {
@@ -231,6 +274,9 @@ pub fn Component.long_and_short_pairs(self) -> List<LongAndShort> {
 
 // Returns the axis that a line runs along, if it's a whole stroke, and is level or upright.
 fn Component.direction(self, line: Size) -> Axis? {
+  claim line < @lines.size
+    and every axis in Axis.all { (result == axis) == @is_stroke_along(@lines[line], axis) }
+
   Line { stroke, segment, .. } = @lines[line]
   if @stroke_starts[stroke + 1] - @stroke_starts[stroke] > 1 { return none }
   if segment.is_slanted() or segment.start == segment.end { return none }
@@ -246,6 +292,8 @@ fn Component.outreaches(self, long: Size, short: Size, axis: Axis) -> Bool {
 
 // Whether some one line is joined to both.
 fn Component.are_bridged(self, first: Size, second: Size) -> Bool {
+  claim result == any line in 0..@lines.size { @joins(line, first) and @joins(line, second) }
+
   for bridge in 0..@lines.size {
     if @are_joined(bridge, first) and @are_joined(bridge, second) { return true }
   }
@@ -254,6 +302,8 @@ fn Component.are_bridged(self, first: Size, second: Size) -> Bool {
 }
 
 fn Component.are_joined(self, a: Size, b: Size) -> Bool {
+  claim result == @joins(a, b)
+
   (first, second) = (@lines[min(a, b)], @lines[max(a, b)])
   not first.is_room and not second.is_room and first.segment.joint(second.segment) is not none
 }

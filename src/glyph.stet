@@ -89,7 +89,7 @@ pub spec fn are_apart(parts: [Placed]) -> Bool {
   every later in 0..parts.size, at in 0..later { not parts[later].touches(parts[at]) }
 }
 
-// Rules 1 to 4 of NOTES.md.
+// Rules 1 to 4 and 8 of NOTES.md.
 pub spec fn keeps_rules(parts: [Placed], size: Int) -> Bool {
   opaque
 

@@ -7,7 +7,8 @@ import ./sketch { Sketch, bends, blank_in_gap, stays_in_box }
 import ./geometry { Axis }
 import ./shape {
   Checklist, Extent, Overhang, Pair, Parallel, Piece, Shape, Snapping, Step, Stroke, are_strokes,
-  beginning_of, piece_is_placed, sketch_is_in_box, Beginning, gap_between, is_pair,
+  beginning_of, piece_is_placed, sketch_is_in_box, Beginning, gap_between, is_pair, Difference,
+  difference_shows,
 }
 
 // How many faults a drawing has, and the number of the one to mend first, if it has any.
@@ -139,10 +140,11 @@ simd fn worst_fault<n, width>(
     return u32(checklist.first_overhang() + at)
   }
 
-  for at, difference in checklist.differences {
-    if snapping.ends_set_in(difference) == 0 { return u32(checklist.first_difference() + at) }
+  if first_evened(checklist.differences, snapping) is some(at) {
+    return u32(checklist.first_difference() + at)
   }
 
+  proof lengths_are_kept(shape, snapping, extent)
   proof ends_are_kept(shape, snapping, extent)
   proof passes_checklist(shape, sketch)
   none
@@ -230,6 +232,14 @@ inline fn first_swallowed<n>(
   }
 
   none
+}
+
+inline fn first_evened(differences: [Difference], snapping: Snapping) -> Int? {
+  claim if result is none {
+    every difference in differences { snapping.ends_set_in(difference) > 0 }
+  }
+
+  differences.find_where(difference => snapping.ends_set_in(difference) == 0)
 }
 
 simd fn count_faults<n, width>(

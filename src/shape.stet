@@ -6,7 +6,7 @@ import ./bitmap { Pixel }
 import ./component { Component, LongAndShort }
 import ./geometry { Axis, Coordinate, Point, Segment, grid }
 import ./ruler { Place, Ruler, Stop, are_in_order }
-import ./sketch { Sketch, bends, is_gap_between, is_rising }
+import ./sketch { Sketch, bends, is_gap_between, is_rising, margin_shows }
 
 // A stroke of one line that's no longer than this on either axis may shrink to a single pixel,
 // unless it's joined to another. Then it could pass for more of that one.
@@ -94,6 +94,7 @@ pub spec fn Shape.is_faithful(self) -> Bool {
     and lists_all(@checklist, @design)
     and @outline().has_gaps_of(@checklist.parallel, @design)
     and @outline().has_ends_of(@checklist.overhangs, @design)
+    and @outline().has_differences_of(@checklist.differences, @design)
 }
 
 // Whether the stops keep their order, in a box of this extent.
@@ -179,7 +180,7 @@ pub fn Shape.new(design: Component) -> Shape {
   shape.keep_gaps(design)
   parallel = design.parallel.map(pair => shape.parallel(narrowed(pair)))
   overhangs = shape.overhangs(design)
-  differences = design.long_and_short_pairs().map(pair => shape.difference(design, pair))
+  differences = shape.differences(design)
   shape.checklist.parallel = parallel
   shape.checklist.overhangs = overhangs
   shape.checklist.differences = differences
@@ -279,7 +280,15 @@ fn Shape.add_overhangs(
   if not other.holds(own.end) { all.push(Overhang { pair, piece: @piece(joint, own.end) }) }
 }
 
+fn Shape.differences(self, design: Component) -> List<Difference> {
+  claim @outline().has_differences_of(result, design)
+
+  design.long_and_short_pairs().map(pair => @difference(design, pair))
+}
+
 fn Shape.difference(self, design: Component, pair: LongAndShort) -> Difference {
+  claim @outline().is_difference(result, design, pair.long, pair.short, pair.axis)
+
   LongAndShort { long, short, axis } = pair
   (a, b, along) = (design.lines[long].segment, design.lines[short].segment, @rulers[Int(axis)])
   Difference {

@@ -1,5 +1,5 @@
-// Rules 1 to 3 of NOTES.md, stated for the claims. Nothing here is compiled, and none of it is
-// shared with the code that inspects a drawing.
+// Rules 1 to 3 and 8 of NOTES.md, stated for the claims. Nothing here is compiled, and none of it
+// is shared with the code that inspects a drawing.
 part proofs/sketch
 
 import ./bitmap { is_between, is_on_line, max_size }
@@ -70,14 +70,40 @@ pub spec fn Sketch.is_faultless(self) -> Bool {
 
   lines = @design.lines
   (every stroke in 0..@design.stroke_starts.size - 1 { @has_own_pixel(stroke) })
-    and every second in 0..lines.size, first in 0..second {
+    and (every second in 0..lines.size, first in 0..second {
       if lines[first].meets(lines[second]) {
         @share_pixel(first, second) and @keeps_ends(first, second) and @keeps_ends(second, first)
       } else {
         not @touch(first, second)
           and (@have_blank_between(first, second) or not lines[first].runs_beside(lines[second]))
       }
-    }
+    })
+    and @keeps_lengths()
+}
+
+pub spec fn Sketch.keeps_lengths(self) -> Bool {
+  opaque
+
+  every long in 0..@design.lines.size, short in 0..@design.lines.size, axis in Axis.all {
+    if @design.is_long_and_short(long, short, axis) { @is_longer(long, short, axis) }
+  }
+}
+
+// Whether a line is in every column (or row) that another is in, and in at least one more.
+pub spec fn Sketch.is_longer(self, long: Int, short: Int, axis: Axis) -> Bool {
+  opaque
+
+  (every at in 0..max_size { @reaches(long, axis, at) or not @reaches(short, axis, at) })
+    and any at in 0..max_size { @reaches(long, axis, at) and not @reaches(short, axis, at) }
+}
+
+// Whether the line has a pixel this far along the axis.
+spec fn Sketch.reaches(self, line: Int, axis: Axis, at: Int) -> Bool {
+  opaque
+
+  any beside in 0..max_size {
+    if axis == :across { @covers(line, at, beside) } else { @covers(line, beside, at) }
+  }
 }
 
 pub spec fn Sketch.has_own_pixel(self, stroke: Int) -> Bool {

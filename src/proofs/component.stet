@@ -21,3 +21,13 @@ spec fn are_all(pairs: [Pair], lines: [Line], are_joined: Bool) -> Bool {
       and lines[pair.first].meets(lines[pair.second]) == are_joined
   }
 }
+
+spec fn Component.is_listed_if_pair(
+  self,
+  long: Size,
+  short: Size,
+  axis: Axis,
+  pairs: [LongAndShort],
+) -> Bool {
+  not @is_long_and_short(long, short, axis) or pairs.has(LongAndShort { long, short, axis })
+}

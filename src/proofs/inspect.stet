@@ -533,6 +533,28 @@ spec fn keeps_all_ends(sketch: Sketch) -> Bool {
   }
 }
 
+proof fn lengths_are_kept(shape: Shape, snapping: Snapping, extent: Extent) {
+  spec sketch = shape.sketch(snapping)
+
+  require can_inspect(shape, snapping, extent)
+  require every difference in shape.checklist.differences { snapping.ends_set_in(difference) > 0 }
+
+  claim sketch.keeps_lengths()
+
+  design = shape.design
+  prove every difference in shape.checklist.differences, long in 0..design.lines.size, short in 0..design.lines.size, axis in Axis.all {
+    if design.is_long_and_short(long, short, axis)
+        and shape.outline().is_difference(difference, design, long, short, axis) {
+      sketch.is_longer(long, short, axis)
+    }
+  } by {
+    if design.is_long_and_short(long, short, axis)
+        and shape.outline().is_difference(difference, design, long, short, axis) {
+      difference_shows(shape, snapping, extent, difference, long, short, axis)
+    }
+  }
+}
+
 // With nothing found on the checklist, there's nothing to find.
 proof fn passes_checklist(shape: Shape, sketch: Sketch) {
   spec checklist = shape.checklist
@@ -542,7 +564,7 @@ proof fn passes_checklist(shape: Shape, sketch: Sketch) {
   require every pair in checklist.joined { sketch.share_pixel(pair.first, pair.second) }
   require every pair in checklist.separate { not sketch.touch(pair.first, pair.second) }
   require every parallel in checklist.parallel { keeps_blank(sketch, parallel.pair) }
-  require keeps_all_ends(sketch)
+  require keeps_all_ends(sketch), sketch.keeps_lengths()
 
   claim sketch.is_faultless()
 

@@ -156,6 +156,32 @@ pub spec fn Outline.ends_at(self, piece: Piece, end: Point) -> Bool {
   is_stop(@across, piece.x1, end.x) and is_stop(@down, piece.y1, end.y)
 }
 
+pub spec fn Outline.has_differences_of(self, all: [Difference], design: Component) -> Bool {
+  every long in 0..design.lines.size, short in 0..design.lines.size, axis in Axis.all {
+    if design.is_long_and_short(long, short, axis) {
+      any each in all { @is_difference(each, design, long, short, axis) }
+    }
+  }
+}
+
+pub spec fn Outline.is_difference(
+  self,
+  difference: Difference,
+  design: Component,
+  long: Int,
+  short: Int,
+  axis: Axis,
+) -> Bool {
+  a = design.lines.get(long) else return false
+  b = design.lines.get(short) else return false
+  coordinates = if axis == :across { @across } else { @down }
+  difference.axis == axis
+    and is_stop(coordinates, difference.margins[0].from, a.segment.low(axis))
+    and is_stop(coordinates, difference.margins[0].to, b.segment.low(axis))
+    and is_stop(coordinates, difference.margins[1].from, b.segment.high(axis))
+    and is_stop(coordinates, difference.margins[1].to, a.segment.high(axis))
+}
+
 pub spec fn gap_between(a: Segment, b: Segment) -> Segment {
   (x0, x1) = (max(a.low(:across), b.low(:across)), min(a.high(:across), b.high(:across)))
   (y0, y1) = (max(a.low(:down), b.low(:down)), min(a.high(:down), b.high(:down)))
@@ -204,4 +230,27 @@ pub proof fn piece_is_placed(
   counts_stops(shape.rulers[0].coordinates, piece.x1)
   counts_stops(shape.rulers[1].coordinates, piece.y0)
   counts_stops(shape.rulers[1].coordinates, piece.y1)
+}
+
+pub proof fn difference_shows(
+  shape: Shape,
+  snapping: Snapping,
+  extent: Extent,
+  difference: Difference,
+  long: Int,
+  short: Int,
+  axis: Axis,
+) {
+  require shape.is_snapped_in(snapping, extent), shape.design.is_long_and_short(long, short, axis)
+  require shape.outline().is_difference(difference, shape.design, long, short, axis)
+  require snapping.ends_set_in(difference) > 0
+  claim shape.sketch(snapping).is_longer(long, short, axis)
+
+  coordinates = shape.rulers[Int(axis)].coordinates
+  counts_stops(coordinates, difference.margins[0].from)
+  counts_stops(coordinates, difference.margins[0].to)
+  counts_stops(coordinates, difference.margins[1].from)
+  counts_stops(coordinates, difference.margins[1].to)
+  sketch_is_in_box(shape, snapping, extent)
+  margin_shows(shape.sketch(snapping), extent.width, extent.height, long, short, axis)
 }

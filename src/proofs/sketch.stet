@@ -152,3 +152,61 @@ pub proof fn blank_in_gap(
     line_spans_column(sketch, width, height, second, x)
   }
 }
+
+pub spec fn Sketch.place(self, axis: Axis, coordinate: Int) -> Int {
+  if axis == :across { @column(coordinate) } else { @row(coordinate) }
+}
+
+// A line reaches just the columns or rows from one of its ends to the other.
+proof fn reaches_its_ends(sketch: Sketch, width: Int, height: Int, line: Int, axis: Axis, at: Int) {
+  require sketch.is_in_box(width, height), 0 <= line < sketch.design.lines.size
+
+  spec ends = sketch.design.lines[line].segment
+  spec is_inside = sketch.place(axis, ends.low(axis)) <= at <= sketch.place(axis, ends.high(axis))
+  claim sketch.reaches(line, axis, at) == is_inside
+
+  if is_inside {
+    if axis == :across {
+      line_spans_column(sketch, width, height, line, at)
+    } else {
+      line_spans_row(sketch, width, height, line, at)
+    }
+  }
+}
+
+// A short line that's set in at either end is drawn shorter.
+pub proof fn margin_shows(
+  sketch: Sketch,
+  width: Int,
+  height: Int,
+  long: Int,
+  short: Int,
+  axis: Axis,
+) {
+  require sketch.is_in_box(width, height),
+    0 <= long < sketch.design.lines.size,
+    0 <= short < sketch.design.lines.size
+
+  spec (a, b) = (sketch.design.lines[long].segment, sketch.design.lines[short].segment)
+
+  require a.low(axis) <= b.low(axis), b.high(axis) <= a.high(axis)
+  require sketch.place(axis, a.low(axis)) < sketch.place(axis, b.low(axis))
+    or sketch.place(axis, b.high(axis)) < sketch.place(axis, a.high(axis))
+
+  claim sketch.is_longer(long, short, axis)
+
+  keeps_order(sketch, width, height, a.low(axis), b.low(axis))
+  keeps_order(sketch, width, height, b.low(axis), b.high(axis))
+  keeps_order(sketch, width, height, b.high(axis), a.high(axis))
+  prove every at in 0..max_size {
+    sketch.reaches(long, axis, at) or not sketch.reaches(short, axis, at)
+  } by {
+    reaches_its_ends(sketch, width, height, long, axis, at)
+    reaches_its_ends(sketch, width, height, short, axis, at)
+  }
+
+  (low, high) = (sketch.place(axis, a.low(axis)), sketch.place(axis, a.high(axis)))
+  end = if low < sketch.place(axis, b.low(axis)) { low } else { high }
+  reaches_its_ends(sketch, width, height, long, axis, end)
+  reaches_its_ends(sketch, width, height, short, axis, end)
+}
