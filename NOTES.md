@@ -1,5 +1,13 @@
 # Notes
 
+## Open questions
+- **Should a difference in length give way to the blank between parts?** It counts in a part's need,
+  and needs come before blanks. So a character that had no pixel to spare can now be flagged because
+  its parts touch, as the example 峯 is at 16 px. It could be laid out as before and flagged for the
+  lost difference, but then a part would go short while there are pixels for all, against rule 5.
+- **Should a sheet stay private after a build that was stopped while saving?** That may leave no
+  sheet, so the next one is a new file. It could take the permissions of glyphs.bin instead.
+
 ## Rules that must always hold
 1. Strokes that I drew apart have a blank pixel between them, or the size is flagged.
 2. Strokes that I drew joined are still joined, or the size is flagged.
@@ -25,6 +33,9 @@
   flagged too.
 - A part's need counts one pixel of difference for a long and short pair. Setting a centered short
   stroke in at its other end too only uses pixels that the part has to spare.
+- A short stroke is centered if it's exactly as far from both ends of the long one. A stroke whose
+  two points are the same is a dot, and is in no pair.
+- A part that can't keep all of its differences in length may lose any of them.
 - A part's density along an axis grows with the pixels that it needs there, and with its strokes.
 - A room keeps the proportions that it was drawn with, and grows when what's in it needs more.
 - If parts don't fit with a blank row or column between them, they're put next to each other, and

@@ -3,8 +3,8 @@
 Builds small bitmaps of Chinese characters that fonts lack. You draw components as simple strokes,
 and describe each character as components side by side, stacked or enclosed. It divides the square
 by each part's density, and snaps the strokes to pixels so that separate strokes keep a blank
-between them, joined strokes stay joined and every stroke shows. Where it finds no way to do that,
-it flags the size and says why.
+between them, joined strokes stay joined, every stroke shows and 土 stays different from 士. Where it
+finds no way to do that, it flags the size and says why.
 
     stet build -o rarechars
     ./rarechars build examples/parts.txt examples/characters.txt --out tmp/font
@@ -51,6 +51,23 @@ starts a comment.
 - A `char` has a code, or the character itself, and a description. ⿰ and ⿲ put two or three parts
   side by side, and ⿱ and ⿳ stack them. They nest. A name of several characters goes in braces.
 
+## Differences in length
+Two strokes of a part are a *long and short pair*, like the bars of 土, if all of this holds:
+- Each has just two points, and both are exactly level or both exactly upright.
+- They aren't joined to each other, but some one line (a straight piece of a stroke) is joined to
+  both.
+- Along their direction, the short one lies within the long one's extent, ends included, and is at
+  least 20 units shorter.
+
+The long one is drawn at least one pixel longer, or the size is flagged. That pixel counts in what
+the part needs. Where there's room, a centered short stroke is set in at both ends. If only the
+difference can't be managed, the part keeps every other rule, and the flag reads:
+
+    U+5DE5 工 at 3 px: strokes 1 and 3 of 工 have lost their difference in length
+
+**Any other difference in length may be lost, with no flag.** That includes the bars of 二, which
+nothing joins, slants, strokes that turn, and strokes in different parts.
+
 ## glyphs.bin
 Numbers are little-endian.
 
@@ -79,6 +96,9 @@ Proved of the code that runs, for a build that doesn't crash:
   don't touch, even at a corner. Each stroke has a pixel that no other stroke has. A line's end is
   never drawn on another line, unless you put it there. Two separate parallel lines have a pixel
   between them, in some row or column, that no stroke of any part fills. No two parts touch.
+- **In a glyph that has no flag,** the long stroke of every long and short pair is in each column
+  (or row) that the short one is in, and in at least one more. Exactly the pairs that are defined
+  above are found. A stroke whose two points are the same is a dot, and is in no pair.
 - That goes for every pair of lines in a part, since each is listed as joined or separate.
 - **Every glyph, flagged or not,** has each part that its description names, with each of that part's
   strokes. Its rows are exactly the pixels of their lines, so storing, sharing and moving a drawing
@@ -110,6 +130,8 @@ Only tested:
 - That glyphs with enough room aren't flagged, since flagging them all would keep the rules.
 - What each part needs, how spare pixels are shared, and that an unflagged glyph has its parts in
   the order described.
+- That a centered short stroke is set in at both ends where there's room, and that a part which
+  loses a difference in length keeps its other rules.
 - That a joined slant stays a slant, so that its own pixel can't pass for more of a bar or upright.
 - The proof sheet and `show`, which are given the proved glyphs and turn them into text. So are
   each flag's reason, the lines in red, the list of flags, their count and the exit code.
@@ -119,7 +141,7 @@ Only tested:
 - That the command writes the same bytes as src/plain/, a slow, plain version of the whole build that
   only the tests run. They're compared on the examples and on generated input, and test/rebuild.py
   checks the digests of a build of 60,000 characters. The two share src/component.stet and
-  src/geometry.stet.
+  src/geometry.stet, but each finds long and short pairs in its own way.
 - test/large.py builds 20,000 characters. It checks that each unflagged glyph has as many islands of
   ink as its parts have groups of joined strokes, and that the packed file, the sheet and the list
   of flags agree.
