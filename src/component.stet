@@ -254,7 +254,6 @@ pub fn Component.long_and_short_pairs(self) -> List<LongAndShort> {
 
   var pairs = List<LongAndShort>()
   for at, Pair { first, second } in @separate {
-    invariant every pair in pairs { @is_long_and_short(pair.long, pair.short, pair.axis) }
     invariant every done in @separate[..at], axis in Axis.all {
       @is_listed_if_pair(done.first, done.second, axis, pairs)
         and @is_listed_if_pair(done.second, done.first, axis, pairs)

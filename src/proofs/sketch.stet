@@ -195,9 +195,6 @@ pub proof fn margin_shows(
 
   claim sketch.is_longer(long, short, axis)
 
-  keeps_order(sketch, width, height, a.low(axis), b.low(axis))
-  keeps_order(sketch, width, height, b.low(axis), b.high(axis))
-  keeps_order(sketch, width, height, b.high(axis), a.high(axis))
   prove every at in 0..max_size {
     sketch.reaches(long, axis, at) or not sketch.reaches(short, axis, at)
   } by {
