@@ -252,6 +252,7 @@ pub fn Component.long_and_short_pairs(self) -> List<LongAndShort> {
     if @is_long_and_short(long, short, axis) { result.has(LongAndShort { long, short, axis }) }
   }
 
+  neighbors = @neighbors()
   var pairs = List<LongAndShort>()
   for at, Pair { first, second } in @separate {
     invariant every done in @separate[..at], axis in Axis.all {
@@ -261,10 +262,19 @@ pub fn Component.long_and_short_pairs(self) -> List<LongAndShort> {
 
     axis = @direction(first) else continue
     if @direction(second) != axis { continue }
-    if @outreaches(first, second, axis) and @are_bridged(first, second) {
+    if @outreaches(first, second, axis) and @are_bridged(first, second, neighbors) {
       pairs.push(LongAndShort { long: first, short: second, axis })
-    } else if @outreaches(second, first, axis) and @are_bridged(first, second) {
+    } else if @outreaches(second, first, axis) and @are_bridged(first, second, neighbors) {
       pairs.push(LongAndShort { long: second, short: first, axis })
+    }
+  }
+
+  // The loop saw every pair, since the two lines of one are separate.
+  prove every long in 0..@lines.size, short in 0..@lines.size, axis in Axis.all {
+    @is_listed_if_pair(long, short, axis, pairs)
+  } by {
+    if @is_long_and_short(long, short, axis) {
+      prove @separate.has(Pair { first: min(long, short), second: max(long, short) })
     }
   }
 
@@ -289,15 +299,33 @@ fn Component.outreaches(self, long: Size, short: Size, axis: Axis) -> Bool {
     and a.extent(axis) - b.extent(axis) >= least_difference
 }
 
-// Whether some one line is joined to both.
-fn Component.are_bridged(self, first: Size, second: Size) -> Bool {
-  claim result == any line in 0..@lines.size { @joins(line, first) and @joins(line, second) }
+// Returns the lines that are joined to each line, which in a large part are few of them.
+fn Component.neighbors(self) -> List<List<Size>> {
+  claim @are_neighbors(result)
 
-  for bridge in 0..@lines.size {
-    if @are_joined(bridge, first) and @are_joined(bridge, second) { return true }
+  var all = List.filled(@lines.size, List<Size>())
+  for at, Pair { first, second } in @joined {
+    invariant all.size == @lines.size
+    invariant every line, near in all, other in near { @joins(other, line) }
+    invariant every done in @joined[..at] {
+      all[done.first].has(done.second) and all[done.second].has(done.first)
+    }
+
+    all[first].push(second)
+    all[second].push(first)
   }
 
-  false
+  all
+}
+
+// Whether some one line is joined to both.
+fn Component.are_bridged(self, first: Size, second: Size, neighbors: [List<Size>]) -> Bool {
+  proved require @are_neighbors(neighbors) and first < @lines.size
+  claim if not @joins(first, second) {
+    result == any line in 0..@lines.size { @joins(line, first) and @joins(line, second) }
+  }
+
+  neighbors[first].any(bridge => @are_joined(bridge, second))
 }
 
 fn Component.are_joined(self, a: Size, b: Size) -> Bool {

@@ -31,3 +31,11 @@ spec fn Component.is_listed_if_pair(
 ) -> Bool {
   not @is_long_and_short(long, short, axis) or pairs.has(LongAndShort { long, short, axis })
 }
+
+spec fn Component.are_neighbors(self, all: [List<Size>]) -> Bool {
+  all.size == @lines.size
+    and (every line, near in all, other in near { @joins(other, line) })
+    and every line in 0..all.size, other in 0..all.size {
+      if other != line and @joins(other, line) { all[line].has(other) }
+    }
+}
