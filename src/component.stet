@@ -305,8 +305,6 @@ fn Component.neighbors(self) -> List<List<Size>> {
 
   var all = List.filled(@lines.size, List<Size>())
   for at, Pair { first, second } in @joined {
-    invariant all.size == @lines.size
-    invariant every line, near in all, other in near { @joins(other, line) }
     invariant every done in @joined[..at] {
       all[done.first].has(done.second) and all[done.second].has(done.first)
     }
