@@ -113,8 +113,8 @@ Proved of the code that runs, for a build that doesn't crash:
 - `build` changes no file until its input has been parsed, and removes none until every glyph has
   been drawn. Saving the glyphs only succeeds after a removal, which is of the old sheet. The new
   sheet is saved only after the glyphs, from the same font.
-- Neither `build` nor `show` ends as usual until a flush of standard output has succeeded. That a flush
-  reports every lost write, and the exit code that follows, are only tested.
+- Neither `build` nor `show` ends as usual until a flush of standard output has succeeded. That a
+  flush reports every lost write, and the exit code that follows, are only tested.
 
 Checked as it runs, and the build crashes if one fails:
 - The search keeps a part's points in order and inside its box, and the layout keeps that box inside
