@@ -1,12 +1,10 @@
 # Notes
 
 ## Open questions
-- **Should a difference in length give way to the blank between parts?** It counts in a part's need,
-  and needs come before blanks. So a character that had no pixel to spare can now be flagged because
-  its parts touch, as the example 峯 is at 16 px. It could be laid out as before and flagged for the
-  lost difference, but then a part would go short while there are pixels for all, against rule 5.
-- **Should a sheet stay private after a build that was stopped while saving?** That may leave no
-  sheet, so the next one is a new file. It could take the permissions of glyphs.bin instead.
+- **Should a glyph that hasn't changed move to the end of my font?** The ticket says that the old
+  glyph goes and the new one is added before ENDFONT, but also that adding the same characters again
+  changes no byte. Those clash if I add one file, then another, and then the first again. Rule 13
+  wins: if the glyphs to add are exactly the ones that would go, they all stay where they are.
 
 ## Rules that must always hold
 1. Strokes that I drew apart have a blank pixel between them, or the size is flagged.
@@ -19,6 +17,10 @@
 8. In a glyph with no flag, the long stroke of every long and short pair is longer than the short one.
 9. A build that's stopped before it begins saving leaves my last build as it was.
 10. A finished rebuild keeps the permissions of the files that it replaces.
+11. A font shows exactly the pixels that were checked, and takes a flagged glyph only when I ask,
+    with the flag in its name.
+12. Adding to my font never changes or loses a glyph that isn't ours, even if it fails or is stopped.
+13. Adding the same characters again changes no byte.
 
 ## Other rules
 - Strokes are one pixel thick at every size. Pixels that meet at a corner count as touching.
@@ -38,6 +40,7 @@
 - A part that can't keep all of its differences in length may lose any of them.
 - A part's density along an axis grows with the pixels that it needs there, and with its strokes.
 - A room keeps the proportions that it was drawn with, and grows when what's in it needs more.
+- A part's need comes before the blank between parts, so 峯 is flagged at 16 px.
 - If parts don't fit with a blank row or column between them, they're put next to each other, and
   flagged only if their ink touches. If they still don't fit, they shrink in proportion to their
   needs. Parts that can't have a row or a column each are all drawn on one pixel, and flagged.
@@ -49,6 +52,20 @@
 - A description names parts, never other described characters.
 - Until the glyphs are drawn and saving begins, a build that fails or is stopped leaves both files
   as they were. Later it may leave no proof sheet, but never one of other glyphs.
-- A file that isn't there is made with the usual permissions, even if a stopped build removed it.
+- A file that isn't there is made with the usual permissions. But a new sheet beside old glyphs gives
+  others no more access than they do: it takes their group and access list, or else is private.
 - A read-only glyphs.bin is refused, but a read-only proof.html is replaced. A link named proof.html
   is replaced by a file whose mode gives others no more than the one that it led to.
+- `font` has no default size. The same size given twice counts as one, as it does in `build`.
+- `font` lists skipped characters and then flags, once the font is written. If that list is lost, it
+  exits with 3. A skipped character's flag isn't listed, and doesn't count for the exit code.
+- A glyph is ours only by its exact name, with the code in capitals and at least four digits. All
+  from its STARTCHAR to its ENDCHAR goes with it, even a comment. Comments between glyphs stay.
+- If my font has both our glyph and another for a described code, ours goes and the other stays.
+- The private-use codes are U+E000 to U+F8FF, U+F0000 to U+FFFFD and U+100000 to U+10FFFD.
+- A font's lines may end with LF, CR LF or CR. Comments and blank lines may be anywhere, and what
+  follows ENDFONT is kept unread. If a property is given twice, the last one counts.
+- A font isn't BDF unless it has a FONTBOUNDINGBOX, its numbers fit in 32 bits, and each glyph has
+  one ENCODING, a BBX and a BITMAP with that many rows.
+- In CHARS and FONTBOUNDINGBOX, only the numbers that change are written again.
+- Commands that add to the same font in place take turns, so each one's characters are kept.
