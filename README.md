@@ -137,7 +137,8 @@ Only tested:
   each flag's reason, the lines in red, the list of flags, their count and the exit code.
 - Saving both files through crashes, disk failures and two builds at once, which never leave a sheet
   of other glyphs. test/stop.py kills a large build before it begins saving.
-- That a rebuild keeps the mode, owner and group of both files.
+- That a rebuild keeps the mode, owner and group of both files, and that a new sheet gives others no
+  more access than the old glyphs do.
 - That the command writes the same bytes as src/plain/, a slow, plain version of the whole build that
   only the tests run. They're compared on the examples and on generated input, and test/rebuild.py
   checks the digests of a build of 60,000 characters. The two share src/component.stet and

@@ -4,6 +4,7 @@ import file_changes { PendingFile, SaveOptions, Writer }
 import file_details
 import io
 import parallel
+import system { OpenFile }
 import ./font { Font }
 import ./glyph { GlyphSize }
 import ./listing { Listing }
@@ -91,6 +92,7 @@ fn save(take input: Source, sizes: [GlyphSize], folder: Path, files: Files) -> S
     io.lock,
     io.Folder.open_to_edit,
     file_changes.with_uncommitted_file_in,
+    share_like_glyphs,
     save_glyphs,
     save_sheet,
   ]
@@ -117,12 +119,15 @@ fn save(take input: Source, sizes: [GlyphSize], folder: Path, files: Files) -> S
 
   // The new sheet takes its permissions from the old one, so it's begun before that's removed.
   place = io.Folder.open_to_edit(folder)
-  options = sheet_options(proof_sheet)
+  old_mode = file_details.metadata(proof_sheet, follow: true)?.mode
+  follows_glyphs = old_mode is none and io.stat(glyphs)?.kind == :file
+  options = sheet_options(if follows_glyphs { 0o600 } else { old_mode else 0o666 })
   (flagged, listings) = file_changes.with_uncommitted_file_in(
     place,
     sheet_name,
     options,
     pending => {
+      if follows_glyphs { share_like_glyphs(pending.file, glyphs, place) }
       count = save_glyphs(built, glyphs, proof_sheet)
       (count, save_sheet(built, count, pending, place))
     },
@@ -133,10 +138,27 @@ fn save(take input: Source, sizes: [GlyphSize], folder: Path, files: Files) -> S
 
 // The old sheet is replaced even if it's read-only, or a link. Nothing is inherited from a link, so
 // then the mode comes from the file that it leads to.
-fn sheet_options(path: Path) -> SaveOptions {
-  mode = file_details.metadata(path, follow: true)?.mode else 0o666
+fn sheet_options(mode: Int) -> SaveOptions {
   SaveOptions { mode: 0o600 | (mode & 0o066), overwrite: :link }
 }
+
+// Opens a private new sheet to those who may use the glyphs, as far as a new file would be. A mode
+// alone could let in another group. The sheet stays private if their permissions can't be copied.
+fn share_like_glyphs(sheet: OpenFile, path: Path, folder: io.Folder) {
+  glyphs = io.open(path) catch io.Error { reason: :denied, .. } { return }
+
+  // A draft that's never committed shows what the umask allows.
+  usual_mode = file_changes.with_uncommitted_file_in(
+    folder,
+    sheet_name,
+    sheet_options(0o666),
+    draft => mode_of(draft.file),
+  )
+
+  _ = file_details.copy_permissions(glyphs, sheet, mask: usual_mode & 0o666)
+}
+
+fn mode_of(file: OpenFile) -> Int { file_details.metadata_of(file).mode }
 
 // Returns how many of them are flagged. They're drawn as they're written, to a hidden file that
 // takes the old one's place when the closure returns.

@@ -1,5 +1,6 @@
 // These tests run the real main on a simulated machine.
 import file_details
+import io
 import server/scenarios {
   CommandResult, check_all_or_nothing, check_concurrent, main_host, read_file_bytes, run_command,
   write_file,
@@ -285,6 +286,33 @@ test "a rebuild keeps any permissions" (glyphs_mode: Mode, sheet_mode: Mode, gro
     is_refused = glyphs_mode & 0o200 == 0 or sheet_mode & 0o600 == 0 and sheet_mode & 0o077 != 0
     expect run_command("build parts chars -o out -s 9").exit_code == if is_refused { 3 } else { 0 }
     expect permissions() == before
+  })
+}
+
+test "a new sheet gives others no more than the old glyphs do" (glyphs_mode: Mode, group: u8)
+    with scenarios {
+  with_tool(() => {
+    expect run_command("build parts chars -o out").exit_code == 0
+    main_host().run_function(() => {
+      io.remove("out/proof.html")
+      file_details.chown("out/glyphs.bin", none, Int(group))
+    })
+
+    chmod("out/glyphs.bin", glyphs_mode | 0o600)
+    expect run_command("build parts chars -o out").exit_code == 0
+
+    // The umask still counts.
+    expect details("out/proof.html").mode == 0o600 | (glyphs_mode & 0o044)
+    expect details("out/proof.html").group == group
+  })
+}
+
+test "a new sheet is private if the glyphs can't be read" with scenarios {
+  with_tool(() => {
+    write_file("out/glyphs.bin", "old")
+    chmod("out/glyphs.bin", 0o240)
+    expect run_command("build parts chars -o out").exit_code == 0
+    expect details("out/proof.html").mode == 0o600
   })
 }
 
