@@ -5,6 +5,8 @@ import file_details
 import io
 import parallel
 import system { OpenFile }
+import ./bdf { Cell }
+import ./export { Request }
 import ./font { Font }
 import ./glyph { GlyphSize }
 import ./listing { Listing }
@@ -27,15 +29,22 @@ data Options {
 type Command =
   | build(files: Files, Build)  // write the packed glyphs and a proof sheet, and list the flags
   | show(description: Text, files: Files)  // draw one description, such as ⿰木木, in the terminal
+  | font(files: Files, FontOptions)  // print a BDF font of the characters, at exactly one size
 
 data Build {
   out: cli.File,  // the folder for glyphs.bin and proof.html
+}
+
+data FontOptions {
+  cell: Cell?,          // how far each glyph advances, if that's more than the size
+  allow_flagged: Bool,  // put flagged glyphs in too
 }
 
 type Files = List<cli.File> where it.size > 0
 
 Options is cli.Cli { sizes as "-s --size", command as "COMMAND" }
 Build is cli.Cli { out as "-o --out FOLDER" }
+FontOptions is cli.Cli { cell as "--cell C" }
 
 table Outcome | exit_code: u8 {
   clean       | 0
@@ -283,16 +292,38 @@ fn show(written: Str, files: Files, sizes: [GlyphSize]) -> Outcome fails Failure
   if glyphs.any(glyph => glyph.is_flagged()) { :flagged } else { :clean }
 }
 
+fn make_font(files: Files, sizes: [GlyphSize], options: FontOptions) -> Outcome fails Failure {
+  [size] = sizes
+    else fail Failure { outcome: :bad_input, messages: ["font takes exactly one --size"] }
+  request = Request { size, allows_flagged: options.allow_flagged }
+  input = read_source(files)
+  made = {
+    new = export.new_font(input, options.cell else size, request)
+    io.with_stdout(add => add(new.bytes))
+    new
+  } catch e {
+    fail match e {
+      Mistakes(mistakes) => Failure { outcome: :bad_input, messages: mistakes.messages }
+      io.Error(reason) => Failure { outcome: :lost_output, messages: ["output was lost: {reason}"] }
+    }
+  }
+
+  if Stderr.write(made.report) is :failed(_) { return :lost_output }
+  if made.has_flags { :flagged } else { :clean }
+}
+
 fn run(options: Options) -> Outcome fails Failure {
   // No command ends as usual unless all that it printed was written. A flush reports earlier
   // losses.
   claim if succeeds { Stdout.flush returned :done }
 
-  var sizes = if options.sizes.is_empty() { default_sizes } else { options.sizes.sorted() }
-  sizes.dedup()
+  var given = options.sizes.sorted()
+  given.dedup()
+  sizes = if given.is_empty() { default_sizes } else { given }
   outcome = match options.command {
     :build(files, to) => build(files, to.out.path(), sizes)
     :show(written, files) => show(written, files, sizes)
+    :font(files, to) => make_font(files, given, to)
   }
 
   if Stdout.flush() is :failed(reason) {

@@ -146,6 +146,13 @@ fn piece(font: Font, section: Section) -> Piece {
   Piece { out, flagged }
 }
 
+// Returns one glyph as the file has it.
+pub fn record(font: Font, character: Int, size_at: Int) -> List<u8> {
+  var out = Output.with_room(1 + max_bytes)
+  add_record(font.glyph(character, size_at), edit out)
+  copy out.bytes()
+}
+
 // Returns how many of the section's glyphs are flagged.
 simd fn add_section(font: Font, section: Section, edit out: Output) -> Int {
   require 0 <= section.start <= section.end

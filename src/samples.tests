@@ -110,3 +110,10 @@ pub fn any_ladders() -> Text {
 
   text
 }
+
+// Returns a glyph of a BDF font. The rows have spaces between them.
+pub fn bdf_glyph(name: Str, code: Int, cell: Int, box: Str, rows: Str) -> Text {
+  "STARTCHAR {name}\nENCODING {code}\nSWIDTH 1000 0\nDWIDTH {cell} 0\nBBX {box}\nBITMAP\n"
+    + rows.words().map(row => "{row}\n").join("")
+    + "ENDCHAR\n"
+}
