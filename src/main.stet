@@ -38,13 +38,14 @@ data Build {
 data FontOptions {
   cell: Cell?,          // how far each glyph advances, if that's more than the size
   allow_flagged: Bool,  // put flagged glyphs in too
+  out: cli.File?,       // save the font in this file
 }
 
 type Files = List<cli.File> where it.size > 0
 
 Options is cli.Cli { sizes as "-s --size", command as "COMMAND" }
 Build is cli.Cli { out as "-o --out FOLDER" }
-FontOptions is cli.Cli { cell as "--cell C" }
+FontOptions is cli.Cli { cell as "--cell C", out as "-o --out FILE" }
 
 table Outcome | exit_code: u8 {
   clean       | 0
@@ -65,6 +66,14 @@ fn read_source(files: Files) -> Source fails Failure {
     }
 
     fail Failure { outcome: :bad_input, messages }
+  }
+}
+
+fn refuse_inputs(files: Files, outputs: [Path]) {
+  for file in files {
+    if outputs.any(path => io.is_same_file(file.path(), path)) {
+      fail Failure { outcome: :bad_input, messages: ["the output would replace {file.text()}"] }
+    }
   }
 }
 
@@ -115,11 +124,7 @@ fn save(take input: Source, sizes: [GlyphSize], folder: Path, files: Files) -> S
 
   glyphs: Path = "{folder}/glyphs.bin"
   proof_sheet: Path = "{folder}/{sheet_name}"
-  for file in files {
-    if io.is_same_file(file.path(), glyphs) or io.is_same_file(file.path(), proof_sheet) {
-      fail Failure { outcome: :bad_input, messages: ["the output would replace {file.text()}"] }
-    }
-  }
+  refuse_inputs(files, [glyphs, proof_sheet])
 
   // Without the lock, two builds could leave the glyphs of one beside the sheet of the other.
   io.make_folders(folder)
@@ -298,11 +303,14 @@ fn make_font(files: Files, sizes: [GlyphSize], options: FontOptions) -> Outcome 
   request = Request { size, allows_flagged: options.allow_flagged }
   input = read_source(files)
   made = {
+    out = options.out?.path()
+    if out is some(path) { refuse_inputs(files, [path]) }
     new = export.new_font(input, options.cell else size, request)
-    io.with_stdout(add => add(new.bytes))
+    io.save_or_print(out, add => add(new.bytes))
     new
   } catch e {
     fail match e {
+      Failure(failure) => failure
       Mistakes(mistakes) => Failure { outcome: :bad_input, messages: mistakes.messages }
       io.Error(reason) => Failure { outcome: :lost_output, messages: ["output was lost: {reason}"] }
     }

@@ -3,8 +3,8 @@ import codec
 import file_details
 import io
 import server/scenarios {
-  CommandResult, check_all_or_nothing, check_concurrent, main_host, read_file_bytes, run_command,
-  write_file,
+  CommandResult, check_all_or_nothing, check_concurrent, main_host, read_file, read_file_bytes,
+  run_command, write_file,
 }
 import sim
 import unix
@@ -511,5 +511,35 @@ test "a font has the bitmaps and flags of the plain version's build" (size: Glyp
         + "ENDFONT\n",
       stderr: built.listed.utf8_lossy(),
     }
+  })
+}
+
+test "font saves what it would print, and keeps the file's permissions" (mode: Mode)
+    with scenarios {
+  with_tool(() => {
+    printed = run_font("char U+E000 工\nchar U+E001 匚", "-s 3")
+    write_file("font.bdf", "old")
+    chmod("font.bdf", mode | 0o600)
+    expect run_command("font chars.txt -s 3 --out font.bdf")
+      == CommandResult { exit_code: 1, stderr: lost_length }
+    expect read_file("font.bdf") == printed.stdout and details("font.bdf").mode == mode | 0o600
+  })
+}
+
+test "font saves nothing after a mistake, never replaces an input, and exits with 3 if it can't save"
+    with scenarios {
+  with_tool(() => {
+    expect run_font("char A 水", "-s 5 --out font.bdf").exit_code == 2
+    expect run_font("char A 土", "-s 5 --cell 4 --out font.bdf").exit_code == 2
+    expect read_file("font.bdf") is none
+    expect run_font("", "-s 5 --out ./chars.txt") == refusal("the output would replace chars.txt")
+    expect run_font("", "-s 5 --out no-folder/font.bdf").exit_code == 3
+  })
+}
+
+test "whatever fails, a font is the old one or the new one" with scenarios {
+  with_tool(() => {
+    expect run_command("font parts chars -s 8 --out font.bdf").exit_code == 0
+    check_all_or_nothing("font parts chars -s 9 --out font.bdf")
   })
 }
