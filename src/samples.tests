@@ -117,3 +117,32 @@ pub fn bdf_glyph(name: Str, code: Int, cell: Int, box: Str, rows: Str) -> Text {
     + rows.words().map(row => "{row}\n").join("")
     + "ENDCHAR\n"
 }
+
+// The header of somebody's own font. CHARS is on line 13.
+pub fn town_header(bounds: Str, count: Int) -> Text {
+  """
+    STARTFONT 2.1
+    COMMENT 鄉土誌
+    FONT -town-song-medium-r-normal--6-60-72-72-c-60-iso10646-1
+    SIZE 6 72 72
+    FONTBOUNDINGBOX {bounds}
+    STARTPROPERTIES 5
+    PIXEL_SIZE 6
+    FONT_ASCENT 5
+    FONT_DESCENT 3
+    CHARSET_REGISTRY "iso10646"
+    CHARSET_ENCODING "1"
+    ENDPROPERTIES
+    CHARS {count}
+
+    """
+}
+
+// A glyph of that font, which takes ten lines.
+pub fn town_glyph(name: Str, code: Int, rows: Str = "40 E0 40") -> Text {
+  bdf_glyph(name, code, 6, "3 3 0 0", rows)
+}
+
+pub fn town_font(glyphs: [Text], bounds: Str = "3 3 0 0") -> Text {
+  town_header(bounds, glyphs.size) + glyphs.join("") + "ENDFONT\n"
+}
