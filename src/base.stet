@@ -1,6 +1,6 @@
 // The BDF font that characters are added to. It's read as bytes, since it needn't be UTF-8, and is
 // kept in pieces, so that all that stays can be written back as it was.
-import ./bdf { Metrics }
+import ./bdf { Metrics, Square, glyph_name }
 import ./source { Mistakes }
 
 // `text` runs from its STARTCHAR line through its ENDCHAR line, and `gap` is the comments and blank
@@ -45,6 +45,50 @@ const line_ends = ascii_set("\r\n")
 const spaces = ascii_set(" \t")
 const hex_digits = ascii_set("0123456789ABCDEFabcdef")
 
+pub fn Entry.is_ours(self) -> Bool {
+  @name == glyph_name(@code, false).bytes or @name == glyph_name(@code, true).bytes
+}
+
+fn Entry.is_replaced(self, described: Set<Int>) -> Bool { described.has(@code) and @is_ours() }
+
+// Returns the font without our old glyphs for the described codes, and with the added ones last.
+pub fn Base.with_glyphs(self, described: Set<Int>, added: [List<u8>], square: Square) -> List<u8> {
+  count = @glyphs.count(glyph => not glyph.is_replaced(described)) + added.size
+  var bytes = @new_head(count, if added.is_empty() { none } else { square })
+  for glyph in @glyphs {
+    bytes.extend(glyph.gap)
+    if not glyph.is_replaced(described) { bytes.extend(glyph.text) }
+  }
+
+  bytes.extend(@gap)
+  for text in added { bytes.extend(text) }
+  bytes.extend(@tail)
+  bytes
+}
+
+// Corrects CHARS, and grows FONTBOUNDINGBOX to hold the square.
+fn Base.new_head(self, count: Int, square: Square?) -> List<u8> {
+  changes = if square is some(held) { @header.bounds.grown(held) } else { [] }
+  var bytes = List<u8>(), done = 0
+  for (number, value) in changes + [(@header.count, count)] {
+    if value == number.value { continue }
+    bytes.extend(@head[done..number.start])
+    bytes.extend("{value}")
+    done = number.end
+  }
+
+  bytes.extend(@head[done..])
+  bytes
+}
+
+// Returns each number with its new value, in the order that they're written.
+fn Bounds.grown(self, square: Square) -> List<(Number, Int)> {
+  (left, bottom) = (min(Int(@left.value), square.left), min(Int(@bottom.value), square.bottom))
+  right = max(Int(@left.value) + @width.value, square.left + square.size)
+  top = max(Int(@bottom.value) + @height.value, square.bottom + square.size)
+  [(@width, right - left), (@height, top - bottom), (@left, left), (@bottom, bottom)]
+}
+
 // The name is for its mistakes.
 pub fn read(name: Str, bytes: [u8]) -> Base fails Mistakes {
   var reader = Reader { name, bytes }
@@ -56,12 +100,12 @@ pub fn read(name: Str, bytes: [u8]) -> Base fails Mistakes {
     if keyword == "ENDFONT" { break }
     if keyword != "STARTCHAR" { fail reader.mistake("expected STARTCHAR or ENDFONT") }
 
-    (start, glyph_name) = (reader.start, reader.rest())
+    (start, written_name) = (reader.start, reader.rest())
     code = reader.read_glyph()
     glyphs.push(Entry {
       gap: bytes[done..start],
       text: bytes[start..reader.next],
-      name: glyph_name,
+      name: written_name,
       code,
     })
 

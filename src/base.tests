@@ -78,3 +78,26 @@ test "two glyphs never pass for one, whichever lines are lost between them" {
     }
   }
 }
+
+const square = Square { size: 5, left: 0, bottom: -1 }
+
+fn with_one_more(font: Str) -> Text {
+  read("f", font).with_glyphs(Set(), [concat(["new\n"])], square).utf8_lossy()
+}
+
+test "the bounding box grows just enough" {
+  (before, after) = each(
+    ("3 3 0 0", "5 5 0 -1"),
+    ("9 9 -2 -3", "9 9 -2 -3"),
+    ("3 9 -2 1", "7 11 -2 -1"),
+    ("9 2 1 -4", "10 8 0 -4"),
+  )
+  expect with_one_more(town_font([], before)) == town_font(["new\n"], after)
+}
+
+test "only the numbers that change are written again" {
+  spaced = town_font([], " 09\t3  +0 0 ").replace("CHARS 0", "CHARS  00 ")
+  expect with_one_more(spaced)
+    == town_font(["new\n"], " 09\t5  +0 -1 ").replace("CHARS 1", "CHARS  1 ")
+  expect read("f", spaced).with_glyphs(Set(), [], square) == spaced.bytes
+}

@@ -27,7 +27,8 @@ pub fn Metrics.square(self, size: GlyphSize) -> Square? {
   Square { size, left: (@cell - size) / 2, bottom: (@height() - size).ceil_div(2) - @descent }
 }
 
-pub fn header(cell: Cell, count: Int) -> Text {
+// Returns a new font with no glyphs.
+pub fn empty_font(cell: Cell) -> Text {
   Metrics { ascent, descent, .. } = Metrics.of_cell(cell)
   """
     STARTFONT 2.1
@@ -42,7 +43,8 @@ pub fn header(cell: Cell, count: Int) -> Text {
     CHARSET_REGISTRY "ISO10646"
     CHARSET_ENCODING "1"
     ENDPROPERTIES
-    CHARS {count}
+    CHARS 0
+    ENDFONT
 
     """
 }

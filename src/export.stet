@@ -1,11 +1,12 @@
 // Decides which of the described characters go into a BDF font, and puts them there.
-import ./bdf { Cell, Metrics, Style }
+import ./base { Base, Header }
+import ./bdf { Cell, Style }
 import ./font { Font }
 import ./glyph { GlyphSize }
 import ./listing { Listing }
 import ./output { Output }
 import ./pack
-import ./source { Mistakes, Source }
+import ./source { Mistakes, Source, code_text }
 
 pub data Request { size: GlyphSize, allows_flagged: Bool }
 
@@ -13,10 +14,23 @@ pub data Request { size: GlyphSize, allows_flagged: Bool }
 pub data Export { bytes: List<u8>, report: List<u8>, has_flags: Bool }
 
 pub fn new_font(input: Source, cell: Cell, request: Request) -> Export fails Mistakes {
-  style = style_for(Metrics.of_cell(cell), request.size)
+  add_to(base.read("the new font", bdf.empty_font(cell)), input, request)
+}
+
+pub fn add_to(start: Base, input: Source, request: Request) -> Export fails Mistakes {
+  style = style_for(start.header, request.size)
+  described = Set.of(input.characters.map(character => Int(character.code)))
+  taken = taken_codes(start, described)
+  check_private_codes(input, taken)
+
   built = font.build(input, [request.size])
-  var texts = List<List<u8>>(), flags = Listing(0), has_flags = false
+  var texts = List<List<u8>>(), report = Output(), flags = Listing(0), has_flags = false
   for character, code in built.codes {
+    if taken.has(Int(code)) {
+      report.add("{code_text(code)} is already in the font\n")
+      continue
+    }
+
     record = pack.record(built, character, 0)
     is_flagged = record[0] == 1
     if is_flagged {
@@ -29,13 +43,39 @@ pub fn new_font(input: Source, cell: Cell, request: Request) -> Export fails Mis
     }
   }
 
-  var report = Output()
   flags.add_lines(built, listing.names(built), edit report)
-  bytes = concat([bdf.header(cell, texts.size), texts.join([]), "ENDFONT\n"])
+  bytes = start.with_glyphs(described, texts, style.square)
   Export { bytes, report: copy report.bytes(), has_flags }
 }
 
-fn style_for(metrics: Metrics, size: GlyphSize) -> Style fails Mistakes {
+// Returns the described codes that have a glyph which isn't ours.
+fn taken_codes(start: Base, described: Set<Int>) -> Set<Int> {
+  var taken = Set<Int>()
+  for glyph in start.glyphs {
+    if described.has(glyph.code) and not glyph.is_ours() { taken.add(glyph.code) }
+  }
+
+  taken
+}
+
+// Another glyph for a standard code is the same character, but for a private one it needn't be.
+fn check_private_codes(input: Source, taken: Set<Int>) fails Mistakes {
+  messages: List<Text> = input.characters
+    .filter(character => taken.has(Int(character.code)) and is_private_use(Int(character.code)))
+    .map(character => {
+      "{input.place(character)}: {code_text(character.code)} is for private use, and the font has "
+        + "another glyph for it"
+    })
+
+  if not messages.is_empty() { fail Mistakes { messages } }
+}
+
+fn is_private_use(code: Int) -> Bool {
+  code is 0xe000..=0xf8ff | 0xf_0000..=0xf_fffd | 0x10_0000..=0x10_fffd
+}
+
+fn style_for(header: Header, size: GlyphSize) -> Style fails Mistakes {
+  metrics = header.metrics
   square = metrics.square(size) else fail Mistakes {
     messages: [
       "{size} px is too large for a font whose cell is {metrics.cell}, and whose ascent and "
@@ -43,5 +83,5 @@ fn style_for(metrics: Metrics, size: GlyphSize) -> Style fails Mistakes {
     ],
   }
 
-  Style { square, advance: metrics.cell, line_end: "\n" }
+  Style { square, advance: metrics.cell, line_end: header.line_end }
 }

@@ -5,8 +5,9 @@ import file_details
 import io
 import parallel
 import system { OpenFile }
+import ./base
 import ./bdf { Cell }
-import ./export { Request }
+import ./export { Export, Request }
 import ./font { Font }
 import ./glyph { GlyphSize }
 import ./listing { Listing }
@@ -37,6 +38,7 @@ data Build {
 
 data FontOptions {
   cell: Cell?,          // how far each glyph advances, if that's more than the size
+  into: cli.File?,      // add to this BDF font, in place of starting a new one
   allow_flagged: Bool,  // put flagged glyphs in too
   out: cli.File?,       // save the font in this file
 }
@@ -45,7 +47,10 @@ type Files = List<cli.File> where it.size > 0
 
 Options is cli.Cli { sizes as "-s --size", command as "COMMAND" }
 Build is cli.Cli { out as "-o --out FOLDER" }
-FontOptions is cli.Cli { cell as "--cell C", out as "-o --out FILE" }
+
+FontOptions is cli.Cli {
+  cell as "--cell C", into as "--into BASE", out as "-o --out FILE"
+}
 
 table Outcome | exit_code: u8 {
   clean       | 0
@@ -57,6 +62,8 @@ table Outcome | exit_code: u8 {
 data Failure { outcome: Outcome, messages: List<Text> }
 
 data Saved { built: Font, flagged: Int, listings: List<Listing> }
+
+fn refused(take message: Text) -> Failure { Failure { outcome: :bad_input, messages: [message] } }
 
 fn read_source(files: Files) -> Source fails Failure {
   source.parse(files.map(file => source.File(file.text(), io.read(file.path())))) catch e {
@@ -72,7 +79,7 @@ fn read_source(files: Files) -> Source fails Failure {
 fn refuse_inputs(files: Files, outputs: [Path]) {
   for file in files {
     if outputs.any(path => io.is_same_file(file.path(), path)) {
-      fail Failure { outcome: :bad_input, messages: ["the output would replace {file.text()}"] }
+      fail refused("the output would replace {file.text()}")
     }
   }
 }
@@ -277,9 +284,7 @@ fn add_to(pending: PendingFile, edit end: Int, bytes: [u8]) {
 
 fn show(written: Str, files: Files, sizes: [GlyphSize]) -> Outcome fails Failure {
   input = read_source(files)
-  described = source.of_one(input.parts, input.names, written) catch e {
-    fail Failure { outcome: :bad_input, messages: [e.message] }
-  }
+  described = source.of_one(input.parts, input.names, written) catch e { fail refused(e.message) }
 
   built = font.build(described, sizes)
   glyphs = List.filled_by(sizes.size, at => built.glyph(0, at))
@@ -298,17 +303,12 @@ fn show(written: Str, files: Files, sizes: [GlyphSize]) -> Outcome fails Failure
 }
 
 fn make_font(files: Files, sizes: [GlyphSize], options: FontOptions) -> Outcome fails Failure {
-  [size] = sizes
-    else fail Failure { outcome: :bad_input, messages: ["font takes exactly one --size"] }
-  request = Request { size, allows_flagged: options.allow_flagged }
-  input = read_source(files)
-  made = {
-    out = options.out?.path()
-    if out is some(path) { refuse_inputs(files, [path]) }
-    new = export.new_font(input, options.cell else size, request)
-    io.save_or_print(out, add => add(new.bytes))
-    new
-  } catch e {
+  [size] = sizes else fail refused("font takes exactly one --size")
+  if options.cell is not none and options.into is not none {
+    fail refused("--cell can't be used with --into, whose font has its own")
+  }
+
+  made = write_font(files, size, options) catch e {
     fail match e {
       Failure(failure) => failure
       Mistakes(mistakes) => Failure { outcome: :bad_input, messages: mistakes.messages }
@@ -318,6 +318,22 @@ fn make_font(files: Files, sizes: [GlyphSize], options: FontOptions) -> Outcome 
 
   if Stderr.write(made.report) is :failed(_) { return :lost_output }
   if made.has_flags { :flagged } else { :clean }
+}
+
+fn write_font(files: Files, size: GlyphSize, options: FontOptions) -> Export {
+  input = read_source(files)
+  request = Request { size, allows_flagged: options.allow_flagged }
+  out = options.out?.path()
+  if out is some(path) { refuse_inputs(files, [path]) }
+  made = if options.into is some(into) {
+    bytes = io.read(into.path()) catch e { fail refused("{e}") }
+    export.add_to(base.read(into.text(), bytes), input, request)
+  } else {
+    export.new_font(input, options.cell else size, request)
+  }
+
+  io.save_or_print(out, add => add(made.bytes))
+  made
 }
 
 fn run(options: Options) -> Outcome fails Failure {

@@ -9,7 +9,7 @@ import server/scenarios {
 import sim
 import unix
 import ./plain/model
-import ./samples { bdf_glyph }
+import ./samples { bdf_glyph, town_font, town_glyph }
 
 const parts = """
   part 二
@@ -541,5 +541,88 @@ test "whatever fails, a font is the old one or the new one" with scenarios {
   with_tool(() => {
     expect run_command("font parts chars -s 8 --out font.bdf").exit_code == 0
     check_all_or_nothing("font parts chars -s 9 --out font.bdf")
+  })
+}
+
+fn add_to_font(font: Str, characters: Str, options: Str = "-s 5") -> CommandResult {
+  write_file("base.bdf", font)
+  run_font(characters, "--into base.bdf {options}")
+}
+
+test "our old glyph goes, even if the new one is left out" with scenarios {
+  with_tool(() => {
+    (flagged, clean) = flagged_pair()
+    font = new_header(3, 3, 0, 2) + flagged + clean + "ENDFONT\n"
+    expect add_to_font(font, "char U+E000 工\nchar U+E001 匚", "-s 3") == CommandResult {
+      exit_code: 1,
+      stdout: new_header(3, 3, 0, 1) + clean + "ENDFONT\n",
+      stderr: lost_length,
+    }
+  })
+}
+
+test "adding replaces our described glyphs, keeps the rest, and skips what the font has"
+    with scenarios {
+  with_tool(() => {
+    kept: List<Text> = [
+      town_glyph("uni571F", 22303, "40 e0 e0"),
+      town_glyph("spare", -1, "A0 40 A0"),
+      town_glyph("rare-E005", 57349, "E0 00 E0"),
+    ]
+    font = town_font([town_glyph("rare-E000", 57344, "80 80 80")] + kept)
+    expect add_to_font(font, "char U+E000 匚\nchar 土 土\nchar 士 士", "-s 5 --out base.bdf")
+      == CommandResult { stderr: "U+571F is already in the font\n" }
+
+    added = [
+      bdf_glyph("rare-58EB", 22763, 6, "5 5 0 -1", "20 20 F8 20 70"),
+      bdf_glyph("rare-E000", 57344, 6, "5 5 0 -1", "F8 80 80 80 F8"),
+    ]
+    write_file("none.txt", "# Nothing is described.\n")
+    expect run_command("font none.txt --size 5 --into base.bdf")
+      == CommandResult { stdout: town_font(kept + added, "5 5 0 -1") }
+  })
+}
+
+test "a skipped character's flag doesn't count, and its square isn't held" with scenarios {
+  with_tool(() => {
+    font = town_font([town_glyph("uni5DE5", 0x5de5)])
+    expect add_to_font(font, "char 工 工", "-s 3 {each("", "--allow-flagged")}")
+      == CommandResult { stdout: font, stderr: "U+5DE5 is already in the font\n" }
+  })
+}
+
+test "another glyph for a private-use code is a mistake at the description" with scenarios {
+  with_tool(() => {
+    for code in [0xe000, 0xf8ff, 0xf_0000, 0xf_fffd, 0x10_0000, 0x10_fffd] {
+      name = "U+{code.hex(4).upper_ascii()}"
+      expect add_to_font(town_font([town_glyph("uni", code)]), "char A 土\nchar {name} 匚")
+        == refusal("chars.txt:17: {name} is for private use, and the font has another glyph for it")
+    }
+
+    for code in [0xd7ff, 0xf900, 0xe_ffff, 0xf_fffe, 0x10_fffe] {
+      expect add_to_font(town_font([town_glyph("uni", code)]), "char U+{code.hex(4)} 匚").exit_code
+        == 0
+    }
+
+    // None of these names is ours for U+E000.
+    for name in ["uniE000", "rare-E001", "rare-e000", "rare-0E000", "rare-E000 mine"] {
+      expect add_to_font(town_font([town_glyph(name, 0xe000)]), "char U+E000 匚").exit_code == 2
+    }
+  })
+}
+
+test "a font that can't be added to is refused, and stays as it was" with scenarios {
+  with_tool(() => {
+    town = town_font([town_glyph("A440", 42048, "00 E0 00")])
+    in_big5 = town.replace("\"iso10646\"", "\"Big5\"")
+    expect add_to_font(in_big5, "char U+E000 匚", "-s 5 --out base.bdf")
+      == refusal("base.bdf:10: CHARSET_REGISTRY has to be ISO10646")
+    expect read_file("base.bdf") == in_big5
+    expect add_to_font(town, "", "-s 7").exit_code == 2
+    expect add_to_font(town.replace("ASCENT 5", "ASCENT 1"), "") == refusal(
+      "5 px is too large for a font whose cell is 6, and whose ascent and descent come to 4"
+    )
+    expect add_to_font(town, "", "-s 5 --cell 6").exit_code == 2
+    expect run_font("", "-s 5 --into x") == refusal("\"x\": no such file or folder")
   })
 }

@@ -12,7 +12,12 @@ pub data Part { name: Text, strokes: List<Stroke>, room: Segment? = none }
 data Span { start: u32 = 0, end: u32 = 0 }
 
 // Its description is in the source's lists, as it's written and as terms.
-pub type Character { pub readonly code: Char, written: Span, terms: Span = Span {} }
+pub type Character {
+  pub readonly code: Char,
+  position: Position,
+  written: Span,
+  terms: Span = Span {},
+}
 
 pub type Source {
   pub readonly parts: List<Part>,
@@ -21,6 +26,7 @@ pub type Source {
   pub readonly characters: List<Character>,
   all_written: Text,
   terms: List<Term>,
+  file_names: List<Text>,
 }
 
 // Each begins with its file and line.
@@ -35,7 +41,6 @@ type Reader {
   part_positions: List<Position> = [],
   is_in_part: Bool = false,
   characters: List<Character> = [],
-  character_positions: List<Position> = [],
   all_written: Text = "",
   // The position of each character in its list. It's only filled in once a code is out of order.
   by_code: Map<Char, Size> = Map(),
@@ -75,7 +80,7 @@ pub fn parse(files: [File]) -> Source fails Mistakes {
     }
   }
 
-  Reader { parts, names, character_positions, all_written, characters: unsorted, .. } = take reader
+  Reader { parts, names, all_written, characters: unsorted, .. } = take reader
   var characters = unsorted, terms = List<Term>()
   bounds = List.filled_by(
     characters.size.ceil_div(characters_per_job) + 1,
@@ -88,7 +93,7 @@ pub fn parse(files: [File]) -> Source fails Mistakes {
   terms.reserve_exact(jobs.sum(job => job.terms.size))
   for number, job in jobs {
     for (at, problem) in job.problems {
-      messages.push("{character_positions[bounds[number] + at].text(files)}: {problem.message}")
+      messages.push("{characters[bounds[number] + at].position.text(files)}: {problem.message}")
     }
 
     for edit character in characters[bounds[number]..bounds[number + 1]] {
@@ -101,7 +106,14 @@ pub fn parse(files: [File]) -> Source fails Mistakes {
 
   if not messages.is_empty() { fail Mistakes { messages } }
   characters.sort_by_int(character => Int(character.code))
-  Source { parts, names, characters, all_written, terms }
+  Source {
+    parts,
+    names,
+    characters,
+    all_written,
+    terms,
+    file_names: files.map(file => copy file.name),
+  }
 }
 
 // A line ends where an editor shows it to: at LF, at CR LF or at a lone CR.
@@ -138,15 +150,28 @@ pub fn of_one(take parts: List<Part>, take names: Map<Text, Known>, written: Str
   description.parse(written, names, edit terms)
   only = Character {
     code: ' ',
+    position: Position { file: 0, line: 1 },
     written: Span { end: u32(written.size) },
     terms: Span { end: u32(terms.size) },
   }
 
-  Source { parts, names, characters: [only], all_written: written, terms }
+  Source {
+    parts,
+    names,
+    characters: [only],
+    all_written: written,
+    terms,
+    file_names: ["the command line"],
+  }
 }
 
 pub fn Source.written(self, character: Character) -> Str {
   @all_written[character.written.start..character.written.end]
+}
+
+// Returns the file and line that describe a character.
+pub fn Source.place(self, character: Character) -> Text {
+  "{@file_names[character.position.file]}:{character.position.line}"
 }
 
 pub fn Source.description(self, character: Character) -> [Term] {
@@ -253,14 +278,17 @@ fn Reader.add_character(edit self, words: [Str], position: Position, files: [Fil
 
   code = parse_code(name) else fail Problem { message: "{name} isn't a character or its code" }
   if @find_character(code) is some(at) {
-    first = @character_positions[at]
+    first = @characters[at].position
     fail Problem { message: "{code_text(code)} is already described at {first.text(files)}" }
   }
 
   start = u32(@all_written.size)
   @all_written.add(written)
-  @characters.push(Character { code, written: Span { start, end: u32(@all_written.size) } })
-  @character_positions.push(position)
+  @characters.push(Character {
+    code,
+    position,
+    written: Span { start, end: u32(@all_written.size) },
+  })
 }
 
 fn Reader.find_character(edit self, code: Char) -> Size? {

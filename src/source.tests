@@ -29,7 +29,15 @@ test "the examples are read the same, however each line ends" (_run: u32) {
   for line in text.lines() { mixed.add(line + sim.one_of(["\n", "\r\n", "\r"])) }
   expected = parse([File { name: "f", text }])
   found = parse([File { name: "f", text: mixed }]) catch e { panic("{e.messages}") }
-  expect found == expected
+  expect without_lines(found) == without_lines(expected)
+
+  // A CR and then an empty line's LF are one line end, so the lines are counted in the mixed text.
+  expect found == parse([File { name: "f", text: mixed.replace("\r\n", "\n").replace("\r", "\n") }])
+}
+
+fn without_lines(take source: Source) -> Source {
+  for edit character in source.characters { character.position.line = 0 }
+  source
 }
 
 test "every line with a mistake is reported" {
