@@ -52,9 +52,26 @@ pub fn Entry.is_ours(self) -> Bool {
 fn Entry.is_replaced(self, described: Set<Int>) -> Bool { described.has(@code) and @is_ours() }
 
 // Returns the font without our old glyphs for the described codes, and with the added ones last.
+// Those are in order of code. If they're just the ones that would go, nothing moves.
 pub fn Base.with_glyphs(self, described: Set<Int>, added: [List<u8>], square: Square) -> List<u8> {
   count = @glyphs.count(glyph => not glyph.is_replaced(described)) + added.size
   var bytes = @new_head(count, if added.is_empty() { none } else { square })
+  if @has_already(described, added) {
+    @add_body(Set(), [], edit bytes)
+  } else {
+    @add_body(described, added, edit bytes)
+  }
+
+  bytes
+}
+
+fn Base.has_already(self, described: Set<Int>, added: [List<u8>]) -> Bool {
+  old_glyphs = @glyphs.filter(glyph => glyph.is_replaced(described)).sorted_by(glyph => glyph.code)
+  old_glyphs.size == added.size and every at, glyph in old_glyphs { glyph.text == added[at] }
+}
+
+// Adds all that follows the head.
+fn Base.add_body(self, described: Set<Int>, added: [List<u8>], edit bytes: List<u8>) {
   for glyph in @glyphs {
     bytes.extend(glyph.gap)
     if not glyph.is_replaced(described) { bytes.extend(glyph.text) }
@@ -63,7 +80,6 @@ pub fn Base.with_glyphs(self, described: Set<Int>, added: [List<u8>], square: Sq
   bytes.extend(@gap)
   for text in added { bytes.extend(text) }
   bytes.extend(@tail)
-  bytes
 }
 
 // Corrects CHARS, and grows FONTBOUNDINGBOX to hold the square.

@@ -626,3 +626,25 @@ test "a font that can't be added to is refused, and stays as it was" with scenar
     expect run_font("", "-s 5 --into x") == refusal("\"x\": no such file or folder")
   })
 }
+
+test "adding the same characters again changes no byte, even after others" with scenarios {
+  with_tool(() => {
+    options = "-s 3 --allow-flagged --into base.bdf --out base.bdf"
+    write_file("base.bdf", town_font([town_glyph("uni571F", 22303)]))
+    expect run_font("char U+E000 工\nchar U+E002 匚", options).exit_code == 1
+    expect run_font("char U+E001 匚", options).exit_code == 0
+    before = read_file("base.bdf")
+    for again in ["char U+E000 工", "char U+E000 工\nchar U+E001 匚\nchar U+E002 匚"] {
+      expect run_font(again, options) == CommandResult { exit_code: 1, stderr: lost_length }
+      expect read_file("base.bdf") == before
+    }
+
+    // Once one of them has changed, they're all added afresh.
+    expect run_font("char U+E000 匚\nchar U+E002 匚", options).exit_code == 0
+    expect read_file("base.bdf")
+        ?.lines()
+        .filter_map(line => line.strip_prefix("STARTCHAR "))
+        .join(" ")
+      == "uni571F rare-E001 rare-E000 rare-E002"
+  })
+}
