@@ -327,6 +327,10 @@ fn write_font(files: Files, size: GlyphSize, options: FontOptions) -> Export {
   if out is some(path) { refuse_inputs(files, [path]) }
   made = if options.into is some(into) {
     bytes = io.read(into.path()) catch e { fail refused("{e}") }
+    if out is some(path) and is_in_place(into.path(), path) {
+      return update_font(path, into.text(), input, request)
+    }
+
     export.add_to(base.read(into.text(), bytes), input, request)
   } else {
     export.new_font(input, options.cell else size, request)
@@ -334,6 +338,28 @@ fn write_font(files: Files, size: GlyphSize, options: FontOptions) -> Export {
 
   io.save_or_print(out, add => add(made.bytes))
   made
+}
+
+// One file looks like two if another command replaces it just as they're compared.
+fn is_in_place(into: Path, out: Path) -> Bool {
+  loop {
+    before = io.stat(into)
+    if io.is_same_file(into, out) { return true }
+    if io.stat(into) == before { return false }
+  }
+}
+
+// Reads the font again in its turn, so that what others add to it meanwhile isn't lost.
+fn update_font(path: Path, name: Str, input: Source, request: Request) -> Export {
+  var made: Export? = none
+  io.update(path, contents => {
+    bytes = contents else fail io.error(path, :missing)
+    added = export.add_to(base.read(name, bytes), input, request)
+    made = added
+    added.bytes
+  })
+
+  made else panic("an update that succeeds has made a font")
 }
 
 fn run(options: Options) -> Outcome fails Failure {

@@ -648,3 +648,33 @@ test "adding the same characters again changes no byte, even after others" with 
       == "uni571F rare-E001 rare-E000 rare-E002"
   })
 }
+
+const add_in_place_command = "font parts chars -s 6 --allow-flagged --into base.bdf --out base.bdf"
+
+fn with_town_font(scene: fn()) {
+  with_tool(() => {
+    write_file("base.bdf", town_font([town_glyph("rare-4E8C", 0x4e8c), town_glyph("A", 65)]))
+    scene()
+  })
+}
+
+test "whatever fails, my font is the old one or the new one" with scenarios {
+  with_town_font(() => check_all_or_nothing(add_in_place_command))
+}
+
+test "two commands that add to one font at once keep each other's characters" with scenarios {
+  with_town_font(() => {
+    write_file("more", "char 十 十")
+    check_concurrent(add_in_place_command, "font parts more -s 6 --into base.bdf --out ./base.bdf")
+  })
+}
+
+test "adding in place keeps the font's permissions, and a link to it" (mode: Mode) with scenarios {
+  with_town_font(() => {
+    chmod("base.bdf", mode | 0o600)
+    main_host().run_function(() => file_details.make_symlink("base.bdf", "link.bdf"))
+    printed = run_font("char 土 土", "-s 5 --into base.bdf")
+    expect run_font("char 土 土", "-s 5 --into base.bdf --out link.bdf") == CommandResult {}
+    expect read_file("base.bdf") == printed.stdout and details("base.bdf").mode == mode | 0o600
+  })
+}
