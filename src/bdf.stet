@@ -23,6 +23,15 @@ pub fn Metrics.height(self) -> Int { Int(@ascent) + @descent }
 
 // Centers a glyph. Returns none if it doesn't fit.
 pub fn Metrics.square(self, size: GlyphSize) -> Square? {
+  claim (result is none) == (size > @cell or size > Int(@ascent) + @descent)
+  claim if result is some(square) {
+    (right, above) = (@cell - square.left - size, @ascent - square.bottom - size)
+    below = square.bottom + @descent
+    square.size == size
+      and 0 <= square.left <= right <= square.left + 1
+      and 0 <= above <= below <= above + 1
+  }
+
   if size > @cell or size > @height() { return none }
   Square { size, left: (@cell - size) / 2, bottom: (@height() - size).ceil_div(2) - @descent }
 }
@@ -50,14 +59,39 @@ pub fn empty_font(cell: Cell) -> Text {
 }
 
 pub fn glyph_name(code: Int, is_flagged: Bool) -> Text {
+  claim if is_flagged { result.ends_with("-flagged") }
+
   "rare-{code.hex(4).upper_ascii()}{if is_flagged { "-flagged" } else { "" }}"
+}
+
+// Two hex digits for each byte, and a line end after each row.
+pub spec fn rows_in_hex(rows: [u8], style: Style) -> [u8] {
+  opaque
+
+  last = rows.last() else return []
+  rows_in_hex(rows[..rows.size - 1], style)
+    + [hex_digit(last / 16), hex_digit(last % 16)]
+    + if rows.size % ((style.square.size + 7) / 8) == 0 { style.line_end.bytes } else { [] }
+}
+
+spec fn hex_digit(value: u8) -> u8 {
+  if value < 10 { '0' + value } else { 'A' + (value - 10) % 6 }
 }
 
 // The rows are packed as they are in glyphs.bin, which is also BDF's order.
 pub fn glyph_text(code: Int, is_flagged: Bool, rows: [u8], style: Style) -> List<u8> {
+  claim result
+    == opening(glyph_name(code, is_flagged), code, style).bytes
+      + rows_in_hex(rows, style)
+      + "ENDCHAR".bytes
+      + style.line_end.bytes
+
   var text = opening(glyph_name(code, is_flagged), code, style).into_bytes()
+  spec start = text
   row_size = style.square.size.ceil_div(8)
   for at, byte in rows {
+    invariant text == start + rows_in_hex(rows[..at], style)
+
     text.extend([hex_digits[byte / 16], hex_digits[byte % 16]])
     if (at + 1) % row_size == 0 { text.extend(style.line_end) }
   }
@@ -68,7 +102,7 @@ pub fn glyph_text(code: Int, is_flagged: Bool, rows: [u8], style: Style) -> List
 }
 
 // A glyph's lines, up to its rows.
-fn opening(name: Str, code: Int, style: Style) -> Text {
+pub fn opening(name: Str, code: Int, style: Style) -> Text {
   Square { size, left, bottom } = style.square
   """
     STARTCHAR {name}

@@ -2,7 +2,7 @@
 import ./base { Base, Header }
 import ./bdf { Cell, Style }
 import ./font { Font }
-import ./glyph { GlyphSize }
+import ./glyph { GlyphSize, is_clean }
 import ./listing { Listing }
 import ./output { Output }
 import ./pack
@@ -18,34 +18,63 @@ pub fn new_font(input: Source, cell: Cell, request: Request) -> Export fails Mis
 }
 
 pub fn add_to(start: Base, input: Source, request: Request) -> Export fails Mistakes {
+  // Every glyph that's added is a new_glyph of this input, as it was asked for.
+  claim before Base.with_glyphs(_, _, added, _) {
+    any font.build(from, sizes, _) returned built {
+      identical(from, input) and sizes == [request.size] and every text in added {
+        any character in 0..built.codes.size {
+          new_glyph(built, character, request.allows_flagged, style_for(start.header, request.size))
+            == text
+        }
+      }
+    }
+  }
+
   style = style_for(start.header, request.size)
   described = Set.of(input.characters.map(character => Int(character.code)))
   taken = taken_codes(start, described)
   check_private_codes(input, taken)
 
   built = font.build(input, [request.size])
-  var texts = List<List<u8>>(), report = Output(), flags = Listing(0), has_flags = false
+  var wanted = List<Int>(), report = Output(), flags = Listing(0), has_flags = false
   for character, code in built.codes {
     if taken.has(Int(code)) {
       report.add("{code_text(code)} is already in the font\n")
       continue
     }
 
-    record = pack.record(built, character, 0)
-    is_flagged = record[0] == 1
-    if is_flagged {
-      flags.add(character, request.size, built.glyph(character, 0).flags)
+    wanted.push(character)
+    glyph = built.glyph(character, 0)
+    if glyph.is_flagged() {
+      flags.add(character, request.size, glyph.flags)
       has_flags = true
-    }
-
-    if request.allows_flagged or not is_flagged {
-      texts.push(bdf.glyph_text(Int(code), is_flagged, record[1..], style))
     }
   }
 
   flags.add_lines(built, listing.names(built), edit report)
-  bytes = start.with_glyphs(described, texts, style.square)
+  added = wanted.filter_map(character => new_glyph(built, character, request.allows_flagged, style))
+  bytes = start.with_glyphs(described, added, style.square)
   Export { bytes, report: copy report.bytes(), has_flags }
+}
+
+// Returns a character's glyph, unless it's left out for its flag.
+fn new_glyph(built: Font, character: Int, allows_flagged: Bool, style: Style) -> List<u8>? {
+  // Rule 11 of NOTES.md. The rows are those that glyphs.bin would have.
+  spec is_flagged = not is_clean(built.placed(character, 0))
+  claim (result is none) == (is_flagged and not allows_flagged)
+  claim if result is some(text) {
+    code = Int(built.codes[character])
+    text
+      == bdf.opening(bdf.glyph_name(code, is_flagged), code, style).bytes
+        + bdf.rows_in_hex(pack.record_of(built, character, 0)[1..], style)
+        + "ENDCHAR".bytes
+        + style.line_end.bytes
+  }
+
+  record = pack.record(built, character, 0)
+  has_flag = record[0] != 0
+  if has_flag and not allows_flagged { return none }
+  bdf.glyph_text(Int(built.codes[character]), has_flag, record[1..], style)
 }
 
 // Returns the described codes that have a glyph which isn't ours.

@@ -320,6 +320,8 @@ pub fn Font.draw(
 }
 
 pub fn Font.glyph(self, character: Int, size_at: Int) -> Glyph {
+  claim 0 <= size_at < @sizes.size and result.shows(@placed(character, size_at), @sizes[size_at])
+
   batch_at = @batches.partition_point(each => each.first <= character) - 1
   var drawn = Glyph()
   @draw(batch_at, character - @batches[batch_at].first, size_at, edit drawn, is_marking: true)

@@ -56,7 +56,7 @@ spec fn records(font: Font, size_at: Int, first: Int, end: Int) -> [u8] {
 }
 
 // A glyph's flag, and then its rows.
-spec fn record_of(font: Font, character: Int, size_at: Int) -> [u8] {
+pub spec fn record_of(font: Font, character: Int, size_at: Int) -> [u8] {
   opaque
 
   size = font.sizes.get(size_at) else return []
@@ -148,8 +148,13 @@ fn piece(font: Font, section: Section) -> Piece {
 
 // Returns one glyph as the file has it.
 pub fn record(font: Font, character: Int, size_at: Int) -> List<u8> {
+  claim result == record_of(font, character, size_at)
+  claim result.size > 0 and (result[0] == 0) == is_clean(font.placed(character, size_at))
+
+  glyph = font.glyph(character, size_at)
   var out = Output.with_room(1 + max_bytes)
-  add_record(font.glyph(character, size_at), edit out)
+  add_record(glyph, edit out)
+  proof is_record(out.bytes(), glyph, font, character, size_at)
   copy out.bytes()
 }
 
