@@ -1,11 +1,13 @@
 // The BDF font that characters are added to. It's read as bytes, since it needn't be UTF-8, and is
 // kept in pieces, so that all that stays can be written back as it was.
+part proofs/base
+
 import ./bdf { Metrics, Square, glyph_name }
 import ./source { Mistakes }
 
 // `text` runs from its STARTCHAR line through its ENDCHAR line, and `gap` is the comments and blank
 // lines before that. The code is -1 if it has none.
-pub data Entry { gap: [u8], text: [u8], name: [u8], code: Int }
+pub data Entry { gap: [u8], text: [u8], code: Int, is_ours: Bool }
 
 // The font is its head, its glyphs, the gap after them and its tail, which begins with ENDFONT.
 pub type Base {
@@ -45,15 +47,20 @@ const line_ends = ascii_set("\r\n")
 const spaces = ascii_set(" \t")
 const hex_digits = ascii_set("0123456789ABCDEFabcdef")
 
-pub fn Entry.is_ours(self) -> Bool {
-  @name == glyph_name(@code, false).bytes or @name == glyph_name(@code, true).bytes
-}
-
-fn Entry.is_replaced(self, described: Set<Int>) -> Bool { described.has(@code) and @is_ours() }
+fn Entry.is_replaced(self, described: Set<Int>) -> Bool { described.has(@code) and @is_ours }
 
 // Returns the font without our old glyphs for the described codes, and with the added ones last.
 // Those are in order of code. If they're just the ones that would go, nothing moves.
 pub fn Base.with_glyphs(self, described: Set<Int>, added: [List<u8>], square: Square) -> List<u8> {
+  claim result.ends_with(
+    if @has_already(described, added) { @body() } else { @new_body(described, added) }
+  )
+
+  // Rule 12 of NOTES.md.
+  claim every glyph in @glyphs {
+    if not glyph.is_ours { holds(result, glyph.text) }
+  }
+
   count = @glyphs.count(glyph => not glyph.is_replaced(described)) + added.size
   var bytes = @new_head(count, if added.is_empty() { none } else { square })
   if @has_already(described, added) {
@@ -72,7 +79,14 @@ fn Base.has_already(self, described: Set<Int>, added: [List<u8>]) -> Bool {
 
 // Adds all that follows the head.
 fn Base.add_body(self, described: Set<Int>, added: [List<u8>], edit bytes: List<u8>) {
-  for glyph in @glyphs {
+  claim bytes == old bytes + @new_body(described, added)
+  claim every at, glyph in @glyphs { glyph.is_ours or holds(bytes, glyph.text) } by {
+    other_glyph_stays(bytes, (old bytes).size, @glyphs, described, at)
+  }
+
+  for at, glyph in @glyphs {
+    invariant bytes == old bytes + kept(@glyphs[..at], described)
+
     bytes.extend(glyph.gap)
     if not glyph.is_replaced(described) { bytes.extend(glyph.text) }
   }
@@ -107,22 +121,26 @@ fn Bounds.grown(self, square: Square) -> List<(Number, Int)> {
 
 // The name is for its mistakes.
 pub fn read(name: Str, bytes: [u8]) -> Base fails Mistakes {
+  claim if succeeds { result.head + result.body() == bytes }
+
   var reader = Reader { name, bytes }
   header = reader.read_header()
   (head_end, count_line) = (reader.next, reader.line)
   var glyphs = List<Entry>(), done = head_end
   loop {
+    invariant head_end <= done <= bytes.size and bytes[..head_end] + whole(glyphs) == bytes[..done]
+
     keyword = reader.next_line()
     if keyword == "ENDFONT" { break }
     if keyword != "STARTCHAR" { fail reader.mistake("expected STARTCHAR or ENDFONT") }
 
-    (start, written_name) = (reader.start, reader.rest())
+    (start, written) = (reader.start, reader.rest())
     code = reader.read_glyph()
     glyphs.push(Entry {
       gap: bytes[done..start],
       text: bytes[start..reader.next],
-      name: written_name,
       code,
+      is_ours: is_our_name(written, code),
     })
 
     done = reader.next
@@ -142,6 +160,10 @@ pub fn read(name: Str, bytes: [u8]) -> Base fails Mistakes {
     tail: bytes[reader.start..],
     header,
   }
+}
+
+fn is_our_name(name: [u8], code: Int) -> Bool {
+  code >= 0 and (name == glyph_name(code, false).bytes or name == glyph_name(code, true).bytes)
 }
 
 fn Reader.read_header(edit self) -> Header fails Mistakes {

@@ -13,9 +13,20 @@ test "a font is read the same, however its lines end" {
   font = read("f", text)
   expect font.header.metrics == Metrics { cell: 6, ascent: 5, descent: 3 }
   expect font.header.line_end == line_end
-  expect font.glyphs.map(glyph => "{glyph.name.utf8_lossy()} {glyph.code}")
-    == ["uni571F 22303", "spare one -1"]
+  expect font.glyphs.map(glyph => glyph.code) == [22303, -1]
   expect font.glyphs[1].text == town_glyph("spare one", -1).replace("\n", line_end).bytes
+}
+
+test "a glyph is ours only if it has one of the two names for its own code" {
+  (name, code, is_ours) = each(
+    ("rare-E000", 0xe000, true),
+    (" rare-E000-flagged ", 0xe000, true),
+    ("rare-E000", 0xe001, false),
+    ("rare-E000", -1, false),
+    ("rare--001", -1, false),
+    ("rare-E000 mine", 0xe000, false),
+  )
+  expect read("f", town_font([town_glyph(name, code)])).glyphs[0].is_ours == is_ours
 }
 
 test "comments, blank lines, spaces and other keywords are passed over" {

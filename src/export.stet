@@ -81,7 +81,7 @@ fn new_glyph(built: Font, character: Int, allows_flagged: Bool, style: Style) ->
 fn taken_codes(start: Base, described: Set<Int>) -> Set<Int> {
   var taken = Set<Int>()
   for glyph in start.glyphs {
-    if described.has(glyph.code) and not glyph.is_ours() { taken.add(glyph.code) }
+    if described.has(glyph.code) and not glyph.is_ours { taken.add(glyph.code) }
   }
 
   taken

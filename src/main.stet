@@ -321,6 +321,12 @@ fn make_font(files: Files, sizes: [GlyphSize], options: FontOptions) -> Outcome 
 }
 
 fn write_font(files: Files, size: GlyphSize, options: FontOptions) -> Export {
+  // These two replace a file whole or not at all.
+  claim never uses files except [files.read, io.save_or_print, io.update]
+
+  // Nothing is written, or printed, until the whole font has been made without a mistake.
+  claim before io.save_or_print(_, _) { export.add_to returned _ }
+
   input = read_source(files)
   request = Request { size, allows_flagged: options.allow_flagged }
   out = options.out?.path()
