@@ -9,6 +9,7 @@ finds no way to do that, it flags the size and says why.
     stet build -o rarechars
     ./rarechars build examples/parts.txt examples/characters.txt --out tmp/font
     ./rarechars show ⿰氵井 examples/parts.txt --size 12 --size 16
+    ./rarechars font examples/parts.txt examples/characters.txt --size 15 --cell 16 --out rare.bdf
 
 `build` writes glyphs.bin and proof.html in the folder, and lists the flagged glyphs:
 
@@ -24,6 +25,37 @@ The exit code is 0 if nothing is flagged, 1 if something is (the files are still
 mistake in the input (nothing is written), and 3 if the files couldn't be saved or standard output
 couldn't be written. The list of flags is printed last, so both files are saved even if it's lost. A
 reader that closes the pipe early, as `head` does, ends the command quietly.
+
+## Fonts
+    rarechars font FILES --size N [--cell C | --into BASE] [--allow-flagged] [--out FILE]
+
+`font` prints a BDF font, or saves it as FILE, with the bitmaps and flags that `build` gives at that
+size. This adds the examples to your own 16-pixel font, with a blank between neighbors:
+
+    ./rarechars font examples/parts.txt examples/characters.txt --size 15 --into my.bdf --out my.bdf
+
+Glyphs are named by their codes, as in `rare-E000`. A flagged one is left out, or with
+`--allow-flagged` goes in as `rare-E000-flagged`. Either way it's listed on standard error.
+
+Each glyph advances by the font's cell. It's centered across that, and between the ascent and the
+descent, with an odd column on its right and an odd row below it. A size that doesn't fit is refused.
+A new font's cell is C, from N to 255, or else N. Its descent is an eighth of that, rounded down.
+
+With `--into`, the cell is BASE's PIXEL_SIZE. BASE also needs FONT_ASCENT, FONT_DESCENT and a
+CHARSET_REGISTRY of ISO10646, and is refused with a line if it's damaged.
+- A glyph that has either name above for its own code is *ours*. If you describe that code, the old
+  glyph goes, even if the new one is left out.
+- Every other glyph stays. If you describe its code, your character is skipped and listed: "U+571F
+  is already in the font". For a private-use code that's a mistake, since records would show the
+  wrong character.
+- New glyphs go just before ENDFONT, in order of code, and their lines end as BASE's first does.
+  CHARS is corrected and FONTBOUNDINGBOX grows to hold them. Every other byte is kept, and adding
+  the same characters again changes none.
+
+FILE may be BASE, but not one of FILES. It's replaced whole or not at all, and keeps its permissions.
+The exit code is 1 if a glyph was listed as flagged, 2 for a mistake or a refusal (no font is
+written), 3 if the font or the list couldn't be written, and otherwise 0. Adding 60,000 characters
+to a 16-pixel font of 60,000 takes about half a second.
 
 ## Input
 Files are UTF-8 text, and can be given in any order. A line ends with LF, CR LF or CR, and `#`
@@ -113,8 +145,14 @@ Proved of the code that runs, for a build that doesn't crash:
 - `build` changes no file until its input has been parsed, and removes none until every glyph has
   been drawn. Saving the glyphs only succeeds after a removal, which is of the old sheet. The new
   sheet is saved only after the glyphs, from the same font.
-- Neither `build` nor `show` ends as usual until a flush of standard output has succeeded. That a
-  flush reports every lost write, and the exit code that follows, are only tested.
+- **Each glyph that `font` adds** has, in hex, just the rows that glyphs.bin would have. A flagged
+  one is only added when that's allowed, and then its name ends in `-flagged`. Its square is centered
+  as described above, and a size fits unless it's above the cell or the height.
+- **Adding to a font** keeps every byte after its CHARS line, in order, except the glyphs that were
+  read as ours and are described. Finding where each glyph begins and ends, and whether it's ours, is
+  only tested. `font` writes only by the library's two calls that replace a file whole.
+- No command ends as usual until a flush of standard output has succeeded. That a flush reports
+  every lost write, and the exit code that follows, are only tested.
 
 Checked as it runs, and the build crashes if one fails:
 - The search keeps a part's points in order and inside its box, and the layout keeps that box inside
@@ -139,7 +177,13 @@ Only tested:
   of other glyphs. test/stop.py kills a large build before it begins saving.
 - That a rebuild keeps the mode, owner and group of both files, and that a new sheet gives others no
   more access than the old glyphs do.
-- That the command writes the same bytes as src/plain/, a slow, plain version of the whole build that
+- The rest of `font`: the header, the wording of a glyph's other lines, which fonts are refused,
+  which characters are skipped, and that all the others are added. So is that the font which was made
+  is the one that's written, and that adding the same characters again changes no byte. Generated
+  fonts are compared with the rules above, and their bitmaps with src/plain/.
+- That a font keeps its permissions and survives crashes, disk failures and two commands at once.
+  test/font.py adds 60,000 characters to a font of 60,000, and kills that at several moments.
+- That `build` writes the same bytes as src/plain/, a slow, plain version of the whole build that
   only the tests run. They're compared on the examples and on generated input, and test/rebuild.py
   checks the digests of a build of 60,000 characters. The two share src/component.stet and
   src/geometry.stet, but each finds long and short pairs in its own way.
