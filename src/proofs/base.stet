@@ -27,10 +27,7 @@ proof fn other_glyph_stays(bytes: [u8], start: Int, glyphs: [Entry], described: 
   claim glyphs[at].is_ours or holds(bytes, glyphs[at].text)
 
   (glyph, before) = (glyphs[at], kept(glyphs[..at], described))
-  prove glyphs == glyphs[..at] + [glyph] + glyphs[at + 1..]
   if not glyph.is_ours {
-    prove kept(glyphs, described)
-      == before + glyph.gap + glyph.text + kept(glyphs[at + 1..], described)
     prove appears_at(bytes, glyph.text, start + before.size + glyph.gap.size)
   }
 }
