@@ -19,7 +19,8 @@
 10. A finished rebuild keeps the permissions of the files that it replaces.
 11. A font shows exactly the pixels that were checked, and takes a flagged glyph only when I ask,
     with the flag in its name.
-12. Adding to my font never changes or loses a glyph that isn't ours, even if it fails or is stopped.
+12. Adding to my font never changes or loses a glyph that isn't ours, even if it fails or is
+    stopped.
 13. Adding the same characters again changes no byte.
 
 ## Other rules
@@ -52,8 +53,8 @@
 - A description names parts, never other described characters.
 - Until the glyphs are drawn and saving begins, a build that fails or is stopped leaves both files
   as they were. Later it may leave no proof sheet, but never one of other glyphs.
-- A file that isn't there is made with the usual permissions. But a new sheet beside old glyphs gives
-  others no more access than they do: it takes their group and access list, or else is private.
+- A file that isn't there is made with the usual permissions. But a new sheet beside old glyphs
+  gives others no more access than they do: it takes their group and access list, or is private.
 - A read-only glyphs.bin is refused, but a read-only proof.html is replaced. A link named proof.html
   is replaced by a file whose mode gives others no more than the one that it led to.
 - `font` has no default size. The same size given twice counts as one, as it does in `build`.

@@ -38,8 +38,9 @@ Glyphs are named by their codes, as in `rare-E000`. A flagged one is left out, o
 `--allow-flagged` goes in as `rare-E000-flagged`. Either way it's listed on standard error.
 
 Each glyph advances by the font's cell. It's centered across that, and between the ascent and the
-descent, with an odd column on its right and an odd row below it. A size that doesn't fit is refused.
-A new font's cell is C, from N to 255, or else N. Its descent is an eighth of that, rounded down.
+descent, with an odd column on its right and an odd row below it. A size that doesn't fit is
+refused. A new font's cell is C, from N to 255, or else N. Its descent is an eighth of that, rounded
+down.
 
 With `--into`, the cell is BASE's PIXEL_SIZE. BASE also needs FONT_ASCENT, FONT_DESCENT and a
 CHARSET_REGISTRY of ISO10646, and is refused with a line if it's damaged.
@@ -52,10 +53,10 @@ CHARSET_REGISTRY of ISO10646, and is refused with a line if it's damaged.
   CHARS is corrected and FONTBOUNDINGBOX grows to hold them. Every other byte is kept, and adding
   the same characters again changes none.
 
-FILE may be BASE, but not one of FILES. It's replaced whole or not at all, and keeps its permissions.
-The exit code is 1 if a glyph was listed as flagged, 2 for a mistake or a refusal (no font is
-written), 3 if the font or the list couldn't be written, and otherwise 0. Adding 60,000 characters
-to a 16-pixel font of 60,000 takes about half a second.
+FILE may be BASE, but not one of FILES. It's replaced whole or not at all, and keeps its
+permissions. The exit code is 1 if a glyph was listed as flagged, 2 for a mistake or a refusal (no
+font is written), 3 if the font or the list couldn't be written, and otherwise 0. Adding 60,000
+characters to a 16-pixel font of 60,000 takes about half a second.
 
 ## Input
 Files are UTF-8 text, and can be given in any order. A line ends with LF, CR LF or CR, and `#`
@@ -146,11 +147,11 @@ Proved of the code that runs, for a build that doesn't crash:
   been drawn. Saving the glyphs only succeeds after a removal, which is of the old sheet. The new
   sheet is saved only after the glyphs, from the same font.
 - **Each glyph that `font` adds** has, in hex, just the rows that glyphs.bin would have. A flagged
-  one is only added when that's allowed, and then its name ends in `-flagged`. Its square is centered
-  as described above, and a size fits unless it's above the cell or the height.
+  one is only added when that's allowed, and then its name ends in `-flagged`. The place that's
+  worked out for it is centered, and there is one unless the size is above the cell or the height.
 - **Adding to a font** keeps every byte after its CHARS line, in order, except the glyphs that were
-  read as ours and are described. Finding where each glyph begins and ends, and whether it's ours, is
-  only tested. `font` writes only by the library's two calls that replace a file whole.
+  read as ours and are described. Finding where each glyph begins and ends, and whether it's ours,
+  is only tested. `font` writes only by the library's two calls that replace a file whole.
 - No command ends as usual until a flush of standard output has succeeded. That a flush reports
   every lost write, and the exit code that follows, are only tested.
 
@@ -178,9 +179,9 @@ Only tested:
 - That a rebuild keeps the mode, owner and group of both files, and that a new sheet gives others no
   more access than the old glyphs do.
 - The rest of `font`: the header, the wording of a glyph's other lines, which fonts are refused,
-  which characters are skipped, and that all the others are added. So is that the font which was made
-  is the one that's written, and that adding the same characters again changes no byte. Generated
-  fonts are compared with the rules above, and their bitmaps with src/plain/.
+  which characters are skipped, and that all the others are added. So is that the font which was
+  made is the one that's written, and that adding the same characters again changes no byte.
+  Generated fonts are compared with the rules above, and their bitmaps with src/plain/.
 - That a font keeps its permissions and survives crashes, disk failures and two commands at once.
   test/font.py adds 60,000 characters to a font of 60,000, and kills that at several moments.
 - That `build` writes the same bytes as src/plain/, a slow, plain version of the whole build that

@@ -30,6 +30,13 @@ pub fn add_to(start: Base, input: Source, request: Request) -> Export fails Mist
     }
   }
 
+  // Only the codes that are described can lose their old glyphs.
+  claim before Base.with_glyphs(_, codes, _, _) {
+    every code in codes {
+      any character in input.characters { Int(character.code) == code }
+    }
+  }
+
   style = style_for(start.header, request.size)
   described = Set.of(input.characters.map(character => Int(character.code)))
   taken = taken_codes(start, described)

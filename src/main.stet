@@ -303,6 +303,9 @@ fn show(written: Str, files: Files, sizes: [GlyphSize]) -> Outcome fails Failure
 }
 
 fn make_font(files: Files, sizes: [GlyphSize], options: FontOptions) -> Outcome fails Failure {
+  // These two replace a file whole or not at all.
+  claim never uses files except [files.read, io.save_or_print, io.update]
+
   [size] = sizes else fail refused("font takes exactly one --size")
   if options.cell is not none and options.into is not none {
     fail refused("--cell can't be used with --into, whose font has its own")
@@ -321,9 +324,6 @@ fn make_font(files: Files, sizes: [GlyphSize], options: FontOptions) -> Outcome 
 }
 
 fn write_font(files: Files, size: GlyphSize, options: FontOptions) -> Export {
-  // These two replace a file whole or not at all.
-  claim never uses files except [files.read, io.save_or_print, io.update]
-
   // Nothing is written, or printed, until the whole font has been made without a mistake.
   claim before io.save_or_print(_, _) { export.add_to returned _ }
 
