@@ -1,10 +1,10 @@
 # Notes
 
 ## Open questions
-- **Should a glyph that hasn't changed move to the end of my font?** The ticket says that the old
-  glyph goes and the new one is added before ENDFONT, but also that adding the same characters again
-  changes no byte. Those clash if I add one file, then another, and then the first again. Rule 13
-  wins: if the glyphs to add are exactly the ones that would go, they all stay where they are.
+- **Should bold strokes get more room?** Bold thickens the glyph as it's drawn now, so it can fill a
+  gap of one pixel, or hide a stroke, an end or a difference in length. The ticket doesn't lift
+  rules 1 to 4 and 8, so such a glyph has the ticket's pixels and is flagged, and `font` leaves it
+  out unless I allow it. Moving strokes apart would save some, but would break rule 14.
 
 ## Rules that must always hold
 1. Strokes that I drew apart have a blank pixel between them, or the size is flagged.
@@ -22,9 +22,18 @@
 12. Adding to my font never changes or loses a glyph that isn't ours, even if it fails or is
     stopped.
 13. Adding the same characters again changes no byte.
+14. Bold only adds ink. Every pixel of the plain glyph is still there, and none falls outside the
+    square.
+15. A glyph that's flagged without `--bold` is still flagged with it.
+16. Without `--bold`, every answer and every file is as it was before there was such an option.
 
 ## Other rules
-- Strokes are one pixel thick at every size. Pixels that meet at a corner count as touching.
+- Strokes are one pixel thick at every size, unless they're bold. Pixels that meet at a corner count
+  as touching.
+- A bold glyph is judged by its bold strokes. A part is reported by their worst fault, or if they
+  have none, as it is without `--bold`. The lines in red are bold too.
+- A bold end sticks out if either of its two pixels does. A slant that lies in the square's last two
+  columns turns upright in bold, so its part "has too little room to keep its shape".
 - All separate strokes stay apart, parallel or not, since closing any gap can turn 己 into 巳.
 - Two separate lines count as parallel if they're within 14 degrees, and overlap along an axis. One
   blank pixel anywhere between them is enough.
@@ -62,6 +71,7 @@
   exits with 3. A skipped character's flag isn't listed, and doesn't count for the exit code.
 - A glyph is ours only by its exact name, with the code in capitals and at least four digits. All
   from its STARTCHAR to its ENDCHAR goes with it, even a comment. Comments between glyphs stay.
+- If the glyphs to add are exactly the ones that would go, they stay where they are.
 - If my font has both our glyph and another for a described code, ours goes and the other stays.
 - The private-use codes are U+E000 to U+F8FF, U+F0000 to U+FFFFD and U+100000 to U+10FFFD.
 - A font's lines may end with LF, CR LF or CR. Comments and blank lines may be anywhere, and what
