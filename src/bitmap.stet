@@ -561,6 +561,16 @@ inline fn Bitmap.widened(self, pitch: Pitch) -> Bitmap<n> {
   of_words<n>(k => @words[k] | ((@words[k] <<% 1) & inner) | ((@words[k] & inner) >> 1))
 }
 
+// Returns these pixels in bold, in a square of this size. Each spreads to the right, or from the
+// last column to the left.
+pub inline fn Bitmap.thickened(self, pitch: Pitch, size: Int) -> Bitmap<n> {
+  last = columns<n>(pitch, size - 1, size - 1)
+  (inner, outer) = (@without(last), @intersection(last))
+  of_words<n>(
+    k => @words[k] | (inner.words[k] <<% 1) | ((outer.words[k] & ~pitch.left_column) >> 1)
+  )
+}
+
 inline fn Bitmap.heightened(self, pitch: Pitch) -> Bitmap<n> {
   claim every x in 0..pitch.bits, y in 0..pitch.rows_in(n) {
     result.has(pitch, x, y) == (@has(pitch, x, y - 1) or @has(pitch, x, y) or @has(pitch, x, y + 1))

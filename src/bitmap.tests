@@ -47,3 +47,23 @@ test "a pixel's halo is the square around it, and never wraps to another row" {
     }
   }
 }
+
+test "a bold pixel spreads to the right, or from the last column to the left" {
+  pitch = each(Pitch.all)
+  for size in 1..=Int(pitch.bits) {
+    for x in 0..size {
+      beside = if x < size - 1 { x + 1 } else { max(x - 1, 0) }
+      for y in 0..4 {
+        expect line<4>(pitch, x, y, x, y).thickened(pitch, size)
+          == rectangle<4>(pitch, x, y, beside, y)
+      }
+    }
+  }
+}
+
+test "a bold line is the plain version's" (pitch: Pitch, ends: Ends, spare: Pixel) {
+  (fast, plain) = both_ways<16>(pitch, ends, false)
+  size = min(max(ends[0] % pitch.bits, ends[2] % pitch.bits) + 1 + spare % 3, pitch.bits)
+  (bold, expected) = (fast.thickened(pitch, size), plain.thickened(size))
+  for y in 0..height_of<16>(pitch) { expect row(bold.words, pitch, y) == expected.row(y) }
+}

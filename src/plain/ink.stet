@@ -96,6 +96,19 @@ pub fn Ink.add_line(edit self, x0: Pixel, y0: Pixel, x1: Pixel, y1: Pixel) {
   }
 }
 
+// Returns this in bold, in a square of this size.
+pub fn Ink.thickened(self, size: Edge) -> Ink {
+  var bold = copy self
+  for y in @top..@bottom {
+    for x in 0..size {
+      if not @has(x, y) or size == 1 { continue }
+      bold.add_pixel(if x == size - 1 { x - 1 } else { x + 1 }, y)
+    }
+  }
+
+  bold
+}
+
 // Whether the two share a pixel.
 pub fn Ink.overlaps(self, other: Ink) -> Bool {
   claim result == any y in 0..max_size, x in 0..max_size { @has(x, y) and other.has(x, y) }
