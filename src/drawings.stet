@@ -6,7 +6,9 @@ import ./bitmap { Bitmap, Pitch, margin, max_bytes, max_size, has_stored_pixel }
 import ./geometry { grid }
 import ./inspect { Inspector, are_rows_of }
 import ./ruler { Place }
-import ./shape { Extent, Fault, Pair, Piece, Shape, Snapping, Step, is_in_order, sketch_is_in_box }
+import ./shape {
+  Extent, Fault, Pair, Piece, Shape, Snapping, Step, Weight, is_in_order, sketch_is_in_box,
+}
 import ./sketch { Sketch, stays_in_box }
 import ./snap { Fit }
 
@@ -52,6 +54,7 @@ pub type Drawings {
   pub readonly steps: List<Step>,
   stops_across: u8,
   stops_down: u8,
+  weight: Weight,
   pub readonly shape: ProofOnly<Shape>,
   pub readonly inspected: ProofOnly<SpecMap<Int, Inspected>>,
 }
@@ -81,6 +84,7 @@ pub fn Drawings.new(shape: Shape) -> Drawings {
     stops_across: u8(shape.rulers[0].coordinates.size),
     stops_down: u8(shape.rulers[1].coordinates.size),
     steps: shape.checklist.steps,
+    weight: shape.weight,
     shape: proof_only(shape),
     inspected: proof_only(SpecMap<Int, Inspected>()),
   }
@@ -319,13 +323,18 @@ pub inline fn Drawings.ink<n>(self, at: Placement, size: Int, pitch: Pitch) -> B
     rows_stay_in_box(@bytes, Int(at.drawing) + header_size, drawing)
   }
 
-  @stamp<n>(at, header_size, size, pitch)
+  @weighted<n>(@stamp<n>(at, header_size, size, pitch), size, pitch)
+}
+
+// Returns some of a drawing's pixels, at the part's weight.
+pub inline fn Drawings.weighted<n>(self, thin: Bitmap<n>, size: Int, pitch: Pitch) -> Bitmap<n> {
+  if @weight == :bold { thin.thickened(pitch, size) } else { thin }
 }
 
 // The same, for the lines that are to blame in a drawing that's flagged.
 pub inline fn Drawings.blamed<n>(self, at: Placement, size: Int, pitch: Pitch) -> Bitmap<n> {
   skipped = if @has_fault(at.drawing) { rows_size(@bytes[at.drawing..]) + strokes_size } else { 0 }
-  @stamp<n>(at, header_size + skipped, size, pitch)
+  @weighted<n>(@stamp<n>(at, header_size + skipped, size, pitch), size, pitch)
 }
 
 inline fn Drawings.stamp<n>(

@@ -8,7 +8,7 @@ import ./doubts { doubts_of }
 import ./drawings { DrawingId, Drawings, Scratch }
 import ./memo { pack }
 import ./ruler { Places, Ruler }
-import ./shape { Checklist, Extent, Shape }
+import ./shape { Checklist, Extent, Shape, Weight }
 import ./snap { Aim, Fit, Search, Tight, nothing }
 import ./source { Part }
 
@@ -70,11 +70,11 @@ pub fn Area.holding(self, inner: Area) -> Enclosure {
   [@width, @height, inner.width, inner.height].load_le32(0)
 }
 
-pub fn Fitting.new(part: Part) -> Fitting {
+pub fn Fitting.new(part: Part, weight: Weight = :medium) -> Fitting {
   claim result.shape.design.is_made_of(part.strokes)
 
   design = Component(part.strokes)
-  shape = Shape(design)
+  shape = Shape(design, weight)
   doubts = doubts_of(shape)
   var search = Search(shape, doubts)
   tight = search.tight_extents(:every_rule, nothing)

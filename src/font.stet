@@ -8,7 +8,7 @@ import ./drawings { Corner, Drawings }
 import ./fitting { Drawn, Enclosure, Fitting }
 import ./glyph { Glyph, GlyphSize, Placed, Placements, keeps_rules }
 import ./layout { Layout, Questions, Spots }
-import ./shape { Extent }
+import ./shape { Extent, Weight }
 import ./source { Source }
 
 pub type Font {
@@ -48,12 +48,17 @@ pub type Batch {
 const lookahead = 12
 
 // The size of a batch only affects the speed.
-pub fn build(source: Source, sizes: [GlyphSize], batch_size: Int = 64) -> Font {
+pub fn build(
+  source: Source,
+  sizes: [GlyphSize],
+  batch_size: Int = 64,
+  weight: Weight = :medium,
+) -> Font {
   require batch_size > 0
 
   claim identical(result.source, source) and result.sizes == sizes
 
-  var parts = parallel.map(source.parts, part => Fitting(part))
+  var parts = parallel.map(source.parts, part => Fitting(part, weight))
   var batches = batches_of(source, sizes.size, batch_size)
 
   // What's inside an enclosure has to wait for the outside to be drawn, and that for the inside to

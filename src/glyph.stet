@@ -247,11 +247,12 @@ simd fn Glyph.mark_lines_in<n, width>(
 ) {
   claim self == Glyph { ..old self, marked: @marked }
 
+  pitch = bitmap.pitch_for(width)
   (columns, rows) = drawings.places(placement.drawing)
   var line = bitmap.blank<n>(), blamed = bitmap.blank<n>()
   for step in drawings.steps {
-    line = line.only_if(step.begins == :nothing)
-      .union(redraw<n>(step, columns, rows, placement, bitmap.pitch_for(width)))
+    piece = drawings.weighted<n>(redraw<n>(step, columns, rows, placement, pitch), @size, pitch)
+    line = line.only_if(step.begins == :nothing).union(piece)
     blamed = blamed.union(line.only_if(line.overlaps(zone)))
   }
 

@@ -19,6 +19,9 @@ const sweep_length = 50
 // A size in pixels.
 pub data Extent { width: Int, height: Int }
 
+// How thick strokes are. These are the words that a font's name uses.
+pub type Weight = medium | bold
+
 // The stops at the ends of something straight.
 pub data Piece { x0: Stop, y0: Stop, x1: Stop, y1: Stop }
 
@@ -82,6 +85,8 @@ pub type Shape {
   pub readonly stretches: List<(u32, Piece)> = [],
   // This has every way in which a drawing could break the rules.
   pub readonly checklist: Checklist,
+  // Strokes are placed in the same way at either weight.
+  pub readonly weight: Weight,
   pub readonly design: ProofOnly<Component>,
 }
 
@@ -159,7 +164,7 @@ pub fn Piece.low(self, axis: Axis) -> Stop { min(@on(axis)[0], @on(axis)[1]) }
 
 pub fn Piece.high(self, axis: Axis) -> Stop { max(@on(axis)[0], @on(axis)[1]) }
 
-pub fn Shape.new(design: Component) -> Shape {
+pub fn Shape.new(design: Component, weight: Weight = :medium) -> Shape {
   claim result.design == design and result.is_faithful()
 
   var points = List<Point>()
@@ -167,6 +172,7 @@ pub fn Shape.new(design: Component) -> Shape {
   var shape = Shape {
     rulers: [Ruler(points.map(point => point.x)), Ruler(points.map(point => point.y))],
     checklist: checklist_of(design),
+    weight,
     design: proof_only(design),
   }
 
