@@ -3,6 +3,7 @@
 part proofs/drawings
 
 import ./bitmap { Bitmap, Pitch, margin, max_bytes, max_size, has_stored_pixel }
+import ./bold { Span, span_of }
 import ./geometry { grid }
 import ./inspect { Inspector, are_rows_of }
 import ./ruler { Place }
@@ -34,6 +35,9 @@ pub type Kind =
 // none. So two reasons are equal exactly if their words are.
 pub data Reason { kind: Kind, first: u32 = 0, second: u32 = 0 }
 
+// A reason, and the lines that are to blame for it, as two ranges of the part's steps.
+data Blame { reason: Reason, first: (u32, u32), second: (u32, u32) = (0, 0) }
+
 // A drawing is stored as its verdict, its width and its height, and then its rows. If it has a
 // fault, the strokes and the rows of the lines to blame come next. Last is the pixel of each stop,
 // across and down. A verdict is a Kind's position, or `passed`.
@@ -55,6 +59,8 @@ pub type Drawings {
   stops_across: u8,
   stops_down: u8,
   weight: Weight,
+  // What's wrong with a drawing in bold, if anything, by the columns that it has to spread in.
+  bold_blames: Map<(DrawingId, Span), Blame> = Map(),
   pub readonly shape: ProofOnly<Shape>,
   pub readonly inspected: ProofOnly<SpecMap<Int, Inspected>>,
 }
@@ -155,12 +161,36 @@ pub simd fn Drawings.add(
   @bytes.grow_by(size, 0)
   store(shape, fit, extent, worst, edit scratch.rows, edit @bytes[id..], proof_only(sketch))
 
+  if @weight == :bold {
+    for span in max(extent.width, 2)..min(extent.width + 1, max_size) + 1 {
+      if blame_in_bold(shape, snapping, extent, span, worst is none) is some(found) {
+        @bold_blames[(id, span)] = found
+      }
+    }
+  }
+
   spec drawing = Inspected { sketch, extent, is_passed: worst is none and not fit.is_forced }
   proof stays_stored(@bytes[id..], 0, @bytes, id, drawing)
   prove every earlier, other in @inspected { is_stored(@bytes, earlier, other) }
 
   @inspected = proof_only(@inspected.with_entry(id, drawing))
   id
+}
+
+// A lost slant ranks below a fault that the drawing has without bold.
+fn blame_in_bold(
+  shape: Shape,
+  snapping: Snapping,
+  extent: Extent,
+  span: Span,
+  is_faultless: Bool,
+) -> Blame? {
+  if bold.worst_fault(shape, snapping, extent, span) is some(fault) {
+    return blame_for(fault, shape)
+  }
+
+  if not (is_faultless and bold.loses_slant(shape, snapping, span)) { return none }
+  Blame { reason: Reason { kind: :cramped }, first: (0, u32(shape.checklist.steps.size)) }
 }
 
 // `rows` has what inspection drew, and `worst` is what it found.
@@ -211,6 +241,21 @@ fn blame(
 ) -> Reason {
   claim Int(result.kind) < Int(Kind.cramped)
 
+  found = blame_for(fault, shape)
+  groups = found.groups(shape.checklist.steps)
+  pitch = bitmap.pitch_for(extent.width)
+  if pitch.words_for(extent.height) <= 8 {
+    draw_steps<8>(groups, snapping, pitch, edit rows)
+  } else {
+    draw_steps<64>(groups, snapping, pitch, edit rows)
+  }
+
+  found.reason
+}
+
+fn blame_for(fault: Fault, shape: Shape) -> Blame {
+  claim Int(result.reason.kind) < Int(Kind.cramped)
+
   (kind, pair) = match fault {
     :hidden(stroke) => (Kind.hidden, Pair { first: stroke.start, second: stroke.end - 1 })
     :parted(both) => (Kind.parted, both)
@@ -221,16 +266,19 @@ fn blame(
   }
 
   (a, b) = (shape.lines[pair.first], shape.lines[pair.second])
-  first = shape.checklist.steps[a.start..if kind == :hidden { b.start } else { a.end }]
-  second = shape.checklist.steps[b.start..b.end]
-  pitch = bitmap.pitch_for(extent.width)
-  if pitch.words_for(extent.height) <= 8 {
-    draw_steps<8>([first, second], snapping, pitch, edit rows)
-  } else {
-    draw_steps<64>([first, second], snapping, pitch, edit rows)
+  Blame {
+    reason: Reason {
+      kind,
+      first: a.stroke + 1,
+      second: if kind == :hidden { 0 } else { b.stroke + 1 },
+    },
+    first: (a.start, if kind == :hidden { b.start } else { a.end }),
+    second: (b.start, b.end),
   }
+}
 
-  Reason { kind, first: a.stroke + 1, second: if kind == :hidden { 0 } else { b.stroke + 1 } }
+inline fn Blame.groups(self, steps: [Step]) -> [[Step]; 2] {
+  [steps[@first.0..@first.1], steps[@second.0..@second.1]]
 }
 
 simd fn draw_steps<n>(
@@ -308,6 +356,16 @@ pub inline fn Drawings.reason(self, id: DrawingId) -> Reason? {
   }
 }
 
+// Returns why a glyph is flagged if it has a drawing at this place in a square of this size.
+pub inline fn Drawings.reason_at(self, at: Placement, size: Int) -> Reason? {
+  if @bold_blame(at, size) is some(found) { found.reason } else { @reason(at.drawing) }
+}
+
+inline fn Drawings.bold_blame(self, at: Placement, size: Int) -> Blame? {
+  if @weight == :medium { return none }
+  try @bold_blames.get((at.drawing, span_of(@bytes[Int(at.drawing) + 1], at.left, size)))
+}
+
 // Returns a drawing's pixels, at its place in a square of this size.
 pub inline fn Drawings.ink<n>(self, at: Placement, size: Int, pitch: Pitch) -> Bitmap<n> {
   proved require 0 < size and pitch.holds(n, size - 1, size - 1)
@@ -333,8 +391,27 @@ pub inline fn Drawings.weighted<n>(self, thin: Bitmap<n>, size: Int, pitch: Pitc
 
 // The same, for the lines that are to blame in a drawing that's flagged.
 pub inline fn Drawings.blamed<n>(self, at: Placement, size: Int, pitch: Pitch) -> Bitmap<n> {
+  if @bold_blame(at, size) is some(found) { return @redraw_in_bold<n>(found, at, size, pitch) }
   skipped = if @has_fault(at.drawing) { rows_size(@bytes[at.drawing..]) + strokes_size } else { 0 }
   @weighted<n>(@stamp<n>(at, header_size + skipped, size, pitch), size, pitch)
+}
+
+fn Drawings.redraw_in_bold<n>(
+  self,
+  found: Blame,
+  at: Placement,
+  size: Int,
+  pitch: Pitch,
+) -> Bitmap<n> {
+  (columns, rows) = @places(at.drawing)
+  var drawn = bitmap.blank<n>()
+  for steps in found.groups(@steps) {
+    for step in steps {
+      drawn = drawn.union(redraw<n>(step, columns, rows, at, pitch))
+    }
+  }
+
+  drawn.thickened(pitch, size)
 }
 
 inline fn Drawings.stamp<n>(

@@ -71,3 +71,53 @@ test "a lost difference in length ranks below the other faults, and above being 
   expect reason_for_earth(even, [0, 0, 3], false)?.kind == :swallowed
   expect reason_for_earth(even, [0, 1, 2], false)?.kind == :touching
 }
+
+// Adds a bold part with these pixels for its stops, and returns why it's flagged in the middle of a
+// square and at its right edge. It has no fault without bold.
+fn bold_reasons(design: Str, columns: [u8], rows: [u8]) -> (Reason?, Reason?) {
+  shape = Shape(drawn(design), :bold)
+  var part = Drawings(shape), scratch = Scratch()
+  var fit = Fit { columns: [0; grid + 1], rows: [0; grid + 1], is_forced: false }
+  for stop, x in columns { fit.columns[stop] = x }
+  for stop, y in rows { fit.rows[stop] = y }
+  extent = Extent { width: columns[columns.size - 1] + 1, height: rows[rows.size - 1] + 1 }
+  drawing = part.add(shape, fit, extent, edit scratch)
+  expect part.reason(drawing) is none
+  (
+    part.reason_at(Placement { drawing, left: 1, top: 0 }, 16),
+    part.reason_at(Placement { drawing, left: u8(16 - extent.width), top: 0 }, 16),
+  )
+}
+
+test "bold uprights need two blank columns between them, and three at the edge" {
+  (uprights, touch) = ("0,0 0,100; 100,0 100,100", Reason { kind: :touching, first: 1, second: 2 })
+  expect bold_reasons(uprights, [0, 2], [0, 3]) == (touch, touch)
+  expect bold_reasons(uprights, [0, 3], [0, 3]) == (none, touch)
+  expect bold_reasons(uprights, [0, 4], [0, 3]) == (none, none)
+}
+
+test "bold bars need no more rows, but may have the blank between them filled in" {
+  expect bold_reasons("0,0 100,0; 0,100 100,100", [0, 1], [0, 2]) == (none, none)
+  filled_in = Reason { kind: :filled_in, first: 1, second: 2 }
+  box = "0,0 100,0; 0,100 100,100; 0,0 0,100; 100,0 100,100; 0,0 100,100"
+  expect bold_reasons(box, [0, 6], [0, 2]) == (filled_in, filled_in)
+  expect bold_reasons(box, [0, 6], [0, 4]) == (none, none)
+}
+
+test "a stroke or an end that bold covers at the edge is flagged" {
+  expect bold_reasons("0,0 0,100; 0,50 100,50", [0, 1], [0, 1, 2])
+    == (none, Reason { kind: :hidden, first: 2 })
+  expect bold_reasons("0,50 100,50; 50,0 50,100", [0, 3, 4], [0, 1, 2])
+    == (none, Reason { kind: :swallowed, first: 1, second: 2 })
+}
+
+test "a difference in length or a slant that bold takes away at the edge is flagged" {
+  expect bold_reasons("0,0 70,0; 0,0 0,100; 0,100 100,100", [0, 3, 4], [0, 2])
+    == (none, Reason { kind: :evened, first: 1, second: 3 })
+  expect bold_reasons("100,0 0,100", [0, 1], [0, 3]) == (none, Reason { kind: :cramped })
+  expect bold_reasons("40,40 60,60", [0, 0, 1, 1], [0, 0, 1, 1]) == (none, none)
+}
+
+test "a bold part that's wholly in the last column keeps its two strokes" {
+  expect bold_reasons("50,0 50,30; 50,70 50,100", [0, 0, 0], [0, 1, 3, 4]) == (none, none)
+}

@@ -213,7 +213,7 @@ simd fn Glyph.draw_in<n, width>(
     placement = Placement { drawing: placements.drawings[at], left, top }
     drawings = parts[part]
     ink = drawings.ink<n>(placement, @size, pitch)
-    if drawings.reason(placement.drawing) is some(reason) {
+    if drawings.reason_at(placement, @size) is some(reason) {
       @flags.push_unique(Flag { part, reason })
       if is_marking { @mark<n>(drawings.blamed<n>(placement, @size, pitch)) }
     }

@@ -70,6 +70,24 @@ pub fn Inspector.inspect(
   }
 }
 
+// Returns the pixels of each of the shape's lines.
+pub inline fn lines<n, width>(
+  shape: Shape,
+  snapping: Snapping,
+  extent: ProofOnly<Extent>,
+) -> List<Bitmap<n>> {
+  var inks = List.filled(shape.lines.size, bitmap.blank<n>())
+  _ = draw<n>(
+    shape.checklist.steps,
+    snapping,
+    bitmap.pitch_for(width),
+    edit inks,
+    proof_only(shape),
+    extent,
+  )
+  inks
+}
+
 // Looks for just some of a shape's faults, to guide a search. It leaves out the differences in
 // length, which need no drawing.
 pub inline fn Inspector.survey(

@@ -83,6 +83,8 @@ pub type Shape {
   pub readonly lines: List<Line> = [],
   // Each stretch of a line from one joint or end to the next, with its line.
   pub readonly stretches: List<(u32, Piece)> = [],
+  // The ends of each line that has to stay slanted.
+  pub readonly slants: List<Piece> = [],
   // This has every way in which a drawing could break the rules.
   pub readonly checklist: Checklist,
   // Strokes are placed in the same way at either weight.
@@ -217,7 +219,9 @@ fn Shape.keep_gaps(edit self, design: Component) {
 
   for at, line in design.lines {
     may_shrink = line.is_room or is_dot(line, design) and not is_joined[at]
-    if not may_shrink { @keep_outline(line, is_joined[at]) }
+    if may_shrink { continue }
+    @keep_outline(line, is_joined[at])
+    if line.segment.is_slanted() { @slants.push(@lines[at].ends) }
   }
 
   for pair in design.separate {
