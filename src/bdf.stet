@@ -1,5 +1,6 @@
 // The text of a BDF font: a header, and then each glyph's name, place and rows.
 import ./glyph { GlyphSize }
+import ./shape { Weight }
 
 // The cell of a new font.
 pub type Cell = Int where 1 <= it <= 255
@@ -37,11 +38,11 @@ pub fn Metrics.square(self, size: GlyphSize) -> Square? {
 }
 
 // Returns a new font with no glyphs.
-pub fn empty_font(cell: Cell) -> Text {
+pub fn empty_font(cell: Cell, weight: Weight) -> Text {
   Metrics { ascent, descent, .. } = Metrics.of_cell(cell)
   """
     STARTFONT 2.1
-    FONT -rarechars-rare-medium-r-normal--{cell}-{10 * cell}-72-72-c-{10 * cell}-iso10646-1
+    FONT -rarechars-rare-{weight.name}-r-normal--{cell}-{10 * cell}-72-72-c-{10 * cell}-iso10646-1
     SIZE {cell} 72 72
     FONTBOUNDINGBOX {cell} {cell} 0 {-descent}
     STARTPROPERTIES 6

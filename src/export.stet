@@ -6,27 +6,35 @@ import ./glyph { GlyphSize, is_clean }
 import ./listing { Listing }
 import ./output { Output }
 import ./pack
+import ./shape { Weight }
 import ./source { Mistakes, Source, code_text }
 
-pub data Request { size: GlyphSize, allows_flagged: Bool }
+pub data Request { size: GlyphSize, weight: Weight = :medium, allows_flagged: Bool }
 
 // `report` has the lines for standard error.
 pub data Export { bytes: List<u8>, report: List<u8>, has_flags: Bool }
 
 pub fn new_font(input: Source, cell: Cell, request: Request) -> Export fails Mistakes {
-  add_to(base.read("the new font", bdf.empty_font(cell)), input, request)
+  add_to(base.read("the new font", bdf.empty_font(cell, request.weight)), input, request)
 }
 
 pub fn add_to(start: Base, input: Source, request: Request) -> Export fails Mistakes {
   // Every glyph that's added is a new_glyph of this input, as it was asked for.
   claim before Base.with_glyphs(_, _, added, _) {
-    any font.build(from, sizes, _) returned built {
-      identical(from, input) and sizes == [request.size] and every text in added {
-        any character in 0..built.codes.size {
-          new_glyph(built, character, request.allows_flagged, style_for(start.header, request.size))
-            == text
+    any font.build(from, sizes, _, weight) returned built {
+      identical(from, input)
+        and sizes == [request.size]
+        and weight == request.weight
+        and every text in added {
+          any character in 0..built.codes.size {
+            new_glyph(
+              built,
+              character,
+              request.allows_flagged,
+              style_for(start.header, request.size),
+            ) == text
+          }
         }
-      }
     }
   }
 
@@ -42,7 +50,7 @@ pub fn add_to(start: Base, input: Source, request: Request) -> Export fails Mist
   taken = taken_codes(start, described)
   check_private_codes(input, taken)
 
-  built = font.build(input, [request.size])
+  built = font.build(input, [request.size], weight: request.weight)
   var wanted = List<Int>(), report = Output(), flags = Listing(0), has_flags = false
   for character, code in built.codes {
     if taken.has(Int(code)) {

@@ -13,6 +13,7 @@ import ./glyph { GlyphSize }
 import ./listing { Listing }
 import ./output { Output }
 import ./pack { Piece }
+import ./shape { Weight }
 import ./sheet { Sheet }
 import ./source { Mistakes, Source }
 import ./wording
@@ -24,6 +25,7 @@ const listings_per_job = 8
 // Builds small bitmaps of Chinese characters from their components.
 data Options {
   sizes: List<GlyphSize>,  // a size in pixels, in place of 12, 16 and 24
+  bold: Bool,              // make uprights, slants and dots two pixels wide
   command: Command,
 }
 
@@ -84,14 +86,15 @@ fn refuse_inputs(files: Files, outputs: [Path]) {
   }
 }
 
-fn build(files: Files, folder: Path, sizes: [GlyphSize]) -> Outcome fails Failure {
+fn build(files: Files, folder: Path, sizes: [GlyphSize], weight: Weight) -> Outcome fails Failure {
   // No file is changed until all of the input has been read without a mistake.
-  claim before save(_, _, _, _) { source.parse returned _ }
+  claim before save(_, _, _, _, _) { source.parse returned _ }
   claim never uses files except [files.read, save]
 
   Saved { built, flagged, listings } = save(
     read_source(files),
     sizes,
+    weight,
     folder,
     files,
   ) catch io.Error(e) {
@@ -110,7 +113,13 @@ fn build(files: Files, folder: Path, sizes: [GlyphSize]) -> Outcome fails Failur
   if flagged > 0 { :flagged } else { :clean }
 }
 
-fn save(take input: Source, sizes: [GlyphSize], folder: Path, files: Files) -> Saved {
+fn save(
+  take input: Source,
+  sizes: [GlyphSize],
+  weight: Weight,
+  folder: Path,
+  files: Files,
+) -> Saved {
   claim never uses files except [
     files.read,
     io.make_folders,
@@ -136,7 +145,7 @@ fn save(take input: Source, sizes: [GlyphSize], folder: Path, files: Files) -> S
   // Without the lock, two builds could leave the glyphs of one beside the sheet of the other.
   io.make_folders(folder)
   _lock = io.lock("{folder}/")
-  built = font.build(input, sizes)
+  built = font.build(input, sizes, weight: weight)
 
   // The new sheet takes its permissions from the old one, so it's begun before that's removed.
   place = io.Folder.open_to_edit(folder)
@@ -282,11 +291,11 @@ fn add_to(pending: PendingFile, edit end: Int, bytes: [u8]) {
   end += bytes.size
 }
 
-fn show(written: Str, files: Files, sizes: [GlyphSize]) -> Outcome fails Failure {
+fn show(written: Str, files: Files, sizes: [GlyphSize], weight: Weight) -> Outcome fails Failure {
   input = read_source(files)
   described = source.of_one(input.parts, input.names, written) catch e { fail refused(e.message) }
 
-  built = font.build(described, sizes)
+  built = font.build(described, sizes, weight: weight)
   glyphs = List.filled_by(sizes.size, at => built.glyph(0, at))
   for glyph in glyphs {
     size = glyph.size
@@ -302,7 +311,8 @@ fn show(written: Str, files: Files, sizes: [GlyphSize]) -> Outcome fails Failure
   if glyphs.any(glyph => glyph.is_flagged()) { :flagged } else { :clean }
 }
 
-fn make_font(files: Files, sizes: [GlyphSize], options: FontOptions) -> Outcome fails Failure {
+fn make_font(files: Files, sizes: [GlyphSize], weight: Weight, options: FontOptions) -> Outcome
+    fails Failure {
   // These two replace a file whole or not at all.
   claim never uses files except [files.read, io.save_or_print, io.update]
 
@@ -311,7 +321,7 @@ fn make_font(files: Files, sizes: [GlyphSize], options: FontOptions) -> Outcome 
     fail refused("--cell can't be used with --into, whose font has its own")
   }
 
-  made = write_font(files, size, options) catch e {
+  made = write_font(files, size, weight, options) catch e {
     fail match e {
       Failure(failure) => failure
       Mistakes(mistakes) => Failure { outcome: :bad_input, messages: mistakes.messages }
@@ -323,12 +333,12 @@ fn make_font(files: Files, sizes: [GlyphSize], options: FontOptions) -> Outcome 
   if made.has_flags { :flagged } else { :clean }
 }
 
-fn write_font(files: Files, size: GlyphSize, options: FontOptions) -> Export {
+fn write_font(files: Files, size: GlyphSize, weight: Weight, options: FontOptions) -> Export {
   // Nothing is written, or printed, until the whole font has been made without a mistake.
   claim before io.save_or_print(_, _) { export.add_to returned _ }
 
   input = read_source(files)
-  request = Request { size, allows_flagged: options.allow_flagged }
+  request = Request { size, weight, allows_flagged: options.allow_flagged }
   out = options.out?.path()
   if out is some(path) { refuse_inputs(files, [path]) }
   made = if options.into is some(into) {
@@ -376,10 +386,11 @@ fn run(options: Options) -> Outcome fails Failure {
   var given = options.sizes.sorted()
   given.dedup()
   sizes = if given.is_empty() { default_sizes } else { given }
+  weight: Weight = if options.bold { :bold } else { :medium }
   outcome = match options.command {
-    :build(files, to) => build(files, to.out.path(), sizes)
-    :show(written, files) => show(written, files, sizes)
-    :font(files, to) => make_font(files, given, to)
+    :build(files, to) => build(files, to.out.path(), sizes, weight)
+    :show(written, files) => show(written, files, sizes, weight)
+    :font(files, to) => make_font(files, given, weight, to)
   }
 
   if Stdout.flush() is :failed(reason) {

@@ -323,10 +323,16 @@ test "two builds at once leave the files of one of them" with scenarios {
   )
 }
 
-fn expect_plain_output(text: Str, sizes: [GlyphSize]) {
-  expected = model.build("f", text, sizes.map(size => size))
+fn bold_option(is_bold: Bool) -> Str {
+  if is_bold { "--bold" } else { "" }
+}
+
+fn expect_plain_output(text: Str, sizes: [GlyphSize], is_bold: Bool = false) {
+  expected = model.build("f", text, sizes.map(size => size), is_bold)
   write_file("f", text)
-  run = run_command("build f -o out {sizes.map(size => "-s {size}").join(" ")}")
+  run = run_command(
+    "build f -o out {sizes.map(size => "-s {size}").join(" ")} {bold_option(is_bold)}"
+  )
   expect run.stdout == expected.listed.utf8_lossy()
   if expected.mistakes.is_empty() {
     expect run.exit_code == Int(not expected.listed.is_empty())
@@ -354,6 +360,29 @@ test "any long and short strokes come out as the plain version builds them" (_ru
   text = samples.any_ladders()
   trace(text)
   with_tool(() => expect_plain_output(text, [3 + Sim.below(6), 9 + Sim.below(12)]))
+}
+
+test "the examples come out in bold as the plain version builds them" with scenarios {
+  with_tool(
+    () => expect_plain_output(
+      samples.parts + samples.characters,
+      [1, 2, 5, 16, 24, 32, 33, 64],
+      is_bold: true,
+    )
+  )
+}
+
+test "any collection comes out in bold as the plain version builds it" (size: GlyphSize)
+    with scenarios {
+  text = if Sim.below(2) == 0 { samples.any_collection() } else { samples.any_ladders() }
+  trace(text)
+  with_tool(
+    () => expect_plain_output(
+      text,
+      if size > 11 { [3 + Sim.below(9), size] } else { [size] },
+      is_bold: true,
+    )
+  )
 }
 
 test "a room that's as wide as a short stroke's margin still grows to hold its inside"
@@ -402,10 +431,10 @@ fn run_font(characters: Str, options: Str) -> CommandResult {
   run_command("font chars.txt {options}")
 }
 
-fn new_header(cell: Int, ascent: Int, descent: Int, count: Int) -> Text {
+fn new_header(cell: Int, ascent: Int, descent: Int, count: Int, weight: Str = "medium") -> Text {
   """
     STARTFONT 2.1
-    FONT -rarechars-rare-medium-r-normal--{cell}-{cell}0-72-72-c-{cell}0-iso10646-1
+    FONT -rarechars-rare-{weight}-r-normal--{cell}-{cell}0-72-72-c-{cell}0-iso10646-1
     SIZE {cell} 72 72
     FONTBOUNDINGBOX {cell} {cell} 0 {-descent}
     STARTPROPERTIES 6
@@ -483,12 +512,14 @@ test "font takes one size, and a cell from that size to 255" with scenarios {
   })
 }
 
-test "a font has the bitmaps and flags of the plain version's build" (size: GlyphSize)
-    with scenarios {
+test "a font has the bitmaps and flags of the plain version's build" (
+  size: GlyphSize,
+  is_bold: Bool,
+) with scenarios {
   text = samples.any_collection()
   trace(text)
   (cell, allows_flagged) = (size + Sim.below(256 - size), Sim.below(2) == 0)
-  built = model.build("f", text, [size])
+  built = model.build("f", text, [size], is_bold)
   (descent, row_size) = (cell / 8, size.ceil_div(8))
   square = "{size} {size} {(cell - size) / 2} {cell - descent - (cell - size) / 2 - size}"
 
@@ -504,13 +535,20 @@ test "a font has the bitmaps and flags of the plain version's build" (size: Glyp
   with_tool(() => {
     write_file("f", text)
     flag = if allows_flagged { "--allow-flagged" } else { "" }
-    expect run_command("font f -s {size} --cell {cell} {flag}") == CommandResult {
-      exit_code: Int(not built.listed.is_empty()),
-      stdout: new_header(cell, cell - descent, descent, glyphs.size)
-        + glyphs.join("")
-        + "ENDFONT\n",
-      stderr: built.listed.utf8_lossy(),
-    }
+    expect run_command("font f -s {size} --cell {cell} {flag} {bold_option(is_bold)}")
+      == CommandResult {
+        exit_code: Int(not built.listed.is_empty()),
+        stdout: new_header(
+          cell,
+          cell - descent,
+          descent,
+          glyphs.size,
+          if is_bold { "bold" } else { "medium" },
+        )
+          + glyphs.join("")
+          + "ENDFONT\n",
+        stderr: built.listed.utf8_lossy(),
+      }
   })
 }
 
@@ -676,5 +714,109 @@ test "adding in place keeps the font's permissions, and a link to it" (mode: Mod
     printed = run_font("char 土 土", "-s 5 --into base.bdf")
     expect run_font("char 土 土", "-s 5 --into base.bdf --out link.bdf") == CommandResult {}
     expect read_file("base.bdf") == printed.stdout and details("base.bdf").mode == mode | 0o600
+  })
+}
+
+const bold_parts = """
+  part 口;0,0 0,100;0,0 100,0 100,100;0,100 100,100
+  part 日;0,0 0,100;0,0 100,0 100,100;0,50 100,50;0,100 100,100
+  part 田;0,0 0,100;0,0 100,0 100,100;0,50 100,50;50,0 50,100;0,100 100,100
+  part 士;0,40 100,40;50,0 50,100;15,100 85,100
+  part 丿;100,0 0,100
+  part 丶;50,50
+
+  """.replace(";", "\nstroke ")
+
+fn show_bold(arguments: Str) -> CommandResult {
+  write_file("f", bold_parts)
+  run_command("show {arguments} f --bold")
+}
+
+// Returns rows as `show` prints them. They have spaces between them, and # for ink.
+fn shown(rows: Str) -> Text {
+  rows.words().map(row => row.replace(".", " .").replace("#", "██") + "\n").join("")
+}
+
+test "bold spreads ink to the right, or from the last column to the left" with scenarios {
+  with_tool(() => {
+    expect show_bold("口 --size 7")
+      == CommandResult { stdout: "7 px\n" + shown("####### " + "##...## ".repeat(5) + "#######") }
+    expect show_bold("丿 --size 6")
+      == CommandResult { stdout: "6 px\n" + shown("....## ....## ...##. ..##.. .##... ##....") }
+    expect show_bold("丶 --size 1 --size 5")
+      == CommandResult { stdout: "1 px\n██\n5 px\n" + shown("..... ..... ..##. ..... .....") }
+
+    (stem, bar) = ("........##...... ".repeat(3), "################ ")
+    scholar = stem + bar + stem + "..#############. ................ "
+    expect show_bold("⿱士口 --size 16") == CommandResult {
+      stdout: "16 px\n" + shown(scholar + bar + "##............## ".repeat(5) + bar),
+    }
+  })
+}
+
+test "a glyph is flagged if bold closes a gap in a part, or between two" with scenarios {
+  with_tool(() => {
+    expect show_bold("口 -s 4") == CommandResult {
+      exit_code: 1,
+      stdout: "4 px, flagged: stroke 3 of 口 is hidden\n" + shown("#### ".repeat(4)),
+    }
+
+    expect show_bold("田 -s 7") == CommandResult {
+      exit_code: 1,
+      stdout: "7 px, flagged: strokes 2 and 4 of 田 touch\n"
+        + shown("####### ##.#### ##.#### ".repeat(2) + "#######"),
+    }
+
+    expect show_bold("⿰口口 -s 12").stdout.starts_with("12 px, flagged: 口 touches another part\n")
+    expect run_command("show {each("口 -s 4", "田 -s 7", "⿰口口 -s 12")} f").exit_code == 0
+  })
+}
+
+test "build takes bold at every size" with scenarios {
+  with_tool(() => {
+    write_file("f", bold_parts + "char U+E000 ⿱日口")
+    expect run_command("build f --out out --size 24 --size 32 --bold")
+      == CommandResult { stderr: "2 glyphs built, 0 flagged\n" }
+
+    // After a header of 15 bytes, each glyph has its flag, a bar and then two uprights.
+    packed = read_file_bytes("out/glyphs.bin") else panic("no glyphs")
+    expect codec.hex(packed[15..22]) == "00ffffffc00003"
+    expect codec.hex(packed[88..97]) == "00ffffffffc0000003"
+  })
+}
+
+test "a new font says that it's bold" with scenarios {
+  with_tool(() => {
+    (stem, sides) = ("0180 ", "C186 ".repeat(6))
+    earth = stem.repeat(6) + "3FFC " + stem.repeat(7) + "FFFE"
+    write_file(
+      "f",
+      bold_parts + "part 土\nstroke 12,40 88,40\nstroke 50,0 50,100\nstroke 0,100 100,100",
+    )
+    write_file("g", "char 土 土\nchar U+E000 田")
+    expect run_command("font f g --size 15 --cell 16 --bold") == CommandResult {
+      stdout: new_header(16, 14, 2, 2, "bold")
+        + bdf_glyph("rare-571F", 22303, 16, "15 15 0 -1", earth)
+        + bdf_glyph("rare-E000", 57344, 16, "15 15 0 -1", "FFFE {sides} FFFE {sides} FFFE")
+        + "ENDFONT\n",
+    }
+  })
+}
+
+test "a bold glyph replaces our plain one and the other way around, under the same FONT line"
+    with scenarios {
+  with_tool(() => {
+    (header, thin) = (new_header(8, 7, 1, 2, each("medium", "bold")), "FF 80 80 80 80 80 80 FF")
+    plain = bdf_glyph("rare-E000", 57344, 8, "8 8 0 -1", thin)
+    bold = bdf_glyph("rare-E000", 57344, 8, "8 8 0 -1", "FF C0 C0 C0 C0 C0 C0 FF")
+    other = bdf_glyph("rare-E001", 57345, 8, "8 8 0 -1", thin)
+    input = "part C\nstroke 0,0 95,0\nstroke 0,0 0,100 100,100\nroom ⿷ 20,20 92,80\nchar U+E000 C"
+    expect add_to_font(header + plain + other + "ENDFONT\n", input, "--size 8 --bold")
+      == CommandResult { stdout: header + other + bold + "ENDFONT\n" }
+
+    font = header + bold + other + "ENDFONT\n"
+    expect add_to_font(font, input, "--size 8 --bold") == CommandResult { stdout: font }
+    expect add_to_font(font, input, "--size 8")
+      == CommandResult { stdout: header + other + plain + "ENDFONT\n" }
   })
 }

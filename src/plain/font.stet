@@ -13,7 +13,7 @@ pub data Entry { code: Char, written: Text, glyphs: List<Glyph>, reasons: List<T
 pub data Font { sizes: List<GlyphSize>, entries: List<Entry> }
 
 // The number of workers only affects the speed.
-pub fn build(source: Source, sizes: [GlyphSize], workers: Int) -> Font {
+pub fn build(source: Source, sizes: [GlyphSize], is_bold: Bool, workers: Int) -> Font {
   require workers > 0
 
   library = Library(source.parts)
@@ -21,7 +21,7 @@ pub fn build(source: Source, sizes: [GlyphSize], workers: Int) -> Font {
   batches = parallel.filled_by(workers, worker => {
     var bench = Workbench()
     source.characters[count * worker / workers..count * (worker + 1) / workers].map(character => {
-      glyphs = layout.glyphs(character.description, sizes, library, edit bench)
+      glyphs = layout.glyphs(character.description, sizes, is_bold, library, edit bench)
       reasons = glyphs.map(glyph => wording.reasons(glyph, source.parts, library.shapes))
       Entry { code: character.code, written: character.written, glyphs, reasons }
     })

@@ -2,7 +2,7 @@
 // has been inspected, whatever the layout did.
 import /src/component { Component }
 import ./ink { Ink, max_size }
-import ./inspect { Fault }
+import ./inspect { Fault, Inspection }
 import ./shape { Shape, Snapping }
 
 pub type GlyphSize = Int where 1 <= it <= max_size
@@ -35,18 +35,26 @@ pub fn Glyph.new(
   shapes: [Shape],
   placements: [Placement],
   size: GlyphSize,
+  is_bold: Bool,
   edit inks: List<Ink>,
 ) -> Glyph {
   var canvas = Ink(), marked = Ink(), flags = List<Flag>()
   for placement in placements {
     part = placement.part
     component = shapes[part].component
-    drawn = shapes[part].draw(placement.snapping, placement.left, placement.top, edit inks)
-    lines = inks[..component.lines.size]
+    var drawn = shapes[part].draw(placement.snapping, placement.left, placement.top, edit inks)
+    edit lines = inks[..component.lines.size]
+    if is_bold {
+      for edit line in lines { line = line.thickened(size) }
+      snapping = placement.snapping.moved(placement.left, placement.top)
+      thick = shapes[part].inspect_bold(snapping, size, lines)
+      drawn = Inspection { ink: thick.ink, faults: thick.faults + drawn.faults }
+    }
+
     if drawn.faults.first() is some(fault) {
       flags.push(Flag { part, reason: :fault(fault) })
       mark(fault, component, lines, edit marked)
-    } else if placement.is_forced {
+    } else if placement.is_forced or is_bold and shapes[part].has_upright_slant(lines) {
       flags.push(Flag { part, reason: :cramped })
       marked.add(drawn.ink)
     }

@@ -23,6 +23,7 @@ data Area { left: Int, top: Int, extent: Extent }
 pub fn glyphs(
   description: Description,
   sizes: [GlyphSize],
+  is_bold: Bool,
   library: Library,
   edit bench: Workbench,
 ) -> List<Glyph> {
@@ -32,7 +33,7 @@ pub fn glyphs(
     placements.clear()
     square = Area { left: 0, top: 0, extent: Extent { width: size, height: size } }
     arrange(root, square, library, edit bench, edit placements)
-    Glyph(library.shapes, placements, size, edit bench.inks)
+    Glyph(library.shapes, placements, size, is_bold, edit bench.inks)
   })
 }
 

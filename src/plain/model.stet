@@ -15,9 +15,9 @@ pub data Output {
   mistakes: List<Text> = [],
 }
 
-pub fn build(name: Str, text: Str, sizes: [GlyphSize]) -> Output {
+pub fn build(name: Str, text: Str, sizes: [GlyphSize], is_bold: Bool) -> Output {
   input = source.parse([File { name, text }]) catch e { return Output { mistakes: e.messages } }
-  built = font.build(input, sizes, 1)
+  built = font.build(input, sizes, is_bold, 1)
   var output = Output { packed: pack.pack(built) }
   sheet.write(built, piece => output.page.extend(piece))
   for entry in built.entries {

@@ -1,7 +1,7 @@
 // A component, with the gaps that any drawing of it has to keep, and a way to draw it.
 import /src/component { Component, Line, LongAndShort, Pair }
 import /src/geometry { Axis, Coordinate, Point, Segment }
-import ./ink { Ink }
+import ./ink { Ink, max_size }
 import ./inspect { Inspection, inspect }
 import ./ruler { Gap, Places, Ruler }
 
@@ -233,4 +233,45 @@ pub fn Shape.draw(
   }
 
   inspection
+}
+
+// Inspects lines that have been thickened in a square of this size.
+pub fn Shape.inspect_bold(self, snapping: Snapping, size: Int, lines: [Ink]) -> Inspection {
+  var inspection = inspect(@component, lines)
+  for joined in @component.joined {
+    for pair in [joined, Pair { first: joined.second, second: joined.first }] {
+      own = @component.lines[pair.first].segment
+      for end in [own.start, own.end] {
+        if @component.lines[pair.second].segment.holds(end) { continue }
+        (x, y) = (snapping.columns[end.x], snapping.rows[end.y])
+        var tip = Ink()
+        tip.add_line(x, y, x, y)
+        if not tip.thickened(size).sticks_out_of(lines[pair.second]) {
+          inspection.faults.push(:swallowed(pair, end))
+        }
+      }
+    }
+  }
+
+  for pair in @long_and_short {
+    if lines[pair.long].pixel_count() <= lines[pair.short].pixel_count() {
+      inspection.faults.push(:evened(pair))
+    }
+  }
+
+  inspection
+}
+
+// Whether a bold slant is no wider than a bold upright. A short dot that's joined to nothing may
+// be.
+pub fn Shape.has_upright_slant(self, lines: [Ink]) -> Bool {
+  for at, line in @component.lines {
+    may_shrink = is_dot(line, @component) and joined_to(at, @component).is_empty()
+    if may_shrink or not line.segment.is_slanted() { continue }
+    var columns = u64(0)
+    for row in lines[at].first_rows(max_size) { columns |= row }
+    if columns.count_ones() <= 2 { return true }
+  }
+
+  false
 }
