@@ -564,11 +564,31 @@ inline fn Bitmap.widened(self, pitch: Pitch) -> Bitmap<n> {
 // Returns these pixels in bold, in a square of this size. Each spreads to the right, or from the
 // last column to the left.
 pub inline fn Bitmap.thickened(self, pitch: Pitch, size: Int) -> Bitmap<n> {
-  last = columns<n>(pitch, size - 1, size - 1)
-  (inner, outer) = (@without(last), @intersection(last))
-  of_words<n>(
-    k => @words[k] | (inner.words[k] <<% 1) | ((outer.words[k] & ~pitch.left_column) >> 1)
-  )
+  claim if size <= pitch.bits { result.is_bold_of(self, pitch, size) }
+
+  last = @intersection(columns<n>(pitch, size - 1, size - 1))
+  @union(@nudged(pitch)).union(last.widened(pitch)).intersection(columns<n>(pitch, 0, size - 1))
+}
+
+pub spec fn Bitmap.is_bold_of(self, thin: Bitmap<n>, pitch: Pitch, size: Int) -> Bool {
+  opaque
+
+  every x in 0..max_size, y in 0..max_size {
+    @has(pitch, x, y)
+      == (x < size
+        and (thin.has(pitch, x, y)
+          or thin.has(pitch, x - 1, y)
+          or x == size - 2 and thin.has(pitch, x + 1, y)))
+  }
+}
+
+// Returns these pixels, one column to the right.
+inline fn Bitmap.nudged(self, pitch: Pitch) -> Bitmap<n> {
+  claim every x in 0..pitch.bits, y in 0..pitch.rows_in(n) {
+    result.has(pitch, x, y) == @has(pitch, x - 1, y)
+  }
+
+  of_words<n>(k => (@words[k] <<% 1) & ~pitch.left_column)
 }
 
 inline fn Bitmap.heightened(self, pitch: Pitch) -> Bitmap<n> {

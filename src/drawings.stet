@@ -5,13 +5,14 @@ part proofs/drawings
 import ./bitmap { Bitmap, Pitch, margin, max_bytes, max_size, has_stored_pixel }
 import ./bold { Span, span_of }
 import ./geometry { grid }
-import ./inspect { Inspector, are_rows_of }
+import ./inspect { Inspector, are_rows_of, can_inspect }
 import ./ruler { Place }
 import ./shape {
   Extent, Fault, Pair, Piece, Shape, Snapping, Step, Weight, is_in_order, sketch_is_in_box,
 }
 import ./sketch { Sketch, stays_in_box }
 import ./snap { Fit }
+import ./thick { Thick, span_at }
 
 // Where a drawing begins among the bytes of its part's.
 pub type DrawingId = u32
@@ -38,6 +39,9 @@ pub data Reason { kind: Kind, first: u32 = 0, second: u32 = 0 }
 // A reason, and the lines that are to blame for it, as two ranges of the part's steps.
 data Blame { reason: Reason, first: (u32, u32), second: (u32, u32) = (0, 0) }
 
+// What's wrong with a drawing in bold, if anything, by the columns that it has to spread in.
+type BoldBlames = Map<(DrawingId, Span), Blame>
+
 // A drawing is stored as its verdict, its width and its height, and then its rows. If it has a
 // fault, the strokes and the rows of the lines to blame come next. Last is the pixel of each stop,
 // across and down. A verdict is a Kind's position, or `passed`.
@@ -59,8 +63,7 @@ pub type Drawings {
   stops_across: u8,
   stops_down: u8,
   weight: Weight,
-  // What's wrong with a drawing in bold, if anything, by the columns that it has to spread in.
-  bold_blames: Map<(DrawingId, Span), Blame> = Map(),
+  bold_blames: BoldBlames = Map(),
   pub readonly shape: ProofOnly<Shape>,
   pub readonly inspected: ProofOnly<SpecMap<Int, Inspected>>,
 }
@@ -71,6 +74,11 @@ pub type Drawings {
   }
   claim every id, drawing in @inspected {
     is_stored(@bytes, id, drawing) and id + head_size(drawing.extent) <= @bytes.size - margin
+  }
+  // In bold, each drawing has a blame for every span in which it has a fault.
+  claim @weight == @shape.weight
+  claim every id, drawing in @inspected {
+    @weight == :medium or is_judged(@bold_blames, id, drawing)
   }
   claim @shape.is_faithful() and @shape.design.has_no_room()
   claim @stops_across == @shape.rulers[0].coordinates.size
@@ -97,6 +105,11 @@ pub fn Drawings.new(shape: Shape) -> Drawings {
 }
 
 pub spec fn Drawings.has(self, id: Int) -> Bool { @inspected.has(id) }
+
+// Whether bold gives a drawing a reason to be flagged, if it takes this many columns.
+pub spec fn Drawings.is_blamed(self, id: Int, span: Int) -> Bool {
+  @shape.weight == :bold and has_blame(@bold_blames, id, span)
+}
 
 // Whether this is the same part, and still has every drawing that `earlier` had.
 pub spec fn Drawings.extends(self, earlier: Drawings) -> Bool {
@@ -161,20 +174,44 @@ pub simd fn Drawings.add(
   @bytes.grow_by(size, 0)
   store(shape, fit, extent, worst, edit scratch.rows, edit @bytes[id..], proof_only(sketch))
 
-  if @weight == :bold {
-    for span in max(extent.width, 2)..min(extent.width + 1, max_size) + 1 {
-      if blame_in_bold(shape, snapping, extent, span, worst is none) is some(found) {
-        @bold_blames[(id, span)] = found
-      }
-    }
-  }
-
   spec drawing = Inspected { sketch, extent, is_passed: worst is none and not fit.is_forced }
   proof stays_stored(@bytes[id..], 0, @bytes, id, drawing)
   prove every earlier, other in @inspected { is_stored(@bytes, earlier, other) }
 
+  if @weight == :bold {
+    add_blames(shape, snapping, extent, worst is none, id, edit @bold_blames)
+  }
+
   @inspected = proof_only(@inspected.with_entry(id, drawing))
   id
+}
+
+// Inspects a drawing in bold, both at the square's right edge and away from it.
+fn add_blames(
+  shape: Shape,
+  snapping: Snapping,
+  extent: Extent,
+  is_faultless: Bool,
+  id: DrawingId,
+  edit blames: BoldBlames,
+) {
+  spec sketch = shape.sketch(snapping)
+  proved require can_inspect(shape, snapping, extent)
+  claim every key, _ in old blames { blames.has(key) }
+  claim every span in max(extent.width, 2)..min(extent.width + 1, max_size) + 1 {
+    has_blame(blames, id, span) or Thick { sketch, span }.is_faultless()
+  }
+
+  for span in max(extent.width, 2)..min(extent.width + 1, max_size) + 1 {
+    invariant every key, _ in old blames { blames.has(key) }
+    invariant every done in max(extent.width, 2)..span {
+      has_blame(blames, id, done) or Thick { sketch, span: done }.is_faultless()
+    }
+
+    if blame_in_bold(shape, snapping, extent, span, is_faultless) is some(found) {
+      blames[(id, span)] = found
+    }
+  }
 }
 
 // A lost slant ranks below a fault that the drawing has without bold.
@@ -185,6 +222,11 @@ fn blame_in_bold(
   span: Span,
   is_faultless: Bool,
 ) -> Blame? {
+  proved require can_inspect(shape, snapping, extent) and extent.width <= span
+  claim if result is none {
+    Thick { sketch: shape.sketch(snapping), span }.is_faultless()
+  }
+
   if bold.worst_fault(shape, snapping, extent, span) is some(fault) {
     return blame_for(fault, shape)
   }
@@ -358,6 +400,14 @@ pub inline fn Drawings.reason(self, id: DrawingId) -> Reason? {
 
 // Returns why a glyph is flagged if it has a drawing at this place in a square of this size.
 pub inline fn Drawings.reason_at(self, at: Placement, size: Int) -> Reason? {
+  claim if @inspected.get(at.drawing) is some(drawing) {
+    span = span_at(drawing.extent.width, at.left, size)
+    (result is none) == (drawing.is_passed and not @is_blamed(at.drawing, span))
+      and (@shape.weight == :medium
+        or @is_blamed(at.drawing, span)
+        or Thick { sketch: drawing.sketch, span }.is_faultless())
+  }
+
   if @bold_blame(at, size) is some(found) { found.reason } else { @reason(at.drawing) }
 }
 
@@ -366,7 +416,7 @@ inline fn Drawings.bold_blame(self, at: Placement, size: Int) -> Blame? {
   try @bold_blames.get((at.drawing, span_of(@bytes[Int(at.drawing) + 1], at.left, size)))
 }
 
-// Returns a drawing's pixels, at its place in a square of this size.
+// Returns a drawing's pixels before any bold, at its place in a square of this size.
 pub inline fn Drawings.ink<n>(self, at: Placement, size: Int, pitch: Pitch) -> Bitmap<n> {
   proved require 0 < size and pitch.holds(n, size - 1, size - 1)
   claim if @inspected.get(at.drawing) is some(drawing) {
@@ -381,15 +431,21 @@ pub inline fn Drawings.ink<n>(self, at: Placement, size: Int, pitch: Pitch) -> B
     rows_stay_in_box(@bytes, Int(at.drawing) + header_size, drawing)
   }
 
-  @weighted<n>(@stamp<n>(at, header_size, size, pitch), size, pitch)
+  @stamp<n>(at, header_size, size, pitch)
 }
 
 // Returns some of a drawing's pixels, at the part's weight.
 pub inline fn Drawings.weighted<n>(self, thin: Bitmap<n>, size: Int, pitch: Pitch) -> Bitmap<n> {
+  claim if @shape.weight == :medium {
+    result == thin
+  } else {
+    size > pitch.bits or result.is_bold_of(thin, pitch, size)
+  }
+
   if @weight == :bold { thin.thickened(pitch, size) } else { thin }
 }
 
-// The same, for the lines that are to blame in a drawing that's flagged.
+// Returns the lines that are to blame in a drawing that's flagged, at its place and its weight.
 pub inline fn Drawings.blamed<n>(self, at: Placement, size: Int, pitch: Pitch) -> Bitmap<n> {
   if @bold_blame(at, size) is some(found) { return @redraw_in_bold<n>(found, at, size, pitch) }
   skipped = if @has_fault(at.drawing) { rows_size(@bytes[at.drawing..]) + strokes_size } else { 0 }

@@ -71,7 +71,7 @@ pub fn Area.holding(self, inner: Area) -> Enclosure {
 }
 
 pub fn Fitting.new(part: Part, weight: Weight = :medium) -> Fitting {
-  claim result.shape.design.is_made_of(part.strokes)
+  claim result.shape.design.is_made_of(part.strokes) and result.shape.weight == weight
 
   design = Component(part.strokes)
   shape = Shape(design, weight)

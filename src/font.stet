@@ -18,6 +18,7 @@ pub type Font {
   written_starts: List<u32>,
   pub readonly part_names: List<Text>,
   pub readonly sizes: List<GlyphSize>,
+  pub readonly weight: Weight,
   pub readonly parts: List<Drawings>,
   pub readonly batches: List<Batch>,
   pub readonly source: ProofOnly<Source>,
@@ -27,6 +28,7 @@ pub type Font {
   claim are_batches_of(@batches, @source) and are_in_turn(@batches, @codes.size)
   claim @parts.size == @source.parts.size
   claim every at, part in @parts { part.shape.design.is_made_of(@source.parts[at].strokes) }
+  claim every part in @parts { part.shape.weight == @weight }
   // Whatever the layout did, each part of each character has a drawing of that part at every size.
   claim every batch in @batches { batch.is_drawn_in(@parts, @sizes.size) }
 
@@ -56,7 +58,7 @@ pub fn build(
 ) -> Font {
   require batch_size > 0
 
-  claim identical(result.source, source) and result.sizes == sizes
+  claim identical(result.source, source) and result.sizes == sizes and result.weight == weight
 
   var parts = parallel.map(source.parts, part => Fitting(part, weight))
   var batches = batches_of(source, sizes.size, batch_size)
@@ -64,7 +66,7 @@ pub fn build(
   // What's inside an enclosure has to wait for the outside to be drawn, and that for the inside to
   // be measured. So each level of enclosure takes two more rounds.
   loop {
-    invariant are_fittings_of(parts, source) and are_batches_of(batches, source)
+    invariant are_fittings_of(parts, source, weight) and are_batches_of(batches, source)
 
     spec before = batches
     batches.parallel_each((_, edit batch) => batch.advance(source, sizes, parts))
@@ -97,6 +99,7 @@ pub fn build(
     written_starts,
     part_names: source.parts.map(part => copy part.name),
     sizes: copy sizes,
+    weight,
     parts: finished,
     batches,
     source: proof_only(source),
@@ -272,9 +275,12 @@ inline fn find_drawings(
 pub spec fn Font.placed(self, character: Int, size_at: Int) -> [Placed] {
   opaque
 
+  claim every part in result { part.weight == @weight }
+
   batch = @batches.first_where(each => character < each.end()) else return []
   placements = batch.placements(character - batch.first, size_at) else return []
-  if placements.are_drawn_in(@parts) { placements.placed(@parts) } else { [] }
+  size = @sizes.get(size_at) else return []
+  if placements.are_drawn_in(@parts) { placements.placed(@parts, size) } else { [] }
 }
 
 // Whether these are all the parts that a character's description names, each with all its strokes.
@@ -319,7 +325,7 @@ pub fn Font.draw(
 
   prove every spot in start..end { batch.is_found(@parts, size_at, spot) }
   proof finds_batch(@batches, @codes.size, batch_at, number)
-  prove placed == placements.placed(@parts)
+  prove placed == placements.placed(@parts, @sizes[size_at])
   prove are_listed(batch.parts, batch.starts, @source, batch.first)
   into.draw(@parts, placements, @sizes[size_at], is_marking)
 }

@@ -4,16 +4,25 @@ part proofs/glyph
 
 import ./bitmap { Bitmap, Pitch, has_pixel, Pixel, is_between, max_size }
 import ./drawings { Corner, DrawingId, Drawings, Inspected, Placement, Reason, redraw }
-import ./shape { Extent }
+import ./shape { Extent, Weight }
 import ./sketch { stays_in_box }
+import ./thick { Thick, span_at, spreads }
 
 pub type GlyphSize = Int where 1 <= it <= max_size
 
 // The parts of one character, each with its drawing and where that goes.
 pub data Placements { parts: [u32], drawings: [DrawingId], corners: [Corner] }
 
-// What the claims know of one part of a character.
-pub spec data Placed { drawing: Inspected, left: Int, top: Int }
+// What the claims know of one part of a character, in a square of this size. It's blamed if bold
+// gives it a reason to be flagged there.
+pub spec data Placed {
+  drawing: Inspected,
+  left: Int,
+  top: Int,
+  size: Int,
+  weight: Weight,
+  is_blamed: Bool,
+}
 
 pub data Flag { part: u32, reason: Reason }
 
@@ -34,7 +43,7 @@ pub spec fn Placements.are_drawn_in(self, all: [Drawings]) -> Bool {
 }
 
 // Returns each part's drawing as it was inspected, with where it goes.
-pub spec fn Placements.placed(self, all: [Drawings]) -> [Placed] {
+pub spec fn Placements.placed(self, all: [Drawings], size: Int) -> [Placed] {
   opaque
 
   require @are_drawn_in(all)
@@ -43,17 +52,106 @@ pub spec fn Placements.placed(self, all: [Drawings]) -> [Placed] {
     all[@parts[at]].inspected.get(@drawings[at]) == each.drawing
       and each.left == @corners[at].left
       and each.top == @corners[at].top
+      and each.size == size
+      and each.weight == all[@parts[at]].shape.weight
+      and each.is_blamed == all[@parts[at]].is_blamed(@drawings[at], each.thick().span)
   }
 
   range_list(0, @parts.size).map(at => Placed {
     drawing: all[@parts[at]].inspected[@drawings[at]],
     left: @corners[at].left,
     top: @corners[at].top,
+    size,
+    weight: all[@parts[at]].shape.weight,
+    is_blamed: all[@parts[at]].is_blamed(
+      @drawings[at],
+      span_at(all[@parts[at]].inspected[@drawings[at]].extent.width, @corners[at].left, size),
+    ),
   })
 }
 
-pub spec fn Placed.has_ink(self, x: Int, y: Int) -> Bool {
+pub spec fn Placed.has_plain_ink(self, x: Int, y: Int) -> Bool {
   @drawing.sketch.has_ink(x - @left, y - @top)
+}
+
+pub spec fn Placed.has_ink(self, x: Int, y: Int) -> Bool {
+  opaque
+
+  if @weight == :medium { return @has_plain_ink(x, y) }
+  spreads(x, x, @size) and @has_plain_ink(x, y)
+    or spreads(x - 1, x, @size) and @has_plain_ink(x - 1, y)
+    or spreads(x + 1, x, @size) and @has_plain_ink(x + 1, y)
+}
+
+// Returns its drawing as bold makes it, at this place.
+pub spec fn Placed.thick(self) -> Thick {
+  Thick { sketch: @drawing.sketch, span: span_at(@drawing.extent.width, @left, @size) }
+}
+
+// Whether its ink spreads. At size 1 there's nowhere to.
+pub spec fn Placed.is_thick(self) -> Bool { @weight == :bold and @size > 1 }
+
+// The column of the glyph at which its sketch, or its thick sketch, begins.
+pub spec fn Placed.origin(self) -> Int {
+  if @is_thick() { min(@left, @size - 2) } else { @left }
+}
+
+// These three count from its origin and its top.
+pub spec fn Placed.covers(self, line: Int, x: Int, y: Int) -> Bool {
+  if @is_thick() { @thick().covers(line, x, y) } else { @drawing.sketch.covers(line, x, y) }
+}
+
+pub spec fn Placed.has_own_ink(self, x: Int, y: Int) -> Bool {
+  if @is_thick() { @thick().has_ink(x, y) } else { @drawing.sketch.has_ink(x, y) }
+}
+
+pub spec fn Placed.has_blank_between(self, first: Int, second: Int) -> Bool {
+  if @is_thick() {
+    @thick().have_blank_between(first, second)
+  } else {
+    @drawing.sketch.have_blank_between(first, second)
+  }
+}
+
+// The pixels that the rules are stated for are the ones that the glyph gets.
+pub proof fn shows_own_ink(part: Placed, x: Int, y: Int) {
+  require part.is_in_square(part.size)
+  claim part.has_ink(part.origin() + x, part.top + y) == part.has_own_ink(x, y)
+
+  Extent { width, height } = part.drawing.extent
+  stays_in_box(part.drawing.sketch, width, height, x - 2, y)
+  stays_in_box(part.drawing.sketch, width, height, x - 1, y)
+  stays_in_box(part.drawing.sketch, width, height, x, y)
+  stays_in_box(part.drawing.sketch, width, height, x + 1, y)
+  thick.ink_spreads(part.thick(), x, y)
+}
+
+// Rule 14 of NOTES.md.
+pub proof fn bold_only_adds_ink(part: Placed, x: Int, y: Int) {
+  require part.is_in_square(part.size)
+  claim if part.has_plain_ink(x, y) { part.has_ink(x, y) }
+  claim if part.has_ink(x, y) { 0 <= x < part.size and 0 <= y < part.size }
+
+  Extent { width, height } = part.drawing.extent
+  stays_in_box(part.drawing.sketch, width, height, x - part.left - 1, y - part.top)
+  stays_in_box(part.drawing.sketch, width, height, x - part.left, y - part.top)
+  stays_in_box(part.drawing.sketch, width, height, x - part.left + 1, y - part.top)
+}
+
+// Rule 15 of NOTES.md, for the same drawings in the same places.
+pub proof fn bold_keeps_flags(bold: [Placed], plain: [Placed], size: Int) {
+  require bold.size == plain.size, every part in bold { part.is_in_square(size) }
+  require every at, part in bold {
+    plain[at] == Placed { ..part, weight: :medium, is_blamed: false }
+  }
+
+  claim if is_clean(bold) { is_clean(plain) }
+
+  prove every later in 0..bold.size, at in 0..later {
+    if plain[later].touches(plain[at]) { bold[later].touches(bold[at]) }
+  } by {
+    still_touch(bold[later], bold[at])
+  }
 }
 
 pub spec fn has_ink(parts: [Placed], x: Int, y: Int) -> Bool {
@@ -73,7 +171,8 @@ pub spec fn Placed.touches(self, other: Placed) -> Bool {
 // Whether it has no pixel outside a square of this size.
 pub spec fn Placed.is_in_square(self, size: Int) -> Bool {
   Extent { width, height } = @drawing.extent
-  @drawing.sketch.is_in_box(width, height)
+  @size == size
+    and @drawing.sketch.is_in_box(width, height)
     and 0 <= @left <= size - width
     and 0 <= @top <= size - height
 }
@@ -82,7 +181,7 @@ pub spec fn Placed.is_in_square(self, size: Int) -> Bool {
 pub spec fn is_clean(parts: [Placed]) -> Bool {
   opaque
 
-  (every part in parts { part.drawing.is_passed }) and are_apart(parts)
+  (every part in parts { part.drawing.is_passed and not part.is_blamed }) and are_apart(parts)
 }
 
 pub spec fn are_apart(parts: [Placed]) -> Bool {
@@ -94,7 +193,9 @@ pub spec fn keeps_rules(parts: [Placed], size: Int) -> Bool {
   opaque
 
   (every part in parts {
-    part.drawing.sketch.is_faultless() and part.is_in_square(size)
+    part.drawing.sketch.is_faultless()
+      and (part.weight == :medium or part.thick().is_faultless())
+      and part.is_in_square(size)
   }) and are_apart(parts)
 }
 
@@ -115,16 +216,15 @@ pub proof fn blank_stays(parts: [Placed], size: GlyphSize, at: Int, first: Int, 
 
   spec part = parts[at]
 
-  require part.drawing.sketch.have_blank_between(first, second)
+  require part.has_blank_between(first, second)
 
   claim shows_blank_between(parts, part, first, second)
 
-  sketch = part.drawing.sketch
   prove every x in 0..max_size, y in 0..max_size, a in 0..max_size, b in 0..max_size {
-    if not sketch.has_ink(x, y)
+    if not part.has_own_ink(x, y)
         and is_between(x, a, b)
-        and sketch.covers(first, a, y)
-        and sketch.covers(second, b, y) {
+        and part.covers(first, a, y)
+        and part.covers(second, b, y) {
       shows_blank_between(parts, part, first, second)
     }
   } by {
@@ -132,10 +232,10 @@ pub proof fn blank_stays(parts: [Placed], size: GlyphSize, at: Int, first: Int, 
   }
 
   prove every x in 0..max_size, y in 0..max_size, a in 0..max_size, b in 0..max_size {
-    if not sketch.has_ink(x, y)
+    if not part.has_own_ink(x, y)
         and is_between(y, a, b)
-        and sketch.covers(first, x, a)
-        and sketch.covers(second, x, b) {
+        and part.covers(first, x, a)
+        and part.covers(second, x, b) {
       shows_blank_between(parts, part, first, second)
     }
   } by {
@@ -143,15 +243,14 @@ pub proof fn blank_stays(parts: [Placed], size: GlyphSize, at: Int, first: Int, 
   }
 }
 
-// Like `Sketch.have_blank_between`, for a pixel that's blank in the whole glyph.
+// Like `Placed.has_blank_between`, for a pixel that's blank in the whole glyph.
 spec fn shows_blank_between(parts: [Placed], part: Placed, first: Int, second: Int) -> Bool {
   opaque
 
-  sketch = part.drawing.sketch
   any x in 0..max_size, y in 0..max_size, a in 0..max_size, b in 0..max_size {
-    not has_ink(parts, part.left + x, part.top + y)
-      and (is_between(x, a, b) and sketch.covers(first, a, y) and sketch.covers(second, b, y)
-        or is_between(y, a, b) and sketch.covers(first, x, a) and sketch.covers(second, x, b))
+    not has_ink(parts, part.origin() + x, part.top + y)
+      and (is_between(x, a, b) and part.covers(first, a, y) and part.covers(second, b, y)
+        or is_between(y, a, b) and part.covers(first, x, a) and part.covers(second, x, b))
   }
 }
 
@@ -175,9 +274,9 @@ pub fn Glyph.draw(
   is_marking: Bool,
 ) {
   proved require placements.are_drawn_in(parts)
-  claim @shows(placements.placed(parts), size)
-  claim every part in placements.placed(parts) { part.is_in_square(size) }
-  claim @is_flagged() or keeps_rules(placements.placed(parts), size)
+  claim @shows(placements.placed(parts, size), size)
+  claim every part in placements.placed(parts, size) { part.is_in_square(size) }
+  claim @is_flagged() or keeps_rules(placements.placed(parts, size), size)
 
   (@size, @pitch) = (size, bitmap.pitch_for(size))
   @flags.clear()
@@ -194,13 +293,13 @@ simd fn Glyph.draw_in<n, width>(
   placements: Placements,
   is_marking: Bool,
 ) {
-  spec placed = placements.placed(parts)
+  spec placed = placements.placed(parts, old @size)
   proved require placements.are_drawn_in(parts) and @flags.is_empty()
   proved require @pitch == bitmap.pitch_for(width)
     and @pitch == bitmap.pitch_for(@size)
     and @pitch.holds(n, @size - 1, @size - 1)
   claim @shows(placed, old @size)
-  claim every part in placed { part.is_in_square(old @size) and part.drawing.is_sound() }
+  claim every part in placed { part.is_in_square(old @size) and part.is_sound() }
 
   pitch = bitmap.pitch_for(width)
   var canvas = bitmap.blank<n>()
@@ -212,7 +311,9 @@ simd fn Glyph.draw_in<n, width>(
     Corner { left, top } = placements.corners[at]
     placement = Placement { drawing: placements.drawings[at], left, top }
     drawings = parts[part]
-    ink = drawings.ink<n>(placement, @size, pitch)
+    thin = drawings.ink<n>(placement, @size, pitch)
+    ink = drawings.weighted<n>(thin, @size, pitch)
+    proof has_its_weight<n>(placed[at], pitch, thin, ink)
     if drawings.reason_at(placement, @size) is some(reason) {
       @flags.push_unique(Flag { part, reason })
       if is_marking { @mark<n>(drawings.blamed<n>(placement, @size, pitch)) }

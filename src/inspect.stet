@@ -76,6 +76,13 @@ pub inline fn lines<n, width>(
   snapping: Snapping,
   extent: ProofOnly<Extent>,
 ) -> List<Bitmap<n>> {
+  spec sketch = shape.sketch(snapping)
+  spec pitch = bitmap.pitch_for(width)
+  proved require can_inspect(shape, snapping, extent)
+    and pitch.holds(n, extent.width - 1, extent.height - 1)
+  claim result.size == sketch.design.lines.size
+  claim every line, ink in result { is_line_of(ink.words, sketch, pitch, line) }
+
   var inks = List.filled(shape.lines.size, bitmap.blank<n>())
   _ = draw<n>(
     shape.checklist.steps,

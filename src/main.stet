@@ -132,8 +132,11 @@ fn save(
   ]
   claim before save_sheet(_, _, _, _) { save_glyphs returned _ }
 
-  // Both files are of this input, at these sizes.
-  claim before save_glyphs(built, _, _) { identical(built.source, input) and built.sizes == sizes }
+  // Both files are of this input, at these sizes and this weight.
+  claim before save_glyphs(built, _, _) {
+    identical(built.source, input) and built.sizes == sizes and built.weight == weight
+  }
+
   claim before save_sheet(built, _, _, _) {
     any save_glyphs(saved, _, _) returned _ { identical(saved, built) }
   }

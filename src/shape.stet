@@ -167,7 +167,7 @@ pub fn Piece.low(self, axis: Axis) -> Stop { min(@on(axis)[0], @on(axis)[1]) }
 pub fn Piece.high(self, axis: Axis) -> Stop { max(@on(axis)[0], @on(axis)[1]) }
 
 pub fn Shape.new(design: Component, weight: Weight = :medium) -> Shape {
-  claim result.design == design and result.is_faithful()
+  claim result.design == design and result.weight == weight and result.is_faithful()
 
   var points = List<Point>()
   for line in design.lines { points.extend(line.path) }
@@ -179,7 +179,7 @@ pub fn Shape.new(design: Component, weight: Weight = :medium) -> Shape {
   }
 
   for at, line in design.lines {
-    invariant shape.design == design and shape.lines.size == at
+    invariant shape.design == design and shape.weight == weight and shape.lines.size == at
     invariant shape.outline().has_steps_of(design) and lists_all(shape.checklist, design)
 
     shape.add_line(line)
@@ -341,7 +341,7 @@ fn narrowed(pair: component.Pair) -> Pair {
 fn Shape.add_line(edit self, line: component.Line) {
   proved require @lines.size < @design.lines.size and line == @design.lines[@lines.size]
   proved require @outline().has_steps_of(@design) and lists_all(@checklist, @design)
-  claim @design == old @design and @lines.size == old @lines.size + 1
+  claim @design == old @design and @weight == old @weight and @lines.size == old @lines.size + 1
   claim @outline().has_steps_of(@design) and lists_all(@checklist, @design)
 
   spec before = @outline()

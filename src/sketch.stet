@@ -98,7 +98,7 @@ pub spec fn Sketch.is_longer(self, long: Int, short: Int, axis: Axis) -> Bool {
 }
 
 // Whether the line has a pixel this far along the axis.
-spec fn Sketch.reaches(self, line: Int, axis: Axis, at: Int) -> Bool {
+pub spec fn Sketch.reaches(self, line: Int, axis: Axis, at: Int) -> Bool {
   opaque
 
   any beside in 0..max_size {

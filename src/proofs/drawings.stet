@@ -90,3 +90,13 @@ proof fn rows_stay_in_box(bytes: [u8], start: Int, drawing: Inspected) {
     stays_in_box(sketch, extent.width, extent.height, x, y)
   }
 }
+
+spec fn has_blame(blames: BoldBlames, id: Int, span: Int) -> Bool {
+  0 <= id <= u32.max_value() and 2 <= span <= max_size and blames.has((u32(id), span))
+}
+
+spec fn is_judged(blames: BoldBlames, id: Int, drawing: Inspected) -> Bool {
+  every span in max(drawing.extent.width, 2)..min(drawing.extent.width + 1, max_size) + 1 {
+    has_blame(blames, id, span) or Thick { sketch: drawing.sketch, span }.is_faultless()
+  }
+}

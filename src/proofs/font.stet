@@ -96,7 +96,8 @@ proof fn finds_batch(batches: [Batch], count: Int, at: Int, character: Int) {
   prove every earlier in 0..at { batches[earlier].end() <= character }
 }
 
-spec fn are_fittings_of(parts: [Fitting], source: Source) -> Bool {
-  parts.size == source.parts.size
-    and every at, part in parts { part.shape.design.is_made_of(source.parts[at].strokes) }
+spec fn are_fittings_of(parts: [Fitting], source: Source, weight: Weight) -> Bool {
+  parts.size == source.parts.size and every at, part in parts {
+    part.shape.design.is_made_of(source.parts[at].strokes) and part.shape.weight == weight
+  }
 }

@@ -6,12 +6,52 @@ spec fn is_ink_of(words: [u64], pitch: Pitch, parts: [Placed]) -> Bool {
 }
 
 spec fn are_sound(parts: [Placed], size: Int) -> Bool {
-  every part in parts { part.is_in_square(size) and part.drawing.is_sound() }
+  every part in parts { part.is_in_square(size) and part.is_sound() }
+}
+
+spec fn Placed.is_sound(self) -> Bool {
+  @drawing.is_sound() and (@weight == :medium or @is_blamed or @thick().is_faultless())
+}
+
+proof fn has_its_weight<n>(part: Placed, pitch: Pitch, thin: Bitmap<n>, ink: Bitmap<n>) {
+  require part.is_in_square(part.size), part.size <= max_size
+  require every x in 0..max_size, y in 0..max_size {
+    thin.has(pitch, x, y) == part.has_plain_ink(x, y)
+  }
+
+  require if part.weight == :medium { ink == thin } else { ink.is_bold_of(thin, pitch, part.size) }
+  claim every x in 0..max_size, y in 0..max_size { ink.has(pitch, x, y) == part.has_ink(x, y) } by {
+    bold_only_adds_ink(part, x - 1, y)
+    bold_only_adds_ink(part, x + 1, y)
+  }
+}
+
+proof fn still_touch(a: Placed, b: Placed) {
+  spec plain_a = Placed { ..a, weight: :medium, is_blamed: false }
+  spec plain_b = Placed { ..b, weight: :medium, is_blamed: false }
+
+  require a.is_in_square(a.size), b.is_in_square(b.size)
+
+  claim if plain_a.touches(plain_b) { a.touches(b) }
+
+  prove every x in -1..max_size + 1, y in -1..max_size + 1 {
+    (a.has_ink(x, y) or not plain_a.has_ink(x, y))
+      and (b.has_ink(x, y) or not plain_b.has_ink(x, y))
+  } by {
+    bold_only_adds_ink(a, x, y)
+    bold_only_adds_ink(b, x, y)
+  }
 }
 
 proof fn stays_in_square(parts: [Placed], size: Int, x: Int, y: Int) {
   require every part in parts { part.is_in_square(size) }
   claim if has_ink(parts, x, y) { 0 <= x < size and 0 <= y < size }
+
+  prove every part in parts {
+    if part.has_ink(x, y) { 0 <= x < size and 0 <= y < size }
+  } by {
+    bold_only_adds_ink(part, x, y)
+  }
 }
 
 proof fn adds_part<n>(
@@ -36,7 +76,10 @@ proof fn adds_part<n>(
   }
 
   claim is_clean(parts[..at + 1])
-    == (is_clean(parts[..at]) and parts[at].drawing.is_passed and not is_hit)
+    == (is_clean(parts[..at])
+      and parts[at].drawing.is_passed
+      and not parts[at].is_blamed
+      and not is_hit)
   claim every x in 0..max_size, y in 0..max_size {
     has_ink(parts[..at + 1], x, y) == (has_ink(parts[..at], x, y) or parts[at].has_ink(x, y))
   }
@@ -88,12 +131,14 @@ proof fn neighbor_is_blank(
 
   spec part = parts[at]
 
-  require part.drawing.sketch.has_ink(x, y), not part.drawing.sketch.has_ink(near_x, near_y)
+  require part.has_own_ink(x, y), not part.has_own_ink(near_x, near_y)
 
-  claim not has_ink(parts, part.left + near_x, part.top + near_y)
+  claim not has_ink(parts, part.origin() + near_x, part.top + near_y)
 
   (own_x, own_y, other_x, other_y) =
-    (part.left + x, part.top + y, part.left + near_x, part.top + near_y)
+    (part.origin() + x, part.top + y, part.origin() + near_x, part.top + near_y)
+  shows_own_ink(part, x, y)
+  shows_own_ink(part, near_x, near_y)
   stays_in_square(parts, size, own_x, own_y)
   stays_in_square(parts, size, other_x, other_y)
 }
@@ -112,18 +157,18 @@ proof fn blank_in_row(
 ) {
   require keeps_rules(parts, size), 0 <= at < parts.size
 
-  spec sketch = parts[at].drawing.sketch
+  spec part = parts[at]
 
-  require not sketch.has_ink(x, y),
+  require not part.has_own_ink(x, y),
     is_between(x, a, b),
-    sketch.covers(first, a, y),
-    sketch.covers(second, b, y)
+    part.covers(first, a, y),
+    part.covers(second, b, y)
   decreases (x - a).abs()
 
   claim shows_blank_between(parts, parts[at], first, second)
 
   next = if a < x { x - 1 } else { x + 1 }
-  if sketch.has_ink(next, y) {
+  if part.has_own_ink(next, y) {
     neighbor_is_blank(parts, size, at, next, y, x, y)
   } else {
     blank_in_row(parts, size, at, first, second, next, y, a, b)
@@ -144,18 +189,18 @@ proof fn blank_in_column(
 ) {
   require keeps_rules(parts, size), 0 <= at < parts.size
 
-  spec sketch = parts[at].drawing.sketch
+  spec part = parts[at]
 
-  require not sketch.has_ink(x, y),
+  require not part.has_own_ink(x, y),
     is_between(y, a, b),
-    sketch.covers(first, x, a),
-    sketch.covers(second, x, b)
+    part.covers(first, x, a),
+    part.covers(second, x, b)
   decreases (y - a).abs()
 
   claim shows_blank_between(parts, parts[at], first, second)
 
   next = if a < y { y - 1 } else { y + 1 }
-  if sketch.has_ink(x, next) {
+  if part.has_own_ink(x, next) {
     neighbor_is_blank(parts, size, at, x, next, x, y)
   } else {
     blank_in_column(parts, size, at, first, second, x, next, a, b)

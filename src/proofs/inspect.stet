@@ -11,7 +11,7 @@ spec fn can_draw(
   can_inspect(shape, snapping, extent) and pitch.holds(words, extent.width - 1, extent.height - 1)
 }
 
-spec fn is_line_of(words: [u64], sketch: Sketch, pitch: Pitch, line: Int) -> Bool {
+pub spec fn is_line_of(words: [u64], sketch: Sketch, pitch: Pitch, line: Int) -> Bool {
   opaque
 
   every x in 0..max_size, y in 0..max_size {
@@ -334,11 +334,11 @@ proof fn rows_are_stored(rows: [u8], ink: [u64], sketch: Sketch, extent: Extent,
   claim are_rows_of(rows, 0, sketch, extent)
 }
 
-spec fn are_ordered(pairs: [Pair], sketch: Sketch) -> Bool {
+pub spec fn are_ordered(pairs: [Pair], sketch: Sketch) -> Bool {
   every pair in pairs { pair.first < pair.second < sketch.design.lines.size }
 }
 
-proof fn lists_its_design(shape: Shape, sketch: Sketch) {
+pub proof fn lists_its_design(shape: Shape, sketch: Sketch) {
   require shape.is_faithful(), sketch.design == shape.design
   claim are_strokes(shape.checklist.strokes, sketch.design.stroke_starts)
   claim are_ordered(shape.checklist.joined, sketch)

@@ -20,6 +20,7 @@ spec fn Shape.differs_only_in_gaps(self, other: Shape) -> Bool {
     and @lines == other.lines
     and @checklist == other.checklist
     and @design == other.design
+    and @weight == other.weight
 }
 
 pub spec fn Outline.is_piece(self, piece: Piece, from: Point, to: Point) -> Bool {
@@ -191,7 +192,7 @@ pub spec fn gap_between(a: Segment, b: Segment) -> Segment {
   }
 }
 
-proof fn counts_stops(coordinates: [u8], stop: Int) {
+pub proof fn counts_stops(coordinates: [u8], stop: Int) {
   require are_in_order(coordinates), 0 <= stop < coordinates.size
   claim stops_before(coordinates, coordinates[stop]) == stop
 }

@@ -158,7 +158,14 @@ pub spec fn Sketch.place(self, axis: Axis, coordinate: Int) -> Int {
 }
 
 // A line reaches just the columns or rows from one of its ends to the other.
-proof fn reaches_its_ends(sketch: Sketch, width: Int, height: Int, line: Int, axis: Axis, at: Int) {
+pub proof fn reaches_its_ends(
+  sketch: Sketch,
+  width: Int,
+  height: Int,
+  line: Int,
+  axis: Axis,
+  at: Int,
+) {
   require sketch.is_in_box(width, height), 0 <= line < sketch.design.lines.size
 
   spec ends = sketch.design.lines[line].segment
