@@ -3,6 +3,7 @@
 
 It shares no code with the program. If joined strokes stay joined, separate ones stay apart and
 none is lost, then a glyph has as many islands of ink as its parts have groups of joined strokes.
+That goes for bold too, which has to be the plain glyph thickened, and keep its flag.
 """
 import itertools
 import os
@@ -116,51 +117,66 @@ with open("source.txt", "w", encoding="utf-8") as out:
     for number, (description, _) in enumerate(characters):
         print("char U+%X %s" % (0xF0000 + number, description), file=out)
 
-started = time.monotonic()
-run = subprocess.run(
-    [os.environ["PROGRAM"], "build", "source.txt", "-o", "out"],
-    capture_output=True,
-    encoding="utf-8",
-)
-print("%s in %.2f s" % (run.stderr.strip(), time.monotonic() - started))
-assert run.returncode == 1, run.stderr
 
-packed = Path("out/glyphs.bin").read_bytes()
-assert packed[:12] == b"RCG1" + struct.pack("<IB3B", CHARACTERS, len(SIZES), *SIZES)
-codes = struct.unpack_from("<%dI" % CHARACTERS, packed, 12)
-assert codes == tuple(range(0xF0000, 0xF0000 + CHARACTERS))
+def checked_build(options, most_flagged):
+    """Returns each glyph's flag and bitmap, in which a row's last column is its lowest bit."""
+    started = time.monotonic()
+    run = subprocess.run(
+        [os.environ["PROGRAM"], "build", "source.txt", "-o", "out", *options],
+        capture_output=True,
+        encoding="utf-8",
+    )
+    print("%s in %.2f s" % (run.stderr.strip(), time.monotonic() - started))
+    assert run.returncode == 1, run.stderr
 
-listed = set(re.findall(r"^U\+(\w+) \S+ at (\d+) px: .", run.stdout, re.MULTILINE))
-figures = re.findall(
-    r"<figure class='(\w+)'>.*?<path id='g(\d+)-(\d+)' d='(.*?)'",
-    Path("out/proof.html").read_text("utf-8"),
-)
-sheet = {(int(code), int(size)): (state, path) for state, code, size, path in figures}
+    packed = Path("out/glyphs.bin").read_bytes()
+    assert packed[:12] == b"RCG1" + struct.pack("<IB3B", CHARACTERS, len(SIZES), *SIZES)
+    codes = struct.unpack_from("<%dI" % CHARACTERS, packed, 12)
+    assert codes == tuple(range(0xF0000, 0xF0000 + CHARACTERS))
 
-at = 12 + 4 * CHARACTERS
-for size in SIZES:
-    row_size, stride, flagged = (size + 7) // 8, size + 1, 0
-    for code, (description, expected_islands) in zip(codes, characters):
-        where = "%s at %d px" % (description, size)
-        is_flagged = [False, True][packed[at]]
-        bitmap = 0
-        for y in range(size):
-            start = at + 1 + y * row_size
-            row = int.from_bytes(packed[start : start + row_size], "big")
-            bitmap |= row >> (8 * row_size - size) << (y * stride)
-        at += 1 + size * row_size
+    listed = set(re.findall(r"^U\+(\w+) \S+ at (\d+) px: .", run.stdout, re.MULTILINE))
+    figures = re.findall(
+        r"<figure class='(\w+)'>.*?<path id='g(\d+)-(\d+)' d='(.*?)'",
+        Path("out/proof.html").read_text("utf-8"),
+    )
+    sheet = {(int(code), int(size)): (state, path) for state, code, size, path in figures}
 
-        state, path = sheet[code, size]
-        shown = 0
-        for x, y, length in re.findall(r"M(\d+) (\d+)h(\d+)", path):
-            shown |= (1 << int(length)) - 1 << (int(y) * stride + size - int(x) - int(length))
-        assert shown == bitmap != 0, where
-        assert is_flagged == (state == "flagged") == (("%X" % code, str(size)) in listed), where
-        assert is_flagged or count_islands(bitmap, stride) == expected_islands, where
-        flagged += is_flagged
+    at, glyphs = 12 + 4 * CHARACTERS, {}
+    for size in SIZES:
+        row_size, stride, flagged = (size + 7) // 8, size + 1, 0
+        for code, (description, expected_islands) in zip(codes, characters):
+            where = "%s at %d px" % (description, size)
+            is_flagged = [False, True][packed[at]]
+            bitmap = 0
+            for y in range(size):
+                start = at + 1 + y * row_size
+                row = int.from_bytes(packed[start : start + row_size], "big")
+                bitmap |= row >> (8 * row_size - size) << (y * stride)
+            at += 1 + size * row_size
 
-    # Flagging everything would pass the checks above.
-    print("%d px: %d flagged" % (size, flagged))
-    assert flagged <= CHARACTERS * {12: 0.5, 16: 0.2, 24: 0.04}[size]
+            state, path = sheet[code, size]
+            shown = 0
+            for x, y, length in re.findall(r"M(\d+) (\d+)h(\d+)", path):
+                shown |= (1 << int(length)) - 1 << (int(y) * stride + size - int(x) - int(length))
+            assert shown == bitmap != 0, where
+            assert is_flagged == (state == "flagged") == (("%X" % code, str(size)) in listed), where
+            assert is_flagged or count_islands(bitmap, stride) == expected_islands, where
+            flagged += is_flagged
+            glyphs[code, size] = is_flagged, bitmap
 
-assert at == len(packed)
+        # Flagging everything would pass the checks above.
+        print("%d px: %d flagged" % (size, flagged))
+        assert flagged <= CHARACTERS * most_flagged[size]
+
+    assert at == len(packed)
+    return glyphs
+
+
+plain = checked_build([], {12: 0.5, 16: 0.2, 24: 0.04})
+bold = checked_build(["--bold"], {12: 0.9, 16: 0.8, 24: 0.5})
+last_columns = {size: sum(1 << y * (size + 1) for y in range(size)) for size in SIZES}
+for (code, size), (was_flagged, thin) in plain.items():
+    is_flagged, thick = bold[code, size]
+    last = thin & last_columns[size]
+    assert thick == thin | (thin ^ last) >> 1 | last << 1, (code, size)
+    assert is_flagged or not was_flagged, (code, size)
