@@ -4,7 +4,8 @@
 - **Should bold strokes get more room?** Bold thickens the glyph as it's drawn now, so it can fill a
   gap of one pixel, or hide a stroke, an end or a difference in length. The ticket doesn't lift
   rules 1 to 4 and 8, so such a glyph has the ticket's pixels and is flagged, and `font` leaves it
-  out unless I allow it. Moving strokes apart would save some, but would break rule 14.
+  out unless I allow it. That's 12 of the 31 examples at 24 px, and 5 at 32 px. Moving strokes
+  apart would save some, but would break rule 14.
 
 ## Rules that must always hold
 1. Strokes that I drew apart have a blank pixel between them, or the size is flagged.

@@ -58,6 +58,27 @@ permissions. The exit code is 1 if a glyph was listed as flagged, 2 for a mistak
 font is written), 3 if the font or the list couldn't be written, and otherwise 0. Adding 60,000
 characters to a 16-pixel font of 60,000 takes about half a second.
 
+## Bold
+`--bold` on `build`, `show` or `font` thickens every glyph at every size, to match Ming type at 24
+and 32 px. This makes a bold font of the examples at 32 px:
+
+    ./rarechars font examples/parts.txt examples/characters.txt --size 32 --bold --out bold.bdf
+
+Each glyph is drawn as usual. Then its ink spreads one pixel to the right, or from the square's last
+column to the left. Uprights, slants and dots become two pixels wide, and level strokes stay one
+pixel thick.
+
+A glyph that's flagged without `--bold` is still flagged. **So is one that breaks a rule once it's
+thickened,** as when a gap of one pixel closes. Of the 31 examples, that's 12 at 24 px and 5 at 32
+px, so the command above lists those 5, leaves them out and exits with 1. Look at them with
+`build --bold`. Then draw their strokes further apart, or take them with `--allow-flagged`.
+
+A new font's FONT line says `bold` in place of `medium`. Glyphs keep their names, squares and
+advances, so with `--into` a bold glyph replaces our plain one, and the other way around. If the
+bold one is left out for its flag, the plain one still goes. BASE's FONT line stays as it is.
+
+The 60,000 characters above take about a third longer in bold, and 110 MB.
+
 ## Input
 Files are UTF-8 text, and can be given in any order. A line ends with LF, CR LF or CR, and `#`
 starts a comment.
@@ -121,8 +142,8 @@ The rules are in NOTES.md. A search proposes where strokes go, and **on every ru
 part is then inspected pixel by pixel, and each glyph is checked for parts that touch.** The proofs
 are of those checks, and of all that lies between them and glyphs.bin. The search isn't proved, so
 a flag means that no way was found, and not that none exists. Below, a line is one straight piece
-of a stroke. src/sketch.stet states the rules for a part, src/glyph.stet for a glyph and
-src/pack.stet for the file. Their lemmas are in src/proofs/.
+of a stroke. src/sketch.stet states the rules for a part, src/thick.stet for a bold part,
+src/glyph.stet for a glyph and src/pack.stet for the file. Their lemmas are in src/proofs/.
 
 Proved of the code that runs, for a build that doesn't crash:
 - **In a glyph that has no flag,** each part's joined lines share a pixel, and its separate lines
@@ -136,7 +157,11 @@ Proved of the code that runs, for a build that doesn't crash:
 - **Every glyph, flagged or not,** has each part that its description names, with each of that part's
   strokes. Its rows are exactly the pixels of their lines, so storing, sharing and moving a drawing
   loses none and adds none. A line's pixels are the nearest ones from each of its snapped points
-  to the next.
+  to the next, and in bold also those that they spread to.
+- **Bold only adds ink.** Each part keeps every pixel of its drawing, and none falls outside the
+  square. The same drawings in the same places are flagged in bold if they are without it.
+- **In a bold glyph that has no flag,** the first three points hold of the thickened lines. There an
+  end is two pixels, and at least one of them is clear of the other line.
 - **glyphs.bin** is written with just the bytes that are described above: the header, and the flag
   and rows of that glyph for every character at every size.
 - A bitmap's union, intersection, without, overlaps and halo are right, pixel by pixel.
@@ -172,6 +197,8 @@ Only tested:
 - That a centered short stroke is set in at both ends where there's room, and that a part which
   loses a difference in length keeps its other rules.
 - That a joined slant stays a slant, so that its own pixel can't pass for more of a bar or upright.
+- That `--bold` chooses the same drawings and places as a plain build, and flags a slant that it
+  turns upright. That it flags nothing else is compared with src/plain/.
 - The proof sheet and `show`, which are given the proved glyphs and turn them into text. So are
   each flag's reason, the lines in red, the list of flags, their count and the exit code.
 - Saving both files through crashes, disk failures and two builds at once, which never leave a sheet
@@ -190,4 +217,5 @@ Only tested:
   src/geometry.stet, but each finds long and short pairs in its own way.
 - test/large.py builds 20,000 characters. It checks that each unflagged glyph has as many islands of
   ink as its parts have groups of joined strokes, and that the packed file, the sheet and the list
-  of flags agree.
+  of flags agree. It does the same in bold, where each glyph has to be the plain one thickened, and
+  keep its flag.
