@@ -63,9 +63,7 @@ simd fn worst_fault_in<n, width>(
     proof stroke_shows<n>(inks, thick, pitch, at)
   }
 
-  for at, pair in checklist.separate {
-    invariant every done in checklist.separate[..at] { not thick.touch(done.first, done.second) }
-
+  for pair in checklist.separate {
     halo = inks[pair.second].halo(pitch)
     proof touch_is_overlap<n>(inks, halo, thick, pitch, pair.first, pair.second)
     if inks[pair.first].overlaps(halo) { return :touching(pair) }
@@ -89,12 +87,9 @@ simd fn worst_fault_in<n, width>(
     invariant every done in checklist.overhangs[..at] { is_clear(done, snapping, thick) }
 
     if is_swallowed<n>(overhang, snapping, span, pitch, inks) { return :swallowed(overhang) }
-    proof end_is_clear<n>(inks, thick, pitch, overhang, snapping)
   }
 
-  for at, difference in checklist.differences {
-    invariant every done in checklist.differences[..at] { is_set_in(done, snapping, span) }
-
+  for difference in checklist.differences {
     if is_evened(difference, snapping, span) { return :evened(difference) }
   }
 

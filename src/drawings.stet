@@ -203,11 +203,6 @@ fn add_blames(
   }
 
   for span in max(extent.width, 2)..min(extent.width + 1, max_size) + 1 {
-    invariant every key, _ in old blames { blames.has(key) }
-    invariant every done in max(extent.width, 2)..span {
-      has_blame(blames, id, done) or Thick { sketch, span: done }.is_faultless()
-    }
-
     if blame_in_bold(shape, snapping, extent, span, is_faultless) is some(found) {
       blames[(id, span)] = found
     }

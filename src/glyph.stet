@@ -119,11 +119,8 @@ pub proof fn shows_own_ink(part: Placed, x: Int, y: Int) {
   claim part.has_ink(part.origin() + x, part.top + y) == part.has_own_ink(x, y)
 
   Extent { width, height } = part.drawing.extent
-  stays_in_box(part.drawing.sketch, width, height, x - 2, y)
-  stays_in_box(part.drawing.sketch, width, height, x - 1, y)
   stays_in_box(part.drawing.sketch, width, height, x, y)
   stays_in_box(part.drawing.sketch, width, height, x + 1, y)
-  thick.ink_spreads(part.thick(), x, y)
 }
 
 // Rule 14 of NOTES.md.
@@ -131,11 +128,6 @@ pub proof fn bold_only_adds_ink(part: Placed, x: Int, y: Int) {
   require part.is_in_square(part.size)
   claim if part.has_plain_ink(x, y) { part.has_ink(x, y) }
   claim if part.has_ink(x, y) { 0 <= x < part.size and 0 <= y < part.size }
-
-  Extent { width, height } = part.drawing.extent
-  stays_in_box(part.drawing.sketch, width, height, x - part.left - 1, y - part.top)
-  stays_in_box(part.drawing.sketch, width, height, x - part.left, y - part.top)
-  stays_in_box(part.drawing.sketch, width, height, x - part.left + 1, y - part.top)
 }
 
 // Rule 15 of NOTES.md, for the same drawings in the same places.

@@ -31,13 +31,6 @@ pub spec fn Thick.has_ink(self, x: Int, y: Int) -> Bool {
   any line in 0..@sketch.design.lines.size { @covers(line, x, y) }
 }
 
-pub proof fn ink_spreads(thick: Thick, x: Int, y: Int) {
-  claim thick.has_ink(x, y)
-    == (spreads(x, x, thick.span) and thick.sketch.has_ink(x, y)
-      or spreads(x - 1, x, thick.span) and thick.sketch.has_ink(x - 1, y)
-      or spreads(x + 1, x, thick.span) and thick.sketch.has_ink(x + 1, y))
-}
-
 // Two lines that share a pixel in the sketch still do, so that isn't stated again.
 pub spec fn Thick.is_faultless(self) -> Bool {
   opaque

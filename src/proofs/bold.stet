@@ -66,9 +66,7 @@ proof fn line_thickens<n>(
   require is_line_of(thin.words, thick.sketch, pitch, line), ink.is_bold_of(thin, pitch, thick.span)
   claim is_thick_line(ink.words, thick, pitch, line)
 
-  prove every y in 0..max_size { not thick.sketch.covers(line, -1, y) } by {
-    stays_in_box(thick.sketch, extent.width, extent.height, -1, y)
-  }
+  prove every y in 0..max_size { not thick.sketch.covers(line, -1, y) }
 }
 
 proof fn lines_thicken<n>(
@@ -125,21 +123,6 @@ proof fn touch_is_overlap<n>(
     and is_thick_line(inks[second].words, thick, pitch, second)
   prove every x in -1..max_size + 1, y in -1..max_size + 1 {
     inks[second].has(pitch, x, y) == thick.covers(second, x, y)
-  } by {
-    stays_in_box(thick.sketch, max_size, max_size, x - 1, y)
-    stays_in_box(thick.sketch, max_size, max_size, x, y)
-    stays_in_box(thick.sketch, max_size, max_size, x + 1, y)
-  }
-
-  prove every x in 0..max_size, y in 0..max_size {
-    if thick.covers(first, x, y) {
-      inks[first].has(pitch, x, y)
-        and halo.has(pitch, x, y) == any near_x in x - 1..x + 2, near_y in y - 1..y + 2 {
-          thick.covers(second, near_x, near_y)
-        }
-    }
-  } by {
-    prove inks[first].has(pitch, x, y)
   }
 }
 
@@ -156,8 +139,6 @@ proof fn blank_is_between<n>(
   require bitmap.is_blank_between(ink.words, inks[first].words, inks[second].words, pitch)
   claim thick.have_blank_between(first, second)
 
-  prove is_thick_line(inks[first].words, thick, pitch, first)
-    and is_thick_line(inks[second].words, thick, pitch, second)
   prove every x in 0..max_size, y in 0..max_size { ink.has(pitch, x, y) or not thick.has_ink(x, y) }
 }
 
@@ -168,25 +149,6 @@ spec fn is_clear(overhang: Overhang, snapping: Snapping, thick: Thick) -> Bool {
       snapping.rows[overhang.piece.y1],
       overhang.pair.second,
     )
-}
-
-proof fn end_is_clear<n>(
-  inks: [Bitmap<n>],
-  thick: Thick,
-  pitch: Pitch,
-  overhang: Overhang,
-  snapping: Snapping,
-) {
-  spec (line, y) = (overhang.pair.second, snapping.rows[overhang.piece.y1])
-  spec left = min(Int(snapping.columns[overhang.piece.x1]), thick.span - 2)
-
-  require are_lines_of<n>(inks, thick, pitch), line < inks.size
-  require not inks[line].has(pitch, left, y) or not inks[line].has(pitch, left + 1, y)
-
-  claim is_clear(overhang, snapping, thick)
-
-  prove is_thick_line(inks[line].words, thick, pitch, line)
-  prove not thick.covers(line, left, y) or not thick.covers(line, left + 1, y)
 }
 
 spec fn keeps_all_ends(thick: Thick) -> Bool {
@@ -261,32 +223,10 @@ proof fn reaches_bold_ends(thick: Thick, extent: Extent, line: Int, axis: Axis, 
   spec high = first_taken(sketch.place(axis, ends.high(axis)), axis, span) + Int(axis == :across)
   claim thick.reaches(line, axis, at) == (low <= at <= high)
 
-  keeps_order(sketch, extent.width, extent.height, ends.low(axis), ends.high(axis))
   reaches_its_ends(sketch, extent.width, extent.height, line, axis, at)
   if axis == :across {
     reaches_its_ends(sketch, extent.width, extent.height, line, axis, at - 1)
     reaches_its_ends(sketch, extent.width, extent.height, line, axis, at + 1)
-    reach_spreads(thick, line, at)
-  } else {
-    rows_stay(thick, extent, line, at)
-  }
-}
-
-proof fn reach_spreads(thick: Thick, line: Int, x: Int) {
-  claim thick.reaches(line, :across, x)
-    == (spreads(x, x, thick.span) and thick.sketch.reaches(line, :across, x)
-      or spreads(x - 1, x, thick.span) and thick.sketch.reaches(line, :across, x - 1)
-      or spreads(x + 1, x, thick.span) and thick.sketch.reaches(line, :across, x + 1))
-}
-
-proof fn rows_stay(thick: Thick, extent: Extent, line: Int, y: Int) {
-  require thick.sketch.is_in_box(extent.width, extent.height), extent.width <= thick.span
-  claim thick.reaches(line, :down, y) == thick.sketch.reaches(line, :down, y)
-
-  prove every x in -1..max_size + 1 {
-    if thick.sketch.covers(line, x, y) { 0 <= x < extent.width and thick.covers(line, x, y) }
-  } by {
-    stays_in_box(thick.sketch, extent.width, extent.height, x, y)
   }
 }
 
@@ -307,9 +247,6 @@ proof fn margin_shows(thick: Thick, extent: Extent, long: Int, short: Int, axis:
 
   claim thick.is_longer(long, short, axis)
 
-  keeps_order(sketch, extent.width, extent.height, a.low(axis), b.low(axis))
-  keeps_order(sketch, extent.width, extent.height, b.low(axis), b.high(axis))
-  keeps_order(sketch, extent.width, extent.height, b.high(axis), a.high(axis))
   prove every at in 0..max_size {
     thick.reaches(long, axis, at) or not thick.reaches(short, axis, at)
   } by {

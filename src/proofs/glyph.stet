@@ -22,7 +22,6 @@ proof fn has_its_weight<n>(part: Placed, pitch: Pitch, thin: Bitmap<n>, ink: Bit
   require if part.weight == :medium { ink == thin } else { ink.is_bold_of(thin, pitch, part.size) }
   claim every x in 0..max_size, y in 0..max_size { ink.has(pitch, x, y) == part.has_ink(x, y) } by {
     bold_only_adds_ink(part, x - 1, y)
-    bold_only_adds_ink(part, x + 1, y)
   }
 }
 
@@ -37,9 +36,6 @@ proof fn still_touch(a: Placed, b: Placed) {
   prove every x in -1..max_size + 1, y in -1..max_size + 1 {
     (a.has_ink(x, y) or not plain_a.has_ink(x, y))
       and (b.has_ink(x, y) or not plain_b.has_ink(x, y))
-  } by {
-    bold_only_adds_ink(a, x, y)
-    bold_only_adds_ink(b, x, y)
   }
 }
 
@@ -49,8 +45,6 @@ proof fn stays_in_square(parts: [Placed], size: Int, x: Int, y: Int) {
 
   prove every part in parts {
     if part.has_ink(x, y) { 0 <= x < size and 0 <= y < size }
-  } by {
-    bold_only_adds_ink(part, x, y)
   }
 }
 
@@ -138,7 +132,6 @@ proof fn neighbor_is_blank(
   (own_x, own_y, other_x, other_y) =
     (part.origin() + x, part.top + y, part.origin() + near_x, part.top + near_y)
   shows_own_ink(part, x, y)
-  shows_own_ink(part, near_x, near_y)
   stays_in_square(parts, size, own_x, own_y)
   stays_in_square(parts, size, other_x, other_y)
 }
