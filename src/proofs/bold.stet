@@ -186,6 +186,35 @@ proof fn ends_are_kept(shape: Shape, snapping: Snapping, extent: Extent, span: I
 
   claim keeps_all_ends(thick)
 
+  prove every pair in shape.design.joined {
+    thick.keeps_ends(pair.first, pair.second) and thick.keeps_ends(pair.second, pair.first)
+  } by {
+    line_keeps_ends(shape, snapping, extent, span, pair.first, pair.second)
+    line_keeps_ends(shape, snapping, extent, span, pair.second, pair.first)
+  }
+}
+
+proof fn line_keeps_ends(
+  shape: Shape,
+  snapping: Snapping,
+  extent: Extent,
+  span: Int,
+  line: Int,
+  other: Int,
+) {
+  spec thick = Thick { sketch: shape.sketch(snapping), span }
+  spec lines = shape.design.lines
+
+  require shape.is_snapped_in(snapping, extent),
+    extent.width <= span,
+    0 <= line < lines.size,
+    0 <= other < lines.size
+  require every overhang in shape.checklist.overhangs { is_clear(overhang, snapping, thick) }
+  require shape.outline()
+    .has_ends(shape.checklist.overhangs, line, other, lines[line].segment, lines[other].segment)
+
+  claim thick.keeps_ends(line, other)
+
   prove every overhang in shape.checklist.overhangs, end: Point {
     if shape.outline().ends_at(overhang.piece, end) {
       thick.sticks_out(thick.sketch.column(end.x), thick.sketch.row(end.y), overhang.pair.second)
