@@ -146,39 +146,45 @@ of a stroke. src/sketch.stet states the rules for a part, src/thick.stet for a b
 src/glyph.stet for a glyph and src/pack.stet for the file. Their lemmas are in src/proofs/.
 
 Proved of the code that runs, for a build that doesn't crash:
-- **In a glyph that has no flag,** each part's joined lines share a pixel, and its separate lines
-  don't touch, even at a corner. Each stroke has a pixel that no other stroke has. A line's end is
-  never drawn on another line, unless you put it there. Two separate parallel lines have a pixel
-  between them, in some row or column, that no stroke of any part fills. No two parts touch.
-- **In a glyph that has no flag,** the long stroke of every long and short pair is in each column
-  (or row) that the short one is in, and in at least one more. Exactly the pairs that are defined
-  above are found. A stroke whose two points are the same is a dot, and is in no pair.
-- That goes for every pair of lines in a part, since each is listed as joined or separate.
-- **Every glyph, flagged or not,** has each part that its description names, with each of that part's
-  strokes. Its rows are exactly the pixels of their lines, so storing, sharing and moving a drawing
-  loses none and adds none. A line's pixels are the nearest ones from each of its snapped points
-  to the next, and in bold also those that they spread to.
-- **Bold only adds ink.** Each part keeps every pixel of its drawing, and none falls outside the
-  square. The same drawings in the same places are flagged in bold if they are without it.
-- **In a bold glyph that has no flag,** the first three points hold of the thickened lines. There an
-  end is two pixels, and at least one of them is clear of the other line.
-- **glyphs.bin** is written with just the bytes that are described above: the header, and the flag
-  and rows of that glyph for every character at every size.
-- A bitmap's union, intersection, without, overlaps and halo are right, pixel by pixel.
-- When two or three parts go side by side or are stacked, each gets at least its need if there are
-  pixels enough for them all. If there aren't, none gets more than its need. The shares and the
-  blanks add up.
-- `build` changes no file until its input has been parsed, and removes none until every glyph has
-  been drawn. Saving the glyphs only succeeds after a removal, which is of the old sheet. The new
-  sheet is saved only after the glyphs, from the same font.
-- **Each glyph that `font` adds** has, in hex, just the rows that glyphs.bin would have. A flagged
-  one is only added when that's allowed, and then its name ends in `-flagged`. The place that's
-  worked out for it is centered, and there is one unless the size is above the cell or the height.
-- **Adding to a font** keeps every byte after its CHARS line, in order, except the glyphs that were
-  read as ours and are described. Finding where each glyph begins and ends, and whether it's ours,
-  is only tested. `font` writes only by the library's two calls that replace a file whole.
-- No command ends as usual until a flush of standard output has succeeded. That a flush reports
-  every lost write, and the exit code that follows, are only tested.
+- **In a glyph that has no flag,** plain or bold:
+  - Any two lines of a part share a pixel if they're joined. If they're separate, they don't touch,
+    even at a corner.
+  - Two separate parallel lines have a blank pixel between them, in some row or column.
+  - Each stroke has at least one pixel that no other stroke has.
+  - A line's end is never drawn on another line, unless you put it there. In bold an end is two
+    pixels, and at least one of them is clear.
+  - The long stroke of every long and short pair is in each column (or row) that the short one is
+    in, and in at least one more. Exactly the pairs that are defined above are found, leaving out
+    any stroke whose two points are the same.
+  - No two parts touch.
+- **Every glyph, flagged or not,** has every stroke of every part that its description names, and
+  no other ink. A line's pixels are the nearest ones from each of its snapped points to the next,
+  and in bold also those that they spread to.
+- **Thickening a glyph only adds ink,** none of it outside the square, and never clears a flag. That
+  `--bold` starts from the same glyph as a plain build is only tested.
+- **glyphs.bin** has the header that's described above, then the flag and rows of every glyph, and
+  nothing else. That its sizes and codes are in ascending order is only tested.
+- **When two or three parts are side by side or stacked,** each gets at least the pixels that it
+  needs, if there are enough for them all. If there aren't, none gets more than it needs. This is
+  proved of one operator at a time: a nested group counts as one part, and the blanks inside it
+  count in its need. It isn't proved of enclosures.
+- **`build`** changes no file until it has read its input without a mistake, and removes none until
+  every glyph has been drawn. Then it removes a file, saves the glyphs, and last saves a sheet
+  from the same build. That the file it removes is the old sheet is only tested.
+- **Each glyph that `font` adds** has just the rows that were checked. A flagged one is only added
+  when you allow it, and then its name ends in `-flagged`. The place that's worked out for it is
+  centered, and there is such a place whenever the size fits the font's cell and height.
+- **Adding to a font** keeps every byte after its CHARS line, in order, except our glyphs for the
+  codes that you describe. Finding where each glyph begins and ends, and whether it's ours, is only
+  tested. `font` only saves a file by replacing it whole.
+- No command ends as usual until standard output has been flushed without an error. That every lost
+  write causes such an error, and the exit code that follows, are only tested.
+
+Not proved, and not always true today. REVIEWS.md has an example of each:
+- That a glyph fills its square. An unflagged one can be drawn at half the size.
+- That a part's need comes before the blanks in a nested description.
+- That a stroke which lies wholly on another is flagged. On a slant, rounding can give it a pixel of
+  its own.
 
 Checked as it runs, and the build crashes if one fails:
 - The search keeps a part's points in order and inside its box, and the layout keeps that box inside
@@ -197,8 +203,8 @@ Only tested:
 - That a centered short stroke is set in at both ends where there's room, and that a part which
   loses a difference in length keeps its other rules.
 - That a joined slant stays a slant, so that its own pixel can't pass for more of a bar or upright.
-- That `--bold` chooses the same drawings and places as a plain build, and flags a slant that it
-  turns upright. That it flags nothing else is compared with src/plain/.
+- That `--bold` flags a slant that it turns upright, and flags nothing without a reason.
+- That a glyph is the same whatever other sizes are built, so that `font` and `build` agree.
 - The proof sheet and `show`, which are given the proved glyphs and turn them into text. So are
   each flag's reason, the lines in red, the list of flags, their count and the exit code.
 - Saving both files through crashes, disk failures and two builds at once, which never leave a sheet
