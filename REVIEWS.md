@@ -80,3 +80,92 @@ examples' 水, with stroke 4 starting at 46,28 in place of 50,28, and their 文 
 - Fonts through links and pipes, twelve commands adding to one font at once, 60 stopped runs, six
   file modes, and a full or closed standard output. All of it ran as root, so read-only files and
   other owners weren't really tried.
+
+## 2027-01-07, a second review, at 20bf187
+
+The code is as it was for the review above. This one looked at enclosures, builds that overlap,
+links and permissions in `build`'s folder, and fonts as FreeType reads them.
+
+### Bugs, worst first
+
+**1. A build of older input can replace a build of newer input, with no warning.** It takes two
+builds that are waiting for a third, as when an editor rebuilds on every save. Here `flock` stands
+in for the third:
+
+    mkdir out; flock out sleep 1.5 & sleep 0.1
+    echo 'char U+E000 ⿰木木' > my.txt
+    ./rarechars build examples/parts.txt my.txt --out out & sleep 0.3
+    echo 'char U+E000 ⿱水土' > my.txt
+    ./rarechars build examples/parts.txt my.txt --out out; wait
+
+- Right: U+E000 is ⿱水土. That's what the file says, and what the last build was given. README.md
+  says "After changing a component, just build again".
+- Seen: the folder ends up with ⿰木木 in 5 runs of 6, and both builds report success. Without
+  `flock`, three builds of bench/collection.py's 60,000 characters at seven sizes were started 0.15 s
+  apart, with an edit before each. The last edit was lost in 3 runs of 10.
+
+**2. Characters that are added to a gray font come out as a smear, with no warning.** BASE is an
+ordinary 16-pixel font, except that it has 8 bits for each pixel: it begins `STARTFONT 2.3`, and its
+SIZE line is `SIZE 16 72 72 8`. my.txt is `char U+E100 ⿰木木`.
+- Run: `font examples/parts.txt my.txt --size 16 --into BASE --out new.bdf`.
+- Right: a refusal with the SIZE line, or rows at the font's depth. Rule 11 of NOTES.md says "A font
+  shows exactly the pixels that were checked".
+- Seen: it exits with 0, and writes rows of one bit for each pixel. FreeType draws BASE's own glyph
+  properly, but draws U+E100 as an upright band, 2 pixels wide and 16 tall.
+
+**3. A part keeps a row that it can do without, while its neighbor goes short.** Unlike bug 2 of the
+first review, this needs no nesting, and no blank is kept.
+- Run: `show ⿱火魚 examples/parts.txt --size 16`, and the same for `⿳火宀毛` and `⿱火⿱宀毛`.
+- Right: 火 gets 4 rows, and 魚 its 12. The program itself draws 火 without a fault in 4 rows of that
+  width, in ⿱火⿱宀毛, which isn't flagged. Rule 5 says "A crowded part gets the rows that it needs
+  before a sparse part gets any to spare".
+- Seen: 火 gets 5 rows and 魚 11, and the glyph is flagged with "strokes 1 and 3 of 魚 touch".
+  ⿳火宀毛 also gives 火 5 rows, and is flagged with "strokes 2 and 3 of 毛 touch", though ⿱火⿱宀毛
+  stacks the same three parts cleanly.
+
+**4. `build` fails if proof.html is a link that leads out of the folder.**
+- Run: build into `out`, then `mv out/proof.html sheet.html; ln -s ../sheet.html out/proof.html`,
+  and build again.
+- Right: a new build. NOTES.md says "A link named proof.html is replaced by a file whose mode gives
+  others no more than the one that it led to".
+- Seen: it exits with 3 and saves neither file, even as root. It says "access is denied", after
+  telling the volunteer to edit package.stet. A link within the folder is replaced as it should be.
+
+### For the owner to decide
+- **Two volunteers who pick the same private-use code overwrite each other.** Make a font with
+  `char U+E000 ⿰木木`, and add another file's `char U+E000 ⿱水土` to it. The first glyph is ours, so
+  it goes, with no message and exit code 0, and records then show the wrong character. That's as the
+  ticket says, but nothing tells it apart from a correction.
+- **A short dot can become a level dash, so 戌 and 戍 can be one bitmap with no flag.** Give both the
+  strokes `12,22 100,22`, `12,22 12,70 0,100`, `55,0 68,65 100,100 100,82`, `88,42 45,100` and
+  `78,0 88,10`. Add the bar `26,55 46,55` to 戌, and the dot `26,48 44,62` to 戍. At 16 px they're
+  the same on top of 43 of the example parts, such as 口 and 土. NOTES.md lets a short dot lose its
+  slant.
+- **In ⿲ and ⿳, one spare row goes to a part, even if a blank there would save the glyph.**
+  ⿳人土囗 at 12 px is flagged because 土 touches 囗, while 囗 has a row to spare. ⿱人⿱土囗 uses that
+  row as a blank, and isn't flagged. Of 40,000 random stacks of three example parts at 16 px, 1,350
+  were flagged only for touching, and were clean when nested.
+- **The blank around a room comes before the need of what's in it.** ⿴囗言 at 12 px keeps a blank
+  row above and below 言, and runs its bars together. NOTES.md says "A part's need comes before the
+  blank between parts", and makes no exception for a room. This glyph is flagged either way.
+- **A glyphs.bin that's a link out of the folder is refused too,** with the same advice about
+  package.stet. Nothing says whether that should work. `font` does follow such a link.
+
+### Tried, and found nothing
+- 1,583 random collections with rooms and nested enclosures, plain and bold, at sizes from 1 to 64:
+  no panic. Every flagged glyph had some red. No glyph or reason that was compared depended on the
+  other characters, or on the order of the parts.
+- Every example part in every example room, with the room's corners given in all four ways.
+- 54 hand-drawn parts, with look-alikes such as 己已巳, 未末, 干千于, 王壬玉 and 天夭夫, alone and
+  beside, above and between others. Only 戌 and 戍 came out the same without a flag.
+- Parts that were traced with up to 20 points for each line: 30,000 glyphs took 7 s at most.
+- 384 new fonts, at every size, with three cells and both weights. FreeType read each with the
+  pixels of glyphs.bin.
+- With root's overrides on files dropped: read-only files and folders, other owners and groups, and
+  a sticky folder. Also pipes and hard links in place of the files, and a limit on their size. Each
+  run kept the modes or was refused. A colleague's file becomes yours, and in a sticky folder a
+  refusal can come after the old sheet has gone.
+- Builds that were stopped while saving. The hidden draft of the sheet stays until the next build
+  removes it. One core gives the same bytes as four.
+- Big5 file names, UTF-16, control characters, and a dozen kinds of mistyped line and option.
+- Not tried: the sheet in a browser, since there's none here.
