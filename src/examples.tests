@@ -56,3 +56,31 @@ test "土 and 士 never give the same glyph unless it's flagged" {
     }
   }
 }
+
+fn glyph_from(text: Str, size: GlyphSize) -> Glyph {
+  font.build(source.parse([File { name: "f", text }]), [size]).glyph(0, 0)
+}
+
+// Returns how many columns and rows there are from its first ink to its last.
+fn ink_extent(glyph: Glyph) -> (Int, Int) {
+  var xs = List<Int>(), ys = List<Int>()
+  for y, row in glyph.picture(glyph.ink) {
+    for x, pixel in row.bytes {
+      if pixel != '#' { continue }
+      xs.push(x)
+      ys.push(y)
+    }
+  }
+
+  xs.sort()
+  (xs[xs.size - 1] - xs[0] + 1, ys[ys.size - 1] - ys[0] + 1)
+}
+
+test "an example with one point moved still fills its square" {
+  water = "50,0 50,100 30,100;0,32 28,32 0,85;95,20 66,47;46,28 100,85"
+  writing = "50,0 50,22;0,22 100,13;78,22 50,70 0,100;22,22 50,70 100,100"
+  (strokes, size) = each((water, 12), (water, 16), (writing, 32))
+  glyph = glyph_from("part a;{strokes}\nchar A a".replace(";", "\nstroke "), size)
+  (width, height) = ink_extent(glyph)
+  expect min(width, height) >= if glyph.is_flagged() { size } else { size - 1 }
+}
