@@ -53,7 +53,9 @@ const passed = 255
 pub spec data Inspected { sketch: Sketch, extent: Extent, is_passed: Bool }
 
 pub spec fn Inspected.is_sound(self) -> Bool {
-  @sketch.is_in_box(@extent.width, @extent.height) and (@sketch.is_faultless() or not @is_passed)
+  @sketch.is_in_box(@extent.width, @extent.height)
+    and @sketch.fills(@extent.width, @extent.height)
+    and (@sketch.is_faultless() or not @is_passed)
 }
 
 // `bytes` has a margin at each end.
@@ -67,8 +69,8 @@ pub type Drawings {
   pub readonly shape: ProofOnly<Shape>,
   pub readonly inspected: ProofOnly<SpecMap<Int, Inspected>>,
 }
-  // Each drawing is of this part, is only passed if it has no fault, and is stored as it was
-  // inspected.
+  // Each drawing is of this part, fills its box, is only passed if it has no fault, and is stored
+  // as it was inspected.
   claim every _, drawing in @inspected {
     drawing.sketch.design == @shape.design and drawing.is_sound()
   }

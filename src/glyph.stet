@@ -180,13 +180,14 @@ pub spec fn are_apart(parts: [Placed]) -> Bool {
   every later in 0..parts.size, at in 0..later { not parts[later].touches(parts[at]) }
 }
 
-// Rules 1 to 4 and 8 of NOTES.md.
+// Rules 1 to 4, 8 and 17 of NOTES.md.
 pub spec fn keeps_rules(parts: [Placed], size: Int) -> Bool {
   opaque
 
   (every part in parts {
     part.drawing.sketch.is_faultless()
       and (part.weight == :medium or part.thick().is_faultless())
+      and part.drawing.sketch.fills(part.drawing.extent.width, part.drawing.extent.height)
       and part.is_in_square(size)
   }) and are_apart(parts)
 }

@@ -1,5 +1,5 @@
-// Rules 1 to 3 and 8 of NOTES.md, stated for the claims. Nothing here is compiled, and none of it
-// is shared with the code that inspects a drawing.
+// Rules 1 to 3, 8 and 17 of NOTES.md, stated for the claims. Nothing here is compiled, and none of
+// it is shared with the code that inspects a drawing.
 part proofs/sketch
 
 import ./bitmap { is_between, is_on_line, max_size }
@@ -23,6 +23,13 @@ pub spec fn Sketch.is_in_box(self, width: Int, height: Int) -> Bool {
     and height <= max_size
     and is_rising(@columns, width)
     and is_rising(@rows, height)
+}
+
+// Whether its grid is stretched over a box of this size, or at most one pixel less each way.
+pub spec fn Sketch.fills(self, width: Int, height: Int) -> Bool {
+  opaque
+
+  @column(grid) - @column(0) + 1 >= width - 1 and @row(grid) - @row(0) + 1 >= height - 1
 }
 
 pub spec fn is_rising(places: [Int], pixels: Int) -> Bool {

@@ -37,6 +37,21 @@ test "a slant that's joined to another line is drawn as a slant, or flagged" (_r
   }
 }
 
+test "a part fills any box to within a pixel, and all of it if it's forced" (_run: u32) {
+  shape = Shape(any_design_with_dot())
+  doubts = doubts_of(shape)
+  var search = Search(shape, doubts), tight: Tight = Map()
+  (right, bottom) = (shape.rulers[0].stop(grid), shape.rulers[1].stop(grid))
+  for width in 1..=24 {
+    for height in 1..=24 {
+      fit = search.fit(nothing, Extent { width, height }, edit tight)
+      slack = if fit.is_forced { 0 } else { 1 }
+      expect width - (fit.columns[right] - fit.columns[0] + 1) <= slack
+      expect height - (fit.rows[bottom] - fit.rows[0] + 1) <= slack
+    }
+  }
+}
+
 fn needs(design: Str) -> List<(Int, Int)> {
   shape = Shape(drawn(design))
   doubts = doubts_of(shape)
