@@ -6,6 +6,9 @@
   rules 1 to 4 and 8, so such a glyph has the ticket's pixels and is flagged, and `font` leaves it
   out unless I allow it. That's 12 of the 31 examples at 24 px, and 5 at 32 px. Moving strokes
   apart would save some, but would break rule 14.
+- **May a part that has only lost a difference in length be a pixel short of its box?** A flagged
+  part is to be shown at its box's size, but this one is also to keep every other rule. Very rarely
+  it can only do that in a pixel less, and then it's drawn so, with its flag.
 
 ## Rules that must always hold
 1. Strokes that I drew apart have a blank pixel between them, or the size is flagged.
@@ -41,7 +44,10 @@
   blank pixel anywhere between them is enough.
 - A size may be flagged when a smaller one isn't. The smaller glyph is never put in its place.
 - Flagged glyphs are packed, with their flag.
-- A glyph fills its whole square. For a blank between characters, build one size smaller.
+- A part's grid is stretched over its whole box. If no faultless drawing is found there, it may be a
+  pixel narrower, shorter or both, with the blank on its right or below it. If none is found that
+  large either, it's flagged, and drawn over its whole box.
+- No blank is kept around a glyph. For a blank between characters, build one size smaller.
 - An end that goes past a joint keeps at least a pixel, as in 土 against 工, and a slant stays a
   slant, unless it's a short dot that's joined to nothing. A part with too little room for that is
   flagged too.

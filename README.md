@@ -96,7 +96,8 @@ starts a comment.
     char U+E000 ⿴囗⿱{thin-十}囗
 
 - A `stroke` is the points that the pen passes through, from 0,0 at the top left to 100,100. One
-  point makes a dot. The whole grid is stretched over the part's box, so margins are kept.
+  point makes a dot. The whole grid is stretched over the part's box, to within a pixel, so margins
+  are kept.
 - Strokes are joined where they cross, or where a point of one is less than one unit from the other.
   Everything else is separate, and takes pixels to keep apart. So make ends meet, and draw a curve
   with few points.
@@ -157,6 +158,8 @@ Proved of the code that runs, for a build that doesn't crash:
     in, and in at least one more. Exactly the pairs that are defined above are found, leaving out
     any stroke whose two points are the same.
   - No two parts touch.
+  - Each part's grid is stretched over its box, to within one pixel each way. This holds because
+    it's checked as each part is drawn. That the boxes divide up the square is only tested.
 - **Every glyph, flagged or not,** has every stroke of every part that its description names, and
   no other ink. A line's pixels are the nearest ones from each of its snapped points to the next,
   and in bold also those that they spread to.
@@ -181,14 +184,14 @@ Proved of the code that runs, for a build that doesn't crash:
   write causes such an error, and the exit code that follows, are only tested.
 
 Not proved, and not always true today. REVIEWS.md has an example of each:
-- That a glyph fills its square. An unflagged one can be drawn at half the size.
 - That a part's need comes before the blanks in a nested description.
 - That a stroke which lies wholly on another is flagged. On a slant, rounding can give it a pixel of
   its own.
 
 Checked as it runs, and the build crashes if one fails:
-- The search keeps a part's points in order and inside its box, and the layout keeps that box inside
-  the square. The tables of lines are checked in the same way, as the program is compiled.
+- The search keeps a part's points in order and inside its box, and fills that box to within a
+  pixel. The layout keeps the box inside the square. The tables of lines are checked in the same
+  way, as the program is compiled.
 
 Only tested:
 - Which lines count as joined or parallel, and which ends count as put on another line. It's proved
@@ -197,7 +200,8 @@ Only tested:
   margin of one unit and the 14 degrees that slants may differ by are compared with floating-point
   geometry.
 - Reading the input. The proofs start from the strokes and descriptions that were read.
-- That glyphs with enough room aren't flagged, since flagging them all would keep the rules.
+- That a part with enough room is only flagged if the search finds no drawing that fills its box,
+  since flagging them all would keep the rules.
 - What each part needs, how spare pixels are shared, and that an unflagged glyph has its parts in
   the order described.
 - That a centered short stroke is set in at both ends where there's room, and that a part which

@@ -14,7 +14,7 @@ fn any_places(ruler: Ruler) -> (Places, Int) {
   to = 1 + Sim.below(placer.spans.stops - 1)
   gap = Gap { from: u8(Sim.below(to)), to: u8(to), pixels: u8(Sim.below(4)) }
   if placer.has_room(id, gap) { id = placer.stricter(id, gap) }
-  (placer.centered(id, pixels), pixels)
+  (placer.copied(id), pixels)
 }
 
 test "bars leave no doubt, and dots that could be parted either way do" {

@@ -6,9 +6,10 @@ import ./bitmap { Bitmap, Pitch, margin, max_bytes, max_size, has_stored_pixel }
 import ./bold { Span, span_of }
 import ./geometry { grid }
 import ./inspect { Inspector, are_rows_of, can_inspect }
-import ./ruler { Place }
+import ./ruler { Place, Ruler }
 import ./shape {
-  Extent, Fault, Pair, Piece, Shape, Snapping, Step, Weight, is_in_order, sketch_is_in_box,
+  Extent, Fault, Pair, Piece, Shape, Snapping, Step, Weight, is_in_order, is_stretched,
+  sketch_fills, sketch_is_in_box,
 }
 import ./sketch { Sketch, stays_in_box }
 import ./snap { Fit }
@@ -166,6 +167,8 @@ pub simd fn Drawings.add(
 
   check_places(fit.columns[..@stops_across], extent.width)
   check_places(fit.rows[..@stops_down], extent.height)
+  check_fill(fit.columns, shape.rulers[0], extent.width)
+  check_fill(fit.rows, shape.rulers[1], extent.height)
   snapping = Snapping { columns: fit.columns, rows: fit.rows }
   worst = scratch.inspector.inspect(shape, snapping, extent, edit scratch.rows)
 
@@ -173,6 +176,7 @@ pub simd fn Drawings.add(
   size = @size_of(own, if worst is none { 0 } else { own }, u8(extent.height))
   proof size_of_one(self, extent, worst is not none)
   proof sketch_is_in_box(shape, snapping, extent)
+  proof sketch_fills(shape, snapping, extent)
   @bytes.grow_by(size, 0)
   store(shape, fit, extent, worst, edit scratch.rows, edit @bytes[id..], proof_only(sketch))
 
@@ -360,6 +364,16 @@ inline fn check_places(places: [Place], pixels: Int) {
     }
 
     next = Int(place)
+  }
+}
+
+// Rule 17 of NOTES.md, along one axis.
+inline fn check_fill(places: [Place], ruler: Ruler, pixels: Int) {
+  claim is_stretched(places, ruler.coordinates, pixels)
+
+  last = ruler.coordinates.size - 1
+  if ruler.coordinates[last] != grid or places[last] - places[0] + 1 < pixels - 1 {
+    panic("a part was drawn smaller than its box")
   }
 }
 

@@ -76,6 +76,15 @@ fn ink_extent(glyph: Glyph) -> (Int, Int) {
   (xs[xs.size - 1] - xs[0] + 1, ys[ys.size - 1] - ys[0] + 1)
 }
 
+test "a part that's only faultless in a pixel less than its box isn't flagged" {
+  text = """
+    part 毛;85,0 10,14;10,38 85,38;0,64 100,64;42,8 42,100 100,100 100,85
+    part 彡;90,0 10,25;95,32 10,58;100,65 0,100
+    char U+E000 ⿱毛彡
+    """
+  expect not glyph_from(text.replace(";", "\nstroke "), 16).is_flagged()
+}
+
 test "an example with one point moved still fills its square" {
   water = "50,0 50,100 30,100;0,32 28,32 0,85;95,20 66,47;46,28 100,85"
   writing = "50,0 50,22;0,22 100,13;78,22 50,70 0,100;22,22 50,70 100,100"

@@ -1,7 +1,11 @@
+import ./component { Component }
 import ./description
 import ./geometry { Point, Segment }
 import ./font
 import ./glyph { Glyph }
+import ./plain/ink { Ink }
+import ./plain/shape as plain_shape
+import ./plain/snap as plain_snap
 import ./samples { Scribble, scribbled, strokes_of }
 import ./source { Character, Part, Source }
 
@@ -12,14 +16,39 @@ fn room(left: Int, top: Int, right: Int, bottom: Int) -> Segment {
 }
 
 // Every part that has a room takes ⿴.
-fn glyph_of(parts: [Part], written: Str, size: GlyphSize) -> Glyph {
+fn source_of(parts: [Part], written: Str) -> Source {
   var names = Map<Text, description.Known>()
   for number, part in parts {
     names[part.name] = description.Known { number, operator: '⿴' }
   }
 
-  described = source.of_one(copy parts, names, written) catch e { panic("{e.message}") }
-  font.build(described, [size]).glyph(0, 0)
+  source.of_one(copy parts, names, written) catch e { panic("{e.message}") }
+}
+
+fn glyph_of(parts: [Part], written: Str, size: GlyphSize) -> Glyph {
+  font.build(source_of(parts, written), [size]).glyph(0, 0)
+}
+
+// Lays out a source's one character, and answers the layout's questions as a build does.
+fn laid_out(input: Source, sizes: [GlyphSize]) -> Layout {
+  terms = input.description(input.characters[0])
+  count = terms.count(term => term is not :split(_, _))
+  var parts = input.parts.map(part => Fitting(part))
+  var spots = Spots {
+    count,
+    corners: List.filled(count * sizes.size, Corner { left: 0, top: 0 }),
+    drawings: List.filled(count * sizes.size, u32(0)),
+  }
+
+  loop {
+    var layout = Layout()
+    if layout.measure(terms, parts) and layout.arrange(sizes, parts, edit spots, 0) {
+      return layout
+    }
+
+    for (part, inner) in layout.questions.inners { parts[part].measure_around([inner]) }
+    for (part, enclosure) in layout.questions.enclosures { parts[part].draw_around([enclosure]) }
+  }
 }
 
 fn sample(written: Str, size: GlyphSize) -> Glyph {
@@ -104,7 +133,17 @@ test "a slant that crosses a bar still shows above it" {
   expect rows[..bar].any(row => row.has('#'))
 }
 
-test "any parts can be laid out at any size, and if there's room for their needs, cleanly" (
+// Whether the plain version finds a faultless drawing that fills the box to within a pixel.
+fn can_fill(part: Part, extent: Extent) -> Bool {
+  shape = plain_shape.Shape(Component(part.strokes))
+  var inks = List<Ink>()
+  [(0, 0), (0, 1), (1, 0), (1, 1)].any(((columns, rows)) => {
+    tried = plain_shape.Extent { width: extent.width - columns, height: extent.height - rows }
+    plain_snap.snap(shape, shape.rulers, tried, edit inks) is not none
+  })
+}
+
+test "any parts get their needs if there's room, and are only flagged if they can't fill a box" (
   scribbles: [Scribble; 3],
   size: GlyphSize,
 ) {
@@ -115,5 +154,12 @@ test "any parts can be laid out at any size, and if there's room for their needs
   })))
 
   glyph = glyph_of(parts, "⿰0⿱12", size)
-  if has_room { expect glyph.flags == [] }
+  if not has_room { return }
+
+  // The three parts are the first three nodes.
+  boxes = laid_out(source_of(parts, "⿰0⿱12"), [size]).areas.map(area => area.extent())
+  for at in 0..3 { expect tight[at].any(need => need.fits_in(boxes[at])) }
+  for flag in glyph.flags {
+    expect flag.reason.kind != :collided and not can_fill(parts[flag.part], boxes[flag.part])
+  }
 }

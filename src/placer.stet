@@ -91,11 +91,10 @@ pub inline fn Placer.has_room(self, id: PlacingId, gap: Gap) -> Bool {
   Int(@marks[earliest + gap.from]) + gap.pixels <= @marks[earliest + @stride() + gap.to]
 }
 
-// Returns the places of a placing, in the middle of this many pixels.
-pub fn Placer.centered(self, id: PlacingId, pixels: Int) -> Places {
+// Returns a copy of a placing's places.
+pub fn Placer.copied(self, id: PlacingId) -> Places {
   var places: Places = [0; grid + 1]
-  margin = u8((pixels - @placings[id].pixels) / 2)
-  for stop, place in @places(id)[..@spans.stops] { places[stop] = place + margin }
+  for stop, place in @places(id)[..@spans.stops] { places[stop] = place }
   places
 }
 

@@ -118,6 +118,14 @@ pub spec fn is_in_order(places: [Place], stops: Int, pixels: Int) -> Bool {
     and every later in 0..stops, at in 0..later + 1 { places[at] <= places[later] < pixels }
 }
 
+// Whether the stops at the edges of the grid take in all of the pixels, or all but one.
+pub spec fn is_stretched(places: [Place], coordinates: [u8], pixels: Int) -> Bool {
+  last = coordinates.size - 1
+  0 <= last < places.size
+    and coordinates[last] == grid
+    and places[last] - places[0] + 1 >= pixels - 1
+}
+
 // Returns its design, as this snapping draws it.
 pub spec fn Shape.sketch(self, snapping: Snapping) -> Sketch {
   opaque

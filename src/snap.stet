@@ -227,9 +227,9 @@ fn partings(shape: Shape, a: Piece, b: Piece, axis: Axis) -> List<Remedy> {
   found
 }
 
-// Fills the extent, faults and all if it has to. It's sure to be faultless if one of the shape's
-// tight extents fits. The search can fail at a size above one that works, and then this centers a
-// smaller drawing. `tight` keeps those extents, as they're needed.
+// Fills the extent, faults and all if it has to. The search can fail at a size above one that
+// works, and then a drawing that's a pixel narrower, shorter or both will do. `tight` keeps the
+// shape's tight extents, as they're needed.
 pub fn Search.fit(edit self, inner: Extent, extent: Extent, edit tight: Tight) -> Fit {
   var found = @within(:every_rule, inner, extent, edit tight)
   if found is none and not @doubts.differences.is_empty() {
@@ -242,11 +242,7 @@ pub fn Search.fit(edit self, inner: Extent, extent: Extent, edit tight: Tight) -
     is_forced: true,
   }
 
-  Fit {
-    columns: @across.centered(across, extent.width),
-    rows: @down.centered(down, extent.height),
-    is_forced: false,
-  }
+  Fit { columns: @across.copied(across), rows: @down.copied(down), is_forced: false }
 }
 
 fn Search.within(
@@ -262,15 +258,22 @@ fn Search.within(
   goal = try tight
     .get_or_insert_by((aim, inner), () => @tight_extents(aim, inner))
     .first_where(each => each.fits_in(extent))
-  var tried = extent
-  loop {
-    if tried.width - goal.width > tried.height - goal.height {
-      tried.width -= 1
-    } else {
-      tried.height -= 1
-    }
-
+  for tried in a_pixel_less(extent, goal) {
     if @snap(aim, inner, tried) is some(placings) { return @set_in(aim, inner, tried, placings) }
+  }
+
+  none
+}
+
+// The axis that has more to spare over a tight extent gives way first.
+fn a_pixel_less(extent: Extent, tight: Extent) -> [Extent; 3] {
+  Extent { width, height } = extent
+  (narrower, shorter) = (Extent { width: width - 1, height }, Extent { width, height: height - 1 })
+  both = Extent { width: width - 1, height: height - 1 }
+  if width - tight.width > height - tight.height {
+    [narrower, both, shorter]
+  } else {
+    [shorter, both, narrower]
   }
 }
 
@@ -319,7 +322,7 @@ fn with_margins(edit placer: Placer, id: PlacingId, difference: Difference) -> P
 fn force(edit placer: Placer, room: Room, pixels: Int) -> Places {
   if placer.spans.least(room) > pixels { return placer.spans.squeeze(room, pixels) }
   id = placer.start(room, pixels)
-  placer.centered(id, pixels)
+  placer.copied(id)
 }
 
 // Returns the smallest extents at which `snap` was found to succeed, from narrow and tall to wide

@@ -69,6 +69,14 @@ test "a part needs a pixel for a difference in length, unless its other gaps giv
   expect needs("15,0 80,0; 0,50 80,50; 50,0 50,100; 0,100 100,100") == [(4, 5)]
 }
 
+// Whether a drawing is found that fills the box to within a pixel.
+fn Search.can_fill(edit self, aim: Aim, box: Extent) -> Bool {
+  [(0, 0), (0, 1), (1, 0), (1, 1)].any(((columns, rows)) => {
+    @snap(aim, nothing, Extent { width: box.width - columns, height: box.height - rows })
+      is not none
+  })
+}
+
 test "a difference in length never costs a part any other rule" (_run: u32) {
   shape = Shape(drawn(any_ladder(grid)))
   doubts = doubts_of(shape)
@@ -81,7 +89,11 @@ test "a difference in length never costs a part any other rule" (_run: u32) {
     }
 
     fit = search.fit(nothing, extent, edit tight)
-    expect not fit.is_forced
+    if fit.is_forced {
+      expect not search.can_fill(:all_but_lengths, extent)
+      continue
+    }
+
     snapping = Snapping { columns: fit.columns, rows: fit.rows }
     worst = inspector.inspect(shape, snapping, extent, edit rows) else continue
     expect shape.checklist.fault(worst) is :evened(_)

@@ -13,9 +13,9 @@ import time
 from pathlib import Path
 
 EXPECTED = {
-    "out/glyphs.bin": "dc7f0c3352671035",
-    "out/proof.html": "7b4bcf8c67fa939e",
-    "flags.txt": "3b62e786a96b79c7",
+    "out/glyphs.bin": "efd6106dfc5461c6",
+    "out/proof.html": "2ba340c214c2e022",
+    "flags.txt": "9e5b74d0e17b735f",
 }
 
 

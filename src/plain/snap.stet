@@ -138,8 +138,8 @@ fn set_in(
   snapping
 }
 
-// Like `snap`, but sure to succeed if one of the shape's tight extents fits. The search can fail at
-// a size above one that works, and then this centers a smaller drawing.
+// Like `snap`, but the search can fail at a size above one that works. So if one of the shape's
+// tight extents fits, this also tries a pixel less, first on the axis that has more to spare.
 pub fn within(
   shape: Shape,
   rulers: Rulers,
@@ -147,20 +147,20 @@ pub fn within(
   tight: [Extent],
   edit inks: List<Ink>,
 ) -> Snapping? {
-  var tried = extent
-  loop {
+  var cuts: List<(Int, Int)> = [(0, 0)]
+  if tight.first_where(each => each.fits_in(extent)) is some(goal) {
+    across = Int(extent.width - goal.width > extent.height - goal.height)
+    cuts.extend([(across, 1 - across), (1, 1), (1 - across, across)])
+  }
+
+  for (columns, rows) in cuts {
+    tried = Extent { width: extent.width - columns, height: extent.height - rows }
     if snap(shape, rulers, tried, edit inks) is some(snapping) {
       return set_in(shape, rulers, tried, snapping, edit inks)
-        .moved((extent.width - tried.width) / 2, (extent.height - tried.height) / 2)
-    }
-
-    goal = try tight.first_where(each => each.fits_in(extent))
-    if tried.width - goal.width > tried.height - goal.height {
-      tried.width -= 1
-    } else {
-      tried.height -= 1
     }
   }
+
+  none
 }
 
 // For an extent that's too small: returns a snapping that fills it, faults and all.

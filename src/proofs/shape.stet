@@ -209,6 +209,18 @@ pub proof fn sketch_is_in_box(shape: Shape, snapping: Snapping, extent: Extent) 
   places_rise(shape.rulers[0].coordinates, snapping.columns, extent.width)
 }
 
+pub proof fn sketch_fills(shape: Shape, snapping: Snapping, extent: Extent) {
+  spec (across, down) = (shape.rulers[0].coordinates, shape.rulers[1].coordinates)
+
+  require is_stretched(snapping.columns, across, extent.width)
+  require is_stretched(snapping.rows, down, extent.height)
+
+  claim shape.sketch(snapping).fills(extent.width, extent.height)
+
+  counts_stops(across, across.size - 1)
+  counts_stops(down, down.size - 1)
+}
+
 // A piece's stops are placed where the sketch has its points.
 pub proof fn piece_is_placed(
   shape: Shape,
