@@ -4,7 +4,7 @@ import file_details
 import io
 import server/scenarios {
   CommandResult, check_all_or_nothing, check_concurrent, main_host, read_file, read_file_bytes,
-  run_command, write_file,
+  run_command, start_command, wait, write_file,
 }
 import sim
 import unix
@@ -321,6 +321,27 @@ test "two builds at once leave the files of one of them" with scenarios {
   with_tool(
     () => check_concurrent("build parts chars -o out -s 8", "build parts chars -o out -s 9")
   )
+}
+
+test "of two builds that wait for a busy folder, the older doesn't replace the newer"
+    with scenarios {
+  with_tool(() => {
+    write_file("chars", "char U+E000 ⿱十二")
+    expect run_command("build parts chars -o out").exit_code == 0
+    newer = saved()
+    builds = main_host().run_function(() => {
+      _busy = io.lock("out/")
+      ["⿰十十", "⿱十二"].map(written => {
+        write_file("chars", "char U+E000 {written}")
+        started = start_command("build parts chars -o out")
+        wait(each(300ms, 700ms, 1500ms))
+        started
+      })
+    })
+
+    for each in builds { expect each.wait_for_exit(1m) == 0 }
+    expect saved() == newer
+  })
 }
 
 fn bold_option(is_bold: Bool) -> Str {
