@@ -31,6 +31,7 @@
 15. A glyph that's flagged without `--bold` is still flagged with it.
 16. Without `--bold`, every answer and every file is as it was before there was such an option.
 17. In a glyph with no flag, every part fills its box to within one pixel each way.
+18. A build never replaces one that read its files later.
 
 ## Other rules
 - Strokes are one pixel thick at every size, unless they're bold. Pixels that meet at a corner count

@@ -738,6 +738,46 @@ test "adding in place keeps the font's permissions, and a link to it" (mode: Mod
   })
 }
 
+// Pauses a command before each of its file operations, and meanwhile edits a description and gives
+// the command again. Whichever of the two reads last sees the edit.
+fn expect_edit_is_kept(command: Str, outputs: [Str]) {
+  write_file("chars", "char U+E000 ⿰十十")
+  operation = each(1..=90)
+  (older, newer) = sim.pause_at_file_operation(
+    operation,
+    1s,
+    () => run_command(command),
+    _ => {
+      write_file("chars", "char U+E000 ⿱十二")
+      run_command(command)
+    },
+  )
+
+  if operation == 90 { expect newer is none }  // So no operation was left out.
+  expect older.exit_code == 0 and (newer?.exit_code else 0) == 0
+  kept = outputs.map(path => read_file_bytes(path))
+  expect run_command(command).exit_code == 0
+  expect kept == outputs.map(path => read_file_bytes(path))
+}
+
+test "however two builds overlap, the folder has the latest edit" with scenarios {
+  with_tool(() => {
+    if each(false, true) {
+      expect run_command("build parts chars -o out").exit_code == 0
+    }
+
+    expect_edit_is_kept("build parts chars -o out -s 8", ["out/glyphs.bin", "out/proof.html"])
+  })
+}
+
+test "however two commands that add a code in place overlap, the font has the latest edit"
+    with scenarios {
+  with_tool(() => {
+    expect run_command("font parts chars -s 8 --out base.bdf").exit_code == 0
+    expect_edit_is_kept("font parts chars -s 8 --into base.bdf --out base.bdf", ["base.bdf"])
+  })
+}
+
 const bold_parts = """
   part 口;0,0 0,100;0,0 100,0 100,100;0,100 100,100
   part 日;0,0 0,100;0,0 100,0 100,100;0,50 100,50;0,100 100,100
