@@ -71,6 +71,9 @@
 - A description names parts, never other described characters.
 - Until the glyphs are drawn and saving begins, a build that fails or is stopped leaves both files
   as they were. Later it may leave no proof sheet, but never one of other glyphs.
+- Builds into one folder take turns, and each reads its files in its turn, so it may wait before it
+  reports a mistake. A build into a new folder reads them first, and again if another is saved there
+  meanwhile. If one of them is a pipe, it then saves nothing and exits with 3.
 - A file that isn't there is made with the usual permissions. But a new sheet beside old glyphs
   gives others no more access than they do: it takes their group and access list, or is private.
 - A read-only glyphs.bin is refused, but a read-only proof.html is replaced. A link named proof.html
@@ -88,4 +91,5 @@
 - A font isn't BDF unless it has a FONTBOUNDINGBOX, its numbers fit in 32 bits, and each glyph has
   one ENCODING, a BBX and a BITMAP with that many rows.
 - In CHARS and FONTBOUNDINGBOX, only the numbers that change are written again.
-- Commands that add to the same font in place take turns, so each one's characters are kept.
+- Commands that add to the same font in place take turns, so each one's characters are kept. Each
+  reads its files in its turn, so a code gets the description that was read last.

@@ -19,7 +19,8 @@ The proof sheet is a web page with every glyph, enlarged and at its true size, a
 blame in red. `show` draws one description in the terminal. The sizes are 12, 16 and 24 unless you
 give others, from 1 to 64. After changing a component, just build again: 60,000 characters from
 2,000 components take about 0.8 s and 60 MB at seven sizes, on four cores. Over a third of that time
-goes to their 310 MB proof sheet. bench/collection.py prints such a collection.
+goes to their 310 MB proof sheet. bench/collection.py prints such a collection. If builds overlap,
+the folder ends up with the successful one that read its files last.
 
 The exit code is 0 if nothing is flagged, 1 if something is (the files are still written), 2 for a
 mistake in the input (nothing is written), and 3 if the files couldn't be saved or standard output
@@ -212,15 +213,16 @@ Only tested:
 - The proof sheet and `show`, which are given the proved glyphs and turn them into text. So are
   each flag's reason, the lines in red, the list of flags, their count and the exit code.
 - Saving both files through crashes, disk failures and two builds at once, which never leave a sheet
-  of other glyphs. test/stop.py kills a large build before it begins saving.
+  of other glyphs, or the older of two edits. test/stop.py kills a large build before it begins saving.
 - That a rebuild keeps the mode, owner and group of both files, and that a new sheet gives others no
   more access than the old glyphs do.
 - The rest of `font`: the header, the wording of a glyph's other lines, which fonts are refused,
   which characters are skipped, and that all the others are added. So is that the font which was
   made is the one that's written, and that adding the same characters again changes no byte.
   Generated fonts are compared with the rules above, and their bitmaps with src/plain/.
-- That a font keeps its permissions and survives crashes, disk failures and two commands at once.
-  test/font.py adds 60,000 characters to a font of 60,000, and kills that at several moments.
+- That a font keeps its permissions and survives crashes, disk failures and two commands at once,
+  which leave the later of two edits. test/font.py adds 60,000 characters to a font of 60,000, and
+  kills that at several moments.
 - That `build` writes the same bytes as src/plain/, a slow, plain version of the whole build that
   only the tests run. They're compared on the examples and on generated input, and test/rebuild.py
   checks the digests of a build of 60,000 characters. The two share src/component.stet and

@@ -19,6 +19,7 @@ import ./source { Mistakes, Source }
 import ./wording
 
 const default_sizes: List<GlyphSize> = [12, 16, 24]
+const glyphs_name = "glyphs.bin"
 const sheet_name = "proof.html"
 const listings_per_job = 8
 
@@ -78,25 +79,26 @@ fn read_source(files: Files) -> Source fails Failure {
   }
 }
 
-fn refuse_inputs(files: Files, outputs: [Path]) {
+// Refuses files that are among the outputs.
+fn read_input(files: Files, outputs: [Path]) -> Source {
+  input = read_source(files)
   for file in files {
     if outputs.any(path => io.is_same_file(file.path(), path)) {
       fail refused("the output would replace {file.text()}")
     }
   }
+
+  input
 }
 
 fn build(files: Files, folder: Path, sizes: [GlyphSize], weight: Weight) -> Outcome fails Failure {
-  // No file is changed until all of the input has been read without a mistake.
-  claim before save(_, _, _, _, _) { source.parse returned _ }
-  claim never uses files except [files.read, save]
+  // Nothing is made or changed until all of the input has been read without a mistake.
+  claim before io.make_folders(_, _) { source.parse returned _ }
+  claim before save(_, _, _, _) { source.parse returned _ }
+  claim never uses files except [files.read, io.lock, io.make_folders, save]
 
-  Saved { built, flagged, listings } = save(
-    read_source(files),
-    sizes,
-    weight,
-    folder,
-    files,
+  Saved { built, flagged, listings } = save_in_turn(
+    files, sizes, weight, folder,
   ) catch io.Error(e) {
     fail Failure { outcome: :lost_output, messages: ["{e}"] }
   }
@@ -113,17 +115,38 @@ fn build(files: Files, folder: Path, sizes: [GlyphSize], weight: Weight) -> Outc
   if flagged > 0 { :flagged } else { :clean }
 }
 
-fn save(
-  take input: Source,
-  sizes: [GlyphSize],
-  weight: Weight,
-  folder: Path,
-  files: Files,
-) -> Saved {
+// Builds take turns, or two could leave the glyphs of one beside the sheet of the other. They
+// aren't served in order, so each reads its files in its turn, which keeps rule 18 of NOTES.md.
+fn save_in_turn(files: Files, sizes: [GlyphSize], weight: Weight, folder: Path) -> Saved {
+  glyphs: Path = "{folder}/{glyphs_name}"
+  proof_sheet: Path = "{folder}/{sheet_name}"
+  turn: io.Lock? = io.lock("{folder}/") catch io.Error(_) { none }
+  input = read_input(files, [glyphs, proof_sheet])
+  io.make_folders(folder)
+  if turn is not none { return save(input, sizes, weight, folder) }
+
+  // A new folder can't be locked until it's made, and a mistake mustn't make it. If the lock failed
+  // for another reason, that's reported here.
+  _turn = io.lock("{folder}/")
+  is_overtaken = io.exists(glyphs)
+  save(if is_overtaken { read_again(files) } else { input }, sizes, weight, folder)
+}
+
+// A pipe would seem empty the second time.
+fn read_again(files: Files) -> Source {
+  for file in files {
+    if io.stat(file.path()) is some(found) and found.kind != :file {
+      message = "another build was saved meanwhile, and {file.text()} can't be read again"
+      fail Failure { outcome: :lost_output, messages: [message] }
+    }
+  }
+
+  read_source(files)
+}
+
+fn save(take input: Source, sizes: [GlyphSize], weight: Weight, folder: Path) -> Saved {
   claim never uses files except [
     files.read,
-    io.make_folders,
-    io.lock,
     io.Folder.open_to_edit,
     file_changes.with_uncommitted_file_in,
     share_like_glyphs,
@@ -141,13 +164,8 @@ fn save(
     any save_glyphs(saved, _, _) returned _ { identical(saved, built) }
   }
 
-  glyphs: Path = "{folder}/glyphs.bin"
+  glyphs: Path = "{folder}/{glyphs_name}"
   proof_sheet: Path = "{folder}/{sheet_name}"
-  refuse_inputs(files, [glyphs, proof_sheet])
-
-  // Without the lock, two builds could leave the glyphs of one beside the sheet of the other.
-  io.make_folders(folder)
-  _lock = io.lock("{folder}/")
   built = font.build(input, sizes, weight: weight)
 
   // The new sheet takes its permissions from the old one, so it's begun before that's removed.
@@ -340,19 +358,19 @@ fn write_font(files: Files, size: GlyphSize, weight: Weight, options: FontOption
   // Nothing is written, or printed, until the whole font has been made without a mistake.
   claim before io.save_or_print(_, _) { export.add_to returned _ }
 
-  input = read_source(files)
   request = Request { size, weight, allows_flagged: options.allow_flagged }
   out = options.out?.path()
-  if out is some(path) { refuse_inputs(files, [path]) }
+  outputs: List<Path> = if out is some(path) { [path] } else { [] }
   made = if options.into is some(into) {
     bytes = io.read(into.path()) catch e { fail refused("{e}") }
     if out is some(path) and is_in_place(into.path(), path) {
-      return update_font(path, into.text(), input, request)
+      return update_font(path, into.text(), files, request)
     }
 
+    input = read_input(files, outputs)
     export.add_to(base.read(into.text(), bytes), input, request)
   } else {
-    export.new_font(input, options.cell else size, request)
+    export.new_font(read_input(files, outputs), options.cell else size, request)
   }
 
   io.save_or_print(out, add => add(made.bytes))
@@ -368,10 +386,14 @@ fn is_in_place(into: Path, out: Path) -> Bool {
   }
 }
 
-// Reads the font again in its turn, so that what others add to it meanwhile isn't lost.
-fn update_font(path: Path, name: Str, input: Source, request: Request) -> Export {
-  var made: Export? = none
+// Reads the files and the font in its turn, so that what others add meanwhile isn't lost, or
+// replaced by something older.
+fn update_font(path: Path, name: Str, files: Files, request: Request) -> Export {
+  var made: Export? = none, kept: Source? = none
   io.update(path, contents => {
+    // This runs again if another program changes the font, but a pipe can only be read once.
+    if kept is none { kept = read_input(files, [path]) }
+    input = kept else panic("it was just read")
     bytes = contents else fail io.error(path, :missing)
     added = export.add_to(base.read(name, bytes), input, request)
     made = added

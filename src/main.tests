@@ -155,13 +155,15 @@ test "build lists each flagged glyph, and exits with 1 if there are any" with sc
   })
 }
 
-test "a mistake leaves the last build as it was" with scenarios {
+test "a mistake leaves the last build as it was, and makes no folder" with scenarios {
   with_tool(() => {
     expect run_command("build parts chars -o out").exit_code == 0
     before = read_file_bytes("out/glyphs.bin")
     write_file("chars", "char 二 二\nchar 汁 ⿰氵十")
     expect run_command("build parts chars -o out") == refusal("chars:2: no part is named 氵")
     expect read_file_bytes("out/glyphs.bin") == before
+    expect run_command("build parts chars -o new/out") == refusal("chars:2: no part is named 氵")
+    expect not main_host().run_function(() => io.exists("new"))
   })
 }
 
