@@ -688,6 +688,21 @@ test "a font that can't be added to is refused, and stays as it was" with scenar
   })
 }
 
+test "a gray font is refused at its SIZE line, and one of one bit for each pixel isn't"
+    with scenarios {
+  with_tool(() => {
+    font = town_font([town_glyph("uni4E00", 0x4e00)])
+    gray = font.replace("SIZE 6 72 72", "SIZE 6 72 72 8")
+    expect add_to_font(gray, "char U+E000 匚", "-s 5 {each("", "--out base.bdf")}")
+      == refusal("base.bdf:4: the font has to have 1 bit for each pixel")
+    expect read_file("base.bdf") == gray
+
+    added = add_to_font(font, "char U+E000 匚").stdout
+    expect add_to_font(font.replace("SIZE 6 72 72", "SIZE 6 72 72 1"), "char U+E000 匚")
+      == CommandResult { stdout: added.replace("SIZE 6 72 72", "SIZE 6 72 72 1") }
+  })
+}
+
 test "adding the same characters again changes no byte, even after others" with scenarios {
   with_tool(() => {
     options = "-s 3 --allow-flagged --into base.bdf --out base.bdf"
