@@ -70,6 +70,18 @@ test "a header's mistake is reported with its line" {
   }
 }
 
+test "a font is only read if it has one bit for each pixel, however SIZE is written" (bits: Int) {
+  start = "SIZE {each("6 72 72", "10.5 75 75")}"
+  (before, after) = each((" ", ""), ("\t", " "), ("  ", " 9"))
+  for number in [bits, bits % 9, 1] {
+    expect mistake(town.replace("SIZE 6 72 72", "{start}{before}{number}{after}"))
+      == if number == 1 { none } else { "f:4: the font has to have 1 bit for each pixel" }
+  }
+
+  // The next line's words aren't taken for a fourth number, and nor is a comment a SIZE line.
+  expect mistake(town.replace("SIZE 6 72 72", "{start}{before}\n8\nCOMMENT {start} 8")) is none
+}
+
 test "a glyph's mistake is reported with its line" {
   expect mistake(town.replace("ENCODING 22303", ""))
     == "f:19: a glyph needs an ENCODING and a BBX before its BITMAP"
