@@ -44,7 +44,8 @@ refused. A new font's cell is C, from N to 255, or else N. Its descent is an eig
 down.
 
 With `--into`, the cell is BASE's PIXEL_SIZE. BASE also needs FONT_ASCENT, FONT_DESCENT and a
-CHARSET_REGISTRY of ISO10646, and is refused with a line if it's damaged.
+CHARSET_REGISTRY of ISO10646, and is refused with a line if it's damaged. So is a gray font, whose
+SIZE line has a fourth number other than 1.
 - A glyph that has either name above for its own code is *ours*. If you describe that code, the old
   glyph goes, even if the new one is left out.
 - Every other glyph stays. If you describe its code, your character is skipped and listed: "U+571F

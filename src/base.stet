@@ -172,6 +172,7 @@ fn Reader.read_header(edit self) -> Header fails Mistakes {
   var bounds: Bounds? = none, properties = Properties {}
   loop {
     match @next_line() {
+      "SIZE" => @check_depth()
       "FONTBOUNDINGBOX" => bounds = @read_bounds()
       "STARTPROPERTIES" => @read_properties(edit properties)
       "CHARS" => break
@@ -190,6 +191,15 @@ fn Reader.read_header(edit self) -> Header fails Mistakes {
     line_end: first_line_end(@bytes),
     bounds: bounds else fail @lacks("FONTBOUNDINGBOX"),
     count: @number(),
+  }
+}
+
+// SIZE has a size and two resolutions, and then may give the bits for each pixel. Our rows have
+// one.
+fn Reader.check_depth(edit self) fails Mistakes {
+  for _ in 0..3 { _ = @word() }
+  if @word().to_float() is some(bits) and bits != 1.0 {
+    fail @mistake("the font has to have 1 bit for each pixel")
   }
 }
 
