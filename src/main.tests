@@ -115,6 +115,32 @@ test "build flags a lost difference in length, in long and short pairs alone" wi
   })
 }
 
+test "a stroke on top of a slant is hidden, unless some of it sticks out" with scenarios {
+  with_tool(() => {
+    write_file(
+      "font",
+      """
+        part inside;50,0 0,100;40,20 20,60
+        part backward;50,0 0,100;0,100 50,0
+        part first;30,15 70,35;0,0 100,50 100,100
+        part 丿;50,0 20,60;40,20 0,100
+        char U+E000 \{inside}
+        char U+E001 \{backward}
+        char U+E002 \{first}
+        char U+E003 丿
+        """.replace(";", "\nstroke "),
+    )
+    size = each(12, 16, 32)
+    expect run_command("build font -o out -s {size}") == CommandResult {
+      exit_code: 1,
+      stdout: "U+E000 \{inside} at {size} px: stroke 2 of inside is hidden\n"
+        + "U+E001 \{backward} at {size} px: stroke 1 of backward is hidden\n"
+        + "U+E002 \{first} at {size} px: stroke 1 of first is hidden\n",
+      stderr: "4 glyphs built, 3 flagged\n",
+    }
+  })
+}
+
 test "characters with 土 and 士 get the pixels that tell them apart" with scenarios {
   with_tool(() => {
     write_file("examples", samples.parts)
