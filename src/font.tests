@@ -1,6 +1,8 @@
 import sim
 import ./description { Term }
+import ./drawings { Reason }
 import ./geometry { Axis }
+import ./samples
 import ./source { File }
 
 // The first and the last column, or row, that some parts have ink in.
@@ -72,6 +74,21 @@ fn expect_in_order(edit terms: List<Term>, edit parts: List<Reach>, axis: Axis) 
 
       whole
     }
+  }
+}
+
+test "the first stroke that lies wholly on others is flagged as hidden at every size" (
+  weight: Weight,
+  _run: u32,
+) {
+  (strokes, some(buried)) = samples.any_overlaps() else return
+  text = "part a;{strokes}\nchar A a".replace(";", "\nstroke ")
+  trace(text)
+  sizes = List.filled_by(max_size, at => GlyphSize(at + 1))
+  built = build(source.parse([File { name: "f", text }]), sizes, weight: weight)
+  for at in 0..sizes.size {
+    expect built.glyph(0, at).flags.map(flag => flag.reason)
+      == [Reason { kind: :hidden, first: u32(buried + 1) }]
   }
 }
 

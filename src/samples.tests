@@ -70,6 +70,32 @@ pub fn any_ladder(reach: Int) -> Text {
   strokes.join(";") + if Sim.below(3) == 0 { ";" + any_design(reach) } else { "" }
 }
 
+// Returns strokes that each go some way along one track, in either direction, and the first of them
+// that goes nowhere that the others don't. The track has two legs, at any angles.
+pub fn any_overlaps() -> (Text, Int?) {
+  legs = [(1 + Sim.below(12), Sim.below(13) - 6), (Sim.below(13), sim.one_of([-6, -5, 1, 4]))]
+  is_turned = Sim.below(2) == 0
+  track = List.filled_by(9, at => {
+    (first, second) = (min(at, 4), max(at - 4, 0))
+    (x, y) = (first * legs[0].0 + second * legs[1].0, 50 + first * legs[0].1 + second * legs[1].1)
+    if is_turned { "{y},{x}" } else { "{x},{y}" }
+  })
+
+  runs = List.filled_by(2 + Sim.below(3), _ => (Sim.below(9), Sim.below(9)))
+  strokes = runs.map(((from, to)) => {
+    corner = if min(from, to) < 4 < max(from, to) { track[4][..] } else { "" }
+    "{track[from]} {corner} {track[to]}"
+  })
+
+  // These count in half steps, so that they have the places between the track's points too.
+  places = runs.map(((from, to)) => {
+    List.filled_by(2 * (to - from).abs() + 1, at => 2 * min(from, to) + at)
+  })
+
+  buried = places.find_where(own => own.all(place => places.count(each => each.has(place)) > 1))
+  (strokes.join(";"), buried)
+}
+
 fn any_description(depth: Int) -> Text {
   if depth == 0 { return sim.one_of(["a", "\{<b&'\u{202e}>}", "厂", "囗"]) }
   (operator, count) =
