@@ -63,9 +63,11 @@
 - If parts don't fit with a blank row or column between them, they're put next to each other, and
   flagged only if their ink touches. If they still don't fit, they shrink in proportion to their
   needs. Parts that can't have a row or a column each are all drawn on one pixel, and flagged.
-- A part that has a fault is reported by its worst one. A stroke that's drawn wholly on top of
-  another is flagged as hidden at every size. A lost difference in length ranks below every other
-  reason that names a stroke, and above "has too little room to keep its shape".
+- A part that has a fault is reported by its worst one. A lost difference in length ranks below
+  every other reason that names a stroke, and above "has too little room to keep its shape".
+- A stroke that lies exactly on other strokes of its part, all along its length, is flagged as
+  hidden at every size, in bold too, and before any other fault. Of several, the lowest number is
+  named. One that's only near another, or only partly on it, is judged by its pixels.
 - A part has at most one room, and the outside of an enclosure is a single part. ⿻ (overlaid) and
   the mirroring operators are refused. A description nests at most 64 deep.
 - A description names parts, never other described characters.

@@ -187,8 +187,6 @@ Proved of the code that runs, for a build that doesn't crash:
 
 Not proved, and not always true today. REVIEWS.md has an example of each:
 - That a part's need comes before the blanks in a nested description.
-- That a stroke which lies wholly on another is flagged. On a slant, rounding can give it a pixel of
-  its own.
 
 Checked as it runs, and the build crashes if one fails:
 - The search keeps a part's points in order and inside its box, and fills that box to within a
@@ -208,6 +206,7 @@ Only tested:
   the order described.
 - That a centered short stroke is set in at both ends where there's room, and that a part which
   loses a difference in length keeps its other rules.
+- That a stroke which lies wholly on others is flagged, even if rounding gives it its own pixel.
 - That a joined slant stays a slant, so that its own pixel can't pass for more of a bar or upright.
 - That `--bold` flags a slant that it turns upright, and flags nothing without a reason.
 - That a glyph is the same whatever other sizes are built, so that `font` and `build` agree.
@@ -227,7 +226,8 @@ Only tested:
 - That `build` writes the same bytes as src/plain/, a slow, plain version of the whole build that
   only the tests run. They're compared on the examples and on generated input, and test/rebuild.py
   checks the digests of a build of 60,000 characters. The two share src/component.stet and
-  src/geometry.stet, but each finds long and short pairs in its own way.
+  src/geometry.stet, but each has its own way to find long and short pairs, and strokes that lie on
+  others.
 - test/large.py builds 20,000 characters. It checks that each unflagged glyph has as many islands of
   ink as its parts have groups of joined strokes, and that the packed file, the sheet and the list
   of flags agree. It does the same in bold, where each glyph has to be the plain one thickened, and

@@ -246,6 +246,25 @@ pub fn Component.with_room(take self, room: Segment) -> Component {
 
 pub fn Component.stroke_count(self) -> Int { @stroke_starts.size - 1 }
 
+// Returns the first stroke that's buried: it lies exactly on others, all along its length.
+pub fn Component.first_buried(self) -> u32? {
+  for stroke in 0..@stroke_count() {
+    own = @lines[@stroke_starts[stroke]..@stroke_starts[stroke + 1]]
+    if own.all(line => @is_buried(line)) { return u32(stroke) }
+  }
+
+  none
+}
+
+// Every line ends on a grid point, so one that covers some of a hop covers all of it.
+fn Component.is_buried(self, line: Line) -> Bool {
+  line.segment.hops().all(hop => @lines.any(other => {
+    other.stroke != line.stroke
+      and other.segment.passes_through(hop.start)
+      and other.segment.passes_through(hop.end)
+  }))
+}
+
 pub fn Component.long_and_short_pairs(self) -> List<LongAndShort> {
   claim every pair in result { @is_long_and_short(pair.long, pair.short, pair.axis) }
   claim every long in 0..@lines.size, short in 0..@lines.size, axis in Axis.all {

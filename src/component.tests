@@ -28,6 +28,17 @@ test "every pair is classed, and joined lines pass through a common point" (scri
   }
 }
 
+test "a stroke is buried exactly if it goes nowhere that the others don't" (_run: u32) {
+  (strokes, buried) = samples.any_overlaps()
+  expect drawn(strokes).first_buried() == buried.map(stroke => u32(stroke))
+}
+
+test "a stroke isn't buried by one that's only near it, by crossings, or by its own lines" {
+  expect drawn("50,0 0,100; 40,20 20,61").first_buried() is none
+  expect drawn("0,0 1,1; 0,0 0,100; 1,1 100,1; 1,0 0,1").first_buried() is none
+  expect drawn("50,0 0,100 50,0").first_buried() is none
+}
+
 fn long_and_short(design: Str) -> List<(Int, Int)> {
   drawn(design).long_and_short_pairs().map(pair => (Int(pair.long), Int(pair.short)))
 }

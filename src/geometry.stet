@@ -49,8 +49,19 @@ pub fn Segment.surrounds(self, point: Point) -> Bool {
   @low(:across) <= point.x <= @high(:across) and @low(:down) <= point.y <= @high(:down)
 }
 
-spec fn Segment.passes_through(self, point: Point) -> Bool {
+// Whether the point is exactly on the segment.
+pub fn Segment.passes_through(self, point: Point) -> Bool {
   @surrounds(point) and @side(point) == 0
+}
+
+// Returns its pieces, from each grid point that's on it to the next. A single point is one piece.
+pub fn Segment.hops(self) -> List<Segment> {
+  count = max(@dx().gcd(@dy()), 1)
+  (dx, dy) = (@dx() / count, @dy() / count)
+  List.filled_by(count, at => Segment {
+    start: Point { x: @start.x + at * dx, y: @start.y + at * dy },
+    end: Point { x: @start.x + (at + 1) * dx, y: @start.y + (at + 1) * dy },
+  })
 }
 
 // Whether the point is less than one unit from the segment. A slanted segment passes through few

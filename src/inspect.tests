@@ -54,7 +54,8 @@ fn expect_plain_faults(strokes: Str, has_room: Bool, extent: Extent) {
     expected = plain.faults.map(fault => converted(fault, fast))
     snapping = Snapping { columns, rows }
     worst = inspector.inspect(fast, snapping, extent, edit bytes)
-    expect worst.map(number => fast.checklist.fault(number)) == expected.first()
+    buried = slow.buried.map(stroke => converted(:hidden(stroke), fast))
+    expect worst.map(number => fast.checklist.fault(number)) == (buried else expected.first())
 
     row_size = bitmap.pitch_for(extent.width).bits / 8
     for y in 0..extent.height {

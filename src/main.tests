@@ -411,6 +411,15 @@ test "any long and short strokes come out as the plain version builds them" (_ru
   with_tool(() => expect_plain_output(text, [3 + Sim.below(6), 9 + Sim.below(12)]))
 }
 
+test "any strokes that overlap come out as the plain version builds them" (
+  size: GlyphSize,
+  is_bold: Bool,
+) with scenarios {
+  text = "part a;{samples.any_overlaps().0}\nchar A a\nchar B ⿱aa".replace(";", "\nstroke ")
+  trace(text)
+  with_tool(() => expect_plain_output(text, [size], is_bold))
+}
+
 test "the examples come out in bold as the plain version builds them" with scenarios {
   with_tool(
     () => expect_plain_output(

@@ -85,6 +85,9 @@ pub type Shape {
   pub readonly stretches: List<(u32, Piece)> = [],
   // The ends of each line that has to stay slanted.
   pub readonly slants: List<Piece> = [],
+  // The first stroke that lies wholly on others. It counts as hidden in every drawing, even if
+  // rounding gives it a pixel of its own.
+  pub readonly buried: u32?,
   // This has every way in which a drawing could break the rules.
   pub readonly checklist: Checklist,
   // Strokes are placed in the same way at either weight.
@@ -181,6 +184,7 @@ pub fn Shape.new(design: Component, weight: Weight = :medium) -> Shape {
   for line in design.lines { points.extend(line.path) }
   var shape = Shape {
     rulers: [Ruler(points.map(point => point.x)), Ruler(points.map(point => point.y))],
+    buried: design.first_buried(),
     checklist: checklist_of(design),
     weight,
     design: proof_only(design),

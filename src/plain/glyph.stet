@@ -51,6 +51,7 @@ pub fn Glyph.new(
       drawn = Inspection { ink: thick.ink, faults: thick.faults + drawn.faults }
     }
 
+    if shapes[part].buried is some(stroke) { drawn.faults.insert(0, :hidden(stroke)) }
     if drawn.faults.first() is some(fault) {
       flags.push(Flag { part, reason: :fault(fault) })
       mark(fault, component, lines, edit marked)

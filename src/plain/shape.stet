@@ -25,6 +25,8 @@ pub type Shape {
   pub readonly component: Component,
   pub readonly rulers: Rulers,
   pub readonly long_and_short: List<LongAndShort>,
+  // The first stroke that lies wholly on others, and so is hidden however it's drawn.
+  pub readonly buried: Size?,
 }
 
 pub fn Extent.along(self, axis: Axis) -> Int {
@@ -90,7 +92,33 @@ pub fn Shape.new(take component: Component) -> Shape {
       .filter(each => is_long_and_short(each, component))
   })
 
-  Shape { component, rulers, long_and_short }
+  buried = component.lines.map(line => line.stroke).first_where(stroke => {
+    others = component.lines.filter(line => line.stroke != stroke).map(line => line.segment)
+    component.lines.all(line => line.stroke != stroke or lies_on(line.segment, others))
+  })
+
+  Shape { component, rulers, long_and_short, buried }
+}
+
+// Whether the others that are in line with a segment leave no gap along it.
+fn lies_on(own: Segment, others: [Segment]) -> Bool {
+  if own.start == own.end {
+    return others.any(other => other.surrounds(own.start) and is_in_line(other, own.start))
+  }
+
+  axis: Axis = if own.extent(:across) > 0 { :across } else { :down }
+  in_line = others.filter(other => is_in_line(own, other.start) and is_in_line(own, other.end))
+  var reached = own.low(axis)
+  for other in in_line.sorted_by(each => each.low(axis)) {
+    if other.low(axis) <= reached { reached = max(reached, other.high(axis)) }
+  }
+
+  reached >= own.high(axis)
+}
+
+fn is_in_line(segment: Segment, point: Point) -> Bool {
+  Segment { start, end } = segment
+  (end.x - start.x) * (point.y - start.y) == (end.y - start.y) * (point.x - start.x)
 }
 
 // Returns the same shape, with no difference in length to keep.

@@ -17,7 +17,7 @@ data Attempt { rulers: Rulers, snapping: Snapping, fault: Fault?, cost: (Int, In
 
 // Returns a faultless snapping that fills the extent, or none if none was found.
 pub fn snap(shape: Shape, rulers: Rulers, extent: Extent, edit inks: List<Ink>) -> Snapping? {
-  if not rulers.least().fits_in(extent) { return none }
+  if shape.buried is not none or not rulers.least().fits_in(extent) { return none }
 
   var attempts = [attempt(shape, rulers, extent, edit inks)].list()
   for _ in 0..=patience {
