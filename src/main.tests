@@ -153,6 +153,25 @@ test "characters with 土 and 士 get the pixels that tell them apart" with scen
   })
 }
 
+test "a nested group gives up its blanks before another part goes short" with scenarios {
+  with_tool(() => {
+    write_file("examples", samples.parts)
+    stem = "......#..... "
+    rows = "{stem} .##########. {stem} ..########.. {stem} ############ {stem}"
+      + "...#....#... ############ ...#....#... #..........# ############"
+    expect run_command("show ⿱丰⿱艹凵 examples -s 12")
+      == CommandResult { stdout: "12 px\n" + shown(rows) }
+
+    write_file("roomy", "char U+E000 ⿱毛⿱勹山\nchar U+E001 ⿰⿰子厂灬")
+    expect run_command("build examples roomy -o out -s 16")
+      == CommandResult { stderr: "2 glyphs built, 0 flagged\n" }
+
+    write_file("crowded", "char U+E000 ⿱目⿱口口")
+    expect run_command("build examples crowded -o out -s 13").stdout
+      == "U+E000 ⿱目⿱口口 at 13 px: 口 touches another part\n"
+  })
+}
+
 test "bad input is refused with 2" with scenarios {
   with_tool(() => {
     expect run_command("show 十 x") == refusal("\"x\": no such file or folder")
