@@ -32,6 +32,7 @@
 16. Without `--bold`, every answer and every file is as it was before there was such an option.
 17. In a glyph with no flag, every part fills its box to within one pixel each way.
 18. A build never replaces one that read its files later.
+19. No part goes short if giving up blanks between parts would let them all fit.
 
 ## Other rules
 - Strokes are one pixel thick at every size, unless they're bold. Pixels that meet at a corner count

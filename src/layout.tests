@@ -1,3 +1,4 @@
+import sim
 import ./component { Component }
 import ./description
 import ./geometry { Point, Segment }
@@ -161,5 +162,64 @@ test "any parts get their needs if there's room, and are only flagged if they ca
   for at in 0..3 { expect tight[at].any(need => need.fits_in(boxes[at])) }
   for flag in glyph.flags {
     expect flag.reason.kind != :collided and not can_fill(parts[flag.part], boxes[flag.part])
+  }
+}
+
+fn any_description(depth: Int) -> Text {
+  if depth == 0 { return "{Sim.below(4)}" }
+  (operator, count) =
+    sim.one_of([("⿰", 2), ("⿰", 2), ("⿱", 2), ("⿱", 2), ("⿲", 3), ("⿳", 3), ("⿴口", 1)])
+  operator + List.filled_by(count, _ => any_description(Sim.below(depth))).join("")
+}
+
+fn Layout.needs_of(self, node: Int) -> [Extent] {
+  @needs[@nodes[node].needs.start..@nodes[node].needs.end]
+}
+
+// Returns every extent that a node takes with no blanks, for each choice of its parts' needs, and
+// the nodes of those parts. An enclosure is one part.
+fn Layout.without_blanks(self, node: Int) -> (List<Extent>, List<Int>) {
+  (axis, children): (Axis, List<Size>) = match @nodes[node].content {
+    :two(along, two) => (along, two.list())
+    :three(along, three) => (along, three.list())
+    else => return (copy @needs_of(node), [node])
+  }
+
+  var extents: List<Extent> = [Extent { width: 0, height: 0 }], parts = List<Int>()
+  for child in children {
+    (choices, inside) = @without_blanks(child)
+    extents = Set.of(extents.flat_map(a => choices.map(b => match axis {
+      :across => Extent { width: a.width + b.width, height: max(a.height, b.height) }
+      :down => Extent { width: max(a.width, b.width), height: a.height + b.height }
+    }))).keys()
+
+    parts.append(inside)
+  }
+
+  (extents, parts)
+}
+
+// Rule 19 of NOTES.md, for the whole character and for each group in it.
+test "no part goes short if they'd all fit without blanks, however they nest" (_run: u32) {
+  // The dots can be parted either way, so they have several needs.
+  designs = [samples.sun, "45,45; 55,55", "20,20; 50,50; 80,80", samples.any_design(100)]
+  parts = List.filled_by(4, at => Part { name: "{at}", strokes: strokes_of(designs[at]) })
+    + [Part { name: "口", strokes: strokes_of(box), room: room(25, 25, 75, 75) }]
+  written = any_description(5)
+  trace((designs[3], written))
+  sizes = List.filled_by(32, at => GlyphSize(at + 1))
+  layout = laid_out(source_of(parts, written), sizes)
+  for node in 0..layout.nodes.size {
+    (extents, inside) = layout.without_blanks(node)
+    for at in 0..sizes.size {
+      if not extents.any(each => each.fits_in(layout.areas[node * sizes.size + at].extent())) {
+        continue
+      }
+
+      for part in inside {
+        given = layout.areas[part * sizes.size + at].extent()
+        expect layout.needs_of(part).any(need => need.fits_in(given))
+      }
+    }
   }
 }
