@@ -60,10 +60,13 @@
 - A part that can't keep all of its differences in length may lose any of them.
 - A part's density along an axis grows with the pixels that it needs there, and with its strokes.
 - A room keeps the proportions that it was drawn with, and grows when what's in it needs more.
-- A part's need comes before the blank between parts, so 峯 is flagged at 16 px.
+- A part's need comes before the blank between parts, however they nest, so 峯 is flagged at 16 px.
+  An enclosure with its contents counts as one part, whose need includes the blanks inside it.
 - If parts don't fit with a blank row or column between them, they're put next to each other, and
-  flagged only if their ink touches. If they still don't fit, they shrink in proportion to their
-  needs. Parts that can't have a row or a column each are all drawn on one pixel, and flagged.
+  flagged only if their ink touches. The blanks between groups go before those inside them.
+- If parts don't fit even with no blanks, each side of an operator shrinks in proportion to its
+  need, with its own blanks counted. Parts that can't have a row or a column each are all drawn on
+  one pixel, and flagged.
 - A part that has a fault is reported by its worst one. A lost difference in length ranks below
   every other reason that names a stroke, and above "has too little room to keep its shape".
 - A stroke that lies exactly on other strokes of its part, all along its length, is flagged as

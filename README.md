@@ -172,7 +172,8 @@ Proved of the code that runs, for a build that doesn't crash:
 - **When two or three parts are side by side or stacked,** each gets at least the pixels that it
   needs, if there are enough for them all. If there aren't, none gets more than it needs. This is
   proved of one operator at a time: a nested group counts as one part, and the blanks inside it
-  count in its need. It isn't proved of enclosures.
+  count in its need. It isn't proved of enclosures. A group that goes short still gets what was
+  worked out as its need with no blanks, if all of the operator's parts fit that way.
 - **`build`** changes no file until it has read its input without a mistake, and removes none until
   every glyph has been drawn. Then it removes a file, saves the glyphs, and last saves a sheet
   from the same build. That the file it removes is the old sheet is only tested.
@@ -184,9 +185,6 @@ Proved of the code that runs, for a build that doesn't crash:
   tested. `font` only saves a file by replacing it whole.
 - No command ends as usual until standard output has been flushed without an error. That every lost
   write causes such an error, and the exit code that follows, are only tested.
-
-Not proved, and not always true today. REVIEWS.md has an example of each:
-- That a part's need comes before the blanks in a nested description.
 
 Checked as it runs, and the build crashes if one fails:
 - The search keeps a part's points in order and inside its box, and fills that box to within a
@@ -202,6 +200,8 @@ Only tested:
 - Reading the input. The proofs start from the strokes and descriptions that were read.
 - That a part with enough room is only flagged if the search finds no drawing that fills its box,
   since flagging them all would keep the rules.
+- That every part gets its need if they'd all fit with no blanks, however they nest. Generated
+  descriptions are compared with every choice of their parts' needs.
 - What each part needs, how spare pixels are shared, and that an unflagged glyph has its parts in
   the order described.
 - That a centered short stroke is set in at both ends where there's room, and that a part which

@@ -1,6 +1,7 @@
 // Lays a description out in a square. Going up the description, it finds the tight extents of each
 // group of parts. Going down, it divides each box so that every part gets one of those, and shares
 // out the spare pixels by density.
+import arrays
 import ./description { Term }
 import ./drawings { Corner }
 import ./fitting { Area, Enclosing, Enclosure, Fitting }
@@ -36,8 +37,9 @@ pub type Layout {
 // Some neighboring items in one of the Layout's lists.
 data Range { start: Size, end: Size }
 
-// `needs` runs from narrow and tall to wide and flat. It's only empty if a question is open.
-data Node { needs: Range, strokes: Int, content: Content }
+// `needs` runs from narrow and tall to wide and flat. It's only empty if a question is open. `bare`
+// is the same with no blanks between parts, where an enclosure and its contents are one part.
+data Node { needs: Range, bare: Range, strokes: Int, content: Content }
 
 // A spot is a part's position among those of the description.
 type Content =
@@ -74,22 +76,21 @@ fn Layout.add_node(edit self, description: [Term], edit at: Int, parts: [Fitting
     :part(part) => {
       start = @needs.size
       for need in parts[part].needs { @needs.push(need) }
-      Node {
-        needs: Range { start, end: @needs.size },
-        strokes: parts[part].shape.stroke_count(),
-        content: :part(spot),
-      }
+      needs = Range { start, end: @needs.size }
+      Node { needs, bare: needs, strokes: parts[part].shape.stroke_count(), content: :part(spot) }
     }
     :split(axis, count) => {
       (a, b) = (@add_node(description, edit at, parts), @add_node(description, edit at, parts))
-      needs = @side_by_side(axis, @nodes[a].needs, @nodes[b].needs)
+      needs = @side_by_side(axis, @nodes[a].needs, @nodes[b].needs, blank: 1)
+      bare = @side_by_side(axis, @nodes[a].bare, @nodes[b].bare, blank: 0)
       strokes = @nodes[a].strokes + @nodes[b].strokes
       if count == 2 {
-        Node { needs, strokes, content: :two(axis, [a, b]) }
+        Node { needs, bare, strokes, content: :two(axis, [a, b]) }
       } else {
         c = @add_node(description, edit at, parts)
         Node {
-          needs: @side_by_side(axis, needs, @nodes[c].needs),
+          needs: @side_by_side(axis, needs, @nodes[c].needs, blank: 1),
+          bare: @side_by_side(axis, bare, @nodes[c].bare, blank: 0),
           strokes: strokes + @nodes[c].strokes,
           content: :three(axis, [a, b, c]),
         }
@@ -105,15 +106,15 @@ fn Layout.add_node(edit self, description: [Term], edit at: Int, parts: [Fitting
   @nodes.size - 1
 }
 
-// Adds the tight extents of two groups along an axis, with a blank between them.
-fn Layout.side_by_side(edit self, axis: Axis, first: Range, second: Range) -> Range {
+// Adds the tight extents of two groups along an axis, with this many pixels between them.
+fn Layout.side_by_side(edit self, axis: Axis, first: Range, second: Range, blank: Int) -> Range {
   start = @needs.size
   for i in first.start..first.end {
     for j in second.start..second.end {
       (a, b) = (@needs[i], @needs[j])
       add_tight(edit @needs, start, match axis {
-        :across => Extent { width: a.width + 1 + b.width, height: max(a.height, b.height) }
-        :down => Extent { width: max(a.width, b.width), height: a.height + 1 + b.height }
+        :across => Extent { width: a.width + blank + b.width, height: max(a.height, b.height) }
+        :down => Extent { width: max(a.width, b.width), height: a.height + blank + b.height }
       })
     }
   }
@@ -137,8 +138,10 @@ fn Layout.around(edit self, spot: Int, part: u32, inside: Size, parts: [Fitting]
   }
 
   if @questions.inners.size > asked { @needs.truncate(start) }
+  needs = Range { start, end: @needs.size }
   Node {
-    needs: Range { start, end: @needs.size },
+    needs,
+    bare: needs,
     strokes: parts[part].shape.stroke_count() + @nodes[inside].strokes,
     content: :enclosed(spot, part, inside, Range { start: first_option, end: @options.size }),
   }
@@ -227,22 +230,24 @@ fn Layout.divide<n, m>(edit self, node: Int, axis: Axis, children: [Size; n], si
       continue
     }
 
+    bare = @bare_needs<n>(node, axis, children, area.extent())
     var needs = [0; n], needed = 0, is_same = true
     for k in 0..n {
       invariant needed == needs[..k].sum() and (not is_same or needs[..k] == last_needs[..k])
+      invariant every done in 0..k { needs[done] >= bare[done] }
 
-      range = @nodes[children[k]].needs
-      needs[k] = need(@needs[range.start..range.end], axis, area.extent())
+      // A group that's too large on the other axis can take more of this one without its blanks.
+      needs[k] = max(need(@extents(@nodes[children[k]].needs), axis, area.extent()), bare[k])
       needed += needs[k]
       is_same &= needs[k] == last_needs[k]
     }
 
     // Pixels are dealt one at a time, so with the same demands the last size's deal can go on.
     if not (is_same & (needed + n - 1 <= dealt) & (dealt <= pixels)) {
-      demands = @demands<n, m>(children, needs, pixels)
+      demands = @demands<n, m>(children, needs, bare, pixels)
     }
 
-    lengths = share_among<n, m>(pixels, demands, proof_only(needs))
+    lengths = share_among<n, m>(pixels, demands, proof_only(needs), proof_only(bare))
     (last_needs, dealt) = (needs, pixels)
     var start = 0
     for k in 0..m {
@@ -256,16 +261,34 @@ fn Layout.divide<n, m>(edit self, node: Int, axis: Axis, children: [Size; n], si
   }
 }
 
+inline fn Layout.extents(self, range: Range) -> [Extent] { @needs[range.start..range.end] }
+
+// Returns what each child needs with no blanks, if all of a node's parts fit that way. If they
+// don't, each is only sure of a pixel.
+inline fn Layout.bare_needs<n>(
+  self,
+  node: Int,
+  axis: Axis,
+  children: [Size; n],
+  area: Extent,
+) -> [Int; n] {
+  if not @extents(@nodes[node].bare).any(each => each.fits_in(area)) { return [1; n] }
+  arrays.map(children, child => need(@extents(@nodes[child].bare), axis, area))
+}
+
 // Rule 5 of NOTES.md: no child goes short if there are pixels enough for them all, and while one
-// does, no other has any to spare.
+// does, no other has any to spare. Even then each gets its bare need, for rule 19.
 inline fn share_among<n, m>(
   pixels: Size,
   demands: [Demand; m],
   needs: ProofOnly<[Int; n]>,
+  bare: ProofOnly<[Int; n]>,
 ) -> [Int; m] {
+  proved require every k in 0..n { demands[2 * k].least >= bare[k] }
   proved require needs.sum() > pixels or every k in 0..n { demands[2 * k].least >= needs[k] }
   proved require needs.sum() <= pixels or are_shrinking<n, m>(demands, needs)
   claim result.sum() == pixels
+  claim every k in 0..n { result[2 * k] >= bare[k] }
   claim needs.sum() > pixels or every k in 0..n { result[2 * k] >= needs[k] }
   claim every short in 0..n, other in 0..n {
     if result[2 * short] < needs[short] { result[2 * other] <= needs[other] }
@@ -282,15 +305,18 @@ spec fn are_shrinking<n, m>(demands: [Demand; m], needs: [Int; n]) -> Bool {
 }
 
 // If the children can't all have what they need, the blanks between them go first, and then they
-// shrink in proportion to their needs.
+// shrink in proportion to their needs, but not below their bare needs.
 inline fn Layout.demands<n, m>(
   self,
   children: [Size; n],
   needs: [Int; n],
+  bare: [Int; n],
   pixels: Int,
 ) -> [Demand; m] {
   require needs.all(need => need > 0)
+  proved require every k in 0..n { bare[k] <= needs[k] }
 
+  claim every k in 0..n { result[2 * k].least >= bare[k] }
   claim needs.sum() > pixels or every k in 0..n { result[2 * k].least == needs[k] }
   claim needs.sum() <= pixels or are_shrinking<n, m>(result, needs)
 
@@ -305,7 +331,7 @@ inline fn Layout.demands<n, m>(
   if needed + n - 1 <= pixels {
     for k in 1..n { demands[2 * k - 1] = Demand { least: 1, weight: densities } }
   } else if needed > pixels {
-    for k in 0..n { demands[2 * k] = Demand { least: 1, weight: needs[k] } }
+    for k in 0..n { demands[2 * k] = Demand { least: bare[k], weight: needs[k] } }
   }
 
   demands

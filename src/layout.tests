@@ -172,17 +172,13 @@ fn any_description(depth: Int) -> Text {
   operator + List.filled_by(count, _ => any_description(Sim.below(depth))).join("")
 }
 
-fn Layout.needs_of(self, node: Int) -> [Extent] {
-  @needs[@nodes[node].needs.start..@nodes[node].needs.end]
-}
-
 // Returns every extent that a node takes with no blanks, for each choice of its parts' needs, and
 // the nodes of those parts. An enclosure is one part.
 fn Layout.without_blanks(self, node: Int) -> (List<Extent>, List<Int>) {
   (axis, children): (Axis, List<Size>) = match @nodes[node].content {
     :two(along, two) => (along, two.list())
     :three(along, three) => (along, three.list())
-    else => return (copy @needs_of(node), [node])
+    else => return (copy @extents(@nodes[node].needs), [node])
   }
 
   var extents: List<Extent> = [Extent { width: 0, height: 0 }], parts = List<Int>()
@@ -218,7 +214,7 @@ test "no part goes short if they'd all fit without blanks, however they nest" (_
 
       for part in inside {
         given = layout.areas[part * sizes.size + at].extent()
-        expect layout.needs_of(part).any(need => need.fits_in(given))
+        expect layout.extents(layout.nodes[part].needs).any(need => need.fits_in(given))
       }
     }
   }

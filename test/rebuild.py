@@ -13,9 +13,9 @@ import time
 from pathlib import Path
 
 EXPECTED = {
-    "out/glyphs.bin": "efd6106dfc5461c6",
-    "out/proof.html": "2ba340c214c2e022",
-    "flags.txt": "9e5b74d0e17b735f",
+    "out/glyphs.bin": "629ac5976898947b",
+    "out/proof.html": "f3f5c48026bad780",
+    "flags.txt": "574959ffd6e2cb00",
 }
 
 

@@ -46,8 +46,8 @@ fn measure(description: Description, library: Library, edit bench: Workbench) ->
     }
     :split(axis, parts) => {
       children = parts.map(part => measure(part, library, edit bench))
-      var needs = side_by_side(axis, children[0].needs, children[1].needs)
-      for child in children[2..] { needs = side_by_side(axis, needs, child.needs) }
+      var needs = side_by_side(axis, children[0].needs, children[1].needs, 1)
+      for child in children[2..] { needs = side_by_side(axis, needs, child.needs, 1) }
       Node { needs, strokes: children.sum(child => child.strokes), content: :split(axis, children) }
     }
     :enclosed(part, inside) => {
@@ -64,14 +64,22 @@ fn measure(description: Description, library: Library, edit bench: Workbench) ->
   }
 }
 
-// Returns the tight extents of two groups along an axis, with a blank between them.
-fn side_by_side(axis: Axis, first: [Extent], second: [Extent]) -> List<Extent> {
+// Returns its needs once the blanks between parts are given up. An enclosure is one part.
+fn Node.bare_needs(self) -> List<Extent> {
+  :split(axis, children) = @content else return @needs
+  var needs = children[0].bare_needs()
+  for child in children[1..] { needs = side_by_side(axis, needs, child.bare_needs(), 0) }
+  needs
+}
+
+// Returns the tight extents of two groups along an axis, with this many pixels between them.
+fn side_by_side(axis: Axis, first: [Extent], second: [Extent], blank: Int) -> List<Extent> {
   var extents = List<Extent>()
   for a in first {
     for b in second {
       extents.push(match axis {
-        :across => Extent { width: a.width + 1 + b.width, height: max(a.height, b.height) }
-        :down => Extent { width: max(a.width, b.width), height: a.height + 1 + b.height }
+        :across => Extent { width: a.width + blank + b.width, height: max(a.height, b.height) }
+        :down => Extent { width: max(a.width, b.width), height: a.height + blank + b.height }
       })
     }
   }
@@ -133,7 +141,8 @@ fn enclose(
 }
 
 // Returns an area for each child. If they can't all have what they need, the blanks between them
-// go first, and then they shrink in proportion to their needs.
+// go first, and then they shrink in proportion to their needs. But if all of their parts would fit
+// with no blanks, each child gets enough for that.
 fn divide(area: Area, axis: Axis, children: [Node]) -> List<Area> {
   pixels = area.extent.along(axis)
 
@@ -142,7 +151,14 @@ fn divide(area: Area, axis: Axis, children: [Node]) -> List<Area> {
     return children.map(_ => Area { ..area, extent: Extent { width: 1, height: 1 } })
   }
 
-  needs = children.map(child => child.need(axis, area.extent))
+  bare = children.map(child => least_along(child.bare_needs(), axis, area.extent))
+  would_fit = bare.sum() <= pixels
+    and children.all(child => child.bare_needs().any(need => need.fits_in(area.extent)))
+  floors = bare.map(need => if would_fit { need } else { 1 })
+  needs = List.filled_by(children.size, at => {
+    max(least_along(children[at].needs, axis, area.extent), floors[at])
+  })
+
   densities = List.filled_by(children.size, at => density(needs[at], children[at].strokes))
   has_blanks = needs.sum() + children.size - 1 <= pixels
 
@@ -160,7 +176,7 @@ fn divide(area: Area, axis: Axis, children: [Node]) -> List<Area> {
       if needs.sum() <= pixels {
         Demand { least: need, weight: ink_per_blank * densities[at] }
       } else {
-        Demand { least: 1, weight: need }
+        Demand { least: floors[at], weight: need }
       }
     )
   }
@@ -178,11 +194,11 @@ fn divide(area: Area, axis: Axis, children: [Node]) -> List<Area> {
 // constant keeps a plain part, such as 亻, from being starved beside a dense one.
 fn density(least: Int, strokes: Int) -> Int { 3 * least + strokes + 6 }
 
-// Returns the fewest pixels that this needs along an axis, given the area's size on the other. If
-// that's too small for any of its extents, the one that comes closest counts.
-fn Node.need(self, axis: Axis, area: Extent) -> Int {
+// Returns the fewest pixels that a group needs along an axis, given the area's size on the other.
+// If that's too small for any of its extents, the one that comes closest counts.
+fn least_along(needs: [Extent], axis: Axis, area: Extent) -> Int {
   other = axis.other()
-  best = @needs.min_by(need => (max(need.along(other), area.along(other)), need.along(axis)))
+  best = needs.min_by(need => (max(need.along(other), area.along(other)), need.along(axis)))
   (best else panic("every node has a need")).along(axis)
 }
 
