@@ -172,7 +172,7 @@ def checked_build(options, most_flagged):
     return glyphs
 
 
-plain = checked_build([], {12: 0.5, 16: 0.2, 24: 0.04})
+plain = checked_build([], {12: 0.5, 16: 0.205, 24: 0.045})
 bold = checked_build(["--bold"], {12: 0.9, 16: 0.8, 24: 0.5})
 last_columns = {size: sum(1 << y * (size + 1) for y in range(size)) for size in SIZES}
 for (code, size), (was_flagged, thin) in plain.items():
