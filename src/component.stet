@@ -256,13 +256,11 @@ pub fn Component.first_buried(self) -> u32? {
   none
 }
 
-// Every line ends on a grid point, so one that covers some of a hop covers all of it.
+// Every line ends on a grid point, so one that runs along some of a hop covers all of it.
 fn Component.is_buried(self, line: Line) -> Bool {
-  line.segment.hops().all(hop => @lines.any(other => {
-    other.stroke != line.stroke
-      and other.segment.passes_through(hop.start)
-      and other.segment.passes_through(hop.end)
-  }))
+  line.segment.hops().all(hop => {
+    @lines.any(other => other.stroke != line.stroke and other.segment.covers(hop))
+  })
 }
 
 pub fn Component.long_and_short_pairs(self) -> List<LongAndShort> {

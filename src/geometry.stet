@@ -49,9 +49,13 @@ pub fn Segment.surrounds(self, point: Point) -> Bool {
   @low(:across) <= point.x <= @high(:across) and @low(:down) <= point.y <= @high(:down)
 }
 
-// Whether the point is exactly on the segment.
-pub fn Segment.passes_through(self, point: Point) -> Bool {
+spec fn Segment.passes_through(self, point: Point) -> Bool {
   @surrounds(point) and @side(point) == 0
+}
+
+// Whether all of the other segment is exactly on this one.
+pub fn Segment.covers(self, other: Segment) -> Bool {
+  [other.start, other.end].all(end => @surrounds(end) and @side(end) == 0)
 }
 
 // Returns its pieces, from each grid point that's on it to the next. A single point is one piece.
