@@ -141,7 +141,7 @@ simd fn worst_fault<n, width>(
   proof rows_are_stored(rows, ink.words, sketch, extent, n)
   proof lists_its_design(shape, sketch)
 
-  if shape.buried is some(stroke) { return stroke }
+  if shape.buried() is some(stroke) { return stroke }
   if first_hidden<n>(checklist.strokes, inks, overdrawn, proof_only(sketch), proof_only(pitch))
       is some(at) {
     return u32(at)

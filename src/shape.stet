@@ -85,9 +85,9 @@ pub type Shape {
   pub readonly stretches: List<(u32, Piece)> = [],
   // The ends of each line that has to stay slanted.
   pub readonly slants: List<Piece> = [],
-  // The first stroke that lies wholly on others. It counts as hidden in every drawing, even if
-  // rounding gives it a pixel of its own.
-  pub readonly buried: u32?,
+  // This is counted from 1, and 0 stands for none. With an optional here, the prover can't follow a
+  // Shape through `parallel.map`.
+  buried_number: u32,
   // This has every way in which a drawing could break the rules.
   pub readonly checklist: Checklist,
   // Strokes are placed in the same way at either weight.
@@ -184,7 +184,7 @@ pub fn Shape.new(design: Component, weight: Weight = :medium) -> Shape {
   for line in design.lines { points.extend(line.path) }
   var shape = Shape {
     rulers: [Ruler(points.map(point => point.x)), Ruler(points.map(point => point.y))],
-    buried: design.first_buried(),
+    buried_number: design.first_buried().map(stroke => stroke + 1) else 0,
     checklist: checklist_of(design),
     weight,
     design: proof_only(design),
@@ -409,6 +409,12 @@ pub fn Shape.segment(self, piece: Piece) -> Segment {
     start: Point { x: across.coordinates[piece.x0], y: down.coordinates[piece.y0] },
     end: Point { x: across.coordinates[piece.x1], y: down.coordinates[piece.y1] },
   }
+}
+
+// Returns the first stroke that lies wholly on others. It counts as hidden in every drawing, even
+// if rounding gives it a pixel of its own.
+pub fn Shape.buried(self) -> u32? {
+  if @buried_number == 0 { none } else { @buried_number - 1 }
 }
 
 pub fn Shape.stroke_count(self) -> Int { @checklist.strokes.size }
