@@ -1,11 +1,6 @@
 # Notes
 
 ## Open questions
-- **Should bold strokes get more room?** Bold thickens the glyph as it's drawn now, so it can fill a
-  gap of one pixel, or hide a stroke, an end or a difference in length. The ticket doesn't lift
-  rules 1 to 4 and 8, so such a glyph has the ticket's pixels and is flagged, and `font` leaves it
-  out unless I allow it. That's 12 of the 31 examples at 24 px, and 5 at 32 px. Moving strokes
-  apart would save some, but would break rule 14.
 - **May a part that has only lost a difference in length be a pixel short of its box?** A flagged
   part is to be shown at its box's size, but this one is also to keep every other rule. Very rarely
   it can only do that in a pixel less, and then it's drawn so, with its flag.
@@ -29,7 +24,7 @@
 14. Bold only adds ink. Every pixel of the plain glyph is still there, and none falls outside the
     square.
 15. A glyph that's flagged without `--bold` is still flagged with it.
-16. Without `--bold`, every answer and every file is as it was before there was such an option.
+16. Without `--bold`, every answer and every file is as it would be if there were no such option.
 17. In a glyph with no flag, every part fills its box to within one pixel each way.
 18. A build never replaces one that read its files later.
 19. No part goes short if giving up blanks between parts would let them all fit.
@@ -37,6 +32,7 @@
 ## Other rules
 - Strokes are one pixel thick at every size, unless they're bold. Pixels that meet at a corner count
   as touching.
+- Bold gets no more room. A glyph that breaks a rule once it's thickened is flagged.
 - A bold glyph is judged by its bold strokes. A part is reported by their worst fault, or if they
   have none, as it is without `--bold`. The lines in red are bold too.
 - A bold end sticks out if either of its two pixels does. A slant that lies in the square's last two
@@ -83,7 +79,8 @@
 - A file that isn't there is made with the usual permissions. But a new sheet beside old glyphs
   gives others no more access than they do: it takes their group and access list, or is private.
 - A read-only glyphs.bin is refused, but a read-only proof.html is replaced. A link named proof.html
-  is replaced by a file whose mode gives others no more than the one that it led to.
+  that stays in the folder is replaced by a file whose mode gives others no more than the one that
+  it led to.
 - `font` has no default size. The same size given twice counts as one, as it does in `build`.
 - `font` lists skipped characters and then flags, once the font is written. If that list is lost, it
   exits with 3. A skipped character's flag isn't listed, and doesn't count for the exit code.

@@ -125,6 +125,18 @@ difference can't be managed, the part keeps every other rule, and the flag reads
 **Any other difference in length may be lost, with no flag.** That includes the bars of 二, which
 nothing joins, slants, strokes that turn, and strokes in different parts.
 
+## Limits
+- A part's need can be more than the least that it could be drawn in. In ⿱火魚 at 16 px, 火 keeps a
+  row that it could do without, and 魚 goes short.
+- In ⿲ and ⿳, a single spare pixel goes to a part, and not to a blank. Nesting may avoid a flag:
+  ⿳人土囗 is flagged at 12 px, and ⿱人⿱土囗 isn't.
+- The blank around a room comes before the need of what's in it, as in ⿴囗言 at 12 px.
+- A short dot can become a dash, so 戌 can match 戍, with no flag. An extra point in a bar takes it
+  out of its long and short pair, so 土 can then match 士.
+- `build` refuses a glyphs.bin or a proof.html that's a link out of its folder, and exits with 3.
+- `font --out` replaces whatever is there, and a newly described code replaces our old glyph, both
+  without a message. So remember `--into`, and agree on who has which private-use codes.
+
 ## glyphs.bin
 Numbers are little-endian.
 
@@ -172,11 +184,12 @@ Proved of the code that runs, for a build that doesn't crash:
 - **When two or three parts are side by side or stacked,** each gets at least the pixels that it
   needs, if there are enough for them all. If there aren't, none gets more than it needs. This is
   proved of one operator at a time: a nested group counts as one part, and the blanks inside it
-  count in its need. It isn't proved of enclosures. A group that goes short still gets what was
-  worked out as its need with no blanks, if all of the operator's parts fit that way.
-- **`build`** changes no file until it has read its input without a mistake, and removes none until
-  every glyph has been drawn. Then it removes a file, saves the glyphs, and last saves a sheet
-  from the same build. That the file it removes is the old sheet is only tested.
+  count in its need. It isn't proved of enclosures. A group that goes short is never dealt less than
+  the floor that's found for it. That this is its need with no blanks, when all of those needs fit,
+  is only tested.
+- **`build`** only reads files and takes a lock until it has read its input without a mistake, and
+  removes none until every glyph has been drawn. Then it removes a file, saves the glyphs, and last
+  saves a sheet from the same build. That the file it removes is the old sheet is only tested.
 - **Each glyph that `font` adds** has just the rows that were checked. A flagged one is only added
   when you allow it, and then its name ends in `-flagged`. The place that's worked out for it is
   centered, and there is such a place whenever the size fits the font's cell and height.
@@ -213,7 +226,8 @@ Only tested:
 - The proof sheet and `show`, which are given the proved glyphs and turn them into text. So are
   each flag's reason, the lines in red, the list of flags, their count and the exit code.
 - Saving both files through crashes, disk failures and two builds at once, which never leave a sheet
-  of other glyphs, or the older of two edits. test/stop.py kills a large build before it begins saving.
+  of other glyphs, or the older of two edits. test/stop.py kills a large build before it begins
+  saving.
 - That a rebuild keeps the mode, owner and group of both files, and that a new sheet gives others no
   more access than the old glyphs do.
 - The rest of `font`: the header, the wording of a glyph's other lines, which fonts are refused,

@@ -1,5 +1,8 @@
 # Reviews
 
+Everything in these two reviews has since been mended, or is given in README.md or NOTES.md as a
+limit.
+
 ## 2027-01-07, at f43958f
 
 ### Bugs, worst first
