@@ -1,7 +1,6 @@
 // Lays a description out in a square. Going up the description, it finds the tight extents of each
 // group of parts. Going down, it divides each box so that every part gets one of those, and shares
 // out the spare pixels by density.
-import arrays
 import ./description { Term }
 import ./drawings { Corner }
 import ./fitting { Area, Enclosing, Enclosure, Fitting }
@@ -272,8 +271,14 @@ inline fn Layout.bare_needs<n>(
   children: [Size; n],
   area: Extent,
 ) -> [Int; n] {
-  if not @extents(@nodes[node].bare).any(each => each.fits_in(area)) { return [1; n] }
-  arrays.map(children, child => need(@extents(@nodes[child].bare), axis, area))
+  var bare = [1; n]
+  if @extents(@nodes[node].bare).any(each => each.fits_in(area)) {
+    for k in 0..n {
+      bare[k] = need(@extents(@nodes[children[k]].bare), axis, area)
+    }
+  }
+
+  bare
 }
 
 // Rule 5 of NOTES.md: no child goes short if there are pixels enough for them all, and while one
