@@ -832,6 +832,7 @@ fn expect_edit_is_kept(command: Str, outputs: [Str]) {
 }
 
 test "however two builds overlap, the folder has the latest edit" with scenarios {
+  set_time_limit(120s)
   with_tool(() => {
     if each(false, true) {
       expect run_command("build parts chars -o out").exit_code == 0
