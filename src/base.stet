@@ -56,7 +56,7 @@ pub fn Base.with_glyphs(self, described: Set<Int>, added: [List<u8>], square: Sq
     if @has_already(described, added) { @body() } else { @new_body(described, added) }
   )
 
-  // Rule 12 of NOTES.md.
+  // Rule 13 of NOTES.md.
   claim every glyph in @glyphs {
     if not glyph.is_ours { holds(result, glyph.text) }
   }

@@ -367,7 +367,7 @@ inline fn check_places(places: [Place], pixels: Int) {
   }
 }
 
-// Rule 17 of NOTES.md, along one axis.
+// Rule 6 of NOTES.md, along one axis.
 inline fn check_fill(places: [Place], ruler: Ruler, pixels: Int) {
   claim is_stretched(places, ruler.coordinates, pixels)
 

@@ -74,7 +74,7 @@ pub fn add_to(start: Base, input: Source, request: Request) -> Export fails Mist
 
 // Returns a character's glyph, unless it's left out for its flag.
 fn new_glyph(built: Font, character: Int, allows_flagged: Bool, style: Style) -> List<u8>? {
-  // Rule 11 of NOTES.md. The rows are those that glyphs.bin would have.
+  // Rule 12 of NOTES.md. The rows are those that glyphs.bin would have.
   spec is_flagged = not is_clean(built.placed(character, 0))
   claim (result is none) == (is_flagged and not allows_flagged)
   claim if result is some(text) {

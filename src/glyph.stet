@@ -123,14 +123,14 @@ pub proof fn shows_own_ink(part: Placed, x: Int, y: Int) {
   stays_in_box(part.drawing.sketch, width, height, x + 1, y)
 }
 
-// Rule 14 of NOTES.md.
+// Rule 15 of NOTES.md, for the ink.
 pub proof fn bold_only_adds_ink(part: Placed, x: Int, y: Int) {
   require part.is_in_square(part.size)
   claim if part.has_plain_ink(x, y) { part.has_ink(x, y) }
   claim if part.has_ink(x, y) { 0 <= x < part.size and 0 <= y < part.size }
 }
 
-// Rule 15 of NOTES.md, for the same drawings in the same places.
+// Rule 15 of NOTES.md, for the flags of the same drawings in the same places.
 pub proof fn bold_keeps_flags(bold: [Placed], plain: [Placed], size: Int) {
   require bold.size == plain.size, every part in bold { part.is_in_square(size) }
   require every at, part in bold {
@@ -180,7 +180,7 @@ pub spec fn are_apart(parts: [Placed]) -> Bool {
   every later in 0..parts.size, at in 0..later { not parts[later].touches(parts[at]) }
 }
 
-// Rules 1 to 4, 8 and 17 of NOTES.md.
+// Rules 1 to 6 of NOTES.md.
 pub spec fn keeps_rules(parts: [Placed], size: Int) -> Bool {
   opaque
 

@@ -281,8 +281,8 @@ inline fn Layout.bare_needs<n>(
   bare
 }
 
-// Rule 5 of NOTES.md: no child goes short if there are pixels enough for them all, and while one
-// does, no other has any to spare. Even then each gets its bare need, for rule 19.
+// Rule 7 of NOTES.md: no child goes short if there are pixels enough for them all, and while one
+// does, no other has any to spare. Even then each gets its bare need.
 inline fn share_among<n, m>(
   pixels: Size,
   demands: [Demand; m],

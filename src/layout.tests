@@ -195,7 +195,7 @@ fn Layout.without_blanks(self, node: Int) -> (List<Extent>, List<Int>) {
   (extents, parts)
 }
 
-// Rule 19 of NOTES.md, for the whole character and for each group in it.
+// Rule 7 of NOTES.md, for the whole character and for each group in it.
 test "no part goes short if they'd all fit without blanks, however they nest" (_run: u32) {
   // The dots can be parted either way, so they have several needs.
   designs = [samples.sun, "45,45; 55,55", "20,20; 50,50; 80,80", samples.any_design(100)]

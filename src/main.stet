@@ -116,7 +116,7 @@ fn build(files: Files, folder: Path, sizes: [GlyphSize], weight: Weight) -> Outc
 }
 
 // Builds take turns, or two could leave the glyphs of one beside the sheet of the other. They
-// aren't served in order, so each reads its files in its turn, which keeps rule 18 of NOTES.md.
+// aren't served in order, so each reads its files in its turn, which keeps rule 10 of NOTES.md.
 fn save_in_turn(files: Files, sizes: [GlyphSize], weight: Weight, folder: Path) -> Saved {
   glyphs: Path = "{folder}/{glyphs_name}"
   proof_sheet: Path = "{folder}/{sheet_name}"

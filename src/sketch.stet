@@ -1,4 +1,4 @@
-// Rules 1 to 3, 8 and 17 of NOTES.md, stated for the claims. Nothing here is compiled, and none of
+// Rules 1 to 3, 5 and 6 of NOTES.md, stated for the claims. Nothing here is compiled, and none of
 // it is shared with the code that inspects a drawing.
 part proofs/sketch
 
