@@ -2,7 +2,7 @@
 // enough to be useful, which no rule about flags can.
 import ./font { Font }
 import ./glyph { Glyph, GlyphSize }
-import ./samples { characters, parts }
+import ./samples { characters, parts, with_strokes }
 import ./source { File }
 
 fn built(sizes: [GlyphSize], batch_size: Int) -> Font {
@@ -58,7 +58,7 @@ test "土 and 士 never give the same glyph unless it's flagged" {
 }
 
 fn glyph_from(text: Str, size: GlyphSize) -> Glyph {
-  font.build(source.parse([File { name: "f", text }]), [size]).glyph(0, 0)
+  font.build(source.parse([File { name: "f", text: with_strokes(text) }]), [size]).glyph(0, 0)
 }
 
 // Returns how many columns and rows there are from its first ink to its last.
@@ -82,14 +82,14 @@ test "a part that's only faultless in a pixel less than its box isn't flagged" {
     part 彡;90,0 10,25;95,32 10,58;100,65 0,100
     char U+E000 ⿱毛彡
     """
-  expect not glyph_from(text.replace(";", "\nstroke "), 16).is_flagged()
+  expect not glyph_from(text, 16).is_flagged()
 }
 
 test "an example with one point moved still fills its square" {
   water = "50,0 50,100 30,100;0,32 28,32 0,85;95,20 66,47;46,28 100,85"
   writing = "50,0 50,22;0,22 100,13;78,22 50,70 0,100;22,22 50,70 100,100"
   (strokes, size) = each((water, 12), (water, 16), (writing, 32))
-  glyph = glyph_from("part a;{strokes}\nchar A a".replace(";", "\nstroke "), size)
+  glyph = glyph_from("part a;{strokes}\nchar A a", size)
   (width, height) = ink_extent(glyph)
   expect min(width, height) >= if glyph.is_flagged() { size } else { size - 1 }
 }

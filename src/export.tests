@@ -1,14 +1,14 @@
 // Compares adding to a font with the ticket's rules, worked out on the pieces that it's made from.
 import sim
-import ./samples { bdf_glyph, town_glyph, town_header }
+import ./samples { bdf_glyph, town_glyph, town_header, with_strokes }
 import ./source { File }
 
 // At 3 px, 工 is flagged and 匚 isn't.
-const parts = """
+const parts = with_strokes("""
   part 工;10,0 90,0;50,0 50,100;0,100 100,100
   part 匚;0,0 100,0;0,0 0,100 100,100
 
-  """.replace(";", "\nstroke ")
+  """)
 
 const codes: List<(Int, Text)> = [
   (0x41, "0041"),

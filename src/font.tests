@@ -2,7 +2,7 @@ import sim
 import ./description { Term }
 import ./drawings { Reason }
 import ./geometry { Axis }
-import ./samples
+import ./samples { any_description, splits, with_strokes }
 import ./source { File }
 
 // The first and the last column, or row, that some parts have ink in.
@@ -15,17 +15,12 @@ fn any_dots() -> Text {
     text.add("part {name}\nstroke {Sim.below(101)},{Sim.below(101)}\n")
   }
 
+  (names, operators) = (["0", "1", "2", "3"], splits + [("⿶凵", 1)])
   for code in 0..32 {
-    text.add("char U+{(0xe000 + code).hex(4)} {any_description(3)}\n")
+    text.add("char U+{(0xe000 + code).hex(4)} {any_description(3, names, operators)}\n")
   }
 
   text
-}
-
-fn any_description(depth: Int) -> Text {
-  if depth == 0 { return "{Sim.below(4)}" }
-  (operator, count) = sim.one_of([("⿰", 2), ("⿱", 2), ("⿲", 3), ("⿳", 3), ("⿶凵", 1)])
-  operator + List.filled_by(count, _ => any_description(Sim.below(depth))).join("")
 }
 
 // Draws each of a character's parts alone, where it goes at the first size.
@@ -82,7 +77,7 @@ test "the first stroke that lies wholly on others is flagged as hidden at every 
   _run: u32,
 ) {
   (strokes, some(buried)) = samples.any_overlaps() else return
-  text = "part a;{strokes}\nchar A a".replace(";", "\nstroke ")
+  text = with_strokes("part a;{strokes}\nchar A a")
   trace(text)
   sizes = List.filled_by(max_size, at => GlyphSize(at + 1))
   built = build(source.parse([File { name: "f", text }]), sizes, weight: weight)

@@ -1,4 +1,3 @@
-import sim
 import ./component { Component }
 import ./description
 import ./geometry { Point, Segment }
@@ -7,7 +6,7 @@ import ./glyph { Glyph }
 import ./plain/ink { Ink }
 import ./plain/shape as plain_shape
 import ./plain/snap as plain_snap
-import ./samples { Scribble, scribbled, strokes_of }
+import ./samples { Scribble, any_description, scribbled, splits, strokes_of }
 import ./source { Character, Part, Source }
 
 const box = "0,0 100,0 100,100 0,100 0,0"
@@ -165,13 +164,6 @@ test "any parts get their needs if there's room, and are only flagged if they ca
   }
 }
 
-fn any_description(depth: Int) -> Text {
-  if depth == 0 { return "{Sim.below(4)}" }
-  (operator, count) =
-    sim.one_of([("⿰", 2), ("⿰", 2), ("⿱", 2), ("⿱", 2), ("⿲", 3), ("⿳", 3), ("⿴口", 1)])
-  operator + List.filled_by(count, _ => any_description(Sim.below(depth))).join("")
-}
-
 // Returns every extent that a node takes with no blanks, for each choice of its parts' needs, and
 // the nodes of those parts. An enclosure is one part.
 fn Layout.without_blanks(self, node: Int) -> (List<Extent>, List<Int>) {
@@ -201,7 +193,10 @@ test "no part goes short if they'd all fit without blanks, however they nest" (_
   designs = [samples.sun, "45,45; 55,55", "20,20; 50,50; 80,80", samples.any_design(100)]
   parts = List.filled_by(4, at => Part { name: "{at}", strokes: strokes_of(designs[at]) })
     + [Part { name: "口", strokes: strokes_of(box), room: room(25, 25, 75, 75) }]
-  written = any_description(5)
+
+  // Splits in two come up twice as often as the others.
+  operators = splits + [("⿰", 2), ("⿱", 2), ("⿴口", 1)]
+  written = any_description(5, ["0", "1", "2", "3"], operators)
   trace((designs[3], written))
   sizes = List.filled_by(32, at => GlyphSize(at + 1))
   layout = laid_out(source_of(parts, written), sizes)

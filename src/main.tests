@@ -9,7 +9,7 @@ import server/scenarios {
 import sim
 import unix
 import ./plain/model
-import ./samples { bdf_glyph, town_font, town_glyph }
+import ./samples { bdf_glyph, town_font, town_glyph, with_strokes }
 
 const parts = """
   part 二
@@ -59,15 +59,12 @@ test "show draws each size once, and says which are flagged" with scenarios {
 test "show draws the long stroke longer, and a centered short one set in at both ends"
     with scenarios {
   with_tool(() => {
-    write_file(
-      "f",
-      """
-        part 土;12,40 88,40;50,0 50,100;0,100 100,100
-        part 士;0,40 100,40;50,0 50,100;15,100 85,100
-        part 工;10,0 90,0;50,0 50,100;0,100 100,100
-        part H;0,0 0,100;0,50 100,50;100,90 100,10
-        """.replace(";", "\nstroke "),
-    )
+    write_file("f", with_strokes("""
+      part 土;12,40 88,40;50,0 50,100;0,100 100,100
+      part 士;0,40 100,40;50,0 50,100;15,100 85,100
+      part 工;10,0 90,0;50,0 50,100;0,100 100,100
+      part H;0,0 0,100;0,50 100,50;100,90 100,10
+      """))
     expect run_command("show 土 f -s 5") == CommandResult {
       stdout: "5 px\n . .██ . .\n . .██ . .\n .██████ .\n . .██ . .\n██████████\n",
     }
@@ -94,19 +91,16 @@ test "show draws the long stroke longer, and a centered short one set in at both
 
 test "build flags a lost difference in length, in long and short pairs alone" with scenarios {
   with_tool(() => {
-    write_file(
-      "font",
-      """
-        part by-20;10,0 90,0;50,0 50,100;0,100 100,100
-        part by-19;10,0 91,0;50,0 50,100;0,100 100,100
-        part not-within;0,0 70,0;50,0 50,100;10,100 100,100
-        part 二;15,0 85,0;0,100 100,100
-        char U+E000 \{by-19}
-        char U+E001 \{by-20}
-        char U+E002 \{not-within}
-        char U+E003 二
-        """.replace(";", "\nstroke "),
-    )
+    write_file("font", with_strokes("""
+      part by-20;10,0 90,0;50,0 50,100;0,100 100,100
+      part by-19;10,0 91,0;50,0 50,100;0,100 100,100
+      part not-within;0,0 70,0;50,0 50,100;10,100 100,100
+      part 二;15,0 85,0;0,100 100,100
+      char U+E000 \{by-19}
+      char U+E001 \{by-20}
+      char U+E002 \{not-within}
+      char U+E003 二
+      """))
     expect run_command("build font -o out -s 3") == CommandResult {
       exit_code: 1,
       stdout: "U+E001 \{by-20} at 3 px: strokes 1 and 3 of by-20 have lost their difference in length\n",
@@ -117,19 +111,16 @@ test "build flags a lost difference in length, in long and short pairs alone" wi
 
 test "a stroke on top of a slant is hidden, unless some of it sticks out" with scenarios {
   with_tool(() => {
-    write_file(
-      "font",
-      """
-        part inside;50,0 0,100;40,20 20,60
-        part backward;50,0 0,100;0,100 50,0
-        part first;30,15 70,35;0,0 100,50 100,100
-        part 丿;50,0 20,60;40,20 0,100
-        char U+E000 \{inside}
-        char U+E001 \{backward}
-        char U+E002 \{first}
-        char U+E003 丿
-        """.replace(";", "\nstroke "),
-    )
+    write_file("font", with_strokes("""
+      part inside;50,0 0,100;40,20 20,60
+      part backward;50,0 0,100;0,100 50,0
+      part first;30,15 70,35;0,0 100,50 100,100
+      part 丿;50,0 20,60;40,20 0,100
+      char U+E000 \{inside}
+      char U+E001 \{backward}
+      char U+E002 \{first}
+      char U+E003 丿
+      """))
     size = each(12, 16, 32)
     expect run_command("build font -o out -s {size}") == CommandResult {
       exit_code: 1,
@@ -434,7 +425,7 @@ test "any strokes that overlap come out as the plain version builds them" (
   size: GlyphSize,
   is_bold: Bool,
 ) with scenarios {
-  text = "part a;{samples.any_overlaps().0}\nchar A a\nchar B ⿱aa".replace(";", "\nstroke ")
+  text = with_strokes("part a;{samples.any_overlaps().0}\nchar A a\nchar B ⿱aa")
   trace(text)
   with_tool(() => expect_plain_output(text, [size], is_bold))
 }
@@ -464,12 +455,12 @@ test "any collection comes out in bold as the plain version builds it" (size: Gl
 
 test "a room that's as wide as a short stroke's margin still grows to hold its inside"
     with scenarios {
-  text = """
+  text = with_strokes("""
     part 工;20,0 80,0;50,0 50,100;0,100 100,100
     room ⿷ 0,30 20,70
     part 川;0,0 0,100;50,0 50,100;100,0 100,100
     char A ⿷工川
-    """.replace(";", "\nstroke ")
+    """)
   with_tool(() => expect_plain_output(text, [8, 9, 10, 11, 12, 14, 16]))
 }
 
@@ -491,13 +482,13 @@ test "any spacing and any order of codes are read as the plain version reads the
   with_tool(() => expect_plain_output(text, [7]))
 }
 
-const font_parts = """
+const font_parts = with_strokes("""
   part 土;12,40 88,40;50,0 50,100;0,100 100,100
   part 士;0,40 100,40;50,0 50,100;15,100 85,100
   part 工;10,0 90,0;50,0 50,100;0,100 100,100
   part 匚;0,0 100,0;0,0 0,100 100,100
 
-  """.replace(";", "\nstroke ")
+  """)
 
 const lost_length =
   "U+E000 工 at 3 px: strokes 1 and 3 of 工 have lost their difference in length\n"
@@ -850,7 +841,7 @@ test "however two commands that add a code in place overlap, the font has the la
   })
 }
 
-const bold_parts = """
+const bold_parts = with_strokes("""
   part 口;0,0 0,100;0,0 100,0 100,100;0,100 100,100
   part 日;0,0 0,100;0,0 100,0 100,100;0,50 100,50;0,100 100,100
   part 田;0,0 0,100;0,0 100,0 100,100;0,50 100,50;50,0 50,100;0,100 100,100
@@ -858,7 +849,7 @@ const bold_parts = """
   part 丿;100,0 0,100
   part 丶;50,50
 
-  """.replace(";", "\nstroke ")
+  """)
 
 fn show_bold(arguments: Str) -> CommandResult {
   write_file("f", bold_parts)
@@ -922,10 +913,7 @@ test "a new font says that it's bold" with scenarios {
   with_tool(() => {
     (stem, sides) = ("0180 ", "C186 ".repeat(6))
     earth = stem.repeat(6) + "3FFC " + stem.repeat(7) + "FFFE"
-    write_file(
-      "f",
-      bold_parts + "part 土\nstroke 12,40 88,40\nstroke 50,0 50,100\nstroke 0,100 100,100",
-    )
+    write_file("f", bold_parts + with_strokes("part 土;12,40 88,40;50,0 50,100;0,100 100,100"))
     write_file("g", "char 土 土\nchar U+E000 田")
     expect run_command("font f g --size 15 --cell 16 --bold") == CommandResult {
       stdout: new_header(16, 14, 2, 2, "bold")
@@ -943,7 +931,7 @@ test "a bold glyph replaces our plain one and the other way around, under the sa
     plain = bdf_glyph("rare-E000", 57344, 8, "8 8 0 -1", thin)
     bold = bdf_glyph("rare-E000", 57344, 8, "8 8 0 -1", "FF C0 C0 C0 C0 C0 C0 FF")
     other = bdf_glyph("rare-E001", 57345, 8, "8 8 0 -1", thin)
-    input = "part C\nstroke 0,0 95,0\nstroke 0,0 0,100 100,100\nroom ⿷ 20,20 92,80\nchar U+E000 C"
+    input = with_strokes("part C;0,0 95,0;0,0 0,100 100,100\nroom ⿷ 20,20 92,80\nchar U+E000 C")
     expect add_to_font(header + plain + other + "ENDFONT\n", input, "--size 8 --bold")
       == CommandResult { stdout: header + other + bold + "ENDFONT\n" }
 

@@ -14,6 +14,9 @@ pub fn strokes_of(text: Str) -> List<Stroke> {
   }))
 }
 
+// Returns a file in which each semicolon has become a stroke's line, as in "part 丨;50,0 50,100".
+pub fn with_strokes(text: Str) -> Text { text.replace(";", "\nstroke ") }
+
 pub fn drawn(text: Str) -> Component { Component(strokes_of(text)) }
 
 // 日
@@ -96,16 +99,21 @@ pub fn any_overlaps() -> (Text, Int?) {
   (strokes.join(";"), buried)
 }
 
-fn any_description(depth: Int) -> Text {
-  if depth == 0 { return sim.one_of(["a", "\{<b&'\u{202e}>}", "厂", "囗"]) }
-  (operator, count) =
-    sim.one_of([("⿰", 2), ("⿱", 2), ("⿲", 3), ("⿳", 3), ("⿸厂", 1), ("⿴囗", 1)])
-  operator + List.filled_by(count, _ => any_description(Sim.below(depth))).join("")
+// Each has the number of descriptions that follow it.
+pub const splits: List<(Text, Int)> = [("⿰", 2), ("⿱", 2), ("⿲", 3), ("⿳", 3)]
+
+// Returns a description that nests up to this deep. An operator that encloses is given with its
+// outer part, as in ("⿴口", 1).
+pub fn any_description(depth: Int, names: [Str], operators: [(Text, Int)]) -> Text {
+  if depth == 0 { return sim.one_of(names) }
+  (operator, count) = sim.one_of(operators)
+  operator
+    + List.filled_by(count, _ => any_description(Sim.below(depth), names, operators)).join("")
 }
 
 // Returns a file with no mistakes. One of its names needs escaping, in a page and in a terminal.
 pub fn any_collection() -> Text {
-  var text = """
+  var text = with_strokes("""
     part a;{any_design(100)}
     part <b&'\u{202e}>;{any_design(100)}
     part 厂;{any_design(60)}
@@ -113,9 +121,11 @@ pub fn any_collection() -> Text {
     part 囗;0,0 100,0 100,100 0,100 0,0
     room ⿴ 20,20 80,80
 
-    """.replace(";", "\nstroke ")
+    """)
+  names = ["a", "\{<b&'\u{202e}>}", "厂", "囗"]
+  operators = splits + [("⿸厂", 1), ("⿴囗", 1)]
   for code in reverse 0..4 {
-    text.add("char U+E00{code} {any_description(Sim.below(5))}\n")
+    text.add("char U+E00{code} {any_description(Sim.below(5), names, operators)}\n")
   }
 
   text
@@ -123,13 +133,13 @@ pub fn any_collection() -> Text {
 
 // The same, with long and short pairs in a plain part and in one that encloses.
 pub fn any_ladders() -> Text {
-  var text = """
+  var text = with_strokes("""
     part a;{any_ladder(100)}
     part b;{any_ladder(100)}
     part 厂;{any_ladder(60)}
     room ⿸ 70,20 100,100
 
-    """.replace(";", "\nstroke ")
+    """)
   for at, written in ["a", "b", "⿰ab", "⿱ab", "⿸厂a", "⿱b⿸厂a"] {
     text.add("char U+E00{at} {written}\n")
   }
