@@ -3,13 +3,13 @@
 import os
 import struct
 import subprocess
-import sys
 import time
 from pathlib import Path
 
+from bench import write_collection
+
 PROGRAM = os.environ["PROGRAM"]
-ROOT = Path(__file__).resolve().parent.parent
-EXAMPLES = sorted((ROOT / "examples").iterdir())
+EXAMPLES = sorted((Path(__file__).resolve().parent.parent / "examples").iterdir())
 COUNT = 60_000
 ADD = [PROGRAM, "font", "source.txt", "-s", "23", "--into", "my.bdf", "--out", "my.bdf"]
 
@@ -37,7 +37,7 @@ def unflagged_glyphs(packed):
             yield glyph("rare-%04X" % code, code, "23 23 0 -2", rows)
 
 
-Path("source.txt").write_bytes(subprocess.check_output([sys.executable, ROOT / "bench/collection.py"]))
+write_collection("source.txt")
 build = subprocess.run([PROGRAM, "build", "source.txt", "-s", "23", "-o", "out"], capture_output=True)
 mine = [
     glyph("u%X" % code, code, "24 24 0 -3", "\n".join(["%06x" % code] * 24))

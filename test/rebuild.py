@@ -8,9 +8,10 @@ digests once the program agrees with src/plain/ again.
 import hashlib
 import os
 import subprocess
-import sys
 import time
 from pathlib import Path
+
+from bench import write_collection
 
 EXPECTED = {
     "out/glyphs.bin": "629ac5976898947b",
@@ -30,8 +31,7 @@ def build(sizes):
     assert run.returncode == 1
 
 
-generator = Path(__file__).resolve().parent.parent / "bench/collection.py"
-Path("source.txt").write_bytes(subprocess.check_output([sys.executable, generator]))
+write_collection("source.txt")
 assert digest("source.txt") == "c1cdbb30e3e25e24", "the generated collection has changed"
 
 build([8])

@@ -2,9 +2,10 @@
 """Kills a large rebuild later and later, and checks the last build until saving has begun."""
 import os
 import subprocess
-import sys
 import time
 from pathlib import Path
+
+from bench import write_collection
 
 BUILD = [os.environ["PROGRAM"], "build", "source.txt", "-o", "out"]
 
@@ -17,8 +18,7 @@ Path("source.txt").write_text("part a\nstroke 0,50 100,50\nchar A a\n")
 subprocess.run(BUILD, check=True)
 before = saved()
 
-generator = Path(__file__).resolve().parent.parent / "bench/collection.py"
-Path("source.txt").write_bytes(subprocess.check_output([sys.executable, generator]))
+write_collection("source.txt")
 delay = 0.025
 while True:
     build = subprocess.Popen(BUILD, stdout=subprocess.DEVNULL)
