@@ -48,10 +48,11 @@ fn refusal(message: Str) -> CommandResult {
 test "show draws each size once, and says which are flagged" with scenarios {
   with_tool(() => {
     expect run_command("show 十 parts -s 3")
-      == CommandResult { stdout: "3 px\n .██ .\n██████\n .██ .\n" }
+      == CommandResult { stdout: "3 px\n" + shown(".#. ### .#.") }
     expect run_command("show 二 parts -s 3 -s 2 -s 3") == CommandResult {
       exit_code: 1,
-      stdout: "2 px, flagged: strokes 1 and 2 of 二 touch\n████\n████\n3 px\n██████\n . . .\n██████\n",
+      stdout: "2 px, flagged: strokes 1 and 2 of 二 touch\n{shown("## ##")}"
+        + "3 px\n{shown("### ... ###")}",
     }
   })
 }
@@ -65,26 +66,24 @@ test "show draws the long stroke longer, and a centered short one set in at both
       part 工;10,0 90,0;50,0 50,100;0,100 100,100
       part H;0,0 0,100;0,50 100,50;100,90 100,10
       """))
-    expect run_command("show 土 f -s 5") == CommandResult {
-      stdout: "5 px\n . .██ . .\n . .██ . .\n .██████ .\n . .██ . .\n██████████\n",
-    }
-
-    expect run_command("show 士 f -s 5") == CommandResult {
-      stdout: "5 px\n . .██ . .\n . .██ . .\n██████████\n . .██ . .\n .██████ .\n",
-    }
-
+    expect run_command("show 土 f -s 5")
+      == CommandResult { stdout: "5 px\n" + shown("..#.. ..#.. .###. ..#.. #####") }
+    expect run_command("show 士 f -s 5")
+      == CommandResult { stdout: "5 px\n" + shown("..#.. ..#.. ##### ..#.. .###.") }
     expect run_command("show 工 f -s 3 -s 5") == CommandResult {
       exit_code: 1,
       stdout: "3 px, flagged: strokes 1 and 3 of 工 have lost their difference in length\n"
-        + "██████\n .██ .\n██████\n"
-        + "5 px\n .██████ .\n . .██ . .\n . .██ . .\n . .██ . .\n██████████\n",
+        + shown("### .#. ###")
+        + "5 px\n"
+        + shown(".###. ..#.. ..#.. ..#.. #####"),
     }
 
     expect run_command("show H f -s 3 -s 5") == CommandResult {
       exit_code: 1,
       stdout: "3 px, flagged: strokes 1 and 3 of H have lost their difference in length\n"
-        + "██ .██\n██████\n██ .██\n"
-        + "5 px\n██ . . . .\n██ . . .██\n██████████\n██ . . .██\n██ . . . .\n",
+        + shown("#.# ### #.#")
+        + "5 px\n"
+        + shown("#.... #...# ##### #...# #...."),
     }
   })
 }
@@ -867,8 +866,9 @@ test "bold spreads ink to the right, or from the last column to the left" with s
       == CommandResult { stdout: "7 px\n" + shown("####### " + "##...## ".repeat(5) + "#######") }
     expect show_bold("丿 --size 6")
       == CommandResult { stdout: "6 px\n" + shown("....## ....## ...##. ..##.. .##... ##....") }
-    expect show_bold("丶 --size 1 --size 5")
-      == CommandResult { stdout: "1 px\n██\n5 px\n" + shown("..... ..... ..##. ..... .....") }
+    expect show_bold("丶 --size 1 --size 5") == CommandResult {
+      stdout: "1 px\n{shown("#")}5 px\n{shown("..... ..... ..##. ..... .....")}",
+    }
 
     (stem, bar) = ("........##...... ".repeat(3), "################ ")
     scholar = stem + bar + stem + "..#############. ................ "
