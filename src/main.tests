@@ -2,16 +2,16 @@
 import codec
 import file_details
 import io
+import sim
+import unix
 import server/scenarios {
   CommandResult, check_all_or_nothing, check_concurrent, main_host, read_file, read_file_bytes,
   run_command, start_command, wait, write_file,
 }
-import sim
-import unix
 import ./plain/model
 import ./samples { bdf_glyph, town_font, town_glyph, with_strokes }
 
-const parts = """
+pub const parts = """
   part 二
     stroke 20,0 80,0
     stroke 0,100 100,100
@@ -20,7 +20,7 @@ const parts = """
     stroke 50,0 50,100
   """
 
-fn with_tool(scene: fn()) {
+pub fn with_tool(scene: fn()) {
   scenarios.run(
     main,
     autostart: false,
@@ -29,7 +29,7 @@ fn with_tool(scene: fn()) {
   )
 }
 
-fn saved() -> (List<u8>?, List<u8>?) {
+pub fn saved() -> (List<u8>?, List<u8>?) {
   (read_file_bytes("out/glyphs.bin"), read_file_bytes("out/proof.html"))
 }
 
@@ -41,204 +41,8 @@ fn details(path: Path) -> unix.Metadata {
   main_host().run_function(() => file_details.metadata(path, follow: true)) else panic("no file")
 }
 
-fn refusal(message: Str) -> CommandResult {
+pub fn refusal(message: Str) -> CommandResult {
   CommandResult { exit_code: 2, stderr: "rarechars: {message}\n" }
-}
-
-test "show draws each size once, and says which are flagged" with scenarios {
-  with_tool(() => {
-    expect run_command("show 十 parts -s 3")
-      == CommandResult { stdout: "3 px\n" + shown(".#. ### .#.") }
-    expect run_command("show 二 parts -s 3 -s 2 -s 3") == CommandResult {
-      exit_code: 1,
-      stdout: "2 px, flagged: strokes 1 and 2 of 二 touch\n{shown("## ##")}"
-        + "3 px\n{shown("### ... ###")}",
-    }
-  })
-}
-
-test "show draws the long stroke longer, and a centered short one set in at both ends"
-    with scenarios {
-  with_tool(() => {
-    write_file("f", with_strokes("""
-      part 土;12,40 88,40;50,0 50,100;0,100 100,100
-      part 士;0,40 100,40;50,0 50,100;15,100 85,100
-      part 工;10,0 90,0;50,0 50,100;0,100 100,100
-      part H;0,0 0,100;0,50 100,50;100,90 100,10
-      """))
-    expect run_command("show 土 f -s 5")
-      == CommandResult { stdout: "5 px\n" + shown("..#.. ..#.. .###. ..#.. #####") }
-    expect run_command("show 士 f -s 5")
-      == CommandResult { stdout: "5 px\n" + shown("..#.. ..#.. ##### ..#.. .###.") }
-    expect run_command("show 工 f -s 3 -s 5") == CommandResult {
-      exit_code: 1,
-      stdout: "3 px, flagged: strokes 1 and 3 of 工 have lost their difference in length\n"
-        + shown("### .#. ###")
-        + "5 px\n"
-        + shown(".###. ..#.. ..#.. ..#.. #####"),
-    }
-
-    expect run_command("show H f -s 3 -s 5") == CommandResult {
-      exit_code: 1,
-      stdout: "3 px, flagged: strokes 1 and 3 of H have lost their difference in length\n"
-        + shown("#.# ### #.#")
-        + "5 px\n"
-        + shown("#.... #...# ##### #...# #...."),
-    }
-  })
-}
-
-test "build flags a lost difference in length, in long and short pairs alone" with scenarios {
-  with_tool(() => {
-    write_file("font", with_strokes("""
-      part by-20;10,0 90,0;50,0 50,100;0,100 100,100
-      part by-19;10,0 91,0;50,0 50,100;0,100 100,100
-      part not-within;0,0 70,0;50,0 50,100;10,100 100,100
-      part 二;15,0 85,0;0,100 100,100
-      char U+E000 \{by-19}
-      char U+E001 \{by-20}
-      char U+E002 \{not-within}
-      char U+E003 二
-      """))
-    expect run_command("build font -o out -s 3") == CommandResult {
-      exit_code: 1,
-      stdout: "U+E001 \{by-20} at 3 px: strokes 1 and 3 of by-20 have lost their difference in length\n",
-      stderr: "4 glyphs built, 1 flagged\n",
-    }
-  })
-}
-
-test "a stroke on top of a slant is hidden, unless some of it sticks out" with scenarios {
-  with_tool(() => {
-    write_file("font", with_strokes("""
-      part inside;50,0 0,100;40,20 20,60
-      part backward;50,0 0,100;0,100 50,0
-      part first;30,15 70,35;0,0 100,50 100,100
-      part 丿;50,0 20,60;40,20 0,100
-      char U+E000 \{inside}
-      char U+E001 \{backward}
-      char U+E002 \{first}
-      char U+E003 丿
-      """))
-    size = each(12, 16, 32)
-    expect run_command("build font -o out -s {size}") == CommandResult {
-      exit_code: 1,
-      stdout: "U+E000 \{inside} at {size} px: stroke 2 of inside is hidden\n"
-        + "U+E001 \{backward} at {size} px: stroke 1 of backward is hidden\n"
-        + "U+E002 \{first} at {size} px: stroke 1 of first is hidden\n",
-      stderr: "4 glyphs built, 3 flagged\n",
-    }
-  })
-}
-
-test "characters with 土 and 士 get the pixels that tell them apart" with scenarios {
-  with_tool(() => {
-    write_file("examples", samples.parts)
-    write_file("fish", "char U+29D5A ⿰魚土\nchar U+E000 ⿰魚士")
-    write_file("words", "char U+E000 ⿰言⿰土土\nchar U+E001 ⿰言⿰士士")
-    expect run_command("build examples fish -o out -s 12 -s 16 -s 24")
-      == CommandResult { stderr: "6 glyphs built, 0 flagged\n" }
-    expect run_command("build examples words -o out -s 16")
-      == CommandResult { stderr: "2 glyphs built, 0 flagged\n" }
-  })
-}
-
-test "a nested group gives up its blanks before another part goes short" with scenarios {
-  with_tool(() => {
-    write_file("examples", samples.parts)
-    stem = "......#..... "
-    rows = "{stem} .##########. {stem} ..########.. {stem} ############ {stem}"
-      + "...#....#... ############ ...#....#... #..........# ############"
-    expect run_command("show ⿱丰⿱艹凵 examples -s 12")
-      == CommandResult { stdout: "12 px\n" + shown(rows) }
-
-    write_file("roomy", "char U+E000 ⿱毛⿱勹山\nchar U+E001 ⿰⿰子厂灬")
-    expect run_command("build examples roomy -o out -s 16")
-      == CommandResult { stderr: "2 glyphs built, 0 flagged\n" }
-
-    write_file("crowded", "char U+E000 ⿱目⿱口口")
-    expect run_command("build examples crowded -o out -s 13").stdout
-      == "U+E000 ⿱目⿱口口 at 13 px: 口 touches another part\n"
-  })
-}
-
-test "bad input is refused with 2" with scenarios {
-  with_tool(() => {
-    expect run_command("show 十 x") == refusal("\"x\": no such file or folder")
-    expect run_command("show ⿰十水 parts") == refusal("no part is named 水")
-    expect run_command("show 十 parts parts").stderr
-      .starts_with("rarechars: parts:1: 二 is already")
-    expect run_command("show 十 parts -s 0").exit_code == 2
-    expect run_command("show 十 parts -s 65").exit_code == 2
-    expect run_command("show 十").exit_code == 2
-  })
-}
-
-test "build lists each flagged glyph, and exits with 1 if there are any" with scenarios {
-  with_tool(() => {
-    expect run_command("build parts chars -o out")
-      == CommandResult { stderr: "6 glyphs built, 0 flagged\n" }
-    expect read_file_bytes("out/glyphs.bin")?.size == 9 + 3 + 2 * (4 + 25 + 33 + 73)
-    expect run_command("build parts chars -o out -s 6 -s 7") == CommandResult {
-      exit_code: 1,
-      stdout: "U+E000 ⿱十二 at 6 px: 二 touches another part\n",
-      stderr: "4 glyphs built, 1 flagged\n",
-    }
-
-    expect run_command("build parts -o out")
-      == CommandResult { stderr: "0 glyphs built, 0 flagged\n" }
-  })
-}
-
-test "a mistake leaves the last build as it was, and makes no folder" with scenarios {
-  with_tool(() => {
-    expect run_command("build parts chars -o out").exit_code == 0
-    before = read_file_bytes("out/glyphs.bin")
-    write_file("chars", "char 二 二\nchar 汁 ⿰氵十")
-    expect run_command("build parts chars -o out") == refusal("chars:2: no part is named 氵")
-    expect read_file_bytes("out/glyphs.bin") == before
-    expect run_command("build parts chars -o new/out") == refusal("chars:2: no part is named 氵")
-    expect not main_host().run_function(() => io.exists("new"))
-  })
-}
-
-// 木 in Big5, which older records from Taiwan often use.
-const big5: [u8; 2] = [0xa4, 0xec]
-
-test "text that isn't UTF-8 is reported with its line" with scenarios {
-  with_tool(() => {
-    write_file("chars", concat(["char 二 二\nchar 十 十  # ", big5, "\n"]))
-    expect run_command("build parts chars -o out") == refusal("chars:2: this line isn't UTF-8")
-  })
-}
-
-test "any damage is reported with its line, and leaves the last build" (_run: u32) with scenarios {
-  lines = (parts + "\nchar 二 二\nchar U+E000 ⿱十二").lines()
-  (damaged, ending) = (Sim.below(lines.size), sim.one_of(["\n", "\r\n", "\r"]))
-
-  // It's put anywhere in the line, even inside a character. A byte from 0xf8 up is never UTF-8.
-  damage = sim.one_of([concat([big5]), concat([[u8(0xf8 + Sim.below(8))]]), concat([" ⿻ "])])
-  var bytes = List<u8>()
-  for at, line in lines {
-    cut = Sim.below(line.size + 1)
-    bytes.extend(
-      if at == damaged {
-        concat([line.bytes[..cut], damage, line.bytes[cut..]])
-      } else {
-        concat([line])
-      }
-    )
-    bytes.extend(ending)
-  }
-
-  with_tool(() => {
-    expect run_command("build parts chars -o out").exit_code == 0
-    before = saved()
-    write_file("f", bytes)
-    run = run_command("build f -o out")
-    expect run.exit_code == 2 and run.stderr.starts_with("rarechars: f:{damaged + 1}: ")
-    expect saved() == before
-  })
 }
 
 test "build never replaces an input, and exits with 3 if it can't save" with scenarios {
@@ -381,104 +185,8 @@ test "of two builds that wait for a busy folder, the older doesn't replace the n
   })
 }
 
-fn bold_option(is_bold: Bool) -> Str {
+pub fn bold_option(is_bold: Bool) -> Str {
   if is_bold { "--bold" } else { "" }
-}
-
-fn expect_plain_output(text: Str, sizes: [GlyphSize], is_bold: Bool = false) {
-  expected = model.build("f", text, sizes.map(size => size), is_bold)
-  write_file("f", text)
-  run = run_command(
-    "build f -o out {sizes.map(size => "-s {size}").join(" ")} {bold_option(is_bold)}"
-  )
-  expect run.stdout == expected.listed.utf8_lossy()
-  if expected.mistakes.is_empty() {
-    expect run.exit_code == Int(not expected.listed.is_empty())
-    expect read_file_bytes("out/proof.html")?.utf8_lossy() == expected.page.utf8_lossy()
-    expect read_file_bytes("out/glyphs.bin") == expected.packed
-  } else {
-    expect run == refusal(expected.mistakes.join("\nrarechars: "))
-  }
-}
-
-test "the examples come out as the plain version builds them" with scenarios {
-  with_tool(() => expect_plain_output(samples.parts + samples.characters, [
-    5, 12, 16, 17, 32, 33, 64,
-  ]))
-}
-
-test "any collection comes out as the plain version builds it" (size: GlyphSize) with scenarios {
-  text = samples.any_collection()
-  trace(text)
-  with_tool(() => expect_plain_output(text, if size > 11 { [11, size] } else { [size] }))
-}
-
-test "any long and short strokes come out as the plain version builds them" (_run: u32)
-    with scenarios {
-  text = samples.any_ladders()
-  trace(text)
-  with_tool(() => expect_plain_output(text, [3 + Sim.below(6), 9 + Sim.below(12)]))
-}
-
-test "any strokes that overlap come out as the plain version builds them" (
-  size: GlyphSize,
-  is_bold: Bool,
-) with scenarios {
-  text = with_strokes("part a;{samples.any_overlaps().0}\nchar A a\nchar B ⿱aa")
-  trace(text)
-  with_tool(() => expect_plain_output(text, [size], is_bold))
-}
-
-test "the examples come out in bold as the plain version builds them" with scenarios {
-  with_tool(
-    () => expect_plain_output(
-      samples.parts + samples.characters,
-      [1, 2, 5, 16, 24, 32, 33, 64],
-      is_bold: true,
-    )
-  )
-}
-
-test "any collection comes out in bold as the plain version builds it" (size: GlyphSize)
-    with scenarios {
-  text = if Sim.below(2) == 0 { samples.any_collection() } else { samples.any_ladders() }
-  trace(text)
-  with_tool(
-    () => expect_plain_output(
-      text,
-      if size > 11 { [3 + Sim.below(9), size] } else { [size] },
-      is_bold: true,
-    )
-  )
-}
-
-test "a room that's as wide as a short stroke's margin still grows to hold its inside"
-    with scenarios {
-  text = with_strokes("""
-    part 工;20,0 80,0;50,0 50,100;0,100 100,100
-    room ⿷ 0,30 20,70
-    part 川;0,0 0,100;50,0 50,100;100,0 100,100
-    char A ⿷工川
-    """)
-  with_tool(() => expect_plain_output(text, [8, 9, 10, 11, 12, 14, 16]))
-}
-
-test "any spacing and any order of codes are read as the plain version reads them" (_run: u32)
-    with scenarios {
-  var text = parts + "\n"
-  for _ in 0..=Sim.below(4) {
-    code = sim.one_of(["U+41", "A", "U+42", "C", "U+E000", "十"])
-    for word in ["char", code, sim.one_of(["⿱十二", "\{⿰}二\{十}", "十", "二", "⿰十", "水"])] {
-      text.add(word)
-      text.add(sim.one_of([" ", " ", " ", " ", " ", "  ", "\t", "\r", "\u{c}", "\u{3000}"]))
-    }
-
-    if Sim.below(2) == 0 { _ = text.pop() }
-    text.add(sim.one_of(["\n", "\n", "\r\n", "#十\n"]))
-  }
-
-  trace(text)
-  with_tool(() => expect_plain_output(text, [7]))
 }
 
 const font_parts = with_strokes("""
@@ -856,7 +564,7 @@ fn show_bold(arguments: Str) -> CommandResult {
 }
 
 // Returns rows as `show` prints them. They have spaces between them, and # for ink.
-fn shown(rows: Str) -> Text {
+pub fn shown(rows: Str) -> Text {
   rows.words().map(row => row.replace(".", " .").replace("#", "██") + "\n").join("")
 }
 
