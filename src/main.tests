@@ -1,12 +1,11 @@
 // These tests run the real main on a simulated machine.
 import codec
 import file_details
-import io
 import sim
 import unix
 import server/scenarios {
   CommandResult, check_all_or_nothing, check_concurrent, main_host, read_file, read_file_bytes,
-  run_command, start_command, wait, write_file,
+  run_command, write_file,
 }
 import ./plain/model
 import ./samples { bdf_glyph, town_font, town_glyph, with_strokes }
@@ -33,11 +32,11 @@ pub fn saved() -> (List<u8>?, List<u8>?) {
   (read_file_bytes("out/glyphs.bin"), read_file_bytes("out/proof.html"))
 }
 
-fn chmod(path: Path, mode: Int) {
+pub fn chmod(path: Path, mode: Int) {
   main_host().run_function(() => file_details.chmod(path, mode))
 }
 
-fn details(path: Path) -> unix.Metadata {
+pub fn details(path: Path) -> unix.Metadata {
   main_host().run_function(() => file_details.metadata(path, follow: true)) else panic("no file")
 }
 
@@ -45,145 +44,7 @@ pub fn refusal(message: Str) -> CommandResult {
   CommandResult { exit_code: 2, stderr: "rarechars: {message}\n" }
 }
 
-test "build never replaces an input, and exits with 3 if it can't save" with scenarios {
-  with_tool(() => {
-    write_file("glyphs.bin", parts)
-    expect run_command("build glyphs.bin -o .") == refusal("the output would replace glyphs.bin")
-    expect run_command("build parts -o chars").exit_code == 3
-  })
-}
-
-test "whatever fails, the glyphs are the old ones or the new ones" with scenarios {
-  with_tool(() => {
-    expect run_command("build parts chars -o out -s 8").exit_code == 0
-    check_all_or_nothing("build parts chars -o out -s 9", ignored_files: ["out/proof.html"])
-  })
-}
-
-test "whatever fails, the sheet is never one of other glyphs" with scenarios {
-  with_tool(() => {
-    expect run_command("build parts chars -o out -s 9").exit_code == 0
-    after = saved()
-    expect run_command("build parts chars -o out -s 8").exit_code == 0
-    before = saved()
-    simulate(() => { _ = run_command("build parts chars -o out -s 9") })
-    expect [before, (before.0, none), (after.0, none), after].has(saved())
-  })
-}
-
-test "a build that can't begin to save the glyphs leaves both files" with scenarios {
-  with_tool(() => {
-    expect run_command("build parts chars -o out").exit_code == 0
-    before = saved()
-    chmod("out/glyphs.bin", 0o444)
-    expect run_command("build parts chars -o out -s 9").exit_code == 3
-    expect saved() == before
-  })
-}
-
-test "a private build stays private" with scenarios {
-  with_tool(() => {
-    expect run_command("build parts chars -o out").exit_code == 0
-    expect details("out/glyphs.bin").mode == 0o644 and details("out/proof.html").mode == 0o644
-    chmod("out/glyphs.bin", 0o600)
-    chmod("out/proof.html", 0o600)
-    expect run_command("build parts chars -o out").exit_code == 0
-    expect details("out/glyphs.bin").mode == 0o600 and details("out/proof.html").mode == 0o600
-  })
-}
-
-test "a link to a private sheet is replaced by a private sheet" with scenarios {
-  with_tool(() => {
-    write_file("out/kept.html", "old")
-    chmod("out/kept.html", 0o600)
-    main_host().run_function(() => file_details.make_symlink("kept.html", "out/proof.html"))
-    expect run_command("build parts chars -o out").exit_code == 0
-    expect details("out/proof.html").mode == 0o600
-    expect read_file_bytes("out/kept.html") == concat(["old"])
-  })
-}
-
-type Mode = Int where 0 <= it <= 0o777
-
-fn permissions() -> List<(Int, Int, Int)> {
-  [details("out/glyphs.bin"), details("out/proof.html")].map(
-    file => (file.mode, file.user, file.group)
-  )
-}
-
-test "a rebuild keeps any permissions" (glyphs_mode: Mode, sheet_mode: Mode, group: u8)
-    with scenarios {
-  with_tool(() => {
-    expect run_command("build parts chars -o out").exit_code == 0
-    main_host().run_function(() => {
-      file_details.chown("out/glyphs.bin", none, Int(group))
-      file_details.chown("out/proof.html", none, Int(group) + 1)
-    })
-
-    chmod("out/glyphs.bin", glyphs_mode)
-    chmod("out/proof.html", sheet_mode)
-    before = permissions()
-
-    // Read-only glyphs aren't replaced, and nor is a sheet whose access list can't be read.
-    is_refused = glyphs_mode & 0o200 == 0 or sheet_mode & 0o600 == 0 and sheet_mode & 0o077 != 0
-    expect run_command("build parts chars -o out -s 9").exit_code == if is_refused { 3 } else { 0 }
-    expect permissions() == before
-  })
-}
-
-test "a new sheet gives others no more than the old glyphs do" (glyphs_mode: Mode, group: u8)
-    with scenarios {
-  with_tool(() => {
-    expect run_command("build parts chars -o out").exit_code == 0
-    main_host().run_function(() => {
-      io.remove("out/proof.html")
-      file_details.chown("out/glyphs.bin", none, Int(group))
-    })
-
-    chmod("out/glyphs.bin", glyphs_mode | 0o600)
-    expect run_command("build parts chars -o out").exit_code == 0
-
-    // The umask still counts.
-    expect details("out/proof.html").mode == 0o600 | (glyphs_mode & 0o044)
-    expect details("out/proof.html").group == group
-  })
-}
-
-test "a new sheet is private if the glyphs can't be read" with scenarios {
-  with_tool(() => {
-    write_file("out/glyphs.bin", "old")
-    chmod("out/glyphs.bin", 0o240)
-    expect run_command("build parts chars -o out").exit_code == 0
-    expect details("out/proof.html").mode == 0o600
-  })
-}
-
-test "two builds at once leave the files of one of them" with scenarios {
-  with_tool(
-    () => check_concurrent("build parts chars -o out -s 8", "build parts chars -o out -s 9")
-  )
-}
-
-test "of two builds that wait for a busy folder, the older doesn't replace the newer"
-    with scenarios {
-  with_tool(() => {
-    write_file("chars", "char U+E000 ⿱十二")
-    expect run_command("build parts chars -o out").exit_code == 0
-    newer = saved()
-    builds = main_host().run_function(() => {
-      _busy = io.lock("out/")
-      ["⿰十十", "⿱十二"].map(written => {
-        write_file("chars", "char U+E000 {written}")
-        started = start_command("build parts chars -o out")
-        wait(each(300ms, 700ms, 1500ms))
-        started
-      })
-    })
-
-    for each in builds { expect each.wait_for_exit(1m) == 0 }
-    expect saved() == newer
-  })
-}
+pub type Mode = Int where 0 <= it <= 0o777
 
 pub fn bold_option(is_bold: Bool) -> Str {
   if is_bold { "--bold" } else { "" }
@@ -509,7 +370,7 @@ test "adding in place keeps the font's permissions, and a link to it" (mode: Mod
 
 // Pauses a command before each of its file operations, and meanwhile edits a description and gives
 // the command again. Whichever of the two reads last sees the edit.
-fn expect_edit_is_kept(command: Str, outputs: [Str]) {
+pub fn expect_edit_is_kept(command: Str, outputs: [Str]) {
   write_file("chars", "char U+E000 ⿰十十")
   operation = each(1..=90)
   (older, newer) = sim.pause_at_file_operation(
@@ -527,17 +388,6 @@ fn expect_edit_is_kept(command: Str, outputs: [Str]) {
   kept = outputs.map(path => read_file_bytes(path))
   expect run_command(command).exit_code == 0
   expect kept == outputs.map(path => read_file_bytes(path))
-}
-
-test "however two builds overlap, the folder has the latest edit" with scenarios {
-  set_time_limit(120s)
-  with_tool(() => {
-    if each(false, true) {
-      expect run_command("build parts chars -o out").exit_code == 0
-    }
-
-    expect_edit_is_kept("build parts chars -o out -s 8", ["out/glyphs.bin", "out/proof.html"])
-  })
 }
 
 test "however two commands that add a code in place overlap, the font has the latest edit"
