@@ -19,6 +19,9 @@ pub fn with_strokes(text: Str) -> Text { text.replace(";", "\nstroke ") }
 
 pub fn drawn(text: Str) -> Component { Component(strokes_of(text)) }
 
+// 口, in three strokes.
+pub const mouth = "0,0 0,100; 0,0 100,0 100,100; 0,100 100,100"
+
 // 日
 pub const sun = "0,0 0,100; 0,0 100,0 100,100; 0,50 100,50; 0,100 100,100"
 

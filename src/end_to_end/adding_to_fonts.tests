@@ -137,6 +137,15 @@ test "a gray font is refused at its SIZE line, and one of one bit for each pixel
   })
 }
 
+test "a font that can't be read is refused in place too, before any mistake in the files"
+    with scenarios {
+  with_town_font(() => {
+    chmod("base.bdf", 0o200)
+    run = run_font(each("char A 土", "char A 水"), "-s 5 --into base.bdf --out base.bdf")
+    expect run.exit_code == 2 and run.stderr.starts_with("rarechars: \"base.bdf\": ")
+  })
+}
+
 test "adding in place keeps the font's permissions, and a link to it" (mode: Mode) with scenarios {
   with_town_font(() => {
     chmod("base.bdf", mode | 0o600)

@@ -57,6 +57,17 @@ test "a glyph is flagged if bold closes a gap in a part, or between two" with sc
   })
 }
 
+test "a stroke that lies wholly on another is hidden in bold too" with scenarios {
+  with_tool(() => {
+    write_file("f", with_strokes("part twice;50,0 0,100;0,100 50,0\nchar U+E000 \{twice}"))
+    expect run_command("build f --out out --size 24 --bold") == CommandResult {
+      exit_code: 1,
+      stdout: "U+E000 \{twice} at 24 px: stroke 1 of twice is hidden\n",
+      stderr: "1 glyph built, 1 flagged\n",
+    }
+  })
+}
+
 test "build takes bold at every size" with scenarios {
   with_tool(() => {
     write_file("f", bold_parts + "char U+E000 ⿱日口")

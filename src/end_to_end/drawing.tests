@@ -1,7 +1,7 @@
 // What `show` and `build` draw, and which glyphs they flag.
 import server/scenarios { CommandResult, read_file_bytes, run_command, write_file }
 import /src/main { shown, with_tool }
-import /src/samples { with_strokes }
+import /src/samples { mouth, with_strokes }
 
 test "show draws each size once, and says which are flagged" with scenarios {
   with_tool(() => {
@@ -11,6 +11,30 @@ test "show draws each size once, and says which are flagged" with scenarios {
       exit_code: 1,
       stdout: "2 px, flagged: strokes 1 and 2 of 二 touch\n{shown("## ##")}"
         + "3 px\n{shown("### ... ###")}",
+    }
+  })
+}
+
+test "show draws a part inside another's room" with scenarios {
+  with_tool(() => {
+    write_file("f", with_strokes("part 口;{mouth}\nroom ⿴ 25,25 75,75\nchar U+E000 口"))
+    expect run_command("show ⿴口口 f --size 7") == CommandResult {
+      stdout: "7 px\n" + shown("####### #.....# #.###.# #.#.#.# #.###.# #.....# #######"),
+    }
+
+    expect run_command("show 口 f --size 3")
+      == CommandResult { stdout: "3 px\n" + shown("### #.# ###") }
+  })
+}
+
+test "show flags parts that touch, from a file with comments, tabs, wide spaces and CR LF"
+    with scenarios {
+  with_tool(() => {
+    write_file("f", "# One upright\r\npart\u{3000}丨\r\n\tstroke 50,0 50,100  # top to bottom\r\n")
+    expect run_command("show ⿲丨丨丨 f --size 5 --size 3 --size 5") == CommandResult {
+      exit_code: 1,
+      stdout: "3 px, flagged: 丨 touches another part\n{shown("### ".repeat(3))}"
+        + "5 px\n{shown("#.#.# ".repeat(5))}",
     }
   })
 }

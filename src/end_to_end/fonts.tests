@@ -170,6 +170,9 @@ test "font saves nothing after a mistake, never replaces an input, and exits wit
     expect run_font("char A 土", "-s 5 --cell 4 --out font.bdf").exit_code == 2
     expect read_file("font.bdf") is none
     expect run_font("", "-s 5 --out ./chars.txt") == refusal("the output would replace chars.txt")
+    expect run_font("char U+E000 匚", "-s 5 --out ./chars.txt")
+      == refusal("the output would replace chars.txt")
+    expect read_file("chars.txt") == font_parts + "char U+E000 匚"
     expect run_font("", "-s 5 --out no-folder/font.bdf").exit_code == 3
   })
 }

@@ -3,6 +3,7 @@ import io
 import sim
 import server/scenarios { main_host, read_file_bytes, run_command, write_file }
 import /src/main { parts, refusal, saved, with_tool }
+import /src/samples { mouth, with_strokes }
 
 // 木 in Big5, which older records from Taiwan often use.
 const big5: [u8; 2] = [0xa4, 0xec]
@@ -28,6 +29,25 @@ test "a mistake leaves the last build as it was, and makes no folder" with scena
     expect read_file_bytes("out/glyphs.bin") == before
     expect run_command("build parts chars -o new/out") == refusal("chars:2: no part is named 氵")
     expect not main_host().run_function(() => io.exists("new"))
+  })
+}
+
+test "an overlaid description is refused, and nothing is written" with scenarios {
+  with_tool(() => {
+    write_file("parts", with_strokes("part 口;{mouth}"))
+    write_file("chars", "char U+E000 ⿰口口\nchar U+E001 ⿻口口\n")
+    run = run_command("build chars parts --out out")
+    expect run.exit_code == 2
+      and run.stdout == ""
+      and run.stderr.starts_with("rarechars: chars:2: ")
+    expect not main_host().run_function(() => io.exists("out"))
+  })
+}
+
+test "a stroke that runs into a room is reported at its part's line" with scenarios {
+  with_tool(() => {
+    write_file("f", with_strokes("# A bar\npart 口;{mouth};0,50 100,50\nroom ⿴ 25,25 75,75"))
+    expect run_command("show 口 f") == refusal("f:2: stroke 4 of 口 runs into its room")
   })
 }
 
