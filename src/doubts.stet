@@ -2,7 +2,7 @@
 // So a search only looks for the rest, and only draws the lines that bear on them. What it settles
 // on is still inspected in full.
 import ./geometry { Axis }
-import ./ruler { Spans, Stop }
+import ./ruler { Separations, Stop }
 import ./shape { Checklist, Line, Overhang, Parallel, Piece, Shape, Step }
 
 // A column or a row, as a number of pixels past a stop.
@@ -11,11 +11,11 @@ data Mark { stop: Stop, offset: Int = 0 }
 // The stops at the edges of a rectangle, on each axis.
 data Bounds { low: [Stop; 2], high: [Stop; 2] }
 
-data Survey { spans: [Spans; 2], bounds: List<Bounds> }
+data Survey { separations: [Separations; 2], bounds: List<Bounds> }
 
 pub fn doubts_of(shape: Shape) -> Checklist {
   survey = Survey {
-    spans: [shape.rulers[0].spans(), shape.rulers[1].spans()],
+    separations: [shape.rulers[0].separations(), shape.rulers[1].separations()],
     bounds: shape.lines.map(line => bounds_of(line.ends)),
   }
 
@@ -91,13 +91,18 @@ fn Survey.note_lines_in(self, zone: Bounds, edit is_needed: [Bool]) {
 
 fn Survey.are_apart(self, a: Bounds, b: Bounds, pixels: Int) -> Bool {
   [0, 1].any(axis => {
-    is_ahead(@spans[axis], min(a.high[axis], b.high[axis]), max(a.low[axis], b.low[axis]), pixels)
+    is_ahead(
+      @separations[axis],
+      min(a.high[axis], b.high[axis]),
+      max(a.low[axis], b.low[axis]),
+      pixels,
+    )
   })
 }
 
 // Whether `to` is sure to be at least this many pixels past `from`.
-inline fn is_ahead(spans: Spans, from: Stop, to: Stop, pixels: Int) -> Bool {
-  from <= to and spans.between(from, to) >= pixels
+inline fn is_ahead(separations: Separations, from: Stop, to: Stop, pixels: Int) -> Bool {
+  from <= to and separations.between(from, to) >= pixels
 }
 
 // Whether no line can reach a pixel, leaving aside the lines in start..end.
@@ -110,8 +115,8 @@ fn Survey.is_clear(self, x: Mark, y: Mark, start: Int = 0, end: Int = 0) -> Bool
 }
 
 inline fn Survey.misses(self, line: Bounds, axis: Int, mark: Mark) -> Bool {
-  is_ahead(@spans[axis], mark.stop, line.low[axis], 1 + mark.offset)
-    or is_ahead(@spans[axis], line.high[axis], mark.stop, 1 - mark.offset)
+  is_ahead(@separations[axis], mark.stop, line.low[axis], 1 + mark.offset)
+    or is_ahead(@separations[axis], line.high[axis], mark.stop, 1 - mark.offset)
 }
 
 // Whether the test holds at or next to one end of a run of stops, inside it.
@@ -123,7 +128,7 @@ inline fn Survey.near_either_end(
   holds: fn(Mark) -> Bool,
 ) -> Bool {
   for offset in 0..=1 {
-    if not is_ahead(@spans[axis], low, high, offset) { return false }
+    if not is_ahead(@separations[axis], low, high, offset) { return false }
     if holds(Mark { stop: low, offset }) or holds(Mark { stop: high, offset: -offset }) {
       return true
     }
@@ -158,7 +163,7 @@ fn Survey.keeps_blank(self, parallel: Parallel) -> Bool {
   (axis, other) = (Int(along), Int(along.other()))
   [from, to] = parallel.between.on(along)
   [low, high] = parallel.between.on(along.other())
-  is_ahead(@spans[axis], from, to, 2)
+  is_ahead(@separations[axis], from, to, 2)
     and [Mark { stop: from, offset: 1 }, Mark { stop: to, offset: -1 }].any(between => {
       @near_either_end(other, low, high, beside => {
         if along == :across { @is_clear(between, beside) } else { @is_clear(beside, between) }

@@ -9,9 +9,9 @@ import ./shape { Extent, Snapping }
 // Returns crowded places that keep the ruler's gaps.
 fn any_places(ruler: Ruler) -> (Places, Int) {
   var placer = Placer(ruler)
-  pixels = placer.spans.least(Room {}) + Sim.below(4)
+  pixels = placer.separations.least(Room {}) + Sim.below(4)
   var id = placer.start(Room {}, pixels)
-  to = 1 + Sim.below(placer.spans.stops - 1)
+  to = 1 + Sim.below(placer.separations.stops - 1)
   gap = Gap { from: u8(Sim.below(to)), to: u8(to), pixels: u8(Sim.below(4)) }
   if placer.has_room(id, gap) { id = placer.stricter(id, gap) }
   (placer.copied(id), pixels)

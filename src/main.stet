@@ -12,7 +12,7 @@ import ./font { Font }
 import ./glyph { GlyphSize }
 import ./listing { Listing }
 import ./output { Output }
-import ./pack { Piece }
+import ./pack { PackedSection }
 import ./shape { Weight }
 import ./sheet { Sheet }
 import ./source { Mistakes, Source }
@@ -249,33 +249,33 @@ fn add_glyphs(built: Font, edit out: Writer) -> Int {
   expected: ProofOnly<List<u8>> = proof_only(file)
   (header, sections) = (pack.header(built), pack.sections(built))
   add_in_place(header, edit out, expected)
-  var flagged = 0, ready = List<Piece>(), start = 0
+  var flagged = 0, ready = List<PackedSection>(), start = 0
   while start < sections.size {
     invariant file[out.position()..] == pack.joined(ready) + pack.bytes_of(sections[start..], built)
 
     end = min(start + output.jobs_per_round(), sections.size)
     (_, made) = parallel.both_complete(
-      () => add_pieces(ready, edit out, expected),
-      () => pack.pieces(built, sections[start..end]),
+      () => add_packed(ready, edit out, expected),
+      () => pack.pack_sections(built, sections[start..end]),
     )
 
-    flagged += made.sum(piece => piece.flagged)
+    flagged += made.sum(section => section.flagged)
     (ready, start) = (made, end)
   }
 
-  add_pieces(ready, edit out, expected)
+  add_packed(ready, edit out, expected)
   flagged
 }
 
-fn add_pieces(pieces: [Piece], edit out: Writer, file: ProofOnly<List<u8>>) {
+fn add_packed(sections: [PackedSection], edit out: Writer, file: ProofOnly<List<u8>>) {
   spec start = (old out).position()
-  proved require start <= file.size and pack.joined(pieces).is_prefix_of(file[start..])
-  claim if succeeds { out.position() == start + pack.joined(pieces).size }
+  proved require start <= file.size and pack.joined(sections).is_prefix_of(file[start..])
+  claim if succeeds { out.position() == start + pack.joined(sections).size }
 
-  for at, piece in pieces {
-    invariant out.position() == start + pack.joined(pieces[..at]).size
+  for at, section in sections {
+    invariant out.position() == start + pack.joined(sections[..at]).size
 
-    add_in_place(piece.out.bytes(), edit out, file)
+    add_in_place(section.out.bytes(), edit out, file)
   }
 }
 
@@ -296,7 +296,7 @@ fn save_sheet(built: Font, flagged: Int, pending: PendingFile, folder: io.Folder
     add_to(pending, edit end, sheet.head(built.summary(flagged)).text())
     output.stream(
       List.filled_by(built.batches.size, at => at),
-      (batch, edit piece) => page.add_sections(built, batch, edit piece),
+      (batch, edit out) => page.add_sections(built, batch, edit out),
       bytes => add_to(pending, edit end, bytes),
     )
   } catch reason {

@@ -16,7 +16,7 @@ const batches_per_section = 16
 pub data Section { size_at: Int, start: Int, end: Int }
 
 // A section's bytes, and how many of its glyphs are flagged.
-pub data Piece { out: Output, flagged: Int }
+pub data PackedSection { out: Output, flagged: Int }
 
 // The whole file, as README.md describes it.
 pub spec fn packed(font: Font) -> [u8] { header_of(font) + records_before(font, font.sizes.size) }
@@ -91,7 +91,7 @@ pub spec fn bytes_of(sections: [Section], font: Font) -> [u8] {
   sections.flat_map(section => section.bytes(font))
 }
 
-pub spec fn joined(pieces: [Piece]) -> [u8] { pieces.flat_map(piece => piece.out.bytes()) }
+pub spec fn joined(made: [PackedSection]) -> [u8] { made.flat_map(each => each.out.bytes()) }
 
 pub fn header(font: Font) -> List<u8> {
   claim result == header_of(font)
@@ -129,21 +129,21 @@ pub fn sections(font: Font) -> List<Section> {
   all
 }
 
-pub fn pieces(font: Font, sections: [Section]) -> List<Piece> {
+pub fn pack_sections(font: Font, sections: [Section]) -> List<PackedSection> {
   claim joined(result) == bytes_of(sections, font)
 
-  made = parallel.map(sections, section => piece(font, section))
+  made = parallel.map(sections, section => pack_section(font, section))
   made
 }
 
-fn piece(font: Font, section: Section) -> Piece {
+fn pack_section(font: Font, section: Section) -> PackedSection {
   claim result.out.bytes() == section.bytes(font)
 
   size = font.sizes[section.size_at]
   count = font.batches[section.start..section.end].sum(batch => batch.count())
   var out = Output.with_room(count * (1 + size * size.ceil_div(8)) + max_bytes)
   flagged = add_section(font, section, edit out)
-  Piece { out, flagged }
+  PackedSection { out, flagged }
 }
 
 // Returns one glyph as the file has it.

@@ -3,7 +3,7 @@
 import ./bitmap { max_size }
 import ./geometry { grid }
 import ./memo { Memo, mix, pack }
-import ./ruler { Block, Gap, Place, Places, Room, Ruler, Spans, Stop, lanes, pushed }
+import ./ruler { Block, Gap, Place, Places, Room, Ruler, Separations, Stop, lanes, pushed }
 
 // The position of a placing in its Placer.
 pub type PlacingId = u32
@@ -35,7 +35,7 @@ pub data Remedy { from: Stop, to: Stop, least: u8 = 1, most: u8 = max_size }
 data Sequels { fault: u32, start: u32, end: u32, earlier: u32 }
 
 pub type Placer {
-  pub readonly spans: Spans,
+  pub readonly separations: Separations,
   coordinates: List<Block>,
   // This has every bit set for a watched stop, and none for the others.
   watched: List<Block>,
@@ -66,17 +66,18 @@ pub type Placer {
 data Pushes { late: Block, head: Block, early: Block, tail: Block }
 
 pub fn Placer.new(ruler: Ruler, watched_stops: [Stop] = []) -> Placer {
-  spans = ruler.spans()
+  separations = ruler.separations()
   zeros = [i16(0); lanes]
-  var coordinates = List.filled(spans.blocks, zeros)
+  var coordinates = List.filled(separations.blocks, zeros)
   for stop, coordinate in ruler.coordinates { coordinates[stop / lanes][stop % lanes] = coordinate }
-  pushes = List.filled(spans.blocks, Pushes { late: zeros, head: zeros, early: zeros, tail: zeros })
-  var watched = List.filled(spans.blocks, zeros)
+  pushes =
+    List.filled(separations.blocks, Pushes { late: zeros, head: zeros, early: zeros, tail: zeros })
+  var watched = List.filled(separations.blocks, zeros)
   for stop in watched_stops { watched[stop / lanes][stop % lanes] = -1 }
-  Placer { spans, coordinates, watched, first_watched: watched_stops.min() else 0, pushes }
+  Placer { separations, coordinates, watched, first_watched: watched_stops.min() else 0, pushes }
 }
 
-inline fn Placer.stride(self) -> Int { lanes * Int(@spans.blocks) }
+inline fn Placer.stride(self) -> Int { lanes * Int(@separations.blocks) }
 
 // Returns the pixel of each stop, and then some that mean nothing.
 pub inline fn Placer.places(self, id: PlacingId) -> [Place] {
@@ -94,7 +95,7 @@ pub inline fn Placer.has_room(self, id: PlacingId, gap: Gap) -> Bool {
 // Returns a copy of a placing's places.
 pub fn Placer.copied(self, id: PlacingId) -> Places {
   var places: Places = [0; grid + 1]
-  for stop, place in @places(id)[..@spans.stops] { places[stop] = place }
+  for stop, place in @places(id)[..@separations.stops] { places[stop] = place }
   places
 }
 
@@ -179,18 +180,19 @@ simd fn Placer.apply(edit self, id: PlacingId, fault: u32, remedies: [Remedy]) -
 simd fn Placer.place_loosest(edit self, pixels: Int) -> PlacingId {
   require 1 <= pixels <= max_size
 
-  (blocks, scale) = (Int(@spans.blocks), i16(pixels - 1))
+  (blocks, scale) = (Int(@separations.blocks), i16(pixels - 1))
   @own_pushes_at[pixels] = u16(@own_pushes.size)
   for block in 0..blocks {
     var late = block_of(k => @coordinates[block][k] * scale)
     var early = block_of(k => grid * scale - late[k])
-    for stop in 0..@spans.stops {
+    for stop in 0..@separations.stops {
       coordinate = @coordinates[stop / lanes][stop % lanes]
-      late = pushed(late, @spans.after[stop * blocks + block], coordinate * scale)
-      early = pushed(early, @spans.before[stop * blocks + block], (grid - coordinate) * scale)
+      late = pushed(late, @separations.after[stop * blocks + block], coordinate * scale)
+      early = pushed(early, @separations.before[stop * blocks + block], (grid - coordinate) * scale)
     }
 
-    (head, tail) = (@spans.after[block], @spans.before[(@spans.stops - 1) * blocks + block])
+    (head, tail) =
+      (@separations.after[block], @separations.before[(@separations.stops - 1) * blocks + block])
     @own_pushes.push(Pushes { late, head, early, tail })
   }
 
@@ -201,10 +203,10 @@ simd fn Placer.place_loosest(edit self, pixels: Int) -> PlacingId {
 // those from `gaps_start` on.
 simd fn Placer.place(edit self, pixels: u8, gaps_start: Size) -> PlacingId {
   // Most rulers have one block, and their copy of the code needs no loops.
-  if @spans.blocks == 1 {
+  if @separations.blocks == 1 {
     @place_blocks(1, pixels, gaps_start)
   } else {
-    @place_blocks(@spans.blocks, pixels, gaps_start)
+    @place_blocks(@separations.blocks, pixels, gaps_start)
   }
 }
 
@@ -215,7 +217,7 @@ inline fn Placer.place_blocks(edit self, blocks: Int, pixels: u8, gaps_start: Si
   scale = i16(pixels - 1)
   last = scale * grid
   for block in 0..blocks { @pushes[block] = @own_pushes[@own_pushes_at[pixels] + block] }
-  push_apart(@spans, @gaps[gaps_start..], edit @pushes[..blocks])
+  push_apart(@separations, @gaps[gaps_start..], edit @pushes[..blocks])
 
   id = u32(@placings.size)
   (start, look_start) = (@marks.size - grid, @distances.size)
@@ -261,7 +263,7 @@ inline fn Placer.place_blocks(edit self, blocks: Int, pixels: u8, gaps_start: Si
   id
 }
 
-inline fn push_apart(spans: Spans, gaps: [Gap], edit pushes: [Pushes]) {
+inline fn push_apart(separations: Separations, gaps: [Gap], edit pushes: [Pushes]) {
   for at, ahead in gaps {
     back = gaps[gaps.size - 1 - at]
     late = pushes[ahead.from / lanes].late[ahead.from % lanes] + i16(ahead.pixels) * grid
@@ -269,8 +271,8 @@ inline fn push_apart(spans: Spans, gaps: [Gap], edit pushes: [Pushes]) {
     early = pushes[back.to / lanes].early[back.to % lanes] + i16(back.pixels) * grid
     tail = pushes[back.to / lanes].tail[back.to % lanes] + i16(back.pixels) * grid
     for block, edit pushing in pushes {
-      after = spans.after[Int(ahead.to) * pushes.size + block]
-      before = spans.before[Int(back.from) * pushes.size + block]
+      after = separations.after[Int(ahead.to) * pushes.size + block]
+      before = separations.before[Int(back.from) * pushes.size + block]
       pushing.late = pushed(pushing.late, after, late)
       pushing.head = pushed(pushing.head, after, head)
       pushing.early = pushed(pushing.early, before, early)

@@ -56,10 +56,10 @@ fn expect_plain_squeeze(wishes: [(Coordinate, Coordinate, Width)], inner: u8) {
   room = Room { from: gap.from, to: gap.to, pixels: inner }
   var slow = copy empty
   slow.keep(plain_gap)
-  spans = fast.spans()
-  expect spans.least(room) == slow.least()
+  separations = fast.separations()
+  expect separations.least(room) == slow.least()
   for pixels in 1..min(slow.least(), max_size + 1) {
-    expect fast.agrees(spans.squeeze(room, pixels), slow.squeeze(pixels))
+    expect fast.agrees(separations.squeeze(room, pixels), slow.squeeze(pixels))
   }
 }
 

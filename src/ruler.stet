@@ -37,7 +37,7 @@ pub type Block = [i16; lanes]
 const unreachable: i16 = -20_000
 
 // How far each stop has to be from every other, through any chain of gaps.
-pub type Spans {
+pub type Separations {
   pub readonly stops: Int,
   // Each stop has this many blocks in each list.
   pub readonly blocks: u8,
@@ -92,7 +92,7 @@ pub fn Ruler.keep(edit self, a: Stop, b: Stop, pixels: u8) {
 // Orders gaps by their ends.
 pub fn Gap.rank(self) -> u32 { (u32(@to) << 8) | @from }
 
-pub fn Ruler.spans(self) -> Spans {
+pub fn Ruler.separations(self) -> Separations {
   stops = @coordinates.size
   blocks = stops.ceil_div(lanes)
   var after = List.filled(stops * blocks, [unreachable; lanes])
@@ -111,41 +111,41 @@ pub fn Ruler.spans(self) -> Spans {
     }
   }
 
-  Spans { stops, blocks: u8(blocks), after, before }
+  Separations { stops, blocks: u8(blocks), after, before }
 }
 
-// Moves each distance out to at least its span past `start`.
-pub inline fn pushed(distances: Block, spans: Block, start: i16) -> Block {
+// Moves each distance out to at least its separation past `start`.
+pub inline fn pushed(distances: Block, separations: Block, start: i16) -> Block {
   var moved = [i16(0); lanes]
-  for k in 0..lanes { moved[k] = max(distances[k], spans[k] + start) }
+  for k in 0..lanes { moved[k] = max(distances[k], separations[k] + start) }
   moved
 }
 
 // Returns the fewest pixels from one stop on to another.
-pub fn Spans.between(self, from: Int, to: Int) -> Int {
+pub fn Separations.between(self, from: Int, to: Int) -> Int {
   require 0 <= from <= to
 
   @after[from * @blocks + to / lanes][to % lanes] / grid
 }
 
-fn Spans.around(self, room: Room, from: Int, to: Int) -> Int {
+fn Separations.around(self, room: Room, from: Int, to: Int) -> Int {
   direct = @between(from, to)
   if room.pixels == 0 or from > room.from or to < room.to { return direct }
   max(direct, @between(from, room.from) + room.pixels + @between(room.to, to))
 }
 
 // Returns the fewest pixels that have room for every gap.
-pub fn Spans.least(self, room: Room) -> Int { @around(room, 0, @stops - 1) + 1 }
+pub fn Separations.least(self, room: Room) -> Int { @around(room, 0, @stops - 1) + 1 }
 
 // For too few pixels: scales the tightest placing down, which breaks some gaps.
-pub fn Spans.squeeze(self, room: Room, pixels: Int) -> Places {
+pub fn Separations.squeeze(self, room: Room, pixels: Int) -> Places {
   require 1 <= pixels < @least(room)
 
-  span = @least(room) - 1
+  length = @least(room) - 1
   var places: Places = [0; grid + 1]
   for stop in 0..@stops {
-    (earliest, latest) = (@around(room, 0, stop), span - @around(room, stop, @stops - 1))
-    places[stop] = u8(((earliest + latest) * (pixels - 1) + span) / (2 * span))
+    (earliest, latest) = (@around(room, 0, stop), length - @around(room, stop, @stops - 1))
+    places[stop] = u8(((earliest + latest) * (pixels - 1) + length) / (2 * length))
   }
 
   places

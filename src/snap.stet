@@ -73,8 +73,8 @@ fn Search.room(self, axis: Axis, inner: Extent) -> Room {
 // Returns the extent that the shape's own gaps need.
 pub fn Search.least(self, inner: Extent) -> Extent {
   Extent {
-    width: @across.spans.least(@room(:across, inner)),
-    height: @down.spans.least(@room(:down, inner)),
+    width: @across.separations.least(@room(:across, inner)),
+    height: @down.separations.least(@room(:down, inner)),
   }
 }
 
@@ -320,7 +320,7 @@ fn with_margins(edit placer: Placer, id: PlacingId, difference: Difference) -> P
 }
 
 fn force(edit placer: Placer, room: Room, pixels: Int) -> Places {
-  if placer.spans.least(room) > pixels { return placer.spans.squeeze(room, pixels) }
+  if placer.separations.least(room) > pixels { return placer.separations.squeeze(room, pixels) }
   id = placer.start(room, pixels)
   placer.copied(id)
 }

@@ -9,14 +9,15 @@ pub data File { name: Text, text: Text }
 // `room` is a diagonal of the rectangle that holds what the part encloses.
 pub data Part { name: Text, strokes: List<Stroke>, room: Segment? = none }
 
-data Span { start: u32 = 0, end: u32 = 0 }
+// Some neighboring items in one of the Source's lists.
+data Range { start: u32 = 0, end: u32 = 0 }
 
 // Its description is in the source's lists, as it's written and as terms.
 pub type Character {
   pub readonly code: Char,
   position: Position,
-  written: Span,
-  terms: Span = Span {},
+  written: Range,
+  terms: Range = Range {},
 }
 
 pub type Source {
@@ -137,7 +138,7 @@ fn read_descriptions(
       described.problems.push((at, problem))
     }
 
-    character.terms = Span { start, end: u32(described.terms.size) }
+    character.terms = Range { start, end: u32(described.terms.size) }
   }
 
   described
@@ -151,8 +152,8 @@ pub fn of_one(take parts: List<Part>, take names: Map<Text, Known>, written: Str
   only = Character {
     code: ' ',
     position: Position { file: 0, line: 1 },
-    written: Span { end: u32(written.size) },
-    terms: Span { end: u32(terms.size) },
+    written: Range { end: u32(written.size) },
+    terms: Range { end: u32(terms.size) },
   }
 
   Source {
@@ -187,7 +188,7 @@ pub spec fn Source.parts_in(self, character: Int) -> [u32] {
   opaque
 
   described = @characters.get(character) else return []
-  Span { start, end } = described.terms
+  Range { start, end } = described.terms
   if start <= end <= @terms.size { @terms[start..end].flat_map(term => term.parts()) } else { [] }
 }
 
@@ -287,7 +288,7 @@ fn Reader.add_character(edit self, words: [Str], position: Position, files: [Fil
   @characters.push(Character {
     code,
     position,
-    written: Span { start, end: u32(@all_written.size) },
+    written: Range { start, end: u32(@all_written.size) },
   })
 }
 
