@@ -76,8 +76,8 @@ px, so the command above lists those 5, leaves them out and exits with 1. Look a
 `build --bold`. Then draw their strokes further apart, or take them with `--allow-flagged`.
 
 A new font's FONT line says `bold` in place of `medium`. Glyphs keep their names, squares and
-advances, so with `--into` a bold glyph replaces our plain one, and the other way around. If the
-bold one is left out for its flag, the plain one still goes. BASE's FONT line stays as it is.
+advances, so with `--into` a bold glyph replaces our thin one, and the other way around. If the
+bold one is left out for its flag, the thin one still goes. BASE's FONT line stays as it is.
 
 The 60,000 characters above take about a third longer in bold, and 110 MB.
 
@@ -161,7 +161,7 @@ of a stroke. src/sketch.stet states the rules for a part, src/thick.stet for a b
 src/glyph.stet for a glyph and src/pack.stet for the file. Their lemmas are in src/proofs/.
 
 Proved of the code that runs, for a build that doesn't crash:
-- **In a glyph that has no flag,** plain or bold:
+- **In a glyph that has no flag,** thin or bold:
   - Any two lines of a part share a pixel if they're joined. If they're separate, they don't touch,
     even at a corner.
   - Two separate parallel lines have a blank pixel between them, in some row or column.
@@ -178,7 +178,7 @@ Proved of the code that runs, for a build that doesn't crash:
   no other ink. A line's pixels are the nearest ones from each of its snapped points to the next,
   and in bold also those that they spread to.
 - **Thickening a glyph only adds ink,** none of it outside the square, and never clears a flag. That
-  `--bold` starts from the same glyph as a plain build is only tested.
+  `--bold` starts from the same glyph as a thin build is only tested.
 - **glyphs.bin** has the header that's described above, then the flag and rows of every glyph, and
   nothing else. That its sizes and codes are in ascending order is only tested.
 - **When two or three parts are side by side or stacked,** each gets at least the pixels that it
@@ -244,5 +244,5 @@ Only tested:
   others.
 - test/large.py builds 20,000 characters. It checks that each unflagged glyph has as many islands of
   ink as its parts have groups of joined strokes, and that the packed file, the sheet and the list
-  of flags agree. It does the same in bold, where each glyph has to be the plain one thickened, and
+  of flags agree. It does the same in bold, where each glyph has to be the thin one thickened, and
   keep its flag.

@@ -38,13 +38,13 @@ def bent(strokes, left=0, top=0, right=100, bottom=100):
     ]
 
 
-plain = [strokes for strokes, room in examples() if not room]
+roomless = [strokes for strokes, room in examples() if not room]
 roomy = [(strokes, room) for strokes, room in examples() if room]
 
 
 def drawing(pieces, left=0, top=0, right=100, bottom=100):
     if pieces == 1:
-        return bent(rng.choice(plain), left, top, right, bottom)
+        return bent(rng.choice(roomless), left, top, right, bottom)
     first, cut = pieces // 2, rng.uniform(0.4, 0.6)
     if right - left > bottom - top or right - left == bottom - top and rng.random() < 0.3:
         x = round(left + (right - left) * cut)

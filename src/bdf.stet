@@ -37,12 +37,18 @@ pub fn Metrics.square(self, size: GlyphSize) -> Square? {
   Square { size, left: (@cell - size) / 2, bottom: (@height() - size).ceil_div(2) - @descent }
 }
 
+// These are the words that a font's name uses.
+table weight_name(weight: Weight) -> Str {
+  :thin => "medium"
+  :bold => "bold"
+}
+
 // Returns a new font with no glyphs.
 pub fn empty_font(cell: Cell, weight: Weight) -> Text {
   Metrics { ascent, descent, .. } = Metrics.of_cell(cell)
   """
     STARTFONT 2.1
-    FONT -rarechars-rare-{weight.name}-r-normal--{cell}-{10 * cell}-72-72-c-{10 * cell}-iso10646-1
+    FONT -rarechars-rare-{weight_name(weight)}-r-normal--{cell}-{10 * cell}-72-72-c-{10 * cell}-iso10646-1
     SIZE {cell} 72 72
     FONTBOUNDINGBOX {cell} {cell} 0 {-descent}
     STARTPROPERTIES 6

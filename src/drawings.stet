@@ -80,9 +80,7 @@ pub type Drawings {
   }
   // In bold, each drawing has a blame for every span in which it has a fault.
   claim @weight == @shape.weight
-  claim every id, drawing in @inspected {
-    @weight == :medium or is_judged(@bold_blames, id, drawing)
-  }
+  claim every id, drawing in @inspected { @weight == :thin or is_judged(@bold_blames, id, drawing) }
   claim @shape.is_faithful() and @shape.design.has_no_room()
   claim @stops_across == @shape.rulers[0].coordinates.size
   claim @stops_down == @shape.rulers[1].coordinates.size
@@ -414,7 +412,7 @@ pub inline fn Drawings.reason_at(self, at: Placement, size: Int) -> Reason? {
   claim if @inspected.get(at.drawing) is some(drawing) {
     span = span_at(drawing.extent.width, at.left, size)
     (result is none) == (drawing.is_passed and not @is_blamed(at.drawing, span))
-      and (@shape.weight == :medium
+      and (@shape.weight == :thin
         or @is_blamed(at.drawing, span)
         or Thick { sketch: drawing.sketch, span }.is_faultless())
   }
@@ -423,7 +421,7 @@ pub inline fn Drawings.reason_at(self, at: Placement, size: Int) -> Reason? {
 }
 
 inline fn Drawings.bold_blame(self, at: Placement, size: Int) -> Blame? {
-  if @weight == :medium { return none }
+  if @weight == :thin { return none }
   try @bold_blames.get((at.drawing, span_of(@bytes[Int(at.drawing) + 1], at.left, size)))
 }
 
@@ -447,7 +445,7 @@ pub inline fn Drawings.ink<n>(self, at: Placement, size: Int, pitch: Pitch) -> B
 
 // Returns some of a drawing's pixels, at the part's weight.
 pub inline fn Drawings.weighted<n>(self, thin: Bitmap<n>, size: Int, pitch: Pitch) -> Bitmap<n> {
-  claim if @shape.weight == :medium {
+  claim if @shape.weight == :thin {
     result == thin
   } else {
     size > pitch.bits or result.is_bold_of(thin, pitch, size)

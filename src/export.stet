@@ -9,7 +9,7 @@ import ./pack
 import ./shape { Weight }
 import ./source { Mistakes, Source, code_text }
 
-pub data Request { size: GlyphSize, weight: Weight = :medium, allows_flagged: Bool }
+pub data Request { size: GlyphSize, weight: Weight = :thin, allows_flagged: Bool }
 
 // `report` has the lines for standard error.
 pub data Export { bytes: List<u8>, report: List<u8>, has_flags: Bool }

@@ -1,4 +1,4 @@
-// Compares adding to a font with the ticket's rules, worked out on the pieces that it's made from.
+// Compares adding to a font with README.md's rules, worked out on the glyphs that it's made from.
 import sim
 import ./samples { bdf_glyph, town_glyph, town_header, with_strokes }
 import ./source { File }

@@ -70,7 +70,7 @@ pub fn Area.holding(self, inner: Area) -> Enclosure {
   [@width, @height, inner.width, inner.height].load_le32(0)
 }
 
-pub fn Fitting.new(part: Part, weight: Weight = :medium) -> Fitting {
+pub fn Fitting.new(part: Part, weight: Weight = :thin) -> Fitting {
   claim result.shape.design.is_made_of(part.strokes) and result.shape.weight == weight
 
   design = Component(part.strokes)

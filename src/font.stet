@@ -54,7 +54,7 @@ pub fn build(
   source: Source,
   sizes: [GlyphSize],
   batch_size: Int = 64,
-  weight: Weight = :medium,
+  weight: Weight = :thin,
 ) -> Font {
   require batch_size > 0
 

@@ -70,17 +70,17 @@ pub spec fn Placements.placed(self, all: [Drawings], size: Int) -> [Placed] {
   })
 }
 
-pub spec fn Placed.has_plain_ink(self, x: Int, y: Int) -> Bool {
+pub spec fn Placed.has_thin_ink(self, x: Int, y: Int) -> Bool {
   @drawing.sketch.has_ink(x - @left, y - @top)
 }
 
 pub spec fn Placed.has_ink(self, x: Int, y: Int) -> Bool {
   opaque
 
-  if @weight == :medium { return @has_plain_ink(x, y) }
-  spreads(x, x, @size) and @has_plain_ink(x, y)
-    or spreads(x - 1, x, @size) and @has_plain_ink(x - 1, y)
-    or spreads(x + 1, x, @size) and @has_plain_ink(x + 1, y)
+  if @weight == :thin { return @has_thin_ink(x, y) }
+  spreads(x, x, @size) and @has_thin_ink(x, y)
+    or spreads(x - 1, x, @size) and @has_thin_ink(x - 1, y)
+    or spreads(x + 1, x, @size) and @has_thin_ink(x + 1, y)
 }
 
 // Returns its drawing as bold makes it, at this place.
@@ -126,21 +126,21 @@ pub proof fn shows_own_ink(part: Placed, x: Int, y: Int) {
 // Rule 15 of NOTES.md, for the ink.
 pub proof fn bold_only_adds_ink(part: Placed, x: Int, y: Int) {
   require part.is_in_square(part.size)
-  claim if part.has_plain_ink(x, y) { part.has_ink(x, y) }
+  claim if part.has_thin_ink(x, y) { part.has_ink(x, y) }
   claim if part.has_ink(x, y) { 0 <= x < part.size and 0 <= y < part.size }
 }
 
 // Rule 15 of NOTES.md, for the flags of the same drawings in the same places.
-pub proof fn bold_keeps_flags(bold: [Placed], plain: [Placed], size: Int) {
-  require bold.size == plain.size, every part in bold { part.is_in_square(size) }
+pub proof fn bold_keeps_flags(bold: [Placed], thin: [Placed], size: Int) {
+  require bold.size == thin.size, every part in bold { part.is_in_square(size) }
   require every at, part in bold {
-    plain[at] == Placed { ..part, weight: :medium, is_blamed: false }
+    thin[at] == Placed { ..part, weight: :thin, is_blamed: false }
   }
 
-  claim if is_clean(bold) { is_clean(plain) }
+  claim if is_clean(bold) { is_clean(thin) }
 
   prove every later in 0..bold.size, at in 0..later {
-    if plain[later].touches(plain[at]) { bold[later].touches(bold[at]) }
+    if thin[later].touches(thin[at]) { bold[later].touches(bold[at]) }
   } by {
     still_touch(bold[later], bold[at])
   }
@@ -186,7 +186,7 @@ pub spec fn keeps_rules(parts: [Placed], size: Int) -> Bool {
 
   (every part in parts {
     part.drawing.sketch.is_faultless()
-      and (part.weight == :medium or part.thick().is_faultless())
+      and (part.weight == :thin or part.thick().is_faultless())
       and part.drawing.sketch.fills(part.drawing.extent.width, part.drawing.extent.height)
       and part.is_in_square(size)
   }) and are_apart(parts)

@@ -4,7 +4,7 @@ import ./shape { Weight }
 import ./source { Part }
 
 // Returns a glyph of one design, three rows high, at each of these lefts and widths.
-fn glyph_of(design: Str, places: [(u8, u8)], weight: Weight = :medium) -> Glyph {
+fn glyph_of(design: Str, places: [(u8, u8)], weight: Weight = :thin) -> Glyph {
   part = Fitting(Part { name: "a", strokes: strokes_of(design) }, weight).draw_alone([0, 0, 0x7f])
   var glyph = Glyph()
   numbers = places.map(_ => u32(0))

@@ -72,11 +72,11 @@ fn expect_plain_faults(strokes: Str, has_room: Bool, extent: Extent) {
   }
 }
 
-test "it finds what the proved inspection finds" (width: Length, height: Length, has_room: Bool) {
+test "it finds what the plain inspection finds" (width: Length, height: Length, has_room: Bool) {
   expect_plain_faults(any_design(60) + ";" + any_design(60), has_room, Extent { width, height })
 }
 
-test "it finds a blank that's filled in, as the proved inspection does" (
+test "it finds a blank that's filled in, as the plain inspection does" (
   width: Length,
   height: Length,
 ) {

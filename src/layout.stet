@@ -343,7 +343,7 @@ inline fn Layout.demands<n, m>(
 }
 
 // How crowded a group is along an axis, by the pixels that it needs there and by its strokes. The
-// constant keeps a plain part, such as 亻, from being starved beside a dense one.
+// constant keeps a simple part, such as 亻, from being starved beside a dense one.
 fn density(least: Int, strokes: Int) -> Int { 3 * least + strokes + 6 }
 
 // Returns the fewest pixels that a group needs along an axis, given the area's size on the other.

@@ -411,7 +411,7 @@ fn run(options: Options) -> Outcome fails Failure {
   var given = options.sizes.sorted()
   given.dedup()
   sizes = if given.is_empty() { default_sizes } else { given }
-  weight: Weight = if options.bold { :bold } else { :medium }
+  weight: Weight = if options.bold { :bold } else { :thin }
   outcome = match options.command {
     :build(files, to) => build(files, to.out.path(), sizes, weight)
     :show(written, files) => show(written, files, sizes, weight)

@@ -134,7 +134,7 @@ pub fn any_collection() -> Text {
   text
 }
 
-// The same, with long and short pairs in a plain part and in one that encloses.
+// The same, with long and short pairs in a part that has no room and in one that encloses.
 pub fn any_ladders() -> Text {
   var text = with_strokes("""
     part a;{any_ladder(100)}

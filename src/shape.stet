@@ -19,8 +19,8 @@ const sweep_length = 50
 // A size in pixels.
 pub data Extent { width: Int, height: Int }
 
-// How thick strokes are. These are the words that a font's name uses.
-pub type Weight = medium | bold
+// How thick strokes are. Thin ones are one pixel thick, and bold ones are made from those.
+pub type Weight = thin | bold
 
 // The stops at the ends of something straight.
 pub data Piece { x0: Stop, y0: Stop, x1: Stop, y1: Stop }
@@ -177,7 +177,7 @@ pub fn Piece.low(self, axis: Axis) -> Stop { min(@on(axis)[0], @on(axis)[1]) }
 
 pub fn Piece.high(self, axis: Axis) -> Stop { max(@on(axis)[0], @on(axis)[1]) }
 
-pub fn Shape.new(design: Component, weight: Weight = :medium) -> Shape {
+pub fn Shape.new(design: Component, weight: Weight = :thin) -> Shape {
   claim result.design == design and result.weight == weight and result.is_faithful()
 
   var points = List<Point>()

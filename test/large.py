@@ -3,7 +3,7 @@
 
 It shares no code with the program. If joined strokes stay joined, separate ones stay apart and
 none is lost, then a glyph has as many islands of ink as its parts have groups of joined strokes.
-That goes for bold too, which has to be the plain glyph thickened, and keep its flag.
+That goes for bold too, which has to be the thin glyph thickened, and keep its flag.
 """
 import itertools
 import os
@@ -172,11 +172,11 @@ def checked_build(options, most_flagged):
     return glyphs
 
 
-plain = checked_build([], {12: 0.5, 16: 0.205, 24: 0.045})
-bold = checked_build(["--bold"], {12: 0.9, 16: 0.8, 24: 0.5})
+thin_glyphs = checked_build([], {12: 0.5, 16: 0.205, 24: 0.045})
+bold_glyphs = checked_build(["--bold"], {12: 0.9, 16: 0.8, 24: 0.5})
 last_columns = {size: sum(1 << y * (size + 1) for y in range(size)) for size in SIZES}
-for (code, size), (was_flagged, thin) in plain.items():
-    is_flagged, thick = bold[code, size]
+for (code, size), (was_flagged, thin) in thin_glyphs.items():
+    is_flagged, thick = bold_glyphs[code, size]
     last = thin & last_columns[size]
     assert thick == thin | (thin ^ last) >> 1 | last << 1, (code, size)
     assert is_flagged or not was_flagged, (code, size)

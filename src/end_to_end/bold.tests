@@ -96,20 +96,20 @@ test "a new font says that it's bold" with scenarios {
   })
 }
 
-test "a bold glyph replaces our plain one and the other way around, under the same FONT line"
+test "a bold glyph replaces our thin one and the other way around, under the same FONT line"
     with scenarios {
   with_tool(() => {
-    (header, thin) = (new_header(8, 7, 1, 2, each("medium", "bold")), "FF 80 80 80 80 80 80 FF")
-    plain = bdf_glyph("rare-E000", 57344, 8, "8 8 0 -1", thin)
+    (header, rows) = (new_header(8, 7, 1, 2, each("medium", "bold")), "FF 80 80 80 80 80 80 FF")
+    thin = bdf_glyph("rare-E000", 57344, 8, "8 8 0 -1", rows)
     bold = bdf_glyph("rare-E000", 57344, 8, "8 8 0 -1", "FF C0 C0 C0 C0 C0 C0 FF")
-    other = bdf_glyph("rare-E001", 57345, 8, "8 8 0 -1", thin)
+    other = bdf_glyph("rare-E001", 57345, 8, "8 8 0 -1", rows)
     input = with_strokes("part C;0,0 95,0;0,0 0,100 100,100\nroom ⿷ 20,20 92,80\nchar U+E000 C")
-    expect add_to_font(header + plain + other + "ENDFONT\n", input, "--size 8 --bold")
+    expect add_to_font(header + thin + other + "ENDFONT\n", input, "--size 8 --bold")
       == CommandResult { stdout: header + other + bold + "ENDFONT\n" }
 
     font = header + bold + other + "ENDFONT\n"
     expect add_to_font(font, input, "--size 8 --bold") == CommandResult { stdout: font }
     expect add_to_font(font, input, "--size 8")
-      == CommandResult { stdout: header + other + plain + "ENDFONT\n" }
+      == CommandResult { stdout: header + other + thin + "ENDFONT\n" }
   })
 }

@@ -15,7 +15,7 @@ pub type Library {
   enclosures: List<Enclosure?>,
 }
 
-// A part's shape with its room. Its snappings suit the plain shape too, which has the same lines.
+// A part's shape with its room. Its snappings also suit the part alone, which has the same lines.
 data Enclosure { shape: Shape, room: Segment }
 
 // A part alone, or with an inner extent that its room has to hold.

@@ -10,32 +10,31 @@ spec fn are_sound(parts: [Placed], size: Int) -> Bool {
 }
 
 spec fn Placed.is_sound(self) -> Bool {
-  @drawing.is_sound() and (@weight == :medium or @is_blamed or @thick().is_faultless())
+  @drawing.is_sound() and (@weight == :thin or @is_blamed or @thick().is_faultless())
 }
 
 proof fn has_its_weight<n>(part: Placed, pitch: Pitch, thin: Bitmap<n>, ink: Bitmap<n>) {
   require part.is_in_square(part.size), part.size <= max_size
   require every x in 0..max_size, y in 0..max_size {
-    thin.has(pitch, x, y) == part.has_plain_ink(x, y)
+    thin.has(pitch, x, y) == part.has_thin_ink(x, y)
   }
 
-  require if part.weight == :medium { ink == thin } else { ink.is_bold_of(thin, pitch, part.size) }
+  require if part.weight == :thin { ink == thin } else { ink.is_bold_of(thin, pitch, part.size) }
   claim every x in 0..max_size, y in 0..max_size { ink.has(pitch, x, y) == part.has_ink(x, y) } by {
     bold_only_adds_ink(part, x - 1, y)
   }
 }
 
 proof fn still_touch(a: Placed, b: Placed) {
-  spec plain_a = Placed { ..a, weight: :medium, is_blamed: false }
-  spec plain_b = Placed { ..b, weight: :medium, is_blamed: false }
+  spec thin_a = Placed { ..a, weight: :thin, is_blamed: false }
+  spec thin_b = Placed { ..b, weight: :thin, is_blamed: false }
 
   require a.is_in_square(a.size), b.is_in_square(b.size)
 
-  claim if plain_a.touches(plain_b) { a.touches(b) }
+  claim if thin_a.touches(thin_b) { a.touches(b) }
 
   prove every x in -1..max_size + 1, y in -1..max_size + 1 {
-    (a.has_ink(x, y) or not plain_a.has_ink(x, y))
-      and (b.has_ink(x, y) or not plain_b.has_ink(x, y))
+    (a.has_ink(x, y) or not thin_a.has_ink(x, y)) and (b.has_ink(x, y) or not thin_b.has_ink(x, y))
   }
 }
 
