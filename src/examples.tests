@@ -1,13 +1,13 @@
 // The example files are real components and characters, so they show whether the search is good
 // enough to be useful, which no rule about flags can.
-import ./font { Font }
+import ./glyph_set { GlyphSet }
 import ./glyph { Glyph, GlyphSize }
 import ./samples { characters, parts, with_strokes }
 import ./source { File }
 
-fn built(sizes: [GlyphSize], batch_size: Int) -> Font {
+fn built(sizes: [GlyphSize], batch_size: Int) -> GlyphSet {
   files = [File { name: "parts", text: parts }, File { name: "characters", text: characters }]
-  font.build(source.parse(files), sizes, batch_size)
+  glyph_set.build(source.parse(files), sizes, batch_size)
 }
 
 fn flagged_at(size: GlyphSize) -> Text {
@@ -20,7 +20,7 @@ fn flagged_at(size: GlyphSize) -> Text {
   flagged
 }
 
-fn glyphs_of(all: Font, size_at: Int) -> List<Glyph> {
+fn glyphs_of(all: GlyphSet, size_at: Int) -> List<Glyph> {
   List.filled_by(all.codes.size, at => all.glyph(at, size_at))
 }
 
@@ -45,7 +45,7 @@ test "土 and 士 never give the same glyph unless it's flagged" {
   alike = "char A ⿰魚土\nchar B ⿰魚士\nchar C ⿰言⿰土土\nchar D ⿰言⿰士士"
   input = source.parse([File { name: "parts", text: parts }, File { name: "alike", text: alike }])
   for size in 1..=64 {
-    glyphs = glyphs_of(font.build(input, [size]), 0)
+    glyphs = glyphs_of(glyph_set.build(input, [size]), 0)
     for at in [0, 2] {
       (earth, scholar) = (glyphs[at], glyphs[at + 1])
       if earth.is_flagged() and scholar.is_flagged() {
@@ -58,7 +58,7 @@ test "土 and 士 never give the same glyph unless it's flagged" {
 }
 
 fn glyph_from(text: Str, size: GlyphSize) -> Glyph {
-  font.build(source.parse([File { name: "f", text: with_strokes(text) }]), [size]).glyph(0, 0)
+  glyph_set.build(source.parse([File { name: "f", text: with_strokes(text) }]), [size]).glyph(0, 0)
 }
 
 // Returns how many columns and rows there are from its first ink to its last.

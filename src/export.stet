@@ -1,7 +1,7 @@
 // Decides which of the described characters go into a BDF font, and puts them there.
 import ./base { Base, Header }
 import ./bdf { Cell, Style }
-import ./font { Font }
+import ./glyph_set { GlyphSet }
 import ./glyph { GlyphSize, is_clean }
 import ./listing { Listing }
 import ./output { Output }
@@ -21,7 +21,7 @@ pub fn new_font(input: Source, cell: Cell, request: Request) -> Export fails Mis
 pub fn add_to(start: Base, input: Source, request: Request) -> Export fails Mistakes {
   // Every glyph that's added is a new_glyph of this input, as it was asked for.
   claim before Base.with_glyphs(_, _, added, _) {
-    any font.build(from, sizes, _, weight) returned built {
+    any glyph_set.build(from, sizes, _, weight) returned built {
       identical(from, input)
         and sizes == [request.size]
         and weight == request.weight
@@ -50,7 +50,7 @@ pub fn add_to(start: Base, input: Source, request: Request) -> Export fails Mist
   taken = taken_codes(start, described)
   check_private_codes(input, taken)
 
-  built = font.build(input, [request.size], weight: request.weight)
+  built = glyph_set.build(input, [request.size], weight: request.weight)
   var wanted = List<Int>(), report = Output(), flags = Listing(0), has_flags = false
   for character, code in built.codes {
     if taken.has(Int(code)) {
@@ -73,7 +73,7 @@ pub fn add_to(start: Base, input: Source, request: Request) -> Export fails Mist
 }
 
 // Returns a character's glyph, unless it's left out for its flag.
-fn new_glyph(built: Font, character: Int, allows_flagged: Bool, style: Style) -> List<u8>? {
+fn new_glyph(built: GlyphSet, character: Int, allows_flagged: Bool, style: Style) -> List<u8>? {
   // Rule 12 of NOTES.md. The rows are those that glyphs.bin would have.
   spec is_flagged = not is_clean(built.placed(character, 0))
   claim (result is none) == (is_flagged and not allows_flagged)

@@ -1,7 +1,7 @@
 import ./component { Component }
 import ./description
 import ./geometry { Point, Segment }
-import ./font
+import ./glyph_set
 import ./glyph { Glyph }
 import ./plain/ink { Ink }
 import ./plain/shape as plain_shape
@@ -26,7 +26,7 @@ fn source_of(parts: [Part], written: Str) -> Source {
 }
 
 fn glyph_of(parts: [Part], written: Str, size: GlyphSize) -> Glyph {
-  font.build(source_of(parts, written), [size]).glyph(0, 0)
+  glyph_set.build(source_of(parts, written), [size]).glyph(0, 0)
 }
 
 // Lays out a source's one character, and answers the layout's questions as a build does.

@@ -3,7 +3,7 @@
 import leb128
 import printf
 import ./drawings { Kind, Reason }
-import ./font { Font }
+import ./glyph_set { GlyphSet }
 import ./glyph { Flag }
 import ./output { Output }
 import ./source { code_text }
@@ -34,18 +34,18 @@ inline fn Listing.next(self, edit at: Int) -> Int {
 }
 
 // Returns the parts' names, as they're safe to print.
-pub fn names(font: Font) -> List<Text> {
-  font.part_names.map(name => printf.replace_control_chars(name))
+pub fn names(built: GlyphSet) -> List<Text> {
+  built.part_names.map(name => printf.replace_control_chars(name))
 }
 
 // Adds a line for each glyph.
-pub fn Listing.add_lines(self, font: Font, safe_names: [Text], edit out: Output) {
+pub fn Listing.add_lines(self, built: GlyphSet, safe_names: [Text], edit out: Output) {
   var flags = List<Flag>(), at = 0, titled = -1, title = ""
   while at < @numbers.size {
     (number, size) = (@next(edit at), @next(edit at))
     if number != titled {
       character = @first + number
-      title = "{code_text(font.codes[character])} {printf.replace_control_chars(font.written(character))} at "
+      title = "{code_text(built.codes[character])} {printf.replace_control_chars(built.written(character))} at "
       titled = number
     }
 

@@ -8,7 +8,7 @@ import system { OpenFile }
 import ./base
 import ./bdf { Cell }
 import ./export { Export, Request }
-import ./font { Font }
+import ./glyph_set { GlyphSet }
 import ./glyph { GlyphSize }
 import ./listing { Listing }
 import ./output { Output }
@@ -64,7 +64,7 @@ table Outcome | exit_code: u8 {
 
 data Failure { outcome: Outcome, messages: List<Text> }
 
-data Saved { built: Font, flagged: Int, listings: List<Listing> }
+data Saved { built: GlyphSet, flagged: Int, listings: List<Listing> }
 
 fn refused(take message: Text) -> Failure { Failure { outcome: :bad_input, messages: [message] } }
 
@@ -166,7 +166,7 @@ fn save(take input: Source, sizes: [GlyphSize], weight: Weight, folder: Path) ->
 
   glyphs: Path = "{folder}/{glyphs_name}"
   proof_sheet: Path = "{folder}/{sheet_name}"
-  built = font.build(input, sizes, weight: weight)
+  built = glyph_set.build(input, sizes, weight: weight)
 
   // The new sheet takes its permissions from the old one, so it's begun before that's removed.
   place = io.Folder.open_to_edit(folder)
@@ -213,7 +213,7 @@ fn mode_of(file: OpenFile) -> Int { file_details.metadata_of(file).mode }
 
 // Returns how many of them are flagged. They're drawn as they're written, to a hidden file that
 // takes the old one's place when the closure returns.
-fn save_glyphs(built: Font, path: Path, old_sheet: Path) -> Int {
+fn save_glyphs(built: GlyphSet, path: Path, old_sheet: Path) -> Int {
   // Neither file is touched until every glyph has been drawn.
   claim before io.remove(_, _) { add_glyphs returned _ }
 
@@ -238,7 +238,7 @@ fn save_glyphs(built: Font, path: Path, old_sheet: Path) -> Int {
 
 // Writes one round of sections while the cores make the next. `output.stream` does the same, but a
 // proof can't see what its jobs make.
-fn add_glyphs(built: Font, edit out: Writer) -> Int {
+fn add_glyphs(built: GlyphSet, edit out: Writer) -> Int {
   spec file = pack.packed(built)
   require out.position() == 0
 
@@ -289,7 +289,12 @@ fn add_in_place(bytes: [u8], edit out: Writer, file: ProofOnly<List<u8>>) {
 }
 
 // This writes straight to the pending file, since a Writer would copy every byte once more.
-fn save_sheet(built: Font, flagged: Int, pending: PendingFile, folder: io.Folder) -> List<Listing> {
+fn save_sheet(
+  built: GlyphSet,
+  flagged: Int,
+  pending: PendingFile,
+  folder: io.Folder,
+) -> List<Listing> {
   page = Sheet(built)
   var end = 0
   listings = {
@@ -316,7 +321,7 @@ fn show(written: Str, files: Files, sizes: [GlyphSize], weight: Weight) -> Outco
   input = read_source(files)
   described = source.of_one(input.parts, input.names, written) catch e { fail refused(e.message) }
 
-  built = font.build(described, sizes, weight: weight)
+  built = glyph_set.build(described, sizes, weight: weight)
   glyphs = List.filled_by(sizes.size, at => built.glyph(0, at))
   for glyph in glyphs {
     size = glyph.size

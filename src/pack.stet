@@ -5,7 +5,7 @@ part proofs/pack
 import parallel
 
 import ./bitmap { Pitch, has_pixel, max_bytes, max_size }
-import ./font { Font, start_of, starts_rise }
+import ./glyph_set { GlyphSet, start_of, starts_rise }
 import ./glyph { Glyph, GlyphSize, Placed, has_ink, is_clean }
 import ./output { Output }
 
@@ -19,16 +19,18 @@ pub data Section { size_at: Int, start: Int, end: Int }
 pub data PackedSection { out: Output, flagged: Int }
 
 // The whole file, as README.md describes it.
-pub spec fn packed(font: Font) -> [u8] { header_of(font) + records_before(font, font.sizes.size) }
+pub spec fn packed(built: GlyphSet) -> [u8] {
+  header_of(built) + records_before(built, built.sizes.size)
+}
 
-spec fn header_of(font: Font) -> [u8] {
+spec fn header_of(built: GlyphSet) -> [u8] {
   opaque
 
   "RCG1".bytes
-    + four_bytes(font.codes.size)
-    + [u8(font.sizes.size % 256)]
-    + font.sizes.map(size => u8(size))
-    + font.codes.flat_map(code => four_bytes(Int(code)))
+    + four_bytes(built.codes.size)
+    + [u8(built.sizes.size % 256)]
+    + built.sizes.map(size => u8(size))
+    + built.codes.flat_map(code => four_bytes(Int(code)))
 }
 
 spec fn four_bytes(number: Int) -> [u8] {
@@ -43,24 +45,24 @@ spec fn four_bytes(number: Int) -> [u8] {
 }
 
 // Every character at the first size, then at the next, and so on, up to this many sizes.
-spec fn records_before(font: Font, sizes: Int) -> [u8] {
+spec fn records_before(built: GlyphSet, sizes: Int) -> [u8] {
   opaque
 
-  range_list(0, sizes).flat_map(size_at => records(font, size_at, 0, font.codes.size))
+  range_list(0, sizes).flat_map(size_at => records(built, size_at, 0, built.codes.size))
 }
 
-spec fn records(font: Font, size_at: Int, first: Int, end: Int) -> [u8] {
+spec fn records(built: GlyphSet, size_at: Int, first: Int, end: Int) -> [u8] {
   opaque
 
-  range_list(first, end).flat_map(character => record_of(font, character, size_at))
+  range_list(first, end).flat_map(character => record_of(built, character, size_at))
 }
 
 // A glyph's flag, and then its rows.
-pub spec fn record_of(font: Font, character: Int, size_at: Int) -> [u8] {
+pub spec fn record_of(built: GlyphSet, character: Int, size_at: Int) -> [u8] {
   opaque
 
-  size = font.sizes.get(size_at) else return []
-  (parts, row_size) = (font.placed(character, size_at), (size + 7) / 8)
+  size = built.sizes.get(size_at) else return []
+  (parts, row_size) = (built.placed(character, size_at), (size + 7) / 8)
   [if is_clean(parts) { u8(0) } else { u8(1) }] + range_list(0, size * row_size)
     .map(at => eight_pixels(parts, 8 * (at % row_size), at / row_size))
 }
@@ -81,46 +83,47 @@ spec fn eight_pixels(parts: [Placed], x: Int, y: Int) -> u8 {
   )
 }
 
-pub spec fn Section.bytes(self, font: Font) -> [u8] {
+pub spec fn Section.bytes(self, built: GlyphSet) -> [u8] {
   opaque
 
-  records(font, @size_at, start_of(font.batches, @start), start_of(font.batches, @end))
+  records(built, @size_at, start_of(built.batches, @start), start_of(built.batches, @end))
 }
 
-pub spec fn bytes_of(sections: [Section], font: Font) -> [u8] {
-  sections.flat_map(section => section.bytes(font))
+pub spec fn bytes_of(sections: [Section], built: GlyphSet) -> [u8] {
+  sections.flat_map(section => section.bytes(built))
 }
 
 pub spec fn joined(made: [PackedSection]) -> [u8] { made.flat_map(each => each.out.bytes()) }
 
-pub fn header(font: Font) -> List<u8> {
-  claim result == header_of(font)
+pub fn header(built: GlyphSet) -> List<u8> {
+  claim result == header_of(built)
 
   var bytes = copy magic.bytes
-  bytes.put_le32(u32(font.codes.size))
-  bytes.push(u8(font.sizes.size))
-  bytes.append(font.sizes.map(size => u8(size)))
+  bytes.put_le32(u32(built.codes.size))
+  bytes.push(u8(built.sizes.size))
+  bytes.append(built.sizes.map(size => u8(size)))
   spec start = bytes
-  bytes.put_le32s(font.codes, code => u32(Int(code)))
-  proof codes_follow(bytes[start.size..], font.codes)
+  bytes.put_le32s(built.codes, code => u32(Int(code)))
+  proof codes_follow(bytes[start.size..], built.codes)
   bytes
 }
 
 // Returns what follows the header, in order.
-pub fn sections(font: Font) -> List<Section> {
-  claim header_of(font) + bytes_of(result, font) == packed(font)
+pub fn sections(built: GlyphSet) -> List<Section> {
+  claim header_of(built) + bytes_of(result, built) == packed(built)
 
   var all = List<Section>()
-  for size_at in 0..font.sizes.size {
-    invariant bytes_of(all, font) == records_before(font, size_at)
+  for size_at in 0..built.sizes.size {
+    invariant bytes_of(all, built) == records_before(built, size_at)
 
     var start = 0
-    while start < font.batches.size {
-      invariant bytes_of(all, font)
-        == records_before(font, size_at) + records(font, size_at, 0, start_of(font.batches, start))
+    while start < built.batches.size {
+      invariant bytes_of(all, built)
+        == records_before(built, size_at)
+          + records(built, size_at, 0, start_of(built.batches, start))
 
-      end = min(start + batches_per_section, font.batches.size)
-      proof section_follows(font, Section { size_at, start, end })
+      end = min(start + batches_per_section, built.batches.size)
+      proof section_follows(built, Section { size_at, start, end })
       all.push(Section { size_at, start, end })
       start = end
     }
@@ -129,55 +132,55 @@ pub fn sections(font: Font) -> List<Section> {
   all
 }
 
-pub fn pack_sections(font: Font, sections: [Section]) -> List<PackedSection> {
-  claim joined(result) == bytes_of(sections, font)
+pub fn pack_sections(built: GlyphSet, sections: [Section]) -> List<PackedSection> {
+  claim joined(result) == bytes_of(sections, built)
 
-  made = parallel.map(sections, section => pack_section(font, section))
+  made = parallel.map(sections, section => pack_section(built, section))
   made
 }
 
-fn pack_section(font: Font, section: Section) -> PackedSection {
-  claim result.out.bytes() == section.bytes(font)
+fn pack_section(built: GlyphSet, section: Section) -> PackedSection {
+  claim result.out.bytes() == section.bytes(built)
 
-  size = font.sizes[section.size_at]
-  count = font.batches[section.start..section.end].sum(batch => batch.count())
+  size = built.sizes[section.size_at]
+  count = built.batches[section.start..section.end].sum(batch => batch.count())
   var out = Output.with_room(count * (1 + size * size.ceil_div(8)) + max_bytes)
-  flagged = add_section(font, section, edit out)
+  flagged = add_section(built, section, edit out)
   PackedSection { out, flagged }
 }
 
 // Returns one glyph as the file has it.
-pub fn record(font: Font, character: Int, size_at: Int) -> List<u8> {
-  claim result == record_of(font, character, size_at)
-  claim result.size > 0 and (result[0] == 0) == is_clean(font.placed(character, size_at))
+pub fn record(built: GlyphSet, character: Int, size_at: Int) -> List<u8> {
+  claim result == record_of(built, character, size_at)
+  claim result.size > 0 and (result[0] == 0) == is_clean(built.placed(character, size_at))
 
-  glyph = font.glyph(character, size_at)
+  glyph = built.glyph(character, size_at)
   var out = Output.with_room(1 + max_bytes)
   add_record(glyph, edit out)
-  proof is_record(out.bytes(), glyph, font, character, size_at)
+  proof is_record(out.bytes(), glyph, built, character, size_at)
   copy out.bytes()
 }
 
 // Returns how many of the section's glyphs are flagged.
-simd fn add_section(font: Font, section: Section, edit out: Output) -> Int {
+simd fn add_section(built: GlyphSet, section: Section, edit out: Output) -> Int {
   require 0 <= section.start <= section.end
 
-  claim out.bytes() == (old out).bytes() + section.bytes(font)
+  claim out.bytes() == (old out).bytes() + section.bytes(built)
 
-  spec (before, first) = (out.bytes(), start_of(font.batches, section.start))
+  spec (before, first) = (out.bytes(), start_of(built.batches, section.start))
   var flagged = 0, glyph = Glyph()
   for batch in section.start..section.end {
-    for character in 0..font.batches[batch].count() {
-      spec number = start_of(font.batches, batch) + character
+    for character in 0..built.batches[batch].count() {
+      spec number = start_of(built.batches, batch) + character
 
-      invariant out.bytes() == before + records(font, section.size_at, first, number)
+      invariant out.bytes() == before + records(built, section.size_at, first, number)
 
-      font.draw(batch, character, section.size_at, edit glyph, is_marking: false)
+      built.draw(batch, character, section.size_at, edit glyph, is_marking: false)
       flagged += Int(glyph.is_flagged())
       spec earlier = out.bytes()
       add_record(glyph, edit out)
-      proof is_record(out.bytes()[earlier.size..], glyph, font, number, section.size_at)
-      proof one_more_record(font, section.size_at, first, number)
+      proof is_record(out.bytes()[earlier.size..], glyph, built, number, section.size_at)
+      proof one_more_record(built, section.size_at, first, number)
     }
   }
 

@@ -1,4 +1,4 @@
-import ./font
+import ./glyph_set
 import ./glyph { GlyphSize }
 import ./source { File }
 
@@ -9,11 +9,11 @@ const text = """
   char L L
   """
 
-fn font_of(sizes: [GlyphSize]) -> Font {
-  font.build(source.parse([File { name: "f", text }]), sizes, 1)
+fn built_at(sizes: [GlyphSize]) -> GlyphSet {
+  glyph_set.build(source.parse([File { name: "f", text }]), sizes, 1)
 }
 
-fn whole_file(built: Font) -> List<u8> {
+fn whole_file(built: GlyphSet) -> List<u8> {
   var out = Output()
   for section in sections(built) { _ = add_section(built, section, edit out) }
   header(built) + out.bytes()
@@ -24,11 +24,11 @@ test "the format, worked by hand" {
   codes: List<u8> = [0x4c, 0, 0, 0, 0, 0, 2, 0]
   clean: List<u8> = [0, 0x80, 0x80, 0x80, 0xf0]
   flagged: List<u8> = [1, 0xa0, 0xa0, 0xa0, 0xf0]
-  expect whole_file(font_of([4])) == header + codes + clean + flagged
+  expect whole_file(built_at([4])) == header + codes + clean + flagged
 }
 
 test "every pixel and flag can be read back" (first: GlyphSize, second: GlyphSize) {
-  built = font_of([first, second])
+  built = built_at([first, second])
   bytes = whole_file(built)
   var at = 9 + 2 + 2 * 4
   for number, size in built.sizes {

@@ -1,10 +1,10 @@
 // Writes the proof sheet, a web page with each glyph enlarged and at its true size. It's far larger
-// than the font, so it's made a batch at a time, as bytes. The only outside text in it is the
+// than the glyphs, so it's made a batch at a time, as bytes. The only outside text in it is the
 // parts' names and the descriptions, and both go through `escaped`.
 import markup
 import masks
 import ./bitmap { Pitch, max_size }
-import ./font { Font }
+import ./glyph_set { GlyphSet }
 import ./glyph { Glyph }
 import ./listing { Listing }
 import ./output { Fragment, Output, fragment, small_numbers }
@@ -14,7 +14,7 @@ import ./wording
 const style: Html = embed "sheet.html"
 const zoom = 4
 
-// What all of a font's batches share.
+// What all of a glyph set's batches share.
 pub type Sheet { names: List<Text>, frames: List<Frame> }
 
 // The markup that's the same in every figure of one size.
@@ -52,10 +52,10 @@ pub fn head(summary: Str) -> Html {
     """
 }
 
-pub fn Sheet.new(font: Font) -> Sheet {
+pub fn Sheet.new(built: GlyphSet) -> Sheet {
   Sheet {
-    names: font.part_names.map(name => escaped(name)),
-    frames: font.sizes.map(size => frame_for(size)),
+    names: built.part_names.map(name => escaped(name)),
+    frames: built.sizes.map(size => frame_for(size)),
   }
 }
 
@@ -73,20 +73,20 @@ fn frame_for(size: Int) -> Frame {
 }
 
 // Adds a batch's sections, and returns the flags that they show.
-pub simd fn Sheet.add_sections(self, font: Font, batch_at: Int, edit out: Output) -> Listing {
-  batch = font.batches[batch_at]
-  var glyphs = List.filled(font.sizes.size, Glyph())
+pub simd fn Sheet.add_sections(self, built: GlyphSet, batch_at: Int, edit out: Output) -> Listing {
+  batch = built.batches[batch_at]
+  var glyphs = List.filled(built.sizes.size, Glyph())
   var listing = Listing(batch.first)
-  for number, code in font.codes[batch.first..][..batch.count()] {
+  for number, code in built.codes[batch.first..][..batch.count()] {
     for at, edit glyph in glyphs {
-      font.draw(batch_at, number, at, edit glyph, is_marking: true)
+      built.draw(batch_at, number, at, edit glyph, is_marking: true)
     }
 
     has_flag = glyphs.any(glyph => glyph.is_flagged())
     out.add(if has_flag { `<section class="has-flag"><h2>` } else { `<section class="clean"><h2>` })
     out.add(code_text(code))
     out.add(` <span lang="zh-Hant">`)
-    out.add(escaped(font.written(batch.first + number)))
+    out.add(escaped(built.written(batch.first + number)))
     out.add("</span></h2>\n")
 
     id = fragment<8>("{Int(code)}")

@@ -1,8 +1,8 @@
-import ./font
+import ./glyph_set
 import ./source { File }
 
 fn page(text: Str, size: Int) -> Text {
-  built = font.build(source.parse([File { name: "f", text }]), [size], 1)
+  built = glyph_set.build(source.parse([File { name: "f", text }]), [size], 1)
   summary = built.summary(Int(built.glyph(0, 0).is_flagged()))
   var out = Output()
   _ = Sheet(built).add_sections(built, 0, edit out)

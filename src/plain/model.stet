@@ -1,7 +1,7 @@
 // This folder is the whole build, written plainly and slowly. It defines the right answers, and the
 // tests compare the fast code with it. To change a rule, change it here first.
 import printf
-import ./font
+import ./glyph_set
 import ./glyph { GlyphSize }
 import ./pack
 import ./sheet
@@ -17,7 +17,7 @@ pub data Output {
 
 pub fn build(name: Str, text: Str, sizes: [GlyphSize], is_bold: Bool) -> Output {
   input = source.parse([File { name, text }]) catch e { return Output { mistakes: e.messages } }
-  built = font.build(input, sizes, is_bold, 1)
+  built = glyph_set.build(input, sizes, is_bold, 1)
   var output = Output { packed: pack.pack(built) }
   sheet.write(built, piece => output.page.extend(piece))
   for entry in built.entries {

@@ -1,18 +1,18 @@
 // Writes the packed glyphs. README.md has the format. Every record of a size has the same length,
 // so a reader finds a glyph by one binary search of the codes.
-import ./font { Font }
+import ./glyph_set { GlyphSet }
 import ./glyph { Glyph }
 
 const magic = "RCG1"
 
-pub fn pack(font: Font) -> List<u8> {
+pub fn pack(built: GlyphSet) -> List<u8> {
   var bytes = copy magic.bytes
-  bytes.put_le32(u32(font.entries.size))
-  bytes.push(u8(font.sizes.size))
-  for size in font.sizes { bytes.push(u8(size)) }
-  for entry in font.entries { bytes.put_le32(u32(Int(entry.code))) }
-  for at in 0..font.sizes.size {
-    for entry in font.entries { put_glyph(entry.glyphs[at], edit bytes) }
+  bytes.put_le32(u32(built.entries.size))
+  bytes.push(u8(built.sizes.size))
+  for size in built.sizes { bytes.push(u8(size)) }
+  for entry in built.entries { bytes.put_le32(u32(Int(entry.code))) }
+  for at in 0..built.sizes.size {
+    for entry in built.entries { put_glyph(entry.glyphs[at], edit bytes) }
   }
 
   bytes

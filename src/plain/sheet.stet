@@ -1,24 +1,24 @@
 // Writes the proof sheet, a web page with each glyph enlarged and at its true size.
 import markup
 import parallel
-import ./font { Entry, Font }
+import ./glyph_set { Entry, GlyphSet }
 import ./glyph { Glyph }
 import ./source { code_text }
 
 const head: Html = embed "../sheet.html"
 const zoom = 4
 
-// Passes the page to `add` in pieces, since the whole of it can be far larger than the font.
-pub fn write<E>(font: Font, add: fn([u8]) fails E) {
+// Passes the page to `add` in pieces, since the whole of it can be far larger than the glyphs.
+pub fn write<E>(built: GlyphSet, add: fn([u8]) fails E) {
   summary: Html = """
-    <p>{font.summary()}. In a flagged glyph, the lines to blame are red.</p>
+    <p>{built.summary()}. In a flagged glyph, the lines to blame are red.</p>
     <input type="checkbox" id="only-flagged"> <label for="only-flagged">Only show characters with a flag</label>
 
     """
 
   add(head.text())
   add(summary.text())
-  for batch in font.entries.chunks(4096) {
+  for batch in built.entries.chunks(4096) {
     for piece in parallel.map(batch, entry => section(entry)) { add(piece.text()) }
   }
 }

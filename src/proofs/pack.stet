@@ -77,14 +77,14 @@ proof fn byte_has_ink(byte: u8, glyph: Glyph, parts: [Placed], column: Int, y: I
   }
 }
 
-proof fn is_record(record: [u8], glyph: Glyph, font: Font, character: Int, size_at: Int) {
-  spec parts = font.placed(character, size_at)
+proof fn is_record(record: [u8], glyph: Glyph, built: GlyphSet, character: Int, size_at: Int) {
+  spec parts = built.placed(character, size_at)
 
   require is_record_of(record, glyph),
-    0 <= size_at < font.sizes.size,
-    glyph.shows(parts, font.sizes[size_at])
+    0 <= size_at < built.sizes.size,
+    glyph.shows(parts, built.sizes[size_at])
 
-  claim record == record_of(font, character, size_at)
+  claim record == record_of(built, character, size_at)
 
   row_size = row_size_of(glyph)
   prove every at in 0..glyph.size * row_size {
@@ -94,20 +94,20 @@ proof fn is_record(record: [u8], glyph: Glyph, font: Font, character: Int, size_
   }
 }
 
-proof fn one_more_record(font: Font, size_at: Int, first: Int, end: Int) {
+proof fn one_more_record(built: GlyphSet, size_at: Int, first: Int, end: Int) {
   require first <= end
-  claim records(font, size_at, first, end + 1)
-    == records(font, size_at, first, end) + record_of(font, end, size_at)
+  claim records(built, size_at, first, end + 1)
+    == records(built, size_at, first, end) + record_of(built, end, size_at)
 }
 
-proof fn section_follows(font: Font, section: Section) {
-  require 0 <= section.start <= section.end <= font.batches.size
+proof fn section_follows(built: GlyphSet, section: Section) {
+  require 0 <= section.start <= section.end <= built.batches.size
 
-  spec (first, end) = (start_of(font.batches, section.start), start_of(font.batches, section.end))
-  claim records(font, section.size_at, 0, end)
-    == records(font, section.size_at, 0, first) + section.bytes(font)
+  spec (first, end) = (start_of(built.batches, section.start), start_of(built.batches, section.end))
+  claim records(built, section.size_at, 0, end)
+    == records(built, section.size_at, 0, first) + section.bytes(built)
 
-  starts_rise(font.batches, font.codes.size, 0, section.start)
+  starts_rise(built.batches, built.codes.size, 0, section.start)
   prove range_list(0, end) == range_list(0, first) + range_list(first, end)
 }
 

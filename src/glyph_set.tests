@@ -24,7 +24,7 @@ fn any_dots() -> Text {
 }
 
 // Draws each of a character's parts alone, where it goes at the first size.
-fn Font.reaches(self, character: Int, axis: Axis) -> List<Reach> {
+fn GlyphSet.reaches(self, character: Int, axis: Axis) -> List<Reach> {
   batch = @batches[character]
   List.filled_by(batch.parts.size, spot => {
     var alone = Glyph()

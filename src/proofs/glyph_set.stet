@@ -1,5 +1,5 @@
-// What holds of a font's batches and parts as it's built.
-part of font
+// What holds of a glyph set's batches and parts as it's built.
+part of glyph_set
 
 spec fn Batch.is_drawn_in(self, parts: [Drawings], sizes: Int) -> Bool {
   opaque

@@ -1,6 +1,6 @@
-// Lays out every character at every size, on all cores. A Font holds no glyphs: it knows which
+// Lays out every character at every size, on all cores. A GlyphSet holds no bitmaps: it knows which
 // drawing of each part goes where, and a glyph is quick to draw from that whenever it's needed.
-part proofs/font
+part proofs/glyph_set
 
 import parallel
 import ./bitmap { max_size }
@@ -11,7 +11,7 @@ import ./layout { Layout, Questions, Spots }
 import ./shape { Extent, Weight }
 import ./source { Source }
 
-pub type Font {
+pub type GlyphSet {
   // These are in order, and character n has all_written[written_starts[n]..written_starts[n + 1]].
   pub readonly codes: List<Char>,
   all_written: Text,
@@ -55,7 +55,7 @@ pub fn build(
   sizes: [GlyphSize],
   batch_size: Int = 64,
   weight: Weight = :thin,
-) -> Font {
+) -> GlyphSet {
   require batch_size > 0
 
   claim identical(result.source, source) and result.sizes == sizes and result.weight == weight
@@ -93,7 +93,7 @@ pub fn build(
     written_starts.push(u32(all_written.size))
   }
 
-  Font {
+  GlyphSet {
     codes: source.characters.map(character => character.code),
     all_written,
     written_starts,
@@ -272,7 +272,7 @@ inline fn find_drawings(
 }
 
 // Returns the parts of a character, as they're drawn at one of the sizes.
-pub spec fn Font.placed(self, character: Int, size_at: Int) -> [Placed] {
+pub spec fn GlyphSet.placed(self, character: Int, size_at: Int) -> [Placed] {
   opaque
 
   claim every part in result { part.weight == @weight }
@@ -293,7 +293,7 @@ pub spec fn are_parts_of(placed: [Placed], source: Source, character: Int) -> Bo
 }
 
 // Draws one of a batch's characters. It's quickest to take them in order.
-pub fn Font.draw(
+pub fn GlyphSet.draw(
   self,
   batch_at: Int,
   character: Int,
@@ -330,7 +330,7 @@ pub fn Font.draw(
   into.draw(@parts, placements, @sizes[size_at], is_marking)
 }
 
-pub fn Font.glyph(self, character: Int, size_at: Int) -> Glyph {
+pub fn GlyphSet.glyph(self, character: Int, size_at: Int) -> Glyph {
   claim 0 <= size_at < @sizes.size and result.shows(@placed(character, size_at), @sizes[size_at])
 
   batch_at = @batches.partition_point(each => each.first <= character) - 1
@@ -339,11 +339,11 @@ pub fn Font.glyph(self, character: Int, size_at: Int) -> Glyph {
   drawn
 }
 
-pub fn Font.written(self, character: Int) -> Str {
+pub fn GlyphSet.written(self, character: Int) -> Str {
   @all_written[@written_starts[character]..@written_starts[character + 1]]
 }
 
-pub fn Font.summary(self, flagged: Int) -> Text {
+pub fn GlyphSet.summary(self, flagged: Int) -> Text {
   glyphs = (@codes.size * @sizes.size).with_noun("glyph", "glyphs")
   "{glyphs} built, {flagged.with_commas()} flagged"
 }

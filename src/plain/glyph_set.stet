@@ -6,14 +6,14 @@ import ./layout
 import ./source { Source }
 import ./wording
 
-// `glyphs` has one for each of the font's sizes, and `reasons` says why each is flagged, if it is.
+// `glyphs` has one for each of the sizes, and `reasons` says why each is flagged, if it is.
 pub data Entry { code: Char, written: Text, glyphs: List<Glyph>, reasons: List<Text> }
 
 // The entries are in the order of their codes.
-pub data Font { sizes: List<GlyphSize>, entries: List<Entry> }
+pub data GlyphSet { sizes: List<GlyphSize>, entries: List<Entry> }
 
 // The number of workers only affects the speed.
-pub fn build(source: Source, sizes: [GlyphSize], is_bold: Bool, workers: Int) -> Font {
+pub fn build(source: Source, sizes: [GlyphSize], is_bold: Bool, workers: Int) -> GlyphSet {
   require workers > 0
 
   library = Library(source.parts)
@@ -29,14 +29,14 @@ pub fn build(source: Source, sizes: [GlyphSize], is_bold: Bool, workers: Int) ->
 
   var entries = List<Entry>()
   for batch in take batches { entries.append(batch) }
-  Font { sizes: copy sizes, entries }
+  GlyphSet { sizes: copy sizes, entries }
 }
 
-pub fn Font.flagged_count(self) -> Int {
+pub fn GlyphSet.flagged_count(self) -> Int {
   @entries.sum(entry => entry.glyphs.count(glyph => glyph.is_flagged()))
 }
 
-pub fn Font.summary(self) -> Text {
+pub fn GlyphSet.summary(self) -> Text {
   glyphs = (@entries.size * @sizes.size).with_noun("glyph", "glyphs")
   "{glyphs} built, {@flagged_count().with_commas()} flagged"
 }
