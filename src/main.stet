@@ -7,6 +7,8 @@ import parallel
 import system { OpenFile }
 import ./base
 import ./bdf { Cell }
+import ./commands/input_files { Files }
+import ./commands/outcome { LostOutput, Outcome }
 import ./export { Export, Request }
 import ./glyph_set { GlyphSet }
 import ./glyph { GlyphSize }
@@ -15,7 +17,7 @@ import ./output { Output }
 import ./pack { PackedSection }
 import ./shape { Weight }
 import ./sheet { Sheet }
-import ./source { Mistakes, Source }
+import ./source { Mistakes, Source, mistake }
 import ./wording
 
 const default_sizes: List<GlyphSize> = [12, 16, 24]
@@ -46,8 +48,6 @@ data FontOptions {
   out: cli.File?,       // save the font in this file
 }
 
-type Files = List<cli.File> where it.size > 0
-
 Options is cli.Cli { sizes as "-s --size", command as "COMMAND" }
 Build is cli.Cli { out as "-o --out FOLDER" }
 
@@ -55,43 +55,9 @@ FontOptions is cli.Cli {
   cell as "--cell C", into as "--into BASE", out as "-o --out FILE"
 }
 
-table Outcome | exit_code: u8 {
-  clean       | 0
-  flagged     | 1
-  bad_input   | 2
-  lost_output | 3
-}
-
-data Failure { outcome: Outcome, messages: List<Text> }
-
 data Saved { built: GlyphSet, flagged: Int, listings: List<Listing> }
 
-fn refused(take message: Text) -> Failure { Failure { outcome: :bad_input, messages: [message] } }
-
-fn read_source(files: Files) -> Source fails Failure {
-  source.parse(files.map(file => source.File(file.text(), io.read(file.path())))) catch e {
-    messages: List<Text> = match e {
-      Mistakes(mistakes) => mistakes.messages
-      io.Error(reason) => ["{reason}"]
-    }
-
-    fail Failure { outcome: :bad_input, messages }
-  }
-}
-
-// Refuses files that are among the outputs.
-fn read_input(files: Files, outputs: [Path]) -> Source {
-  input = read_source(files)
-  for file in files {
-    if outputs.any(path => io.is_same_file(file.path(), path)) {
-      fail refused("the output would replace {file.text()}")
-    }
-  }
-
-  input
-}
-
-fn build(files: Files, folder: Path, sizes: [GlyphSize], weight: Weight) -> Outcome fails Failure {
+fn build(files: Files, folder: Path, sizes: [GlyphSize], weight: Weight) -> Outcome {
   // Nothing is made or changed until all of the input has been read without a mistake.
   claim before io.make_folders(_, _) { source.parse returned _ }
   claim before save(_, _, _, _) { source.parse returned _ }
@@ -100,7 +66,7 @@ fn build(files: Files, folder: Path, sizes: [GlyphSize], weight: Weight) -> Outc
   Saved { built, flagged, listings } = save_in_turn(
     files, sizes, weight, folder,
   ) catch io.Error(e) {
-    fail Failure { outcome: :lost_output, messages: ["{e}"] }
+    fail LostOutput { message: "{e}" }
   }
 
   names = listing.names(built)
@@ -121,7 +87,7 @@ fn save_in_turn(files: Files, sizes: [GlyphSize], weight: Weight, folder: Path) 
   glyphs: Path = "{folder}/{glyphs_name}"
   proof_sheet: Path = "{folder}/{sheet_name}"
   turn: io.Lock? = io.lock("{folder}/") catch io.Error(_) { none }
-  input = read_input(files, [glyphs, proof_sheet])
+  input = input_files.read_refusing_outputs(files, [glyphs, proof_sheet])
   io.make_folders(folder)
   if turn is not none { return save(input, sizes, weight, folder) }
 
@@ -129,19 +95,12 @@ fn save_in_turn(files: Files, sizes: [GlyphSize], weight: Weight, folder: Path) 
   // for another reason, that's reported here.
   _turn = io.lock("{folder}/")
   is_overtaken = io.exists(glyphs)
-  save(if is_overtaken { read_again(files) } else { input }, sizes, weight, folder)
-}
-
-// A pipe would seem empty the second time.
-fn read_again(files: Files) -> Source {
-  for file in files {
-    if io.stat(file.path()) is some(found) and found.kind != :file {
-      message = "another build was saved meanwhile, and {file.text()} can't be read again"
-      fail Failure { outcome: :lost_output, messages: [message] }
-    }
-  }
-
-  read_source(files)
+  save(
+    if is_overtaken { input_files.reread_refusing_pipes(files) } else { input },
+    sizes,
+    weight,
+    folder,
+  )
 }
 
 fn save(take input: Source, sizes: [GlyphSize], weight: Weight, folder: Path) -> Saved {
@@ -317,9 +276,9 @@ fn add_to(pending: PendingFile, edit end: Int, bytes: [u8]) {
   end += bytes.size
 }
 
-fn show(written: Str, files: Files, sizes: [GlyphSize], weight: Weight) -> Outcome fails Failure {
-  input = read_source(files)
-  described = source.of_one(input.parts, input.names, written) catch e { fail refused(e.message) }
+fn show(written: Str, files: Files, sizes: [GlyphSize], weight: Weight) -> Outcome {
+  input = input_files.read(files)
+  described = source.of_one(input.parts, input.names, written) catch e { fail mistake(e.message) }
 
   built = glyph_set.build(described, sizes, weight: weight)
   glyphs = List.filled_by(sizes.size, at => built.glyph(0, at))
@@ -337,22 +296,17 @@ fn show(written: Str, files: Files, sizes: [GlyphSize], weight: Weight) -> Outco
   if glyphs.any(glyph => glyph.is_flagged()) { :flagged } else { :clean }
 }
 
-fn make_font(files: Files, sizes: [GlyphSize], weight: Weight, options: FontOptions) -> Outcome
-    fails Failure {
+fn make_font(files: Files, sizes: [GlyphSize], weight: Weight, options: FontOptions) -> Outcome {
   // These two replace a file whole or not at all.
   claim never uses files except [files.read, io.save_or_print, io.update]
 
-  [size] = sizes else fail refused("font takes exactly one --size")
+  [size] = sizes else fail mistake("font takes exactly one --size")
   if options.cell is not none and options.into is not none {
-    fail refused("--cell can't be used with --into, whose font has its own")
+    fail mistake("--cell can't be used with --into, whose font has its own")
   }
 
-  made = write_font(files, size, weight, options) catch e {
-    fail match e {
-      Failure(failure) => failure
-      Mistakes(mistakes) => Failure { outcome: :bad_input, messages: mistakes.messages }
-      io.Error(reason) => Failure { outcome: :lost_output, messages: ["output was lost: {reason}"] }
-    }
+  made = write_font(files, size, weight, options) catch io.Error(e) {
+    fail LostOutput.because("{e}")
   }
 
   if Stderr.write(made.report) is :failed(_) { return :lost_output }
@@ -367,15 +321,19 @@ fn write_font(files: Files, size: GlyphSize, weight: Weight, options: FontOption
   out = options.out?.path()
   outputs: List<Path> = if out is some(path) { [path] } else { [] }
   made = if options.into is some(into) {
-    bytes = io.read(into.path()) catch e { fail refused("{e}") }
+    bytes = input_files.read_bytes(into)
     if out is some(path) and is_in_place(into.path(), path) {
       return update_font(path, into.text(), files, request)
     }
 
-    input = read_input(files, outputs)
+    input = input_files.read_refusing_outputs(files, outputs)
     export.add_to(base.read(into.text(), bytes), input, request)
   } else {
-    export.new_font(read_input(files, outputs), options.cell else size, request)
+    export.new_font(
+      input_files.read_refusing_outputs(files, outputs),
+      options.cell else size,
+      request,
+    )
   }
 
   io.save_or_print(out, add => add(made.bytes))
@@ -397,7 +355,7 @@ fn update_font(path: Path, name: Str, files: Files, request: Request) -> Export 
   var made: Export? = none, kept: Source? = none
   io.update(path, contents => {
     // This runs again if another program changes the font, but a pipe can only be read once.
-    if kept is none { kept = read_input(files, [path]) }
+    if kept is none { kept = input_files.read_refusing_outputs(files, [path]) }
     input = kept else panic("it was just read")
     bytes = contents else fail io.error(path, :missing)
     added = export.add_to(base.read(name, bytes), input, request)
@@ -408,7 +366,7 @@ fn update_font(path: Path, name: Str, files: Files, request: Request) -> Export 
   made else panic("an update that succeeds has made a font")
 }
 
-fn run(options: Options) -> Outcome fails Failure {
+fn run(options: Options) -> Outcome fails Mistakes | LostOutput {
   // No command ends as usual unless all that it printed was written. A flush reports earlier
   // losses.
   claim if succeeds { Stdout.flush returned :done }
@@ -423,9 +381,7 @@ fn run(options: Options) -> Outcome fails Failure {
     :font(files, to) => make_font(files, given, weight, to)
   }
 
-  if Stdout.flush() is :failed(reason) {
-    fail Failure { outcome: :lost_output, messages: ["output was lost: {reason}"] }
-  }
+  if Stdout.flush() is :failed(reason) { fail LostOutput.because("{reason}") }
 
   outcome
 }
@@ -433,9 +389,16 @@ fn run(options: Options) -> Outcome fails Failure {
 fn main() -> u8 {
   options = cli.read<Options>("rarechars") catch e { return cli.report(e) }
   outcome = run(options) catch failure {
-    for message in failure.messages { io.print_error("rarechars: {message}") }
-    failure.outcome
+    match failure {
+      Mistakes(mistakes) => report(mistakes.messages, :bad_input)
+      LostOutput(lost) => report([lost.message], :lost_output)
+    }
   }
 
   outcome.exit_code
+}
+
+fn report(messages: [Text], outcome: Outcome) -> Outcome {
+  for message in messages { io.print_error("rarechars: {message}") }
+  outcome
 }

@@ -30,7 +30,7 @@ pub type Source {
   file_names: List<Text>,
 }
 
-// Each begins with its file and line.
+// One that's in a file begins with the file and the line.
 pub data Mistakes { messages: List<Text> }
 
 data Position { file: Size, line: Int }
@@ -51,13 +51,15 @@ const characters_per_job = 1024
 const separators = ascii_set(" \t\u{c}#")
 const wide_space = "\u{3000}"
 
+pub fn mistake(take message: Text) -> Mistakes { Mistakes { messages: [message] } }
+
 pub fn File.new(take name: Text, bytes: [u8]) -> File fails Mistakes {
   if bytes.utf8() is some(text) { return File { name, text } }
 
   // The first bad byte is read as a stand-in, so the last of these lines is its own.
   bad = bytes.find_invalid_utf8() else panic("they aren't UTF-8")
   line = lines_of(bytes[..=bad].utf8_lossy()).size
-  fail Mistakes { messages: ["{name}:{line}: this line isn't UTF-8"] }
+  fail mistake("{name}:{line}: this line isn't UTF-8")
 }
 
 pub fn parse(files: [File]) -> Source fails Mistakes {
