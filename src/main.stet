@@ -5,20 +5,18 @@ import file_details
 import io
 import parallel
 import system { OpenFile }
-import ./base
-import ./bdf { Cell }
+import ./commands/font { FontOptions }
 import ./commands/input_files { Files }
 import ./commands/outcome { LostOutput, Outcome }
-import ./export { Export, Request }
+import ./commands/show
 import ./glyph_set { GlyphSet }
 import ./glyph { GlyphSize }
 import ./listing { Listing }
-import ./output { Output }
+import ./output
 import ./pack { PackedSection }
 import ./shape { Weight }
 import ./sheet { Sheet }
-import ./source { Mistakes, Source, mistake }
-import ./wording
+import ./source { Mistakes, Source }
 
 const default_sizes: List<GlyphSize> = [12, 16, 24]
 const glyphs_name = "glyphs.bin"
@@ -41,19 +39,8 @@ data Build {
   out: cli.File,  // the folder for glyphs.bin and proof.html
 }
 
-data FontOptions {
-  cell: Cell?,          // how far each glyph advances, if that's more than the size
-  into: cli.File?,      // add to this BDF font, in place of starting a new one
-  allow_flagged: Bool,  // put flagged glyphs in too
-  out: cli.File?,       // save the font in this file
-}
-
 Options is cli.Cli { sizes as "-s --size", command as "COMMAND" }
 Build is cli.Cli { out as "-o --out FOLDER" }
-
-FontOptions is cli.Cli {
-  cell as "--cell C", into as "--into BASE", out as "-o --out FILE"
-}
 
 data Saved { built: GlyphSet, flagged: Int, listings: List<Listing> }
 
@@ -276,96 +263,6 @@ fn add_to(pending: PendingFile, edit end: Int, bytes: [u8]) {
   end += bytes.size
 }
 
-fn show(written: Str, files: Files, sizes: [GlyphSize], weight: Weight) -> Outcome {
-  input = input_files.read(files)
-  described = source.of_one(input.parts, input.names, written) catch e { fail mistake(e.message) }
-
-  built = glyph_set.build(described, sizes, weight: weight)
-  glyphs = List.filled_by(sizes.size, at => built.glyph(0, at))
-  for glyph in glyphs {
-    size = glyph.size
-    var words = Output()
-    wording.add_reasons(glyph.flags, listing.names(built), edit words)
-    reasons = words.bytes().utf8_lossy()
-    Console.print(if glyph.is_flagged() { "{size} px, flagged: {reasons}" } else { "{size} px" })
-
-    // A terminal's cells are about twice as tall as they're wide.
-    for row in glyph.picture(glyph.ink) { Console.print(row.replace("#", "██").replace(".", " .")) }
-  }
-
-  if glyphs.any(glyph => glyph.is_flagged()) { :flagged } else { :clean }
-}
-
-fn make_font(files: Files, sizes: [GlyphSize], weight: Weight, options: FontOptions) -> Outcome {
-  // These two replace a file whole or not at all.
-  claim never uses files except [files.read, io.save_or_print, io.update]
-
-  [size] = sizes else fail mistake("font takes exactly one --size")
-  if options.cell is not none and options.into is not none {
-    fail mistake("--cell can't be used with --into, whose font has its own")
-  }
-
-  made = write_font(files, size, weight, options) catch io.Error(e) {
-    fail LostOutput.because("{e}")
-  }
-
-  if Stderr.write(made.report) is :failed(_) { return :lost_output }
-  if made.has_flags { :flagged } else { :clean }
-}
-
-fn write_font(files: Files, size: GlyphSize, weight: Weight, options: FontOptions) -> Export {
-  // Nothing is written, or printed, until the whole font has been made without a mistake.
-  claim before io.save_or_print(_, _) { export.add_to returned _ }
-
-  request = Request { size, weight, allows_flagged: options.allow_flagged }
-  out = options.out?.path()
-  outputs: List<Path> = if out is some(path) { [path] } else { [] }
-  made = if options.into is some(into) {
-    bytes = input_files.read_bytes(into)
-    if out is some(path) and is_in_place(into.path(), path) {
-      return update_font(path, into.text(), files, request)
-    }
-
-    input = input_files.read_refusing_outputs(files, outputs)
-    export.add_to(base.read(into.text(), bytes), input, request)
-  } else {
-    export.new_font(
-      input_files.read_refusing_outputs(files, outputs),
-      options.cell else size,
-      request,
-    )
-  }
-
-  io.save_or_print(out, add => add(made.bytes))
-  made
-}
-
-// One file looks like two if another command replaces it just as they're compared.
-fn is_in_place(into: Path, out: Path) -> Bool {
-  loop {
-    before = io.stat(into)
-    if io.is_same_file(into, out) { return true }
-    if io.stat(into) == before { return false }
-  }
-}
-
-// Reads the files and the font in its turn, so that what others add meanwhile isn't lost, or
-// replaced by something older.
-fn update_font(path: Path, name: Str, files: Files, request: Request) -> Export {
-  var made: Export? = none, kept: Source? = none
-  io.update(path, contents => {
-    // This runs again if another program changes the font, but a pipe can only be read once.
-    if kept is none { kept = input_files.read_refusing_outputs(files, [path]) }
-    input = kept else panic("it was just read")
-    bytes = contents else fail io.error(path, :missing)
-    added = export.add_to(base.read(name, bytes), input, request)
-    made = added
-    added.bytes
-  })
-
-  made else panic("an update that succeeds has made a font")
-}
-
 fn run(options: Options) -> Outcome fails Mistakes | LostOutput {
   // No command ends as usual unless all that it printed was written. A flush reports earlier
   // losses.
@@ -377,8 +274,8 @@ fn run(options: Options) -> Outcome fails Mistakes | LostOutput {
   weight: Weight = if options.bold { :bold } else { :thin }
   outcome = match options.command {
     :build(files, to) => build(files, to.out.path(), sizes, weight)
-    :show(written, files) => show(written, files, sizes, weight)
-    :font(files, to) => make_font(files, given, weight, to)
+    :show(written, files) => show.run(written, files, sizes, weight)
+    :font(files, to) => font.run(files, given, weight, to)
   }
 
   if Stdout.flush() is :failed(reason) { fail LostOutput.because("{reason}") }
