@@ -3,13 +3,14 @@
 part proofs/drawings
 
 import ./bitmap { Bitmap, Pitch, margin, max_bytes, max_size, has_stored_pixel }
+import ./blame { Blame, Kind, Reason }
 import ./bold { Span, span_of }
 import ./geometry { grid }
 import ./inspect { Inspector, are_rows_of, can_inspect }
 import ./ruler { Place, Ruler }
 import ./shape {
-  Extent, Fault, Pair, Piece, Shape, Snapping, Step, Weight, is_in_order, is_stretched,
-  sketch_fills, sketch_is_in_box,
+  Extent, Piece, Shape, Snapping, Step, Weight, is_in_order, is_stretched, sketch_fills,
+  sketch_is_in_box,
 }
 import ./sketch { Sketch, stays_in_box }
 import ./snap { Fit }
@@ -22,30 +23,16 @@ pub data Corner { left: u8, top: u8 }
 
 pub data Placement { drawing: DrawingId, left: u8, top: u8 }
 
-pub type Kind =
-  // The worst fault that inspection found.
-  | hidden
-  | parted
-  | touching
-  | filled_in
-  | swallowed
-  | evened
-  | cramped   // It has no such fault, but may have lost a slant, or the length of a line.
-  | collided  // It touches a part that was drawn before it.
+pub inline fn Placement.corner(self) -> Corner { Corner { left: @left, top: @top } }
 
-// The strokes at fault are counted from 1, in the order that the part lists them, and 0 stands for
-// none. So two reasons are equal exactly if their words are.
-pub data Reason { kind: Kind, first: u32 = 0, second: u32 = 0 }
-
-// A reason, and the lines that are to blame for it, as two ranges of the part's steps.
-data Blame { reason: Reason, first: (u32, u32), second: (u32, u32) = (0, 0) }
-
-// What's wrong with a drawing in bold, if anything, by the columns that it has to spread in.
+// What's wrong with a drawing in bold, if anything, by the columns that it has to spread in. That
+// depends on where it's placed, so its lines in red are only drawn when they're asked for.
 type BoldBlames = Map<(DrawingId, Span), Blame>
 
-// A drawing is stored as its verdict, its width and its height, and then its rows. If it has a
-// fault, the strokes and the rows of the lines to blame come next. Last is the pixel of each stop,
-// across and down. A verdict is a Kind's position, or `passed`.
+// A drawing is stored as its verdict, its width and its height, and then its rows. Last is the
+// pixel of each stop, across and down. A verdict is `passed`, or else the Kind of its Blame, whose
+// two strokes and lines in red follow the rows. A thin Blame is stored ready drawn for speed, since
+// one drawing may go into thousands of glyphs.
 const header_size = 3
 const strokes_size = 8
 const passed = 255
@@ -108,7 +95,7 @@ pub fn Drawings.new(shape: Shape) -> Drawings {
 pub spec fn Drawings.has(self, id: Int) -> Bool { @inspected.has(id) }
 
 // Whether bold gives a drawing a reason to be flagged, if it takes this many columns.
-pub spec fn Drawings.is_blamed(self, id: Int, span: Int) -> Bool {
+pub spec fn Drawings.is_flagged_by_bold(self, id: Int, span: Int) -> Bool {
   @shape.weight == :bold and has_blame(@bold_blames, id, span)
 }
 
@@ -118,12 +105,12 @@ pub spec fn Drawings.extends(self, earlier: Drawings) -> Bool {
     and every id, drawing in earlier.inspected { @inspected.get(id) == drawing }
 }
 
-// Returns the bytes that some drawings of one height take, and `faulty` has those with a fault. Bit
-// n stands for a width of n + 1.
-pub inline fn Drawings.size_of(self, widths: u64, faulty: u64, height: u8) -> Int {
+// Returns the bytes that some drawings of one height take, and `flagged` has those with a Blame.
+// Bit n stands for a width of n + 1.
+pub inline fn Drawings.size_of(self, widths: u64, flagged: u64, height: u8) -> Int {
   widths.count_ones() * (header_size + Int(@stops_across) + @stops_down)
-    + faulty.count_ones() * strokes_size
-    + (row_sizes(widths) + row_sizes(faulty)) * height
+    + flagged.count_ones() * strokes_size
+    + (row_sizes(widths) + row_sizes(flagged)) * height
 }
 
 inline fn row_sizes(widths: u64) -> Int {
@@ -161,7 +148,7 @@ pub simd fn Drawings.add(
     and drawing.sketch == sketch
     and drawing.extent == extent
     and (not drawing.is_passed or not fit.is_forced)
-  claim @end() == result + @drawing_size(extent, @has_fault(result))
+  claim @end() == result + @drawing_size(extent, @is_flagged(result))
 
   check_places(fit.columns[..@stops_across], extent.width)
   check_places(fit.rows[..@stops_down], extent.height)
@@ -169,29 +156,38 @@ pub simd fn Drawings.add(
   check_fill(fit.rows, shape.rulers[1], extent.height)
   snapping = Snapping { columns: fit.columns, rows: fit.rows }
   worst = scratch.inspector.inspect(shape, snapping, extent, edit scratch.rows)
+  blame = thin_blame_for(shape, worst, fit.is_forced)
 
   (id, own) = (@next_id(), u64(1) << (extent.width - 1))
-  size = @size_of(own, if worst is none { 0 } else { own }, u8(extent.height))
-  proof size_of_one(self, extent, worst is not none)
+  size = @size_of(own, if blame is none { 0 } else { own }, u8(extent.height))
+  proof size_of_one(self, extent, blame is not none)
   proof sketch_is_in_box(shape, snapping, extent)
   proof sketch_fills(shape, snapping, extent)
   @bytes.grow_by(size, 0)
-  store(shape, fit, extent, worst, edit scratch.rows, edit @bytes[id..], proof_only(sketch))
+  store(shape, fit, extent, blame, scratch.rows, edit @bytes[id..], proof_only(sketch))
 
-  spec drawing = Inspected { sketch, extent, is_passed: worst is none and not fit.is_forced }
+  spec drawing = Inspected { sketch, extent, is_passed: blame is none }
   proof stays_stored(@bytes[id..], 0, @bytes, id, drawing)
   prove every earlier, other in @inspected { is_stored(@bytes, earlier, other) }
 
   if @weight == :bold {
-    add_blames(shape, snapping, extent, worst is none, id, edit @bold_blames)
+    judge_in_bold(shape, snapping, extent, worst is none, id, edit @bold_blames)
   }
 
   @inspected = proof_only(@inspected.with_entry(id, drawing))
   id
 }
 
-// Inspects a drawing in bold, both at the square's right edge and away from it.
-fn add_blames(
+// `worst` is the number of the fault that inspection found.
+inline fn thin_blame_for(shape: Shape, worst: u32?, is_forced: Bool) -> Blame? {
+  claim (result is none) == (worst is none and not is_forced)
+
+  if worst is some(number) { return Blame.for_fault(shape.checklist.fault(number), shape) }
+  if is_forced { Blame.for_lack_of_room(shape) } else { none }
+}
+
+// Adds a drawing's bold blames, both at the square's right edge and away from it.
+fn judge_in_bold(
   shape: Shape,
   snapping: Snapping,
   extent: Extent,
@@ -207,14 +203,14 @@ fn add_blames(
   }
 
   for span in max(extent.width, 2)..min(extent.width + 1, max_size) + 1 {
-    if blame_in_bold(shape, snapping, extent, span, is_faultless) is some(found) {
+    if bold_blame_for(shape, snapping, extent, span, is_faultless) is some(found) {
       blames[(id, span)] = found
     }
   }
 }
 
 // A lost slant ranks below a fault that the drawing has without bold.
-fn blame_in_bold(
+fn bold_blame_for(
   shape: Shape,
   snapping: Snapping,
   extent: Extent,
@@ -227,126 +223,68 @@ fn blame_in_bold(
   }
 
   if bold.worst_fault(shape, snapping, extent, span) is some(fault) {
-    return blame_for(fault, shape)
+    return Blame.for_fault(fault, shape)
   }
 
   if not (is_faultless and bold.loses_slant(shape, snapping, span)) { return none }
-  Blame { reason: Reason { kind: :cramped }, first: (0, u32(shape.checklist.steps.size)) }
+  Blame.for_lack_of_room(shape)
 }
 
-// `rows` has what inspection drew, and `worst` is what it found.
+// `rows` has what inspection drew.
 inline fn store(
   shape: Shape,
   fit: Fit,
   extent: Extent,
-  worst: u32?,
-  edit rows: [u8; max_bytes],
+  blame: Blame?,
+  rows: [u8; max_bytes],
   edit stored: [u8],
   sketch: ProofOnly<Sketch>,
 ) {
   proved require are_rows_of(rows, 0, sketch, extent)
     and sketch.is_in_box(extent.width, extent.height)
   claim stored.size >= header_size and stored[1] == extent.width and stored[2] == extent.height
-  claim (stored[0] == passed) == (worst is none and not fit.is_forced)
-  claim is_fault(stored[0]) == (worst is not none)
+  claim (stored[0] == passed) == (blame is none)
   claim are_rows_of(stored, header_size, sketch, extent)
 
-  stored[0] = if fit.is_forced { u8(Int(Kind.cramped)) } else { passed }
+  stored[0] = if blame is some(found) { u8(Int(found.reason.kind)) } else { passed }
   (stored[1], stored[2]) = (u8(extent.width), u8(extent.height))
   size = rows_size(stored)
   stored[header_size..][..size].copy_from(rows[..size])
-  if worst is some(number) {
-    snapping = Snapping { columns: fit.columns, rows: fit.rows }
-    reason = blame(shape.checklist.fault(number), shape, snapping, extent, edit rows)
-    stored[0] = u8(Int(reason.kind))
-    edit rest = stored[header_size + size..]
-    rest.store_le32(0, reason.first)
-    rest.store_le32(4, reason.second)
-    rest[strokes_size..][..size].copy_from(rows[..size])
+  if blame is some(found) {
+    store_blame(found, shape, fit, extent, edit stored[header_size + size..][..strokes_size + size])
   }
 
   (across, down) = (shape.rulers[0].coordinates.size, shape.rulers[1].coordinates.size)
   columns_at = places_start(stored)
   store_places(fit.columns[..across], edit stored[columns_at..])
   store_places(fit.rows[..down], edit stored[columns_at + across..])
-  proof rows_are_copied(old rows, 0, stored, header_size, sketch, extent)
+  proof rows_are_copied(rows, 0, stored, header_size, sketch, extent)
 }
 
-// Draws the lines that are at fault into `rows`.
-fn blame(
-  fault: Fault,
-  shape: Shape,
-  snapping: Snapping,
-  extent: Extent,
-  edit rows: [u8; max_bytes],
-) -> Reason {
-  claim Int(result.kind) < Int(Kind.cramped)
-
-  found = blame_for(fault, shape)
-  groups = found.groups(shape.checklist.steps)
+inline fn store_blame(blame: Blame, shape: Shape, fit: Fit, extent: Extent, edit stored: [u8]) {
+  stored.store_le32(0, blame.reason.first)
+  stored.store_le32(4, blame.reason.second)
   pitch = bitmap.pitch_for(extent.width)
   if pitch.words_for(extent.height) <= 8 {
-    draw_steps<8>(groups, snapping, pitch, edit rows)
+    store_red_rows<8>(blame, shape.checklist.steps, fit, pitch, edit stored[strokes_size..])
   } else {
-    draw_steps<64>(groups, snapping, pitch, edit rows)
-  }
-
-  found.reason
-}
-
-fn blame_for(fault: Fault, shape: Shape) -> Blame {
-  claim Int(result.reason.kind) < Int(Kind.cramped)
-
-  (kind, pair) = match fault {
-    :hidden(stroke) => (Kind.hidden, Pair { first: stroke.start, second: stroke.end - 1 })
-    :parted(both) => (Kind.parted, both)
-    :touching(both) => (Kind.touching, both)
-    :filled_in(both) => (Kind.filled_in, both)
-    :swallowed(overhang) => (Kind.swallowed, overhang.pair)
-    :evened(difference) => (Kind.evened, difference.pair)
-  }
-
-  (a, b) = (shape.lines[pair.first], shape.lines[pair.second])
-  Blame {
-    reason: Reason {
-      kind,
-      first: a.stroke + 1,
-      second: if kind == :hidden { 0 } else { b.stroke + 1 },
-    },
-    first: (a.start, if kind == :hidden { b.start } else { a.end }),
-    second: (b.start, b.end),
+    store_red_rows<64>(blame, shape.checklist.steps, fit, pitch, edit stored[strokes_size..])
   }
 }
 
-inline fn Blame.groups(self, steps: [Step]) -> [[Step]; 2] {
-  [steps[@first.0..@first.1], steps[@second.0..@second.1]]
-}
-
-simd fn draw_steps<n>(
-  groups: [[Step]],
-  snapping: Snapping,
-  pitch: Pitch,
-  edit rows: [u8; max_bytes],
-) {
-  var drawn = bitmap.blank<n>()
-  for steps in groups {
-    for step in steps {
-      (x0, y0, x1, y1) = snapping.placed(step.piece)
-      drawn = drawn.union(bitmap.line<n>(pitch, x0, y0, x1, y1))
-    }
-  }
-
-  for k in 0..n { rows.store_le64(8 * k, drawn.words[k]) }
+simd fn store_red_rows<n>(blame: Blame, steps: [Step], fit: Fit, pitch: Pitch, edit stored: [u8]) {
+  red = draw_blamed<n>(blame, steps, fit.columns, fit.rows, Corner { left: 0, top: 0 }, pitch)
+  var rows = [u8(0); max_bytes]
+  red.store(edit rows)
+  stored.copy_from(rows[..stored.size])
 }
 
 inline fn rows_size(stored: [u8]) -> Int { Int(stored[2]) * (bitmap.pitch_for(stored[1]).bits / 8) }
 
-inline fn is_fault(verdict: u8) -> Bool { verdict < Int(Kind.cramped) }
-
 inline fn places_start(stored: [u8]) -> Int {
   header_size
     + rows_size(stored)
-    + if is_fault(stored[0]) { strokes_size + rows_size(stored) } else { 0 }
+    + if stored[0] == passed { 0 } else { strokes_size + rows_size(stored) }
 }
 
 // The search isn't proved, so this checks all that an inspection takes for granted of it.
@@ -390,15 +328,27 @@ pub inline fn Drawings.prefetch(self, id: DrawingId, top: u8, pitch: Pitch) {
   }
 }
 
-pub inline fn Drawings.has_fault(self, id: DrawingId) -> Bool { is_fault(@bytes[id]) }
+// Whether any glyph that has this drawing is flagged, at either weight.
+pub inline fn Drawings.is_flagged(self, id: DrawingId) -> Bool { @bytes[id] != passed }
 
-// Returns why any glyph that has this drawing is flagged.
-pub inline fn Drawings.reason(self, id: DrawingId) -> Reason? {
+// Returns why a glyph is flagged if it has a drawing at this place in a square of this size.
+pub inline fn Drawings.reason_at(self, at: Placement, size: Int) -> Reason? {
+  claim if @inspected.get(at.drawing) is some(drawing) {
+    span = span_at(drawing.extent.width, at.left, size)
+    (result is none) == (drawing.is_passed and not @is_flagged_by_bold(at.drawing, span))
+      and (@shape.weight == :thin
+        or @is_flagged_by_bold(at.drawing, span)
+        or Thick { sketch: drawing.sketch, span }.is_faultless())
+  }
+
+  if @bold_blame_at(at, size) is some(found) { found.reason } else { @thin_reason(at.drawing) }
+}
+
+inline fn Drawings.thin_reason(self, id: DrawingId) -> Reason? {
   claim if @inspected.get(id) is some(drawing) { (result is none) == drawing.is_passed }
 
+  if not @is_flagged(id) { return none }
   stored = @bytes[id..]
-  if stored[0] == passed { return none }
-  if not is_fault(stored[0]) { return Reason { kind: :cramped } }
   at = header_size + rows_size(stored)
   Reason {
     kind: Kind.all[stored[0]],
@@ -407,20 +357,7 @@ pub inline fn Drawings.reason(self, id: DrawingId) -> Reason? {
   }
 }
 
-// Returns why a glyph is flagged if it has a drawing at this place in a square of this size.
-pub inline fn Drawings.reason_at(self, at: Placement, size: Int) -> Reason? {
-  claim if @inspected.get(at.drawing) is some(drawing) {
-    span = span_at(drawing.extent.width, at.left, size)
-    (result is none) == (drawing.is_passed and not @is_blamed(at.drawing, span))
-      and (@shape.weight == :thin
-        or @is_blamed(at.drawing, span)
-        or Thick { sketch: drawing.sketch, span }.is_faultless())
-  }
-
-  if @bold_blame(at, size) is some(found) { found.reason } else { @reason(at.drawing) }
-}
-
-inline fn Drawings.bold_blame(self, at: Placement, size: Int) -> Blame? {
+inline fn Drawings.bold_blame_at(self, at: Placement, size: Int) -> Blame? {
   if @weight == :thin { return none }
   try @bold_blames.get((at.drawing, span_of(@bytes[Int(at.drawing) + 1], at.left, size)))
 }
@@ -455,28 +392,21 @@ pub inline fn Drawings.weighted<n>(self, thin: Bitmap<n>, size: Int, pitch: Pitc
 }
 
 // Returns the lines that are to blame in a drawing that's flagged, at its place and its weight.
-pub inline fn Drawings.blamed<n>(self, at: Placement, size: Int, pitch: Pitch) -> Bitmap<n> {
-  if @bold_blame(at, size) is some(found) { return @redraw_in_bold<n>(found, at, size, pitch) }
-  skipped = if @has_fault(at.drawing) { rows_size(@bytes[at.drawing..]) + strokes_size } else { 0 }
-  @weighted<n>(@stamp<n>(at, header_size + skipped, size, pitch), size, pitch)
+pub inline fn Drawings.red_ink<n>(self, at: Placement, size: Int, pitch: Pitch) -> Bitmap<n> {
+  if @bold_blame_at(at, size) is some(found) { return @bold_red_ink<n>(found, at, size, pitch) }
+  offset = header_size + rows_size(@bytes[at.drawing..]) + strokes_size
+  @weighted<n>(@stamp<n>(at, offset, size, pitch), size, pitch)
 }
 
-fn Drawings.redraw_in_bold<n>(
+fn Drawings.bold_red_ink<n>(
   self,
-  found: Blame,
+  blame: Blame,
   at: Placement,
   size: Int,
   pitch: Pitch,
 ) -> Bitmap<n> {
   (columns, rows) = @places(at.drawing)
-  var drawn = bitmap.blank<n>()
-  for steps in found.groups(@steps) {
-    for step in steps {
-      drawn = drawn.union(redraw<n>(step, columns, rows, at, pitch))
-    }
-  }
-
-  drawn.thickened(pitch, size)
+  draw_blamed<n>(blame, @steps, columns, rows, at.corner(), pitch).thickened(pitch, size)
 }
 
 inline fn Drawings.stamp<n>(
@@ -509,15 +439,34 @@ pub inline fn Drawings.places(self, id: DrawingId) -> ([u8], [u8]) {
   (columns[..grid + 1], columns[@stops_across..][..grid + 1])
 }
 
+// Returns the pixels of the lines to blame, before any bold.
+inline fn draw_blamed<n>(
+  blame: Blame,
+  steps: [Step],
+  columns: [u8],
+  rows: [u8],
+  corner: Corner,
+  pitch: Pitch,
+) -> Bitmap<n> {
+  var drawn = bitmap.blank<n>()
+  for blamed in [steps[blame.first.0..blame.first.1], steps[blame.second.0..blame.second.1]] {
+    for step in blamed {
+      drawn = drawn.union(redraw<n>(step, columns, rows, corner, pitch))
+    }
+  }
+
+  drawn
+}
+
 // Returns the pixels of one step of a drawing.
 pub inline fn redraw<n>(
   step: Step,
   columns: [u8],
   rows: [u8],
-  at: Placement,
+  corner: Corner,
   pitch: Pitch,
 ) -> Bitmap<n> {
   Piece { x0, y0, x1, y1 } = step.piece
-  (left, top) = (Int(at.left), Int(at.top))
+  (left, top) = (Int(corner.left), Int(corner.top))
   bitmap.line<n>(pitch, left + columns[x0], top + rows[y0], left + columns[x1], top + rows[y1])
 }

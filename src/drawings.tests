@@ -8,7 +8,7 @@ fn reason_for(width: u8, is_forced: Bool) -> Reason? {
   var fit = Fit { columns: [0; grid + 1], rows: [0; grid + 1], is_forced }, scratch = Scratch()
   (fit.columns[1], fit.rows[1]) = (width - 1, 2)
   id = box.add(shape, fit, Extent { width, height: 3 }, edit scratch)
-  box.reason(id)
+  box.thin_reason(id)
 }
 
 test "a fault is flagged even if the search thought that the part had room" {
@@ -28,7 +28,7 @@ fn reason_between_bars(height: u8) -> Reason? {
   var fit = Fit { columns: [0; grid + 1], rows: [0; grid + 1], is_forced: false }
   (fit.columns[1], fit.columns[2], fit.rows[1], fit.rows[2]) = (2, 4, height / 2, height - 1)
   id = part.add(shape, fit, Extent { width: 5, height }, edit scratch)
-  part.reason(id)
+  part.thin_reason(id)
 }
 
 test "two parallel bars are flagged if other strokes fill the row between them" {
@@ -44,7 +44,7 @@ fn reason_with_end_in(row: u8) -> Reason? {
   (fit.columns[1], fit.columns[2], fit.columns[3]) = (3, 4, 5)
   (fit.rows[1], fit.rows[2], fit.rows[3], fit.rows[4]) = (row, 1, 4, 4)
   id = part.add(shape, fit, Extent { width: 6, height: 5 }, edit scratch)
-  part.reason(id)
+  part.thin_reason(id)
 }
 
 test "an end that's drawn on the bar that it crosses is flagged" {
@@ -60,7 +60,7 @@ fn reason_for_earth(columns: [u8], rows: [u8], is_forced: Bool) -> Reason? {
   for stop, x in columns { fit.columns[stop] = x }
   for stop, y in rows { fit.rows[stop] = y }
   id = part.add(shape, fit, Extent { width: 4, height: 4 }, edit scratch)
-  part.reason(id)
+  part.thin_reason(id)
 }
 
 test "a lost difference in length ranks below the other faults, and above being cramped" {
@@ -82,7 +82,7 @@ fn bold_reasons(design: Str, columns: [u8], rows: [u8]) -> (Reason?, Reason?) {
   for stop, y in rows { fit.rows[stop] = y }
   extent = Extent { width: columns[columns.size - 1] + 1, height: rows[rows.size - 1] + 1 }
   drawing = part.add(shape, fit, extent, edit scratch)
-  expect part.reason(drawing) is none
+  expect part.thin_reason(drawing) is none
   (
     part.reason_at(Placement { drawing, left: 1, top: 0 }, 16),
     part.reason_at(Placement { drawing, left: u8(16 - extent.width), top: 0 }, 16),

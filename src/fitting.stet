@@ -23,8 +23,8 @@ pub type Enclosure = u32
 pub data Enclosing { number: u32, room: Area }
 
 // Bit n of `widths` stands for a drawing that's n + 1 wide. They're in that order, from `first` on,
-// and `faulty` has those with a fault, which take more bytes.
-data SameHeight { widths: u64, faulty: u64, first: DrawingId }
+// and `flagged` has those that are flagged, which take more bytes.
+data SameHeight { widths: u64, flagged: u64, first: DrawingId }
 
 // What's been worked out about one part.
 pub type Fitting {
@@ -112,11 +112,11 @@ pub inline fn Drawn.drawing(self, extent_number: u32) -> DrawingId {
       == Extent { width: extent_number % max_size + 1, height: extent_number / max_size + 1 }
 
   height = u8(extent_number / max_size + 1)
-  SameHeight { widths, faulty, first } = @by_height[height - 1]
+  SameHeight { widths, flagged, first } = @by_height[height - 1]
   own = u64(1) << (extent_number % max_size)
   if widths & own == 0 { panic("a part is drawn at every extent that it's given") }
   proof finds_width(@by_height[height - 1], @drawings, height, extent_number % max_size)
-  first + u32(@drawings.size_of(widths & (own - 1), faulty & (own - 1), height))
+  first + u32(@drawings.size_of(widths & (own - 1), flagged & (own - 1), height))
 }
 
 pub inline fn Drawn.drawing_around(self, number: u32) -> DrawingId {
@@ -234,7 +234,7 @@ inline fn draw_widths(
   proved require drawings.shape == shape
   claim drawings.extends(old drawings) and result.is_in(drawings, height, max_size)
 
-  var drawn = SameHeight { widths, faulty: 0, first: drawings.next_id() }, left = widths
+  var drawn = SameHeight { widths, flagged: 0, first: drawings.next_id() }, left = widths
   proof row_starts(drawn, drawings, height)
   while left != 0 {
     invariant drawings.extends(old drawings)
@@ -244,8 +244,8 @@ inline fn draw_widths(
     spec (row, before) = (drawn, drawings)
     extent = Extent { width: left.trailing_zeros() + 1, height }
     id = drawings.add(shape, fit(extent), extent, edit scratch)
-    drawn.faulty |= u64(Int(drawings.has_fault(id))) << (extent.width - 1)
-    proof row_grows(row, drawn, left, before, drawings, height, drawings.has_fault(id))
+    drawn.flagged |= u64(Int(drawings.is_flagged(id))) << (extent.width - 1)
+    proof row_grows(row, drawn, left, before, drawings, height, drawings.is_flagged(id))
     left &= left - 1
   }
 

@@ -3,7 +3,8 @@
 part proofs/glyph
 
 import ./bitmap { Bitmap, Pitch, has_pixel, Pixel, is_between, max_size }
-import ./drawings { Corner, DrawingId, Drawings, Inspected, Placement, Reason, redraw }
+import ./blame { Reason }
+import ./drawings { Corner, DrawingId, Drawings, Inspected, Placement, redraw }
 import ./shape { Extent, Weight }
 import ./sketch { stays_in_box }
 import ./thick { Thick, span_at, spreads }
@@ -13,15 +14,14 @@ pub type GlyphSize = Int where 1 <= it <= max_size
 // The parts of one character, each with its drawing and where that goes.
 pub data Placements { parts: [u32], drawings: [DrawingId], corners: [Corner] }
 
-// What the claims know of one part of a character, in a square of this size. It's blamed if bold
-// gives it a reason to be flagged there.
+// What the claims know of one part of a character, in a square of this size.
 pub spec data Placed {
   drawing: Inspected,
   left: Int,
   top: Int,
   size: Int,
   weight: Weight,
-  is_blamed: Bool,
+  is_flagged_by_bold: Bool,
 }
 
 pub data Flag { part: u32, reason: Reason }
@@ -54,7 +54,8 @@ pub spec fn Placements.placed(self, all: [Drawings], size: Int) -> [Placed] {
       and each.top == @corners[at].top
       and each.size == size
       and each.weight == all[@parts[at]].shape.weight
-      and each.is_blamed == all[@parts[at]].is_blamed(@drawings[at], each.thick().span)
+      and each.is_flagged_by_bold
+        == all[@parts[at]].is_flagged_by_bold(@drawings[at], each.thick().span)
   }
 
   range_list(0, @parts.size).map(at => Placed {
@@ -63,7 +64,7 @@ pub spec fn Placements.placed(self, all: [Drawings], size: Int) -> [Placed] {
     top: @corners[at].top,
     size,
     weight: all[@parts[at]].shape.weight,
-    is_blamed: all[@parts[at]].is_blamed(
+    is_flagged_by_bold: all[@parts[at]].is_flagged_by_bold(
       @drawings[at],
       span_at(all[@parts[at]].inspected[@drawings[at]].extent.width, @corners[at].left, size),
     ),
@@ -134,7 +135,7 @@ pub proof fn bold_only_adds_ink(part: Placed, x: Int, y: Int) {
 pub proof fn bold_keeps_flags(bold: [Placed], thin: [Placed], size: Int) {
   require bold.size == thin.size, every part in bold { part.is_in_square(size) }
   require every at, part in bold {
-    thin[at] == Placed { ..part, weight: :thin, is_blamed: false }
+    thin[at] == Placed { ..part, weight: :thin, is_flagged_by_bold: false }
   }
 
   claim if is_clean(bold) { is_clean(thin) }
@@ -173,7 +174,8 @@ pub spec fn Placed.is_in_square(self, size: Int) -> Bool {
 pub spec fn is_clean(parts: [Placed]) -> Bool {
   opaque
 
-  (every part in parts { part.drawing.is_passed and not part.is_blamed }) and are_apart(parts)
+  (every part in parts { part.drawing.is_passed and not part.is_flagged_by_bold })
+    and are_apart(parts)
 }
 
 pub spec fn are_apart(parts: [Placed]) -> Bool {
@@ -309,7 +311,7 @@ simd fn Glyph.draw_in<n, width>(
     proof has_its_weight<n>(placed[at], pitch, thin, ink)
     if drawings.reason_at(placement, @size) is some(reason) {
       @flags.push_unique(Flag { part, reason })
-      if is_marking { @mark<n>(drawings.blamed<n>(placement, @size, pitch)) }
+      if is_marking { @mark<n>(drawings.red_ink<n>(placement, @size, pitch)) }
     }
 
     near = canvas.halo(pitch)
@@ -326,10 +328,10 @@ simd fn Glyph.draw_in<n, width>(
   proof bitmap.more_words_add_rows(canvas.words, @ink, pitch)
 }
 
-inline fn Glyph.mark<n>(edit self, blamed: Bitmap<n>) {
+inline fn Glyph.mark<n>(edit self, red: Bitmap<n>) {
   claim self == Glyph { ..old self, marked: @marked }
 
-  for k in 0..n { @marked[k] |= blamed.words[k] }
+  for k in 0..n { @marked[k] |= red.words[k] }
 }
 
 // Marks the whole of each line that has a pixel in the zone.
@@ -343,12 +345,13 @@ simd fn Glyph.mark_lines_in<n, width>(
 
   pitch = bitmap.pitch_for(width)
   (columns, rows) = drawings.places(placement.drawing)
-  var line = bitmap.blank<n>(), blamed = bitmap.blank<n>()
+  var line = bitmap.blank<n>(), red = bitmap.blank<n>()
   for step in drawings.steps {
-    piece = drawings.weighted<n>(redraw<n>(step, columns, rows, placement, pitch), @size, pitch)
+    piece =
+      drawings.weighted<n>(redraw<n>(step, columns, rows, placement.corner(), pitch), @size, pitch)
     line = line.only_if(step.begins == :nothing).union(piece)
-    blamed = blamed.union(line.only_if(line.overlaps(zone)))
+    red = red.union(line.only_if(line.overlaps(zone)))
   }
 
-  @mark<n>(blamed)
+  @mark<n>(red)
 }

@@ -1,6 +1,6 @@
 import sim
 import ./description { Term }
-import ./drawings { Reason }
+import ./blame { Reason }
 import ./geometry { Axis }
 import ./samples { any_description, splits, with_strokes }
 import ./source { File }

@@ -2,7 +2,7 @@
 // then it's kept as numbers, which take a seventh of the space of its words.
 import leb128
 import printf
-import ./drawings { Kind, Reason }
+import ./blame { Kind, Reason }
 import ./glyph_set { GlyphSet }
 import ./glyph { Flag }
 import ./output { Output }

@@ -1,5 +1,5 @@
 // Puts flags into words, for the terminal and the proof sheet.
-import ./drawings { Kind, Reason }
+import ./blame { Kind, Reason }
 import ./glyph { Flag }
 import ./output { Fragment, Output, fragment }
 

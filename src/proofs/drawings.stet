@@ -6,13 +6,13 @@ spec fn head_size(extent: Extent) -> Int {
   header_size + bitmap.pitch_for(extent.width).bytes_in(extent.height)
 }
 
-pub spec fn Drawings.drawing_size(self, extent: Extent, is_faulty: Bool) -> Int {
+pub spec fn Drawings.drawing_size(self, extent: Extent, is_flagged: Bool) -> Int {
   rows = bitmap.pitch_for(extent.width).bytes_in(extent.height)
   header_size
     + rows
     + @shape.rulers[0].coordinates.size
     + @shape.rulers[1].coordinates.size
-    + if is_faulty { strokes_size + rows } else { 0 }
+    + if is_flagged { strokes_size + rows } else { 0 }
 }
 
 spec fn is_stored(bytes: [u8], id: Int, drawing: Inspected) -> Bool {
@@ -27,12 +27,12 @@ spec fn is_stored(bytes: [u8], id: Int, drawing: Inspected) -> Bool {
     and are_rows_of(bytes, id + header_size, drawing.sketch, drawing.extent)
 }
 
-proof fn size_of_one(all: Drawings, extent: Extent, is_faulty: Bool) {
+proof fn size_of_one(all: Drawings, extent: Extent, is_flagged: Bool) {
   require 0 < extent.width <= max_size, 0 < extent.height <= max_size
 
   spec own = u64(1) << (extent.width - 1)
-  claim all.size_of(own, if is_faulty { own } else { 0 }, u8(extent.height))
-    == all.drawing_size(extent, is_faulty)
+  claim all.size_of(own, if is_flagged { own } else { 0 }, u8(extent.height))
+    == all.drawing_size(extent, is_flagged)
 
   row_size_of_one(extent.width - 1)
 }

@@ -10,16 +10,16 @@ spec fn SameHeight.id(self, drawings: Drawings, height: Int, bit: Int) -> Int {
 
   @first + weight(
     below(@widths, bit),
-    below(@faulty, bit),
+    below(@flagged, bit),
     drawings.drawing_size(Extent { width: 1, height: 0 }, false),
     height,
   )
 }
 
-spec fn weight(widths: u64, faulty: u64, fixed: Int, height: Int) -> Int {
+spec fn weight(widths: u64, flagged: u64, fixed: Int, height: Int) -> Int {
   widths.count_ones() * fixed
-    + faulty.count_ones() * 8
-    + (row_sizes(widths) + row_sizes(faulty)) * height
+    + flagged.count_ones() * 8
+    + (row_sizes(widths) + row_sizes(flagged)) * height
 }
 
 spec fn row_sizes(widths: u64) -> Int {
@@ -43,7 +43,7 @@ spec fn SameHeight.is_in(self, drawings: Drawings, height: Int, widest: Int) -> 
 spec fn SameHeight.has_come_to(self, left: u64, drawings: Drawings, height: Int) -> Bool {
   bit = Int(left.trailing_zeros())
   left == @widths & ~below(@widths, bit)
-    and @faulty == below(@faulty, bit)
+    and @flagged == below(@flagged, bit)
     and @is_in(drawings, height, bit)
     and drawings.end() == @id(drawings, height, bit)
 }
@@ -55,7 +55,7 @@ proof fn finds_width(row: SameHeight, drawings: Drawings, height: u8, bit: bitma
 
   claim has_bit(row.widths, bit)
   claim row.id(drawings, height, bit)
-    == row.first + drawings.size_of(row.widths & (own - 1), row.faulty & (own - 1), height)
+    == row.first + drawings.size_of(row.widths & (own - 1), row.flagged & (own - 1), height)
 }
 
 proof fn row_stays(row: SameHeight, before: Drawings, after: Drawings, height: Int, widest: Int) {
@@ -66,35 +66,35 @@ proof fn row_stays(row: SameHeight, before: Drawings, after: Drawings, height: I
 }
 
 proof fn row_starts(row: SameHeight, drawings: Drawings, height: Int) {
-  require row.faulty == 0, row.first == drawings.end()
+  require row.flagged == 0, row.first == drawings.end()
   claim row.has_come_to(row.widths, drawings, height)
 
   prove below(row.widths, row.widths.trailing_zeros()) == 0
   prove every bit in 0..row.widths.trailing_zeros() { not has_bit(row.widths, bit) }
 }
 
-proof fn takes_lowest(widths: u64, left: u64, faulty: u64, own: u64) {
+proof fn takes_lowest(widths: u64, left: u64, flagged: u64, own: u64) {
   spec bit = Int(left.trailing_zeros())
   spec rest = left & (left -% 1)
   spec next = Int(rest.trailing_zeros())
 
   require left != 0,
     left == widths & ~below(widths, bit),
-    faulty == below(faulty, bit),
+    flagged == below(flagged, bit),
     own == 0 or own == u64(1) <<% bit
 
   claim bit < next <= 64
     and not has_bit(below(widths, bit), bit)
-    and not has_bit(faulty, bit) by bits
+    and not has_bit(flagged, bit) by bits
   claim rest == widths & ~below(widths, next) by bits
   claim below(widths, next) == below(widths, bit) | (u64(1) <<% bit) by bits
-  claim below(faulty | own, next) == faulty | own by bits
+  claim below(flagged | own, next) == flagged | own by bits
   claim every other in 0..64 {
     if bit < other < next { not has_bit(widths, other) }
   } by bits
 
   claim every other in 0..64 {
-    if other <= bit { below(faulty | own, other) == below(faulty, other) }
+    if other <= bit { below(flagged | own, other) == below(flagged, other) }
   } by bits
 }
 
@@ -119,22 +119,22 @@ proof fn row_sizes_grow(mask: u64, bit: bitmap.Pixel) {
 
 proof fn weight_grows(
   widths: u64,
-  faulty: u64,
+  flagged: u64,
   fixed: Int,
   height: Int,
   bit: bitmap.Pixel,
-  is_faulty: Bool,
+  is_flagged: Bool,
 ) {
   spec own = u64(1) <<% bit
   spec rows = bitmap.pitch_for(bit + 1).bytes_in(height)
 
-  require not has_bit(widths, bit), not has_bit(faulty, bit)
+  require not has_bit(widths, bit), not has_bit(flagged, bit)
 
-  claim weight(widths | own, faulty | if is_faulty { own } else { 0 }, fixed, height)
-    == weight(widths, faulty, fixed, height) + fixed + rows + if is_faulty { 8 + rows } else { 0 }
+  claim weight(widths | own, flagged | if is_flagged { own } else { 0 }, fixed, height)
+    == weight(widths, flagged, fixed, height) + fixed + rows + if is_flagged { 8 + rows } else { 0 }
 
   row_sizes_grow(widths, bit)
-  row_sizes_grow(faulty, bit)
+  row_sizes_grow(flagged, bit)
 }
 
 proof fn row_grows(
@@ -144,21 +144,21 @@ proof fn row_grows(
   before: Drawings,
   after: Drawings,
   height: u8,
-  is_faulty: Bool,
+  is_flagged: Bool,
 ) {
   spec bit = Int(left.trailing_zeros())
   spec extent = Extent { width: bit + 1, height }
-  spec own = if is_faulty { u64(1) <<% bit } else { u64(0) }
+  spec own = if is_flagged { u64(1) <<% bit } else { u64(0) }
 
   require left != 0, row.has_come_to(left, before, height), after.extends(before)
-  require grown == SameHeight { ..row, faulty: row.faulty | own }
+  require grown == SameHeight { ..row, flagged: row.flagged | own }
   require after.inspected.get(before.end()) is some(found) and found.extent == extent
-  require after.end() == before.end() + after.drawing_size(extent, is_faulty)
+  require after.end() == before.end() + after.drawing_size(extent, is_flagged)
 
   claim grown.has_come_to(left & (left - 1), after, height)
 
   next = Int((left & (left - 1)).trailing_zeros())
-  takes_lowest(row.widths, left, row.faulty, own)
+  takes_lowest(row.widths, left, row.flagged, own)
   row_stays(row, before, after, height, bit)
   prove row.id(after, height, bit) == row.id(before, height, bit)
   prove every other in 0..bit + 1 {
@@ -167,11 +167,11 @@ proof fn row_grows(
 
   weight_grows(
     below(row.widths, bit),
-    row.faulty,
+    row.flagged,
     after.drawing_size(Extent { width: 1, height: 0 }, false),
     height,
     bit,
-    is_faulty,
+    is_flagged,
   )
   prove after.end() == grown.id(after, height, next)
 }

@@ -10,7 +10,7 @@ spec fn are_sound(parts: [Placed], size: Int) -> Bool {
 }
 
 spec fn Placed.is_sound(self) -> Bool {
-  @drawing.is_sound() and (@weight == :thin or @is_blamed or @thick().is_faultless())
+  @drawing.is_sound() and (@weight == :thin or @is_flagged_by_bold or @thick().is_faultless())
 }
 
 proof fn has_its_weight<n>(part: Placed, pitch: Pitch, thin: Bitmap<n>, ink: Bitmap<n>) {
@@ -26,8 +26,8 @@ proof fn has_its_weight<n>(part: Placed, pitch: Pitch, thin: Bitmap<n>, ink: Bit
 }
 
 proof fn still_touch(a: Placed, b: Placed) {
-  spec thin_a = Placed { ..a, weight: :thin, is_blamed: false }
-  spec thin_b = Placed { ..b, weight: :thin, is_blamed: false }
+  spec thin_a = Placed { ..a, weight: :thin, is_flagged_by_bold: false }
+  spec thin_b = Placed { ..b, weight: :thin, is_flagged_by_bold: false }
 
   require a.is_in_square(a.size), b.is_in_square(b.size)
 
@@ -71,7 +71,7 @@ proof fn adds_part<n>(
   claim is_clean(parts[..at + 1])
     == (is_clean(parts[..at])
       and parts[at].drawing.is_passed
-      and not parts[at].is_blamed
+      and not parts[at].is_flagged_by_bold
       and not is_hit)
   claim every x in 0..max_size, y in 0..max_size {
     has_ink(parts[..at + 1], x, y) == (has_ink(parts[..at], x, y) or parts[at].has_ink(x, y))
