@@ -27,7 +27,8 @@ pub fn worst_fault(shape: Shape, snapping: Snapping, extent: Extent, span: Span)
     Thick { sketch: shape.sketch(snapping), span }.is_faultless()
   }
 
-  if shape.buried() is some(stroke) { return :hidden(shape.checklist.strokes[stroke]) }
+  // This outranks the faults that bold adds, and the pixels may not show it.
+  if shape.certain_fault() is some(number) { return shape.checklist.fault(number) }
   if max(span, extent.height) <= 32 {
     worst_fault_in<16, 32>(shape, snapping, extent, span)
   } else {

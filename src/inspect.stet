@@ -1,5 +1,5 @@
-// Judges a drawn component by its pixels alone. The code that places strokes only proposes a
-// drawing, and this decides whether it keeps the rules.
+// Judges a drawn component by its pixels, unless its design has a certain fault. The code that
+// places strokes only proposes a drawing, and this decides whether it keeps the rules.
 part proofs/inspect
 
 import ./bitmap { Bitmap, Pitch, has_pixel, has_stored_pixel, max_size }
@@ -141,10 +141,11 @@ simd fn worst_fault<n, width>(
   proof rows_are_stored(rows, ink.words, sketch, extent, n)
   proof lists_its_design(shape, sketch)
 
-  if shape.buried() is some(stroke) { return stroke }
+  // The pixels may not show this fault. It comes after the drawing, which is needed either way.
+  if shape.certain_fault() is some(number) { return number }
   if first_hidden<n>(checklist.strokes, inks, overdrawn, proof_only(sketch), proof_only(pitch))
       is some(at) {
-    return u32(at)
+    return checklist.hidden_fault(u32(at))
   }
 
   if first_parted<n>(checklist.joined, inks, proof_only(sketch), proof_only(pitch)) is some(at) {

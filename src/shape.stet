@@ -32,7 +32,7 @@ pub data Line { ends: Piece, stroke: u32, start: u32, end: u32, is_room: Bool }
 pub data Pair { first: u32, second: u32 }
 
 pub type Fault =
-  | hidden(Stroke)       // This stroke has no pixel of its own.
+  | hidden(Stroke)       // This stroke has no pixel of its own, or is buried under others.
   | parted(Pair)         // These joined lines share no pixel.
   | touching(Pair)       // These separate lines touch.
   | filled_in(Pair)      // Other strokes leave no blank between these parallel lines.
@@ -85,8 +85,8 @@ pub type Shape {
   pub readonly stretches: List<(u32, Piece)> = [],
   // The ends of each line that has to stay slanted.
   pub readonly slants: List<Piece> = [],
-  // This is counted from 1, and 0 stands for none. With an optional here, the prover can't follow a
-  // Shape through `parallel.map`.
+  // The first stroke that's buried, counted from 1, and 0 stands for none. With an optional here,
+  // the prover can't follow a Shape through `parallel.map`.
   buried_number: u32,
   // This has every way in which a drawing could break the rules.
   pub readonly checklist: Checklist,
@@ -324,6 +324,13 @@ fn Shape.difference(self, design: Component, pair: LongAndShort) -> Difference {
   }
 }
 
+// Returns the number of the fault that this stroke is hidden. Those are numbered first.
+pub fn Checklist.hidden_fault(self, stroke: u32) -> u32 {
+  claim if stroke < @strokes.size { @fault(result) == :hidden(@strokes[stroke]) }
+
+  stroke
+}
+
 pub fn Checklist.first_separate(self) -> Int { @strokes.size + @joined.size }
 
 pub fn Checklist.first_parallel(self) -> Int { @first_separate() + @separate.size }
@@ -411,10 +418,11 @@ pub fn Shape.segment(self, piece: Piece) -> Segment {
   }
 }
 
-// Returns the first stroke that lies wholly on others. It counts as hidden in every drawing, even
-// if rounding gives it a pixel of its own.
-pub fn Shape.buried(self) -> u32? {
-  if @buried_number == 0 { none } else { @buried_number - 1 }
+// Returns the number of a fault that every drawing has, and that outranks any other. There's one if
+// a stroke is buried, by lying wholly on others. That's told from the design, since rounding can
+// give such a stroke a pixel of its own.
+pub fn Shape.certain_fault(self) -> u32? {
+  if @buried_number == 0 { none } else { @checklist.hidden_fault(@buried_number - 1) }
 }
 
 pub fn Shape.stroke_count(self) -> Int { @checklist.strokes.size }

@@ -80,7 +80,9 @@ pub fn Search.least(self, inner: Extent) -> Extent {
 
 // Returns the placings of a snapping that fills the extent and meets the aim, if it finds one.
 simd fn Search.snap(edit self, aim: Aim, inner: Extent, extent: Extent) -> (PlacingId, PlacingId)? {
-  if @shape.buried() is not none or not @least(inner).fits_in(extent) { return none }
+  // A survey only sees pixels, so it could pass a drawing that inspection is certain to fail.
+  if @shape.certain_fault() is not none { return none }
+  if not @least(inner).fits_in(extent) { return none }
 
   across = @across.start(@room(:across, inner), extent.width)
   down = @down.start(@room(:down, inner), extent.height)
