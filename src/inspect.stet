@@ -24,7 +24,7 @@ pub type Inspector {
 }
 
 // `overdrawn` has the pixels that more than one stroke has.
-data Drawn<n> { ink: Bitmap<n>, overdrawn: Bitmap<n> }
+data Coverage<n> { ink: Bitmap<n>, overdrawn: Bitmap<n> }
 
 pub fn Inspector.new() -> Inspector { Inspector {} }
 
@@ -135,7 +135,7 @@ simd fn worst_fault<n, width>(
   pitch = bitmap.pitch_for(width)
   checklist = shape.checklist
   if inks.size < shape.lines.size { inks.grow_to(shape.lines.size, bitmap.blank<n>()) }
-  Drawn { ink, overdrawn } =
+  Coverage { ink, overdrawn } =
     draw<n>(checklist.steps, snapping, pitch, edit inks, proof_only(shape), extent)
   ink.store(edit rows)
   proof rows_are_stored(rows, ink.words, sketch, extent, n)
@@ -278,7 +278,7 @@ simd fn count_faults<n, width>(
 ) -> Findings {
   pitch = bitmap.pitch_for(width)
   if inks.size < shape.lines.size { inks.grow_to(shape.lines.size, bitmap.blank<n>()) }
-  Drawn { ink, overdrawn } =
+  Coverage { ink, overdrawn } =
     draw<n>(doubts.steps, snapping, pitch, edit inks, proof_only(shape), extent)
 
   // The last that's found here is mended first. A stroke is often hidden only because it lies on a
@@ -325,7 +325,7 @@ inline fn draw<n>(
   edit inks: [Bitmap<n>],
   shape: ProofOnly<Shape>,
   extent: ProofOnly<Extent>,
-) -> Drawn<n> {
+) -> Coverage<n> {
   spec sketch = shape.sketch(snapping)
   spec is_whole = steps == shape.checklist.steps and can_draw(shape, snapping, extent, pitch, n)
   claim if is_whole {
@@ -335,35 +335,19 @@ inline fn draw<n>(
   }
 
   blank = bitmap.blank<n>()
+
+  // These are four variables, and not one record, since that's measurably faster.
   var line = blank, ink = blank, earlier_strokes = blank, overdrawn = blank
   spec var pen = Pen { line: -1, points: 0 }
   proof pen_starts<n>(inks, blank, sketch, pitch)
   for at, step in steps {
+    spec before = canvas_of<n>(line, ink, earlier_strokes, overdrawn)
+
     invariant if is_whole {
-      pen.is_at(shape, at)
-        and pen.has_drawn<n>(
-          inks,
-          Canvas {
-            line: line.words,
-            ink: ink.words,
-            earlier_strokes: earlier_strokes.words,
-            overdrawn: overdrawn.words,
-          },
-          sketch,
-          pitch,
-        )
+      pen.is_at(shape, at) and pen.has_drawn<n>(inks, before, sketch, pitch)
     }
 
-    spec (old_inks, before) = (
-      inks,
-      Canvas {
-        line: line.words,
-        ink: ink.words,
-        earlier_strokes: earlier_strokes.words,
-        overdrawn: overdrawn.words,
-      },
-    )
-    spec next = pen.after(step)
+    spec (old_inks, next) = (inks, pen.after(step))
     proof if is_whole { pen_moves(pen, shape, snapping, extent, at) }
     (x0, y0, x1, y1) = snapping.placed(step.piece)
     if step.begins == :room {
@@ -377,13 +361,7 @@ inline fn draw<n>(
     inks[step.line] = line
     overdrawn = overdrawn.union(line.intersection(earlier_strokes))
     ink = ink.union(line)
-    spec after = Canvas {
-      line: line.words,
-      ink: ink.words,
-      earlier_strokes: earlier_strokes.words,
-      overdrawn: overdrawn.words,
-    }
-
+    spec after = canvas_of<n>(line, ink, earlier_strokes, overdrawn)
     proof if is_whole {
       prove after.follows(before, step.begins, next, sketch, pitch)
       pen_draws<n>(pen, step, old_inks, inks, before, after, sketch, pitch)
@@ -392,24 +370,12 @@ inline fn draw<n>(
     spec pen = next
   }
 
+  spec finished = canvas_of<n>(line, ink, earlier_strokes, overdrawn)
   proof if is_whole {
-    pen_ends<n>(
-      pen,
-      shape,
-      snapping,
-      extent,
-      inks,
-      Canvas {
-        line: line.words,
-        ink: ink.words,
-        earlier_strokes: earlier_strokes.words,
-        overdrawn: overdrawn.words,
-      },
-      pitch,
-    )
+    pen_ends<n>(pen, shape, snapping, extent, inks, finished, pitch)
   }
 
-  Drawn { ink, overdrawn }
+  Coverage { ink, overdrawn }
 }
 
 inline fn is_hidden<n>(stroke: Stroke, inks: [Bitmap<n>], overdrawn: Bitmap<n>) -> Bool {

@@ -78,6 +78,20 @@ spec data Canvas {
   overdrawn: List<u64>,
 }
 
+spec fn canvas_of<n>(
+  line: Bitmap<n>,
+  ink: Bitmap<n>,
+  earlier_strokes: Bitmap<n>,
+  overdrawn: Bitmap<n>,
+) -> Canvas {
+  Canvas {
+    line: line.words,
+    ink: ink.words,
+    earlier_strokes: earlier_strokes.words,
+    overdrawn: overdrawn.words,
+  }
+}
+
 spec fn bends_of(sketch: Sketch, line: Int) -> [geometry.Point] {
   opaque
 
@@ -196,12 +210,7 @@ proof fn pen_starts<n>(inks: [Bitmap<n>], blank: Bitmap<n>, sketch: Sketch, pitc
   require every x in 0..max_size, y in 0..max_size { not blank.has(pitch, x, y) }
   claim Pen { line: -1, points: 0 }.has_drawn<n>(
     inks,
-    Canvas {
-      line: blank.words,
-      ink: blank.words,
-      earlier_strokes: blank.words,
-      overdrawn: blank.words,
-    },
+    canvas_of<n>(blank, blank, blank, blank),
     sketch,
     pitch,
   )
