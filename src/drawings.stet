@@ -72,11 +72,6 @@ pub type Drawings {
   claim @stops_across == @shape.rulers[0].coordinates.size
   claim @stops_down == @shape.rulers[1].coordinates.size
 
-// What adding a drawing needs. It's meant to be reused.
-pub type Scratch { inspector: Inspector = Inspector(), rows: [u8; max_bytes] = [0; max_bytes] }
-
-pub fn Scratch.new() -> Scratch { Scratch {} }
-
 pub fn Drawings.new(shape: Shape) -> Drawings {
   proved require shape.is_faithful() and shape.design.has_no_room()
   claim result.shape == shape
@@ -139,7 +134,7 @@ pub simd fn Drawings.add(
   shape: Shape,
   fit: Fit,
   extent: Extent,
-  edit scratch: Scratch,
+  edit inspector: Inspector,
 ) -> DrawingId {
   spec sketch = shape.sketch(Snapping { columns: fit.columns, rows: fit.rows })
   proved require shape == @shape
@@ -155,7 +150,7 @@ pub simd fn Drawings.add(
   check_fill(fit.columns, shape.rulers[0], extent.width)
   check_fill(fit.rows, shape.rulers[1], extent.height)
   snapping = Snapping { columns: fit.columns, rows: fit.rows }
-  worst = scratch.inspector.inspect(shape, snapping, extent, edit scratch.rows)
+  worst = inspector.inspect(shape, snapping, extent)
   blame = thin_blame_for(shape, worst, fit.is_forced)
 
   (id, own) = (@next_id(), u64(1) << (extent.width - 1))
@@ -164,7 +159,7 @@ pub simd fn Drawings.add(
   proof sketch_is_in_box(shape, snapping, extent)
   proof sketch_fills(shape, snapping, extent)
   @bytes.grow_by(size, 0)
-  store(shape, fit, extent, blame, scratch.rows, edit @bytes[id..], proof_only(sketch))
+  store(shape, fit, extent, blame, inspector.rows, edit @bytes[id..], proof_only(sketch))
 
   spec drawing = Inspected { sketch, extent, is_passed: blame is none }
   proof stays_stored(@bytes[id..], 0, @bytes, id, drawing)

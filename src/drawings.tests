@@ -5,9 +5,9 @@ import ./samples { drawn }
 fn reason_for(width: u8, is_forced: Bool) -> Reason? {
   shape = Shape(drawn("0,0 0,100; 0,0 100,0 100,100; 0,100 100,100"))
   var box = Drawings(shape)
-  var fit = Fit { columns: [0; grid + 1], rows: [0; grid + 1], is_forced }, scratch = Scratch()
+  var fit = Fit { columns: [0; grid + 1], rows: [0; grid + 1], is_forced }, inspector = Inspector()
   (fit.columns[1], fit.rows[1]) = (width - 1, 2)
-  id = box.add(shape, fit, Extent { width, height: 3 }, edit scratch)
+  id = box.add(shape, fit, Extent { width, height: 3 }, edit inspector)
   box.thin_reason(id)
 }
 
@@ -24,10 +24,10 @@ test "a forced part is flagged even if inspection finds nothing" {
 fn reason_between_bars(height: u8) -> Reason? {
   shape =
     Shape(drawn("0,0 100,0; 0,100 100,100; 0,0 100,100; 100,0 0,100; 0,0 0,100; 100,0 100,100"))
-  var part = Drawings(shape), scratch = Scratch()
+  var part = Drawings(shape), inspector = Inspector()
   var fit = Fit { columns: [0; grid + 1], rows: [0; grid + 1], is_forced: false }
   (fit.columns[1], fit.columns[2], fit.rows[1], fit.rows[2]) = (2, 4, height / 2, height - 1)
-  id = part.add(shape, fit, Extent { width: 5, height }, edit scratch)
+  id = part.add(shape, fit, Extent { width: 5, height }, edit inspector)
   part.thin_reason(id)
 }
 
@@ -39,11 +39,11 @@ test "two parallel bars are flagged if other strokes fill the row between them" 
 // Adds a slant that crosses a bar, with its top end in this row and the bar in row 1.
 fn reason_with_end_in(row: u8) -> Reason? {
   shape = Shape(drawn("0,30 100,30; 80,22 0,90"))
-  var part = Drawings(shape), scratch = Scratch()
+  var part = Drawings(shape), inspector = Inspector()
   var fit = Fit { columns: [0; grid + 1], rows: [0; grid + 1], is_forced: false }
   (fit.columns[1], fit.columns[2], fit.columns[3]) = (3, 4, 5)
   (fit.rows[1], fit.rows[2], fit.rows[3], fit.rows[4]) = (row, 1, 4, 4)
-  id = part.add(shape, fit, Extent { width: 6, height: 5 }, edit scratch)
+  id = part.add(shape, fit, Extent { width: 6, height: 5 }, edit inspector)
   part.thin_reason(id)
 }
 
@@ -55,11 +55,11 @@ test "an end that's drawn on the bar that it crosses is flagged" {
 // Adds 土, at these pixels for its stops.
 fn reason_for_earth(columns: [u8], rows: [u8], is_forced: Bool) -> Reason? {
   shape = Shape(drawn("0,100 100,100; 50,0 50,100; 12,40 88,40"))
-  var part = Drawings(shape), scratch = Scratch()
+  var part = Drawings(shape), inspector = Inspector()
   var fit = Fit { columns: [0; grid + 1], rows: [0; grid + 1], is_forced }
   for stop, x in columns { fit.columns[stop] = x }
   for stop, y in rows { fit.rows[stop] = y }
-  id = part.add(shape, fit, Extent { width: 4, height: 4 }, edit scratch)
+  id = part.add(shape, fit, Extent { width: 4, height: 4 }, edit inspector)
   part.thin_reason(id)
 }
 
@@ -76,12 +76,12 @@ test "a lost difference in length ranks below the other faults, and above being 
 // square and at its right edge. It has no fault without bold.
 fn bold_reasons(design: Str, columns: [u8], rows: [u8]) -> (Reason?, Reason?) {
   shape = Shape(drawn(design), :bold)
-  var part = Drawings(shape), scratch = Scratch()
+  var part = Drawings(shape), inspector = Inspector()
   var fit = Fit { columns: [0; grid + 1], rows: [0; grid + 1], is_forced: false }
   for stop, x in columns { fit.columns[stop] = x }
   for stop, y in rows { fit.rows[stop] = y }
   extent = Extent { width: columns[columns.size - 1] + 1, height: rows[rows.size - 1] + 1 }
-  drawing = part.add(shape, fit, extent, edit scratch)
+  drawing = part.add(shape, fit, extent, edit inspector)
   expect part.thin_reason(drawing) is none
   (
     part.reason_at(Placement { drawing, left: 1, top: 0 }, 16),

@@ -5,7 +5,8 @@ part proofs/fitting
 import ./bitmap { max_size }
 import ./component { Component }
 import ./doubts { doubts_of }
-import ./drawings { DrawingId, Drawings, Scratch }
+import ./drawings { DrawingId, Drawings }
+import ./inspect { Inspector }
 import ./memo { pack }
 import ./ruler { Places, Ruler }
 import ./shape { Checklist, Extent, Shape, Weight }
@@ -147,7 +148,7 @@ pub fn Fitting.draw_around(edit self, enclosures: [Enclosure]) {
   if enclosures.is_empty() { return }
   edit outer = @outer else panic("a description only encloses with a part that has a room")
   corners = outer.shape.lines[outer.shape.lines.size - 1].ends
-  var search = Search(outer.shape, outer.doubts), scratch = Scratch()
+  var search = Search(outer.shape, outer.doubts), inspector = Inspector()
 
   // A room often has no need to grow, and then different insides share one drawing.
   var by_places = Map<List<u8>, u32>(), places = List<u8>()
@@ -169,7 +170,7 @@ pub fn Fitting.draw_around(edit self, enclosures: [Enclosure]) {
     for y in fit.rows[..@shape.rulers[1].coordinates.size] { places.push(y) }
     outer.drawn[enclosure] = Enclosing {
       number: by_places.get_or_insert_by(places[..], () => {
-        @around.push(@drawings.add(@shape, fit, extent, edit scratch))
+        @around.push(@drawings.add(@shape, fit, extent, edit inspector))
         u32(@around.size - 1)
       }),
       room: Area { left, top, width: right - left + 1, height: bottom - top + 1 },
@@ -191,7 +192,7 @@ pub fn Fitting.draw_alone(take self, wanted: [u64]) -> Drawn {
   claim result.drawings.shape == @shape
 
   spec (shape, around) = (@shape, @around)
-  var search = Search(@shape, @doubts), scratch = Scratch(), drawings = take @drawings
+  var search = Search(@shape, @doubts), inspector = Inspector(), drawings = take @drawings
   var tight = Map.of_pairs([((Aim.every_rule, nothing), @tight)]), by_height = List<SameHeight>()
   drawings.reserve(
     List.filled_by(wanted.size, at => drawings.size_of(wanted[at], wanted[at], u8(at + 1))).sum()
@@ -211,7 +212,7 @@ pub fn Fitting.draw_alone(take self, wanted: [u64]) -> Drawn {
         u8(at + 1),
         edit drawings,
         extent => search.fit(nothing, extent, edit tight),
-        edit scratch,
+        edit inspector,
       )
     )
     prove every done in 0..at { by_height[done].is_in(drawings, done + 1, max_size) } by {
@@ -229,7 +230,7 @@ inline fn draw_widths(
   height: u8,
   edit drawings: Drawings,
   fit: fn(Extent) -> Fit,
-  edit scratch: Scratch,
+  edit inspector: Inspector,
 ) -> SameHeight {
   proved require drawings.shape == shape
   claim drawings.extends(old drawings) and result.is_in(drawings, height, max_size)
@@ -243,7 +244,7 @@ inline fn draw_widths(
 
     spec (row, before) = (drawn, drawings)
     extent = Extent { width: left.trailing_zeros() + 1, height }
-    id = drawings.add(shape, fit(extent), extent, edit scratch)
+    id = drawings.add(shape, fit(extent), extent, edit inspector)
     drawn.flagged |= u64(Int(drawings.is_flagged(id))) << (extent.width - 1)
     proof row_grows(row, drawn, left, before, drawings, height, drawings.is_flagged(id))
     left &= left - 1

@@ -2,7 +2,7 @@
 // places strokes only proposes a drawing, and this decides whether it keeps the rules.
 part proofs/inspect
 
-import ./bitmap { Bitmap, Pitch, has_pixel, has_stored_pixel, max_size }
+import ./bitmap { Bitmap, Pitch, has_pixel, has_stored_pixel, max_bytes, max_size }
 import ./sketch { Sketch, bends, blank_in_gap, stays_in_box }
 import ./geometry { Axis }
 import ./shape {
@@ -14,14 +14,21 @@ import ./shape {
 // How many faults a drawing has, and the number of the one to mend first, if it has any.
 pub data Findings { count: u32, to_mend: u32 }
 
-// Space for the pixels of each line, in each size of bitmap. It's meant to be reused.
+// It's meant to be reused.
 pub type Inspector {
+  // What the last inspection drew, at the pitch for its width.
+  pub readonly rows: [u8; max_bytes] = [0; max_bytes],
+  // Space for the pixels of each line, in each size of bitmap.
   of_4: List<Bitmap<4>> = [],
   of_8: List<Bitmap<8>> = [],
   of_16: List<Bitmap<16>> = [],
   of_32: List<Bitmap<32>> = [],
   of_64: List<Bitmap<64>> = [],
 }
+
+// A survey, if it has doubts to look into. Otherwise it's an inspection, which stops counting at
+// the worst fault.
+data Job { shape: read Shape, doubts: read Checklist?, snapping: Snapping, extent: Extent }
 
 // `overdrawn` has the pixels that more than one stroke has.
 data Coverage<n> { ink: Bitmap<n>, overdrawn: Bitmap<n> }
@@ -42,32 +49,60 @@ pub spec fn are_rows_of(bytes: [u8], start: Int, sketch: Sketch, extent: Extent)
   }
 }
 
-// Draws the whole shape into `rows`, at the pitch for its width, and returns the number of its
-// worst fault.
-pub fn Inspector.inspect(
-  edit self,
-  shape: Shape,
-  snapping: Snapping,
-  extent: Extent,
-  edit rows: [u8; bitmap.max_bytes],
-) -> u32? {
+// Draws the whole shape into `rows`, and returns the number of its worst fault.
+pub fn Inspector.inspect(edit self, shape: Shape, snapping: Snapping, extent: Extent) -> u32? {
   proved require can_inspect(shape, snapping, extent)
-  claim are_rows_of(rows, 0, shape.sketch(snapping), extent)
+  claim are_rows_of(@rows, 0, shape.sketch(snapping), extent)
   claim if result is none { shape.sketch(snapping).is_faultless() }
 
-  match (bitmap.pitch_for(extent.width), extent.height) {
-    (:narrow, 0..=16) =>
-      worst_fault<4, 16>(shape, snapping, proof_only(extent), edit @of_4, edit rows)
-    (:narrow, 17..=32) =>
-      worst_fault<8, 16>(shape, snapping, proof_only(extent), edit @of_8, edit rows)
-    (:narrow, _) => worst_fault<16, 16>(shape, snapping, proof_only(extent), edit @of_16, edit rows)
-    (:medium, 0..=16) =>
-      worst_fault<8, 32>(shape, snapping, proof_only(extent), edit @of_8, edit rows)
-    (:medium, 17..=32) =>
-      worst_fault<16, 32>(shape, snapping, proof_only(extent), edit @of_16, edit rows)
-    (:medium, _) => worst_fault<32, 32>(shape, snapping, proof_only(extent), edit @of_32, edit rows)
-    (:wide, _) => worst_fault<64, 64>(shape, snapping, proof_only(extent), edit @of_64, edit rows)
+  found = @run(Job { shape, doubts: none, snapping, extent })
+  if found.count == 0 { none } else { found.to_mend }
+}
+
+// Looks for just some of a shape's faults, to guide a search. It leaves out the differences in
+// length, which need no drawing.
+pub inline fn Inspector.survey(
+  edit self,
+  shape: Shape,
+  doubts: Checklist,
+  snapping: Snapping,
+  extent: Extent,
+) -> Findings {
+  @run(Job { shape, doubts, snapping, extent })
+}
+
+// Does a job in the smallest size of bitmap that holds its extent.
+inline fn Inspector.run(edit self, job: Job) -> Findings {
+  proved require job.doubts is not none or can_inspect(job.shape, job.snapping, job.extent)
+  claim job.is_done(result, @rows)
+
+  match (bitmap.pitch_for(job.extent.width), job.extent.height) {
+    (:narrow, 0..=16) => job.run_in<4, 16>(edit @of_4, edit @rows)
+    (:narrow, 17..=32) => job.run_in<8, 16>(edit @of_8, edit @rows)
+    (:narrow, _) => job.run_in<16, 16>(edit @of_16, edit @rows)
+    (:medium, 0..=16) => job.run_in<8, 32>(edit @of_8, edit @rows)
+    (:medium, 17..=32) => job.run_in<16, 32>(edit @of_16, edit @rows)
+    (:medium, _) => job.run_in<32, 32>(edit @of_32, edit @rows)
+    (:wide, _) => job.run_in<64, 64>(edit @of_64, edit @rows)
   }
+}
+
+inline fn Job.run_in<n, width>(
+  self,
+  edit inks: List<Bitmap<n>>,
+  edit rows: [u8; max_bytes],
+) -> Findings {
+  proved require @doubts is not none
+    or can_draw(@shape, @snapping, @extent, bitmap.pitch_for(width), n)
+  proved require bitmap.pitch_for(width) == bitmap.pitch_for(@extent.width)
+  claim @is_done(result, rows)
+
+  if @doubts is some(doubts) {
+    return count_faults<n, width>(@shape, doubts, @snapping, proof_only(@extent), edit inks)
+  }
+
+  worst = worst_fault<n, width>(@shape, @snapping, proof_only(@extent), edit inks, edit rows)
+  Findings { count: u32(Int(worst is not none)), to_mend: worst else 0 }
 }
 
 // Returns the pixels of each of the shape's lines.
@@ -95,36 +130,12 @@ pub inline fn lines<n, width>(
   inks
 }
 
-// Looks for just some of a shape's faults, to guide a search. It leaves out the differences in
-// length, which need no drawing.
-pub inline fn Inspector.survey(
-  edit self,
-  shape: Shape,
-  doubts: Checklist,
-  snapping: Snapping,
-  extent: Extent,
-) -> Findings {
-  match (bitmap.pitch_for(extent.width), extent.height) {
-    (:narrow, 0..=16) =>
-      count_faults<4, 16>(shape, doubts, snapping, proof_only(extent), edit @of_4)
-    (:narrow, 17..=32) =>
-      count_faults<8, 16>(shape, doubts, snapping, proof_only(extent), edit @of_8)
-    (:narrow, _) => count_faults<16, 16>(shape, doubts, snapping, proof_only(extent), edit @of_16)
-    (:medium, 0..=16) =>
-      count_faults<8, 32>(shape, doubts, snapping, proof_only(extent), edit @of_8)
-    (:medium, 17..=32) =>
-      count_faults<16, 32>(shape, doubts, snapping, proof_only(extent), edit @of_16)
-    (:medium, _) => count_faults<32, 32>(shape, doubts, snapping, proof_only(extent), edit @of_32)
-    (:wide, _) => count_faults<64, 64>(shape, doubts, snapping, proof_only(extent), edit @of_64)
-  }
-}
-
 simd fn worst_fault<n, width>(
   shape: Shape,
   snapping: Snapping,
   extent: ProofOnly<Extent>,
   edit inks: List<Bitmap<n>>,
-  edit rows: [u8; bitmap.max_bytes],
+  edit rows: [u8; max_bytes],
 ) -> u32? {
   spec sketch = shape.sketch(snapping)
   proved require can_draw(shape, snapping, extent, bitmap.pitch_for(width), n)

@@ -45,7 +45,7 @@ fn expect_plain_faults(strokes: Str, has_room: Bool, extent: Extent) {
   room = Segment { start: Point { x: 100, y: 10 }, end: Point { x: 70, y: 90 } }
   design = if has_room { drawn(strokes).with_room(room) } else { drawn(strokes) }
   (fast, slow) = (Shape(design), plain_shape.Shape(design))
-  var inspector = Inspector(), inks = List<Ink>(), bytes = [u8(0); bitmap.max_bytes]
+  var inspector = Inspector(), inks = List<Ink>()
   for _ in 0..8 {
     (columns, plain_columns) = any_places(fast.rulers[0], extent.width)
     (rows, plain_rows) = any_places(fast.rulers[1], extent.height)
@@ -53,13 +53,13 @@ fn expect_plain_faults(strokes: Str, has_room: Bool, extent: Extent) {
       slow.draw(plain_shape.Snapping { columns: plain_columns, rows: plain_rows }, 0, 0, edit inks)
     expected = plain.faults.map(fault => converted(fault, fast))
     snapping = Snapping { columns, rows }
-    worst = inspector.inspect(fast, snapping, extent, edit bytes)
+    worst = inspector.inspect(fast, snapping, extent)
     buried = slow.buried.map(stroke => converted(:hidden(stroke), fast))
     expect worst.map(number => fast.checklist.fault(number)) == (buried else expected.first())
 
     row_size = bitmap.pitch_for(extent.width).bits / 8
     for y in 0..extent.height {
-      expect bytes[y * row_size..][..row_size].load_le64_padded() == plain.ink.row(y)
+      expect inspector.rows[y * row_size..][..row_size].load_le64_padded() == plain.ink.row(y)
     }
 
     found = inspector.survey(fast, fast.checklist, snapping, extent)

@@ -81,7 +81,6 @@ test "a difference in length never costs a part any other rule" (_run: u32) {
   shape = Shape(drawn(any_ladder(grid)))
   doubts = doubts_of(shape)
   var search = Search(shape, doubts), tight: Tight = Map(), inspector = Inspector()
-  var rows = [u8(0); bitmap.max_bytes]
   for least in search.tight_extents(:all_but_lengths, nothing) {
     extent = Extent {
       width: min(least.width + Sim.below(3), max_size),
@@ -95,7 +94,7 @@ test "a difference in length never costs a part any other rule" (_run: u32) {
     }
 
     snapping = Snapping { columns: fit.columns, rows: fit.rows }
-    worst = inspector.inspect(shape, snapping, extent, edit rows) else continue
+    worst = inspector.inspect(shape, snapping, extent) else continue
     expect shape.checklist.fault(worst) is :evened(_)
   }
 }

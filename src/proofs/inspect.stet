@@ -11,6 +11,14 @@ spec fn can_draw(
   can_inspect(shape, snapping, extent) and pitch.holds(words, extent.width - 1, extent.height - 1)
 }
 
+// An inspection has drawn its sketch, and only finds nothing if that's faultless. Nothing is
+// claimed of a survey.
+spec fn Job.is_done(self, found: Findings, rows: [u8]) -> Bool {
+  sketch = @shape.sketch(@snapping)
+  @doubts is not none
+    or are_rows_of(rows, 0, sketch, @extent) and (found.count > 0 or sketch.is_faultless())
+}
+
 pub spec fn is_line_of(words: [u64], sketch: Sketch, pitch: Pitch, line: Int) -> Bool {
   opaque
 
