@@ -36,9 +36,12 @@ pub type Layout {
 // Some neighboring items in one of the Layout's lists.
 data Range { start: Size, end: Size }
 
-// `needs` runs from narrow and tall to wide and flat. It's only empty if a question is open. `bare`
-// is the same with no blanks between parts, where an enclosure and its contents are one part.
-data Node { needs: Range, bare: Range, strokes: Int, content: Content }
+// A group's tight extents, from narrow and tall to wide and flat. `spaced` has a blank between its
+// parts and `bare` has none, where an enclosure and its contents are one part. They're only empty
+// if a question is open.
+data Needs { spaced: Range, bare: Range }
+
+data Node { needs: Needs, strokes: Int, content: Content }
 
 // A spot is a part's position among those of the description.
 type Content =
@@ -75,21 +78,22 @@ fn Layout.add_node(edit self, description: [Term], edit at: Int, parts: [Fitting
     :part(part) => {
       start = @needs.size
       for need in parts[part].needs { @needs.push(need) }
-      needs = Range { start, end: @needs.size }
-      Node { needs, bare: needs, strokes: parts[part].shape.stroke_count(), content: :part(spot) }
+      Node {
+        needs: Needs.of_one_part(Range { start, end: @needs.size }),
+        strokes: parts[part].shape.stroke_count(),
+        content: :part(spot),
+      }
     }
     :split(axis, count) => {
       (a, b) = (@add_node(description, edit at, parts), @add_node(description, edit at, parts))
-      needs = @side_by_side(axis, @nodes[a].needs, @nodes[b].needs, blank: 1)
-      bare = @side_by_side(axis, @nodes[a].bare, @nodes[b].bare, blank: 0)
+      needs = @side_by_side(axis, @nodes[a].needs, @nodes[b].needs)
       strokes = @nodes[a].strokes + @nodes[b].strokes
       if count == 2 {
-        Node { needs, bare, strokes, content: :two(axis, [a, b]) }
+        Node { needs, strokes, content: :two(axis, [a, b]) }
       } else {
         c = @add_node(description, edit at, parts)
         Node {
-          needs: @side_by_side(axis, needs, @nodes[c].needs, blank: 1),
-          bare: @side_by_side(axis, bare, @nodes[c].bare, blank: 0),
+          needs: @side_by_side(axis, needs, @nodes[c].needs),
           strokes: strokes + @nodes[c].strokes,
           content: :three(axis, [a, b, c]),
         }
@@ -105,8 +109,17 @@ fn Layout.add_node(edit self, description: [Term], edit at: Int, parts: [Fitting
   @nodes.size - 1
 }
 
+fn Needs.of_one_part(extents: Range) -> Needs { Needs { spaced: extents, bare: extents } }
+
+inline fn Layout.side_by_side(edit self, axis: Axis, first: Needs, second: Needs) -> Needs {
+  Needs {
+    spaced: @add_extents(axis, first.spaced, second.spaced, blank: 1),
+    bare: @add_extents(axis, first.bare, second.bare, blank: 0),
+  }
+}
+
 // Adds the tight extents of two groups along an axis, with this many pixels between them.
-fn Layout.side_by_side(edit self, axis: Axis, first: Range, second: Range, blank: Int) -> Range {
+fn Layout.add_extents(edit self, axis: Axis, first: Range, second: Range, blank: Int) -> Range {
   start = @needs.size
   for i in first.start..first.end {
     for j in second.start..second.end {
@@ -123,7 +136,8 @@ fn Layout.side_by_side(edit self, axis: Axis, first: Range, second: Range, blank
 
 fn Layout.around(edit self, spot: Int, part: u32, inside: Size, parts: [Fitting]) -> Node {
   (start, first_option, asked) = (@needs.size, @options.size, @questions.inners.size)
-  for at in @nodes[inside].needs.start..@nodes[inside].needs.end {
+  inners = @nodes[inside].needs.spaced
+  for at in inners.start..inners.end {
     inner = @needs[at]
     outers = parts[part].needs_around(inner) else {
       @questions.inners.push((part, inner))
@@ -137,10 +151,8 @@ fn Layout.around(edit self, spot: Int, part: u32, inside: Size, parts: [Fitting]
   }
 
   if @questions.inners.size > asked { @needs.truncate(start) }
-  needs = Range { start, end: @needs.size }
   Node {
-    needs,
-    bare: needs,
+    needs: Needs.of_one_part(Range { start, end: @needs.size }),
     strokes: parts[part].shape.stroke_count() + @nodes[inside].strokes,
     content: :enclosed(spot, part, inside, Range { start: first_option, end: @options.size }),
   }
@@ -236,7 +248,7 @@ fn Layout.divide<n, m>(edit self, node: Int, axis: Axis, children: [Size; n], si
       invariant every done in 0..k { needs[done] >= bare[done] }
 
       // A group that's too large on the other axis can take more of this one without its blanks.
-      needs[k] = max(need(@extents(@nodes[children[k]].needs), axis, area.extent()), bare[k])
+      needs[k] = max(need(@extents(@nodes[children[k]].needs.spaced), axis, area.extent()), bare[k])
       needed += needs[k]
       is_same &= needs[k] == last_needs[k]
     }
@@ -272,9 +284,9 @@ inline fn Layout.bare_needs<n>(
   area: Extent,
 ) -> [Int; n] {
   var bare = [1; n]
-  if @extents(@nodes[node].bare).any(each => each.fits_in(area)) {
+  if @extents(@nodes[node].needs.bare).any(each => each.fits_in(area)) {
     for k in 0..n {
-      bare[k] = need(@extents(@nodes[children[k]].bare), axis, area)
+      bare[k] = need(@extents(@nodes[children[k]].needs.bare), axis, area)
     }
   }
 

@@ -170,7 +170,7 @@ fn Layout.without_blanks(self, node: Int) -> (List<Extent>, List<Int>) {
   (axis, children): (Axis, List<Size>) = match @nodes[node].content {
     :two(along, two) => (along, two.list())
     :three(along, three) => (along, three.list())
-    else => return (copy @extents(@nodes[node].needs), [node])
+    else => return (copy @extents(@nodes[node].needs.spaced), [node])
   }
 
   var extents: List<Extent> = [Extent { width: 0, height: 0 }], parts = List<Int>()
@@ -209,7 +209,7 @@ test "no part goes short if they'd all fit without blanks, however they nest" (_
 
       for part in inside {
         given = layout.areas[part * sizes.size + at].extent()
-        expect layout.extents(layout.nodes[part].needs).any(need => need.fits_in(given))
+        expect layout.extents(layout.nodes[part].needs.spaced).any(need => need.fits_in(given))
       }
     }
   }
