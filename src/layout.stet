@@ -1,17 +1,14 @@
 // Lays a description out in a square. Going up the description, it finds the tight extents of each
 // group of parts. Going down, it divides each box so that every part gets one of those, and shares
 // out the spare pixels by density.
+import ./deal { Wants }
 import ./description { Term }
 import ./drawings { Corner }
 import ./fitting { Area, Enclosing, Enclosure, Fitting }
 import ./geometry { Axis }
 import ./glyph { GlyphSize }
 import ./shape { Extent }
-import ./share { Demand, share }
 import ./snap { add_tight }
-
-// Where there's room, a blank between parts gets one pixel for every this many that they get.
-const ink_per_blank = 14
 
 // What the layout asked of enclosing parts, and they haven't worked out yet.
 pub data Questions { inners: List<(u32, Extent)> = [], enclosures: List<(u32, Enclosure)> = [] }
@@ -227,11 +224,10 @@ fn grant(options: [Option], extent: Extent) -> Area {
 
 // Gives each child its area at each of the sizes. Parts and blanks take turns, and make m in all.
 fn Layout.divide<n, m>(edit self, node: Int, axis: Axis, children: [Size; n], sizes: Int) {
-  var demands = [Demand { least: 0, weight: 0 }; m], last_needs = [0; n], dealt = 0
+  var strokes = [0; n]
+  for k in 0..n { strokes[k] = @nodes[children[k]].strokes }
+  var dealer = deal.dealer<n, m>(strokes)
   for at in 0..sizes {
-    invariant last_needs.sum() + n - 1 > dealt
-      or every k in 0..n { demands[2 * k].least >= last_needs[k] }
-
     area = @areas[node * sizes + at]
     pixels = area.extent().along(axis)
     if pixels < n {
@@ -241,122 +237,38 @@ fn Layout.divide<n, m>(edit self, node: Int, axis: Axis, children: [Size; n], si
       continue
     }
 
-    bare = @bare_needs<n>(node, axis, children, area.extent())
-    var needs = [0; n], needed = 0, is_same = true
-    for k in 0..n {
-      invariant needed == needs[..k].sum() and (not is_same or needs[..k] == last_needs[..k])
-      invariant every done in 0..k { needs[done] >= bare[done] }
-
-      // A group that's too large on the other axis can take more of this one without its blanks.
-      needs[k] = max(need(@extents(@nodes[children[k]].needs.spaced), axis, area.extent()), bare[k])
-      needed += needs[k]
-      is_same &= needs[k] == last_needs[k]
-    }
-
-    // Pixels are dealt one at a time, so with the same demands the last size's deal can go on.
-    if not (is_same & (needed + n - 1 <= dealt) & (dealt <= pixels)) {
-      demands = @demands<n, m>(children, needs, bare, pixels)
-    }
-
-    lengths = share_among<n, m>(pixels, demands, proof_only(needs), proof_only(bare))
-    (last_needs, dealt) = (needs, pixels)
-    var start = 0
-    for k in 0..m {
-      if k % 2 == 0 {
-        @areas[children[k / 2] * sizes + at] = slice(area, axis, u8(start), u8(lengths[k]))
-      }
-
-      demands[k].least = lengths[k]
-      start += lengths[k]
-    }
+    lengths = dealer.deal(@wants<n>(node, axis, children, area.extent()), pixels)
+    for k, own in cut<n, m>(area, axis, lengths) { @areas[children[k] * sizes + at] = own }
   }
 }
 
-inline fn Layout.extents(self, range: Range) -> [Extent] { @needs[range.start..range.end] }
-
-// Returns what each child needs with no blanks, if all of a node's parts fit that way. If they
-// don't, each is only sure of a pixel.
-inline fn Layout.bare_needs<n>(
+// A child's floor is its bare need, if all of the node's parts fit in the area with no blanks.
+// Otherwise some part has to go short, and each child is only sure of one pixel.
+inline fn Layout.wants<n>(
   self,
   node: Int,
   axis: Axis,
   children: [Size; n],
   area: Extent,
-) -> [Int; n] {
-  var bare = [1; n]
-  if @extents(@nodes[node].needs.bare).any(each => each.fits_in(area)) {
-    for k in 0..n {
-      bare[k] = need(@extents(@nodes[children[k]].needs.bare), axis, area)
-    }
-  }
+) -> Wants<n> {
+  claim every k in 0..n { result.floors[k] <= result.needs[k] }
 
-  bare
-}
-
-// Rule 7 of NOTES.md: no child goes short if there are pixels enough for them all, and while one
-// does, no other has any to spare. Even then each gets its bare need.
-inline fn share_among<n, m>(
-  pixels: Size,
-  demands: [Demand; m],
-  needs: ProofOnly<[Int; n]>,
-  bare: ProofOnly<[Int; n]>,
-) -> [Int; m] {
-  proved require every k in 0..n { demands[2 * k].least >= bare[k] }
-  proved require needs.sum() > pixels or every k in 0..n { demands[2 * k].least >= needs[k] }
-  proved require needs.sum() <= pixels or are_shrinking<n, m>(demands, needs)
-  claim result.sum() == pixels
-  claim every k in 0..n { result[2 * k] >= bare[k] }
-  claim needs.sum() > pixels or every k in 0..n { result[2 * k] >= needs[k] }
-  claim every short in 0..n, other in 0..n {
-    if result[2 * short] < needs[short] { result[2 * other] <= needs[other] }
-  }
-
-  share<m>(pixels, demands)
-}
-
-// Whether each child's weight is its need, and the blanks have none.
-spec fn are_shrinking<n, m>(demands: [Demand; m], needs: [Int; n]) -> Bool {
-  demands.sum(demand => demand.weight) == needs.sum() and every k in 0..n {
-    demands[2 * k].least <= needs[k] and demands[2 * k].weight == needs[k]
-  }
-}
-
-// If the children can't all have what they need, the blanks between them go first, and then they
-// shrink in proportion to their needs, but not below their bare needs.
-inline fn Layout.demands<n, m>(
-  self,
-  children: [Size; n],
-  needs: [Int; n],
-  bare: [Int; n],
-  pixels: Int,
-) -> [Demand; m] {
-  require needs.all(need => need > 0)
-  proved require every k in 0..n { bare[k] <= needs[k] }
-
-  claim every k in 0..n { result[2 * k].least >= bare[k] }
-  claim needs.sum() > pixels or every k in 0..n { result[2 * k].least == needs[k] }
-  claim needs.sum() <= pixels or are_shrinking<n, m>(result, needs)
-
-  var demands = [Demand { least: 0, weight: 0 }; m], needed = 0, densities = 0
+  fits_bare = @extents(@nodes[node].needs.bare).any(each => each.fits_in(area))
+  var needs = [0; n], floors = [1; n]
   for k in 0..n {
-    (child, least) = (@nodes[children[k]], needs[k])
-    demands[2 * k] = Demand { least, weight: ink_per_blank * density(least, child.strokes) }
-    needed += least
-    densities += density(least, child.strokes)
+    invariant every done in 0..k { floors[done] <= needs[done] }
+
+    Needs { spaced, bare } = @nodes[children[k]].needs
+    if fits_bare { floors[k] = need(@extents(bare), axis, area) }
+
+    // A group that's too large on the other axis can take more of this one without its blanks.
+    needs[k] = max(need(@extents(spaced), axis, area), floors[k])
   }
 
-  if needed + n - 1 <= pixels {
-    for k in 1..n { demands[2 * k - 1] = Demand { least: 1, weight: densities } }
-  } else if needed > pixels {
-    for k in 0..n { demands[2 * k] = Demand { least: bare[k], weight: needs[k] } }
-  }
-
-  demands
+  Wants { needs, floors }
 }
 
-// How crowded a group is along an axis, by the pixels that it needs there and by its strokes. The
-// constant keeps a simple part, such as 亻, from being starved beside a dense one.
-fn density(least: Int, strokes: Int) -> Int { 3 * least + strokes + 6 }
+inline fn Layout.extents(self, range: Range) -> [Extent] { @needs[range.start..range.end] }
 
 // Returns the fewest pixels that a group needs along an axis, given the area's size on the other.
 // If that's too small for any of its extents, the one that comes closest counts.
@@ -365,6 +277,17 @@ inline fn need(needs: [Extent], axis: Axis, area: Extent) -> Int {
     :across => needs[needs[..needs.size - 1].count(each => each.height > area.height)].width
     :down => needs[needs[1..].count(each => each.width <= area.width)].height
   }
+}
+
+// Cuts an area into these lengths, and returns every other one. The rest are blanks.
+inline fn cut<n, m>(area: Area, axis: Axis, lengths: [Int; m]) -> [Area; n] {
+  var areas = [area; n], start = 0
+  for k in 0..m {
+    if k % 2 == 0 { areas[k / 2] = slice(area, axis, u8(start), u8(lengths[k])) }
+    start += lengths[k]
+  }
+
+  areas
 }
 
 fn slice(area: Area, axis: Axis, start: u8, length: u8) -> Area {
