@@ -1,4 +1,4 @@
-// What the tests in end_to_end/ share. They run the real main on a simulated machine.
+// What the tests in end_to_end/ and commands/ share. They run the real main on a simulated machine.
 import file_details
 import sim
 import unix

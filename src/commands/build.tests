@@ -1,4 +1,6 @@
-// Compares all that `build` writes with src/plain/, the slow version of the whole build.
+// Compares all that `build` writes with src/plain/, the slow version of the whole build. These
+// aren't in end_to_end/, since `stet prove` only covers all of src/plain/ if the tests of one of
+// the program's modules import it.
 import sim
 import server/scenarios { read_file_bytes, run_command, write_file }
 import /src/glyph { GlyphSize }
