@@ -1,31 +1,127 @@
 # rarechars
 
-Builds small bitmaps of Chinese characters that fonts lack. You draw components as simple strokes,
-and describe each character as components side by side, stacked or enclosed. It divides the square
-by each part's density, and snaps the strokes to pixels so that separate strokes keep a blank
-between them, joined strokes stay joined, every stroke shows and 土 stays different from 士. Where it
-finds no way to do that, it flags the size and says why.
+rarechars makes small bitmaps of Chinese characters that your fonts lack. You draw components, or
+*parts*, as simple strokes, and describe each character as parts that are side by side, stacked or
+enclosed. The program gives the more crowded parts more of the square, and puts every stroke on
+whole pixels, one pixel thick. Separate strokes keep a blank between them, joined strokes stay
+joined, every stroke shows, and 土 stays different from 士. Where it finds no way to do that, it
+*flags* the glyph and says why.
 
-    stet build -o rarechars
-    ./rarechars build examples/parts.txt examples/characters.txt --out tmp/font
-    ./rarechars show ⿰氵井 examples/parts.txt --size 12 --size 16
-    ./rarechars font examples/parts.txt examples/characters.txt --size 15 --cell 16 --out rare.bdf
+## A first glyph
+Build the program with `stet build -o rarechars`, and save this as my.txt:
 
-`build` writes glyphs.bin and proof.html in the folder, and lists the flagged glyphs:
+    part 口
+      stroke 0,0 0,100
+      stroke 0,0 100,0 100,100
+      stroke 0,100 100,100
 
-    U+691A ⿰木門 at 12 px: 門 touches another part
+    part 土
+      stroke 12,40 88,40
+      stroke 50,0 50,100
+      stroke 0,100 100,100
 
-The proof sheet is a web page with every glyph, enlarged and at its true size, and the lines to
-blame in red. `show` draws one description in the terminal. The sizes are 12, 16 and 24 unless you
-give others, from 1 to 64. After changing a component, just build again: 60,000 characters from
-2,000 components take about 0.8 s and 60 MB at seven sizes, on four cores. Over a third of that time
-goes to their 310 MB proof sheet. bench/collection.py prints such a collection. If builds overlap,
-the folder ends up with the successful one that read its files last.
+    char U+E000 ⿱口土
 
-The exit code is 0 if nothing is flagged, 1 if something is (the files are still written), 2 for a
-mistake in the input (nothing is written), and 3 if the files couldn't be saved or standard output
-couldn't be written. The list of flags is printed last, so both files are saved even if it's lost. A
-reader that closes the pipe early, as `head` does, ends the command quietly.
+Each stroke lists the points that the pen passes through, from 0,0 at the top left to 100,100 at the
+bottom right. The last line says that the character U+E000 is 口 above 土. The `show` command draws
+a description in the terminal:
+
+    $ ./rarechars show ⿱口土 my.txt --size 8
+    8 px
+    ████████████████
+    ██ . . . . . .██
+    ████████████████
+     . . . . . . . .
+     . . . .██ . . .
+     .████████████ .
+     . . . .██ . . .
+    ████████████████
+
+The `build` command does the main job. It draws every character in your files, at 12, 16 and 24
+pixels unless you give other sizes:
+
+    $ ./rarechars build my.txt --out out
+    3 glyphs built, 0 flagged
+
+The folder now has two files. out/glyphs.bin has the bitmaps, packed for other programs to read.
+out/proof.html is the *proof sheet*, a web page that shows every glyph enlarged and at its true
+size. After you change a part, just build again.
+
+## When a glyph is flagged
+The same character doesn't fit in 7 pixels, so `build` lists it:
+
+    $ ./rarechars build my.txt --out out --size 7 --size 12
+    U+E000 ⿱口土 at 7 px: 土 touches another part
+    2 glyphs built, 1 flagged
+
+A flagged glyph is still drawn and saved, with its flag, but it may be misread. Open the proof
+sheet, where the lines to blame are red, or look at it with `show`. Strokes are numbered from 1, in
+the order that their part lists them. Then do one of these:
+- Use a larger size. This character needs 8 pixels.
+- Redraw the part that's named. Make ends meet if they should, move separate strokes further apart,
+  remove a stroke that lies on another, or draw a simpler form of the part for small sizes.
+- Keep the glyph, if you can still read it. A font only takes it if you give `--allow-flagged`.
+
+## Input
+Files are UTF-8 text, and can be given in any order. A line ends with LF, CR LF or CR, and `#`
+starts a comment. examples/ has parts and characters to start from.
+
+    part 囗
+      stroke 0,0 0,100
+      stroke 0,0 100,0 100,100
+      stroke 0,100 100,100
+      room ⿴ 18,18 82,82
+
+    part narrow-十
+      stroke 25,50 75,50
+      stroke 50,0 50,100
+
+    char U+E000 ⿴囗⿱{narrow-十}囗
+
+- A `stroke` is the points that the pen passes through, from 0,0 at the top left to 100,100. One
+  point makes a dot. The whole grid is stretched over the part's box, to within a pixel, so margins
+  are kept.
+- Strokes are joined where they cross, or where a point of one is less than one unit from the other.
+  Everything else is separate, and takes pixels to keep apart. So make ends meet, and draw a curve
+  with few points.
+- A `room` lets a part enclose others. It gives the operator (⿴ ⿵ ⿶ ⿷ ⿸ ⿹ ⿺ ⿼ or ⿽) and two
+  opposite corners of the space inside.
+- A `char` has a code, or the character itself, and a description. ⿰ and ⿲ put two or three parts
+  side by side, and ⿱ and ⿳ stack them. They nest. A name of several characters goes in braces.
+
+## Differences in length
+Two strokes of a part are a *long and short pair*, like the bars of 土, if all of this holds:
+- Each has just two points, and both are exactly level or both exactly upright.
+- They aren't joined to each other, but some one line (a straight piece of a stroke) is joined to
+  both.
+- Along their direction, the short one lies within the long one's extent, ends included, and is at
+  least 20 units shorter.
+
+The long one is drawn at least one pixel longer, or the size is flagged. That pixel counts in what
+the part needs. Where there's room, a centered short stroke is set in at both ends. If only the
+difference can't be managed, the part keeps every other rule, and the flag reads:
+
+    U+5DE5 工 at 3 px: strokes 1 and 3 of 工 have lost their difference in length
+
+**Any other difference in length may be lost, with no flag.** That includes the bars of 二, which
+nothing joins, slants, strokes that turn, and strokes in different parts.
+
+## Building
+    rarechars build FILES --out FOLDER [--size N]... [--bold]
+    rarechars show DESCRIPTION FILES [--size N]... [--bold]
+
+A size is from 1 to 64. If builds overlap, the folder ends up with the successful one that read its
+files last.
+
+The exit code is 0 if nothing is flagged, and 1 if something is, though the files are still written.
+It's 2 for a mistake in the input, and then nothing is written. It's 3 if the files couldn't be
+saved, or if standard output couldn't be written. The list of flags is printed last, so both files
+are saved even if it's lost. A reader that closes the pipe early, as `head` does, ends the command
+quietly.
+
+Building 60,000 characters from 2,000 parts takes about 0.8 s and 60 MB at seven sizes, on four
+cores. Over a third of that time goes to their 310 MB proof sheet. bench/collection.py prints such a
+collection.
 
 ## Fonts
     rarechars font FILES --size N [--cell C | --into BASE] [--allow-flagged] [--out FILE]
@@ -66,9 +162,9 @@ and 32 px. This makes a bold font of the examples at 32 px:
 
     ./rarechars font examples/parts.txt examples/characters.txt --size 32 --bold --out bold.bdf
 
-Each glyph is drawn as usual. Then its ink spreads one pixel to the right, or from the square's last
-column to the left. Uprights, slants and dots become two pixels wide, and level strokes stay one
-pixel thick.
+Each glyph is first drawn *thin*, just as it is without `--bold`, so it gets no more room. Then its
+ink spreads one pixel to the right, or from the square's last column to the left. Uprights, slants
+and dots become two pixels wide, and level strokes stay one pixel thick.
 
 A glyph that's flagged without `--bold` is still flagged. **So is one that breaks a rule once it's
 thickened,** as when a gap of one pixel closes. Of the 31 examples, that's 12 at 24 px and 5 at 32
@@ -80,50 +176,6 @@ advances, so with `--into` a bold glyph replaces our thin one, and the other way
 bold one is left out for its flag, the thin one still goes. BASE's FONT line stays as it is.
 
 The 60,000 characters above take about a third longer in bold, and 110 MB.
-
-## Input
-Files are UTF-8 text, and can be given in any order. A line ends with LF, CR LF or CR, and `#`
-starts a comment.
-
-    part 囗
-      stroke 0,0 0,100
-      stroke 0,0 100,0 100,100
-      stroke 0,100 100,100
-      room ⿴ 18,18 82,82
-
-    part thin-十
-      stroke 25,50 75,50
-      stroke 50,0 50,100
-
-    char U+E000 ⿴囗⿱{thin-十}囗
-
-- A `stroke` is the points that the pen passes through, from 0,0 at the top left to 100,100. One
-  point makes a dot. The whole grid is stretched over the part's box, to within a pixel, so margins
-  are kept.
-- Strokes are joined where they cross, or where a point of one is less than one unit from the other.
-  Everything else is separate, and takes pixels to keep apart. So make ends meet, and draw a curve
-  with few points.
-- A `room` lets a part enclose others. It gives the operator (⿴ ⿵ ⿶ ⿷ ⿸ ⿹ ⿺ ⿼ or ⿽) and two
-  opposite corners of the space inside.
-- A `char` has a code, or the character itself, and a description. ⿰ and ⿲ put two or three parts
-  side by side, and ⿱ and ⿳ stack them. They nest. A name of several characters goes in braces.
-
-## Differences in length
-Two strokes of a part are a *long and short pair*, like the bars of 土, if all of this holds:
-- Each has just two points, and both are exactly level or both exactly upright.
-- They aren't joined to each other, but some one line (a straight piece of a stroke) is joined to
-  both.
-- Along their direction, the short one lies within the long one's extent, ends included, and is at
-  least 20 units shorter.
-
-The long one is drawn at least one pixel longer, or the size is flagged. That pixel counts in what
-the part needs. Where there's room, a centered short stroke is set in at both ends. If only the
-difference can't be managed, the part keeps every other rule, and the flag reads:
-
-    U+5DE5 工 at 3 px: strokes 1 and 3 of 工 have lost their difference in length
-
-**Any other difference in length may be lost, with no flag.** That includes the bars of 二, which
-nothing joins, slants, strokes that turn, and strokes in different parts.
 
 ## Limits
 - A part's need can be more than the least that it could be drawn in. In ⿱火魚 at 16 px, 火 keeps a
@@ -153,96 +205,118 @@ A glyph is one byte that's 1 if it's flagged and 0 if not, and then its rows fro
 takes a whole number of bytes, with the leftmost pixel in the highest bit and 1 for ink.
 
 ## What's proved and what's tested
-The rules are in NOTES.md. A search proposes where strokes go, and **on every run, each drawing of a
-part is then inspected pixel by pixel, and each glyph is checked for parts that touch.** The proofs
-are of those checks, and of all that lies between them and glyphs.bin. The search isn't proved, so
-a flag means that no way was found, and not that none exists. Below, a line is one straight piece
-of a stroke. src/sketch.stet states the rules for a part, src/thick.stet for a bold part,
-src/glyph.stet for a glyph and src/pack.stet for the file. Their lemmas are in src/proofs/.
+Each rule has one or more of three kinds of check.
+- **Proved** means that the compiler has shown it for every input, in a run that doesn't crash.
+- **Checked as it runs** means that the program tests it each time, and crashes if it's false.
+- **Tested** means that it has only been tried, on examples and on generated input.
 
-Proved of the code that runs, for a build that doesn't crash:
-- **In a glyph that has no flag,** thin or bold:
-  - Any two lines of a part share a pixel if they're joined. If they're separate, they don't touch,
-    even at a corner.
-  - Two separate parallel lines have a blank pixel between them, in some row or column.
-  - Each stroke has at least one pixel that no other stroke has.
-  - A line's end is never drawn on another line, unless you put it there. In bold an end is two
-    pixels, and at least one of them is clear.
-  - The long stroke of every long and short pair is in each column (or row) that the short one is
-    in, and in at least one more. Exactly the pairs that are defined above are found, leaving out
-    any stroke whose two points are the same.
-  - No two parts touch.
-  - Each part's grid is stretched over its box, to within one pixel each way. This holds because
-    it's checked as each part is drawn. That the boxes divide up the square is only tested.
-- **Every glyph, flagged or not,** has every stroke of every part that its description names, and
-  no other ink. A line's pixels are the nearest ones from each of its snapped points to the next,
-  and in bold also those that they spread to.
-- **Thickening a glyph only adds ink,** none of it outside the square, and never clears a flag. That
-  `--bold` starts from the same glyph as a thin build is only tested.
-- **glyphs.bin** has the header that's described above, then the flag and rows of every glyph, and
-  nothing else. That its sizes and codes are in ascending order is only tested.
-- **When two or three parts are side by side or stacked,** each gets at least the pixels that it
-  needs, if there are enough for them all. If there aren't, none gets more than it needs. This is
-  proved of one operator at a time: a nested group counts as one part, and the blanks inside it
-  count in its need. It isn't proved of enclosures. A group that goes short is never dealt less than
-  the floor that's found for it. That this is its need with no blanks, when all of those needs fit,
-  is only tested.
-- **`build`** only reads files and takes a lock until it has read its input without a mistake, and
-  removes none until every glyph has been drawn. Then it removes a file, saves the glyphs, and last
-  saves a sheet from the same build. That the file it removes is the old sheet is only tested.
-- **Each glyph that `font` adds** has just the rows that were checked. A flagged one is only added
-  when you allow it, and then its name ends in `-flagged`. The place that's worked out for it is
-  centered, and there is such a place whenever the size fits the font's cell and height.
-- **Adding to a font** keeps every byte after its CHARS line, in order, except our glyphs for the
-  codes that you describe. Finding where each glyph begins and ends, and whether it's ours, is only
-  tested. `font` only saves a file by replacing it whole.
-- No command ends as usual until standard output has been flushed without an error. That every lost
-  write causes such an error, and the exit code that follows, are only tested.
+The program searches for a way to draw each part, and then inspects what it found, pixel by pixel.
+The inspection is proved, and so is the way from there to glyphs.bin. The search isn't, so a flag
+means that no way was found, and not that none exists. Reading your files is only tested, and the
+proofs start from the strokes and descriptions that were read.
 
-Checked as it runs, and the build crashes if one fails:
-- The search keeps a part's points in order and inside its box, and fills that box to within a
-  pixel. The layout keeps the box inside the square. The tables of lines are checked in the same
-  way, as the program is compiled.
+Below, a *line* is one straight piece of a stroke, and the numbers are those of the rules in
+NOTES.md.
 
-Only tested:
-- Which lines count as joined or parallel, and which ends count as put on another line. It's proved
-  that two lines which pass through the same grid point are joined, and that two bars or two
-  uprights are parallel if they overlap along their length. Crossings between grid points, the
-  margin of one unit and the 14 degrees that slants may differ by are compared with floating-point
+### A glyph that has no flag, thin or bold
+- **Separate strokes stay apart, and joined strokes stay joined (1 and 2).**
+  - Proved: Two joined lines of a part share a pixel. Two separate lines don't touch, even at a
+    corner, and if they're parallel there's a blank pixel between them in some row or column.
+  - Proved: Lines that pass through the same grid point count as joined. Two bars or two uprights
+    count as parallel if they overlap along their length.
+  - Tested: Which other lines count as joined or parallel. That takes in crossings between grid
+    points, the margin of one unit, and the angle that slants may differ by.
+- **Every stroke can be seen (3).**
+  - Proved: Each stroke has a pixel that no other stroke has. A line's end is never drawn on another
+    line, unless you put it there. In bold an end is two pixels, and at least one of them is clear.
+  - Tested: Which ends count as put on another line. A stroke that lies wholly on others is flagged,
+    even if rounding gives it its own pixel. A joined slant stays a slant.
+- **Parts don't run into each other (4).**
+  - Proved: No two parts touch.
+  - Tested: The parts are in the order that you described.
+- **A long stroke stays longer than a short one (5).**
+  - Proved: The long stroke is in each column (or row) that the short one is in, and in at least one
+    more. Exactly the pairs that are defined above are found, leaving out any stroke whose two
+    points are the same.
+  - Tested: A centered short stroke is set in at both ends where there's room. A part that loses a
+    difference in length keeps its other rules.
+- **Each part fills its box (6).**
+  - Checked as it runs: A part's points are in order and inside its box, they fill that box to
+    within a pixel each way, and the box is inside the square.
+  - Proved: The glyph has that same drawing.
+  - Tested: The boxes divide up the square.
+
+### Every glyph
+- **No stroke is dropped.**
+  - Proved: A glyph has every stroke of every part that its description names, and no other ink,
+    even if it's flagged. A line's pixels are the nearest ones from each of its points to the next,
+    once those are on whole pixels. In bold it also has the pixels that they spread to. The tables
+    that lines are drawn from are checked as the program is compiled.
+- **A part's need comes first (7).**
+  - Proved: Two or three parts that are side by side or stacked each get the pixels that they need,
+    if there are enough for them all. If there aren't, none gets more than it needs, or less than
+    the minimum that was worked out for it. This is proved of one operator at a time, so a nested
+    group counts as one part, with its blanks. It isn't proved of enclosures.
+  - Tested: Every part gets its need if they'd all fit with no blanks, however they nest. What a
+    part needs, its minimum, and how spare pixels are shared are also only tested.
+- **Bold only adds ink (15).**
+  - Proved: Thickening a glyph keeps all of its ink, adds none outside the square, and never clears
+    a flag.
+  - Tested: `--bold` starts from the thin glyph. It flags a slant that it turns upright, and flags
+    nothing without a reason.
+- **A glyph isn't flagged needlessly, and doesn't depend on the other sizes.**
+  - Tested: A part with enough room is only flagged if the search finds no drawing that fills its
+    box. A glyph is the same whatever other sizes are built, so `font` and `build` agree.
+
+### What `build` saves
+- **The files show the glyphs that were checked (8).**
+  - Proved: glyphs.bin has the header that's described above, then the flag and rows of every glyph,
+    and nothing else.
+  - Tested: Its sizes and codes are in ascending order. The proof sheet, `show`, each flag's reason,
+    the lines in red, the list of flags, their count and the exit code are also only tested.
+- **Your last build is safe (9 and 10).**
+  - Proved: `build` only reads files and takes a lock until it has read your input without a
+    mistake, and it removes no file until every glyph has been drawn. Then it removes one, saves the
+    glyphs, and last saves a sheet from the same build.
+  - Tested: The file that it removes is the old sheet, and a mistake is reported with its line.
+    Crashes, disk failures and two builds at once never leave a sheet of other glyphs, and builds
+    that overlap keep the later of two edits.
+- **Permissions are kept (11).**
+  - Tested: A rebuild keeps the mode, owner and group of both files. A new sheet gives others no
+    more access than the old glyphs do.
+- **Lost output is noticed, in every command.**
+  - Proved: No command ends as usual until standard output has been flushed without an error.
+  - Tested: Every lost write causes such an error, and the exit code is then 3.
+
+### What `font` writes
+- **A font shows the pixels that were checked (12).**
+  - Proved: Each glyph that's added has just those rows. A flagged one is only added when you allow
+    it, and then its name ends in `-flagged`. The place that's worked out for it is centered, and
+    there is such a place whenever the size fits the font's cell and height.
+  - Tested: The header and a glyph's other lines are right, and so is the choice of fonts to refuse
+    and characters to skip. All the others are added, and the font that was made is the one that's
+    written.
+- **Your own glyphs are safe (13).**
+  - Proved: Adding to a font keeps every byte after its CHARS line, in order, except our glyphs for
+    the codes that you describe. A file is only saved by replacing it whole.
+  - Tested: Where each glyph begins and ends, and whether it's ours. A font keeps its permissions,
+    and survives crashes, disk failures and two commands at once, which keep the later of two edits.
+- **Adding the same characters again changes no byte (14).** This is only tested.
+
+### Where the checks are
+`stet prove` proves the claims, and `stet test --scripts` runs the tests.
+- src/sketch.stet states the rules for a part, src/thick.stet for a bold part, src/glyph.stet for a
+  glyph and src/pack.stet for glyphs.bin. The longer proofs are in src/proofs/.
+- The tests in src/end_to_end/ run the commands on a simulated machine, with a file for each
+  subject.
+- src/plain/ is a slow, plain version of the whole build, which only the tests run. The program has
+  to write the same bytes, for the examples and for generated input. The two share
+  src/component.stet and src/geometry.stet, but each has its own way to find long and short pairs,
+  and strokes that lie on others. Which lines are joined or parallel is compared with floating-point
   geometry.
-- Reading the input. The proofs start from the strokes and descriptions that were read.
-- That a part with enough room is only flagged if the search finds no drawing that fills its box,
-  since flagging them all would keep the rules.
-- That every part gets its need if they'd all fit with no blanks, however they nest. Generated
-  descriptions are compared with every choice of their parts' needs.
-- What each part needs, how spare pixels are shared, and that an unflagged glyph has its parts in
-  the order described.
-- That a centered short stroke is set in at both ends where there's room, and that a part which
-  loses a difference in length keeps its other rules.
-- That a stroke which lies wholly on others is flagged, even if rounding gives it its own pixel.
-- That a joined slant stays a slant, so that its own pixel can't pass for more of a bar or upright.
-- That `--bold` flags a slant that it turns upright, and flags nothing without a reason.
-- That a glyph is the same whatever other sizes are built, so that `font` and `build` agree.
-- The proof sheet and `show`, which are given the proved glyphs and turn them into text. So are
-  each flag's reason, the lines in red, the list of flags, their count and the exit code.
-- Saving both files through crashes, disk failures and two builds at once, which never leave a sheet
-  of other glyphs, or the older of two edits. test/stop.py kills a large build before it begins
-  saving.
-- That a rebuild keeps the mode, owner and group of both files, and that a new sheet gives others no
-  more access than the old glyphs do.
-- The rest of `font`: the header, the wording of a glyph's other lines, which fonts are refused,
-  which characters are skipped, and that all the others are added. So is that the font which was
-  made is the one that's written, and that adding the same characters again changes no byte.
-  Generated fonts are compared with the rules above, and their bitmaps with src/plain/.
-- That a font keeps its permissions and survives crashes, disk failures and two commands at once,
-  which leave the later of two edits. test/font.py adds 60,000 characters to a font of 60,000, and
-  kills that at several moments.
-- That `build` writes the same bytes as src/plain/, a slow, plain version of the whole build that
-  only the tests run. They're compared on the examples and on generated input, and test/rebuild.py
-  checks the digests of a build of 60,000 characters. The two share src/component.stet and
-  src/geometry.stet, but each has its own way to find long and short pairs, and strokes that lie on
-  others.
-- test/large.py builds 20,000 characters. It checks that each unflagged glyph has as many islands of
-  ink as its parts have groups of joined strokes, and that the packed file, the sheet and the list
-  of flags agree. It does the same in bold, where each glyph has to be the thin one thickened, and
-  keep its flag.
+- The scripts in test/ run the built program. rebuild.py checks the digests of a build of 60,000
+  characters, and stop.py kills one before it begins saving. font.py adds them to a font of 60,000,
+  and kills that at several moments. large.py builds 20,000 characters, thin and bold, and checks
+  that each unflagged glyph has as many islands of ink as its parts have groups of joined strokes.
+  It also checks that the two files and the list of flags agree, and that each bold glyph is the
+  thin one thickened, with its flag.

@@ -3,6 +3,23 @@ import server/scenarios { CommandResult, read_file_bytes, run_command, write_fil
 import /src/main { shown, with_tool }
 import /src/samples { mouth, with_strokes }
 
+test "README.md's first glyph runs as it's shown" with scenarios {
+  with_tool(() => {
+    earth = "12,40 88,40;50,0 50,100;0,100 100,100"
+    write_file("my.txt", with_strokes("part 口;{mouth}\npart 土;{earth}\nchar U+E000 ⿱口土"))
+    rows = "######## #......# ######## ........ ....#... .######. ....#... ########"
+    expect run_command("show ⿱口土 my.txt --size 8")
+      == CommandResult { stdout: "8 px\n" + shown(rows) }
+    expect run_command("build my.txt --out out")
+      == CommandResult { stderr: "3 glyphs built, 0 flagged\n" }
+    expect run_command("build my.txt --out out --size 7 --size 12") == CommandResult {
+      exit_code: 1,
+      stdout: "U+E000 ⿱口土 at 7 px: 土 touches another part\n",
+      stderr: "2 glyphs built, 1 flagged\n",
+    }
+  })
+}
+
 test "show draws each size once, and says which are flagged" with scenarios {
   with_tool(() => {
     expect run_command("show 十 parts -s 3")
