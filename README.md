@@ -2,10 +2,10 @@
 
 rarechars makes small bitmaps of Chinese characters that your fonts lack. You draw components, or
 *parts*, as simple strokes, and describe each character as parts that are side by side, stacked or
-enclosed. The program gives the more crowded parts more of the square, and puts every stroke on
-whole pixels, one pixel thick. Separate strokes keep a blank between them, joined strokes stay
-joined, every stroke shows, and 土 stays different from 士. Where it finds no way to do that, it
-*flags* the glyph and says why.
+enclosed. The program divides the square into a *box* for each part, with more room for the crowded
+ones, and puts every stroke on whole pixels, one pixel thick. Separate strokes keep a blank between
+them, joined strokes stay joined, every stroke shows, and 土 stays different from 士. Where it finds
+no way to do that, it *flags* the glyph and says why.
 
 ## A first glyph
 Build the program with `stet build -o rarechars`, and save this as my.txt:
@@ -110,8 +110,8 @@ nothing joins, slants, strokes that turn, and strokes in different parts.
     rarechars build FILES --out FOLDER [--size N]... [--bold]
     rarechars show DESCRIPTION FILES [--size N]... [--bold]
 
-A size is from 1 to 64. If builds overlap, the folder ends up with the successful one that read its
-files last.
+Both use the sizes 12, 16 and 24 unless you give others, from 1 to 64. If builds overlap, the folder
+ends up with the successful one that read its files last.
 
 The exit code is 0 if nothing is flagged, and 1 if something is, though the files are still written.
 It's 2 for a mistake in the input, and then nothing is written. It's 3 if the files couldn't be
