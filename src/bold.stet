@@ -73,6 +73,7 @@ simd fn worst_fault_in<n, width>(
 
   ink = union_of<n>(inks, 0, inks.size, proof_only(pitch))
   for at, parallel in checklist.parallel {
+    // Each pair that has passed so far has its blank in the thick sketch too.
     invariant every done in checklist.parallel[..at] {
       thick.have_blank_between(done.pair.first, done.pair.second)
     }

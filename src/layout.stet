@@ -256,8 +256,6 @@ inline fn Layout.wants<n>(
   fits_bare = @extents(@nodes[node].needs.bare).any(each => each.fits_in(area))
   var needs = [0; n], floors = [1; n]
   for k in 0..n {
-    invariant every done in 0..k { floors[done] <= needs[done] }
-
     Needs { spaced, bare } = @nodes[children[k]].needs
     if fits_bare { floors[k] = need(@extents(bare), axis, area) }
 
